@@ -1,0 +1,49 @@
+// One version of a questionnaire: its questions, and the rules that route people through them.
+
+// Questions are referred to by their position in this list.
+pub data Form { questions: List<Question> }
+
+pub data Question { label: Text, wording: Text, topic: Topic, offer: Offer }
+
+// What a question asks, whichever version it's in. Questions with the same topic are a pair.
+pub data Topic {
+  key: Text,
+  kind: Kind,
+  // Tells apart questions such as "Please specify", which a form may ask several times.
+  occurrence: Int,
+}
+
+pub table Kind | description: Str {
+  free_text    | "free text"
+  number       | "a number"
+  one_choice   | "one choice"
+  many_choices | "any number of choices"
+}
+
+// The answers that a question accepts.
+pub type Offer = free_text | number(Span) | one_choice(List<Choice>) | many_choices(List<Choice>)
+
+pub data Choice { wording: Text, key: Text }
+
+// The whole numbers from low to high, including both.
+pub data Span { low: Int, high: Int } where low <= high
+
+pub fn Span.has(self, number: Int) -> Bool { @low <= number <= @high }
+
+pub fn Offer.kind(self) -> Kind {
+  match self {
+    :free_text => :free_text
+    :number(_) => :number
+    :one_choice(_) => :one_choice
+    :many_choices(_) => :many_choices
+  }
+}
+
+pub fn Offer.choices(self) -> [Choice] {
+  match self {
+    :one_choice(choices) | :many_choices(choices) => choices
+    :free_text | :number(_) => []
+  }
+}
+
+pub fn Offer.has_choice(self, key: Str) -> Bool { @choices().any(choice => choice.key == key) }

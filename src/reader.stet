@@ -1,0 +1,115 @@
+// Reads the description of a form. README.md gives the format.
+import ./forms { Choice, Form, Kind, Offer, Question, Topic }
+import ./lines { Cursor, Line, Mistake }
+import ./wording
+
+// These would be ambiguous as labels in a rule.
+const reserved_words: List<Text> = ["and", "or", "not", "end"]
+
+// A question's heading, and the lines below it.
+type Block { heading: Line, label: Text, wording: Text, body: List<Line> = [] }
+
+pub fn parse(description: Str) -> Form {
+  blocks = split_blocks(description)
+  _ = positions_by_label(blocks)
+
+  var questions = List<Question>(), occurrences = Map<(Text, Kind), Int>()
+  for block in blocks {
+    offer = parse_offer(block)
+    key = wording.key(block.wording)
+    occurrences.increment((key, offer.kind()))
+    topic = Topic { key, kind: offer.kind(), occurrence: occurrences[(key, offer.kind())] }
+    questions.push(Question { label: block.label, wording: block.wording, topic, offer })
+  }
+
+  Form { questions }
+}
+
+fn split_blocks(description: Str) -> List<Block> {
+  var blocks = List<Block>()
+  for line in lines.split(description) {
+    var cursor = Cursor(line)
+    if cursor.eat_keyword("question") {
+      label = cursor.label()
+      if not cursor.eat_symbol(":") { fail cursor.expected("`:`") }
+      blocks.push(Block { heading: line, label, wording: parse_wording(edit cursor) })
+    } else {
+      edit block = blocks.last() else fail cursor.expected("`question LABEL: WORDING`")
+      block.body.push(line)
+    }
+  }
+
+  if blocks.is_empty() {
+    fail Mistake { line: 1, message: "the form has no questions" }
+  }
+
+  blocks
+}
+
+fn parse_wording(edit cursor: Cursor) -> Text {
+  text = cursor.rest()
+  if wording.key(text).is_empty() { fail cursor.mistake("the wording is missing") }
+  text
+}
+
+fn positions_by_label(blocks: [Block]) -> Map<Text, Size> {
+  var positions = Map<Text, Size>()
+  for position, block in blocks {
+    if reserved_words.has(block.label) {
+      fail block.heading.mistake("`{block.label}` can't be a label")
+    }
+
+    if positions.put(block.label, position) is not none {
+      fail block.heading.mistake("another question has the label {block.label}")
+    }
+  }
+
+  positions
+}
+
+fn parse_offer(block: Block) -> Offer {
+  var offer: Offer? = none
+  for line in block.body {
+    addition = parse_offer_line(line)
+    if edit offer is some(so_far) {
+      add_choice(edit so_far, addition, line)
+    } else {
+      offer = addition
+    }
+  }
+
+  offer else fail block.heading.mistake("{block.label} needs choices, `number` or `text` below it")
+}
+
+fn parse_offer_line(line: Line) -> Offer {
+  var cursor = Cursor(line)
+  offer: Offer = if cursor.eat_symbol("( )") or cursor.eat_symbol("()") {
+    :one_choice([parse_choice(edit cursor)])
+  } else if cursor.eat_symbol("[ ]") or cursor.eat_symbol("[]") {
+    :many_choices([parse_choice(edit cursor)])
+  } else if cursor.eat_keyword("number") {
+    :number(cursor.span())
+  } else if cursor.eat_keyword("text") {
+    :free_text
+  } else {
+    fail cursor.expected("`( )`, `[ ]`, `number` or `text`")
+  }
+
+  cursor.expect_end()
+  offer
+}
+
+fn parse_choice(edit cursor: Cursor) -> Choice {
+  text = parse_wording(edit cursor)
+  Choice { wording: text, key: wording.key(text) }
+}
+
+fn add_choice(edit offer: Offer, addition: Offer, line: Line) {
+  if offer.kind() != addition.kind() or addition.choices().is_empty() {
+    fail line.mistake("this question already takes {offer.kind().description}")
+  }
+
+  choice = addition.choices()[0]
+  if offer.has_choice(choice.key) { fail line.mistake("this question already has that choice") }
+  if edit offer is :one_choice(choices) | :many_choices(choices) { choices.push(choice) }
+}
