@@ -3,7 +3,27 @@
 // Questions are referred to by their position in this list.
 pub data Form { questions: List<Question> }
 
-pub data Question { label: Text, wording: Text, topic: Topic, offer: Offer }
+pub data Question {
+  label: Text,
+  wording: Text,
+  topic: Topic,
+  offer: Offer,
+  // Tests only earlier questions.
+  shown_if: Condition = :all_of([]),
+  // Once the question is answered, the first skip whose condition holds is taken.
+  skips: List<Skip> = [],
+}
+
+// `to` is the position of a later question, or the form's size for its end.
+pub data Skip { to: Size, condition: Condition }
+
+pub type Condition =
+  | answer(question: Size, test: Test)  // False if that question wasn't asked.
+  | opposite(Condition)
+  | all_of(List<Condition>)
+  | any_of(List<Condition>)
+
+pub type Test = anything | within(Span) | includes(choice_key: Text)
 
 // What a question asks, whichever version it's in. Questions with the same topic are a pair.
 pub data Topic {

@@ -66,9 +66,32 @@ pub fn Cursor.number(edit self) -> Int {
 pub fn Cursor.span(edit self) -> Span {
   low = @number()
   @expect_keyword("to")
+  @span_from(low)
+}
+
+// Reads the HIGH of `LOW to HIGH`.
+pub fn Cursor.span_from(edit self, low: Int) -> Span {
   high = @number()
   if low > high { fail @mistake("the range {low} to {high} is backward") }
   Span { low, high }
+}
+
+// Reads a wording in double quotes, in which a backslash escapes a quote or a backslash.
+pub fn Cursor.quoted(edit self) -> Text {
+  if not @eat_symbol("\"") { fail @expected("a choice in double quotes") }
+
+  var text = ""
+  while not @scanner.eat("\"") {
+    if @scanner.eat(`\"`) {
+      text.add("\"")
+    } else if @scanner.eat(`\\`) {
+      text.add(`\`)
+    } else {
+      text.push_char(@scanner.next() else fail @expected("a closing quote"))
+    }
+  }
+
+  text
 }
 
 // Returns all that's left of the line.

@@ -1,5 +1,6 @@
 // Reads the description of a form. README.md gives the format.
-import ./forms { Choice, Form, Kind, Offer, Question, Topic }
+import ./conditions { Scope }
+import ./forms { Choice, Condition, Form, Kind, Offer, Question, Skip, Topic }
 import ./lines { Cursor, Line, Mistake }
 import ./wording
 
@@ -11,7 +12,7 @@ type Block { heading: Line, label: Text, wording: Text, body: List<Line> = [] }
 
 pub fn parse(description: Str) -> Form {
   blocks = split_blocks(description)
-  _ = positions_by_label(blocks)
+  positions = positions_by_label(blocks)
 
   var questions = List<Question>(), occurrences = Map<(Text, Kind), Int>()
   for block in blocks {
@@ -20,6 +21,14 @@ pub fn parse(description: Str) -> Form {
     occurrences.increment((key, offer.kind()))
     topic = Topic { key, kind: offer.kind(), occurrence: occurrences[(key, offer.kind())] }
     questions.push(Question { label: block.label, wording: block.wording, topic, offer })
+  }
+
+  for position, block in blocks {
+    scope = Scope { questions, positions, testable: position }
+    shown_if = parse_show(block, scope)
+    skips = parse_skips(block, position, Scope { ..scope, testable: position + 1 })
+    questions[position].shown_if = shown_if
+    questions[position].skips = skips
   }
 
   Form { questions }
@@ -70,6 +79,7 @@ fn positions_by_label(blocks: [Block]) -> Map<Text, Size> {
 fn parse_offer(block: Block) -> Offer {
   var offer: Offer? = none
   for line in block.body {
+    if begins_with(line, "show") or begins_with(line, "skip") { continue }
     addition = parse_offer_line(line)
     if edit offer is some(so_far) {
       add_choice(edit so_far, addition, line)
@@ -92,7 +102,7 @@ fn parse_offer_line(line: Line) -> Offer {
   } else if cursor.eat_keyword("text") {
     :free_text
   } else {
-    fail cursor.expected("`( )`, `[ ]`, `number` or `text`")
+    fail cursor.expected("`( )`, `[ ]`, `number`, `text`, `show if` or `skip to`")
   }
 
   cursor.expect_end()
@@ -112,4 +122,41 @@ fn add_choice(edit offer: Offer, addition: Offer, line: Line) {
   choice = addition.choices()[0]
   if offer.has_choice(choice.key) { fail line.mistake("this question already has that choice") }
   if edit offer is :one_choice(choices) | :many_choices(choices) { choices.push(choice) }
+}
+
+fn begins_with(line: Line, keyword: Str) -> Bool {
+  var cursor = Cursor(line)
+  cursor.eat_keyword(keyword)
+}
+
+fn parse_show(block: Block, scope: Scope) -> Condition {
+  var shown_if: Condition? = none
+  for line in block.body {
+    var cursor = Cursor(line)
+    if not cursor.eat_keyword("show") { continue }
+    if shown_if is not none { fail line.mistake("this question already has a `show if`") }
+    cursor.expect_keyword("if")
+    shown_if = conditions.parse(edit cursor, scope)
+    cursor.expect_end()
+  }
+
+  shown_if else :all_of([])
+}
+
+fn parse_skips(block: Block, position: Size, scope: Scope) -> List<Skip> {
+  var skips = List<Skip>()
+  for line in block.body {
+    var cursor = Cursor(line)
+    if not cursor.eat_keyword("skip") { continue }
+    cursor.expect_keyword("to")
+    to = if cursor.eat_keyword("end") { scope.questions.size } else { scope.position(edit cursor) }
+    if to <= position { fail line.mistake("a skip has to lead to a later question") }
+
+    var condition: Condition = :all_of([])
+    if cursor.eat_keyword("if") { condition = conditions.parse(edit cursor, scope) }
+    cursor.expect_end()
+    skips.push(Skip { to, condition })
+  }
+
+  skips
 }

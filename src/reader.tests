@@ -58,3 +58,76 @@ test "a mistake in the answers is reported with its line" {
     == "2: `2.5` isn't a whole number that fits in 64 bits"
   expect mistake_in("question a: A\ntext box") == "2: expected nothing more at `box`"
 }
+
+// Describes a form whose question c has this rule, on line 9.
+fn with_rule(rule: Str) -> Text {
+  """
+    question age: Age
+      number 0 to 120
+    question a: A
+      ( ) Yes
+      ( ) Say "no" \\ maybe
+    question b: B
+      [ ] Bus
+    question c: C
+      {rule}
+      number 0 to 9
+    question d: D
+      text
+    """
+}
+
+fn condition_of(text: Str) -> Condition { parse(with_rule("show if {text}")).questions[3].shown_if }
+
+test "`not` binds most tightly, and `or` least" {
+  yes: Condition = :answer(1, :includes("yes"))
+  bus: Condition = :answer(2, :includes("bus"))
+  teen: Condition = :answer(0, :within(Span { low: 13, high: 19 }))
+  expect condition_of(`not a is "YES" and b has "Bus" or age is 13 to 19`)
+    == :any_of([:all_of([:opposite(yes), bus]), teen])
+  expect condition_of(`a is not "Yes" and (b has "Bus" or age is 13 to 19)`)
+    == :all_of([:opposite(yes), :any_of([bus, teen])])
+}
+
+test "a quoted choice can hold quotes and backslashes" {
+  expect condition_of(`a is "Say \"no\" \\ maybe"`) == :answer(1, :includes(`say "no" \ maybe`))
+}
+
+test "a skip can test its own question, and can lead to the end" {
+  expect parse(with_rule("skip to d if c was asked\nskip to end")).questions[3].skips
+    == [Skip { to: 4, condition: :answer(3, :anything) }, Skip { to: 5, condition: :all_of([]) }]
+}
+
+test "a rule can't look ahead or lead back" {
+  expect mistake_in(with_rule("show if c = 1"))
+    == "9: c hasn't been asked yet when this rule applies"
+  expect mistake_in(with_rule("skip to end if d was asked"))
+    == "9: d hasn't been asked yet when this rule applies"
+  expect mistake_in(with_rule(each("skip to c", "skip to a")))
+    == "9: a skip has to lead to a later question"
+}
+
+test "a mistake in a rule is reported with its line" {
+  expect mistake_in(with_rule("skip to z")) == "9: no question has the label z"
+  expect mistake_in(with_rule(`show if a is "No"`)) == `9: a has no choice "No"`
+  expect mistake_in(with_rule(`show if a is "Yes`))
+    == "9: expected a closing quote at the end of the line"
+  expect mistake_in(with_rule("show if a is Yes"))
+    == "9: expected a choice in double quotes at `Yes`"
+  expect mistake_in(with_rule("show if a < 3")) == "9: expected `is` at `< 3`"
+  expect mistake_in(with_rule(`show if b is "Bus"`)) == "9: expected `has` at `is \"Bus\"`"
+  expect mistake_in(with_rule("show if (age > 3")) == "9: expected `)` at the end of the line"
+  expect mistake_in(with_rule("skip to d when c = 1")) == "9: expected nothing more at `when c = 1`"
+  expect mistake_in(with_rule("show if age > 3\nshow if age > 4"))
+    == "10: this question already has a `show if`"
+  expect mistake_in(with_rule("show if " + "(".repeat(5000)))
+    == "9: the condition is nested too deeply"
+}
+
+test "a damaged description is read or refused, without a panic" (position: u16, byte: u8?) {
+  var bytes =
+    with_rule(`skip to d if not (a is one of "Yes" or age >= 15) and b has "Bus"`).into_bytes()
+  index = Int(position) % bytes.size
+  if byte is some(replacement) { bytes[index] = replacement } else { bytes.truncate(index) }
+  _ = mistake_in(bytes.utf8_lossy())
+}
