@@ -1,0 +1,82 @@
+type Variable = Size where it < 3
+type Bound = Int where 0 <= it < 3
+type Formula = at_most(Variable, Bound) | combined(Operation, Formula, Formula)
+
+fn Formula.admits(self, point: [Int]) -> Bool {
+  match self {
+    :at_most(variable, bound) => point[variable] <= bound
+    :combined(:both, a, b) => a.admits(point) and b.admits(point)
+    :combined(:either, a, b) => a.admits(point) or b.admits(point)
+    :combined(:without, a, b) => a.admits(point) and not b.admits(point)
+  }
+}
+
+fn Store.build(edit self, formula: Formula) -> Group {
+  match formula {
+    :at_most(variable, bound) => @at_most(variable, bound)
+    :combined(operation, a, b) => {
+      left = @build(a)
+      right = @build(b)
+      @combine(operation, left, right)
+    }
+  }
+}
+
+fn Store.admits(self, group: Group, point: [Int]) -> Bool {
+  :node(position) = group else return group == :everybody
+  node = @nodes[position]
+  @admits(if point[node.variable] <= node.bound { node.at_most } else { node.above }, point)
+}
+
+fn all_points() -> List<[Int; 3]> { List.filled_by(64, n => [n / 16, n / 4 % 4, n % 4]) }
+
+test "a group has the points that its formula admits" (formula: Formula) {
+  var store = Store(100_000)
+  group = store.build(formula)
+  for point in all_points() { expect store.admits(group, point) == formula.admits(point) }
+}
+
+test "formulas that admit the same points make the same group" (formulas: List<Formula>) {
+  var store = Store(100_000), groups = Map<List<Bool>, Group>()
+  for formula in formulas {
+    group = store.build(formula)
+    expect groups.get_or_insert(all_points().map(point => formula.admits(point)), group) == group
+  }
+}
+
+test "neighboring ranges join up" {
+  var store = Store(100)
+  child = store.at_most(0, 14)
+  not_retired = store.at_most(0, 64)
+  working_age = store.without(not_retired, child)
+  expect store.either(child, working_age) == not_retired
+}
+
+fn Store.add_bounds(edit self, variable: Size, count: Int) -> Int {
+  for bound in 0..count { _ = @at_most(variable, bound) }
+  count
+}
+
+test "a task that passes the limit is undone, and the next starts afresh" {
+  var store = Store(3)
+  kept = store.at_most(0, 0)
+  expect store.attempt(inner => inner.add_bounds(1, 4)) is none and store.size() == 1
+  expect store.attempt(inner => inner.add_bounds(2, 3)) == 3 and store.size() == 4
+  expect store.attempt(inner => inner.at_most(0, 0)) == kept
+}
+
+test "the store stops growing when it's full" {
+  var store = Store(3)
+  for variable in 0..100 { _ = store.attempt(inner => inner.add_bounds(variable, 3)) }
+  expect store.size() == 48
+}
+
+test "a diagram that's too deep for the stack is too large" {
+  var store = Store(1_000_000), chain: Group = :everybody
+  for variable in reverse 0..5000 {
+    link = store.at_most(variable, 0)
+    chain = store.both(link, chain)
+  }
+
+  expect store.without(:everybody, chain) fails TooLarge {}
+}
