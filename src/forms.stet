@@ -41,9 +41,12 @@ pub table Kind | description: Str {
 }
 
 // The answers that a question accepts.
-pub type Offer = free_text | number(Span) | one_choice(List<Choice>) | many_choices(List<Choice>)
+pub type Offer = free_text | number(Span) | one_choice(Choices) | many_choices(Choices)
 
-pub data Choice { wording: Text, key: Text }
+// The wording of each choice by its key, in the order that they're offered.
+pub type Choices = Map<Text, Text>
+
+const no_choices: Choices = Map()
 
 // The whole numbers from low to high, including both.
 pub data Span { low: Int, high: Int } where low <= high
@@ -59,11 +62,18 @@ pub fn Offer.kind(self) -> Kind {
   }
 }
 
-pub fn Offer.choices(self) -> [Choice] {
+pub fn Offer.choices(self) -> read Choices {
   match self {
     :one_choice(choices) | :many_choices(choices) => choices
-    :free_text | :number(_) => []
+    :free_text | :number(_) => no_choices
   }
 }
 
-pub fn Offer.has_choice(self, key: Str) -> Bool { @choices().any(choice => choice.key == key) }
+pub fn Offer.has_choice(self, key: Str) -> Bool { @choices().has(key) }
+
+// A choice that's already there keeps its wording.
+pub fn Offer.add_choice(edit self, key: Str, wording: Str) {
+  if edit self is :one_choice(choices) | :many_choices(choices) and not choices.has(key) {
+    choices[key] = wording
+  }
+}

@@ -1,6 +1,6 @@
 // Reads the description of a form. README.md gives the format.
 import ./conditions { Scope }
-import ./forms { Choice, Condition, Form, Kind, Offer, Question, Skip, Topic }
+import ./forms { Choices, Condition, Form, Kind, Offer, Question, Skip, Topic }
 import ./lines { Cursor, Line, Mistake }
 import ./wording
 
@@ -94,9 +94,9 @@ fn parse_offer(block: Block) -> Offer {
 fn parse_offer_line(line: Line) -> Offer {
   var cursor = Cursor(line)
   offer: Offer = if cursor.eat_symbol("( )") or cursor.eat_symbol("()") {
-    :one_choice([parse_choice(edit cursor)])
+    :one_choice(parse_choice(edit cursor))
   } else if cursor.eat_symbol("[ ]") or cursor.eat_symbol("[]") {
-    :many_choices([parse_choice(edit cursor)])
+    :many_choices(parse_choice(edit cursor))
   } else if cursor.eat_keyword("number") {
     :number(cursor.span())
   } else if cursor.eat_keyword("text") {
@@ -109,9 +109,9 @@ fn parse_offer_line(line: Line) -> Offer {
   offer
 }
 
-fn parse_choice(edit cursor: Cursor) -> Choice {
+fn parse_choice(edit cursor: Cursor) -> Choices {
   text = parse_wording(edit cursor)
-  Choice { wording: text, key: wording.key(text) }
+  Map.of_pairs([(wording.key(text), text)])
 }
 
 fn add_choice(edit offer: Offer, addition: Offer, line: Line) {
@@ -119,9 +119,10 @@ fn add_choice(edit offer: Offer, addition: Offer, line: Line) {
     fail line.mistake("this question already takes {offer.kind().description}")
   }
 
-  choice = addition.choices()[0]
-  if offer.has_choice(choice.key) { fail line.mistake("this question already has that choice") }
-  if edit offer is :one_choice(choices) | :many_choices(choices) { choices.push(choice) }
+  for key, text in addition.choices() {
+    if offer.has_choice(key) { fail line.mistake("this question already has that choice") }
+    offer.add_choice(key, text)
+  }
 }
 
 fn begins_with(line: Line, keyword: Str) -> Bool {

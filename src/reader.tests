@@ -23,8 +23,7 @@ test "reads each kind of question" {
   expect form.questions.map(question => question.label) == ["1", "2a", "work", "travel"]
   expect form.questions.map(question => question.topic.kind) == Kind.all
   expect form.questions[1].offer == :number(Span { low: -40, high: 50 })
-  expect form.questions[2].offer.choices()[1]
-    == Choice { wording: "No # of hours", key: "no # of hours" }
+  expect form.questions[2].offer.choices().values() == ["Yes", "No # of hours"]
   expect form.questions[3].offer.choices().size == 2
 }
 
