@@ -64,6 +64,20 @@ pub fn Store.both(edit self, a: Group, b: Group) -> Group { @combine(:both, a, b
 pub fn Store.either(edit self, a: Group, b: Group) -> Group { @combine(:either, a, b) }
 pub fn Store.without(edit self, a: Group, b: Group) -> Group { @combine(:without, a, b) }
 
+// Lists tend to be in the order of their variables. Working backward then adds each group on top of
+// the result so far, without rebuilding it.
+pub fn Store.all_of(edit self, groups: [Group]) -> Group {
+  var all: Group = :everybody
+  for group in reverse groups { all = @both(group, all) }
+  all
+}
+
+pub fn Store.any_of(edit self, groups: [Group]) -> Group {
+  var found: Group = :nobody
+  for group in reverse groups { found = @either(group, found) }
+  found
+}
+
 fn Store.combine(edit self, operation: Operation, a: Group, b: Group) -> Group {
   @merge(operation, a, b) catch TooDeep {} { fail TooLarge {} }
 }

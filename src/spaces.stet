@@ -1,0 +1,82 @@
+// Turns answers into the variables of a diagram.
+//
+// A number is one variable. So is a single choice, whose value is its position among the choices.
+// A question that takes many choices has a variable for each, which is 1 if it's marked.
+import ./diagrams { Group, Store }
+import ./forms { Offer, Question, Span, Test, Topic }
+
+pub type Space { slots: Map<Topic, Slot>, domains: List<Span> }
+
+// A topic's variables begin at `first`.
+type Slot { first: Size, offer: Offer }
+
+const marked = Span { low: 1, high: 1 }
+
+// Takes every answer that a respondent may have for each topic. Diagrams stay small if the topics
+// are in the order that they're asked.
+pub fn Space.new(offers: Map<Topic, Offer>) -> Space {
+  var slots = Map<Topic, Slot>(), domains = List<Span>()
+  for topic, offer in offers {
+    slots[topic] = Slot { first: domains.size, offer }
+    match offer {
+      :free_text => {}
+      :number(span) => domains.push(span)
+      :one_choice(choices) => domains.push(Span { low: 0, high: choices.size - 1 })
+      :many_choices(choices) => domains.grow_by(choices.size, Span { low: 0, high: 1 })
+    }
+  }
+
+  Space { slots, domains }
+}
+
+// Returns the people whose answer would pass the test, whether or not they're asked.
+pub fn Space.passing(self, edit store: Store, topic: Topic, test: Test) -> Group {
+  slot = @slots[topic]
+  match test {
+    :anything => :everybody
+    :within(span) => @within(edit store, slot.first, span)
+    :includes(key) => {
+      index = slot.offer.choices().position(key) else panic("a rule only names a known choice")
+      if topic.kind == :many_choices { return @within(edit store, slot.first + index, marked) }
+      @within(edit store, slot.first, Span { low: index, high: index })
+    }
+  }
+}
+
+// Returns the people whose answer the question doesn't offer.
+pub fn Space.not_offered(self, edit store: Store, question: Question) -> Group {
+  if question.offer is :number(span) {
+    offered = @passing(edit store, question.topic, :within(span))
+    return store.without(:everybody, offered)
+  }
+
+  var missing = List<Group>()
+  for key, _ in @slots[question.topic].offer.choices() {
+    if not question.offer.has_choice(key) {
+      missing.push(@passing(edit store, question.topic, :includes(key)))
+    }
+  }
+
+  store.any_of(missing)
+}
+
+// No node gets a bound outside its variable's domain. That's what makes `age <= 120` the same group
+// as everybody, and keeps anybody from being invented with an age of 121.
+fn Space.within(self, edit store: Store, variable: Size, span: Span) -> Group {
+  domain = @domains[variable]
+  if span.high < domain.low or span.low > domain.high { return :nobody }
+
+  up_to_high: Group = if span.high < domain.high {
+    store.at_most(variable, span.high)
+  } else {
+    :everybody
+  }
+
+  below_low: Group = if span.low > domain.low {
+    store.at_most(variable, span.low - 1)
+  } else {
+    :nobody
+  }
+
+  store.without(up_to_high, below_low)
+}
