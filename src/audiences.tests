@@ -3,14 +3,10 @@ import ./interviews { Respondent }
 import ./reader
 import ./samples { Sketch }
 
-fn space_of(form: Form) -> Space {
-  Space(Map.of(form.questions, question => (question.topic, question.offer)))
-}
-
 fn audiences_of(description: Str, limit: Size = 1000) -> List<Audience> {
   form = reader.parse(description)
   var store = Store(limit)
-  work_out(edit store, space_of(form), form)
+  work_out(edit store, Space.of_form(form), form)
 }
 
 // Returns the group that has just this respondent.
@@ -36,7 +32,7 @@ fn alone(edit store: Store, space: Space, form: Form, respondent: Respondent) ->
 
 test "an audience is the people whose interviews include the question" (sketches: List<Sketch>) {
   form = samples.form_of(sketches)
-  space = space_of(form)
+  space = Space.of_form(form)
   var store = Store(1_000_000)
   audiences = work_out(edit store, space, form)
   for respondent in samples.everybody() {

@@ -96,3 +96,6 @@ pub fn Cursor.quoted(edit self) -> Text {
 
 // Returns all that's left of the line.
 pub fn Cursor.rest(edit self) -> Text { @scanner.eat_until('\n').trim() }
+
+// Writes a wording the way that `Cursor.quoted` reads it.
+pub fn quote(wording: Str) -> Text { `"` + wording.replace(`\`, `\\`).replace(`"`, `\"`) + `"` }

@@ -3,9 +3,15 @@
 // A number is one variable. So is a single choice, whose value is its position among the choices.
 // A question that takes many choices has a variable for each, which is 1 if it's marked.
 import ./diagrams { Group, Store }
-import ./forms { Offer, Question, Span, Test, Topic }
+import ./forms { Form, Offer, Question, Span, Test, Topic }
 
-pub type Space { slots: Map<Topic, Slot>, domains: List<Span> }
+pub type Space { slots: Map<Topic, Slot>, pub readonly variables: List<Variable> }
+
+// `choice` is the position of the choice that the variable marks, if the topic takes many.
+pub data Variable { topic: Topic, domain: Span, choice: Size = 0 }
+
+// Somebody whose value is in the span is in a node's group if they're in `rest`.
+pub data Branch { span: Span, rest: Group }
 
 // A topic's variables begin at `first`.
 type Slot { first: Size, offer: Offer }
@@ -15,18 +21,26 @@ const marked = Span { low: 1, high: 1 }
 // Takes every answer that a respondent may have for each topic. Diagrams stay small if the topics
 // are in the order that they're asked.
 pub fn Space.new(offers: Map<Topic, Offer>) -> Space {
-  var slots = Map<Topic, Slot>(), domains = List<Span>()
+  var slots = Map<Topic, Slot>(), variables = List<Variable>()
   for topic, offer in offers {
-    slots[topic] = Slot { first: domains.size, offer }
+    slots[topic] = Slot { first: variables.size, offer }
     match offer {
       :free_text => {}
-      :number(span) => domains.push(span)
-      :one_choice(choices) => domains.push(Span { low: 0, high: choices.size - 1 })
-      :many_choices(choices) => domains.grow_by(choices.size, Span { low: 0, high: 1 })
+      :number(span) => variables.push(Variable { topic, domain: span })
+      :one_choice(choices) => {
+        variables.push(Variable { topic, domain: Span { low: 0, high: choices.size - 1 } })
+      }
+      :many_choices(choices) => for choice in 0..choices.size {
+        variables.push(Variable { topic, domain: Span { low: 0, high: 1 }, choice })
+      }
     }
   }
 
-  Space { slots, domains }
+  Space { slots, variables }
+}
+
+pub fn Space.of_form(form: Form) -> Space {
+  Space(Map.of(form.questions, question => (question.topic, question.offer)))
 }
 
 // Returns the people whose answer would pass the test, whether or not they're asked.
@@ -63,7 +77,7 @@ pub fn Space.not_offered(self, edit store: Store, question: Question) -> Group {
 // No node gets a bound outside its variable's domain. That's what makes `age <= 120` the same group
 // as everybody, and keeps anybody from being invented with an age of 121.
 fn Space.within(self, edit store: Store, variable: Size, span: Span) -> Group {
-  domain = @domains[variable]
+  domain = @variables[variable].domain
   if span.high < domain.low or span.low > domain.high { return :nobody }
 
   up_to_high: Group = if span.high < domain.high {
@@ -79,4 +93,20 @@ fn Space.within(self, edit store: Store, variable: Size, span: Span) -> Group {
   }
 
   store.without(up_to_high, below_low)
+}
+
+// Divides the domain of a node's variable into the spans that the node treats alike, in order.
+pub fn Space.branches(self, store: Store, position: Size) -> List<Branch> {
+  variable = store.node(position).variable
+  domain = @variables[variable].domain
+  var branches = List<Branch>(), low = domain.low, rest: Group = :node(position)
+  while rest is :node(next) and store.node(next).variable == variable {
+    node = store.node(next)
+    branches.push(Branch { span: Span { low, high: node.bound }, rest: node.at_most })
+    low = node.bound + 1
+    rest = node.above
+  }
+
+  branches.push(Branch { span: Span { low, high: domain.high }, rest })
+  branches
 }

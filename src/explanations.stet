@@ -1,0 +1,124 @@
+// Says which earlier answers lead to each question of a form.
+//
+// Each form gets a space of its own, with its questions in its own order. A path through a diagram
+// then only tests questions that were asked on that path, so it can be written as a condition.
+import ./audiences { Audience }
+import ./diagrams { Group, Store }
+import ./forms { Form, Question, Span, Topic }
+import ./lines { quote }
+import ./spaces { Space, Variable }
+
+// More than this would be too many to read, and there can be exponentially many.
+const max_alternatives = 8
+
+pub type Explanation =
+  | everybody
+  | nobody
+  | alternatives(List<Text>)  // Conditions, of which each person who is asked meets exactly one.
+  | depends_on(labels: List<Text>)
+  | undecided
+
+pub type Explainer {
+  store: Store,
+  space: Space,
+  audiences: List<Audience>,
+  questions: Map<Topic, read Question>,
+}
+
+pub fn Explainer.new(form: Form, limit: Size) -> Explainer {
+  var store = Store(limit), questions = Map<Topic, read Question>()
+  for question in form.questions { questions[question.topic] = question }
+  space = Space.of_form(form)
+  worked_out = audiences.work_out(edit store, space, form)
+  Explainer { store, space, audiences: worked_out, questions }
+}
+
+pub fn Explainer.explain(self, position: Size) -> Explanation {
+  audience = @audiences[position] else return :undecided
+  match audience {
+    :everybody => :everybody
+    :nobody => :nobody
+    :node(_) => if @alternatives(audience) is some(conditions) {
+      :alternatives(conditions)
+    } else {
+      :depends_on(@tested_labels(audience))
+    }
+  }
+}
+
+// Returns a condition for each path to everybody, or none if there are too many.
+fn Explainer.alternatives(self, audience: Group) -> List<Text>? {
+  var conditions = List<Text>(), unfinished: List<(Text, Group)> = [("", audience)]
+  while unfinished.pop() is some((condition, rest)) {
+    :node(position) = rest else {
+      conditions.push(condition)
+      continue
+    }
+
+    variable = @space.variables[@store.node(position).variable]
+    branches = @space.branches(@store, position).filter(branch => branch.rest != :nobody)
+    for (next, alike) in reverse branches.group_by(branch => branch.rest).into_list() {
+      test = @test_text(variable, alike.map(branch => branch.span))
+      unfinished.push((if condition.is_empty() { test } else { "{condition} and {test}" }, next))
+    }
+
+    // Every unfinished path leads to at least one condition.
+    if conditions.size + unfinished.size > max_alternatives { return none }
+  }
+
+  conditions
+}
+
+fn Explainer.test_text(self, variable: Variable, spans: [Span]) -> Text {
+  question = @questions[variable.topic]
+  match question.offer {
+    :free_text => panic("free text has no variable")
+    :number(domain) => {
+      tests = spans.map(span => number_test(question.label, span, domain))
+      if tests is [only] { only } else { "({tests.join(" or ")})" }
+    }
+    :one_choice(choices) => choice_test(question.label, choices.values(), spans)
+    :many_choices(choices) => {
+      test = "{question.label} has {quote(choices.value_at(variable.choice))}"
+      if spans[0].has(1) { test } else { "not {test}" }
+    }
+  }
+}
+
+fn number_test(label: Str, span: Span, domain: Span) -> Text {
+  if span.low == span.high { return "{label} = {span.low}" }
+  if span.low == domain.low { return "{label} <= {span.high}" }
+  if span.high == domain.high { return "{label} >= {span.low}" }
+  "{label} is {span.low} to {span.high}"
+}
+
+// Lists either the choices that pass or those that don't, whichever is shorter.
+fn choice_test(label: Str, wordings: [Text], spans: [Span]) -> Text {
+  var passing = List<Text>(), failing = List<Text>()
+  for index, wording in wordings {
+    edit side = if spans.any(span => span.has(index)) { passing } else { failing }
+    side.push(quote(wording))
+  }
+
+  (verb, listed) = if passing.size <= failing.size { ("is", passing) } else { ("is not", failing) }
+  "{label} {verb} {if listed.size > 1 { "one of " } else { "" }}{listed.join(", ")}"
+}
+
+fn Explainer.tested_labels(self, audience: Group) -> List<Text> {
+  var seen = Set<Size>(), variables = Set<Size>(), unvisited: List<Group> = [audience]
+  while unvisited.pop() is some(group) {
+    if group is :node(position) and seen.add(position) {
+      node = @store.node(position)
+      _ = variables.add(node.variable)
+      unvisited.extend([node.at_most, node.above])
+    }
+  }
+
+  var labels = List<Text>()
+  for variable in variables.keys().sorted() {
+    labels.push(@questions[@space.variables[variable].topic].label)
+  }
+
+  labels.dedup()
+  labels
+}

@@ -1,0 +1,74 @@
+import ./conditions { Scope }
+import ./forms { Condition }
+import ./interviews
+import ./lines { Cursor, Line }
+import ./reader
+import ./samples { Sketch }
+
+const start = """
+  question age: Age
+    number 0 to 120
+  question home: Home
+    ( ) House
+    ( ) Flat
+    ( ) Boat
+    ( ) "Other"
+  question travel: Travel
+    [ ] Bus
+    [ ] Train
+  """
+
+fn explained(condition: Str) -> Explanation {
+  form = reader.parse("{start}\nquestion last: Last\nshow if {condition}\ntext")
+  Explainer(form, 1000).explain(3)
+}
+
+test "a condition is explained in a standard form" {
+  expect explained("not age < 15") == :alternatives(["age >= 15"])
+  expect explained("age != 5 and age < 65") == :alternatives(["(age <= 4 or age is 6 to 64)"])
+  expect explained(`home is one of "House", "Flat", "Boat"`)
+    == :alternatives([`home is not "\"Other\""`])
+  expect explained(`home is "Boat" or home is "House"`)
+    == :alternatives([`home is one of "House", "Boat"`])
+  expect explained(`travel has "Train" or age = 0`)
+    == :alternatives(["age = 0", `age >= 1 and travel has "Train"`])
+  expect explained("age > 120") == :nobody and explained("age <= 120") == :everybody
+}
+
+test "too many alternatives are summed up by the questions that they test" {
+  var description = "question travel: Travel\n"
+  for line in 0..9 { description.add("[ ] {line}\n") }
+  lines = List.filled_by(9, line => "\"{line}\"").join(", ")
+  form = reader.parse("{description}question last: Last\nshow if travel has one of {lines}\ntext")
+  expect Explainer(form, 1000).explain(1) == :depends_on(["travel"])
+}
+
+test "the explanations can replace a form's rules" (sketches: List<Sketch>) {
+  form = samples.form_of(sketches)
+  explainer = Explainer(form, 100_000)
+  var rewritten = copy form, positions = Map<Text, Size>()
+  for position, question in form.questions {
+    rewritten.questions[position].skips = []
+    rewritten.questions[position].shown_if = match explainer.explain(position) {
+      :everybody => :all_of([])
+      :nobody => :any_of([])
+      :alternatives(alternatives) => {
+        text = alternatives.join(" or ")
+        var cursor = Cursor(Line { number: 1, text })
+        conditions.parse(edit cursor, Scope {
+          questions: form.questions,
+          positions,
+          testable: position,
+        })
+      }
+      :depends_on(_) => return
+      :undecided => panic("the form is small")
+    }
+
+    positions[question.label] = position
+  }
+
+  for respondent in samples.everybody() {
+    expect interviews.walk(rewritten, respondent, 99) == interviews.walk(form, respondent, 99)
+  }
+}
