@@ -1,5 +1,4 @@
 import ./conditions { Scope }
-import ./forms { Condition }
 import ./interviews
 import ./lines { Cursor, Line }
 import ./reader
