@@ -1,0 +1,77 @@
+// The two versions of a questionnaire, with their questions paired by topic.
+import ./forms { Form, Offer, Question, Span, Topic }
+
+pub table Version | title: Str {
+  paper           | "Paper"
+  online          | "Online"
+}
+
+pub fn Version.other(self) -> Version {
+  if self == :paper { :online } else { :paper }
+}
+
+// A value for each version.
+pub data Both<T> { paper: T, online: T }
+
+pub fn Both.of(self, version: Version) -> read T {
+  if version == :paper { @paper } else { @online }
+}
+
+pub type Questionnaire { pub readonly forms: Both<Form>, positions: Both<Map<Topic, Size>> }
+
+pub fn Questionnaire.new(take paper: Form, take online: Form) -> Questionnaire {
+  positions = Both { paper: positions_in(paper), online: positions_in(online) }
+  Questionnaire { forms: Both { paper, online }, positions }
+}
+
+fn positions_in(form: Form) -> Map<Topic, Size> {
+  var positions = Map<Topic, Size>()
+  for position, question in form.questions { positions[question.topic] = position }
+  positions
+}
+
+pub fn Questionnaire.questions(self, version: Version) -> [Question] {
+  @forms.of(version).questions
+}
+
+pub fn Questionnaire.has(self, version: Version, topic: Topic) -> Bool {
+  @positions.of(version).has(topic)
+}
+
+pub fn Questionnaire.position(self, version: Version, topic: Topic) -> Size {
+  @positions.of(version).get(topic) else panic("the version has a question on this topic")
+}
+
+pub fn Questionnaire.question(self, version: Version, topic: Topic) -> read Question {
+  @questions(version)[@position(version, topic)]
+}
+
+// Returns every topic, with the answers that either version offers for it. They're in the paper
+// form's order, and a topic that's only online follows the one that it follows there.
+pub fn Questionnaire.offers(self) -> Map<Topic, Offer> {
+  var ranked = List<(Int, Topic, Offer)>()
+  for position, question in @questions(:paper) {
+    ranked.push((position, question.topic, question.offer))
+  }
+
+  var previous = -1
+  for question in @questions(:online) {
+    if @has(:paper, question.topic) {
+      previous = @position(:paper, question.topic)
+      widen(edit ranked[previous].2, question.offer)
+    } else {
+      ranked.push((previous, question.topic, question.offer))
+    }
+  }
+
+  ranked.sort_by(entry => entry.0)
+  Map.of(ranked, entry => (entry.1, entry.2))
+}
+
+fn widen(edit offer: Offer, other: Offer) {
+  if offer is :number(a) and other is :number(b) {
+    offer = :number(Span { low: min(a.low, b.low), high: max(a.high, b.high) })
+  }
+
+  for key, wording in other.choices() { offer.add_choice(key, wording) }
+}
