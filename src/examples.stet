@@ -1,0 +1,103 @@
+// The ways that two versions can differ, and made-up respondents who show them.
+//
+// An Example can only be made here, by interviewing its respondent with both forms. So whatever
+// the search gets wrong, no report shows a path that wasn't taken.
+import ./forms { Condition, Form, Topic }
+import ./interviews { Respondent, Route }
+import ./pairing { Both, Questionnaire, Version }
+
+pub type Difference =
+  | skipped(asked_in: Version, topic: Topic)  // The other version has it, but passes over it.
+
+pub type Example {
+  // Only the answers that decide the routes.
+  pub readonly answers: Respondent,
+  pub readonly routes: Both<Route>,
+}
+
+// Returns none unless the respondent's interviews show the difference.
+pub fn Example.of(
+  versions: Questionnaire,
+  difference: Difference,
+  respondent: Respondent,
+) -> Example? {
+  whole = try interview(versions, difference, respondent)
+  var deciding = Set<Topic>()
+  for version in Version.all {
+    add_deciding_topics(edit deciding, versions.forms.of(version), whole.of(version))
+  }
+
+  answers = respondent.filter((topic, _) => deciding.has(topic))
+  example = Example { answers, routes: try interview(versions, difference, answers) }
+  if example.shows(versions, difference) { example } else { none }
+}
+
+// Returns the position at which an example's route has gone far enough to show the difference.
+pub fn Difference.stop(self, versions: Questionnaire, version: Version) -> Size {
+  match self {
+    :skipped(_, topic) => versions.position(version, topic)
+  }
+}
+
+fn interview(
+  versions: Questionnaire,
+  difference: Difference,
+  respondent: Respondent,
+) -> Both<Route>? {
+  paper = try route_through(versions.forms.paper, respondent, difference.stop(versions, :paper))
+  online = try route_through(versions.forms.online, respondent, difference.stop(versions, :online))
+  Both { paper, online }
+}
+
+fn route_through(form: Form, respondent: Respondent, stop: Size) -> Route? {
+  interviews.walk(form, respondent, stop) catch interviews.AnswerNeeded { .. } { return none }
+}
+
+// Adds the topics that were asked on the route, and whose answers may have steered it.
+fn add_deciding_topics(edit topics: Set<Topic>, form: Form, route: Route) {
+  if route.ending is :stuck_at(position) { _ = topics.add(form.questions[position].topic) }
+
+  passed = match route.ending {
+    :reaches(last) | :stuck_at(last) => form.questions[..last + 1]
+    :finishes => form.questions[..]
+  }
+
+  var tested = Set<Size>()
+  for position, question in passed {
+    add_tested(edit tested, question.shown_if)
+    if route.answered.has(position) {
+      for skip in question.skips { add_tested(edit tested, skip.condition) }
+    }
+  }
+
+  for position in tested {
+    if route.answered.has(position) { _ = topics.add(form.questions[position].topic) }
+  }
+}
+
+fn add_tested(edit positions: Set<Size>, condition: Condition) {
+  match condition {
+    :answer(_, :anything) => {}
+    :answer(position, _) => { _ = positions.add(position) }
+    :opposite(inner) => add_tested(edit positions, inner)
+    :all_of(parts) | :any_of(parts) => for part in parts { add_tested(edit positions, part) }
+  }
+}
+
+fn Example.shows(self, versions: Questionnaire, difference: Difference) -> Bool {
+  match difference {
+    :skipped(asked_in, topic) => {
+      other = asked_in.other()
+      @routes.of(asked_in).ending == :reaches(versions.position(asked_in, topic))
+        and passes_over(@routes.of(other), versions.position(other, topic))
+    }
+  }
+}
+
+fn passes_over(route: Route, position: Size) -> Bool {
+  not route.answered.has(position) and match route.ending {
+    :reaches(next) => next > position
+    :finishes => true
+    :stuck_at(_) => false
+  }
+}

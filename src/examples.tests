@@ -1,0 +1,46 @@
+import ./interviews { Answer }
+import ./reader
+
+fn census() -> Questionnaire {
+  Questionnaire(
+    reader.parse("""
+      question 1: Rooms
+        number 1 to 9
+      question 2: Age
+        number 0 to 120
+        skip to end if 2 < 15
+      question 3: Work
+        ( ) Yes
+        ( ) No
+      """),
+    reader.parse("""
+      question rooms: Rooms
+        number 1 to 5
+      question age: Age
+        number 0 to 120
+      question work: Work
+        show if age > 15
+        ( ) Yes
+        ( ) No
+      """),
+  )
+}
+
+fn topic(position: Size) -> Topic { census().questions(:paper)[position].topic }
+
+fn example(difference: Difference, rooms: Int, age: Int) -> Example? {
+  answers: List<Answer> = [:number(rooms), :number(age), :one_choice("yes")]
+  Example.of(census(), difference, Map.of_pairs(List.filled_by(3, at => (topic(at), answers[at]))))
+}
+
+test "an example keeps just the answers that decide its routes" {
+  found = example(:skipped(:paper, topic(2)), rooms: 1, age: 15) else panic("15 differs")
+  expect found.answers.keys() == [topic(1)]
+  expect found.routes.paper.ending == :reaches(2) and found.routes.online.ending == :finishes
+}
+
+test "somebody who doesn't show that a question is skipped is no example of it" {
+  expect example(:skipped(:paper, topic(2)), rooms: 1, age: each(14, 16)) is none
+  expect example(:skipped(:online, topic(2)), rooms: 1, age: 15) is none
+  expect example(:skipped(:paper, topic(2)), rooms: 6, age: 15) is none
+}
