@@ -34,7 +34,7 @@ pub fn walk(form: Form, respondent: Respondent, stop: Size) -> Route {
 
     if position >= stop { return Route { answered, ending: :reaches(position) } }
 
-    answer: Answer? = respondent.get(question.topic)
+    answer: read Answer? = respondent.get(question.topic)
     if answer is some(given) and not is_offered(question.offer, given) {
       return Route { answered, ending: :stuck_at(position) }
     }

@@ -4,6 +4,7 @@
 // A question that takes many choices has a variable for each, which is 1 if it's marked.
 import ./diagrams { Group, Store }
 import ./forms { Form, Offer, Question, Span, Test, Topic }
+import ./interviews { Respondent }
 
 pub type Space { slots: Map<Topic, Slot>, pub readonly variables: List<Variable> }
 
@@ -109,4 +110,44 @@ pub fn Space.branches(self, store: Store, position: Size) -> List<Branch> {
 
   branches.push(Branch { span: Span { low, high: domain.high }, rest })
   branches
+}
+
+// Invents somebody who is in the group, with an answer for every topic.
+pub fn Space.member(self, store: Store, group: Group) -> Respondent {
+  require group != :nobody
+
+  var values = @variables.map(variable => variable.domain.low), rest = group
+  while rest is :node(position) {
+    index = store.node(position).variable
+    branches = @branches(store, position)
+    branch = branches.first_where(each => each.rest != :nobody) else panic("no node is empty")
+
+    // A number just under a threshold says more about the rule than the lowest one would.
+    is_under = @variables[index].topic.kind == :number and branch.span == branches[0].span
+    values[index] = if is_under { branch.span.high } else { branch.span.low }
+    rest = branch.rest
+  }
+
+  @respondent_at(values)
+}
+
+fn Space.respondent_at(self, values: [Int]) -> Respondent {
+  var respondent: Respondent = Map()
+  for topic, slot in @slots {
+    match slot.offer {
+      :free_text => {}
+      :number(_) => respondent[topic] = :number(values[slot.first])
+      :one_choice(choices) => respondent[topic] = :one_choice(choices.key_at(values[slot.first]))
+      :many_choices(choices) => {
+        var keys = List<Text>()
+        for index in 0..choices.size {
+          if marked.has(values[slot.first + index]) { keys.push(choices.key_at(index)) }
+        }
+
+        respondent[topic] = :many_choices(keys)
+      }
+    }
+  }
+
+  respondent
 }

@@ -1,0 +1,165 @@
+// Compares the findings with what comes of interviewing every possible respondent.
+import ./examples { Example }
+import ./forms { Topic }
+import ./interviews { Respondent }
+import ./reader
+import ./samples { Jump, Rule, Sketch, Small }
+
+// Unrelated forms differ nearly everywhere, so the online form is the paper one with a few edits.
+type Edit =
+  | show(Small, Rule?)
+  | jump(Small, Jump)
+  | offer(Small, Small)
+  | swap(Small, Small)
+  | drop(Small)
+  | insert(Small, Sketch)
+
+fn edited(sketches: [Sketch], edits: [Edit]) -> Questionnaire {
+  var online = samples.distinct(sketches)
+  for change in edits.first_items(4) {
+    size = online.size
+    if size == 0 { break }
+    match change {
+      :show(at, rule) => online[at % size].shown_if = rule
+      :jump(at, jump) => online[at % size].jumps = [jump]
+      :offer(at, offer) => online[at % size].offer = offer
+      :swap(a, b) => online.swap(a % size, b % size)
+      :drop(at) => { _ = online.remove(at % size) }
+      :insert(at, sketch) => online.insert(at % size, sketch)
+    }
+  }
+
+  Questionnaire(samples.form_of(sketches), samples.form_of(online))
+}
+
+// One whole interview. `asked` includes a question that the respondent was stuck at.
+type Transcript { asked: List<Topic>, stuck_at: Size? }
+
+fn transcript(versions: Questionnaire, version: Version, respondent: Respondent) -> Transcript {
+  route = interviews.walk(versions.forms.of(version), respondent, 99)
+  var positions = route.answered.keys(), stuck_at: Size? = none
+  if route.ending is :stuck_at(position) {
+    positions.push(position)
+    stuck_at = position
+  }
+
+  Transcript { asked: positions.map(at => versions.questions(version)[at].topic), stuck_at }
+}
+
+// The differences that one person meets, from the README's definitions.
+fn met_by(versions: Questionnaire, respondent: Respondent) -> List<Difference> {
+  var met = List<Difference>()
+  for version in Version.all {
+    other = version.other()
+    here = transcript(versions, version, respondent)
+    there = transcript(versions, other, respondent)
+    for topic in here.asked {
+      if not versions.has(other, topic) { continue }
+      gets_that_far = (there.stuck_at else 99) >= versions.position(other, topic)
+      if gets_that_far and not there.asked.has(topic) { met.push(:skipped(version, topic)) }
+    }
+  }
+
+  met
+}
+
+fn met_by_anybody(versions: Questionnaire) -> Set<Difference> {
+  Set.of(samples.everybody().flat_map(respondent => met_by(versions, respondent)))
+}
+
+fn shown(findings: [Finding]) -> Set<Difference> {
+  Set.of(
+    findings.filter(finding => finding.outcome is :shown(_)).map(finding => finding.difference)
+  )
+}
+
+test "a difference is shown just when somebody meets it" (
+  sketches: List<Sketch>,
+  edits: List<Edit>,
+) {
+  versions = edited(sketches, edits)
+  expect shown(compare(versions, 100_000)) == met_by_anybody(versions)
+}
+
+// Tries every way to fill in the answers that the example leaves out.
+fn expect_true_to_life(versions: Questionnaire, difference: Difference, example: Example) {
+  var tried = 0
+  for respondent in samples.completions(example.answers) {
+    is_offered = Version.all.all(version => example.routes.of(version).answered.all((at, _) => {
+      question = versions.questions(version)[at]
+      answer = respondent.get(question.topic) else return true
+      interviews.is_offered(question.offer, answer)
+    }))
+
+    if not is_offered { continue }
+
+    tried += 1
+    expect met_by(versions, respondent).has(difference)
+    for version in Version.all {
+      route = example.routes.of(version)
+      var positions = route.answered.keys()
+      if route.ending is :reaches(last) | :stuck_at(last) { positions.push(last) }
+      topics = positions.map(at => versions.questions(version)[at].topic)
+      asked = transcript(versions, version, respondent).asked
+      expect topics
+        == if route.ending is :reaches(_) { asked.first_items(topics.size) } else { asked[..] }
+    }
+  }
+
+  expect tried > 0
+}
+
+test "an example takes its paths, whatever else it says" (
+  sketches: List<Sketch>,
+  edits: List<Edit>,
+) {
+  versions = edited(sketches, edits)
+  for finding in compare(versions, 100_000) {
+    if finding.outcome is :shown(example) {
+      expect_true_to_life(versions, finding.difference, example)
+    }
+  }
+}
+
+test "a low limit leaves things undecided, but never wrong" (
+  sketches: List<Sketch>,
+  edits: List<Edit>,
+  limit: Small,
+) {
+  versions = edited(sketches, edits)
+  findings = compare(versions, limit)
+  met = met_by_anybody(versions)
+  expect met.has_all(shown(findings))
+  for difference in met {
+    expect findings.any(
+      finding => finding.difference == difference and finding.outcome is :shown(_) | :undecided
+    )
+  }
+}
+
+fn compared(paper: Str, online: Str) -> List<Finding> {
+  compare(Questionnaire(reader.parse(paper), reader.parse(online)), 100_000)
+}
+
+test "a difference beyond a question with no shared answer is hidden" {
+  findings = compared(
+    "question a: A\n( ) Yes\nquestion b: B\ntext",
+    "question a: A\n( ) Y\nquestion b: B\nshow if not a was asked\ntext",
+  )
+  expect findings.any(finding => finding.difference is :skipped(..) and finding.outcome is :hidden)
+}
+
+test "many follow-up questions that each lack a choice aren't too large" {
+  var start = "question gate: Gate\n", paper = "", online = ""
+  for index in 0..40 {
+    start.add("[ ] {index}\n")
+    follow_up = "question q{index}: Q{index}\nshow if gate has \"{index}\"\n( ) Yes\n"
+    paper.add("{follow_up}( ) Don't know\n")
+    online.add(follow_up)
+  }
+
+  last = "question last: Last\ntext\n"
+  findings = compared(start + paper + last, "{start}{online}{last}show if gate has \"7\"")
+  expect findings.all(finding => finding.outcome is :shown(_))
+  expect findings.count(finding => finding.difference is :skipped(..)) == 1
+}
