@@ -32,6 +32,12 @@ pub fn Example.of(
   if example.shows(versions, difference) { example } else { none }
 }
 
+pub fn Difference.topics(self) -> List<Topic> {
+  match self {
+    :skipped(_, topic) => [topic]
+  }
+}
+
 // Returns the position at which an example's route has gone far enough to show the difference.
 pub fn Difference.stop(self, versions: Questionnaire, version: Version) -> Size {
   match self {

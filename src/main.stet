@@ -2,7 +2,9 @@
 import cli
 import io
 import system
+import ./comparison
 import ./forms { Form }
+import ./pairing { Questionnaire }
 import ./reader
 import ./report { Report }
 
@@ -15,7 +17,8 @@ data Options {
 type Limit = Int where 1 <= it <= 1_000_000_000_000
 
 type Command =
-  | routes(form: cli.File)  // say which earlier answers lead to each question
+  | compare(paper: cli.File, online: cli.File)  // report how the two versions differ
+  | routes(form: cli.File)                      // say which earlier answers lead to each question
 
 Options is cli.Cli { limit as "--limit STEPS", command as "COMMAND" }
 
@@ -30,6 +33,10 @@ fn read_form(file: cli.File) -> Form {
 
 fn run(options: Options) -> u8 {
   written: Report = match options.command {
+    :compare(paper, online) => {
+      versions = Questionnaire(read_form(paper), read_form(online))
+      report.differences(versions, comparison.compare(versions, options.limit), options.limit)
+    }
     :routes(form) => report.routes(read_form(form), options.limit)
   }
 

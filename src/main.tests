@@ -3,6 +3,7 @@ import server/scenarios { CommandResult, run_command, write_file }
 
 const paper: [u8] = embed "../examples/paper.txt"
 const online: [u8] = embed "../examples/online.txt"
+const report_text: Str = embed "../examples/report.txt"
 
 fn with_tool(scene: fn()) {
   scenarios.run(main, autostart: false, () => {
@@ -61,5 +62,43 @@ test "a wording can't control the terminal" with scenarios {
   with_tool(() => {
     write_file("odd", "question a: A\u{1b}[2J\ntext")
     expect run_command("routes odd").stdout == "a: A\u{fffd}[2J\n  Asked always\n"
+  })
+}
+
+test "compare reports each difference with a respondent" with scenarios {
+  with_tool(() => {
+    expect run_command("compare paper online")
+      == CommandResult { exit_code: 1, stdout: report_text }
+  })
+}
+
+test "a form is the same as itself" with scenarios {
+  file = each("paper", "online")
+  with_tool(() => {
+    expect run_command("compare {file} {file}") == CommandResult {
+      stdout: "Same: everybody gets the same questions and choices, in the same order.\n",
+    }
+  })
+}
+
+test "a comparison that's too large is undecided" with scenarios {
+  with_tool(() => {
+    result = run_command("compare paper paper --limit 1")
+    expect result.exit_code == 3
+    expect result.stdout.starts_with("Undecided, because they're too large to check")
+    expect result.stdout.contains("\nUndecided: 0 differences found, ")
+  })
+}
+
+test "a long run of questions is shown by its ends" with scenarios {
+  start = List.filled_by(9, n => "question q{n}: Q{n}\ntext\n").join("")
+  with_tool(() => {
+    write_file("a", start)
+    write_file("b", "{start}show if not q0 was asked")
+    expect run_command("compare a b").stdout.contains("""
+      Example respondent: anybody
+         Paper path:  q0 through q7 > [q8]
+         Online path: q0 through q7 > end
+      """)
   })
 }

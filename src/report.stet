@@ -1,10 +1,16 @@
 // Writes what was worked out, for people to read.
 import printf
+import ./comparison { Finding }
+import ./examples { Difference, Example }
 import ./explanations { Explainer, Explanation }
-import ./forms { Form }
+import ./forms { Form, Question, Topic }
+import ./interviews { Answer, Route }
+import ./lines { quote }
+import ./pairing { Both, Questionnaire, Version }
 
 pub table Verdict | exit_code: u8 {
   fine            | 0
+  different       | 1
   undecided       | 3
 }
 
@@ -39,4 +45,156 @@ fn Report.explanation(edit self, lead: Str, explanation: Explanation) {
       )
     }
   }
+}
+
+// A run of this many neighboring questions in a path is shown by its two ends.
+const min_folded_run = 6
+
+pub fn differences(versions: Questionnaire, findings: [Finding], limit: Size) -> Report {
+  explainers = Both {
+    paper: Explainer(versions.forms.paper, limit),
+    online: Explainer(versions.forms.online, limit),
+  }
+
+  var report = Report {}, shown = 0, undecided = List<Text>(), hidden = List<Text>()
+  for finding in findings {
+    summary = summary_of(versions, finding.difference)
+    match finding.outcome {
+      :shown(example) => {
+        shown += 1
+        report.line("{shown}. {summary}")
+        report.details(versions, explainers, finding.difference)
+        report.example(versions, finding.difference, example)
+        report.line("")
+      }
+      :undecided => undecided.push(summary)
+      :hidden => hidden.push(summary)
+      :affects_nobody => {}
+    }
+  }
+
+  report.list("Undecided, because they're too large to check (try a higher --limit):", undecided)
+  report.list("Undecided until the missing answers on the way to them are added:", hidden)
+  report.conclude(shown, undecided.size + hidden.size)
+  report
+}
+
+fn Report.list(edit self, heading: Str, items: [Text]) {
+  if items.is_empty() { return }
+  @line(heading)
+  for item in items { @line("   {item}") }
+  @line("")
+}
+
+fn Report.conclude(edit self, shown: Int, undecided: Int) {
+  @verdict = if shown > 0 { :different } else if undecided > 0 { :undecided } else { :fine }
+  found = "{shown.with_noun("difference", "differences")} found"
+  @line(match @verdict {
+    :fine => "Same: everybody gets the same questions and choices, in the same order."
+    :undecided => "Undecided: {found}, {undecided} undecided."
+    :different if undecided > 0 => "Different: {found}, {undecided} undecided."
+    :different => "Different: {found}."
+  })
+}
+
+fn summary_of(versions: Questionnaire, difference: Difference) -> Text {
+  match difference {
+    :skipped(asked_in, topic) => {
+      "{asked_in.title} asks, but {asked_in.other().name} skips, {name_of(versions, topic)}"
+    }
+  }
+}
+
+// Names a question by its wording and its label in each version that has it.
+fn name_of(versions: Questionnaire, topic: Topic) -> Text {
+  having = Version.all.filter(version => versions.has(version, topic))
+  labels = having.map(version => "{version.name} {versions.question(version, topic).label}")
+  "{quote(versions.question(having[0], topic).wording)} ({labels.join(", ")})"
+}
+
+fn Report.details(
+  edit self,
+  versions: Questionnaire,
+  explainers: Both<Explainer>,
+  difference: Difference,
+) {
+  match difference {
+    :skipped(_, topic) => for version in Version.all {
+      explanation = explainers.of(version).explain(versions.position(version, topic))
+      @explanation("   {version.title} asks it", explanation)
+    }
+  }
+}
+
+fn Report.example(edit self, versions: Questionnaire, difference: Difference, example: Example) {
+  @line(
+    if example.answers.is_empty() {
+      "   Example respondent: anybody"
+    } else {
+      "   Example respondent:"
+    }
+  )
+  for topic, answer in example.answers {
+    @line("     {name_of(versions, topic)}: {answer_text(versions, topic, answer)}")
+  }
+
+  for version in Version.all {
+    path = path_text(versions.questions(version), example.routes.of(version), difference.topics())
+    @line("   {"{version.title} path:".pad_end(12)} {path}")
+  }
+}
+
+fn answer_text(versions: Questionnaire, topic: Topic, answer: Answer) -> Text {
+  match answer {
+    :number(number) => "{number}"
+    :one_choice(key) => choice_text(versions, topic, key)
+    :many_choices(keys) if keys.is_empty() => "nothing marked"
+    :many_choices(keys) => keys.map(key => choice_text(versions, topic, key)).join(", ")
+  }
+}
+
+fn choice_text(versions: Questionnaire, topic: Topic, key: Str) -> Text {
+  for version in Version.all {
+    if versions.has(version, topic)
+        and versions.question(version, topic).offer.choices().get(key) is some(wording) {
+      return quote(wording)
+    }
+  }
+
+  panic("one of the versions offers each choice")
+}
+
+// The questions on the `disputed` topics are put in brackets.
+fn path_text(questions: [Question], route: Route, disputed: [Topic]) -> Text {
+  var steps = List<Text>(), run = List<Text>(), next = 0
+  for position, _ in route.answered {
+    question = questions[position]
+    is_disputed = disputed.has(question.topic)
+    if position != next or is_disputed { end_run(edit steps, edit run) }
+    if is_disputed { steps.push(step_text(question, disputed)) } else { run.push(question.label) }
+    next = position + 1
+  }
+
+  end_run(edit steps, edit run)
+  steps.push(match route.ending {
+    :reaches(position) => step_text(questions[position], disputed)
+    :stuck_at(position) => "{step_text(questions[position], disputed)} (answer not offered)"
+    :finishes => "end"
+  })
+
+  steps.join(" > ")
+}
+
+fn step_text(question: Question, disputed: [Topic]) -> Text {
+  if disputed.has(question.topic) { "[{question.label}]" } else { question.label }
+}
+
+fn end_run(edit steps: List<Text>, edit run: List<Text>) {
+  if run.size >= min_folded_run {
+    steps.push("{run[0]} through {run[run.size - 1]}")
+  } else {
+    steps.extend(run)
+  }
+
+  run.clear()
 }
