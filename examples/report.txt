@@ -6,7 +6,14 @@
    Paper path:  Q1 > Q2 > [Q3]
    Online path: name > age > work
 
-2. Online asks, but paper skips, "Are you looking for work?" (paper Q6, online looking)
+2. Only paper offers "Widowed" for "What is your marital status?" (paper Q3, online marital)
+   Example respondent:
+     "How old are you?" (paper Q2, online age): 16
+     "What is your marital status?" (paper Q3, online marital): "Widowed"
+   Paper path:  Q1 > Q2 > [Q3] > Q4
+   Online path: name > age > [marital] (answer not offered)
+
+3. Online asks, but paper skips, "Are you looking for work?" (paper Q6, online looking)
    Paper asks it if Q2 >= 15 and Q4 is "No"
    Online asks it if age <= 14
                   or age >= 15 and work is "No"
@@ -15,4 +22,4 @@
    Paper path:  Q1 > Q2 > Q7
    Online path: name > age > [looking]
 
-Different: 2 differences found.
+Different: 3 differences found.

@@ -1,7 +1,7 @@
 // Compares the findings with what comes of interviewing every possible respondent.
 import ./examples { Example }
-import ./forms { Topic }
-import ./interviews { Respondent }
+import ./forms { Offer, Span, Test }
+import ./interviews { Answer, Respondent }
 import ./reader
 import ./samples { Jump, Rule, Sketch, Small }
 
@@ -54,13 +54,47 @@ fn met_by(versions: Questionnaire, respondent: Respondent) -> List<Difference> {
     here = transcript(versions, version, respondent)
     there = transcript(versions, other, respondent)
     for topic in here.asked {
-      if not versions.has(other, topic) { continue }
+      if not versions.has(other, topic) {
+        met.push(:missing_question(version, topic))
+        continue
+      }
+
+      if respondent.get(topic) is some(answer) {
+        own = versions.question(version, topic).offer
+        for test in missing_parts(answer, own, versions.question(other, topic).offer) {
+          met.push(:missing_answer(version, topic, test))
+        }
+      }
+
       gets_that_far = (there.stuck_at else 99) >= versions.position(other, topic)
       if gets_that_far and not there.asked.has(topic) { met.push(:skipped(version, topic)) }
     }
   }
 
   met
+}
+
+// Returns what the second offer lacks of an answer that the first accepts.
+fn missing_parts(answer: Answer, own: Offer, other: Offer) -> List<Test> {
+  if not interviews.is_offered(own, answer) { return [] }
+  keys: List<Text> = match answer {
+    :one_choice(key) => [key]
+    :many_choices(marked) => marked
+    :number(number) => {
+      is_missing = List.filled_by(4, n => {
+        interviews.is_offered(own, :number(n)) and not interviews.is_offered(other, :number(n))
+      })
+
+      if not is_missing[number] { return [] }
+
+      var low = number, high = number
+      while is_missing.get(low - 1) == true { low -= 1 }
+      while is_missing.get(high + 1) == true { high += 1 }
+      return [:within(Span { low, high })]
+    }
+  }
+
+  keys.filter(key => not other.has_choice(key)).map(key => Test.includes(key))
 }
 
 fn met_by_anybody(versions: Questionnaire) -> Set<Difference> {

@@ -2,12 +2,15 @@
 //
 // An Example can only be made here, by interviewing its respondent with both forms. So whatever
 // the search gets wrong, no report shows a path that wasn't taken.
-import ./forms { Condition, Form, Topic }
+import ./forms { Condition, Form, Test, Topic }
 import ./interviews { Respondent, Route }
 import ./pairing { Both, Questionnaire, Version }
 
 pub type Difference =
   | skipped(asked_in: Version, topic: Topic)  // The other version has it, but passes over it.
+  | missing_question(only_in: Version, topic: Topic)
+  // A choice, or a span of numbers.
+  | missing_answer(only_in: Version, topic: Topic, answers: Test)
 
 pub type Example {
   // Only the answers that decide the routes.
@@ -23,6 +26,7 @@ pub fn Example.of(
 ) -> Example? {
   whole = try interview(versions, difference, respondent)
   var deciding = Set<Topic>()
+  if difference is :missing_answer(_, topic, _) { _ = deciding.add(topic) }
   for version in Version.all {
     add_deciding_topics(edit deciding, versions.forms.of(version), whole.of(version))
   }
@@ -34,7 +38,7 @@ pub fn Example.of(
 
 pub fn Difference.topics(self) -> List<Topic> {
   match self {
-    :skipped(_, topic) => [topic]
+    :skipped(_, topic) | :missing_question(_, topic) | :missing_answer(_, topic, _) => [topic]
   }
 }
 
@@ -42,6 +46,8 @@ pub fn Difference.topics(self) -> List<Topic> {
 pub fn Difference.stop(self, versions: Questionnaire, version: Version) -> Size {
   match self {
     :skipped(_, topic) => versions.position(version, topic)
+    :missing_question(_, topic) => versions.place_for(version, topic)
+    :missing_answer(_, topic, _) => versions.position(version, topic) + 1
   }
 }
 
@@ -96,6 +102,16 @@ fn Example.shows(self, versions: Questionnaire, difference: Difference) -> Bool 
       other = asked_in.other()
       @routes.of(asked_in).ending == :reaches(versions.position(asked_in, topic))
         and passes_over(@routes.of(other), versions.position(other, topic))
+    }
+    :missing_question(only_in, topic) => {
+      @routes.of(only_in).ending == :reaches(versions.position(only_in, topic))
+        and not versions.has(only_in.other(), topic)
+    }
+    :missing_answer(only_in, topic, test) => {
+      answer = @answers.get(topic) else return false
+      @routes.of(only_in).answered.has(versions.position(only_in, topic))
+        and interviews.passes(answer, test)
+        and not interviews.is_offered(versions.question(only_in.other(), topic).offer, answer)
     }
   }
 }

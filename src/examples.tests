@@ -1,4 +1,5 @@
-import ./interviews { Answer }
+import ./forms { Span }
+import ./interviews { Answer, Ending }
 import ./reader
 
 fn census() -> Questionnaire {
@@ -43,4 +44,14 @@ test "somebody who doesn't show that a question is skipped is no example of it" 
   expect example(:skipped(:paper, topic(2)), rooms: 1, age: each(14, 16)) is none
   expect example(:skipped(:online, topic(2)), rooms: 1, age: 15) is none
   expect example(:skipped(:paper, topic(2)), rooms: 6, age: 15) is none
+}
+
+test "an example of a missing answer has to give that answer" {
+  many_rooms: Difference = :missing_answer(:paper, topic(0), :within(Span { low: 6, high: 9 }))
+  expect example(many_rooms, rooms: 6, age: 30)?.routes.online.ending == Ending.stuck_at(0)
+  expect example(many_rooms, rooms: each(5, 10), age: 30) is none
+}
+
+test "a question that both versions have isn't missing" {
+  expect example(:missing_question(:paper, topic(2)), rooms: 1, age: 15) is none
 }

@@ -77,3 +77,23 @@ pub fn Offer.add_choice(edit self, key: Str, wording: Str) {
     choices[key] = wording
   }
 }
+
+// Returns a test for each choice, or span of numbers, that this offers and the other doesn't.
+pub fn Offer.missing_from(self, other: Offer) -> List<Test> {
+  var missing = List<Test>()
+  if self is :number(own) and other is :number(theirs) {
+    if own.low < theirs.low {
+      missing.push(:within(Span { low: own.low, high: min(own.high, theirs.low - 1) }))
+    }
+
+    if own.high > theirs.high {
+      missing.push(:within(Span { low: max(own.low, theirs.high + 1), high: own.high }))
+    }
+  }
+
+  for key, _ in @choices() {
+    if not other.has_choice(key) { missing.push(:includes(key)) }
+  }
+
+  missing
+}

@@ -67,7 +67,7 @@ fn holds(condition: Condition, answered: Answered) -> Bool {
   }
 }
 
-fn passes(answer: Answer, test: Test) -> Bool {
+pub fn passes(answer: Answer, test: Test) -> Bool {
   match test {
     :anything => true
     :within(span) => answer is :number(number) and span.has(number)

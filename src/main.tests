@@ -102,3 +102,35 @@ test "a long run of questions is shown by its ends" with scenarios {
       """)
   })
 }
+
+test "a question that takes another kind of answer is pointed out" with scenarios {
+  with_tool(() => {
+    write_file("a", "question 1: Age\nnumber 0 to 120")
+    write_file("b", "question age: Age\n( ) Young\n( ) Old")
+    expect run_command("compare a b").stdout.contains("""
+      Only paper has "Age" (paper 1)
+         Paper asks it always
+         Online age has the same wording, but takes one choice
+      """)
+  })
+}
+
+test "numbers that only one version accepts are reported" with scenarios {
+  with_tool(() => {
+    write_file("a", "question 1: Age\nnumber -9223372036854775808 to 9223372036854775807")
+    write_file("b", "question age: Age\nnumber 0 to 99")
+    output = run_command("compare a b").stdout
+    expect output.contains("1. Only paper offers -9223372036854775808 to -1 for")
+    expect output.contains("2. Only paper offers 100 to 9223372036854775807 for")
+  })
+}
+
+test "a question that nobody is asked is mentioned, but isn't a difference" with scenarios {
+  with_tool(() => {
+    write_file("a", "question a: A\ntext")
+    write_file("b", "question a: A\ntext\nskip to end\nquestion b: B\ntext")
+    result = run_command("compare a b")
+    expect result.exit_code == 0
+    expect result.stdout.contains("of nobody:\n   Only online has \"B\" (online b)\n\nSame")
+  })
+}

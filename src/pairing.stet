@@ -46,6 +46,16 @@ pub fn Questionnaire.question(self, version: Version, topic: Topic) -> read Ques
   @questions(version)[@position(version, topic)]
 }
 
+// Returns the topic's position in a version. If only the other one has it, returns where it would
+// go: just after the nearest paired question that it follows.
+pub fn Questionnaire.place_for(self, version: Version, topic: Topic) -> Size {
+  if @has(version, topic) { return @position(version, topic) }
+
+  earlier = @questions(version.other())[..@position(version.other(), topic)]
+  previous = earlier.last_where(question => @has(version, question.topic)) else return 0
+  @position(version, previous.topic) + 1
+}
+
 // Returns every topic, with the answers that either version offers for it. They're in the paper
 // form's order, and a topic that's only online follows the one that it follows there.
 pub fn Questionnaire.offers(self) -> Map<Topic, Offer> {

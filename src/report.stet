@@ -3,7 +3,7 @@ import printf
 import ./comparison { Finding }
 import ./examples { Difference, Example }
 import ./explanations { Explainer, Explanation }
-import ./forms { Form, Question, Topic }
+import ./forms { Form, Kind, Question, Test, Topic }
 import ./interviews { Answer, Route }
 import ./lines { quote }
 import ./pairing { Both, Questionnaire, Version }
@@ -57,6 +57,7 @@ pub fn differences(versions: Questionnaire, findings: [Finding], limit: Size) ->
   }
 
   var report = Report {}, shown = 0, undecided = List<Text>(), hidden = List<Text>()
+  var harmless = List<Text>()
   for finding in findings {
     summary = summary_of(versions, finding.difference)
     match finding.outcome {
@@ -69,10 +70,11 @@ pub fn differences(versions: Questionnaire, findings: [Finding], limit: Size) ->
       }
       :undecided => undecided.push(summary)
       :hidden => hidden.push(summary)
-      :affects_nobody => {}
+      :affects_nobody => harmless.push(summary)
     }
   }
 
+  report.list("Harmless, because that version asks the question of nobody:", harmless)
   report.list("Undecided, because they're too large to check (try a higher --limit):", undecided)
   report.list("Undecided until the missing answers on the way to them are added:", hidden)
   report.conclude(shown, undecided.size + hidden.size)
@@ -102,6 +104,18 @@ fn summary_of(versions: Questionnaire, difference: Difference) -> Text {
     :skipped(asked_in, topic) => {
       "{asked_in.title} asks, but {asked_in.other().name} skips, {name_of(versions, topic)}"
     }
+    :missing_question(only_in, topic) => "Only {only_in.name} has {name_of(versions, topic)}"
+    :missing_answer(only_in, topic, test) => {
+      "Only {only_in.name} offers {test_text(versions, topic, test)} for {name_of(versions, topic)}"
+    }
+  }
+}
+
+fn test_text(versions: Questionnaire, topic: Topic, test: Test) -> Text {
+  match test {
+    :includes(key) => choice_text(versions, topic, key)
+    :within(span) => if span.low == span.high { "{span.low}" } else { "{span.low} to {span.high}" }
+    :anything => "an answer"
   }
 }
 
@@ -123,6 +137,22 @@ fn Report.details(
       explanation = explainers.of(version).explain(versions.position(version, topic))
       @explanation("   {version.title} asks it", explanation)
     }
+    :missing_question(only_in, topic) => {
+      explanation = explainers.of(only_in).explain(versions.position(only_in, topic))
+      @explanation("   {only_in.title} asks it", explanation)
+      for kind in Kind.all {
+        namesake = Topic { ..topic, kind }
+        if not versions.has(only_in.other(), namesake) or versions.has(only_in, namesake) {
+          continue
+        }
+
+        label = versions.question(only_in.other(), namesake).label
+        @line(
+          "   {only_in.other().title} {label} has the same wording, but takes {kind.description}"
+        )
+      }
+    }
+    :missing_answer(..) => {}
   }
 }
 

@@ -46,15 +46,19 @@ fn Search.find(self, edit store: Store, difference: Difference) -> Outcome {
   affected = @affected(edit store, difference)
   if affected == :nobody { return :affects_nobody }
 
-  group = some_unstuck(edit store, affected, @on_the_way(difference))
+  group = @getting_there(edit store, difference, affected)
   if group == :nobody { return :hidden }
 
   example = Example.of(@versions, difference, @space.member(store, group))
   :shown(example else panic("the diagrams agree with the interviews"))
 }
 
+fn Search.reach(self, version: Version, topic: Topic) -> Reach {
+  @reaches.of(version)[@versions.position(version, topic)]
+}
+
 fn Search.audience(self, version: Version, topic: Topic) -> Group {
-  known(@reaches.of(version)[@versions.position(version, topic)].audience)
+  known(@reach(version, topic).audience)
 }
 
 // Returns the people whom the rules would bring to the difference, if nobody got stuck.
@@ -63,12 +67,43 @@ fn Search.affected(self, edit store: Store, difference: Difference) -> Group {
     :skipped(asked_in, topic) => {
       store.without(@audience(asked_in, topic), @audience(asked_in.other(), topic))
     }
+    :missing_question(only_in, topic) => @audience(only_in, topic)
+    :missing_answer(only_in, topic, test) => {
+      passing = @space.passing(edit store, topic, test)
+      store.both(@audience(only_in, topic), passing)
+    }
   }
 }
 
-// Returns the questions that an example mustn't get stuck at.
-fn Search.on_the_way(self, difference: Difference) -> List<Reach> {
-  Version.all.flat_map(version => copy @reaches.of(version)[..difference.stop(@versions, version)])
+// Returns some of the affected people who aren't stuck before the difference, or nobody if all are.
+//
+// What's missing from one version is best shown by somebody who gets to its place in both. Failing
+// that, it's enough that they get there in the version that has it.
+fn Search.getting_there(self, edit store: Store, difference: Difference, affected: Group) -> Group {
+  match difference {
+    :skipped(..) => {
+      on_the_way = Version.all.flat_map(version => copy @before_stop(difference, version))
+      some_unstuck(edit store, affected, on_the_way)
+    }
+    :missing_question(only_in, topic) | :missing_answer(only_in, topic, _) => {
+      other = only_in.other()
+      here = @before_stop(difference, only_in)
+      there = @reaches.of(other)[..@versions.place_for(other, topic)]
+      asked_in_both = if @versions.has(other, topic) {
+        // If that audience is too large, it shouldn't hide a missing answer.
+        store.both(affected, @reach(other, topic).audience else :everybody)
+      } else {
+        affected
+      }
+
+      best = some_unstuck(edit store, asked_in_both, here + there)
+      if best != :nobody { best } else { some_unstuck(edit store, affected, here) }
+    }
+  }
+}
+
+fn Search.before_stop(self, difference: Difference, version: Version) -> [Reach] {
+  @reaches.of(version)[..difference.stop(@versions, version)]
 }
 
 // Returns some of the group's people who aren't stuck at any of the questions, or nobody if all
