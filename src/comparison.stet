@@ -1,4 +1,5 @@
 // Lists every way in which the two versions might differ, and examines each.
+import diff
 import ./diagrams { Store }
 import ./examples { Difference }
 import ./forms { Topic }
@@ -21,6 +22,12 @@ pub fn compare(versions: Questionnaire, limit: Size) -> List<Finding> {
     }
   }
 
+  for moved in moved_topics(versions) {
+    if find_reordering(edit store, search, versions, moved, findings) is some(finding) {
+      findings.push(finding)
+    }
+  }
+
   findings
 }
 
@@ -38,4 +45,50 @@ fn possible_differences(versions: Questionnaire, topic: Topic) -> List<Differenc
   }
 
   differences
+}
+
+fn paired_topics(versions: Questionnaire, version: Version) -> List<Topic> {
+  topics = versions.questions(version).map(question => question.topic)
+  topics.filter(topic => versions.has(version.other(), topic))
+}
+
+// Returns a few topics without which the rest are in the same order in both versions.
+fn moved_topics(versions: Questionnaire) -> List<Topic> {
+  on_paper = paired_topics(versions, :paper)
+  diff.items(on_paper, paired_topics(versions, :online)).filter_map(change => {
+    if change is :removed(index) { on_paper[index] } else { none }
+  })
+}
+
+// A question that has moved past fifty others is one mistake, so this returns just one finding for
+// it: the first that has an example, or else one that's undecided.
+fn find_reordering(
+  edit store: Store,
+  search: Search,
+  versions: Questionnaire,
+  moved: Topic,
+  earlier: [Finding],
+) -> Finding? {
+  var unsettled: Finding? = none
+  for question in versions.questions(:paper) {
+    difference = reordering(versions, moved, question.topic) else continue
+    outcome = search.examine(edit store, difference)
+    if outcome is :affects_nobody or earlier.any(finding => finding.difference == difference) {
+      continue
+    }
+
+    if outcome is :shown(_) { return Finding { difference, outcome } }
+    if unsettled is none { unsettled = Finding { difference, outcome } }
+  }
+
+  unsettled
+}
+
+// Returns none unless both versions have the other topic, on opposite sides of the moved one.
+fn reordering(versions: Questionnaire, moved: Topic, other: Topic) -> Difference? {
+  if not versions.has(:online, other) { return none }
+  is_first_on_paper = versions.position(:paper, moved) < versions.position(:paper, other)
+  is_first_online = versions.position(:online, moved) < versions.position(:online, other)
+  if is_first_on_paper == is_first_online { return none }
+  if is_first_on_paper { :reordered(moved, other) } else { :reordered(other, moved) }
 }

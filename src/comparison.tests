@@ -71,6 +71,16 @@ fn met_by(versions: Questionnaire, respondent: Respondent) -> List<Difference> {
     }
   }
 
+  on_paper = transcript(versions, :paper, respondent).asked
+  online = transcript(versions, :online, respondent).asked
+  for index, first in on_paper {
+    for second in on_paper[index + 1..] {
+      if online.find(first) is some(a) and online.find(second) is some(b) and b < a {
+        met.push(:reordered(first, second))
+      }
+    }
+  }
+
   met
 }
 
@@ -107,12 +117,24 @@ fn shown(findings: [Finding]) -> Set<Difference> {
   )
 }
 
+// A question that has moved is only reported once, however many it has passed.
+fn stands_for(reported: Difference, met: Difference) -> Bool {
+  if reported is :reordered(..) and met is :reordered(..) {
+    return reported.topics().any(topic => met.topics().has(topic))
+  }
+
+  reported == met
+}
+
 test "a difference is shown just when somebody meets it" (
   sketches: List<Sketch>,
   edits: List<Edit>,
 ) {
   versions = edited(sketches, edits)
-  expect shown(compare(versions, 100_000)) == met_by_anybody(versions)
+  found = shown(compare(versions, 100_000))
+  met = met_by_anybody(versions)
+  expect met.has_all(found)
+  for difference in met { expect found.any(other => stands_for(other, difference)) }
 }
 
 // Tries every way to fill in the answers that the example leaves out.
@@ -166,7 +188,8 @@ test "a low limit leaves things undecided, but never wrong" (
   expect met.has_all(shown(findings))
   for difference in met {
     expect findings.any(
-      finding => finding.difference == difference and finding.outcome is :shown(_) | :undecided
+      finding => stands_for(finding.difference, difference)
+        and finding.outcome is :shown(_) | :undecided
     )
   }
 }
@@ -196,4 +219,31 @@ test "many follow-up questions that each lack a choice aren't too large" {
   findings = compared(start + paper + last, "{start}{online}{last}show if gate has \"7\"")
   expect findings.all(finding => finding.outcome is :shown(_))
   expect findings.count(finding => finding.difference is :skipped(..)) == 1
+}
+
+test "without findings, everybody has the same interview" (
+  sketches: List<Sketch>,
+  edits: List<Edit>,
+) {
+  versions = edited(sketches, edits)
+  if compare(versions, 100_000).any(finding => finding.outcome is not :affects_nobody) { return }
+  for respondent in samples.everybody() {
+    paper = transcript(versions, :paper, respondent)
+    online = transcript(versions, :online, respondent)
+    expect paper.asked == online.asked and (paper.stuck_at is none) == (online.stuck_at is none)
+  }
+}
+
+test "a question that has moved past several others is one finding" {
+  others = "question b: B\ntext\nquestion c: C\ntext\nquestion d: D\ntext\n"
+  findings = compared("question a: A\ntext\n{others}", "{others}question a: A\ntext")
+  expect findings.map(finding => finding.difference.topics().map(topic => topic.key))
+    == [["a", "b"]]
+}
+
+test "the order of questions that nobody is asked together doesn't matter" {
+  age = "question age: Age\nnumber 0 to 120\n"
+  school = "question school: School\nshow if age < 15\ntext\n"
+  work = "question work: Work\nshow if age >= 15\ntext\n"
+  expect compared(age + school + work, age + work + school).is_empty()
 }

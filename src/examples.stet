@@ -11,6 +11,8 @@ pub type Difference =
   | missing_question(only_in: Version, topic: Topic)
   // A choice, or a span of numbers.
   | missing_answer(only_in: Version, topic: Topic, answers: Test)
+  // The paper form asks `first` before `second`, and the online one asks it after.
+  | reordered(first: Topic, second: Topic)
 
 pub type Example {
   // Only the answers that decide the routes.
@@ -39,6 +41,7 @@ pub fn Example.of(
 pub fn Difference.topics(self) -> List<Topic> {
   match self {
     :skipped(_, topic) | :missing_question(_, topic) | :missing_answer(_, topic, _) => [topic]
+    :reordered(first, second) => [first, second]
   }
 }
 
@@ -48,6 +51,9 @@ pub fn Difference.stop(self, versions: Questionnaire, version: Version) -> Size 
     :skipped(_, topic) => versions.position(version, topic)
     :missing_question(_, topic) => versions.place_for(version, topic)
     :missing_answer(_, topic, _) => versions.position(version, topic) + 1
+    :reordered(first, second) => {
+      max(versions.position(version, first), versions.position(version, second))
+    }
   }
 }
 
@@ -112,6 +118,12 @@ fn Example.shows(self, versions: Questionnaire, difference: Difference) -> Bool 
       @routes.of(only_in).answered.has(versions.position(only_in, topic))
         and interviews.passes(answer, test)
         and not interviews.is_offered(versions.question(only_in.other(), topic).offer, answer)
+    }
+    :reordered(first, second) => {
+      @routes.paper.answered.has(versions.position(:paper, first))
+        and @routes.paper.ending == :reaches(versions.position(:paper, second))
+        and @routes.online.answered.has(versions.position(:online, second))
+        and @routes.online.ending == :reaches(versions.position(:online, first))
     }
   }
 }

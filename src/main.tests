@@ -134,3 +134,19 @@ test "a question that nobody is asked is mentioned, but isn't a difference" with
     expect result.stdout.contains("of nobody:\n   Only online has \"B\" (online b)\n\nSame")
   })
 }
+
+test "questions in another order are reported" with scenarios {
+  with_tool(() => {
+    write_file("a", "question a: A\ntext\nquestion b: B\ntext")
+    write_file("b", "question b: B\ntext\nquestion a: A\ntext")
+    expect run_command("compare a b").stdout == """
+      1. Paper asks "A" (paper a, online a) before "B" (paper b, online b), but online after
+         Example respondent: anybody
+         Paper path:  [a] > [b]
+         Online path: [b] > [a]
+
+      Different: 1 difference found.
+
+      """
+  })
+}

@@ -108,6 +108,9 @@ fn summary_of(versions: Questionnaire, difference: Difference) -> Text {
     :missing_answer(only_in, topic, test) => {
       "Only {only_in.name} offers {test_text(versions, topic, test)} for {name_of(versions, topic)}"
     }
+    :reordered(first, second) => {
+      "Paper asks {name_of(versions, first)} before {name_of(versions, second)}, but online after"
+    }
   }
 }
 
@@ -152,7 +155,7 @@ fn Report.details(
         )
       }
     }
-    :missing_answer(..) => {}
+    :missing_answer(..) | :reordered(..) => {}
   }
 }
 

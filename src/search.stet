@@ -72,6 +72,12 @@ fn Search.affected(self, edit store: Store, difference: Difference) -> Group {
       passing = @space.passing(edit store, topic, test)
       store.both(@audience(only_in, topic), passing)
     }
+    :reordered(first, second) => store.all_of([
+      @audience(:paper, first),
+      @audience(:paper, second),
+      @audience(:online, first),
+      @audience(:online, second),
+    ])
   }
 }
 
@@ -81,7 +87,7 @@ fn Search.affected(self, edit store: Store, difference: Difference) -> Group {
 // that, it's enough that they get there in the version that has it.
 fn Search.getting_there(self, edit store: Store, difference: Difference, affected: Group) -> Group {
   match difference {
-    :skipped(..) => {
+    :skipped(..) | :reordered(..) => {
       on_the_way = Version.all.flat_map(version => copy @before_stop(difference, version))
       some_unstuck(edit store, affected, on_the_way)
     }
