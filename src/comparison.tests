@@ -247,3 +247,23 @@ test "the order of questions that nobody is asked together doesn't matter" {
   work = "question work: Work\nshow if age >= 15\ntext\n"
   expect compared(age + school + work, age + work + school).is_empty()
 }
+
+test "an example takes the short way round" {
+  start = """
+    question home: Home
+      ( ) House
+      ( ) Tent
+      skip to last if home is "Tent"
+    question rooms: Rooms
+      text
+    question heat: Heating
+      text
+    question last: Last
+      text
+
+    """
+  [finding] = compared(start, "{start}question extra: Extra\ntext") else panic("one is missing")
+  :shown(example) = finding.outcome else panic("everybody is asked it")
+  expect example.answers.values() == [Answer.one_choice("tent")]
+  expect example.routes.online.answered.keys() == [0, 3]
+}

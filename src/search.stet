@@ -1,6 +1,6 @@
 // Looks for a respondent who shows a given difference, among all possible respondents.
 import ./audiences { Audience, known }
-import ./diagrams { Group, Store }
+import ./diagrams { Group, Store, TooLarge }
 import ./examples { Difference, Example }
 import ./forms { Form, Topic }
 import ./pairing { Both, Questionnaire, Version }
@@ -49,7 +49,8 @@ fn Search.find(self, edit store: Store, difference: Difference) -> Outcome {
   group = @getting_there(edit store, difference, affected)
   if group == :nobody { return :hidden }
 
-  example = Example.of(@versions, difference, @space.member(store, group))
+  briefest = @briefest(edit store, difference, group)
+  example = Example.of(@versions, difference, @space.member(store, briefest))
   :shown(example else panic("the diagrams agree with the interviews"))
 }
 
@@ -106,6 +107,27 @@ fn Search.getting_there(self, edit store: Store, difference: Difference, affecte
       if best != :nobody { best } else { some_unstuck(edit store, affected, here) }
     }
   }
+}
+
+// Narrows the group to people with short interviews, by avoiding each question on the way that can
+// still be avoided. Questions with the same audience go together, and the largest such set is
+// first.
+fn Search.briefest(self, edit store: Store, difference: Difference, group: Group) -> Group {
+  var question_counts = Map<Group, Int>()
+  for version in Version.all {
+    for reach in @before_stop(difference, version) {
+      if reach.audience is some(audience) { question_counts.increment(audience) }
+    }
+  }
+
+  var briefest = group
+  for (audience, _) in question_counts.into_list().sorted_by(((_, count)) => -count) {
+    // A longer example is better than none.
+    spared = store.without(briefest, audience) catch TooLarge {} { break }
+    if spared != :nobody { briefest = spared }
+  }
+
+  briefest
 }
 
 fn Search.before_stop(self, difference: Difference, version: Version) -> [Reach] {
