@@ -138,14 +138,20 @@ fn Search.before_stop(self, difference: Difference, version: Version) -> [Reach]
 // are.
 //
 // Somebody is stuck if their answer isn't offered and they're asked for it. Tracking both for every
-// question can be exponential, so this first wants an offered answer whether it's asked for or not,
-// and only tracks the questions for which that leaves nobody.
+// question can be exponential, so this first settles for people with an offered answer, or else for
+// those who aren't asked. It only tracks the questions for which that leaves nobody.
 fn some_unstuck(edit store: Store, group: Group, questions: [Reach]) -> Group {
   var possible = group, untracked = questions.filter(reach => reach.not_offered != Group.nobody)
   while possible != :nobody {
     var narrowed = possible, obstacle: Size? = none
     for index, reach in reverse untracked {
-      narrowed = store.without(narrowed, known(reach.not_offered))
+      offered = store.without(narrowed, known(reach.not_offered))
+      narrowed = if offered != :nobody {
+        offered
+      } else {
+        store.without(narrowed, known(reach.audience))
+      }
+
       if narrowed == :nobody {
         obstacle = index
         break

@@ -1,0 +1,78 @@
+#!/usr/bin/env python3
+"""Runs the built program on forms that are long, wide or exponentially hard."""
+import os
+import subprocess
+import time
+
+
+def compare(name, paper, online, exit_code, conclusion):
+    for file, lines in ("paper", paper), ("online", online):
+        with open(file, "w") as out:
+            out.write("\n".join(lines))
+    start = time.monotonic()
+    run = subprocess.run(
+        [os.environ["PROGRAM"], "compare", "paper", "online"], capture_output=True, text=True
+    )
+    print(f"{name}: {time.monotonic() - start:.1f} s")
+    assert (run.returncode, run.stderr) == (exit_code, ""), (name, run.returncode, run.stderr)
+    assert run.stdout.splitlines()[-1].startswith(conclusion), (name, run.stdout[-300:])
+    return run.stdout
+
+
+def yes_no(label, *rules):
+    return [f"question {label}: About {label}?", "( ) Yes", "( ) No", *rules]
+
+
+def census(sections, youngest_online):
+    """Each section of ten questions is for adults who say yes to its first."""
+    paper = ["question age: Age", "number 0 to 120"]
+    online = paper.copy()
+    for s in range(sections):
+        after = f"s{s + 1}" if s + 1 < sections else "end"
+        paper += [f"question s{s}: Section {s}", "text", f"skip to {after} if age < 15"]
+        online += [f"question s{s}: Section {s}", "text"]
+        paper += yes_no(f"gate{s}", f'skip to {after} if gate{s} is "No"')
+        online += yes_no(f"gate{s}", f"show if age >= {youngest_online}")
+        for q in range(8):
+            paper += yes_no(f"q{s}.{q}")
+            online += yes_no(f"q{s}.{q}", f'show if gate{s} is "Yes"')
+    return paper, online
+
+
+compare("10,000 questions, the same", *census(1000, 15), 0, "Same")
+compare("2,000 questions, most different", *census(200, 16), 1, "Different: 1,800 differences found.")
+
+paper, online = [], []
+for q in range(500):
+    paper += yes_no(f"q{q}", f'skip to end if q{q} is "No"')
+    online += yes_no(f"q{q}", f'show if q{q - 1} is "Yes"' if q else "")
+compare("500 ways out", paper, online, 0, "Same")
+
+jobs = ["question job: Job"] + [f"( ) Job {n}" for n in range(30_000)]
+compare("30,000 choices", jobs, jobs[:-1], 1, "Different: 1 difference found.")
+
+plain = [yes_no(f"q{q}") for q in range(1000)]
+compare("reversed", sum(plain, []), sum(plain[::-1], []), 1, "Different: 999 differences found.")
+
+# Matching up two lists of answers takes a diagram of about 2^40 nodes.
+start = sum((yes_no(f"{side}{n}") for side in "ab" for n in range(40)), [])
+matched = " or ".join(f'a{n} is "Yes" and b{n} is "Yes"' for n in range(40))
+hard = start + yes_no("hard", f"show if {matched}")
+compare("too large", hard, hard, 3, "Undecided: 0 differences found, 2 undecided.")
+output = compare(
+    "too large, but not all of it",
+    hard + yes_no("easy"),
+    hard + yes_no("easy", 'show if a0 is "Yes"'),
+    1,
+    "Different: 1 difference found, 2 undecided.",
+)
+assert output.startswith('1. Paper asks, but online skips, "About easy?"'), output
+
+# Nobody can answer a follow-up in both versions, so each example has to avoid the others.
+gates = ["question gate: Gate"] + [f"[ ] {n}" for n in range(100)]
+paper, online = gates.copy(), gates.copy()
+for n in range(100):
+    follow_up = [f"question q{n}: About {n}?", f'show if gate has "{n}"']
+    paper += [*follow_up, "( ) Yes", "( ) No"]
+    online += [*follow_up, "( ) Y", "( ) N"]
+compare("no shared choices", paper, online, 1, "Different: 400 differences found.")
