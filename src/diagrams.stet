@@ -21,12 +21,22 @@ pub data TooLarge {}
 const tasks_that_fit = 16
 
 pub type Store {
-  // A node comes after its children.
   nodes: List<Node> = [],
   positions: Map<Node, Size> = Map(),
   known: Map<(Operation, Group, Group), Group> = Map(),
   limit: Size,
   steps_left: Size,
+}
+  // A node comes after its children.
+  claim every position, node in @nodes {
+    is_among(node.at_most, position) and is_among(node.above, position)
+  }
+  claim every node, position in @positions { @nodes.get(position) == node }
+  // A remembered result is right.
+  claim every key, group in @known { is_result(@nodes, key.0, key.1, key.2, group) }
+
+fn is_among(group: Group, node_count: Int) -> Bool {
+  if group is :node(position) { position < node_count } else { true }
 }
 
 // No task takes more than `limit` steps, each of which makes a node at most.
@@ -50,19 +60,47 @@ pub fn Store.attempt<T>(edit self, task: fn(edit Store) -> T fails TooLarge) -> 
 
 // Goes back to an earlier `size()`. Groups that were made since then mustn't be used again.
 pub fn Store.shrink_to(edit self, size: Size) {
+  claim @nodes.size == min(size, old @nodes.size) and extends(old @nodes, @nodes)
+
   @known = Map()
   while @nodes.size > size and @nodes.pop() is some(node) { @positions.swap_remove(node) }
 }
 
 // Returns the points whose variable is at most the bound.
 pub fn Store.at_most(edit self, variable: Size, bound: Int) -> Group {
+  claim if succeeds {
+    every point: [Int] {
+      has(@nodes, result, point) == (value(point, variable) <= bound)
+    }
+  }
+
   @take_step()
   @add(Node { variable, bound, at_most: :everybody, above: :nobody })
 }
 
-pub fn Store.both(edit self, a: Group, b: Group) -> Group { @combine(:both, a, b) }
-pub fn Store.either(edit self, a: Group, b: Group) -> Group { @combine(:either, a, b) }
-pub fn Store.without(edit self, a: Group, b: Group) -> Group { @combine(:without, a, b) }
+pub fn Store.both(edit self, a: Group, b: Group) -> Group {
+  claim if succeeds {
+    is_result(@nodes, :both, a, b, result) and extends(@nodes, old @nodes)
+  }
+
+  @combine(:both, a, b)
+}
+
+pub fn Store.either(edit self, a: Group, b: Group) -> Group {
+  claim if succeeds {
+    is_result(@nodes, :either, a, b, result) and extends(@nodes, old @nodes)
+  }
+
+  @combine(:either, a, b)
+}
+
+pub fn Store.without(edit self, a: Group, b: Group) -> Group {
+  claim if succeeds {
+    is_result(@nodes, :without, a, b, result) and extends(@nodes, old @nodes)
+  }
+
+  @combine(:without, a, b)
+}
 
 // Lists tend to be in the order of their variables. Working backward then adds each group on top of
 // the result so far, without rebuilding it.
@@ -79,11 +117,18 @@ pub fn Store.any_of(edit self, groups: [Group]) -> Group {
 }
 
 fn Store.combine(edit self, operation: Operation, a: Group, b: Group) -> Group {
+  require is_among(a, @nodes.size), is_among(b, @nodes.size)
+  claim extends(@nodes, old @nodes)
+  claim if succeeds { is_result(@nodes, operation, a, b, result) }
+
   @merge(operation, a, b) catch TooDeep {} { fail TooLarge {} }
 }
 
 fn Store.merge(edit self, operation: Operation, a: Group, b: Group) -> Group {
   max_depth 4096  // Keeps the recursion within the stack.
+  proved require is_among(a, @nodes.size), is_among(b, @nodes.size)
+  claim extends(@nodes, old @nodes)
+  claim if succeeds { is_result(@nodes, operation, a, b, result) }
 
   if shortcut(operation, a, b) is some(group) { return group }
   if @known.get((operation, a, b)) is some(group) { return group }
@@ -92,9 +137,16 @@ fn Store.merge(edit self, operation: Operation, a: Group, b: Group) -> Group {
   (variable, bound) = @first_split(a, b)
   (a_at_most, a_above) = @split(a, variable, bound)
   (b_at_most, b_above) = @split(b, variable, bound)
+  spec at_start = @nodes
   at_most = @merge(operation, a_at_most, b_at_most)
+  spec after_first = @nodes
   above = @merge(operation, a_above, b_above)
+  spec after_second = @nodes
   group = @add(Node { variable, bound, at_most, above })
+  proof meanings_are_kept(after_first, at_start)
+  proof meanings_are_kept(after_second, after_first)
+  proof meanings_are_kept(@nodes, after_second)
+  prove is_result(@nodes, operation, a, b, group)
   @known[(operation, a, b)] = group
   group
 }
@@ -129,6 +181,13 @@ fn Node.rank(self) -> (Size, Int) { (@variable, @bound) }
 
 // Returns what the group comes to when the variable is at most the bound, and when it's above.
 fn Store.split(self, group: Group, variable: Size, bound: Int) -> (Group, Group) {
+  proved require is_among(group, @nodes.size)
+  claim is_among(result.0, @nodes.size) and is_among(result.1, @nodes.size)
+  claim every point: [Int] {
+    has(@nodes, group, point)
+      == has(@nodes, if value(point, variable) <= bound { result.0 } else { result.1 }, point)
+  }
+
   :node(position) = group else return (group, group)
   node = @nodes[position]
   if node.variable != variable or node.bound < bound { return (group, group) }
@@ -136,12 +195,78 @@ fn Store.split(self, group: Group, variable: Size, bound: Int) -> (Group, Group)
 }
 
 fn Store.add(edit self, node: Node) -> Group {
+  proved require is_among(node.at_most, @nodes.size), is_among(node.above, @nodes.size)
+  claim extends(@nodes, old @nodes) and is_among(result, @nodes.size)
+  claim every point: [Int] {
+    has(@nodes, result, point) == has(
+      old @nodes,
+      if value(point, node.variable) <= node.bound { node.at_most } else { node.above },
+      point,
+    )
+  }
+
   // A bound with the same group on both sides of it is redundant.
   if @split(node.above, node.variable, node.bound).0 == node.at_most { return node.above }
   if @positions.get(node) is some(position) { return :node(position) }
 
   position = @nodes.size
   @nodes.push(node)
+  proof meanings_are_kept(@nodes, old @nodes)
   @positions[node] = position
   :node(position)
+}
+
+// Says what a diagram means: whether the point is in the group.
+spec fn has(nodes: [Node], group: Group, point: [Int]) -> Bool {
+  decreases if group is :node(position) { position + 1 } else { 0 }
+
+  :node(position) = group else return group == :everybody
+  node = nodes.get(position) else return false
+  next = if value(point, node.variable) <= node.bound { node.at_most } else { node.above }
+  is_among(next, position) and has(nodes, next, point)
+}
+
+spec fn value(point: [Int], variable: Size) -> Int { point.get(variable) else 0 }
+
+spec fn keeps(operation: Operation, is_in_a: Bool, is_in_b: Bool) -> Bool {
+  match operation {
+    :both => is_in_a and is_in_b
+    :either => is_in_a or is_in_b
+    :without => is_in_a and not is_in_b
+  }
+}
+
+spec fn is_result(nodes: [Node], operation: Operation, a: Group, b: Group, group: Group) -> Bool {
+  is_among(a, nodes.size)
+    and is_among(b, nodes.size)
+    and is_among(group, nodes.size)
+    and every point: [Int] {
+      has(nodes, group, point) == keeps(operation, has(nodes, a, point), has(nodes, b, point))
+    }
+}
+
+spec fn extends(nodes: [Node], earlier: [Node]) -> Bool {
+  earlier.size <= nodes.size and every i in 0..earlier.size { nodes[i] == earlier[i] }
+}
+
+// More nodes don't change what a group means.
+proof fn meaning_is_kept(nodes: [Node], earlier: [Node], group: Group, point: [Int]) {
+  require extends(nodes, earlier), is_among(group, earlier.size)
+  claim has(nodes, group, point) == has(earlier, group, point)
+  decreases if group is :node(position) { position + 1 } else { 0 }
+
+  if group is :node(position) {
+    node = earlier[position]
+    if is_among(node.at_most, position) { meaning_is_kept(nodes, earlier, node.at_most, point) }
+    if is_among(node.above, position) { meaning_is_kept(nodes, earlier, node.above, point) }
+  }
+}
+
+proof fn meanings_are_kept(nodes: [Node], earlier: [Node]) {
+  require extends(nodes, earlier)
+  claim every group: Group, point: [Int] {
+    if is_among(group, earlier.size) { has(nodes, group, point) == has(earlier, group, point) }
+  } by {
+    if is_among(group, earlier.size) { meaning_is_kept(nodes, earlier, group, point) }
+  }
 }
