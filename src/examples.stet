@@ -26,6 +26,23 @@ pub fn Example.of(
   difference: Difference,
   respondent: Respondent,
 ) -> Example? {
+  claim if result is some(example) {
+    example.shows(versions, difference)
+      and example.gives_only_asked_answers(versions)
+      and interviews.walk(
+        versions.forms.paper,
+        example.answers,
+        difference.stop(versions, :paper),
+      ) returns paper
+      and interviews.walk(
+        versions.forms.online,
+        example.answers,
+        difference.stop(versions, :online),
+      ) returns online
+      and identical(example.routes.paper, paper)
+      and identical(example.routes.online, online)
+  }
+
   whole = try interview(versions, difference, respondent)
   var deciding = Set<Topic>()
   if difference is :missing_answer(_, topic, _) { _ = deciding.add(topic) }
@@ -35,7 +52,8 @@ pub fn Example.of(
 
   answers = respondent.filter((topic, _) => deciding.has(topic))
   example = Example { answers, routes: try interview(versions, difference, answers) }
-  if example.shows(versions, difference) { example } else { none }
+  is_true = example.shows(versions, difference) and example.gives_only_asked_answers(versions)
+  if is_true { example } else { none }
 }
 
 pub fn Difference.topics(self) -> List<Topic> {
@@ -100,6 +118,12 @@ fn add_tested(edit positions: Set<Size>, condition: Condition) {
     :opposite(inner) => add_tested(edit positions, inner)
     :all_of(parts) | :any_of(parts) => for part in parts { add_tested(edit positions, part) }
   }
+}
+
+fn Example.gives_only_asked_answers(self, versions: Questionnaire) -> Bool {
+  @answers.all((topic, _) => Version.all.any(version => {
+    versions.has(version, topic) and @routes.of(version).asks(versions.position(version, topic))
+  }))
 }
 
 fn Example.shows(self, versions: Questionnaire, difference: Difference) -> Bool {

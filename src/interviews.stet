@@ -19,11 +19,25 @@ pub type Ending =
 
 pub data Route { answered: Answered, ending: Ending }
 
+// Returns whether the respondent has given an answer to the question, offered or not.
+pub fn Route.asks(self, position: Size) -> Bool {
+  @answered.has(position) or @ending == :stuck_at(position)
+}
+
 // A rule tested an answer that the respondent left out, so they have no single route.
 pub data AnswerNeeded { question: Size }
 
 // Follows the respondent until they're about to be asked a question at `stop` or later.
 pub fn walk(form: Form, respondent: Respondent, stop: Size) -> Route {
+  // The rules see nothing but `answered`, and that holds just what the respondent said.
+  claim if succeeds {
+    every position, answer in result.answered {
+      position < stop
+        and form.questions.get(position) is some(question)
+        and answer == respondent.get(question.topic)
+    }
+  }
+
   var answered: Answered = Map(), position: Size = 0
   while position < form.questions.size {
     question = form.questions[position]
