@@ -85,7 +85,9 @@ test "a comparison that's too large is undecided" with scenarios {
   with_tool(() => {
     result = run_command("compare paper paper --limit 1")
     expect result.exit_code == 3
-    expect result.stdout.starts_with("Undecided, because they're too large to check")
+    expect result.stdout.starts_with(
+      "These possible differences are undecided, as they're too large"
+    )
     expect result.stdout.contains("\nUndecided: 0 differences found, ")
   })
 }
@@ -148,5 +150,19 @@ test "questions in another order are reported" with scenarios {
       Different: 1 difference found.
 
       """
+  })
+}
+
+test "a possible difference that nobody can get to is undecided" with scenarios {
+  with_tool(() => {
+    write_file("a", "question a: A\n( ) Yes\nquestion b: B\ntext")
+    write_file("b", "question a: A\n( ) Y\nskip to end\nquestion b: B\ntext")
+    expect run_command("compare a b").stdout.ends_with("""
+      These possible differences are undecided, as a missing answer comes first:
+         Paper asks, but online skips, "B" (paper b, online b)
+
+      Different: 2 differences found, 1 undecided.
+
+      """)
   })
 }

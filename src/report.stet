@@ -75,8 +75,11 @@ pub fn differences(versions: Questionnaire, findings: [Finding], limit: Size) ->
   }
 
   report.list("Harmless, because that version asks the question of nobody:", harmless)
-  report.list("Undecided, because they're too large to check (try a higher --limit):", undecided)
-  report.list("Undecided until the missing answers on the way to them are added:", hidden)
+  report.list(
+    "These possible differences are undecided, as they're too large (see --limit):",
+    undecided,
+  )
+  report.list("These possible differences are undecided, as a missing answer comes first:", hidden)
   report.conclude(shown, undecided.size + hidden.size)
   report
 }
