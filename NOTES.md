@@ -17,3 +17,20 @@
    with the same answers to choose from.
 5. A comparison too large to finish is marked undecided. It's never called the same or different,
    and it doesn't hide what can be decided.
+
+## Other rules
+- A question that's asked always gets an answer. Marking none of the `[ ]` choices counts as one.
+- A wording that's repeated in a form, such as "Please specify", is paired first with first, second
+  with second, and so on.
+- Questions with the same wording but different kinds of answer aren't a pair. Each is reported as
+  missing, with a pointer to the other.
+- Answers to unpaired questions are independent, so an example can give ones that don't fit together.
+- A question or a choice that only one version has is listed as harmless if that version asks the
+  question of nobody. It has no example, and doesn't make the versions different.
+- A possible difference is undecided if everybody it could affect is stopped by a missing answer first.
+- A change of order counts only if somebody is asked both questions in both versions. A question that
+  has moved is reported once, however many it has passed. The order of choices isn't compared.
+- Examples are short, but not always the shortest possible.
+- A question that's reached in more than 8 ways is explained only by the questions that it depends on.
+- A condition can be nested 1,000 deep. Work that chains more than 4,096 tests is undecided whatever
+  the limit, and so is what's left once about 16 pieces of work have each come near the limit.
