@@ -267,3 +267,36 @@ test "an example takes the short way round" {
   expect example.answers.values() == [Answer.one_choice("tent")]
   expect example.routes.online.answered.keys() == [0, 3]
 }
+
+// Only a child can get as far as the last question in both versions: they aren't asked about their
+// home online, so they can have the tent that spares them the question on rent on paper.
+test "finds somebody who gets past each missing answer by not being asked for it" {
+  paper = """
+    question age: Age
+      number 0 to 120
+    question home: Home
+      ( ) House
+      ( ) Tent
+    question rent: Rent
+      show if home is "House"
+      ( ) Yes
+    question last: Last
+      text
+    """
+  online = """
+    question age: Age
+      number 0 to 120
+    question home: Home
+      show if age >= 15
+      ( ) House
+    question rent: Rent
+      ( ) Y
+      skip to end
+    question last: Last
+      text
+    """
+  finding = compared(paper, online).last() else panic("they differ")
+  :shown(example) = finding.outcome else panic("somebody gets there")
+  expect finding.difference is :skipped(:paper, topic) and topic.key == "last"
+  expect example.answers.values().first_items(2) == [Answer.number(14), Answer.one_choice("tent")]
+}
