@@ -1,114 +1,13 @@
 // Compares the findings with what comes of interviewing every possible respondent.
 import ./examples { Example }
-import ./forms { Offer, Span, Test }
-import ./interviews { Answer, Respondent }
+import ./interviews { Answer }
+import ./model { Plan, met_by }
+import ./pairing { Both }
 import ./reader
-import ./samples { Jump, Rule, Sketch, Small }
+import ./samples { Edit, Sketch, Small }
 
-// Unrelated forms differ nearly everywhere, so the online form is the paper one with a few edits.
-type Edit =
-  | show(Small, Rule?)
-  | jump(Small, Jump)
-  | offer(Small, Small)
-  | swap(Small, Small)
-  | drop(Small)
-  | insert(Small, Sketch)
-
-fn edited(sketches: [Sketch], edits: [Edit]) -> Questionnaire {
-  var online = samples.distinct(sketches)
-  for change in edits.first_items(4) {
-    size = online.size
-    if size == 0 { break }
-    match change {
-      :show(at, rule) => online[at % size].shown_if = rule
-      :jump(at, jump) => online[at % size].jumps = [jump]
-      :offer(at, offer) => online[at % size].offer = offer
-      :swap(a, b) => online.swap(a % size, b % size)
-      :drop(at) => { _ = online.remove(at % size) }
-      :insert(at, sketch) => online.insert(at % size, sketch)
-    }
-  }
-
-  Questionnaire(samples.form_of(sketches), samples.form_of(online))
-}
-
-// One whole interview. `asked` includes a question that the respondent was stuck at.
-type Transcript { asked: List<Topic>, stuck_at: Size? }
-
-fn transcript(versions: Questionnaire, version: Version, respondent: Respondent) -> Transcript {
-  route = interviews.walk(versions.forms.of(version), respondent, 99)
-  var positions = route.answered.keys(), stuck_at: Size? = none
-  if route.ending is :stuck_at(position) {
-    positions.push(position)
-    stuck_at = position
-  }
-
-  Transcript { asked: positions.map(at => versions.questions(version)[at].topic), stuck_at }
-}
-
-// The differences that one person meets, from the README's definitions.
-fn met_by(versions: Questionnaire, respondent: Respondent) -> List<Difference> {
-  var met = List<Difference>()
-  for version in Version.all {
-    other = version.other()
-    here = transcript(versions, version, respondent)
-    there = transcript(versions, other, respondent)
-    for topic in here.asked {
-      if not versions.has(other, topic) {
-        met.push(:missing_question(version, topic))
-        continue
-      }
-
-      if respondent.get(topic) is some(answer) {
-        own = versions.question(version, topic).offer
-        for test in missing_parts(answer, own, versions.question(other, topic).offer) {
-          met.push(:missing_answer(version, topic, test))
-        }
-      }
-
-      gets_that_far = (there.stuck_at else 99) >= versions.position(other, topic)
-      if gets_that_far and not there.asked.has(topic) { met.push(:skipped(version, topic)) }
-    }
-  }
-
-  on_paper = transcript(versions, :paper, respondent).asked
-  online = transcript(versions, :online, respondent).asked
-  for index, first in on_paper {
-    for second in on_paper[index + 1..] {
-      if online.find(first) is some(a) and online.find(second) is some(b) and b < a {
-        met.push(:reordered(first, second))
-      }
-    }
-  }
-
-  met
-}
-
-// Returns what the second offer lacks of an answer that the first accepts.
-fn missing_parts(answer: Answer, own: Offer, other: Offer) -> List<Test> {
-  if not interviews.is_offered(own, answer) { return [] }
-  keys: List<Text> = match answer {
-    :one_choice(key) => [key]
-    :many_choices(marked) => marked
-    :number(number) => {
-      is_missing = List.filled_by(4, n => {
-        interviews.is_offered(own, :number(n)) and not interviews.is_offered(other, :number(n))
-      })
-
-      if not is_missing[number] { return [] }
-
-      var low = number, high = number
-      while is_missing.get(low - 1) == true { low -= 1 }
-      while is_missing.get(high + 1) == true { high += 1 }
-      return [:within(Span { low, high })]
-    }
-  }
-
-  keys.filter(key => not other.has_choice(key)).map(key => Test.includes(key))
-}
-
-fn met_by_anybody(versions: Questionnaire) -> Set<Difference> {
-  Set.of(samples.everybody().flat_map(respondent => met_by(versions, respondent)))
+fn met_by_anybody(plans: Both<Plan>) -> Set<Difference> {
+  Set.of(samples.everybody().flat_map(respondent => met_by(plans, respondent)))
 }
 
 fn shown(findings: [Finding]) -> Set<Difference> {
@@ -130,33 +29,33 @@ test "a difference is shown just when somebody meets it" (
   sketches: List<Sketch>,
   edits: List<Edit>,
 ) {
-  versions = edited(sketches, edits)
+  plans = samples.plans_of(sketches, edits)
+  versions = samples.versions_of(plans)
   found = shown(compare(versions, 100_000))
-  met = met_by_anybody(versions)
+  met = met_by_anybody(plans)
   expect met.has_all(found)
   for difference in met { expect found.any(other => stands_for(other, difference)) }
 }
 
 // Tries every way to fill in the answers that the example leaves out.
-fn expect_true_to_life(versions: Questionnaire, difference: Difference, example: Example) {
+fn expect_true_to_life(plans: Both<Plan>, difference: Difference, example: Example) {
   var tried = 0
   for respondent in samples.completions(example.answers) {
     is_offered = Version.all.all(version => example.routes.of(version).answered.all((at, _) => {
-      question = versions.questions(version)[at]
-      answer = respondent.get(question.topic) else return true
-      interviews.is_offered(question.offer, answer)
+      item = plans.of(version).items[at]
+      item.offered.has(respondent.get(item.topic) else return true)
     }))
 
     if not is_offered { continue }
 
     tried += 1
-    expect met_by(versions, respondent).has(difference)
+    expect met_by(plans, respondent).has(difference)
     for version in Version.all {
       route = example.routes.of(version)
       var positions = route.answered.keys()
       if route.ending is :reaches(last) | :stuck_at(last) { positions.push(last) }
-      topics = positions.map(at => versions.questions(version)[at].topic)
-      asked = transcript(versions, version, respondent).asked
+      topics = positions.map(at => plans.of(version).items[at].topic)
+      asked = plans.of(version).interview(respondent).asked
       expect topics
         == if route.ending is :reaches(_) { asked.first_items(topics.size) } else { asked[..] }
     }
@@ -169,10 +68,11 @@ test "an example takes its paths, whatever else it says" (
   sketches: List<Sketch>,
   edits: List<Edit>,
 ) {
-  versions = edited(sketches, edits)
+  plans = samples.plans_of(sketches, edits)
+  versions = samples.versions_of(plans)
   for finding in compare(versions, 100_000) {
     if finding.outcome is :shown(example) {
-      expect_true_to_life(versions, finding.difference, example)
+      expect_true_to_life(plans, finding.difference, example)
     }
   }
 }
@@ -182,9 +82,10 @@ test "a low limit leaves things undecided, but never wrong" (
   edits: List<Edit>,
   limit: Small,
 ) {
-  versions = edited(sketches, edits)
+  plans = samples.plans_of(sketches, edits)
+  versions = samples.versions_of(plans)
   findings = compare(versions, limit)
-  met = met_by_anybody(versions)
+  met = met_by_anybody(plans)
   expect met.has_all(shown(findings))
   for difference in met {
     expect findings.any(
@@ -225,12 +126,11 @@ test "without findings, everybody has the same interview" (
   sketches: List<Sketch>,
   edits: List<Edit>,
 ) {
-  versions = edited(sketches, edits)
+  plans = samples.plans_of(sketches, edits)
+  versions = samples.versions_of(plans)
   if compare(versions, 100_000).any(finding => finding.outcome is not :affects_nobody) { return }
   for respondent in samples.everybody() {
-    paper = transcript(versions, :paper, respondent)
-    online = transcript(versions, :online, respondent)
-    expect paper.asked == online.asked and (paper.stuck_at is none) == (online.stuck_at is none)
+    expect plans.paper.interview(respondent) == plans.online.interview(respondent)
   }
 }
 

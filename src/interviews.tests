@@ -1,4 +1,6 @@
+import ./model { Transcript }
 import ./reader
+import ./samples { Sketch }
 
 const census = """
   question age: Age
@@ -72,4 +74,18 @@ test "each comparison has the right edges" {
   expect is_shown("age is 15", answers) == (age == 15)
   expect is_shown("age is not 3 to 15", answers) == (age > 15)
   expect not is_shown("age < -9223372036854775808 or age > 9223372036854775807", answers)
+}
+
+test "a description is read and followed as the model says" (sketches: List<Sketch>) {
+  plan = samples.plan_of(sketches)
+  form = reader.parse(plan.description)
+  for respondent in samples.everybody() {
+    route = walk(form, respondent, form.questions.size)
+    var positions = route.answered.keys()
+    if route.ending is :stuck_at(position) { positions.push(position) }
+    expect plan.interview(respondent) == Transcript {
+      asked: positions.map(position => form.questions[position].topic),
+      is_stuck: route.ending != :finishes,
+    }
+  }
 }

@@ -1,6 +1,8 @@
 // Generated forms that are small enough to try every respondent on.
-import ./forms { Form, Kind, Topic }
+import ./forms { Form, Kind, Span, Topic }
 import ./interviews { Answer, Respondent }
+import ./model { Check, Item, Plan }
+import ./pairing { Both, Questionnaire }
 import ./reader
 
 pub table Subject | kind: Kind {
@@ -29,25 +31,68 @@ pub fn distinct(sketches: [Sketch]) -> List<Sketch> {
   sketches.filter(sketch => seen.add(sketch.subject))
 }
 
-pub fn form_of(sketches: [Sketch]) -> Form {
-  kept = distinct(sketches + [Sketch { subject: :name, offer: 0, shown_if: none, jumps: [] }])
-  var description = ""
-  for position, sketch in kept {
-    description.add(
-      "question {sketch.subject.name}: {sketch.subject.name}\n{offer_lines(sketch)}\n"
-    )
-    if position > 0 and sketch.shown_if is some(rule) {
-      description.add("show if {rule_text(rule, kept[..position])}\n")
-    }
+// Unrelated forms differ nearly everywhere, so the online form is the paper one with a few edits.
+pub type Edit =
+  | show(Small, Rule?)
+  | jump(Small, Jump)
+  | offer(Small, Small)
+  | swap(Small, Small)
+  | drop(Small)
+  | insert(Small, Sketch)
 
-    for jump in sketch.jumps.first_items(3) {
-      to = kept.get(position + 1 + jump.distance % (kept.size - position))
-      label = if to is some(target) { target.subject.name } else { "end" }
-      description.add("skip to {label} if {rule_text(jump.rule, kept[..position + 1])}\n")
+pub fn plans_of(sketches: [Sketch], edits: [Edit]) -> Both<Plan> {
+  var online = distinct(sketches)
+  for change in edits.first_items(4) {
+    size = online.size
+    if size == 0 { break }
+    match change {
+      :show(at, rule) => online[at % size].shown_if = rule
+      :jump(at, jump) => online[at % size].jumps = [jump]
+      :offer(at, offer) => online[at % size].offer = offer
+      :swap(a, b) => online.swap(a % size, b % size)
+      :drop(at) => { _ = online.remove(at % size) }
+      :insert(at, sketch) => online.insert(at % size, sketch)
     }
   }
 
-  reader.parse(description)
+  Both { paper: plan_of(sketches), online: plan_of(online) }
+}
+
+pub fn versions_of(plans: Both<Plan>) -> Questionnaire {
+  Questionnaire(reader.parse(plans.paper.description), reader.parse(plans.online.description))
+}
+
+pub fn form_of(sketches: [Sketch]) -> Form { reader.parse(plan_of(sketches).description) }
+
+pub fn plan_of(sketches: [Sketch]) -> Plan {
+  kept = distinct(sketches + [Sketch { subject: :name, offer: 0, shown_if: none, jumps: [] }])
+  var description = "", items = List<Item>()
+  for position, sketch in kept {
+    var item = Item {
+      label: sketch.subject.name,
+      topic: sketch.subject.topic(),
+      offered: offered_by(sketch),
+    }
+
+    description.add("question {item.label}: {item.topic.key}\n{offer_lines(sketch)}\n")
+    if position > 0 and sketch.shown_if is some(rule) {
+      phrase = phrase_of(rule, kept[..position])
+      description.add("show if {phrase.text}\n")
+      item.shown_if = phrase.check
+    }
+
+    for jump in sketch.jumps.first_items(3) {
+      to = position + 1 + jump.distance % (kept.size - position)
+      label = if kept.get(to) is some(target) { target.subject.name } else { "end" }
+      phrase = phrase_of(jump.rule, kept[..position + 1])
+      description.add("skip to {label} if {phrase.text}\n")
+      item.skips.push((to, phrase.check))
+    }
+
+    items.push(item)
+  }
+
+  Plan { description, items }
 }
 
 fn choices_of(sketch: Sketch) -> List<Text> {
@@ -60,38 +105,94 @@ fn choices_of(sketch: Sketch) -> List<Text> {
   }
 }
 
+fn span_of(sketch: Sketch) -> Span {
+  (low, high) = [(0, 3), (0, 1), (1, 2), (3, 3)].get(sketch.offer) else (0, 3)
+  Span { low, high }
+}
+
 fn offer_lines(sketch: Sketch) -> Text {
   match sketch.subject.kind {
     :free_text => "text"
-    :number =>
-      "number " + (["0 to 3", "0 to 1", "1 to 2", "3 to 3"].get(sketch.offer) else "0 to 3")
+    :number => "number {span_of(sketch).low} to {span_of(sketch).high}"
     :one_choice => choices_of(sketch).map(choice => "( ) {choice}").join("\n")
     :many_choices => choices_of(sketch).map(choice => "[ ] {choice}").join("\n")
   }
 }
 
-fn rule_text(rule: Rule, earlier: [Sketch]) -> Text {
+fn offered_by(sketch: Sketch) -> List<Answer> {
+  all_answers(sketch.subject.kind).filter(answer => match answer {
+    :number(number) => span_of(sketch).low <= number <= span_of(sketch).high
+    :one_choice(key) => choices_of(sketch).has(key)
+    :many_choices(keys) => keys.all(key => choices_of(sketch).has(key))
+  })
+}
+
+// A condition as it's written, and what that means.
+type Phrase { text: Text, check: Check }
+
+fn phrase_of(rule: Rule, earlier: [Sketch]) -> Phrase {
   match rule {
-    :opposite(inner) => "not {rule_text(inner, earlier)}"
-    :both(a, b) => "({rule_text(a, earlier)} and {rule_text(b, earlier)})"
-    :either(a, b) => "({rule_text(a, earlier)} or {rule_text(b, earlier)})"
-    :test(question, form, value) => test_text(earlier[question % earlier.size], form, value)
+    :opposite(inner) => {
+      part = phrase_of(inner, earlier)
+      Phrase { text: "not {part.text}", check: :opposite(part.check) }
+    }
+    :both(a, b) => {
+      (left, right) = (phrase_of(a, earlier), phrase_of(b, earlier))
+      Phrase { text: "({left.text} and {right.text})", check: :both(left.check, right.check) }
+    }
+    :either(a, b) => {
+      (left, right) = (phrase_of(a, earlier), phrase_of(b, earlier))
+      Phrase { text: "({left.text} or {right.text})", check: :either(left.check, right.check) }
+    }
+    :test(question, form, value) => {
+      position = question % earlier.size
+      (words, check) = test_of(earlier[position], position, form, value)
+      Phrase { text: "{earlier[position].subject.name} {words}", check }
+    }
   }
 }
 
-fn test_text(sketch: Sketch, form: Int, value: Int) -> Text {
-  label = sketch.subject.name
-  if form == 11 { return "{label} was asked" }
+// Returns the words that follow the question's label, and what they mean.
+fn test_of(sketch: Sketch, position: Size, form: Int, value: Int) -> (Text, Check) {
+  if form == 11 { return ("was asked", :asked(position)) }
 
   choices = choices_of(sketch)
-  choice = choices[value % choices.size]
+  (first, choice) = (choices[0], choices[value % choices.size])
   match sketch.subject.kind {
-    :free_text => "{label} was asked"
-    :number => "{label} {["<=", ">", "=", "<", ">=", "!="][form % 6]} {value % 5}"
-    :one_choice =>
-      "{label} {["is", "is not", "is one of \"{choices[0]}\","][form % 3]} \"{choice}\""
-    :many_choices => "{label} has \"{choice}\""
+    :free_text => ("was asked", :asked(position))
+    :number => number_test(position, form, value % 5)
+    :one_choice => match form % 3 {
+      0 => ("is \"{choice}\"", chose(position, [choice]))
+      1 => ("is not \"{choice}\"", :opposite(chose(position, [choice])))
+      else => ("is one of \"{first}\", \"{choice}\"", chose(position, [first, choice]))
+    }
+    :many_choices => ("has \"{choice}\"", marked(position, [choice]))
   }
+}
+
+fn number_test(position: Size, form: Int, bound: Int) -> (Text, Check) {
+  match form % 6 {
+    0 => ("<= {bound}", gave(position, number => number <= bound))
+    1 => ("> {bound}", gave(position, number => number > bound))
+    2 => ("= {bound}", gave(position, number => number == bound))
+    3 => ("< {bound}", gave(position, number => number < bound))
+    4 => (">= {bound}", gave(position, number => number >= bound))
+    else => ("!= {bound}", :opposite(gave(position, number => number == bound)))
+  }
+}
+
+fn gave(position: Size, passes: fn(Int) -> Bool) -> Check {
+  :gave(position, all_answers(:number).filter(answer => answer is :number(n) and passes(n)))
+}
+
+fn chose(position: Size, keys: [Text]) -> Check {
+  :gave(position, keys.map(key => Answer.one_choice(key)))
+}
+
+fn marked(position: Size, keys: [Text]) -> Check {
+  :gave(position, all_answers(:many_choices).filter(answer => {
+    answer is :many_choices(marks) and marks.any(mark => keys.has(mark))
+  }))
 }
 
 pub fn Subject.topic(self) -> Topic { Topic { key: @name, kind: @kind, occurrence: 1 } }
@@ -112,6 +213,10 @@ pub fn all_answers(kind: Kind) -> List<Answer> {
 // Returns every way to fill in the answers that the respondent leaves out.
 pub fn completions(respondent: Respondent) -> List<Respondent> {
   var people: List<Respondent> = [respondent]
+  for _, edit answer in people[0] {
+    if edit answer is :many_choices(keys) { keys.sort() }  // The model lists marks in this order.
+  }
+
   for subject in Subject.all {
     if subject.kind == :free_text or respondent.has(subject.topic()) { continue }
     people = people.flat_map(person => all_answers(subject.kind).map(answer => {
