@@ -31,16 +31,18 @@ fn alone(edit store: Store, space: Space, form: Form, respondent: Respondent) ->
 }
 
 test "an audience is the people whose interviews include the question" (sketches: List<Sketch>) {
-  form = samples.form_of(sketches)
+  plan = samples.plan_of(sketches)
+  form = reader.parse(plan.description)
   space = Space.of_form(form)
   var store = Store(1_000_000)
   audiences = work_out(edit store, space, form)
-  for respondent in samples.everybody() {
-    route = interviews.walk(form, respondent, form.questions.size)
+  for respondent in samples.everybody([plan]) {
+    transcript = plan.interview(respondent)
     person = alone(edit store, space, form, respondent)
-    if route.ending != :finishes or person == :nobody { continue }
+    if transcript.is_stuck or person == :nobody { continue }
     for position, audience in audiences {
-      expect (store.both(known(audience), person) == person) == route.answered.has(position)
+      is_asked = transcript.asked.has(plan.items[position].topic)
+      expect (store.both(known(audience), person) == person) == is_asked
     }
   }
 }

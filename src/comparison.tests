@@ -7,7 +7,9 @@ import ./reader
 import ./samples { Edit, Sketch, Small }
 
 fn met_by_anybody(plans: Both<Plan>) -> Set<Difference> {
-  Set.of(samples.everybody().flat_map(respondent => met_by(plans, respondent)))
+  Set.of(
+    samples.everybody([plans.paper, plans.online]).flat_map(respondent => met_by(plans, respondent))
+  )
 }
 
 fn shown(findings: [Finding]) -> Set<Difference> {
@@ -40,7 +42,7 @@ test "a difference is shown just when somebody meets it" (
 // Tries every way to fill in the answers that the example leaves out.
 fn expect_true_to_life(plans: Both<Plan>, difference: Difference, example: Example) {
   var tried = 0
-  for respondent in samples.completions(example.answers) {
+  for respondent in samples.completions([plans.paper, plans.online], example.answers) {
     is_offered = Version.all.all(version => example.routes.of(version).answered.all((at, _) => {
       item = plans.of(version).items[at]
       item.offered.has(respondent.get(item.topic) else return true)
@@ -129,7 +131,7 @@ test "without findings, everybody has the same interview" (
   plans = samples.plans_of(sketches, edits)
   versions = samples.versions_of(plans)
   if compare(versions, 100_000).any(finding => finding.outcome is not :affects_nobody) { return }
-  for respondent in samples.everybody() {
+  for respondent in samples.everybody([plans.paper, plans.online]) {
     expect plans.paper.interview(respondent) == plans.online.interview(respondent)
   }
 }

@@ -43,7 +43,8 @@ test "too many alternatives are summed up by the questions that they test" {
 }
 
 test "the explanations can replace a form's rules" (sketches: List<Sketch>) {
-  form = samples.form_of(sketches)
+  plan = samples.plan_of(sketches)
+  form = reader.parse(plan.description)
   explainer = Explainer(form, 100_000)
   var rewritten = copy form, positions = Map<Text, Size>()
   for position, question in form.questions {
@@ -67,7 +68,7 @@ test "the explanations can replace a form's rules" (sketches: List<Sketch>) {
     positions[question.label] = position
   }
 
-  for respondent in samples.everybody() {
+  for respondent in samples.everybody([plan]) {
     expect interviews.walk(rewritten, respondent, 99) == interviews.walk(form, respondent, 99)
   }
 }

@@ -79,7 +79,7 @@ test "each comparison has the right edges" {
 test "a description is read and followed as the model says" (sketches: List<Sketch>) {
   plan = samples.plan_of(sketches)
   form = reader.parse(plan.description)
-  for respondent in samples.everybody() {
+  for respondent in samples.everybody([plan]) {
     route = walk(form, respondent, form.questions.size)
     var positions = route.answered.keys()
     if route.ending is :stuck_at(position) { positions.push(position) }

@@ -1,16 +1,17 @@
 // Generated forms that are small enough to try every respondent on.
-import ./forms { Form, Kind, Span, Topic }
+import ./forms { Kind, Span, Topic }
 import ./interviews { Answer, Respondent }
 import ./model { Check, Item, Plan }
 import ./pairing { Both, Questionnaire }
 import ./reader
 
-pub table Subject | kind: Kind {
-  age             | :number
-  work            | :one_choice
-  travel          | :many_choices
-  name            | :free_text
-  home            | :one_choice
+// A subject's name is its wording, which a form can repeat up to `max_uses` times.
+pub table Subject | kind: Kind    | max_uses: Int {
+  age             | :number       | 1
+  work            | :one_choice   | 2
+  travel          | :many_choices | 1
+  name            | :free_text    | 2
+  home            | :one_choice   | 1
 }
 
 pub type Small = Int where 0 <= it < 12
@@ -21,14 +22,25 @@ pub type Rule =
   | opposite(Rule)
   | both(Rule, Rule)
   | either(Rule, Rule)
+  | parenthesized(Rule)
 
-pub data Jump { distance: Small, rule: Rule }
-pub data Sketch { subject: Subject, offer: Small, shown_if: Rule?, jumps: List<Jump> }
+pub data Jump { distance: Small, rule: Rule? }
 
-// Keeps the first sketch of each subject.
-pub fn distinct(sketches: [Sketch]) -> List<Sketch> {
-  var seen = Set<Subject>()
-  sketches.filter(sketch => seen.add(sketch.subject))
+// `notes` says how many plain questions follow it, which make paths long enough to be folded.
+pub data Sketch {
+  subject: Subject,
+  offer: Small = 0,
+  shown_if: Rule? = none,
+  jumps: List<Jump> = [],
+  notes: Small = 0,
+}
+
+fn without_excess(sketches: [Sketch]) -> List<Sketch> {
+  var uses = Map<Subject, Int>()
+  sketches.filter(sketch => {
+    uses.increment(sketch.subject)
+    uses[sketch.subject] <= sketch.subject.max_uses
+  })
 }
 
 // Unrelated forms differ nearly everywhere, so the online form is the paper one with a few edits.
@@ -41,7 +53,7 @@ pub type Edit =
   | insert(Small, Sketch)
 
 pub fn plans_of(sketches: [Sketch], edits: [Edit]) -> Both<Plan> {
-  var online = distinct(sketches)
+  var online = without_excess(sketches)
   for change in edits.first_items(4) {
     size = online.size
     if size == 0 { break }
@@ -62,31 +74,46 @@ pub fn versions_of(plans: Both<Plan>) -> Questionnaire {
   Questionnaire(reader.parse(plans.paper.description), reader.parse(plans.online.description))
 }
 
-pub fn form_of(sketches: [Sketch]) -> Form { reader.parse(plan_of(sketches).description) }
+// A sketch with its place in a form.
+type Placed { sketch: Sketch, position: Size, label: Text, topic: Topic }
+
+fn laid_out(sketches: [Sketch]) -> List<Placed> {
+  plain = Sketch { subject: :name }
+  var placed = List<Placed>()
+  for sketch in without_excess(sketches + [plain]) {
+    place(edit placed, sketch, sketch.subject.name)
+    for _ in 4..sketch.notes { place(edit placed, plain, "note") }
+  }
+
+  placed
+}
+
+fn place(edit placed: List<Placed>, sketch: Sketch, key: Str) {
+  occurrence = placed.count(earlier => earlier.topic.key == key) + 1
+  topic = Topic { key, kind: sketch.subject.kind, occurrence }
+  placed.push(Placed { sketch, position: placed.size, label: "{key}{placed.size}", topic })
+}
 
 pub fn plan_of(sketches: [Sketch]) -> Plan {
-  kept = distinct(sketches + [Sketch { subject: :name, offer: 0, shown_if: none, jumps: [] }])
-  var description = "", items = List<Item>()
-  for position, sketch in kept {
-    var item = Item {
-      label: sketch.subject.name,
-      topic: sketch.subject.topic(),
-      offered: offered_by(sketch),
-    }
-
-    description.add("question {item.label}: {item.topic.key}\n{offer_lines(sketch)}\n")
+  questions = laid_out(sketches)
+  var description = "", items = List<Item>(), testable = List<Placed>()
+  for question in questions {
+    Placed { sketch, position, label, topic } = question
+    var item = Item { label, topic, offered: offered_by(sketch) }
+    description.add("question {label}: {topic.key}\n{offer_lines(sketch)}\n")
     if position > 0 and sketch.shown_if is some(rule) {
-      phrase = phrase_of(rule, kept[..position])
+      phrase = phrase_of(rule, testable)
       description.add("show if {phrase.text}\n")
       item.shown_if = phrase.check
     }
 
+    if topic.key != "note" { testable.push(question) }
     for jump in sketch.jumps.first_items(3) {
-      to = position + 1 + jump.distance % (kept.size - position)
-      label = if kept.get(to) is some(target) { target.subject.name } else { "end" }
-      phrase = phrase_of(jump.rule, kept[..position + 1])
-      description.add("skip to {label} if {phrase.text}\n")
-      item.skips.push((to, phrase.check))
+      to = position + 1 + jump.distance % (questions.size - position)
+      phrase = jump.rule.map(rule => phrase_of(rule, testable))
+      condition = if phrase is some(written) { "if {written.text}" } else { "" }
+      description.add("skip to {questions.get(to)?.label else "end"} {condition}\n")
+      item.skips.push((to, phrase?.check else :always))
     }
 
     items.push(item)
@@ -106,7 +133,7 @@ fn choices_of(sketch: Sketch) -> List<Text> {
 }
 
 fn span_of(sketch: Sketch) -> Span {
-  (low, high) = [(0, 3), (0, 1), (1, 2), (3, 3)].get(sketch.offer) else (0, 3)
+  (low, high) = [(-2, 1), (-2, -1), (-1, 0), (1, 1)].get(sketch.offer) else (-2, 1)
   Span { low, high }
 }
 
@@ -128,26 +155,40 @@ fn offered_by(sketch: Sketch) -> List<Answer> {
 }
 
 // A condition as it's written, and what that means.
-type Phrase { text: Text, check: Check }
+type Phrase { text: Text, check: Check, binding: Binding }
 
-fn phrase_of(rule: Rule, earlier: [Sketch]) -> Phrase {
+// From the loosest to the tightest.
+type Binding = either | both | single
+
+// Adds parentheses only where README.md says that they're needed.
+fn Phrase.inside(self, outer: Binding) -> Text {
+  if Int(@binding) < Int(outer) { "({@text})" } else { @text }
+}
+
+fn phrase_of(rule: Rule, testable: [Placed]) -> Phrase {
   match rule {
     :opposite(inner) => {
-      part = phrase_of(inner, earlier)
-      Phrase { text: "not {part.text}", check: :opposite(part.check) }
+      part = phrase_of(inner, testable)
+      Phrase { text: "not {part.inside(:single)}", check: :opposite(part.check), binding: :single }
     }
     :both(a, b) => {
-      (left, right) = (phrase_of(a, earlier), phrase_of(b, earlier))
-      Phrase { text: "({left.text} and {right.text})", check: :both(left.check, right.check) }
+      (left, right) = (phrase_of(a, testable), phrase_of(b, testable))
+      text = "{left.inside(:both)} and {right.inside(:both)}"
+      Phrase { text, check: :both(left.check, right.check), binding: :both }
     }
     :either(a, b) => {
-      (left, right) = (phrase_of(a, earlier), phrase_of(b, earlier))
-      Phrase { text: "({left.text} or {right.text})", check: :either(left.check, right.check) }
+      (left, right) = (phrase_of(a, testable), phrase_of(b, testable))
+      text = "{left.text} or {right.text}"
+      Phrase { text, check: :either(left.check, right.check), binding: :either }
     }
-    :test(question, form, value) => {
-      position = question % earlier.size
-      (words, check) = test_of(earlier[position], position, form, value)
-      Phrase { text: "{earlier[position].subject.name} {words}", check }
+    :parenthesized(inner) => {
+      part = phrase_of(inner, testable)
+      Phrase { text: "({part.text})", check: part.check, binding: :single }
+    }
+    :test(index, form, value) => {
+      question = testable[index % testable.size]
+      (words, check) = test_of(question.sketch, question.position, form, value)
+      Phrase { text: "{question.label} {words}", check, binding: :single }
     }
   }
 }
@@ -157,27 +198,34 @@ fn test_of(sketch: Sketch, position: Size, form: Int, value: Int) -> (Text, Chec
   if form == 11 { return ("was asked", :asked(position)) }
 
   choices = choices_of(sketch)
-  (first, choice) = (choices[0], choices[value % choices.size])
+  choice = choices[value % choices.size]
+  keys: List<Text> = if form % 3 == 2 { [choices[0], choice] } else { [choice] }
+  listed = (if keys.size > 1 { "one of " } else { "" }) + keys.map(key => "\"{key}\"").join(", ")
   match sketch.subject.kind {
     :free_text => ("was asked", :asked(position))
-    :number => number_test(position, form, value % 5)
-    :one_choice => match form % 3 {
-      0 => ("is \"{choice}\"", chose(position, [choice]))
-      1 => ("is not \"{choice}\"", :opposite(chose(position, [choice])))
-      else => ("is one of \"{first}\", \"{choice}\"", chose(position, [first, choice]))
-    }
-    :many_choices => ("has \"{choice}\"", marked(position, [choice]))
+    :number => number_test(position, form, value)
+    :one_choice if form % 2 == 0 => ("is {listed}", chose(position, keys))
+    :one_choice => ("is not {listed}", :opposite(chose(position, keys)))
+    :many_choices => ("has {listed}", marked(position, keys))
   }
 }
 
-fn number_test(position: Size, form: Int, bound: Int) -> (Text, Check) {
-  match form % 6 {
+fn number_test(position: Size, form: Int, value: Int) -> (Text, Check) {
+  bound = [-1, 0, 1, -2, 2, -3][value % 6]  // The last two are outside every offer.
+  high = bound + 1 + value / 6
+  is_equal = gave(position, number => number == bound)
+  is_between = gave(position, number => bound <= number <= high)
+  match form {
     0 => ("<= {bound}", gave(position, number => number <= bound))
     1 => ("> {bound}", gave(position, number => number > bound))
-    2 => ("= {bound}", gave(position, number => number == bound))
+    2 => ("is {bound} to {high}", is_between)
     3 => ("< {bound}", gave(position, number => number < bound))
     4 => (">= {bound}", gave(position, number => number >= bound))
-    else => ("!= {bound}", :opposite(gave(position, number => number == bound)))
+    5 => ("!= {bound}", :opposite(is_equal))
+    6 => ("is {bound}", is_equal)
+    7 => ("is not {bound}", :opposite(is_equal))
+    8 => ("= {bound}", is_equal)
+    else => ("is not {bound} to {high}", :opposite(is_between))
   }
 }
 
@@ -195,14 +243,12 @@ fn marked(position: Size, keys: [Text]) -> Check {
   }))
 }
 
-pub fn Subject.topic(self) -> Topic { Topic { key: @name, kind: @kind, occurrence: 1 } }
-
 // Every answer that any generated form offers.
 pub fn all_answers(kind: Kind) -> List<Answer> {
   keys: List<Text> = ["a", "b", "c"]
   match kind {
     :free_text => []
-    :number => List.filled_by(4, number => Answer.number(number))
+    :number => List.filled_by(4, number => Answer.number(number - 2))
     :one_choice => keys.map(key => Answer.one_choice(key))
     :many_choices => List.filled_by(8, marks => {
       Answer.many_choices(keys.filter(key => (marks >> (key[0] - 'a')) % 2 == 1))
@@ -210,18 +256,19 @@ pub fn all_answers(kind: Kind) -> List<Answer> {
   }
 }
 
-// Returns every way to fill in the answers that the respondent leaves out.
-pub fn completions(respondent: Respondent) -> List<Respondent> {
+// Returns every way to fill in the answers that the respondent leaves out, for the forms'
+// questions.
+pub fn completions(plans: [Plan], respondent: Respondent) -> List<Respondent> {
   var people: List<Respondent> = [respondent]
   for _, edit answer in people[0] {
     if edit answer is :many_choices(keys) { keys.sort() }  // The model lists marks in this order.
   }
 
-  for subject in Subject.all {
-    if subject.kind == :free_text or respondent.has(subject.topic()) { continue }
-    people = people.flat_map(person => all_answers(subject.kind).map(answer => {
+  for item in plans.flat_map(plan => copy plan.items) {
+    if item.topic.kind == :free_text or people[0].has(item.topic) { continue }
+    people = people.flat_map(person => all_answers(item.topic.kind).map(answer => {
       var fuller = person
-      fuller[subject.topic()] = answer
+      fuller[item.topic] = answer
       fuller
     }))
   }
@@ -229,4 +276,4 @@ pub fn completions(respondent: Respondent) -> List<Respondent> {
   people
 }
 
-pub fn everybody() -> List<Respondent> { completions(Map()) }
+pub fn everybody(plans: [Plan]) -> List<Respondent> { completions(plans, Map()) }
