@@ -1,0 +1,200 @@
+// Reads printed reports back as a person would, and tries what they say on the model.
+import ./interviews { Respondent }
+import ./model { Item, Plan, Transcript, met_by }
+import ./reader
+import ./samples { Edit, Sketch, Small }
+
+// One numbered difference. An answer is what's named, and what's said.
+type Printed { heading: Text, answers: List<(Text, Text)> = [], paths: List<Text> = [] }
+
+fn read_back(text: Str) -> List<Printed> {
+  var entries = List<Printed>()
+  for line in text.lines() {
+    if line.strip_prefix("{entries.size + 1}. ") is some(heading) {
+      entries.push(Printed { heading })
+    } else if edit entries.last() is some(entry) {
+      if line.starts_with("     \"") and line.cut_text(": ") is (named, some(said)) {
+        entry.answers.push((named.trim(), said))
+      }
+
+      for lead in ["   Paper path:  ", "   Online path: "] {
+        if line.strip_prefix(lead) is some(path) { entry.paths.push(path) }
+      }
+    }
+  }
+
+  entries
+}
+
+fn named(plans: Both<Plan>, topic: Topic) -> Text {
+  labels = Version.all.filter_map(version => {
+    plans.of(version).item(topic).map(item => "{version.name} {item.label}")
+  })
+
+  "\"{topic.key}\" ({labels.join(", ")})"
+}
+
+fn heading_of(plans: Both<Plan>, difference: Difference) -> Text {
+  match difference {
+    :skipped(:paper, topic) => "Paper asks, but online skips, {named(plans, topic)}"
+    :skipped(:online, topic) => "Online asks, but paper skips, {named(plans, topic)}"
+    :missing_question(version, topic) => "Only {version.name} has {named(plans, topic)}"
+    :missing_answer(version, topic, test) => {
+      answers: Text = match test {
+        :includes(key) => "\"{key}\""
+        :within(span) if span.low == span.high => "{span.low}"
+        :within(span) => "{span.low} to {span.high}"
+        :anything => panic("the model names the answers")
+      }
+
+      "Only {version.name} offers {answers} for {named(plans, topic)}"
+    }
+    :reordered(first, second) => {
+      "Paper asks {named(plans, first)} before {named(plans, second)}, but online after"
+    }
+  }
+}
+
+fn read_respondent(plans: Both<Plan>, entry: Printed) -> Respondent {
+  items = plans.paper.items + plans.online.items
+  Map.of(entry.answers, ((name, said)) => {
+    item = items.first_where(each => named(plans, each.topic) == name) else panic("it's a question")
+    answer: Answer = match item.topic.kind {
+      :number => :number(said.to_int() else panic("it's a number"))
+      :one_choice => :one_choice(said.trim_chars("\""))
+      :many_choices if said == "nothing marked" => :many_choices([])
+      :many_choices => :many_choices(said.split_text(", ").map(mark => copy mark.trim_chars("\"")))
+      :free_text => panic("free text steers nobody")
+    }
+
+    (item.topic, answer)
+  })
+}
+
+// The questions that a printed path names, and how it says that the interview goes on.
+type Trail { items: List<Item>, is_stuck: Bool, is_finished: Bool }
+
+fn read_path(plan: Plan, path: Str) -> Trail {
+  steps = path.trim_suffix(" (answer not offered)")
+  var trail = Trail { items: [], is_stuck: steps != path, is_finished: false }
+  for step in steps.split_text(" > ") {
+    expect not trail.is_finished
+    if step == "end" {
+      trail.is_finished = true
+      continue
+    }
+
+    ends = step.trim_prefix("[").trim_suffix("]").split_text(" through ").map(label => {
+      plan.items.find_where(item => item.label == label) else panic("it's a label")
+    })
+
+    trail.items.extend(plan.items[ends[0]..ends[ends.size - 1] + 1])
+  }
+
+  trail
+}
+
+fn Trail.is_taken_in(self, transcript: Transcript) -> Bool {
+  asked = @items.map(item => item.topic)
+  if @is_stuck or @is_finished {
+    return transcript == Transcript { asked, is_stuck: @is_stuck }
+  }
+
+  transcript.asked.first_items(asked.size) == asked[..]
+}
+
+// README.md lets the answers that aren't listed be any that the questions on the paths offer.
+fn expect_true_as_printed(plans: Both<Plan>, entry: Printed) {
+  listed = read_respondent(plans, entry)
+  trails = Both {
+    paper: read_path(plans.paper, entry.paths[0]),
+    online: read_path(plans.online, entry.paths[1]),
+  }
+
+  on_the_paths = trails.paper.items + trails.online.items
+  for topic, _ in listed { expect on_the_paths.any(item => item.topic == topic) }
+
+  // The question that a path stops at needs no answer.
+  answered = Version.all.flat_map(version => {
+    Trail { items, is_finished, .. } = trails.of(version)
+    copy items.first_items(items.size - if is_finished { 0 } else { 1 })
+  })
+
+  people = samples.completions([plans.paper, plans.online], listed).filter(person => {
+    answered.all(item => item.offered.has(person.get(item.topic) else return true))
+  })
+
+  expect not people.is_empty()
+  difference = met_by(plans, people[0]).first_where(met => heading_of(plans, met) == entry.heading)
+    else panic("the respondent doesn't meet: {entry.heading}")
+  for version in Version.all {
+    bracketed = entry.paths[Int(version)].words().filter(word => word.starts_with("["))
+    disputed = trails.of(version).items.filter(item => difference.topics().has(item.topic))
+    expect bracketed.join(" ") == disputed.map(item => "[{item.label}]").join(" ")
+  }
+
+  for person in people {
+    expect Version.all.all(each => trails.of(each).is_taken_in(plans.of(each).interview(person)))
+    expect met_by(plans, person).has(difference)
+  }
+}
+
+fn report_on(versions: Questionnaire, limit: Size = 100_000) -> Report {
+  differences(versions, comparison.compare(versions, limit), limit)
+}
+
+test "a respondent, as printed, takes the printed paths and meets the difference" (
+  sketches: List<Sketch>,
+  edits: List<Edit>,
+) {
+  plans = samples.plans_of(sketches, edits)
+  for entry in read_back(report_on(samples.versions_of(plans)).text) {
+    expect_true_as_printed(plans, entry)
+  }
+}
+
+test "the last line and the exit code say just what's known" (
+  sketches: List<Sketch>,
+  edits: List<Edit>,
+  low_limit: Small?,
+) {
+  plans = samples.plans_of(sketches, edits)
+  people = samples.everybody([plans.paper, plans.online])
+  is_different = people.any(person => not met_by(plans, person).is_empty())
+  Report { text, verdict } = report_on(samples.versions_of(plans), low_limit else 100_000)
+  last_line = text.lines().last() else panic("there's a conclusion")
+  shown = read_back(text).size
+  is_unsettled = text.contains("These possible differences are undecided")
+  expect last_line.ends_with(" undecided.") == is_unsettled
+  if shown > 0 {
+    expect is_different and verdict.exit_code == 1 and last_line.starts_with("Different: {shown} ")
+  } else if is_unsettled {
+    expect low_limit is not none and verdict.exit_code == 3 and last_line.starts_with("Undecided: ")
+  } else {
+    expect not is_different and verdict.exit_code == 0 and last_line.starts_with("Same: ")
+  }
+}
+
+fn printed(paper: Str, online: Str) -> List<Printed> {
+  read_back(report_on(Questionnaire(reader.parse(paper), reader.parse(online))).text)
+}
+
+fn plain_questions(from: Int, to: Int) -> Text {
+  List.filled_by(to - from, n => "question q{from + n}: Q{from + n}\ntext\n").join("")
+}
+
+test "a folded run stops short of a question that's skipped" {
+  start = "{plain_questions(0, 6)}skip to q7\n{plain_questions(6, 12)}"
+  [entry] = printed(start, start + plain_questions(12, 13)) else panic("one is missing")
+  expect entry.paths == [
+    "q0 through q5 > q7 > q8 > q9 > q10 > q11 > end",
+    "q0 through q5 > q7 > q8 > q9 > q10 > q11 > [q12]",
+  ]
+}
+
+test "every choice that a respondent marks is printed, as it's worded" {
+  start = "question t: Travel\n[ ] Bus\n[ ] Car\n[ ] The \"Tube\"\n"
+  extra = `question x: X` + "\ntext\n" + `show if t has "bus" and t has "the \"tube\""`
+  [entry] = printed(start, start + extra) else panic("one is missing")
+  expect entry.answers == [(`"Travel" (paper t, online t)`, `"Bus", "The \"Tube\""`)]
+}
