@@ -46,10 +46,10 @@ test "the explanations can replace a form's rules" (sketches: List<Sketch>) {
   plan = samples.plan_of(sketches)
   form = reader.parse(plan.description)
   explainer = Explainer(form, 100_000)
-  var rewritten = copy form, positions = Map<Text, Size>()
+  var rewritten = copy form.questions, positions = Map<Text, Size>()
   for position, question in form.questions {
-    rewritten.questions[position].skips = []
-    rewritten.questions[position].shown_if = match explainer.explain(position) {
+    rewritten[position].skips = []
+    rewritten[position].shown_if = match explainer.explain(position) {
       :everybody => :all_of([])
       :nobody => :any_of([])
       :alternatives(alternatives) => {
@@ -68,7 +68,8 @@ test "the explanations can replace a form's rules" (sketches: List<Sketch>) {
     positions[question.label] = position
   }
 
+  without_skips = Form(rewritten)
   for respondent in samples.everybody([plan]) {
-    expect interviews.walk(rewritten, respondent, 99) == interviews.walk(form, respondent, 99)
+    expect interviews.walk(without_skips, respondent, 99) == interviews.walk(form, respondent, 99)
   }
 }

@@ -1,7 +1,26 @@
 // One version of a questionnaire: its questions, and the rules that route people through them.
 
 // Questions are referred to by their position in this list.
-pub data Form { questions: List<Question> }
+pub type Form { pub readonly questions: List<Question> }
+  claim skips_lead_forward(@questions), has_distinct_topics(@questions)
+
+pub fn Form.new(take questions: List<Question>) -> Form {
+  proved require skips_lead_forward(questions), has_distinct_topics(questions)
+
+  Form { questions }
+}
+
+pub spec fn skips_lead_forward(questions: [Question]) -> Bool {
+  every position, question in questions {
+    every skip in question.skips { skip.to > position }
+  }
+}
+
+pub spec fn has_distinct_topics(questions: [Question]) -> Bool {
+  every later in 0..questions.size {
+    every earlier in 0..later { questions[earlier].topic != questions[later].topic }
+  }
+}
 
 pub data Question {
   label: Text,
@@ -12,7 +31,7 @@ pub data Question {
   shown_if: Condition = :all_of([]),
   // Once the question is answered, the first skip whose condition holds is taken.
   skips: List<Skip> = [],
-}
+} where topic.kind == offer.kind()
 
 // `to` is the position of a later question, or the form's size for its end.
 pub data Skip { to: Size, condition: Condition }

@@ -16,6 +16,13 @@ pub fn parse(description: Str) -> Form {
 
   var questions = List<Question>(), occurrences = Map<(Text, Kind), Int>()
   for block in blocks {
+    invariant forms.has_distinct_topics(questions)
+    invariant every question in questions {
+      question.skips.is_empty()
+        and occurrences.get((question.topic.key, question.topic.kind)) is some(count)
+        and question.topic.occurrence <= count
+    }
+
     offer = parse_offer(block)
     key = wording.key(block.wording)
     occurrences.increment((key, offer.kind()))
@@ -24,6 +31,8 @@ pub fn parse(description: Str) -> Form {
   }
 
   for position, block in blocks {
+    invariant forms.has_distinct_topics(questions), forms.skips_lead_forward(questions)
+
     scope = Scope { questions, positions, testable: position }
     shown_if = parse_show(block, scope)
     skips = parse_skips(block, position, Scope { ..scope, testable: position + 1 })
@@ -31,7 +40,7 @@ pub fn parse(description: Str) -> Form {
     questions[position].skips = skips
   }
 
-  Form { questions }
+  Form(questions)
 }
 
 fn split_blocks(description: Str) -> List<Block> {
@@ -145,6 +154,10 @@ fn parse_show(block: Block, scope: Scope) -> Condition {
 }
 
 fn parse_skips(block: Block, position: Size, scope: Scope) -> List<Skip> {
+  claim if succeeds {
+    every skip in result { skip.to > position }
+  }
+
   var skips = List<Skip>()
   for line in block.body {
     var cursor = Cursor(line)
