@@ -9,6 +9,8 @@ import ./spaces { Space }
 pub type Audience = Group?
 
 pub fn work_out(edit store: Store, space: Space, form: Form) -> List<Audience> {
+  proved require space.is_for(store)
+
   var audiences = List<Audience>()
 
   // Everybody is either arriving at the current question, or skipping to a later position.
@@ -60,6 +62,8 @@ fn after_landing(
 type Rules { space: read Space, form: read Form, audiences: [Audience] }
 
 fn Rules.admitted(self, edit store: Store, condition: Condition) -> Group {
+  proved require @space.is_for(store)
+
   match condition {
     :answer(position, test) => {
       passing = @space.passing(edit store, @form.questions[position].topic, test)

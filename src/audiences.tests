@@ -5,8 +5,9 @@ import ./samples { Sketch }
 
 fn audiences_of(description: Str, limit: Size = 1000) -> List<Audience> {
   form = reader.parse(description)
-  var store = Store(limit)
-  work_out(edit store, Space.of_form(form), form)
+  space = Space.of_form(form)
+  var store = space.store(limit)
+  work_out(edit store, space, form)
 }
 
 // Returns the group that has just this respondent.
@@ -34,7 +35,7 @@ test "an audience is the people whose interviews include the question" (sketches
   plan = samples.plan_of(sketches)
   form = reader.parse(plan.description)
   space = Space.of_form(form)
-  var store = Store(1_000_000)
+  var store = space.store(1_000_000)
   audiences = work_out(edit store, space, form)
   for respondent in samples.everybody([plan]) {
     transcript = plan.interview(respondent)

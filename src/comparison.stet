@@ -5,14 +5,17 @@ import ./examples { Difference }
 import ./forms { Topic }
 import ./pairing { Questionnaire, Version }
 import ./search { Outcome, Search }
+import ./spaces { Space }
 
 pub data Finding { difference: Difference, outcome: Outcome }
 
 // Returns no findings if the versions are the same. `limit` is in steps for each piece of work.
 pub fn compare(versions: Questionnaire, limit: Size) -> List<Finding> {
-  var store = Store(limit), findings = List<Finding>()
-  search = Search(edit store, versions)
-  for topic, _ in versions.offers() {
+  offers = versions.offers()
+  space = Space(offers)
+  var store = space.store(limit), findings = List<Finding>()
+  search = Search(edit store, versions, space)
+  for topic, _ in offers {
     for difference in possible_differences(versions, topic) {
       outcome = search.examine(edit store, difference)
 
@@ -69,6 +72,8 @@ fn find_reordering(
   moved: Topic,
   earlier: [Finding],
 ) -> Finding? {
+  proved require search.space.is_for(store)
+
   var unsettled: Finding? = none
   for question in versions.questions(:paper) {
     difference = reordering(versions, moved, question.topic) else continue

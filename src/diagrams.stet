@@ -4,6 +4,9 @@
 // is at most some bound. Along any path the (variable, bound) pairs increase, no node is redundant
 // and none is stored twice. So a set has one diagram, however it was built, and two groups are the
 // same people just when they're `==`.
+part proofs/diagrams
+
+import ./forms { Span }
 
 // A set of points. It only has a meaning in the store that made it.
 pub type Group = nobody | everybody | node(Size)
@@ -26,12 +29,17 @@ pub type Store {
   known: Map<(Operation, Group, Group), Group> = Map(),
   limit: Size,
   steps_left: Size,
+  pub readonly domains: ProofOnly<List<Span>>,  // The values that each variable can have.
 }
   // A node comes after its children.
   claim every position, node in @nodes {
     is_among(node.at_most, position) and is_among(node.above, position)
   }
   claim every node, position in @positions { @nodes.get(position) == node }
+  // None is stored twice, is redundant or is out of order, and each divides its variable's domain.
+  claim every position, node in @nodes { @positions.get(node) == position }
+  claim every node in @nodes { is_ordered(@nodes, node) and not is_redundant(@nodes, node) }
+  claim every node in @nodes { divides(@domains, node.variable, node.bound) }
   // A remembered result is right.
   claim every key, group in @known { is_result(@nodes, key.0, key.1, key.2, group) }
 
@@ -40,7 +48,9 @@ fn is_among(group: Group, node_count: Int) -> Bool {
 }
 
 // No task takes more than `limit` steps, each of which makes a node at most.
-pub fn Store.new(limit: Size) -> Store { Store { limit, steps_left: limit } }
+pub fn Store.new(limit: Size, take domains: ProofOnly<List<Span>>) -> Store {
+  Store { limit, steps_left: limit, domains }
+}
 
 pub fn Store.size(self) -> Size { @nodes.size }
 
@@ -61,6 +71,7 @@ pub fn Store.attempt<T>(edit self, task: fn(edit Store) -> T fails TooLarge) -> 
 // Goes back to an earlier `size()`. Groups that were made since then mustn't be used again.
 pub fn Store.shrink_to(edit self, size: Size) {
   claim @nodes.size == min(size, old @nodes.size) and extends(old @nodes, @nodes)
+  claim @domains == old @domains
 
   @known = Map()
   while @nodes.size > size and @nodes.pop() is some(node) { @positions.swap_remove(node) }
@@ -68,6 +79,7 @@ pub fn Store.shrink_to(edit self, size: Size) {
 
 // Returns the points whose variable is at most the bound.
 pub fn Store.at_most(edit self, variable: Size, bound: Int) -> Group {
+  proved require divides(@domains, variable, bound)
   claim if succeeds {
     every point: [Int] {
       has(@nodes, result, point) == (value(point, variable) <= bound)
@@ -127,7 +139,7 @@ fn Store.combine(edit self, operation: Operation, a: Group, b: Group) -> Group {
 fn Store.merge(edit self, operation: Operation, a: Group, b: Group) -> Group {
   max_depth 4096  // Keeps the recursion within the stack.
   proved require is_among(a, @nodes.size), is_among(b, @nodes.size)
-  claim extends(@nodes, old @nodes)
+  claim extends(@nodes, old @nodes) and @domains == old @domains
   claim if succeeds { is_result(@nodes, operation, a, b, result) }
 
   if shortcut(operation, a, b) is some(group) { return group }
@@ -135,6 +147,7 @@ fn Store.merge(edit self, operation: Operation, a: Group, b: Group) -> Group {
 
   @take_step()
   (variable, bound) = @first_split(a, b)
+  prove divides(@domains, variable, bound)
   (a_at_most, a_above) = @split(a, variable, bound)
   (b_at_most, b_above) = @split(b, variable, bound)
   spec at_start = @nodes
@@ -170,6 +183,10 @@ fn Store.take_step(edit self) {
 
 // Returns the earliest variable and bound that either group asks about.
 fn Store.first_split(self, a: Group, b: Group) -> (Size, Int) {
+  proved require is_among(a, @nodes.size), is_among(b, @nodes.size)
+  claim starts_from(@nodes, a, result.0, result.1) and starts_from(@nodes, b, result.0, result.1)
+  claim starts_at(@nodes, a, result.0, result.1) or starts_at(@nodes, b, result.0, result.1)
+
   match (a, b) {
     (:node(x), :node(y)) => min(@nodes[x].rank(), @nodes[y].rank())
     (:node(x), _) | (_, :node(x)) => @nodes[x].rank()
@@ -183,6 +200,12 @@ fn Node.rank(self) -> (Size, Int) { (@variable, @bound) }
 fn Store.split(self, group: Group, variable: Size, bound: Int) -> (Group, Group) {
   proved require is_among(group, @nodes.size)
   claim is_among(result.0, @nodes.size) and is_among(result.1, @nodes.size)
+  claim if starts_from(@nodes, group, variable, bound) {
+    result.0 == lower_part(@nodes, group, variable)
+      and starts_after(@nodes, result.0, variable)
+      and starts_from(@nodes, result.1, variable, bound + 1)
+  }
+
   claim every point: [Int] {
     has(@nodes, group, point)
       == has(@nodes, if value(point, variable) <= bound { result.0 } else { result.1 }, point)
@@ -196,7 +219,9 @@ fn Store.split(self, group: Group, variable: Size, bound: Int) -> (Group, Group)
 
 fn Store.add(edit self, node: Node) -> Group {
   proved require is_among(node.at_most, @nodes.size), is_among(node.above, @nodes.size)
-  claim extends(@nodes, old @nodes) and is_among(result, @nodes.size)
+  proved require is_ordered(@nodes, node), divides(@domains, node.variable, node.bound)
+  claim extends(@nodes, old @nodes) and is_among(result, @nodes.size) and @domains == old @domains
+  claim starts_from(@nodes, result, node.variable, node.bound)
   claim every point: [Int] {
     has(@nodes, result, point) == has(
       old @nodes,
@@ -240,6 +265,7 @@ spec fn is_result(nodes: [Node], operation: Operation, a: Group, b: Group, group
   is_among(a, nodes.size)
     and is_among(b, nodes.size)
     and is_among(group, nodes.size)
+    and (starts_no_earlier(nodes, group, a) or starts_no_earlier(nodes, group, b))
     and every point: [Int] {
       has(nodes, group, point) == keeps(operation, has(nodes, a, point), has(nodes, b, point))
     }
@@ -249,24 +275,21 @@ spec fn extends(nodes: [Node], earlier: [Node]) -> Bool {
   earlier.size <= nodes.size and every i in 0..earlier.size { nodes[i] == earlier[i] }
 }
 
-// More nodes don't change what a group means.
-proof fn meaning_is_kept(nodes: [Node], earlier: [Node], group: Group, point: [Int]) {
-  require extends(nodes, earlier), is_among(group, earlier.size)
-  claim has(nodes, group, point) == has(earlier, group, point)
-  decreases if group is :node(position) { position + 1 } else { 0 }
-
-  if group is :node(position) {
-    node = earlier[position]
-    if is_among(node.at_most, position) { meaning_is_kept(nodes, earlier, node.at_most, point) }
-    if is_among(node.above, position) { meaning_is_kept(nodes, earlier, node.above, point) }
-  }
+// Some of the variable's values are at most the bound, and some are above it.
+pub spec fn divides(domains: [Span], variable: Size, bound: Int) -> Bool {
+  domains.get(variable) is some(domain) and domain.low <= bound < domain.high
 }
 
-proof fn meanings_are_kept(nodes: [Node], earlier: [Node]) {
-  require extends(nodes, earlier)
-  claim every group: Group, point: [Int] {
-    if is_among(group, earlier.size) { has(nodes, group, point) == has(earlier, group, point) }
-  } by {
-    if is_among(group, earlier.size) { meaning_is_kept(nodes, earlier, group, point) }
-  }
+pub spec fn is_inside(domains: [Span], point: [Int]) -> Bool {
+  point.size == domains.size
+    and every i in 0..domains.size { domains[i].low <= point[i] <= domains[i].high }
+}
+
+// Groups with the same points are `==`, so the only one with no points is `nobody`.
+pub proof fn is_canonical(store: Store, a: Group, b: Group) {
+  require is_among(a, store.nodes.size), is_among(b, store.nodes.size), a != b
+
+  spec point = store.point_between(a, b)
+  claim is_inside(store.domains, point)
+  claim has(store.nodes, a, point) != has(store.nodes, b, point)
 }

@@ -2,6 +2,9 @@ type Variable = Size where it < 3
 type Bound = Int where 0 <= it < 3
 type Formula = at_most(Variable, Bound) | combined(Operation, Formula, Formula)
 
+// Only proofs read the domains.
+fn store_of(limit: Size) -> Store { Store(limit, proof_only([])) }
+
 fn Formula.admits(self, point: [Int]) -> Bool {
   match self {
     :at_most(variable, bound) => point[variable] <= bound
@@ -31,13 +34,13 @@ fn Store.admits(self, group: Group, point: [Int]) -> Bool {
 fn all_points() -> List<[Int; 3]> { List.filled_by(64, n => [n / 16, n / 4 % 4, n % 4]) }
 
 test "a group has the points that its formula admits" (formula: Formula) {
-  var store = Store(100_000)
+  var store = store_of(100_000)
   group = store.build(formula)
   for point in all_points() { expect store.admits(group, point) == formula.admits(point) }
 }
 
 test "formulas that admit the same points make the same group" (formulas: List<Formula>) {
-  var store = Store(100_000), groups = Map<List<Bool>, Group>()
+  var store = store_of(100_000), groups = Map<List<Bool>, Group>()
   for formula in formulas {
     group = store.build(formula)
     expect groups.get_or_insert(all_points().map(point => formula.admits(point)), group) == group
@@ -45,7 +48,7 @@ test "formulas that admit the same points make the same group" (formulas: List<F
 }
 
 test "neighboring ranges join up" {
-  var store = Store(100)
+  var store = store_of(100)
   child = store.at_most(0, 14)
   not_retired = store.at_most(0, 64)
   working_age = store.without(not_retired, child)
@@ -58,7 +61,7 @@ fn Store.add_bounds(edit self, variable: Size, count: Int) -> Int {
 }
 
 test "a task that passes the limit is undone, and the next starts afresh" {
-  var store = Store(3)
+  var store = store_of(3)
   kept = store.at_most(0, 0)
   expect store.attempt(inner => inner.add_bounds(1, 4)) is none and store.size() == 1
   expect store.attempt(inner => inner.add_bounds(2, 3)) == 3 and store.size() == 4
@@ -66,13 +69,13 @@ test "a task that passes the limit is undone, and the next starts afresh" {
 }
 
 test "the store stops growing when it's full" {
-  var store = Store(3)
+  var store = store_of(3)
   for variable in 0..100 { _ = store.attempt(inner => inner.add_bounds(variable, 3)) }
   expect store.size() == 48
 }
 
 test "a diagram that's too deep for the stack is too large" {
-  var store = Store(1_000_000), chain: Group = :everybody
+  var store = store_of(1_000_000), chain: Group = :everybody
   for variable in reverse 0..5000 {
     link = store.at_most(variable, 0)
     chain = store.both(link, chain)

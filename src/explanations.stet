@@ -26,9 +26,9 @@ pub type Explainer {
 }
 
 pub fn Explainer.new(form: Form, limit: Size) -> Explainer {
-  var store = Store(limit), questions = Map<Topic, read Question>()
-  for question in form.questions { questions[question.topic] = question }
   space = Space.of_form(form)
+  var store = space.store(limit), questions = Map<Topic, read Question>()
+  for question in form.questions { questions[question.topic] = question }
   worked_out = audiences.work_out(edit store, space, form)
   Explainer { store, space, audiences: worked_out, questions }
 }

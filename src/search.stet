@@ -15,16 +15,23 @@ pub type Outcome =
 // What's known about one question of one version.
 type Reach { audience: Audience, not_offered: Group? }
 
-pub type Search { versions: read Questionnaire, space: Space, reaches: Both<List<Reach>> }
+pub type Search {
+  versions: read Questionnaire,
+  pub readonly space: Space,
+  reaches: Both<List<Reach>>,
+}
 
-pub fn Search.new(edit store: Store, versions: Questionnaire) -> Search {
-  space = Space(versions.offers())
+pub fn Search.new(edit store: Store, versions: Questionnaire, take space: Space) -> Search {
+  proved require space.is_for(store)
+
   paper = reaches_in(edit store, space, versions.forms.paper)
   online = reaches_in(edit store, space, versions.forms.online)
   Search { versions, space, reaches: Both { paper, online } }
 }
 
 fn reaches_in(edit store: Store, space: Space, form: Form) -> List<Reach> {
+  proved require space.is_for(store)
+
   var reaches = List<Reach>()
   for position, audience in audiences.work_out(edit store, space, form) {
     not_offered = store.attempt(task => space.not_offered(edit task, form.questions[position]))
@@ -36,6 +43,8 @@ fn reaches_in(edit store: Store, space: Space, form: Form) -> List<Reach> {
 
 // Leaves the store as it was.
 pub fn Search.examine(self, edit store: Store, difference: Difference) -> Outcome {
+  proved require @space.is_for(store)
+
   size = store.size()
   outcome = store.attempt(task => @find(edit task, difference)) else :undecided
   store.shrink_to(size)
@@ -43,6 +52,8 @@ pub fn Search.examine(self, edit store: Store, difference: Difference) -> Outcom
 }
 
 fn Search.find(self, edit store: Store, difference: Difference) -> Outcome {
+  proved require @space.is_for(store)
+
   affected = @affected(edit store, difference)
   if affected == :nobody { return :affects_nobody }
 
@@ -64,6 +75,8 @@ fn Search.audience(self, version: Version, topic: Topic) -> Group {
 
 // Returns the people whom the rules would bring to the difference, if nobody got stuck.
 fn Search.affected(self, edit store: Store, difference: Difference) -> Group {
+  proved require @space.is_for(store)
+
   match difference {
     :skipped(asked_in, topic) => {
       store.without(@audience(asked_in, topic), @audience(asked_in.other(), topic))

@@ -44,8 +44,22 @@ pub fn Space.of_form(form: Form) -> Space {
   Space(Map.of(form.questions, question => (question.topic, question.offer)))
 }
 
+// Returns an empty store for this space's groups.
+pub fn Space.store(self, limit: Size) -> Store {
+  claim @is_for(result)
+
+  Store(limit, proof_only(@variables.map(variable => variable.domain)))
+}
+
+pub spec fn Space.is_for(self, store: Store) -> Bool {
+  store.domains.size == @variables.size
+    and every i in 0..@variables.size { store.domains[i] == @variables[i].domain }
+}
+
 // Returns the people whose answer would pass the test, whether or not they're asked.
 pub fn Space.passing(self, edit store: Store, topic: Topic, test: Test) -> Group {
+  proved require @is_for(store)
+
   slot = @slots[topic]
   match test {
     :anything => :everybody
@@ -60,6 +74,8 @@ pub fn Space.passing(self, edit store: Store, topic: Topic, test: Test) -> Group
 
 // Returns the people whose answer the question doesn't offer.
 pub fn Space.not_offered(self, edit store: Store, question: Question) -> Group {
+  proved require @is_for(store)
+
   if question.offer is :number(span) {
     offered = @passing(edit store, question.topic, :within(span))
     return store.without(:everybody, offered)
@@ -78,6 +94,8 @@ pub fn Space.not_offered(self, edit store: Store, question: Question) -> Group {
 // No node gets a bound outside its variable's domain. That's what makes `age <= 120` the same group
 // as everybody, and keeps anybody from being invented with an age of 121.
 fn Space.within(self, edit store: Store, variable: Size, span: Span) -> Group {
+  proved require @is_for(store)
+
   domain = @variables[variable].domain
   if span.high < domain.low or span.low > domain.high { return :nobody }
 
