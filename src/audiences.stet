@@ -1,40 +1,55 @@
 // Works out who is asked each question of a form, for all respondents at once.
 //
 // This follows the rules alone. It doesn't stop somebody whose answer isn't offered.
+part proofs/audiences
+
 import ./diagrams { Group, Store, TooLarge }
 import ./forms { Condition, Form }
+import ./interviews { Respondent }
+import ./meaning { is_asked, is_met, sent_to, skip_taken }
 import ./spaces { Space }
 
 // The people who are asked a question, or none if that was too large to work out.
 pub type Audience = Group?
 
+// Unless it's unknown, the audience has just the people whom the rules say are asked the question.
+pub spec fn is_right(
+  store: Store,
+  space: Space,
+  form: Form,
+  position: Int,
+  audience: Audience,
+) -> Bool {
+  group = audience else return true
+  store.owns(group) and every person: Respondent {
+    if space.has(person) {
+      space.is_in(store, group, person) == is_asked(form, person, position)
+    }
+  }
+}
+
+pub spec fn are_right(store: Store, space: Space, form: Form, audiences: [Audience]) -> Bool {
+  every position, audience in audiences { is_right(store, space, form, position, audience) }
+}
+
 pub fn work_out(edit store: Store, space: Space, form: Form) -> List<Audience> {
   proved require space.is_for(store)
+  claim store.preserves(old store)
+  claim result.size == form.questions.size and are_right(store, space, form, result)
 
-  var audiences = List<Audience>()
-
-  // Everybody is either arriving at the current question, or skipping to a later position.
-  var arriving: Group? = :everybody, skipping = Map<Size, Group?>()
+  var audiences = List<Audience>(), flow = Flow { arriving: :everybody, skipping: Map() }
   for position, question in form.questions {
-    if skipping.swap_remove(position) is some(landing) {
-      arriving = store.attempt(task => after_landing(edit task, arriving, landing, skipping))
-    }
+    invariant store.preserves(old store)
+    invariant audiences.size == position and are_right(store, space, form, audiences)
+    invariant flow.is_tracked(store, space, form, just_after(form, position - 1))
 
-    audiences.push(store.attempt(task => {
-      shown = Rules { space, form, audiences }.admitted(edit task, question.shown_if)
-      task.both(known(arriving), shown)
-    }))
+    Rules { space, form, audiences }.land(edit store, edit flow)
+    audiences.push(Rules { space, form, audiences }.next_audience(edit store, flow))
+    for index in 0..question.skips.size {
+      invariant store.preserves(old store), are_right(store, space, form, audiences)
+      invariant flow.is_tracked(store, space, form, Stage { position, skips_tried: index })
 
-    for skip in question.skips {
-      // Those who took an earlier skip are no longer arriving, so they can't take this one too.
-      leaving = store.attempt(task => {
-        admitted = Rules { space, form, audiences }.admitted(edit task, skip.condition)
-        task.all_of([known(arriving), known(audiences[position]), admitted])
-      })
-
-      arriving = store.attempt(task => task.without(known(arriving), known(leaving)))
-      edit others = skipping.get_or_insert(skip.to, Group.nobody)
-      others = store.attempt(task => task.either(known(others), known(leaving)))
+      Rules { space, form, audiences }.divert(edit store, edit flow, position, index)
     }
   }
 
@@ -44,6 +59,80 @@ pub fn work_out(edit store: Store, space: Space, form: Form) -> List<Audience> {
 // Work that needs a group that was too large is too large itself.
 pub fn known(group: Group?) -> Group { group else fail TooLarge {} }
 
+// Everybody is either arriving at the current question, or skipping to a later position.
+type Flow { arriving: Group?, skipping: Map<Size, Group?> }
+
+// `audiences` covers the questions that a condition can test.
+type Rules { space: read Space, form: read Form, audiences: [Audience] }
+
+// Those who skipped to the next question join those who are arriving at it.
+fn Rules.land(self, edit store: Store, edit flow: Flow) {
+  spec position = @audiences.size
+  proved require @fit(store), position < @form.questions.size
+  proved require flow.is_tracked(store, @space, @form, just_after(@form, position - 1))
+  claim store.preserves(old store), @fit(store)
+  claim flow.is_tracked(store, @space, @form, Stage { position, skips_tried: 0 })
+
+  proof passes_on(@form, position)
+  landing = flow.skipping.swap_remove(@audiences.size) else return
+  arriving = store.attempt(task => after_landing(edit task, flow.arriving, landing, flow.skipping))
+  prove store.preserves(old store)
+  prove is_bound_for(store, @space, @form, Stage { position, skips_tried: 0 }, none, arriving)
+  flow.arriving = arriving
+}
+
+fn Rules.next_audience(self, edit store: Store, flow: Flow) -> Audience {
+  spec position = @audiences.size
+  spec stage = Stage { position, skips_tried: 0 }
+  proved require @fit(store), position < @form.questions.size
+  proved require flow.is_tracked(store, @space, @form, stage)
+  claim store.preserves(old store), @fit(store), flow.is_tracked(store, @space, @form, stage)
+  claim is_right(store, @space, @form, position, result)
+
+  store.attempt(task => {
+    shown = @admitted(edit task, @form.questions[@audiences.size].shown_if)
+    task.both(known(flow.arriving), shown)
+  })
+}
+
+// Sends off those who take one of the latest question's skips.
+fn Rules.divert(self, edit store: Store, edit flow: Flow, position: Size, index: Size) {
+  spec next = Stage { position, skips_tried: index + 1 }
+  proved require @fit(store), @audiences.size == position + 1, position < @form.questions.size
+  proved require flow.is_tracked(store, @space, @form, Stage { position, skips_tried: index })
+  claim store.preserves(old store), @fit(store)
+  claim flow.is_tracked(store, @space, @form, next)
+
+  skip = @form.questions[position].skips[index]
+
+  // Those who took an earlier skip are no longer arriving, so they can't take this one too.
+  leaving = store.attempt(task => {
+    admitted = @admitted(edit task, skip.condition)
+    task.all_of([known(flow.arriving), known(@audiences[position]), admitted])
+  })
+
+  prove store.preserves(old store)
+  prove every person: Respondent {
+    if leaving is some(group) and @space.has(person) {
+      store.owns(group)
+        and @space.is_in(store, group, person)
+          == takes_skip(@form, person, Stage { position, skips_tried: index })
+    }
+  }
+
+  flow.arriving = store.attempt(task => task.without(known(flow.arriving), known(leaving)))
+  prove store.preserves(old store), is_bound_for(store, @space, @form, next, none, flow.arriving)
+  others: Group? = flow.skipping.get(skip.to) else some(:nobody)
+  prove is_bound_for(store, @space, @form, Stage { position, skips_tried: index }, skip.to, others)
+  joined = store.attempt(task => task.either(known(others), known(leaving)))
+  prove store.preserves(old store), is_bound_for(store, @space, @form, next, skip.to, joined)
+  prove every to, group in flow.skipping {
+    to == skip.to or is_bound_for(store, @space, @form, next, to, group)
+  }
+
+  flow.skipping[skip.to] = joined
+}
+
 // Returns who is arriving once those who skipped to here have joined them.
 fn after_landing(
   edit store: Store,
@@ -51,6 +140,25 @@ fn after_landing(
   landing: Group?,
   skipping: Map<Size, Group?>,
 ) -> Group {
+  proved require every _, group in skipping {
+    if group is some(each) { store.owns(each) }
+  }
+
+  claim store.preserves(old store)
+  claim if succeeds {
+    store.owns(result)
+      and if arriving is some(before) and landing is some(joining) {
+        every point: [Int] {
+          store.has(result, point) == (store.has(before, point) or store.has(joining, point))
+        }
+      } else {
+        (every _, group in skipping { group is not none }) and every point: [Int] {
+          store.has(result, point)
+            == every _, group in skipping { group is some(each) and not store.has(each, point) }
+        }
+      }
+  }
+
   if arriving is some(before) and landing is some(joining) { return store.either(before, joining) }
 
   // A skip that's too large only leaves the questions that it passes over undecided.
@@ -58,11 +166,10 @@ fn after_landing(
   store.without(:everybody, elsewhere)
 }
 
-// `audiences` covers the questions that a condition can test.
-type Rules { space: read Space, form: read Form, audiences: [Audience] }
-
 fn Rules.admitted(self, edit store: Store, condition: Condition) -> Group {
-  proved require @space.is_for(store)
+  proved require @fit(store)
+  claim store.preserves(old store)
+  claim if succeeds { @admits(store, condition, result) }
 
   match condition {
     :answer(position, test) => {
@@ -74,12 +181,43 @@ fn Rules.admitted(self, edit store: Store, condition: Condition) -> Group {
       store.without(:everybody, excluded)
     }
     :all_of(parts) => {
-      groups = parts.map(part => @admitted(edit store, part))
+      groups = @each_admitted(edit store, parts)
       store.all_of(groups)
     }
     :any_of(parts) => {
-      groups = parts.map(part => @admitted(edit store, part))
+      groups = @each_admitted(edit store, parts)
       store.any_of(groups)
     }
   }
+}
+
+fn Rules.each_admitted(self, edit store: Store, conditions: [Condition]) -> List<Group> {
+  proved require @fit(store)
+  claim store.preserves(old store)
+  claim if succeeds {
+    result.size == conditions.size
+      and every i, group in result { @admits(store, conditions[i], group) }
+  }
+
+  var groups = List<Group>()
+  for index, condition in conditions {
+    invariant store.preserves(old store), groups.size == index
+    invariant every i, group in groups { @admits(store, conditions[i], group) }
+
+    groups.push(@admitted(edit store, condition))
+  }
+
+  groups
+}
+
+spec fn Rules.admits(self, store: Store, condition: Condition, group: Group) -> Bool {
+  store.owns(group) and every person: Respondent {
+    if @space.has(person) {
+      @space.is_in(store, group, person) == is_met(@form, person, @audiences.size, condition)
+    }
+  }
+}
+
+spec fn Rules.fit(self, store: Store) -> Bool {
+  @space.is_for(store) and are_right(store, @space, @form, @audiences)
 }

@@ -72,7 +72,8 @@ fn find_reordering(
   moved: Topic,
   earlier: [Finding],
 ) -> Finding? {
-  proved require search.space.is_for(store)
+  proved require search.fits(store)
+  claim search.fits(store)
 
   var unsettled: Finding? = none
   for question in versions.questions(:paper) {

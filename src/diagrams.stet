@@ -52,6 +52,19 @@ pub fn Store.new(limit: Size, take domains: ProofOnly<List<Span>>) -> Store {
   Store { limit, steps_left: limit, domains }
 }
 
+pub spec fn Store.owns(self, group: Group) -> Bool { is_among(group, @nodes.size) }
+
+pub spec fn Store.has(self, group: Group, point: [Int]) -> Bool { has(@nodes, group, point) }
+
+// Each of the earlier store's groups is still here, and has the same points.
+pub spec fn Store.preserves(self, earlier: Store) -> Bool {
+  extends(@nodes, earlier.nodes)
+    and @domains == earlier.domains
+    and every group: Group, point: [Int] {
+      if earlier.owns(group) { @has(group, point) == earlier.has(group, point) }
+    }
+}
+
 pub fn Store.size(self) -> Size { @nodes.size }
 
 pub fn Store.node(self, position: Size) -> Node { @nodes[position] }
@@ -70,20 +83,20 @@ pub fn Store.attempt<T>(edit self, task: fn(edit Store) -> T fails TooLarge) -> 
 
 // Goes back to an earlier `size()`. Groups that were made since then mustn't be used again.
 pub fn Store.shrink_to(edit self, size: Size) {
-  claim @nodes.size == min(size, old @nodes.size) and extends(old @nodes, @nodes)
-  claim @domains == old @domains
+  claim @nodes.size == min(size, old @nodes.size) and (old self).preserves(self)
 
   @known = Map()
   while @nodes.size > size and @nodes.pop() is some(node) { @positions.swap_remove(node) }
+  proof meanings_are_kept(old @nodes, @nodes)
 }
 
 // Returns the points whose variable is at most the bound.
 pub fn Store.at_most(edit self, variable: Size, bound: Int) -> Group {
   proved require divides(@domains, variable, bound)
+  claim @preserves(old self)
   claim if succeeds {
-    every point: [Int] {
-      has(@nodes, result, point) == (value(point, variable) <= bound)
-    }
+    @owns(result)
+      and every point: [Int] { @has(result, point) == (value(point, variable) <= bound) }
   }
 
   @take_step()
@@ -91,25 +104,22 @@ pub fn Store.at_most(edit self, variable: Size, bound: Int) -> Group {
 }
 
 pub fn Store.both(edit self, a: Group, b: Group) -> Group {
-  claim if succeeds {
-    is_result(@nodes, :both, a, b, result) and extends(@nodes, old @nodes)
-  }
+  claim @preserves(old self)
+  claim if succeeds { is_result(@nodes, :both, a, b, result) }
 
   @combine(:both, a, b)
 }
 
 pub fn Store.either(edit self, a: Group, b: Group) -> Group {
-  claim if succeeds {
-    is_result(@nodes, :either, a, b, result) and extends(@nodes, old @nodes)
-  }
+  claim @preserves(old self)
+  claim if succeeds { is_result(@nodes, :either, a, b, result) }
 
   @combine(:either, a, b)
 }
 
 pub fn Store.without(edit self, a: Group, b: Group) -> Group {
-  claim if succeeds {
-    is_result(@nodes, :without, a, b, result) and extends(@nodes, old @nodes)
-  }
+  claim @preserves(old self)
+  claim if succeeds { is_result(@nodes, :without, a, b, result) }
 
   @combine(:without, a, b)
 }
@@ -117,23 +127,57 @@ pub fn Store.without(edit self, a: Group, b: Group) -> Group {
 // Lists tend to be in the order of their variables. Working backward then adds each group on top of
 // the result so far, without rebuilding it.
 pub fn Store.all_of(edit self, groups: [Group]) -> Group {
+  proved require groups.all(group => @owns(group))
+  claim @preserves(old self)
+  claim if succeeds {
+    @owns(result) and every point: [Int] {
+      @has(result, point) == every group in groups { (old self).has(group, point) }
+    }
+  }
+
   var all: Group = :everybody
-  for group in reverse groups { all = @both(group, all) }
+  for index, group in reverse groups {
+    invariant @preserves(old self), @owns(all)
+    invariant every point: [Int] {
+      @has(all, point) == every i in index..groups.size { (old self).has(groups[i], point) }
+    }
+
+    all = @both(group, all)
+  }
+
   all
 }
 
 pub fn Store.any_of(edit self, groups: [Group]) -> Group {
+  proved require groups.all(group => @owns(group))
+  claim @preserves(old self)
+  claim if succeeds {
+    @owns(result) and every point: [Int] {
+      @has(result, point) == any group in groups { (old self).has(group, point) }
+    }
+  }
+
   var found: Group = :nobody
-  for group in reverse groups { found = @either(group, found) }
+  for index, group in reverse groups {
+    invariant @preserves(old self), @owns(found)
+    invariant every point: [Int] {
+      @has(found, point) == any i in index..groups.size { (old self).has(groups[i], point) }
+    }
+
+    found = @either(group, found)
+  }
+
   found
 }
 
 fn Store.combine(edit self, operation: Operation, a: Group, b: Group) -> Group {
   require is_among(a, @nodes.size), is_among(b, @nodes.size)
-  claim extends(@nodes, old @nodes)
+  claim @preserves(old self)
   claim if succeeds { is_result(@nodes, operation, a, b, result) }
 
-  @merge(operation, a, b) catch TooDeep {} { fail TooLarge {} }
+  merged: Group? = @merge(operation, a, b) catch TooDeep {} | TooLarge {} { none }
+  proof meanings_are_kept(@nodes, old @nodes)
+  merged else fail TooLarge {}
 }
 
 fn Store.merge(edit self, operation: Operation, a: Group, b: Group) -> Group {
@@ -220,7 +264,7 @@ fn Store.split(self, group: Group, variable: Size, bound: Int) -> (Group, Group)
 fn Store.add(edit self, node: Node) -> Group {
   proved require is_among(node.at_most, @nodes.size), is_among(node.above, @nodes.size)
   proved require is_ordered(@nodes, node), divides(@domains, node.variable, node.bound)
-  claim extends(@nodes, old @nodes) and is_among(result, @nodes.size) and @domains == old @domains
+  claim @preserves(old self) and @owns(result)
   claim starts_from(@nodes, result, node.variable, node.bound)
   claim every point: [Int] {
     has(@nodes, result, point) == has(
@@ -251,7 +295,7 @@ spec fn has(nodes: [Node], group: Group, point: [Int]) -> Bool {
   is_among(next, position) and has(nodes, next, point)
 }
 
-spec fn value(point: [Int], variable: Size) -> Int { point.get(variable) else 0 }
+pub spec fn value(point: [Int], variable: Size) -> Int { point.get(variable) else 0 }
 
 spec fn keeps(operation: Operation, is_in_a: Bool, is_in_b: Bool) -> Bool {
   match operation {

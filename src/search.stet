@@ -15,25 +15,40 @@ pub type Outcome =
 // What's known about one question of one version.
 type Reach { audience: Audience, not_offered: Group? }
 
-pub type Search {
-  versions: read Questionnaire,
-  pub readonly space: Space,
-  reaches: Both<List<Reach>>,
-}
+pub type Search { versions: read Questionnaire, space: Space, reaches: Both<List<Reach>> }
 
 pub fn Search.new(edit store: Store, versions: Questionnaire, take space: Space) -> Search {
   proved require space.is_for(store)
+  claim result.fits(store)
 
   paper = reaches_in(edit store, space, versions.forms.paper)
   online = reaches_in(edit store, space, versions.forms.online)
   Search { versions, space, reaches: Both { paper, online } }
 }
 
+// The audiences are right, as the store now stands.
+pub spec fn Search.fits(self, store: Store) -> Bool {
+  @space.is_for(store)
+    and are_right(store, @space, @versions.forms.paper, @reaches.paper)
+    and are_right(store, @space, @versions.forms.online, @reaches.online)
+}
+
+spec fn are_right(store: Store, space: Space, form: Form, reaches: [Reach]) -> Bool {
+  every position, reach in reaches {
+    audiences.is_right(store, space, form, position, reach.audience)
+  }
+}
+
 fn reaches_in(edit store: Store, space: Space, form: Form) -> List<Reach> {
   proved require space.is_for(store)
+  claim store.preserves(old store), are_right(store, space, form, result)
 
   var reaches = List<Reach>()
-  for position, audience in audiences.work_out(edit store, space, form) {
+  worked_out = audiences.work_out(edit store, space, form)
+  for position, audience in worked_out {
+    invariant store.preserves(old store), audiences.are_right(store, space, form, worked_out)
+    invariant reaches.size == position, are_right(store, space, form, reaches)
+
     not_offered = store.attempt(task => space.not_offered(edit task, form.questions[position]))
     reaches.push(Reach { audience, not_offered })
   }
@@ -43,7 +58,8 @@ fn reaches_in(edit store: Store, space: Space, form: Form) -> List<Reach> {
 
 // Leaves the store as it was.
 pub fn Search.examine(self, edit store: Store, difference: Difference) -> Outcome {
-  proved require @space.is_for(store)
+  proved require @fits(store)
+  claim store.preserves(old store)
 
   size = store.size()
   outcome = store.attempt(task => @find(edit task, difference)) else :undecided
@@ -52,7 +68,8 @@ pub fn Search.examine(self, edit store: Store, difference: Difference) -> Outcom
 }
 
 fn Search.find(self, edit store: Store, difference: Difference) -> Outcome {
-  proved require @space.is_for(store)
+  proved require @fits(store)
+  claim store.preserves(old store)
 
   affected = @affected(edit store, difference)
   if affected == :nobody { return :affects_nobody }
@@ -75,7 +92,8 @@ fn Search.audience(self, version: Version, topic: Topic) -> Group {
 
 // Returns the people whom the rules would bring to the difference, if nobody got stuck.
 fn Search.affected(self, edit store: Store, difference: Difference) -> Group {
-  proved require @space.is_for(store)
+  proved require @fits(store)
+  claim store.preserves(old store)
 
   match difference {
     :skipped(asked_in, topic) => {
@@ -100,6 +118,8 @@ fn Search.affected(self, edit store: Store, difference: Difference) -> Group {
 // What's missing from one version is best shown by somebody who gets to its place in both. Failing
 // that, it's enough that they get there in the version that has it.
 fn Search.getting_there(self, edit store: Store, difference: Difference, affected: Group) -> Group {
+  claim store.preserves(old store)
+
   match difference {
     :skipped(..) | :reordered(..) => {
       on_the_way = Version.all.flat_map(version => copy @before_stop(difference, version))
@@ -126,6 +146,8 @@ fn Search.getting_there(self, edit store: Store, difference: Difference, affecte
 // still be avoided. Questions with the same audience go together, and the largest such set is
 // first.
 fn Search.briefest(self, edit store: Store, difference: Difference, group: Group) -> Group {
+  claim store.preserves(old store)
+
   var question_counts = Map<Group, Int>()
   for version in Version.all {
     for reach in @before_stop(difference, version) {
@@ -154,6 +176,8 @@ fn Search.before_stop(self, difference: Difference, version: Version) -> [Reach]
 // question can be exponential, so this first settles for people with an offered answer, or else for
 // those who aren't asked. It only tracks the questions for which that leaves nobody.
 fn some_unstuck(edit store: Store, group: Group, questions: [Reach]) -> Group {
+  claim store.preserves(old store)
+
   var possible = group, untracked = questions.filter(reach => reach.not_offered != Group.nobody)
   while possible != :nobody {
     var narrowed = possible, obstacle: Size? = none

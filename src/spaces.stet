@@ -5,8 +5,10 @@
 import ./diagrams { Group, Store }
 import ./forms { Form, Offer, Question, Span, Test, Topic }
 import ./interviews { Respondent }
+import ./meaning { accepts, satisfies }
 
 pub type Space { slots: Map<Topic, Slot>, pub readonly variables: List<Variable> }
+  claim is_laid_out(@slots, @variables)
 
 // `choice` is the position of the choice that the variable marks, if the topic takes many.
 pub data Variable { topic: Topic, domain: Span, choice: Size = 0 }
@@ -22,8 +24,16 @@ const marked = Span { low: 1, high: 1 }
 // Takes every answer that a respondent may have for each topic. Diagrams stay small if the topics
 // are in the order that they're asked.
 pub fn Space.new(offers: Map<Topic, Offer>) -> Space {
+  claim every topic: Topic { identical(result.offer(topic), offers.get(topic)) }
+
   var slots = Map<Topic, Slot>(), variables = List<Variable>()
   for topic, offer in offers {
+    invariant is_laid_out(slots, variables)
+    invariant every each: Topic {
+      identical(slots.get(each)?.offer, if _rest.has(each) { none } else { offers.get(each) })
+    }
+
+    spec before = variables
     slots[topic] = Slot { first: variables.size, offer }
     match offer {
       :free_text => {}
@@ -32,6 +42,12 @@ pub fn Space.new(offers: Map<Topic, Offer>) -> Space {
         variables.push(Variable { topic, domain: Span { low: 0, high: choices.size - 1 } })
       }
       :many_choices(choices) => for choice in 0..choices.size {
+        invariant variables.size == before.size + choice
+        invariant every i in 0..before.size { variables[i] == before[i] }
+        invariant every i in before.size..variables.size {
+          is_variable(variables[i], topic, offer, i - before.size)
+        }
+
         variables.push(Variable { topic, domain: Span { low: 0, high: 1 }, choice })
       }
     }
@@ -58,7 +74,16 @@ pub spec fn Space.is_for(self, store: Store) -> Bool {
 
 // Returns the people whose answer would pass the test, whether or not they're asked.
 pub fn Space.passing(self, edit store: Store, topic: Topic, test: Test) -> Group {
+  require test is not :within(_) or @slots.get(topic)?.offer is some(:number(_))
   proved require @is_for(store)
+  claim store.preserves(old store)
+  claim if succeeds {
+    store.owns(result) and every person: Respondent {
+      if @has(person) {
+        @is_in(store, result, person) == satisfies(person.get(topic), test)
+      }
+    }
+  }
 
   slot = @slots[topic]
   match test {
@@ -66,7 +91,7 @@ pub fn Space.passing(self, edit store: Store, topic: Topic, test: Test) -> Group
     :within(span) => @within(edit store, slot.first, span)
     :includes(key) => {
       index = slot.offer.choices().position(key) else panic("a rule only names a known choice")
-      if topic.kind == :many_choices { return @within(edit store, slot.first + index, marked) }
+      if slot.offer is :many_choices(_) { return @within(edit store, slot.first + index, marked) }
       @within(edit store, slot.first, Span { low: index, high: index })
     }
   }
@@ -75,6 +100,8 @@ pub fn Space.passing(self, edit store: Store, topic: Topic, test: Test) -> Group
 // Returns the people whose answer the question doesn't offer.
 pub fn Space.not_offered(self, edit store: Store, question: Question) -> Group {
   proved require @is_for(store)
+  claim store.preserves(old store)
+  claim if succeeds { store.owns(result) }
 
   if question.offer is :number(span) {
     offered = @passing(edit store, question.topic, :within(span))
@@ -83,6 +110,8 @@ pub fn Space.not_offered(self, edit store: Store, question: Question) -> Group {
 
   var missing = List<Group>()
   for key, _ in @slots[question.topic].offer.choices() {
+    invariant store.preserves(old store), missing.all(group => store.owns(group))
+
     if not question.offer.has_choice(key) {
       missing.push(@passing(edit store, question.topic, :includes(key)))
     }
@@ -95,6 +124,14 @@ pub fn Space.not_offered(self, edit store: Store, question: Question) -> Group {
 // as everybody, and keeps anybody from being invented with an age of 121.
 fn Space.within(self, edit store: Store, variable: Size, span: Span) -> Group {
   proved require @is_for(store)
+  claim store.preserves(old store)
+  claim if succeeds {
+    store.owns(result) and every person: Respondent {
+      if @has(person) {
+        @is_in(store, result, person) == span.has(diagrams.value(@point_of(person), variable))
+      }
+    }
+  }
 
   domain = @variables[variable].domain
   if span.high < domain.low or span.low > domain.high { return :nobody }
@@ -168,4 +205,76 @@ fn Space.respondent_at(self, values: [Int]) -> Respondent {
   }
 
   respondent
+}
+
+pub spec fn Space.offer(self, topic: Topic) -> Offer? { @slots.get(topic)?.offer }
+
+// The person has one of the space's answers for each topic that isn't free text.
+pub spec fn Space.has(self, person: Respondent) -> Bool {
+  every topic, slot in @slots {
+    slot.offer is :free_text or person.has(topic) and accepts(slot.offer, person.get(topic))
+  }
+}
+
+pub spec fn Space.is_in(self, store: Store, group: Group, person: Respondent) -> Bool {
+  store.has(group, @point_of(person))
+}
+
+pub spec fn Space.point_of(self, person: Respondent) -> [Int] {
+  opaque
+
+  claim result.size == @variables.size
+  claim every i in 0..result.size {
+    result[i] == @value_of(person, @variables[i])
+      and Int.min_value() <= result[i] <= Int.max_value()
+  }
+
+  @variables.map(variable => @value_of(person, variable))
+}
+
+spec fn Space.value_of(self, person: Respondent, variable: Variable) -> Int {
+  offer = @offer(variable.topic) else return 0
+  match (offer, person.get(variable.topic)) {
+    (:number(_), some(:number(number))) => number
+    (:one_choice(choices), some(:one_choice(key))) => choices.position(key) else 0
+    (:many_choices(choices), some(:many_choices(keys))) => {
+      if variable.choice < choices.size and keys.has(choices.key_at(variable.choice)) {
+        1
+      } else {
+        0
+      }
+    }
+    else => 0
+  }
+}
+
+// Each slot has its own run of variables, and there are no others.
+spec fn is_laid_out(slots: Map<Topic, Slot>, variables: [Variable]) -> Bool {
+  (every topic, slot in slots {
+    slot.first + width(slot.offer) <= variables.size
+      and every i in slot.first..slot.first + width(slot.offer) {
+        is_variable(variables[i], topic, slot.offer, i - slot.first)
+      }
+  })
+    and every i, variable in variables {
+      slots.get(variable.topic) is some(slot) and slot.first <= i < slot.first + width(slot.offer)
+    }
+}
+
+spec fn width(offer: Offer) -> Int {
+  match offer {
+    :free_text => 0
+    :number(_) | :one_choice(_) => 1
+    :many_choices(choices) => choices.size
+  }
+}
+
+spec fn is_variable(variable: Variable, topic: Topic, offer: Offer, choice: Int) -> Bool {
+  Span { low, high } = variable.domain
+  variable.topic == topic and variable.choice == choice and match offer {
+    :free_text => false
+    :number(span) => variable.domain == span
+    :one_choice(choices) => low == 0 and high == choices.size - 1
+    :many_choices(_) => low == 0 and high == 1
+  }
 }
