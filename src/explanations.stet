@@ -24,6 +24,7 @@ pub type Explainer {
   audiences: List<Audience>,
   questions: Map<Topic, read Question>,
 }
+  claim @space.is_for(@store)
 
 pub fn Explainer.new(form: Form, limit: Size) -> Explainer {
   space = Space.of_form(form)

@@ -4,7 +4,7 @@
 // A question that takes many choices has a variable for each, which is 1 if it's marked.
 import ./diagrams { Group, Store }
 import ./forms { Form, Offer, Question, Span, Test, Topic }
-import ./interviews { Respondent }
+import ./interviews { Answer, Respondent }
 import ./meaning { accepts, satisfies }
 
 pub type Space { slots: Map<Topic, Slot>, pub readonly variables: List<Variable> }
@@ -153,6 +153,12 @@ fn Space.within(self, edit store: Store, variable: Size, span: Span) -> Group {
 
 // Divides the domain of a node's variable into the spans that the node treats alike, in order.
 pub fn Space.branches(self, store: Store, position: Size) -> List<Branch> {
+  proved require @is_for(store)
+  claim every branch in result {
+    domain = @variables[store.node(position).variable].domain
+    domain.low <= branch.span.low and branch.span.high <= domain.high
+  }
+
   variable = store.node(position).variable
   domain = @variables[variable].domain
   var branches = List<Branch>(), low = domain.low, rest: Group = :node(position)
@@ -170,9 +176,12 @@ pub fn Space.branches(self, store: Store, position: Size) -> List<Branch> {
 // Invents somebody who is in the group, with an answer for every topic.
 pub fn Space.member(self, store: Store, group: Group) -> Respondent {
   require group != :nobody
+  proved require @is_for(store)
 
   var values = @variables.map(variable => variable.domain.low), rest = group
   while rest is :node(position) {
+    invariant @is_point(values)
+
     index = store.node(position).variable
     branches = @branches(store, position)
     branch = branches.first_where(each => each.rest != :nobody) else panic("no node is empty")
@@ -187,8 +196,18 @@ pub fn Space.member(self, store: Store, group: Group) -> Respondent {
 }
 
 fn Space.respondent_at(self, values: [Int]) -> Respondent {
+  proved require @is_point(values)
+  claim never panics
+  claim terminates
+  claim every topic, slot in @slots { is_answer_at(slot, values, result.get(topic)) }
+
   var respondent: Respondent = Map()
   for topic, slot in @slots {
+    invariant respondent.size + _rest.size() <= @slots.size
+    invariant every done, its_slot in @slots {
+      _rest.has(done) or is_answer_at(its_slot, values, respondent.get(done))
+    }
+
     match slot.offer {
       :free_text => {}
       :number(_) => respondent[topic] = :number(values[slot.first])
@@ -196,6 +215,12 @@ fn Space.respondent_at(self, values: [Int]) -> Respondent {
       :many_choices(choices) => {
         var keys = List<Text>()
         for index in 0..choices.size {
+          invariant keys.size <= index,
+            every key in keys { choices.position(key) is some(i) and i < index }
+          invariant every i in 0..index {
+            keys.has(choices.key_at(i)) == (values[slot.first + i] == 1)
+          }
+
           if marked.has(values[slot.first + index]) { keys.push(choices.key_at(index)) }
         }
 
@@ -218,6 +243,42 @@ pub spec fn Space.has(self, person: Respondent) -> Bool {
 
 pub spec fn Space.is_in(self, store: Store, group: Group, person: Respondent) -> Bool {
   store.has(group, @point_of(person))
+}
+
+// Any two groups with the same people are `==`, so a group with no people is `nobody`.
+pub proof fn is_canonical(space: Space, store: Store, a: Group, b: Group) {
+  require space.is_for(store), store.owns(a), store.owns(b), a != b
+  claim any person: Respondent {
+    space.has(person) and space.is_in(store, a, person) != space.is_in(store, b, person)
+  }
+
+  point = store.point_between(a, b)
+  person = space.respondent_at(point)
+  prove space.has(person)
+  prove every i in 0..point.size { space.point_of(person)[i] == point[i] }
+  prove space.point_of(person) == point
+}
+
+spec fn Space.is_point(self, values: [Int]) -> Bool {
+  values.size == @variables.size
+    and every i, variable in @variables { variable.domain.low <= values[i] <= variable.domain.high }
+}
+
+// The slot's variables stand for this answer.
+spec fn is_answer_at(slot: Slot, values: [Int], answer: Answer?) -> Bool {
+  slot.first + width(slot.offer) <= values.size and match slot.offer {
+    :free_text => true
+    :number(_) => answer is some(:number(number)) and number == values[slot.first]
+    :one_choice(choices) =>
+      answer is some(:one_choice(key)) and choices.position(key) == values[slot.first]
+    :many_choices(choices) => {
+      answer is some(:many_choices(keys))
+        and (every key in keys { choices.has(key) })
+        and every i in 0..choices.size {
+          keys.has(choices.key_at(i)) == (values[slot.first + i] == 1)
+        }
+    }
+  }
 }
 
 pub spec fn Space.point_of(self, person: Respondent) -> [Int] {
