@@ -4,6 +4,7 @@
 // the search gets wrong, no report shows a path that wasn't taken.
 import ./forms { Condition, Form, Test, Topic }
 import ./interviews { Respondent, Route }
+import ./meaning { satisfies }
 import ./pairing { Both, Questionnaire, Version }
 
 pub type Difference =
@@ -14,10 +15,37 @@ pub type Difference =
   // The paper form asks `first` before `second`, and the online one asks it after.
   | reordered(first: Topic, second: Topic)
 
+// The rules bring the person to the difference. Whether they're stuck on the way is left out.
+pub spec fn Difference.affects(self, versions: Questionnaire, person: Respondent) -> Bool {
+  match self {
+    :skipped(asked_in, topic) => {
+      versions.asks(asked_in, topic, person) and not versions.asks(asked_in.other(), topic, person)
+    }
+    :missing_question(only_in, topic) => versions.asks(only_in, topic, person)
+    :missing_answer(only_in, topic, test) => {
+      versions.asks(only_in, topic, person) and satisfies(person.get(topic), test)
+    }
+    :reordered(first, second) => every version: Version {
+      versions.asks(version, first, person) and versions.asks(version, second, person)
+    }
+  }
+}
+
 pub type Example {
   // Only the answers that decide the routes.
   pub readonly answers: Respondent,
   pub readonly routes: Both<Route>,
+}
+
+// Anybody who gives the example's answers takes both of its routes, and meets the difference.
+pub spec fn Example.is_true_of(self, versions: Questionnaire, difference: Difference) -> Bool {
+  every person: Respondent {
+    if every topic, answer in @answers { person.get(topic) == answer } {
+      @routes.paper.is_taken_by(versions.forms.paper, person)
+        and @routes.online.is_taken_by(versions.forms.online, person)
+        and difference.affects(versions, person)
+    }
+  }
 }
 
 // Returns none unless the respondent's interviews show the difference.
@@ -42,6 +70,8 @@ pub fn Example.of(
       and identical(example.routes.paper, paper)
       and identical(example.routes.online, online)
   }
+
+  claim if result is some(example) { example.is_true_of(versions, difference) }
 
   whole = try interview(versions, difference, respondent)
   var deciding = Set<Topic>()

@@ -1,5 +1,7 @@
 // The two versions of a questionnaire, with their questions paired by topic.
 import ./forms { Form, Offer, Question, Span, Topic }
+import ./interviews { Respondent }
+import ./meaning { is_asked }
 
 pub table Version | title: Str {
   paper           | "Paper"
@@ -18,6 +20,12 @@ pub fn Both.of(self, version: Version) -> read T {
 }
 
 pub type Questionnaire { pub readonly forms: Both<Form>, positions: Both<Map<Topic, Size>> }
+  claim is_index(@positions.paper, @forms.paper), is_index(@positions.online, @forms.online)
+
+spec fn is_index(positions: Map<Topic, Size>, form: Form) -> Bool {
+  (every position, question in form.questions { positions.get(question.topic) == position })
+    and every topic, position in positions { form.questions.get(position)?.topic == topic }
+}
 
 pub fn Questionnaire.new(take paper: Form, take online: Form) -> Questionnaire {
   positions = Both { paper: positions_in(paper), online: positions_in(online) }
@@ -25,6 +33,8 @@ pub fn Questionnaire.new(take paper: Form, take online: Form) -> Questionnaire {
 }
 
 fn positions_in(form: Form) -> Map<Topic, Size> {
+  claim is_index(result, form)
+
   var positions = Map<Topic, Size>()
   for position, question in form.questions { positions[question.topic] = position }
   positions
@@ -44,6 +54,12 @@ pub fn Questionnaire.position(self, version: Version, topic: Topic) -> Size {
 
 pub fn Questionnaire.question(self, version: Version, topic: Topic) -> read Question {
   @questions(version)[@position(version, topic)]
+}
+
+// The version has a question on the topic, and its rules say to ask the person.
+pub spec fn Questionnaire.asks(self, version: Version, topic: Topic, person: Respondent) -> Bool {
+  @positions.of(version).get(topic) is some(position)
+    and is_asked(@forms.of(version), person, position)
 }
 
 // Returns the topic's position in a version. If only the other one has it, returns where it would
