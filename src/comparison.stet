@@ -3,20 +3,33 @@ import diff
 import ./diagrams { Store }
 import ./examples { Difference }
 import ./forms { Topic }
+import ./interviews { Respondent }
 import ./pairing { Questionnaire, Version }
 import ./search { Outcome, Search }
 import ./spaces { Space }
 
 pub data Finding { difference: Difference, outcome: Outcome }
 
+pub spec fn are_true_of(findings: [Finding], versions: Questionnaire) -> Bool {
+  every finding in findings { finding.outcome.is_true_of(versions, finding.difference) }
+}
+
 // Returns no findings if the versions are the same. `limit` is in steps for each piece of work.
 pub fn compare(versions: Questionnaire, limit: Size) -> List<Finding> {
+  // A difference is only reported if it affects somebody, however the conditions are written.
+  claim are_true_of(result, versions)
+
   offers = versions.offers()
   space = Space(offers)
+  prove every person: Respondent { space.has(person) == versions.is_respondent(person) }
   var store = space.store(limit), findings = List<Finding>()
   search = Search(edit store, versions, space)
   for topic, _ in offers {
+    invariant search.fits(store), are_true_of(findings, versions)
+
     for difference in possible_differences(versions, topic) {
+      invariant search.fits(store), are_true_of(findings, versions)
+
       outcome = search.examine(edit store, difference)
 
       // What's missing is worth a mention even if it affects nobody, since it's there in the text.
@@ -26,6 +39,8 @@ pub fn compare(versions: Questionnaire, limit: Size) -> List<Finding> {
   }
 
   for moved in moved_topics(versions) {
+    invariant search.fits(store), are_true_of(findings, versions)
+
     if find_reordering(edit store, search, versions, moved, findings) is some(finding) {
       findings.push(finding)
     }
@@ -74,6 +89,9 @@ fn find_reordering(
 ) -> Finding? {
   proved require search.fits(store)
   claim search.fits(store)
+  claim if result is some(finding) {
+    finding.outcome.is_true_of(search.versions, finding.difference)
+  }
 
   var unsettled: Finding? = none
   for question in versions.questions(:paper) {

@@ -1,7 +1,7 @@
 // The two versions of a questionnaire, with their questions paired by topic.
 import ./forms { Form, Offer, Question, Span, Topic }
-import ./interviews { Respondent }
-import ./meaning { is_asked }
+import ./interviews { Answer, Respondent }
+import ./meaning { accepts, is_asked }
 
 pub table Version | title: Str {
   paper           | "Paper"
@@ -62,6 +62,48 @@ pub spec fn Questionnaire.asks(self, version: Version, topic: Topic, person: Res
     and is_asked(@forms.of(version), person, position)
 }
 
+pub spec fn Questionnaire.offer(self, version: Version, topic: Topic) -> Offer? {
+  @questions(version).get(try @positions.of(version).get(topic))?.offer
+}
+
+// The people that the versions are compared for. They have an answer ready for each question that
+// isn't free text, out of what the two versions offer between them.
+pub spec fn Questionnaire.is_respondent(self, person: Respondent) -> Bool {
+  every topic: Topic {
+    if @offer(:paper, topic) is not none or @offer(:online, topic) is not none {
+      topic.kind == :free_text
+        or person.get(topic) is some(answer) and @offer_between_them(topic, answer)
+    }
+  }
+}
+
+pub spec fn Questionnaire.offer_between_them(self, topic: Topic, answer: Answer) -> Bool {
+  match (@offer(:paper, topic), @offer(:online, topic)) {
+    (some(paper), some(online)) => is_in_either(paper, online, answer)
+    (some(only), none) | (none, some(only)) => accepts(only, answer)
+    (none, none) => false
+  }
+}
+
+// This takes in any numbers that lie between the two offers, and marks that are drawn from both.
+spec fn is_in_either(a: Offer, b: Offer, answer: Answer) -> Bool {
+  match (a, b, answer) {
+    (:number(x), :number(y), :number(number)) => min(x.low, y.low) <= number <= max(x.high, y.high)
+    (:one_choice(x), :one_choice(y), :one_choice(key)) => x.has(key) or y.has(key)
+    (:many_choices(x), :many_choices(y), :many_choices(keys)) => every key in keys {
+      x.has(key) or y.has(key)
+    }
+    else => false
+  }
+}
+
+// `offer` has the answers that the versions offer for the topic between them.
+pub spec fn Questionnaire.is_joint_offer(self, topic: Topic, offer: Offer) -> Bool {
+  (@offer(:paper, topic) is not none or @offer(:online, topic) is not none)
+    and offer.kind() == topic.kind
+    and every answer: Answer { accepts(offer, answer) == @offer_between_them(topic, answer) }
+}
+
 // Returns the topic's position in a version. If only the other one has it, returns where it would
 // go: just after the nearest paired question that it follows.
 pub fn Questionnaire.place_for(self, version: Version, topic: Topic) -> Size {
@@ -75,29 +117,76 @@ pub fn Questionnaire.place_for(self, version: Version, topic: Topic) -> Size {
 // Returns every topic, with the answers that either version offers for it. They're in the paper
 // form's order, and a topic that's only online follows the one that it follows there.
 pub fn Questionnaire.offers(self) -> Map<Topic, Offer> {
-  var ranked = List<(Int, Topic, Offer)>()
+  claim every topic, offer in result { @is_joint_offer(topic, offer) }
+  claim every topic: Topic {
+    if @has(:paper, topic) or @has(:online, topic) { result.has(topic) }
+  }
+
+  var ranked = List<(Int, Topic)>()
   for position, question in @questions(:paper) {
-    ranked.push((position, question.topic, question.offer))
+    invariant ranked.size == position
+    invariant every i, entry in ranked { entry.1 == @forms.paper.questions[i].topic }
+
+    ranked.push((position, question.topic))
   }
 
   var previous = -1
-  for question in @questions(:online) {
+  for position, question in @questions(:online) {
+    invariant every entry in ranked { @has(:paper, entry.1) or @has(:online, entry.1) }
+    invariant every topic: Topic {
+      if @has(:paper, topic) or @positions.online.get(topic) is some(at) and at < position {
+        any entry in ranked { entry.1 == topic }
+      }
+    }
+
     if @has(:paper, question.topic) {
       previous = @position(:paper, question.topic)
-      widen(edit ranked[previous].2, question.offer)
     } else {
-      ranked.push((previous, question.topic, question.offer))
+      ranked.push((previous, question.topic))
     }
   }
 
   ranked.sort_by(entry => entry.0)
-  Map.of(ranked, entry => (entry.1, entry.2))
+  var offers = Map<Topic, Offer>()
+  for index, (_, topic) in ranked {
+    invariant every each, offer in offers { @is_joint_offer(each, offer) }
+    invariant every i in 0..index { offers.has(ranked[i].1) }
+
+    offers[topic] = @joint_offer(topic)
+  }
+
+  offers
+}
+
+fn Questionnaire.joint_offer(self, topic: Topic) -> Offer {
+  claim @is_joint_offer(topic, result)
+
+  if not @has(:paper, topic) { return @question(:online, topic).offer }
+  var offer = @question(:paper, topic).offer
+  if @has(:online, topic) { widen(edit offer, @question(:online, topic).offer) }
+  offer
 }
 
 fn widen(edit offer: Offer, other: Offer) {
-  if offer is :number(a) and other is :number(b) {
-    offer = :number(Span { low: min(a.low, b.low), high: max(a.high, b.high) })
+  proved require offer.kind() == other.kind()
+  claim offer.kind() == other.kind()
+  claim every answer: Answer {
+    accepts(offer, answer) == is_in_either(old offer, other, answer)
   }
 
-  for key, wording in other.choices() { offer.add_choice(key, wording) }
+  if offer is :number(a) and other is :number(b) {
+    offer = :number(Span { low: min(a.low, b.low), high: max(a.high, b.high) })
+    return
+  }
+
+  choices = other.choices()
+  for key, wording in choices {
+    invariant offer.kind() == other.kind()
+    invariant every each: Text {
+      offer.has_choice(each)
+        == ((old offer).has_choice(each) or choices.has(each) and not _rest.has(each))
+    }
+
+    offer.add_choice(key, wording)
+  }
 }

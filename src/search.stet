@@ -3,6 +3,7 @@ import ./audiences { Audience, known }
 import ./diagrams { Group, Store, TooLarge }
 import ./examples { Difference, Example }
 import ./forms { Form, Topic }
+import ./interviews { Respondent }
 import ./pairing { Both, Questionnaire, Version }
 import ./spaces { Space }
 
@@ -12,14 +13,34 @@ pub type Outcome =
   | hidden  // Everybody it could affect is stuck at an earlier question.
   | undecided
 
+// Whatever the limit, an outcome that isn't `undecided` is true.
+pub spec fn Outcome.is_true_of(self, versions: Questionnaire, difference: Difference) -> Bool {
+  is_real = any person: Respondent {
+    versions.is_respondent(person) and difference.affects(versions, person)
+  }
+
+  match self {
+    :shown(example) => is_real and example.is_true_of(versions, difference)
+    :affects_nobody => not is_real
+    :hidden => is_real
+    :undecided => true
+  }
+}
+
 // What's known about one question of one version.
 type Reach { audience: Audience, not_offered: Group? }
 
-pub type Search { versions: read Questionnaire, space: Space, reaches: Both<List<Reach>> }
+pub type Search {
+  pub readonly versions: read Questionnaire,
+  space: Space,
+  reaches: Both<List<Reach>>,
+}
+  claim every person: Respondent { @space.has(person) == @versions.is_respondent(person) }
 
 pub fn Search.new(edit store: Store, versions: Questionnaire, take space: Space) -> Search {
   proved require space.is_for(store)
-  claim result.fits(store)
+  proved require every person: Respondent { space.has(person) == versions.is_respondent(person) }
+  claim result.fits(store), identical(result.versions, versions)
 
   paper = reaches_in(edit store, space, versions.forms.paper)
   online = reaches_in(edit store, space, versions.forms.online)
@@ -59,7 +80,7 @@ fn reaches_in(edit store: Store, space: Space, form: Form) -> List<Reach> {
 // Leaves the store as it was.
 pub fn Search.examine(self, edit store: Store, difference: Difference) -> Outcome {
   proved require @fits(store)
-  claim store.preserves(old store)
+  claim store.preserves(old store), result.is_true_of(@versions, difference)
 
   size = store.size()
   outcome = store.attempt(task => @find(edit task, difference)) else :undecided
@@ -70,9 +91,11 @@ pub fn Search.examine(self, edit store: Store, difference: Difference) -> Outcom
 fn Search.find(self, edit store: Store, difference: Difference) -> Outcome {
   proved require @fits(store)
   claim store.preserves(old store)
+  claim if succeeds { result.is_true_of(@versions, difference) }
 
   affected = @affected(edit store, difference)
   if affected == :nobody { return :affects_nobody }
+  proof spaces.is_canonical(@space, store, affected, :nobody)
 
   group = @getting_there(edit store, difference, affected)
   if group == :nobody { return :hidden }
@@ -94,6 +117,13 @@ fn Search.audience(self, version: Version, topic: Topic) -> Group {
 fn Search.affected(self, edit store: Store, difference: Difference) -> Group {
   proved require @fits(store)
   claim store.preserves(old store)
+  claim if succeeds {
+    store.owns(result) and every person: Respondent {
+      if @space.has(person) {
+        @space.is_in(store, result, person) == difference.affects(@versions, person)
+      }
+    }
+  }
 
   match difference {
     :skipped(asked_in, topic) => {
