@@ -1,4 +1,6 @@
 // One version of a questionnaire: its questions, and the rules that route people through them.
+import ./interviews { Answer }
+import ./meaning { accepts, satisfies }
 
 // Questions are referred to by their position in this list.
 pub type Form { pub readonly questions: List<Question> }
@@ -99,6 +101,12 @@ pub fn Offer.add_choice(edit self, key: Str, wording: Str) {
 
 // Returns a test for each choice, or span of numbers, that this offers and the other doesn't.
 pub fn Offer.missing_from(self, other: Offer) -> List<Test> {
+  claim every answer: Answer {
+    if @kind() == other.kind() and accepts(self, answer) and not accepts(other, answer) {
+      any test in result { satisfies(answer, test) }
+    }
+  }
+
   var missing = List<Test>()
   if self is :number(own) and other is :number(theirs) {
     if own.low < theirs.low {
@@ -110,7 +118,14 @@ pub fn Offer.missing_from(self, other: Offer) -> List<Test> {
     }
   }
 
-  for key, _ in @choices() {
+  spec numbers = missing
+  choices = @choices()
+  for key, _ in choices {
+    invariant numbers.is_prefix_of(missing)
+    invariant every done, _ in choices {
+      _rest.has(done) or other.has_choice(done) or missing.has(:includes(done))
+    }
+
     if not other.has_choice(key) { missing.push(:includes(key)) }
   }
 

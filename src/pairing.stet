@@ -104,6 +104,75 @@ pub spec fn Questionnaire.is_joint_offer(self, topic: Topic, offer: Offer) -> Bo
     and every answer: Answer { accepts(offer, answer) == @offer_between_them(topic, answer) }
 }
 
+// The person is asked the same questions by both versions, in the same order, and each of their
+// answers is offered by both or by neither.
+pub spec fn Questionnaire.is_same_for(self, person: Respondent) -> Bool {
+  (every topic: Topic { @agree_on(topic, person) })
+    and every first: Topic, second: Topic { @agree_on_order(first, second, person) }
+}
+
+pub spec fn Questionnaire.agree_on(self, topic: Topic, person: Respondent) -> Bool {
+  if not @asks(:paper, topic, person) { return not @asks(:online, topic, person) }
+  @asks(:online, topic, person)
+    and @offer(:paper, topic) is some(paper)
+    and @offer(:online, topic) is some(online)
+    and accepts(paper, person.get(topic)) == accepts(online, person.get(topic))
+}
+
+pub spec fn Questionnaire.agree_on_order(
+  self,
+  first: Topic,
+  second: Topic,
+  person: Respondent,
+) -> Bool {
+  not @is_reordered(first, second)
+    or not @asks(:paper, first, person)
+    or not @asks(:paper, second, person)
+}
+
+// The paper form has `first` before `second`, and the online one has it after.
+pub spec fn Questionnaire.is_reordered(self, first: Topic, second: Topic) -> Bool {
+  @is_before(:paper, first, second) and @is_before(:online, second, first)
+}
+
+spec fn Questionnaire.is_before(self, version: Version, first: Topic, second: Topic) -> Bool {
+  positions = @positions.of(version)
+  positions.get(first) is some(a) and positions.get(second) is some(b) and a < b
+}
+
+// Returns whether the versions have their paired questions in one order, apart from those left out.
+pub fn Questionnaire.is_in_order_without(self, left_out: Set<Topic>) -> Bool {
+  claim if result {
+    every first: Topic, second: Topic {
+      if @is_reordered(first, second) { left_out.has(first) or left_out.has(second) }
+    }
+  }
+
+  var latest: Size = 0
+  for index, question in @questions(:paper) {
+    invariant every topic, position in @positions.paper {
+      if position < index
+          and not left_out.has(topic)
+          and @positions.online.get(topic) is some(online) {
+        online <= latest
+      }
+    }
+
+    invariant every first: Topic, second: Topic {
+      if @is_reordered(first, second) and @positions.paper[second] < index {
+        left_out.has(first) or left_out.has(second)
+      }
+    }
+
+    if left_out.has(question.topic) { continue }
+    online = @positions.online.get(question.topic) else continue
+    if online < latest { return false }
+    latest = online
+  }
+
+  true
+}
+
 // Returns the topic's position in a version. If only the other one has it, returns where it would
 // go: just after the nearest paired question that it follows.
 pub fn Questionnaire.place_for(self, version: Version, topic: Topic) -> Size {
