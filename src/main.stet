@@ -4,6 +4,7 @@ import io
 import system
 import ./comparison
 import ./forms { Form }
+import ./interviews { Respondent }
 import ./pairing { Questionnaire }
 import ./reader
 import ./report { Report }
@@ -32,6 +33,29 @@ fn read_form(file: cli.File) -> Form {
 }
 
 fn run(options: Options) -> u8 {
+  // The exit code of `compare` is 0 only if the versions are the same for everybody, 1 if there's
+  // an example of a difference, and 3 if there's none but something is undecided.
+  claim if succeeds and options.command is :compare(..) {
+    any comparison.compare(versions, _) returned findings {
+      if findings.any(finding => finding.outcome is :shown(_)) {
+        result == 1
+      } else if findings.any(finding => finding.outcome is :undecided | :hidden) {
+        result == 3
+      } else {
+        result == 0 and every person: Respondent {
+          if versions.is_respondent(person) { versions.is_same_for(person) }
+        }
+      }
+    }
+  }
+
+  // It prints the report that the exit code came from, and nothing else.
+  claim if succeeds and options.command is :compare(..) {
+    any report.differences(_, _, _) returned made {
+      io.printed() == made.text.bytes and result == made.verdict.exit_code
+    }
+  }
+
   written: Report = match options.command {
     :compare(paper, online) => {
       versions = Questionnaire(read_form(paper), read_form(online))

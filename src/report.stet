@@ -1,6 +1,6 @@
 // Writes what was worked out, for people to read.
 import printf
-import ./comparison { Finding }
+import ./comparison { Finding, are_harmless }
 import ./examples { Difference, Example }
 import ./explanations { Explainer, Explanation }
 import ./forms { Form, Kind, Question, Test, Topic }
@@ -20,9 +20,15 @@ pub data Report { text: Text = "", verdict: Verdict = :fine }
 fn Report.line(edit self, line: Str) { @text.add("{printf.replace_control_chars(line)}\n") }
 
 pub fn routes(form: Form, limit: Size) -> Report {
+  claim result.verdict
+    == if Explainer.explain returned :undecided { Verdict.undecided } else { Verdict.fine }
+
   explainer = Explainer(form, limit)
   var report = Report {}
   for position, question in form.questions {
+    invariant report.verdict
+      == if Explainer.explain returned :undecided { Verdict.undecided } else { Verdict.fine }
+
     explanation = explainer.explain(position)
     if explanation == :undecided { report.verdict = :undecided }
     report.line("{question.label}: {question.wording}")
@@ -50,7 +56,14 @@ fn Report.explanation(edit self, lead: Str, explanation: Explanation) {
 // A run of this many neighboring questions in a path is shown by its two ends.
 const min_folded_run = 6
 
+const same = "Same: everybody gets the same questions and choices, in the same order.\n"
+
 pub fn differences(versions: Questionnaire, findings: [Finding], limit: Size) -> Report {
+  // "Same" never comes with something undecided, and "different" always comes with an example.
+  claim (result.verdict == :fine) == are_harmless(findings)
+  claim (result.verdict == :different) == findings.any(finding => finding.outcome is :shown(_))
+  claim result.text.ends_with(same) == are_harmless(findings)
+
   explainers = Both {
     paper: Explainer(versions.forms.paper, limit),
     online: Explainer(versions.forms.online, limit),
@@ -58,7 +71,10 @@ pub fn differences(versions: Questionnaire, findings: [Finding], limit: Size) ->
 
   var report = Report {}, shown = 0, undecided = List<Text>(), hidden = List<Text>()
   var harmless = List<Text>()
-  for finding in findings {
+  for index, finding in findings {
+    invariant shown >= 0, (shown > 0) == findings[..index].any(each => each.outcome is :shown(_))
+    invariant (shown + undecided.size + hidden.size == 0) == are_harmless(findings[..index])
+
     summary = summary_of(versions, finding.difference)
     match finding.outcome {
       :shown(example) => {
@@ -92,13 +108,24 @@ fn Report.list(edit self, heading: Str, items: [Text]) {
 }
 
 fn Report.conclude(edit self, shown: Int, undecided: Int) {
+  claim @verdict
+    == if shown > 0 {
+      Verdict.different
+    } else if undecided > 0 {
+      Verdict.undecided
+    } else {
+      Verdict.fine
+    }
+
+  claim @text.ends_with(same) == (@verdict == :fine)
+
   @verdict = if shown > 0 { :different } else if undecided > 0 { :undecided } else { :fine }
-  found = "{shown.with_noun("difference", "differences")} found"
-  @line(match @verdict {
-    :fine => "Same: everybody gets the same questions and choices, in the same order."
-    :undecided => "Undecided: {found}, {undecided} undecided."
-    :different if undecided > 0 => "Different: {found}, {undecided} undecided."
-    :different => "Different: {found}."
+  found = shown.with_noun("difference", "differences")
+  @text.add(match @verdict {
+    :fine => same
+    :undecided => "Undecided: {found} found, {undecided} undecided.\n"
+    :different if undecided > 0 => "Different: {found} found, {undecided} undecided.\n"
+    :different => "Different: {found} found.\n"
   })
 }
 
