@@ -202,3 +202,17 @@ test "finds somebody who gets past each missing answer by not being asked for it
   expect finding.difference is :skipped(:paper, topic) and topic.key == "last"
   expect example.answers.values().first_items(2) == [Answer.number(14), Answer.one_choice("tent")]
 }
+
+// Who is asked `hard` online is too large to work out, and nobody can answer it in both versions.
+test "a question that's too large in one version doesn't hide what that version lacks" {
+  age = "question age: Age\nnumber 0 to 120\n"
+  odd_ages = List.filled_by(30, n => "age = {2 * n + 1}").join(" or ")
+  last = "question last: Last\n( ) A\n"
+  paper = "{age}question hard: Hard\n( ) Yes\n{last}( ) B\nquestion extra: Extra\ntext"
+  online = "{age}question hard: Hard\nshow if {odd_ages}\n( ) Y\n{last}"
+  findings = compare(Questionnaire(reader.parse(paper), reader.parse(online)), 20)
+  about_hard = findings.filter(finding => finding.difference.topics()[0].key == "hard")
+  expect about_hard.any(finding => finding.outcome is :undecided)
+  expect shown(findings).keys().map(difference => difference.topics()[0].key)
+    == ["hard", "last", "extra"]
+}

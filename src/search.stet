@@ -166,7 +166,11 @@ fn Search.getting_there(self, edit store: Store, difference: Difference, affecte
         affected
       }
 
-      best = some_unstuck(edit store, asked_in_both, here + there)
+      // Nor should the audience of a question on the way there.
+      best = some_unstuck(edit store, asked_in_both, here + there) catch TooLarge {} {
+        Group.nobody
+      }
+
       if best != :nobody { best } else { some_unstuck(edit store, affected, here) }
     }
   }
