@@ -229,16 +229,15 @@ fn choice_text(versions: Questionnaire, topic: Topic, key: Str) -> Text {
 
 // The questions on the `disputed` topics are put in brackets.
 fn path_text(questions: [Question], route: Route, disputed: [Topic]) -> Text {
-  var steps = List<Text>(), run = List<Text>(), next = 0
-  for position, _ in route.answered {
-    question = questions[position]
-    is_disputed = disputed.has(question.topic)
-    if position != next or is_disputed { end_run(edit steps, edit run) }
-    if is_disputed { steps.push(step_text(question, disputed)) } else { run.push(question.label) }
-    next = position + 1
+  var steps = List<Text>()
+  for run in runs_of(route.answered.keys(), position => disputed.has(questions[position].topic)) {
+    if run.last - run.first + 1 >= min_folded_run {
+      steps.push("{questions[run.first].label} through {questions[run.last].label}")
+    } else {
+      for question in questions[run.first..=run.last] { steps.push(step_text(question, disputed)) }
+    }
   }
 
-  end_run(edit steps, edit run)
   steps.push(match route.ending {
     :reaches(position) => step_text(questions[position], disputed)
     :stuck_at(position) => "{step_text(questions[position], disputed)} (answer not offered)"
@@ -252,12 +251,35 @@ fn step_text(question: Question, disputed: [Topic]) -> Text {
   if disputed.has(question.topic) { "[{question.label}]" } else { question.label }
 }
 
-fn end_run(edit steps: List<Text>, edit run: List<Text>) {
-  if run.size >= min_folded_run {
-    steps.push("{run[0]} through {run[run.size - 1]}")
-  } else {
-    steps.extend(run)
+// The questions from `first` to `last`, including both.
+type Run { first: Size, last: Size }
+
+// Joins up positions that are neighbors, unless one of them has to stand alone.
+fn runs_of(positions: [Size], stands_alone: fn(Size) -> Bool) -> List<Run> {
+  // So `A through B` never covers a question that was skipped, and none is left out.
+  claim unfolded(result) == positions
+
+  var runs = List<Run>()
+  for index, position in positions {
+    invariant unfolded(runs) == positions[..index], runs.all(run => run.first <= run.last)
+
+    spec before = runs
+    if runs.last() is some(run)
+        and run.last + 1 == position
+        and not stands_alone(run.last)
+        and not stands_alone(position) {
+      runs[runs.size - 1].last = position
+      prove runs[..runs.size - 1] == before[..runs.size - 1]
+    } else {
+      runs.push(Run { first: position, last: position })
+      prove runs[..runs.size - 1] == before
+    }
   }
 
-  run.clear()
+  runs
+}
+
+spec fn unfolded(runs: [Run]) -> [Int] {
+  run = runs.last() else return []
+  unfolded(runs[..runs.size - 1]) + range_list(run.first, run.last + 1)
 }

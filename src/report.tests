@@ -198,3 +198,11 @@ test "every choice that a respondent marks is printed, as it's worded" {
   [entry] = printed(start, start + extra) else panic("one is missing")
   expect entry.answers == [(`"Travel" (paper t, online t)`, `"Bus", "The \"Tube\""`)]
 }
+
+test "the question at issue is never folded away" {
+  (start, rest) = (plain_questions(0, 7), plain_questions(7, 14))
+  choice = "question c: C\n( ) Yes\n"
+  [entry] =
+    printed("{start}{choice}( ) No\n{rest}", start + choice + rest) else panic("No is missing")
+  expect entry.paths == ["q0 through q6 > [c] > q7", "q0 through q6 > [c] (answer not offered)"]
+}
