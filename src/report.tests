@@ -206,3 +206,61 @@ test "the question at issue is never folded away" {
     printed("{start}{choice}( ) No\n{rest}", start + choice + rest) else panic("No is missing")
   expect entry.paths == ["q0 through q6 > [c] > q7", "q0 through q6 > [c] (answer not offered)"]
 }
+
+// Returns the form's description with the conditions that `routes` prints in place of its rules, or
+// none if some are too many to list.
+fn rewritten_from_routes(plan: Plan) -> Text? {
+  listing = routes(reader.parse(plan.description), 100_000).text
+  if listing.contains("too many cases") { return none }
+
+  asked_when = listing.replace("\n        or ", " or ")
+    .lines()
+    .filter_map(line => { line.strip_prefix("  Asked ").map(when => copy when) })
+
+  var description = "", position = 0
+  for line in plan.description.lines() {
+    if line.starts_with("show") or line.starts_with("skip") { continue }
+    description.add("{line}\n")
+    if not line.starts_with("question") { continue }
+    match asked_when[position] {
+      "always" => {}
+      "never" => description.add("show if not {plan.items[0].label} was asked\n")
+      else => description.add("show {asked_when[position]}\n")
+    }
+
+    position += 1
+  }
+
+  description
+}
+
+test "the routes, as printed, admit the same people as the rules" (sketches: List<Sketch>) {
+  plan = samples.plan_of(sketches)
+  description = rewritten_from_routes(plan) else return
+  versions = Questionnaire(reader.parse(plan.description), reader.parse(description))
+  expect report_on(versions).verdict == :fine
+}
+
+test "a question that's reached in too many ways is explained by what it depends on" {
+  marks = List.filled_by(9, n => "\"{n}\"")
+  start =
+    "question age: Age\nnumber 0 to 9\nquestion t: T\n[ ] " + marks.join("\n[ ] ").replace("\"", "")
+  last = "\nquestion home: Home\n( ) A\n( ) B\nquestion z: Z\ntext\nshow if "
+  eight = "t has one of {marks[..8].join(", ")}"
+  expect routes(reader.parse(start + last + eight), 1000).text.count("        or ") == 7
+
+  nine = "age < 5 and {eight} or age >= 5 and home is \"A\""
+  expect routes(reader.parse(start + last + nine), 1000).text
+    .ends_with("z: Z\n  Asked in too many cases to list, depending on age, t, home\n")
+}
+
+test "a missing question comes with who is asked it, and no namesake that's paired" {
+  start = "question a: Age\nnumber 0 to 120\n"
+  versions =
+    Questionnaire(reader.parse(start), reader.parse("{start}question b: Age\nshow if a > 99\ntext"))
+  expect report_on(versions).text.starts_with("""
+    1. Only online has "Age" (online b)
+       Online asks it if a >= 100
+       Example respondent:
+    """)
+}
