@@ -87,3 +87,22 @@ test "a skip that's too large only affects the questions that it passes over" {
   )
   expect audiences == [Group.everybody, none, Group.everybody, none]
 }
+
+test "after a skip that's too large, those who are skipping further are still known" {
+  audiences = audiences_of(
+    """
+      question age: Age
+        number 0 to 120
+        skip to c if age >= 100
+        skip to b if age = 1 or age = 3 or age = 5 or age = 7
+      question a: A
+        text
+      question b: B
+        text
+      question c: C
+        text
+      """,
+    limit: 5,
+  )
+  expect audiences is [some(:everybody), none, some(:node(_)), some(:everybody)]
+}

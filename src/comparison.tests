@@ -97,8 +97,8 @@ test "a low limit leaves things undecided, but never wrong" (
   }
 }
 
-fn compared(paper: Str, online: Str) -> List<Finding> {
-  compare(Questionnaire(reader.parse(paper), reader.parse(online)), 100_000)
+fn compared(paper: Str, online: Str, limit: Size = 100_000) -> List<Finding> {
+  compare(Questionnaire(reader.parse(paper), reader.parse(online)), limit)
 }
 
 test "a difference beyond a question with no shared answer is hidden" {
@@ -203,16 +203,57 @@ test "finds somebody who gets past each missing answer by not being asked for it
   expect example.answers.values().first_items(2) == [Answer.number(14), Answer.one_choice("tent")]
 }
 
+// A condition that's too large for a limit of 20.
+fn odd_ages() -> Text { List.filled_by(30, n => "age = {2 * n + 1}").join(" or ") }
+
 // Who is asked `hard` online is too large to work out, and nobody can answer it in both versions.
 test "a question that's too large in one version doesn't hide what that version lacks" {
   age = "question age: Age\nnumber 0 to 120\n"
-  odd_ages = List.filled_by(30, n => "age = {2 * n + 1}").join(" or ")
   last = "question last: Last\n( ) A\n"
   paper = "{age}question hard: Hard\n( ) Yes\n{last}( ) B\nquestion extra: Extra\ntext"
-  online = "{age}question hard: Hard\nshow if {odd_ages}\n( ) Y\n{last}"
-  findings = compare(Questionnaire(reader.parse(paper), reader.parse(online)), 20)
+  online = "{age}question hard: Hard\nshow if {odd_ages()}\n( ) Y\n{last}"
+  findings = compared(paper, online, limit: 20)
   about_hard = findings.filter(finding => finding.difference.topics()[0].key == "hard")
   expect about_hard.any(finding => finding.outcome is :undecided)
   expect shown(findings).keys().map(difference => difference.topics()[0].key)
     == ["hard", "last", "extra"]
+}
+
+test "passing a question that's too large doesn't hide that a question has moved" {
+  age = "question age: Age\nnumber 0 to 120\n"
+  moved = "question moved: Moved\ntext\n"
+  others = "question hard: Hard\nshow if {odd_ages()}\ntext\nquestion easy: Easy\ntext\n"
+  findings = compared(age + moved + others, age + others + moved, limit: 20)
+  expect shown(findings).keys().map(difference => difference.topics().map(topic => topic.key))
+    == [["moved", "easy"]]
+}
+
+test "an example is longer if the shortest is too large to find" {
+  var start = "question t: Travel\n" + List.filled_by(30, n => "[ ] {n}\n").join("")
+  for n in 0..30 {
+    start.add("question q{n}: Q{n}\nshow if not t has \"{n}\"\ntext\n")
+  }
+
+  [finding] = compared(start, "{start}question x: X\ntext", limit: 20) else panic("one is missing")
+  :shown(example) = finding.outcome else panic("everybody is asked it")
+  expect 1 < example.routes.paper.answered.size < 31
+}
+
+test "two questions that have changed places are reported once" {
+  (a, b, c) = ("question a: A\ntext\n", "question b: B\ntext\n", "question c: C\ntext\n")
+  for findings in [compared(a + b + c, c + b + a), compared(c + b + a, a + b + c)] {
+    expect findings.size == 2 and shown(findings).size == 2
+  }
+}
+
+test "an example avoids the longer of two branches" {
+  var start = "question home: Home\n( ) House\n( ) Tent\n"
+  (long, short) = each(("house", "tent"), ("tent", "house"))
+  for n, home in [short, long, long] {
+    start.add("question q{n}: Q{n}\nshow if home is \"{home}\"\ntext\n")
+  }
+
+  [finding] = compared(start, "{start}question x: X\ntext") else panic("one is missing")
+  :shown(example) = finding.outcome else panic("everybody is asked it")
+  expect example.answers.values() == [Answer.one_choice(short)]
 }

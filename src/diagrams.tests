@@ -74,12 +74,19 @@ test "the store stops growing when it's full" {
   expect store.size() == 48
 }
 
-test "a diagram that's too deep for the stack is too large" {
-  var store = store_of(1_000_000), chain: Group = :everybody
-  for variable in reverse 0..5000 {
-    link = store.at_most(variable, 0)
-    chain = store.both(link, chain)
+fn Store.chain(edit self, length: Size) -> Group {
+  var chain: Group = :everybody
+  for variable in reverse 0..length {
+    link = @at_most(variable, 0)
+    chain = @both(link, chain)
   }
 
-  expect store.without(:everybody, chain) fails TooLarge {}
+  chain
+}
+
+test "a diagram that's too deep for the stack is too large" {
+  var store = store_of(1_000_000)
+  (deep, too_deep) = (store.chain(4000), store.chain(5000))
+  expect store.without(:everybody, deep) succeeds
+  expect store.without(:everybody, too_deep) fails TooLarge {}
 }

@@ -80,7 +80,8 @@ fn reaches_in(edit store: Store, space: Space, form: Form) -> List<Reach> {
 // Leaves the store as it was.
 pub fn Search.examine(self, edit store: Store, difference: Difference) -> Outcome {
   proved require @fits(store)
-  claim store.preserves(old store), result.is_true_of(@versions, difference)
+  claim store.preserves(old store), store.size() == old store.size()
+  claim result.is_true_of(@versions, difference)
 
   size = store.size()
   outcome = store.attempt(task => @find(edit task, difference)) else :undecided
