@@ -31,7 +31,9 @@ fn parse_and(edit cursor: Cursor, scope: Scope) -> Condition {
 }
 
 fn parse_operand(edit cursor: Cursor, scope: Scope) -> Condition {
-  max_depth 1000  // Keeps this, and everything that walks a condition, within the stack.
+  // Keeps this, and everything that walks a condition, within the stack. The innermost test takes a
+  // level of its own.
+  max_depth 1001
 
   if cursor.eat_keyword("not") { return :opposite(parse_operand(edit cursor, scope)) }
   if not cursor.eat_symbol("(") { return parse_test(edit cursor, scope) }

@@ -42,7 +42,8 @@ test "a mistake in a question is reported with its line" {
   expect mistake_in("question a A") == "1: expected `:` at `A`"
   expect mistake_in("question : A") == "1: expected a question's label at `: A`"
   expect mistake_in("question a: ?") == "1: the wording is missing"
-  expect mistake_in("question end: A\ntext") == "1: `end` can't be a label"
+  reserved = each("end", "and", "or", "not")
+  expect mistake_in("question {reserved}: A\ntext") == "1: `{reserved}` can't be a label"
   expect mistake_in("question a: A\ntext\n\nquestion a: B") == "4: another question has the label a"
 }
 
@@ -120,6 +121,12 @@ test "a mistake in a rule is reported with its line" {
   expect mistake_in(with_rule("show if age > 3\nshow if age > 4"))
     == "10: this question already has a `show if`"
   expect mistake_in(with_rule("show if " + "(".repeat(5000)))
+    == "9: the condition is nested too deeply"
+}
+
+test "a condition can be nested 1,000 deep" {
+  expect mistake_in(with_rule("show if {"(".repeat(1000)}age > 3{")".repeat(1000)}")) == "none"
+  expect mistake_in(with_rule("show if {"not ".repeat(1001)}age > 3"))
     == "9: the condition is nested too deeply"
 }
 

@@ -29,6 +29,8 @@ test "typesetting doesn't change a wording" {
   expect key("What’s  your AGE?") == key("what's your age")
   expect key("15–64\u{a0}years:") == key("15-64 years")
   expect key("Employ\u{ad}ed") == key("Employed")
+  expect key("“Other” or ‘none’!") == key("\"Other\" or 'none'")
+  expect key("Please say…") == key("Please say...")
   expect key("Cafe\u{301} ?") == key("Café")
 }
 

@@ -54,6 +54,18 @@ compare("30,000 choices", jobs, jobs[:-1], 1, "Different: 1 difference found.")
 plain = [yes_no(f"q{q}") for q in range(1000)]
 compare("reversed", sum(plain, []), sum(plain[::-1], []), 1, "Different: 999 differences found.")
 
+age = ["question age: Age", "number 0 to 120"]
+nested = "age >= 15"
+for depth in range(1000):
+    nested = f"age > 200 or age >= 0 and ({nested})"
+compare(
+    "nested 1,000 deep",
+    age + yes_no("q", f"show if {nested}"),
+    age + yes_no("q", "show if age > 15"),
+    1,
+    "Different: 1 difference found.",
+)
+
 # Matching up two lists of answers takes a diagram of about 2^40 nodes.
 start = sum((yes_no(f"{side}{n}") for side in "ab" for n in range(40)), [])
 matched = " or ".join(f'a{n} is "Yes" and b{n} is "Yes"' for n in range(40))
