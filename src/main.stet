@@ -72,6 +72,9 @@ fn run(options: Options) -> u8 {
 }
 
 fn main() -> u8 {
+  // Unless it stops at the command line, as for `--help`, the exit code is `run`'s or 2.
+  claim cli.report called or result == 2 or any run(_) returned code { code == result }
+
   options = cli.read<Options>("question-paths") catch e { return cli.report(e) }
   run(options) catch trouble {
     io.report(2, "question-paths: {system.unquoted_line(trouble.message)}")
