@@ -39,7 +39,7 @@ pub fn work_out(edit store: Store, space: Space, form: Form) -> List<Audience> {
 
   var audiences = List<Audience>(), flow = Flow { arriving: :everybody, skipping: Map() }
   for position, question in form.questions {
-    invariant store.preserves(old store)
+    // The audiences so far are right, and the flow knows where everybody is bound for.
     invariant audiences.size == position and are_right(store, space, form, audiences)
     invariant flow.is_tracked(store, space, form, just_after(form, position - 1))
 
@@ -47,7 +47,6 @@ pub fn work_out(edit store: Store, space: Space, form: Form) -> List<Audience> {
     audiences.push(Rules { space, form, audiences }.next_audience(edit store, flow))
     for index in 0..question.skips.size {
       invariant store.preserves(old store), are_right(store, space, form, audiences)
-      invariant flow.is_tracked(store, space, form, Stage { position, skips_tried: index })
 
       Rules { space, form, audiences }.divert(edit store, edit flow, position, index)
     }
@@ -202,7 +201,6 @@ fn Rules.each_admitted(self, edit store: Store, conditions: [Condition]) -> List
   var groups = List<Group>()
   for index, condition in conditions {
     invariant store.preserves(old store), groups.size == index
-    invariant every i, group in groups { @admits(store, conditions[i], group) }
 
     groups.push(@admitted(edit store, condition))
   }

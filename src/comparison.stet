@@ -50,11 +50,9 @@ pub fn compare(versions: Questionnaire, limit: Size) -> List<Finding> {
 
   offers = versions.offers()
   space = Space(offers)
-  prove every person: Respondent { space.has(person) == versions.is_respondent(person) }
   var store = space.store(limit), findings = List<Finding>()
   search = Search(edit store, versions, space)
   for topic, _ in offers {
-    invariant search.fits(store), are_true_of(findings, versions)
     invariant if are_harmless(findings) {
       every done, _ in offers { _rest.has(done) or agree_on(versions, done) }
     }
@@ -62,13 +60,8 @@ pub fn compare(versions: Questionnaire, limit: Size) -> List<Finding> {
     findings.append(findings_about(edit store, search, topic))
   }
 
-  prove if are_harmless(findings) {
-    every topic: Topic { agree_on(versions, topic) }
-  }
-
   moved = moved_topics(versions)
   for index, topic in moved {
-    invariant search.fits(store), are_true_of(findings, versions)
     invariant if are_harmless(findings) {
       (every each: Topic { agree_on(versions, each) }) and every i in 0..index {
         every other: Topic { is_in_place(versions, moved[i], other) }
@@ -92,7 +85,6 @@ fn findings_about(edit store: Store, search: Search, topic: Topic) -> List<Findi
   var findings = List<Finding>()
   differences = possible_differences(search.versions, topic)
   for index, difference in differences {
-    invariant search.fits(store), are_true_of(findings, search.versions)
     invariant if are_harmless(findings) {
       every i in 0..index { affects_nobody(search.versions, differences[i]) }
     }

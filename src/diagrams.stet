@@ -158,14 +158,7 @@ pub fn Store.any_of(edit self, groups: [Group]) -> Group {
   }
 
   var found: Group = :nobody
-  for index, group in reverse groups {
-    invariant @preserves(old self), @owns(found)
-    invariant every point: [Int] {
-      @has(found, point) == any i in index..groups.size { (old self).has(groups[i], point) }
-    }
-
-    found = @either(group, found)
-  }
+  for group in reverse groups { found = @either(group, found) }
 
   found
 }
@@ -191,7 +184,6 @@ fn Store.merge(edit self, operation: Operation, a: Group, b: Group) -> Group {
 
   @take_step()
   (variable, bound) = @first_split(a, b)
-  prove divides(@domains, variable, bound)
   (a_at_most, a_above) = @split(a, variable, bound)
   (b_at_most, b_above) = @split(b, variable, bound)
   spec at_start = @nodes

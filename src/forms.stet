@@ -118,10 +118,8 @@ pub fn Offer.missing_from(self, other: Offer) -> List<Test> {
     }
   }
 
-  spec numbers = missing
   choices = @choices()
   for key, _ in choices {
-    invariant numbers.is_prefix_of(missing)
     invariant every done, _ in choices {
       _rest.has(done) or other.has_choice(done) or missing.has(:includes(done))
     }

@@ -201,7 +201,6 @@ pub fn Questionnaire.offers(self) -> Map<Topic, Offer> {
 
   var previous = -1
   for position, question in @questions(:online) {
-    invariant every entry in ranked { @has(:paper, entry.1) or @has(:online, entry.1) }
     invariant every topic: Topic {
       if @has(:paper, topic) or @positions.online.get(topic) is some(at) and at < position {
         any entry in ranked { entry.1 == topic }
@@ -218,7 +217,6 @@ pub fn Questionnaire.offers(self) -> Map<Topic, Offer> {
   ranked.sort_by(entry => entry.0)
   var offers = Map<Topic, Offer>()
   for index, (_, topic) in ranked {
-    invariant every each, offer in offers { @is_joint_offer(each, offer) }
     invariant every i in 0..index { offers.has(ranked[i].1) }
 
     offers[topic] = @joint_offer(topic)

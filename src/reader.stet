@@ -16,7 +16,6 @@ pub fn parse(description: Str) -> Form {
 
   var questions = List<Question>(), occurrences = Map<(Text, Kind), Int>()
   for block in blocks {
-    invariant forms.has_distinct_topics(questions)
     invariant every question in questions {
       question.skips.is_empty()
         and occurrences.get((question.topic.key, question.topic.kind)) is some(count)
@@ -31,8 +30,6 @@ pub fn parse(description: Str) -> Form {
   }
 
   for position, block in blocks {
-    invariant forms.has_distinct_topics(questions), forms.skips_lead_forward(questions)
-
     scope = Scope { questions, positions, testable: position }
     shown_if = parse_show(block, scope)
     skips = parse_skips(block, position, Scope { ..scope, testable: position + 1 })

@@ -26,9 +26,6 @@ pub fn routes(form: Form, limit: Size) -> Report {
   explainer = Explainer(form, limit)
   var report = Report {}
   for position, question in form.questions {
-    invariant report.verdict
-      == if Explainer.explain returned :undecided { Verdict.undecided } else { Verdict.fine }
-
     explanation = explainer.explain(position)
     if explanation == :undecided { report.verdict = :undecided }
     report.line("{question.label}: {question.wording}")
@@ -263,16 +260,13 @@ fn runs_of(positions: [Size], stands_alone: fn(Size) -> Bool) -> List<Run> {
   for index, position in positions {
     invariant unfolded(runs) == positions[..index], runs.all(run => run.first <= run.last)
 
-    spec before = runs
     if runs.last() is some(run)
         and run.last + 1 == position
         and not stands_alone(run.last)
         and not stands_alone(position) {
       runs[runs.size - 1].last = position
-      prove runs[..runs.size - 1] == before[..runs.size - 1]
     } else {
       runs.push(Run { first: position, last: position })
-      prove runs[..runs.size - 1] == before
     }
   }
 

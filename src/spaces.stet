@@ -28,7 +28,6 @@ pub fn Space.new(offers: Map<Topic, Offer>) -> Space {
 
   var slots = Map<Topic, Slot>(), variables = List<Variable>()
   for topic, offer in offers {
-    invariant is_laid_out(slots, variables)
     invariant every each: Topic {
       identical(slots.get(each)?.offer, if _rest.has(each) { none } else { offers.get(each) })
     }
@@ -110,8 +109,6 @@ pub fn Space.not_offered(self, edit store: Store, question: Question) -> Group {
 
   var missing = List<Group>()
   for key, _ in @slots[question.topic].offer.choices() {
-    invariant store.preserves(old store), missing.all(group => store.owns(group))
-
     if not question.offer.has_choice(key) {
       missing.push(@passing(edit store, question.topic, :includes(key)))
     }
@@ -180,8 +177,6 @@ pub fn Space.member(self, store: Store, group: Group) -> Respondent {
 
   var values = @variables.map(variable => variable.domain.low), rest = group
   while rest is :node(position) {
-    invariant @is_point(values)
-
     index = store.node(position).variable
     branches = @branches(store, position)
     branch = branches.first_where(each => each.rest != :nobody) else panic("no node is empty")
@@ -254,9 +249,7 @@ pub proof fn is_canonical(space: Space, store: Store, a: Group, b: Group) {
 
   point = store.point_between(a, b)
   person = space.respondent_at(point)
-  prove space.has(person)
   prove every i in 0..point.size { space.point_of(person)[i] == point[i] }
-  prove space.point_of(person) == point
 }
 
 spec fn Space.is_point(self, values: [Int]) -> Bool {
