@@ -19,23 +19,6 @@ pub spec fn are_harmless(findings: [Finding]) -> Bool {
   every finding in findings { finding.outcome is :affects_nobody }
 }
 
-spec fn affects_nobody(versions: Questionnaire, difference: Difference) -> Bool {
-  Outcome.affects_nobody.is_true_of(versions, difference)
-}
-
-spec fn agree_on(versions: Questionnaire, topic: Topic) -> Bool {
-  every person: Respondent {
-    if versions.is_respondent(person) { versions.agree_on(topic, person) }
-  }
-}
-
-// Nobody is asked the topic on the other side of another one.
-spec fn is_in_place(versions: Questionnaire, topic: Topic, other: Topic) -> Bool {
-  (not versions.is_reordered(topic, other) or affects_nobody(versions, :reordered(topic, other)))
-    and (not versions.is_reordered(other, topic)
-      or affects_nobody(versions, :reordered(other, topic)))
-}
-
 // Returns no findings if the versions are the same. `limit` is in steps for each piece of work.
 pub fn compare(versions: Questionnaire, limit: Size) -> List<Finding> {
   // A difference is only reported if it affects somebody, however the conditions are written.
@@ -202,4 +185,21 @@ fn reordering(versions: Questionnaire, moved: Topic, other: Topic) -> Difference
   is_first_online = versions.position(:online, moved) < versions.position(:online, other)
   if is_first_on_paper == is_first_online { return none }
   if is_first_on_paper { :reordered(moved, other) } else { :reordered(other, moved) }
+}
+
+spec fn affects_nobody(versions: Questionnaire, difference: Difference) -> Bool {
+  Outcome.affects_nobody.is_true_of(versions, difference)
+}
+
+spec fn agree_on(versions: Questionnaire, topic: Topic) -> Bool {
+  every person: Respondent {
+    if versions.is_respondent(person) { versions.agree_on(topic, person) }
+  }
+}
+
+// Nobody is asked the topic on the other side of another one.
+spec fn is_in_place(versions: Questionnaire, topic: Topic, other: Topic) -> Bool {
+  (not versions.is_reordered(topic, other) or affects_nobody(versions, :reordered(topic, other)))
+    and (not versions.is_reordered(other, topic)
+      or affects_nobody(versions, :reordered(other, topic)))
 }

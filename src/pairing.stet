@@ -56,90 +56,6 @@ pub fn Questionnaire.question(self, version: Version, topic: Topic) -> read Ques
   @questions(version)[@position(version, topic)]
 }
 
-// The version has a question on the topic, and its rules say to ask the person.
-pub spec fn Questionnaire.asks(self, version: Version, topic: Topic, person: Respondent) -> Bool {
-  @positions.of(version).get(topic) is some(position)
-    and is_asked(@forms.of(version), person, position)
-}
-
-pub spec fn Questionnaire.offer(self, version: Version, topic: Topic) -> Offer? {
-  @questions(version).get(try @positions.of(version).get(topic))?.offer
-}
-
-// The people that the versions are compared for. They have an answer ready for each question that
-// isn't free text, out of what the two versions offer between them.
-pub spec fn Questionnaire.is_respondent(self, person: Respondent) -> Bool {
-  every topic: Topic {
-    if @offer(:paper, topic) is not none or @offer(:online, topic) is not none {
-      topic.kind == :free_text
-        or person.get(topic) is some(answer) and @offer_between_them(topic, answer)
-    }
-  }
-}
-
-pub spec fn Questionnaire.offer_between_them(self, topic: Topic, answer: Answer) -> Bool {
-  match (@offer(:paper, topic), @offer(:online, topic)) {
-    (some(paper), some(online)) => is_in_either(paper, online, answer)
-    (some(only), none) | (none, some(only)) => accepts(only, answer)
-    (none, none) => false
-  }
-}
-
-// This takes in any numbers that lie between the two offers, and marks that are drawn from both.
-spec fn is_in_either(a: Offer, b: Offer, answer: Answer) -> Bool {
-  match (a, b, answer) {
-    (:number(x), :number(y), :number(number)) => min(x.low, y.low) <= number <= max(x.high, y.high)
-    (:one_choice(x), :one_choice(y), :one_choice(key)) => x.has(key) or y.has(key)
-    (:many_choices(x), :many_choices(y), :many_choices(keys)) => every key in keys {
-      x.has(key) or y.has(key)
-    }
-    else => false
-  }
-}
-
-// `offer` has the answers that the versions offer for the topic between them.
-pub spec fn Questionnaire.is_joint_offer(self, topic: Topic, offer: Offer) -> Bool {
-  (@offer(:paper, topic) is not none or @offer(:online, topic) is not none)
-    and offer.kind() == topic.kind
-    and every answer: Answer { accepts(offer, answer) == @offer_between_them(topic, answer) }
-}
-
-// The person is asked the same questions by both versions, in the same order, and each of their
-// answers is offered by both or by neither.
-pub spec fn Questionnaire.is_same_for(self, person: Respondent) -> Bool {
-  (every topic: Topic { @agree_on(topic, person) })
-    and every first: Topic, second: Topic { @agree_on_order(first, second, person) }
-}
-
-pub spec fn Questionnaire.agree_on(self, topic: Topic, person: Respondent) -> Bool {
-  if not @asks(:paper, topic, person) { return not @asks(:online, topic, person) }
-  @asks(:online, topic, person)
-    and @offer(:paper, topic) is some(paper)
-    and @offer(:online, topic) is some(online)
-    and accepts(paper, person.get(topic)) == accepts(online, person.get(topic))
-}
-
-pub spec fn Questionnaire.agree_on_order(
-  self,
-  first: Topic,
-  second: Topic,
-  person: Respondent,
-) -> Bool {
-  not @is_reordered(first, second)
-    or not @asks(:paper, first, person)
-    or not @asks(:paper, second, person)
-}
-
-// The paper form has `first` before `second`, and the online one has it after.
-pub spec fn Questionnaire.is_reordered(self, first: Topic, second: Topic) -> Bool {
-  @is_before(:paper, first, second) and @is_before(:online, second, first)
-}
-
-spec fn Questionnaire.is_before(self, version: Version, first: Topic, second: Topic) -> Bool {
-  positions = @positions.of(version)
-  positions.get(first) is some(a) and positions.get(second) is some(b) and a < b
-}
-
 // Returns whether the versions have their paired questions in one order, apart from those left out.
 pub fn Questionnaire.is_in_order_without(self, left_out: Set<Topic>) -> Bool {
   claim if result {
@@ -256,4 +172,88 @@ fn widen(edit offer: Offer, other: Offer) {
 
     offer.add_choice(key, wording)
   }
+}
+
+// The version has a question on the topic, and its rules say to ask the person.
+pub spec fn Questionnaire.asks(self, version: Version, topic: Topic, person: Respondent) -> Bool {
+  @positions.of(version).get(topic) is some(position)
+    and is_asked(@forms.of(version), person, position)
+}
+
+pub spec fn Questionnaire.offer(self, version: Version, topic: Topic) -> Offer? {
+  @questions(version).get(try @positions.of(version).get(topic))?.offer
+}
+
+// The people that the versions are compared for. They have an answer ready for each question that
+// isn't free text, out of what the two versions offer between them.
+pub spec fn Questionnaire.is_respondent(self, person: Respondent) -> Bool {
+  every topic: Topic {
+    if @offer(:paper, topic) is not none or @offer(:online, topic) is not none {
+      topic.kind == :free_text
+        or person.get(topic) is some(answer) and @offer_between_them(topic, answer)
+    }
+  }
+}
+
+pub spec fn Questionnaire.offer_between_them(self, topic: Topic, answer: Answer) -> Bool {
+  match (@offer(:paper, topic), @offer(:online, topic)) {
+    (some(paper), some(online)) => is_in_either(paper, online, answer)
+    (some(only), none) | (none, some(only)) => accepts(only, answer)
+    (none, none) => false
+  }
+}
+
+// This takes in any numbers that lie between the two offers, and marks that are drawn from both.
+spec fn is_in_either(a: Offer, b: Offer, answer: Answer) -> Bool {
+  match (a, b, answer) {
+    (:number(x), :number(y), :number(number)) => min(x.low, y.low) <= number <= max(x.high, y.high)
+    (:one_choice(x), :one_choice(y), :one_choice(key)) => x.has(key) or y.has(key)
+    (:many_choices(x), :many_choices(y), :many_choices(keys)) => every key in keys {
+      x.has(key) or y.has(key)
+    }
+    else => false
+  }
+}
+
+// `offer` has the answers that the versions offer for the topic between them.
+pub spec fn Questionnaire.is_joint_offer(self, topic: Topic, offer: Offer) -> Bool {
+  (@offer(:paper, topic) is not none or @offer(:online, topic) is not none)
+    and offer.kind() == topic.kind
+    and every answer: Answer { accepts(offer, answer) == @offer_between_them(topic, answer) }
+}
+
+// The person is asked the same questions by both versions, in the same order, and each of their
+// answers is offered by both or by neither.
+pub spec fn Questionnaire.is_same_for(self, person: Respondent) -> Bool {
+  (every topic: Topic { @agree_on(topic, person) })
+    and every first: Topic, second: Topic { @agree_on_order(first, second, person) }
+}
+
+pub spec fn Questionnaire.agree_on(self, topic: Topic, person: Respondent) -> Bool {
+  if not @asks(:paper, topic, person) { return not @asks(:online, topic, person) }
+  @asks(:online, topic, person)
+    and @offer(:paper, topic) is some(paper)
+    and @offer(:online, topic) is some(online)
+    and accepts(paper, person.get(topic)) == accepts(online, person.get(topic))
+}
+
+pub spec fn Questionnaire.agree_on_order(
+  self,
+  first: Topic,
+  second: Topic,
+  person: Respondent,
+) -> Bool {
+  not @is_reordered(first, second)
+    or not @asks(:paper, first, person)
+    or not @asks(:paper, second, person)
+}
+
+// The paper form has `first` before `second`, and the online one has it after.
+pub spec fn Questionnaire.is_reordered(self, first: Topic, second: Topic) -> Bool {
+  @is_before(:paper, first, second) and @is_before(:online, second, first)
+}
+
+spec fn Questionnaire.is_before(self, version: Version, first: Topic, second: Topic) -> Bool {
+  positions = @positions.of(version)
+  positions.get(first) is some(a) and positions.get(second) is some(b) and a < b
 }
