@@ -28,6 +28,8 @@
 - A question or a choice that only one version has is listed as harmless if that version asks the
   question of nobody. It has no example, and doesn't make the versions different.
 - A possible difference is undecided if everybody it could affect is stopped by a missing answer first.
+- A missing question or answer is shown by somebody who gets to its place in both versions. If there's
+  nobody, or that's too large to work out, it's enough to get there in the version that has it.
 - A change of order counts only if somebody is asked both questions in both versions. A question that
   has moved is reported once, however many it has passed. The order of choices isn't compared.
 - Examples are short, but not always the shortest possible.

@@ -20,6 +20,7 @@ pub data Report { text: Text = "", verdict: Verdict = :fine }
 fn Report.line(edit self, line: Str) { @text.add("{printf.replace_control_chars(line)}\n") }
 
 pub fn routes(form: Form, limit: Size) -> Report {
+  // The verdict is undecided just when some question's explanation is.
   claim result.verdict
     == if Explainer.explain returned :undecided { Verdict.undecided } else { Verdict.fine }
 
