@@ -39,3 +39,15 @@ test "a mark that carries meaning does" {
   expect key("1.5 hours") != key("15 hours")
   expect key("resume") != key("résumé")
 }
+
+test "an ellipsis is three dots, wherever it is" {
+  expect key("1…5") != key("1.5")
+  expect key("Did … work last week?") == key("Did ... work last week?")
+}
+
+test "print and screen can have their own dashes, quotes and closing marks" {
+  expect key("15–64") == key("15 - 64")
+  expect key("−5 or less") == key("-5 or less")
+  expect key("« Autre »") == key("\"Autre\"") and key("„Andere“") == key("\"Andere\"")
+  expect key("年齢？") == key("年齢") and key("Married;") == key("Married")
+}
