@@ -90,7 +90,7 @@ test "`not` binds most tightly, and `or` least" {
 }
 
 test "a quoted choice can hold quotes and backslashes" {
-  expect condition_of(`a is "Say \"no\" \\ maybe"`) == :answer(1, :includes(`say "no" \ maybe`))
+  expect condition_of(`a is "Say \"no\" \\ maybe"`) == :answer(1, :includes(`say"no"\maybe`))
 }
 
 test "a skip can test its own question, and can lead to the end" {

@@ -1,8 +1,6 @@
 // Decides when two wordings are the same, which is how questions and choices are paired.
 import unicode
 
-const closing_marks = ascii_set("?.:! ")
-
 // Wordings with the same key are the same. The key ignores what typesetting changes: case, spacing,
 // the style of quotes and dashes, and closing punctuation. Every other mark counts, since "<5" and
 // ">5" are different choices.
@@ -12,17 +10,43 @@ pub fn key(wording: Str) -> Text {
     if not unicode.is_default_ignorable(char) { plain.push_char(without_typography(char)) }
   }
 
-  var spaced = unicode.words(plain).join(" ")
-  while spaced.bytes.last() is some(last) and closing_marks.has(last) { _ = spaced.pop() }
-  spaced
+  (open, _) = unicode.split_suffix_where(plain, char => char.is_space() or is_closing_mark(char))
+  var spaced = unicode.words(open).join(" ")
+  while spaced.contains(". .") { spaced = spaced.replace(". .", "..") }
+  without_optional_spaces(spaced.replace("...", "…"))
 }
 
-table without_typography(char: Char) -> Char {
-  '‘' or '’'              => '\''
-  '“' or '”'              => '"'
-  '\u{2010}'..='\u{2015}' => '-'
-  '…'                     => '.'
-  else                    => char
+fn without_typography(char: Char) -> Char {
+  match char {
+    '‘' | '’' | '‚' | '‛' | '‹' | '›' | 'ʼ' | '＇' => '\''
+    '“' | '”' | '„' | '\u{201f}' | '«' | '»' | '\u{ff02}' => '"'
+    '−' => '-'
+    else => if unicode.category(char) == :dash_punctuation { '-' } else { char }
+  }
+}
+
+// The first and last code point of each range of marks such as `?`, `;` and `。`.
+const closing_marks = unicode.property_ranges("Terminal_Punctuation") else panic("it's a property")
+
+// The Greek semicolon has been normalized to a middle dot by now.
+fn is_closing_mark(char: Char) -> Bool {
+  char is '…' | '·' or closing_marks.chunks(2).any(range => range[0] <= Int(char) <= range[1])
+}
+
+// "15 - 64" is "15-64", but "1 5" isn't "15", and "1. 5" isn't "1.5".
+fn without_optional_spaces(spaced: Str) -> Text {
+  var tight = ""
+  chars = spaced.char_list()
+  for index, char in chars {
+    is_optional = char == ' ' and (separates(chars[index - 1]) or separates(chars[index + 1]))
+    if not is_optional { tight.push_char(char) }
+  }
+
+  tight
+}
+
+fn separates(char: Char) -> Bool {
+  unicode.is_punctuation_or_symbol(char) and char is not '.' | ','
 }
 
 test "typesetting doesn't change a wording" {
@@ -37,6 +61,8 @@ test "typesetting doesn't change a wording" {
 test "a mark that carries meaning does" {
   expect key("<5") != key(">5")
   expect key("1.5 hours") != key("15 hours")
+  expect key("1. 5 hours") != key("1.5 hours") and key("1 1/2") != key("11/2")
+  expect key("5'") != key("5\"")
   expect key("resume") != key("résumé")
 }
 
