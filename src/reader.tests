@@ -137,3 +137,12 @@ test "a damaged description is read or refused, without a panic" (position: u16,
   if byte is some(replacement) { bytes[index] = replacement } else { bytes.truncate(index) }
   _ = mistake_in(bytes.utf8_lossy())
 }
+
+test "a comment ends where its line does, even at a lone carriage return" {
+  form = parse("question a: A\ntext\n# Everybody stops here.\rskip to end\nquestion b: B\ntext")
+  expect form.questions[0].skips.size == 1
+}
+
+test "a line can be indented with no-break spaces" {
+  expect mistake_in("question a: A\n\u{a0}\u{a0}text\n\u{a0}\n") == "none"
+}
