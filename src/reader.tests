@@ -1,4 +1,5 @@
 import ./forms { Span }
+import ./samples { Sketch }
 
 fn mistake_in(description: Str) -> Text {
   _ = parse(description) catch e { return "{e.line}: {e.message}" }
@@ -145,4 +146,28 @@ test "a comment ends where its line does, even at a lone carriage return" {
 
 test "a line can be indented with no-break spaces" {
   expect mistake_in("question a: A\n\u{a0}\u{a0}text\n\u{a0}\n") == "none"
+}
+
+// What comes before a line of a description, and what ends it.
+type Layout { has_comment: Bool, indent: u8, ending: u8 }
+
+// Unicode's line breaks, and its other spaces.
+const endings: List<Text> = ["\n", "\r\n", "\r", "\u{b}", "\u{c}", "\u{85}", "\u{2028}", "\u{2029}"]
+const indents: List<Text> = ["", "  ", "\t", "\u{a0}", "\u{2003}", "\u{202f}", "\u{3000}"]
+
+test "a form is the same however its lines are ended, indented and commented" (
+  sketches: List<Sketch>,
+  layouts: List<Layout>,
+) {
+  plain = samples.plan_of(sketches).description
+  var laid_out = ""
+  for index, line in plain.lines() {
+    layout = layouts.get(index) else Layout { has_comment: false, indent: 0, ending: 0 }
+    indent = indents[Int(layout.indent) % indents.size]
+    ending = endings[Int(layout.ending) % endings.size]
+    if layout.has_comment { laid_out.add("{indent}{ending}{indent}# A comment{ending}") }
+    laid_out.add("{indent}{line}{indent}{ending}")
+  }
+
+  expect parse(laid_out) == parse(plain)
 }
