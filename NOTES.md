@@ -19,6 +19,7 @@
    and it doesn't hide what can be decided.
 
 ## Other rules
+- Any of Unicode's line breaks ends a line of a description, and any of its spaces can indent one.
 - A question that's asked always gets an answer. Marking none of the `[ ]` choices counts as one.
 - A wording that's repeated in a form, such as "Please specify", is paired first with first, second
   with second, and so on.

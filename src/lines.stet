@@ -1,5 +1,6 @@
 // Reads the words, numbers and quoted wordings on one line of a form's description.
 import scan
+import unicode
 import ./forms { Span }
 
 pub data Mistake { line: Int, message: Text }
@@ -12,14 +13,21 @@ pub fn Line.mistake(self, message: Str) -> Mistake { Mistake { line: @number, me
 // Leaves out blank lines and comments.
 pub fn split(description: Str) -> List<Line> {
   var lines = List<Line>()
-  for index, written in description.trim_prefix("\u{feff}").lines() {
-    text = written.trim()
-    if not text.is_empty() and not text.starts_with("#") {
-      lines.push(Line { number: index + 1, text })
+  for index, numbered in description.lines().flat_map(line => line.split('\r').list()) {
+    for written in unicode.split_where(numbered, is_soft_break) {
+      text = unicode.trim(written)
+      if not text.is_empty() and not text.starts_with("#") {
+        lines.push(Line { number: index + 1, text })
+      }
     }
   }
 
   lines
+}
+
+// These end a line in pasted text, but an editor doesn't count them as it numbers the lines.
+fn is_soft_break(char: Char) -> Bool {
+  char is '\u{b}' | '\u{c}' | '\u{85}' | '\u{2028}' | '\u{2029}'
 }
 
 const word_bytes = ascii_set_where(c => c is 'a'..='z' | 'A'..='Z' | '0'..='9' | '_' | '.' | '-')

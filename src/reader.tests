@@ -148,6 +148,11 @@ test "a line can be indented with no-break spaces" {
   expect mistake_in("question a: A\n\u{a0}\u{a0}text\n\u{a0}\n") == "none"
 }
 
+test "lines are numbered as in an editor" {
+  expect mistake_in("question a: A\r\n\u{c}\ntext\rtext")
+    == "4: this question already takes free text"
+}
+
 // What comes before a line of a description, and what ends it.
 type Layout { has_comment: Bool, indent: u8, ending: u8 }
 
