@@ -257,3 +257,21 @@ test "an example avoids the longer of two branches" {
   :shown(example) = finding.outcome else panic("everybody is asked it")
   expect example.answers.values() == [Answer.one_choice(short)]
 }
+
+fn marks() -> Text {
+  "question t: T\n" + List.filled_by(12, n => "[ ] {n}\n").join("")
+}
+
+// Some mark from `first` on has its partner among the last four. The conditions for 0 and 4 are
+// each small enough for a limit of 150, but who meets both of them is too large.
+fn has_pair(first: Int) -> Text {
+  List.filled_by(4, n => "t has \"{first + n}\" and t has \"{8 + n}\"").join(" or ")
+}
+
+test "a missing choice is shown even if who is asked by both versions is too large" {
+  last = "{marks()}question last: Last\n( ) Yes\n"
+  findings =
+    compared("{last}( ) No\nshow if {has_pair(0)}", "{last}show if {has_pair(4)}", limit: 150)
+  expect findings.any(finding => finding.outcome is :undecided)
+  expect shown(findings).any(difference => difference is :missing_answer(..))
+}
