@@ -275,3 +275,49 @@ test "a missing choice is shown even if who is asked by both versions is too lar
   expect findings.any(finding => finding.outcome is :undecided)
   expect shown(findings).any(difference => difference is :missing_answer(..))
 }
+
+// Forms with another word and low number each have a choice, a number and a question of their own,
+// and nobody can answer `gate` in both.
+fn form_with(word: Str, low: Int, gate: Str, rest: Str) -> Text {
+  """
+    {marks()}
+    question gate: Gate
+      show if {gate}
+      ( ) {word}
+    question choice: Choice
+      show if {rest}
+      ( ) Both
+      ( ) {word}
+    question size: Size
+      show if {rest}
+      number {low} to {low + 5}
+    question own: {word}
+      show if {rest}
+      text
+    """
+}
+
+test "at any limit, what one version lacks is shown whatever that version's rules are" {
+  (always, never_met) = ("t was asked", "not t was asked")
+  limit = each(1..30) * 10
+  only_in = each(Version.all)
+  (gate, rest) = each((never_met, has_pair(4)), (has_pair(4), always), (has_pair(4), has_pair(4)))
+  own = form_with("Own", 0, never_met, has_pair(0))
+  [plain, tangled] = [
+    form_with("Other", 1, never_met, always),
+    form_with("Other", 1, gate, rest),
+  ].map(other => {
+    shown(if only_in == :paper { compared(own, other, limit) } else { compared(other, own, limit) })
+  }) else panic("there are two")
+
+  for difference in plain {
+    if difference is :missing_question(version, _) | :missing_answer(version, _, _)
+        and version == only_in {
+      expect tangled.has(difference)
+    }
+  }
+
+  if limit >= 150 {
+    expect plain.count(difference => difference is not :skipped(..)) >= 3
+  }
+}
