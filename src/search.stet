@@ -83,13 +83,35 @@ pub fn Search.examine(self, edit store: Store, difference: Difference) -> Outcom
   claim store.preserves(old store), store.size() == old store.size()
   claim result.is_true_of(@versions, difference)
 
+  outcome = @try_to_find(edit store, difference, :both_versions)
+  if outcome is :shown(_) | :affects_nobody or difference is :skipped(..) | :reordered(..) {
+    return outcome
+  }
+
+  @try_to_find(edit store, difference, :own_version)
+}
+
+// What's missing from one version is best shown by somebody who gets to its place in both. If
+// there's nobody, or that's too large, it's enough that they get there in the version that has it.
+type Through = both_versions | own_version
+
+fn Search.try_to_find(
+  self,
+  edit store: Store,
+  difference: Difference,
+  through: Through,
+) -> Outcome {
+  proved require @fits(store)
+  claim store.preserves(old store), store.size() == old store.size()
+  claim result.is_true_of(@versions, difference)
+
   size = store.size()
-  outcome = store.attempt(task => @find(edit task, difference)) else :undecided
+  outcome = store.attempt(task => @find(edit task, difference, through)) else :undecided
   store.shrink_to(size)
   outcome
 }
 
-fn Search.find(self, edit store: Store, difference: Difference) -> Outcome {
+fn Search.find(self, edit store: Store, difference: Difference, through: Through) -> Outcome {
   proved require @fits(store)
   claim store.preserves(old store)
   claim if succeeds { result.is_true_of(@versions, difference) }
@@ -98,7 +120,7 @@ fn Search.find(self, edit store: Store, difference: Difference) -> Outcome {
   if affected == :nobody { return :affects_nobody }
   proof spaces.is_canonical(@space, store, affected, :nobody)
 
-  group = @getting_there(edit store, difference, affected)
+  group = @getting_there(edit store, difference, through, affected)
   if group == :nobody { return :hidden }
 
   briefest = @briefest(edit store, difference, group)
@@ -145,10 +167,13 @@ fn Search.affected(self, edit store: Store, difference: Difference) -> Group {
 }
 
 // Returns some of the affected people who aren't stuck before the difference, or nobody if all are.
-//
-// What's missing from one version is best shown by somebody who gets to its place in both. Failing
-// that, it's enough that they get there in the version that has it.
-fn Search.getting_there(self, edit store: Store, difference: Difference, affected: Group) -> Group {
+fn Search.getting_there(
+  self,
+  edit store: Store,
+  difference: Difference,
+  through: Through,
+  affected: Group,
+) -> Group {
   claim store.preserves(old store)
 
   match difference {
@@ -157,22 +182,19 @@ fn Search.getting_there(self, edit store: Store, difference: Difference, affecte
       some_unstuck(edit store, affected, on_the_way)
     }
     :missing_question(only_in, topic) | :missing_answer(only_in, topic, _) => {
-      other = only_in.other()
       here = @before_stop(difference, only_in)
+      if through == :own_version { return some_unstuck(edit store, affected, here) }
+
+      other = only_in.other()
       there = @reaches.of(other)[..@versions.place_for(other, topic)]
       asked_in_both = if @versions.has(other, topic) {
-        // If that audience is too large, it shouldn't hide a missing answer.
+        // If that audience is too large, it's still worth getting as far as the question.
         store.both(affected, @reach(other, topic).audience else :everybody)
       } else {
         affected
       }
 
-      // Nor should the audience of a question on the way there.
-      best = some_unstuck(edit store, asked_in_both, here + there) catch TooLarge {} {
-        Group.nobody
-      }
-
-      if best != :nobody { best } else { some_unstuck(edit store, affected, here) }
+      some_unstuck(edit store, asked_in_both, here + there)
     }
   }
 }
