@@ -321,3 +321,9 @@ test "at any limit, what one version lacks is shown whatever that version's rule
     expect plain.count(difference => difference is not :skipped(..)) >= 3
   }
 }
+
+test "a version that always asks a question isn't suspected of skipping it" {
+  start = "question age: Age\nnumber 0 to 120\nquestion hard: Hard\ntext\n"
+  [finding] = compared("{start}show if {odd_ages()}", start, limit: 20) else panic("it's one way")
+  expect finding.difference is :skipped(:online, _) and finding.outcome is :undecided
+}
