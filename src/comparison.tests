@@ -327,3 +327,45 @@ test "a version that always asks a question isn't suspected of skipping it" {
   [finding] = compared("{start}show if {odd_ages()}", start, limit: 20) else panic("it's one way")
   expect finding.difference is :skipped(:online, _) and finding.outcome is :undecided
 }
+
+// A form with the plan's questions that needs no work: it asks them all, or just the first.
+fn without_rules(plan: Plan, asks_all: Bool) -> Text {
+  var description = ""
+  for line in plan.description.lines() {
+    if line.starts_with("show") or line.starts_with("skip") { continue }
+    is_later_question = line.starts_with("question") and not description.is_empty()
+    if is_later_question and not asks_all { description.add("skip to end\n") }
+    description.add("{line}\n")
+  }
+
+  description
+}
+
+test "what one version rules out by itself is never undecided" (
+  sketches: List<Sketch>,
+  edits: List<Edit>,
+  limit: Small,
+  plain: Version,
+  asks_all: Bool,
+) {
+  plans = samples.plans_of(sketches, edits)
+  written = Version.all.map(version => {
+    plan = plans.of(version)
+    if version == plain { without_rules(plan, asks_all) } else { plan.description }
+  })
+
+  is_asked = Map.of(plans.of(plain).items, item => {
+    (item.topic, asks_all or item.topic == plans.of(plain).items[0].topic)
+  })
+
+  for finding in compared(written[0], written[1], limit) {
+    if finding.outcome is :affects_nobody { continue }
+    match finding.difference {
+      :skipped(asked_in, topic) => { expect is_asked[topic] == (asked_in == plain) }
+      :missing_question(only_in, topic) | :missing_answer(only_in, topic, _) => {
+        expect only_in != plain or is_asked[topic]
+      }
+      :reordered(first, second) => { expect is_asked[first] and is_asked[second] }
+    }
+  }
+}
