@@ -136,6 +136,25 @@ fn Search.audience(self, version: Version, topic: Topic) -> Group {
   known(@reach(version, topic).audience)
 }
 
+// One audience can show that the difference affects nobody, even if the others are too large.
+fn Search.rules_out(self, difference: Difference) -> Bool {
+  match difference {
+    :skipped(asked_in, topic) => {
+      @asks_nobody(asked_in, topic) or @reach(asked_in.other(), topic).audience == Group.everybody
+    }
+    :missing_question(only_in, topic) | :missing_answer(only_in, topic, _) => {
+      @asks_nobody(only_in, topic)
+    }
+    :reordered(first, second) => {
+      Version.all.any(version => @asks_nobody(version, first) or @asks_nobody(version, second))
+    }
+  }
+}
+
+fn Search.asks_nobody(self, version: Version, topic: Topic) -> Bool {
+  @reach(version, topic).audience == Group.nobody
+}
+
 // Returns the people whom the rules would bring to the difference, if nobody got stuck.
 fn Search.affected(self, edit store: Store, difference: Difference) -> Group {
   proved require @fits(store)
@@ -147,6 +166,8 @@ fn Search.affected(self, edit store: Store, difference: Difference) -> Group {
       }
     }
   }
+
+  if @rules_out(difference) { return :nobody }
 
   match difference {
     :skipped(asked_in, topic) => {
