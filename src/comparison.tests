@@ -369,3 +369,23 @@ test "what one version rules out by itself is never undecided" (
     }
   }
 }
+
+// Questions whose conditions each test that many ages.
+fn ballast(sizes: [Int]) -> Text {
+  var description = ""
+  for index, size in sizes {
+    ages = List.filled_by(size, n => "b{index} = {2 * n + 1}").join(" or ")
+    description.add("question b{index}: B{index}\nnumber 0 to 999\n")
+    description.add("question c{index}: C{index}\nshow if {ages}\ntext\n")
+  }
+
+  description
+}
+
+test "many large questions don't hide a simple difference at the start" {
+  start = "question age: Age\nnumber 0 to 120\nquestion work: Work\ntext\n"
+  rest = ballast(List.filled(30, 30) + List.filled(200, 1))
+  findings =
+    compared("{start}show if age > 15\n{rest}", "{start}show if age >= 15\n{rest}", limit: 200)
+  expect shown(findings).keys().map(difference => difference.topics()[0].key) == ["work"]
+}
