@@ -389,3 +389,36 @@ test "many large questions don't hide a simple difference at the start" {
     compared("{start}show if age > 15\n{rest}", "{start}show if age >= 15\n{rest}", limit: 200)
   expect shown(findings).keys().map(difference => difference.topics()[0].key) == ["work"]
 }
+
+// Has a simple difference of each kind. There are enough on the way to make the last ones take
+// work.
+fn simple_part(version: Version) -> Text {
+  extra = if version == :paper { "( ) Maybe\n" } else { "" }
+  (a, b) = if version == :paper { ("a", "b") } else { ("b", "a") }
+  List.filled_by(40, n => "question q{n}: Q{n}\n( ) Yes\n( ) No\n{extra}").join("") + """
+    question age: Age
+      number 0 to 120
+    question work: Work
+      show if age > {15 + Int(version)} and q0 is "Yes"
+      text
+    question {a}: {a}
+      text
+    question {b}: {b}
+      text
+    question own: {version.title}
+      text
+
+    """
+}
+
+test "simple differences are shown, however much large work comes before or after" (
+  sizes: [u8; 4],
+  is_before: Bool,
+) {
+  heavy = ballast(List.filled_by(40, n => 20 + Int(sizes[n % 4]) % 30) + List.filled(100, 1))
+  (before, after) = if is_before { (heavy[..], "") } else { ("", heavy[..]) }
+  (paper, online) = (simple_part(:paper), simple_part(:online))
+  findings = compared(before + paper + after, before + online + after, limit: 200)
+  expect shown(findings) == shown(compared(paper, online, limit: 200))
+  expect shown(findings).size == 44
+}
