@@ -36,4 +36,6 @@
 - Examples are short, but not always the shortest possible.
 - A question that's reached in more than 8 ways is explained only by the questions that it depends on.
 - A condition can be nested 1,000 deep. Work that chains more than 4,096 tests is undecided whatever
-  the limit, and so is what's left once about 16 pieces of work have each come near the limit.
+  the limit.
+- Once about 16 pieces of work have each come near the limit, memory is full. Who is asked each
+  remaining question then gets only 100 steps. Looking for an example still gets the whole limit.

@@ -23,11 +23,14 @@ pub data TooLarge {}
 // and a few large tasks still leave room for the rest.
 const tasks_that_fit = 16
 
+// Even a full store allows a task this many steps, so that large tasks can't crowd out simple ones.
+const simple_task_steps = 100
+
 pub type Store {
   nodes: List<Node> = [],
   positions: Map<Node, Size> = Map(),
   known: Map<(Operation, Group, Group), Group> = Map(),
-  limit: Size,
+  pub readonly limit: Size,
   steps_left: Size,
   pub readonly domains: ProofOnly<List<Span>>,  // The values that each variable can have.
 }
@@ -72,9 +75,19 @@ pub fn Store.node(self, position: Size) -> Node { @nodes[position] }
 // Runs a task with a fresh allowance of steps. Returns none, and drops the task's nodes, if it's
 // too large.
 pub fn Store.attempt<T>(edit self, task: fn(edit Store) -> T fails TooLarge) -> T? {
+  room = max(@limit * tasks_that_fit - @nodes.size, simple_task_steps)
+  @attempt_within(min(@limit, room), task)
+}
+
+// Allows the task its steps however full the store is, so the caller should drop its nodes after.
+pub fn Store.attempt_within<T>(
+  edit self,
+  steps: Size,
+  task: fn(edit Store) -> T fails TooLarge,
+) -> T? {
   size = @nodes.size
   @known = Map()
-  @steps_left = (@limit * tasks_that_fit - size).clamp(0, @limit)
+  @steps_left = steps
   task(edit self) catch TooLarge {} {
     @shrink_to(size)
     return none

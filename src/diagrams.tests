@@ -68,10 +68,12 @@ test "a task that passes the limit is undone, and the next starts afresh" {
   expect store.attempt(inner => inner.at_most(0, 0)) == kept
 }
 
-test "the store stops growing when it's full" {
-  var store = store_of(3)
-  for variable in 0..100 { _ = store.attempt(inner => inner.add_bounds(variable, 3)) }
-  expect store.size() == 48
+test "a full store only takes simple tasks" {
+  var store = store_of(300)
+  for variable in 0..100 { _ = store.attempt(inner => inner.add_bounds(variable, 300)) }
+  expect store.size() == 4800
+  expect store.attempt(inner => inner.add_bounds(100, 101)) is none
+  expect store.attempt(inner => inner.add_bounds(100, 100)) == 100
 }
 
 fn Store.chain(edit self, length: Size) -> Group {

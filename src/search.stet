@@ -106,7 +106,8 @@ fn Search.try_to_find(
   claim result.is_true_of(@versions, difference)
 
   size = store.size()
-  outcome = store.attempt(task => @find(edit task, difference, through)) else :undecided
+  outcome =
+    store.attempt_within(store.limit, task => @find(edit task, difference, through)) else :undecided
   store.shrink_to(size)
   outcome
 }
