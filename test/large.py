@@ -11,7 +11,10 @@ def compare(name, paper, online, exit_code, conclusion):
             out.write("\n".join(lines))
     start = time.monotonic()
     run = subprocess.run(
-        [os.environ["PROGRAM"], "compare", "paper", "online"], capture_output=True, text=True
+        [os.environ["PROGRAM"], "compare", "paper", "online"],
+        capture_output=True,
+        text=True,
+        timeout=60,
     )
     print(f"{name}: {time.monotonic() - start:.1f} s")
     assert (run.returncode, run.stderr) == (exit_code, ""), (name, run.returncode, run.stderr)
@@ -88,3 +91,18 @@ for n in range(100):
     paper += [*follow_up, "( ) Yes", "( ) No"]
     online += [*follow_up, "( ) Y", "( ) N"]
 compare("no shared choices", paper, online, 1, "Different: 400 differences found.")
+
+# Two sections have changed places, and whether anybody is asked both is too large to work out.
+start = sum((yes_no(f"{side}{n}") for side in "abc" for n in range(11)), [])
+sections = []
+for side in "ab":
+    matched = " or ".join(f'{side}{n} is "Yes" and c{n} is "Yes"' for n in range(11))
+    start += yes_no(side, f"show if {matched}")
+    sections.append(sum((yes_no(f"{side}.{n}", f"show if {side} was asked") for n in range(60)), []))
+compare(
+    "too large to tell if they've moved",
+    start + sections[0] + sections[1],
+    start + sections[1] + sections[0],
+    3,
+    "Undecided: 0 differences found, 60 undecided.",
+)
