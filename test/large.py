@@ -1,6 +1,7 @@
 #!/usr/bin/env python3
 """Runs the built program on forms that are long, wide or exponentially hard."""
 import os
+import random
 import subprocess
 import time
 
@@ -92,17 +93,19 @@ for n in range(100):
     online += [*follow_up, "( ) Y", "( ) N"]
 compare("no shared choices", paper, online, 1, "Different: 400 differences found.")
 
-# Two sections have changed places, and whether anybody is asked both is too large to work out.
+# Whether anybody is asked questions from both of two sections is too large to work out. However
+# they're rearranged, the time should go with the number of questions, and not of pairs.
 start = sum((yes_no(f"{side}{n}") for side in "abc" for n in range(11)), [])
-sections = []
+questions = []
 for side in "ab":
     matched = " or ".join(f'{side}{n} is "Yes" and c{n} is "Yes"' for n in range(11))
     start += yes_no(side, f"show if {matched}")
-    sections.append(sum((yes_no(f"{side}.{n}", f"show if {side} was asked") for n in range(60)), []))
-compare(
-    "too large to tell if they've moved",
-    start + sections[0] + sections[1],
-    start + sections[1] + sections[0],
-    3,
-    "Undecided: 0 differences found, 60 undecided.",
-)
+    questions += [yes_no(f"{side}.{n}", f"show if {side} was asked") for n in range(60)]
+a, b = questions[:60], questions[60:]
+in_order = sum(questions, start)
+compare("swapped", in_order, sum(b + a, start), 3, "Undecided: 0 differences found, 60 undecided.")
+compare("swapped and reversed", in_order, sum(questions[::-1], start), 1, "Different: ")
+
+places = set(random.Random(1).sample(range(120), 60))
+mixed = [(a if place in places else b).pop(0) for place in range(120)]
+compare("mixed", in_order, sum(mixed, start), 3, "Undecided: 0 differences found, ")
