@@ -33,6 +33,8 @@
   nobody, or that's too large to work out, it's enough to get there in the version that has it.
 - A change of order counts only if somebody is asked both questions in both versions. A question that
   has moved is reported once, however many it has passed. The order of choices isn't compared.
+- Once the limit has been spent in vain on a question that has moved, the others that it has passed
+  get the limit divided by the number of questions, or 100 steps if that's more.
 - Examples are short, but not always the shortest possible.
 - A question that's reached in more than 8 ways is explained only by the questions that it depends on.
 - A condition can be nested 1,000 deep. Work that chains more than 4,096 tests is undecided whatever

@@ -72,7 +72,7 @@ fn findings_about(edit store: Store, search: Search, topic: Topic) -> List<Findi
       every i in 0..index { affects_nobody(search.versions, differences[i]) }
     }
 
-    outcome = search.examine(edit store, difference)
+    outcome = search.examine(edit store, difference, store.limit)
 
     // What's missing is worth a mention even if it affects nobody, since it's there in the text.
     if outcome is :affects_nobody and difference is :skipped(..) { continue }
@@ -154,6 +154,11 @@ fn find_reordering(
   versions = search.versions
   questions = versions.questions(:paper)
   var unsettled: Finding? = none
+
+  // The questions that it has passed share one limit for work that comes to nothing. Once that's
+  // spent, each gets only a share of another.
+  var spare = store.limit
+  share = min(store.limit, max(store.limit / questions.size, diagrams.simple_task_steps))
   for index, question in questions {
     invariant search.fits(store)
     invariant if unsettled is some(finding) {
@@ -166,7 +171,8 @@ fn find_reordering(
     }
 
     difference = reordering(versions, moved, question.topic) else continue
-    outcome = search.examine(edit store, difference)
+    outcome = search.examine(edit store, difference, max(spare, share))
+    if outcome is :undecided { spare = min(spare, store.steps_left) }
     if outcome is :affects_nobody or earlier.any(finding => finding.difference == difference) {
       continue
     }

@@ -422,3 +422,11 @@ test "simple differences are shown, however much large work comes before or afte
   expect shown(findings) == shown(compared(paper, online, limit: 200))
   expect shown(findings).size == 44
 }
+
+test "a search that runs out of steps doesn't hide that a question has moved" {
+  moved = "question moved: Moved\nshow if {has_pair(0)}\ntext\n"
+  others = "question hard: Hard\nshow if {has_pair(4)}\ntext\nquestion easy: Easy\ntext\n"
+  findings = compared(marks() + moved + others, marks() + others + moved, limit: 150)
+  expect shown(findings).keys().map(difference => difference.topics().map(topic => topic.key))
+    == [["moved", "easy"]]
+}

@@ -24,14 +24,14 @@ pub data TooLarge {}
 const tasks_that_fit = 16
 
 // Even a full store allows a task this many steps, so that large tasks can't crowd out simple ones.
-const simple_task_steps = 100
+pub const simple_task_steps = 100
 
 pub type Store {
   nodes: List<Node> = [],
   positions: Map<Node, Size> = Map(),
   known: Map<(Operation, Group, Group), Group> = Map(),
   pub readonly limit: Size,
-  steps_left: Size,
+  pub readonly steps_left: Size,                // Of the latest task's allowance.
   pub readonly domains: ProofOnly<List<Span>>,  // The values that each variable can have.
 }
   // A node comes after its children.

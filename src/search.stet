@@ -77,18 +77,18 @@ fn reaches_in(edit store: Store, space: Space, form: Form) -> List<Reach> {
   reaches
 }
 
-// Leaves the store as it was.
-pub fn Search.examine(self, edit store: Store, difference: Difference) -> Outcome {
+// Leaves the store's groups as they were. Each search for an example can take that many steps.
+pub fn Search.examine(self, edit store: Store, difference: Difference, steps: Size) -> Outcome {
   proved require @fits(store)
   claim store.preserves(old store), store.size() == old store.size()
   claim result.is_true_of(@versions, difference)
 
-  outcome = @try_to_find(edit store, difference, :both_versions)
+  outcome = @try_to_find(edit store, difference, :both_versions, steps)
   if outcome is :shown(_) | :affects_nobody or difference is :skipped(..) | :reordered(..) {
     return outcome
   }
 
-  @try_to_find(edit store, difference, :own_version)
+  @try_to_find(edit store, difference, :own_version, steps)
 }
 
 // What's missing from one version is best shown by somebody who gets to its place in both. If
@@ -100,6 +100,7 @@ fn Search.try_to_find(
   edit store: Store,
   difference: Difference,
   through: Through,
+  steps: Size,
 ) -> Outcome {
   proved require @fits(store)
   claim store.preserves(old store), store.size() == old store.size()
@@ -107,7 +108,7 @@ fn Search.try_to_find(
 
   size = store.size()
   outcome =
-    store.attempt_within(store.limit, task => @find(edit task, difference, through)) else :undecided
+    store.attempt_within(steps, task => @find(edit task, difference, through)) else :undecided
   store.shrink_to(size)
   outcome
 }
