@@ -430,3 +430,12 @@ test "a search that runs out of steps doesn't hide that a question has moved" {
   expect shown(findings).keys().map(difference => difference.topics().map(topic => topic.key))
     == [["moved", "easy"]]
 }
+
+fn notes(count: Int) -> Text {
+  List.filled_by(count, n => "question _{n}: N{n}\ntext\n").join("")
+}
+
+test "a finding doesn't keep each of the questions on the way to it" {
+  extra = "question x: X\ntext"
+  expect compared(notes(50), notes(50) + extra) == compared(notes(1), notes(1) + extra)
+}
