@@ -439,3 +439,13 @@ test "a finding doesn't keep each of the questions on the way to it" {
   extra = "question x: X\ntext"
   expect compared(notes(50), notes(50) + extra) == compared(notes(1), notes(1) + extra)
 }
+
+test "questions that steer nobody add nothing to what's kept of any finding" (
+  sketches: List<Sketch>,
+  edits: List<Edit>,
+  count: Small,
+) {
+  Both { paper, online } = samples.plans_of(sketches, edits)
+  expect compared(notes(count) + paper.description, notes(count) + online.description)
+    == compared(paper.description, online.description)
+}
