@@ -41,9 +41,10 @@ test "a difference is shown just when somebody meets it" (
 
 // Tries every way to fill in the answers that the example leaves out.
 fn expect_true_to_life(plans: Both<Plan>, difference: Difference, example: Example) {
+  routes = example.routes(samples.versions_of(plans), difference)
   var tried = 0
   for respondent in samples.completions([plans.paper, plans.online], example.answers) {
-    is_offered = Version.all.all(version => example.routes.of(version).answered.all((at, _) => {
+    is_offered = Version.all.all(version => routes.of(version).answered.all((at, _) => {
       item = plans.of(version).items[at]
       item.offered.has(respondent.get(item.topic) else return true)
     }))
@@ -53,7 +54,7 @@ fn expect_true_to_life(plans: Both<Plan>, difference: Difference, example: Examp
     tried += 1
     expect met_by(plans, respondent).has(difference)
     for version in Version.all {
-      route = example.routes.of(version)
+      route = routes.of(version)
       var positions = route.answered.keys()
       if route.ending is :reaches(last) | :stuck_at(last) { positions.push(last) }
       topics = positions.map(at => plans.of(version).items[at].topic)
@@ -97,8 +98,12 @@ test "a low limit leaves things undecided, but never wrong" (
   }
 }
 
+fn paired(paper: Str, online: Str) -> Questionnaire {
+  Questionnaire(reader.parse(paper), reader.parse(online))
+}
+
 fn compared(paper: Str, online: Str, limit: Size = 100_000) -> List<Finding> {
-  compare(Questionnaire(reader.parse(paper), reader.parse(online)), limit)
+  compare(paired(paper, online), limit)
 }
 
 test "a difference beyond a question with no shared answer is hidden" {
@@ -164,10 +169,11 @@ test "an example takes the short way round" {
       text
 
     """
-  [finding] = compared(start, "{start}question extra: Extra\ntext") else panic("one is missing")
+  versions = paired(start, "{start}question extra: Extra\ntext")
+  [finding] = compare(versions, 100_000) else panic("one is missing")
   :shown(example) = finding.outcome else panic("everybody is asked it")
   expect example.answers.values() == [Answer.one_choice("tent")]
-  expect example.routes.online.answered.keys() == [0, 3]
+  expect example.routes(versions, finding.difference).online.answered.keys() == [0, 3]
 }
 
 // Only a child can get as far as the last question in both versions: they aren't asked about their
@@ -234,9 +240,10 @@ test "an example is longer if the shortest is too large to find" {
     start.add("question q{n}: Q{n}\nshow if not t has \"{n}\"\ntext\n")
   }
 
-  [finding] = compared(start, "{start}question x: X\ntext", limit: 20) else panic("one is missing")
+  versions = paired(start, "{start}question x: X\ntext")
+  [finding] = compare(versions, 20) else panic("one is missing")
   :shown(example) = finding.outcome else panic("everybody is asked it")
-  expect 1 < example.routes.paper.answered.size < 31
+  expect 1 < example.routes(versions, finding.difference).paper.answered.size < 31
 }
 
 test "two questions that have changed places are reported once" {

@@ -31,21 +31,25 @@ pub spec fn Difference.affects(self, versions: Questionnaire, person: Respondent
   }
 }
 
-pub type Example {
-  // Only the answers that decide the routes.
-  pub readonly answers: Respondent,
-  pub readonly routes: Both<Route>,
-}
+// Has only the answers that decide its routes. The routes are as long as the forms, and there can
+// be an example for each question, so they're walked again when they're needed.
+pub type Example { pub readonly answers: Respondent }
 
 // Anybody who gives the example's answers takes both of its routes, and meets the difference.
 pub spec fn Example.is_true_of(self, versions: Questionnaire, difference: Difference) -> Bool {
-  every person: Respondent {
+  interview(versions, difference, @answers) is some(routes) and every person: Respondent {
     if every topic, answer in @answers { person.get(topic) == answer } {
-      @routes.paper.is_taken_by(versions.forms.paper, person)
-        and @routes.online.is_taken_by(versions.forms.online, person)
+      routes.paper.is_taken_by(versions.forms.paper, person)
+        and routes.online.is_taken_by(versions.forms.online, person)
         and difference.affects(versions, person)
     }
   }
+}
+
+pub fn Example.routes(self, versions: Questionnaire, difference: Difference) -> Both<Route> {
+  claim interview(versions, difference, @answers) is some(routes) and identical(result, routes)
+
+  interview(versions, difference, @answers) else panic("the example is of this difference")
 }
 
 // Returns none unless the respondent's interviews show the difference.
@@ -55,20 +59,18 @@ pub fn Example.of(
   respondent: Respondent,
 ) -> Example? {
   claim if result is some(example) {
-    example.shows(versions, difference)
-      and example.gives_only_asked_answers(versions)
-      and interviews.walk(
-        versions.forms.paper,
-        example.answers,
-        difference.stop(versions, :paper),
-      ) returns paper
+    interviews.walk(
+      versions.forms.paper,
+      example.answers,
+      difference.stop(versions, :paper),
+    ) returns paper
       and interviews.walk(
         versions.forms.online,
         example.answers,
         difference.stop(versions, :online),
       ) returns online
-      and identical(example.routes.paper, paper)
-      and identical(example.routes.online, online)
+      and example.shows(versions, difference, Both { paper, online })
+      and example.gives_only_asked_answers(versions, Both { paper, online })
   }
 
   claim if result is some(example) { example.is_true_of(versions, difference) }
@@ -80,9 +82,10 @@ pub fn Example.of(
     add_deciding_topics(edit deciding, versions.forms.of(version), whole.of(version))
   }
 
-  answers = respondent.filter((topic, _) => deciding.has(topic))
-  example = Example { answers, routes: try interview(versions, difference, answers) }
-  is_true = example.shows(versions, difference) and example.gives_only_asked_answers(versions)
+  example = Example { answers: respondent.filter((topic, _) => deciding.has(topic)) }
+  routes = try interview(versions, difference, example.answers)
+  is_true = example.shows(versions, difference, routes)
+    and example.gives_only_asked_answers(versions, routes)
   if is_true { example } else { none }
 }
 
@@ -150,34 +153,39 @@ fn add_tested(edit positions: Set<Size>, condition: Condition) {
   }
 }
 
-fn Example.gives_only_asked_answers(self, versions: Questionnaire) -> Bool {
+fn Example.gives_only_asked_answers(self, versions: Questionnaire, routes: Both<Route>) -> Bool {
   @answers.all((topic, _) => Version.all.any(version => {
-    versions.has(version, topic) and @routes.of(version).asks(versions.position(version, topic))
+    versions.has(version, topic) and routes.of(version).asks(versions.position(version, topic))
   }))
 }
 
-fn Example.shows(self, versions: Questionnaire, difference: Difference) -> Bool {
+fn Example.shows(
+  self,
+  versions: Questionnaire,
+  difference: Difference,
+  routes: Both<Route>,
+) -> Bool {
   match difference {
     :skipped(asked_in, topic) => {
       other = asked_in.other()
-      @routes.of(asked_in).ending == :reaches(versions.position(asked_in, topic))
-        and passes_over(@routes.of(other), versions.position(other, topic))
+      routes.of(asked_in).ending == :reaches(versions.position(asked_in, topic))
+        and passes_over(routes.of(other), versions.position(other, topic))
     }
     :missing_question(only_in, topic) => {
-      @routes.of(only_in).ending == :reaches(versions.position(only_in, topic))
+      routes.of(only_in).ending == :reaches(versions.position(only_in, topic))
         and not versions.has(only_in.other(), topic)
     }
     :missing_answer(only_in, topic, test) => {
       answer = @answers.get(topic) else return false
-      @routes.of(only_in).answered.has(versions.position(only_in, topic))
+      routes.of(only_in).answered.has(versions.position(only_in, topic))
         and interviews.passes(answer, test)
         and not interviews.is_offered(versions.question(only_in.other(), topic).offer, answer)
     }
     :reordered(first, second) => {
-      @routes.paper.answered.has(versions.position(:paper, first))
-        and @routes.paper.ending == :reaches(versions.position(:paper, second))
-        and @routes.online.answered.has(versions.position(:online, second))
-        and @routes.online.ending == :reaches(versions.position(:online, first))
+      routes.paper.answered.has(versions.position(:paper, first))
+        and routes.paper.ending == :reaches(versions.position(:paper, second))
+        and routes.online.answered.has(versions.position(:online, second))
+        and routes.online.ending == :reaches(versions.position(:online, first))
     }
   }
 }

@@ -37,7 +37,8 @@ fn example(difference: Difference, rooms: Int, age: Int) -> Example? {
 test "an example keeps just the answers that decide its routes" {
   found = example(:skipped(:paper, topic(2)), rooms: 1, age: 15) else panic("15 differs")
   expect found.answers.keys() == [topic(1)]
-  expect found.routes.paper.ending == :reaches(2) and found.routes.online.ending == :finishes
+  routes = found.routes(census(), :skipped(:paper, topic(2)))
+  expect routes.paper.ending == :reaches(2) and routes.online.ending == :finishes
 }
 
 test "somebody who doesn't show that a question is skipped is no example of it" {
@@ -48,7 +49,8 @@ test "somebody who doesn't show that a question is skipped is no example of it" 
 
 test "an example of a missing answer has to give that answer" {
   many_rooms: Difference = :missing_answer(:paper, topic(0), :within(Span { low: 6, high: 9 }))
-  expect example(many_rooms, rooms: 6, age: 30)?.routes.online.ending == Ending.stuck_at(0)
+  found = example(many_rooms, rooms: 6, age: 30) else panic("only paper offers 6")
+  expect found.routes(census(), many_rooms).online.ending == Ending.stuck_at(0)
   expect example(many_rooms, rooms: each(5, 10), age: 30) is none
 }
 

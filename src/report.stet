@@ -199,8 +199,9 @@ fn Report.example(edit self, versions: Questionnaire, difference: Difference, ex
     @line("     {name_of(versions, topic)}: {answer_text(versions, topic, answer)}")
   }
 
+  routes = example.routes(versions, difference)
   for version in Version.all {
-    path = path_text(versions.questions(version), example.routes.of(version), difference.topics())
+    path = path_text(versions.questions(version), routes.of(version), difference.topics())
     @line("   {"{version.title} path:".pad_end(12)} {path}")
   }
 }
