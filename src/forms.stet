@@ -107,6 +107,17 @@ pub fn Offer.missing_from(self, other: Offer) -> List<Test> {
     }
   }
 
+  // Nothing is called missing that this doesn't offer, or that the other does.
+  claim every test in result {
+    match test {
+      :within(span) => every number in span.low..=span.high {
+        accepts(self, Answer.number(number)) and not accepts(other, Answer.number(number))
+      }
+      :includes(key) => @has_choice(key) and not other.has_choice(key)
+      :anything => false
+    }
+  }
+
   var missing = List<Test>()
   if self is :number(own) and other is :number(theirs) {
     if own.low < theirs.low {

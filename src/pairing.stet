@@ -9,6 +9,8 @@ pub table Version | title: Str {
 }
 
 pub fn Version.other(self) -> Version {
+  claim result != self
+
   if self == :paper { :online } else { :paper }
 }
 
