@@ -1,6 +1,13 @@
 # Notes
 
 ## Open questions about the spec
+- **Is a question that's printed in two branches one question?** Here it's two, and a wording that's
+  repeated, such as "Please specify", is paired first with first, second with second, and so on. So
+  if paper has "How is your health?" once for children and once for adults, and online has it once
+  for everybody, two differences are reported though nobody's interview differs. That falls short of
+  the spec, and the report only warns of it. The alternative is to count, for each respondent, the
+  times that they're asked a wording. That would also pair one branch's "Please specify" with
+  another's, and needs the pairing and its proofs reworked.
 - **What do the team's descriptions look like?** The spec gives no format, so the program has a
   plain-text one of its own, the same for both versions.
 - **What does a test on a question that wasn't asked mean?** Here it's false, and `is not`, `!=`
@@ -21,8 +28,6 @@
 ## Other rules
 - Any of Unicode's line breaks ends a line of a description, and any of its spaces can indent one.
 - A question that's asked always gets an answer. Marking none of the `[ ]` choices counts as one.
-- A wording that's repeated in a form, such as "Please specify", is paired first with first, second
-  with second, and so on.
 - Questions with the same wording but different kinds of answer aren't a pair. Each is reported as
   missing, with a pointer to the other.
 - Answers to unpaired questions are independent, so an example can give ones that don't fit together.

@@ -58,6 +58,13 @@ pub fn Questionnaire.question(self, version: Version, topic: Topic) -> read Ques
   @questions(version)[@position(version, topic)]
 }
 
+// Counts the version's questions that have the topic's wording and kind of answer.
+pub fn Questionnaire.repeats(self, version: Version, topic: Topic) -> Int {
+  var count = 0
+  while @has(version, Topic { ..topic, occurrence: count + 1 }) { count += 1 }
+  count
+}
+
 // Returns whether the versions have their paired questions in one order, apart from those left out.
 pub fn Questionnaire.is_in_order_without(self, left_out: Set<Topic>) -> Bool {
   claim if result {

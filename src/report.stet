@@ -79,6 +79,7 @@ pub fn differences(versions: Questionnaire, findings: [Finding], limit: Size) ->
         shown += 1
         report.line("{shown}. {summary}")
         report.details(versions, explainers, finding.difference)
+        for topic in finding.difference.topics() { report.doubt_about_pairing(versions, topic) }
         report.example(versions, finding.difference, example)
         report.line("")
       }
@@ -185,6 +186,17 @@ fn Report.details(
     }
     :missing_answer(..) | :reordered(..) => {}
   }
+}
+
+// Repeated wordings are paired in order, which is a guess if one version has more of them.
+fn Report.doubt_about_pairing(edit self, versions: Questionnaire, topic: Topic) {
+  on_paper = versions.repeats(:paper, topic)
+  online = versions.repeats(:online, topic)
+  if on_paper == online or min(on_paper, online) == 0 { return }
+
+  wording = versions.question(if on_paper > online { :paper } else { :online }, topic).wording
+  counts = "{on_paper.with_noun("question", "questions")} on paper and {online} online"
+  @line("   Check the pairing: {quote(wording)} is {counts}")
 }
 
 fn Report.example(edit self, versions: Questionnaire, difference: Difference, example: Example) {

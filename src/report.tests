@@ -264,3 +264,28 @@ test "a missing question comes with who is asked it, and no namesake that's pair
        Example respondent:
     """)
 }
+
+// Everybody is asked about their health once, so this shows the first open question in NOTES.md.
+test "a wording that one version repeats more often comes with a warning" {
+  age = "question age: Age\nnumber 0 to 120\n"
+  once = "{age}question h: Health\ntext"
+  twice = age + """
+    skip to adult if age >= 15
+    question child: Health
+      text
+      skip to end
+    question adult: Health
+      text
+    """
+  for (paper, online, counts) in [
+    (twice, once, "2 questions on paper and 1 online"),
+    (once, twice, "1 question on paper and 2 online"),
+  ] {
+    text = report_on(Questionnaire(reader.parse(paper), reader.parse(online))).text
+    expect read_back(text).size == 2
+    expect text.count("\n   Check the pairing: \"Health\" is {counts}\n") == 2
+  }
+
+  evenly = Questionnaire(reader.parse(twice), reader.parse(twice.replace("15", "16")))
+  expect not report_on(evenly).text.contains("Check the pairing")
+}
