@@ -166,3 +166,13 @@ test "a possible difference that nobody can get to is undecided" with scenarios 
       """)
   })
 }
+
+test "the conclusion doesn't say that choices are in the same order" with scenarios {
+  with_tool(() => {
+    write_file("a", "question a: Health\n( ) Good\n( ) Poor")
+    write_file("b", "question a: Health\n( ) Poor\n( ) Good")
+    expect run_command("compare a b") == CommandResult {
+      stdout: "Same: everybody gets the same questions in the same order, with the same choices.\n",
+    }
+  })
+}
