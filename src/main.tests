@@ -76,7 +76,7 @@ test "a form is the same as itself" with scenarios {
   file = each("paper", "online")
   with_tool(() => {
     expect run_command("compare {file} {file}") == CommandResult {
-      stdout: "Same: everybody gets the same questions and choices, in the same order.\n",
+      stdout: "Same: everybody gets the same questions in the same order, with the same choices.\n",
     }
   })
 }

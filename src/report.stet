@@ -54,7 +54,7 @@ fn Report.explanation(edit self, lead: Str, explanation: Explanation) {
 // A run of this many neighboring questions in a path is shown by its two ends.
 const min_folded_run = 6
 
-const same = "Same: everybody gets the same questions and choices, in the same order.\n"
+const same = "Same: everybody gets the same questions in the same order, with the same choices.\n"
 
 pub fn differences(versions: Questionnaire, findings: [Finding], limit: Size) -> Report {
   // "Same" never comes with something undecided, and "different" always comes with an example.
