@@ -9,12 +9,21 @@
   times that they're asked a wording. That would also pair one branch's "Please specify" with
   another's, and needs the pairing and its proofs reworked.
 - **What do the team's descriptions look like?** The spec gives no format, so the program has a
-  plain-text one of its own, the same for both versions.
+  plain-text one of its own, the same for both versions. A skip belongs to its question, wherever
+  it's written: one below `( ) Yes` with no `if` applies to everybody, and one on the choice's own
+  line is part of its wording. Either could be refused, or be tied to that choice as on paper.
 - **What does a test on a question that wasn't asked mean?** Here it's false, and `is not`, `!=`
   and `not` are the exact opposites, so they're true. A survey tool that treats them otherwise
   needs `was asked` added to its conditions.
 - **What does somebody do whose answer isn't offered?** Here their interview stops at that
-  question. The missing answer is reported, and no second choice is guessed for them.
+  question. The missing answer is reported, and no second choice is guessed for them. So one extra
+  choice can make each question that it leads to undecided: "Prefer not to say" throughout an online
+  form of 200 questions gave 180 differences and 160 undecided. Those could be left out instead.
+- **Does the order of choices matter?** Here it isn't compared, so a reversed scale is the same.
+- **Should a question with another kind of answer be paired,** such as an age in years and in bands?
+  Here it isn't. Each is reported as missing, with a pointer to the other, and so are the paths that
+  depend on them. Answers to unpaired questions are independent, so an example can give ones that
+  don't fit together. To pair them, the descriptions would have to say which answers correspond.
 
 ## Rules that must always hold
 1. An example respondent really takes the two paths shown, and those show the difference reported.
@@ -28,16 +37,13 @@
 ## Other rules
 - Any of Unicode's line breaks ends a line of a description, and any of its spaces can indent one.
 - A question that's asked always gets an answer. Marking none of the `[ ]` choices counts as one.
-- Questions with the same wording but different kinds of answer aren't a pair. Each is reported as
-  missing, with a pointer to the other.
-- Answers to unpaired questions are independent, so an example can give ones that don't fit together.
 - A question or a choice that only one version has is listed as harmless if that version asks the
   question of nobody. It has no example, and doesn't make the versions different.
 - A possible difference is undecided if everybody it could affect is stopped by a missing answer first.
 - A missing question or answer is shown by somebody who gets to its place in both versions. If there's
   nobody, or that's too large to work out, it's enough to get there in the version that has it.
 - A change of order counts only if somebody is asked both questions in both versions. A question that
-  has moved is reported once, however many it has passed. The order of choices isn't compared.
+  has moved is reported once, however many it has passed.
 - Once the limit has been spent in vain on a question that has moved, the others that it has passed
   get the limit divided by the number of questions, or 100 steps if that's more.
 - Examples are short, but not always the shortest possible.
