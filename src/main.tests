@@ -176,3 +176,34 @@ test "the conclusion doesn't say that choices are in the same order" with scenar
     }
   })
 }
+
+test "a tab in a wording prints as a space" with scenarios {
+  with_tool(() => {
+    write_file(
+      "pasted",
+      """
+        question 1: What do you do\twhen an advert plays?
+          ( ) I skip to the next song
+          skip to 3 if 1 is "I skip to the next song"
+          ( ) I\tlisten
+        question 2: Did you buy anything?
+          ( ) Yes
+          ( ) No
+          skip to end
+        question 3: Why do you skip?
+          text
+        """,
+    )
+    expect run_command("routes pasted") == CommandResult {
+      stdout: """
+        1: What do you do when an advert plays?
+          Asked always
+        2: Did you buy anything?
+          Asked if 1 is "I listen"
+        3: Why do you skip?
+          Asked if 1 is "I skip to the next song"
+
+        """,
+    }
+  })
+}
