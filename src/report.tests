@@ -289,3 +289,22 @@ test "a wording that one version repeats more often comes with a warning" {
   evenly = Questionnaire(reader.parse(twice), reader.parse(twice.replace("15", "16")))
   expect not report_on(evenly).text.contains("Check the pairing")
 }
+
+// Unicode's spaces, apart from those that end a line.
+fn spaces_in_a_line() -> List<Text> {
+  chars = List.filled_by(0x3001, code => Char.of(u32(code)) else panic("it's valid"))
+  chars.filter(char => char.is_space() and lines.split("a{char}b").size == 1).map(char => "{char}")
+}
+
+test "a wording is printed with its spaces, whichever they are and wherever it's named" {
+  space = each(spaces_in_a_line())
+  start = "question a: A~a\n( ) B~b\n( ) C~c\n"
+  paper = "{start}( ) D~d\nquestion e: E~e\nshow if a is \"B~b\"\ntext"
+  [with_marks, with_spaces] = ["~", space].map(gap => {
+    form = reader.parse(paper.replace("~", gap))
+    routes(form, 100).text
+      + report_on(Questionnaire(form, reader.parse(start.replace("~", gap)))).text
+  }) else panic("there are two")
+
+  expect with_spaces == with_marks.replace("~", if space == "\t" { " " } else { space })
+}
