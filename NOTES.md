@@ -36,6 +36,7 @@
 
 ## Other rules
 - Any of Unicode's line breaks ends a line of a description, and any of its spaces can indent one.
+- A tab in the wording of a question or a choice is printed as one space.
 - A question that's asked always gets an answer. Marking none of the `[ ]` choices counts as one.
 - A question or a choice that only one version has is listed as harmless if that version asks the
   question of nobody. It has no example, and doesn't make the versions different.

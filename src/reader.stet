@@ -62,7 +62,7 @@ fn split_blocks(description: Str) -> List<Block> {
 }
 
 fn parse_wording(edit cursor: Cursor) -> Text {
-  text = cursor.rest()
+  text = cursor.rest().replace("\t", " ")  // A report would garble a tab, as a control character.
   if wording.key(text).is_empty() { fail cursor.mistake("the wording is missing") }
   text
 }
