@@ -207,3 +207,21 @@ test "a tab in a wording prints as a space" with scenarios {
     }
   })
 }
+
+const hours = "question 2: How many hours?\n  number 0 to 168\nquestion 3: Anything else?\n  text\n"
+
+test "both commands refuse a skip that seems to belong to a choice" with scenarios {
+  (choices, message) = each(
+    ("( ) No\n    skip to 3\n  ( ) Yes", "a skip between choices would apply to everybody"),
+    ("( ) Yes\n  ( ) No → Skip to 3", "a skip in a choice's wording would apply to nobody"),
+  )
+  command = each("routes copied", "compare copied paper", "compare paper copied")
+  with_tool(() => {
+    write_file("copied", "question 1: Did you work last week?\n  {choices}\n{hours}")
+    expect run_command(command) == CommandResult {
+      exit_code: 2,
+      stderr: "question-paths: copied:3: {message}: "
+        + "write `skip to 3 if 1 is \"No\"` on a line of its own\n",
+    }
+  })
+}
