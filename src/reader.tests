@@ -176,3 +176,57 @@ test "a form is the same however its lines are ended, indented and commented" (
 
   expect parse(laid_out) == parse(plain)
 }
+
+type BodyLine = choice | bare_skip | skip_if | comment
+
+test "a skip without `if` is refused just between choices, and the advice ties it to one" (
+  drawn: List<BodyLine>,
+  takes_many: Bool,
+) {
+  body = if drawn.has(:choice) { drawn } else { drawn + [:choice] }
+  (box, verb) = if takes_many { ("[ ]", "has") } else { ("( )", "is") }
+  var description = "question a: A\n", expected = "none"
+  for index, line in body {
+    description.add(match line {
+      :choice => "{box} Choice {index}\n"
+      :bare_skip => "skip to end\n"
+      :skip_if => "skip to end if a was asked\n"
+      :comment => "# ( ) Skip to end\n"
+    })
+
+    if expected == "none"
+        and line == :bare_skip
+        and body[index..].has(:choice)
+        and body[..index].find_last_where(each => each == :choice) is some(above) {
+      expected = "{index + 2}: a skip between choices would apply to everybody: "
+        + "write `skip to end if a {verb} \"Choice {above}\"` on a line of its own"
+    }
+  }
+
+  expect mistake_in("{description}question b: B\n( ) Next") == expected
+}
+
+fn with_choice(text: Str) -> Text {
+  "question a: A\n[ ] {text}\nquestion 3: B\ntext\nquestion Q4.b: C\ntext"
+}
+
+test "a choice that holds a skip is refused, however it's typeset" {
+  (before, after) = each(("No → ", ""), ("No (", ")."), ("No->", "..."), ("No,\u{a0}", " - thanks"))
+  words = each("skip to ", "SKIP  TO\t", "Skip\u{a0}to\u{2003}")
+  (written, target) = each(("3", "3"), ("Q4.b", "Q4.b"), ("q4.B", "Q4.b"), ("END", "end"))
+  expect mistake_in(with_choice("{before}{words}{written}{after}"))
+    == "2: a skip in a choice's wording would apply to nobody: "
+      + "write `skip to {target} if a has \"No\"` on a line of its own"
+}
+
+test "a skip is found anywhere in a choice" {
+  text = each("Skip to 3", "Skip to 3 if not", "I skip to the chorus: skip to 3", "skip skip to 3")
+  expect mistake_in(with_choice(text)).starts_with("2: a skip in a choice's wording")
+}
+
+test "other wordings can speak of skipping" {
+  rest = each("", " the end", " endings", " 30", " 3.5", " 3é", " Q4", "wards 3")
+  expect mistake_in(with_choice("I skip to{rest}")) == "none"
+  expect mistake_in(with_choice(each("Autoskip to 3", "Skip 3", "Skips to 3"))) == "none"
+  expect mistake_in("question a: If not, skip to end\ntext") == "none"
+}
