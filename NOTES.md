@@ -8,10 +8,6 @@
   the spec, and the report only warns of it. The alternative is to count, for each respondent, the
   times that they're asked a wording. That would also pair one branch's "Please specify" with
   another's, and needs the pairing and its proofs reworked.
-- **What do the team's descriptions look like?** The spec gives no format, so the program has a
-  plain-text one of its own, the same for both versions. A skip belongs to its question, wherever
-  it's written: one below `( ) Yes` with no `if` applies to everybody, and one on the choice's own
-  line is part of its wording. Either could be refused, or be tied to that choice as on paper.
 - **What does a test on a question that wasn't asked mean?** Here it's false, and `is not`, `!=`
   and `not` are the exact opposites, so they're true. A survey tool that treats them otherwise
   needs `was asked` added to its conditions.
@@ -36,6 +32,9 @@
 
 ## Other rules
 - Any of Unicode's line breaks ends a line of a description, and any of its spaces can indent one.
+- Descriptions are in the plain-text format that README.md gives, the same for both versions.
+- A skip in a choice's wording is found whatever spaces part its words, and whatever the case of its
+  label. A skip without `if` above the first choice applies to everybody.
 - A tab in the wording of a question or a choice is printed as one space.
 - A question that's asked always gets an answer. Marking none of the `[ ]` choices counts as one.
 - A question or a choice that only one version has is listed as harmless if that version asks the
