@@ -225,3 +225,89 @@ test "both commands refuse a skip that seems to belong to a choice" with scenari
     }
   })
 }
+
+const health_in_branches = """
+  question 1: Are you 15 or over?
+    ( ) Yes
+    ( ) No
+    skip to 4 if 1 is "Yes"
+  question 2: Do you go to school?
+    ( ) Yes
+    ( ) No
+  question 3: How is your health?
+    ( ) Good
+    ( ) Poor
+    skip to end
+  question 4: Did you work last week?
+    ( ) Yes
+    ( ) No
+  question 5: How is your health?
+    ( ) Good
+    ( ) Poor
+
+  """
+
+const health_once = """
+  question adult: Are you 15 or over?
+    ( ) Yes
+    ( ) No
+  question school: Do you go to school?
+    show if adult is "No"
+    ( ) Yes
+    ( ) No
+  question work: Did you work last week?
+    show if adult is "Yes"
+    ( ) Yes
+    ( ) No
+  question health: How is your health?
+    ( ) Good
+    ( ) Poor
+
+  """
+
+const all_the_same = CommandResult {
+  stdout: "Same: everybody gets the same questions in the same order, with the same choices.\n",
+}
+
+fn expect_comparison(on_paper: Str, on_screen: Str, expected: CommandResult) {
+  with_tool(() => {
+    write_file("a", on_paper)
+    write_file("b", on_screen)
+    expect run_command("compare a b") == expected
+  })
+}
+
+test "a question that's printed in two branches is the one that online has once" with scenarios {
+  doctor = "Have you seen a doctor?\n( ) Yes\n( ) No\nshow if"
+  expect_comparison(
+    health_in_branches.replace("skip to end", "skip to 6")
+      + "question 6: {doctor} 3 is \"Poor\" or 5 is \"Poor\"",
+    "{health_once}question doctor: {doctor} health is \"Poor\"",
+    all_the_same,
+  )
+}
+
+test "the branches that a question is printed in can be in either order" with scenarios {
+  adults_first = """
+    question adult: Are you 15 or over?
+      ( ) Yes
+      ( ) No
+    question work: Did you work last week?
+      show if adult is "Yes"
+      ( ) Yes
+      ( ) No
+    question adult_health: How is your health?
+      show if adult is "Yes"
+      ( ) Good
+      ( ) Poor
+    question school: Do you go to school?
+      show if adult is "No"
+      ( ) Yes
+      ( ) No
+    question child_health: How is your health?
+      show if adult is "No"
+      ( ) Good
+      ( ) Poor
+    """
+  expect_comparison(health_in_branches, adults_first, all_the_same)
+}
