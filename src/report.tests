@@ -2,7 +2,7 @@
 import ./interviews { Respondent }
 import ./model { Item, Plan, Transcript, met_by }
 import ./reader
-import ./samples { Edit, Sketch, Small }
+import ./samples { Branching, Edit, Sketch, Small }
 
 // One numbered difference. An answer is what's named, and what's said.
 type Printed { heading: Text, answers: List<(Text, Text)> = [], paths: List<Text> = [] }
@@ -307,4 +307,10 @@ test "a wording is printed with its spaces, whichever they are and wherever it's
   }) else panic("there are two")
 
   expect with_spaces == with_marks.replace("~", if space == "\t" { " " } else { space })
+}
+
+test "the same interviews are the same, however their questions are printed" (
+  branching: Branching,
+) {
+  expect report_on(samples.versions_of(samples.branched_plans(branching))).text == same
 }

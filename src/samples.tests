@@ -53,21 +53,25 @@ pub type Edit =
   | insert(Small, Sketch)
 
 pub fn plans_of(sketches: [Sketch], edits: [Edit]) -> Both<Plan> {
-  var online = without_excess(sketches)
+  Both { paper: plan_of(sketches), online: plan_of(edited(sketches, edits)) }
+}
+
+fn edited(sketches: [Sketch], edits: [Edit]) -> List<Sketch> {
+  var changed = without_excess(sketches)
   for change in edits.first_items(4) {
-    size = online.size
+    size = changed.size
     if size == 0 { break }
     match change {
-      :show(at, rule) => online[at % size].shown_if = rule
-      :jump(at, jump) => online[at % size].jumps = [jump]
-      :offer(at, offer) => online[at % size].offer = offer
-      :swap(a, b) => online.swap(a % size, b % size)
-      :drop(at) => { _ = online.remove(at % size) }
-      :insert(at, sketch) => online.insert(at % size, sketch)
+      :show(at, rule) => changed[at % size].shown_if = rule
+      :jump(at, jump) => changed[at % size].jumps = [jump]
+      :offer(at, offer) => changed[at % size].offer = offer
+      :swap(a, b) => changed.swap(a % size, b % size)
+      :drop(at) => { _ = changed.remove(at % size) }
+      :insert(at, sketch) => changed.insert(at % size, sketch)
     }
   }
 
-  Both { paper: plan_of(sketches), online: plan_of(online) }
+  changed
 }
 
 pub fn versions_of(plans: Both<Plan>) -> Questionnaire {
@@ -120,6 +124,88 @@ pub fn plan_of(sketches: [Sketch]) -> Plan {
   }
 
   Plan { description, items }
+}
+
+// A questionnaire whose first answer leads to one of three branches. Each is the sketches with a
+// few edits, and asks no wording twice. The versions print the branches in their own ways.
+pub data Branching { sketches: List<Sketch>, variations: [List<Edit>; 3], turns: Both<List<Turn>> }
+
+// Which branch has its next question printed. Paper tends to print it for that branch alone, and
+// online once for all that have it next. A padded condition has a test that everybody passes.
+pub data Turn { branch: Small = 0, is_unusual: Bool = false, is_padded: Bool = false }
+
+// Without `mistakes`, which are made in branches online, everybody has the same two interviews.
+pub fn branched_plans(branching: Branching, mistakes: [(Small, Edit)] = []) -> Both<Plan> {
+  paper = branching.variations.map(edits => once_each(edited(branching.sketches, edits)))
+  var online = copy paper
+  for (branch, change) in mistakes.first_items(3) {
+    online[branch % 3] = once_each(edited(online[branch % 3], [change]))
+  }
+
+  Both {
+    paper: printed(paper, branching.turns.paper, tends_to_share: false),
+    online: printed(online, branching.turns.online, tends_to_share: true),
+  }
+}
+
+fn once_each(sketches: [Sketch]) -> List<Sketch> {
+  var used = Set.of([Subject.home])
+  sketches.filter(sketch => used.add(sketch.subject))
+}
+
+fn printed(branches: [List<Sketch>], turns: [Turn], tends_to_share: Bool) -> Plan {
+  var plan = Plan { description: "", items: [] }
+  gate = add_copy(edit plan, Sketch { subject: :home }, :always)
+  var seen: List<List<Placed>> = [[gate], [gate], [gate]]
+  loop {
+    next = List.filled_by(3, branch => copy branches[branch].get(seen[branch].size - 1))
+    unfinished = [0, 1, 2].filter(branch => next[branch] is not none)
+    if unfinished.is_empty() { return plan }
+
+    turn = turns.get(plan.items.size - 1) else Turn {}
+    lead = unfinished[turn.branch % unfinished.size]
+    sketch = next[lead] else panic("it's unfinished")
+    var sharing = List<Int>(), texts = List<Text>(), check: Check = :opposite(:always)
+    for branch, waiting in next {
+      some(own) = waiting else continue
+      can_share = own.subject == sketch.subject and own.offer == sketch.offer
+      if branch != lead and (not can_share or turn.is_unusual == tends_to_share) { continue }
+
+      in_branch: Rule = :test(0, 0, branch)
+      phrase =
+        phrase_of(own.shown_if.map(rule => Rule.both(in_branch, rule)) else in_branch, seen[branch])
+      texts.push(
+        if turn.is_padded { "{phrase.text} and {padding(seen[branch])}" } else { phrase.text }
+      )
+      check = :either(check, phrase.check)
+      sharing.push(branch)
+    }
+
+    question = add_copy(edit plan, sketch, check)
+    plan.description.add("show if {texts.join(" or ")}\n")
+    for branch in sharing { seen[branch].push(question) }
+  }
+}
+
+fn add_copy(edit plan: Plan, sketch: Sketch, shown_if: Check) -> Placed {
+  topic = Topic { key: sketch.subject.name, kind: sketch.subject.kind, occurrence: 1 }
+  position = plan.items.size
+  label = "{topic.key}{position}"
+  plan.description.add("question {label}: {topic.key}\n{offer_lines(sketch)}\n")
+  plan.items.push(Item { label, topic, offered: offered_by(sketch), shown_if })
+  Placed { sketch, position, label, topic }
+}
+
+// Says that if the latest question was asked, it got an answer that it offers.
+fn padding(seen: [Placed]) -> Text {
+  Placed { sketch, label, .. } = seen[seen.size - 1]
+  offered: Text = match sketch.subject.kind {
+    :number => "is {span_of(sketch).low} to {span_of(sketch).high}"
+    :one_choice => "is one of {choices_of(sketch).map(key => "\"{key}\"").join(", ")}"
+    :free_text | :many_choices => "was asked"
+  }
+
+  "({label} {offered} or not {label} was asked)"
 }
 
 fn choices_of(sketch: Sketch) -> List<Text> {
