@@ -2,9 +2,8 @@
 import diff
 import ./diagrams { Store }
 import ./examples { Difference }
-import ./forms { Topic }
+import ./forms { Test, Topic }
 import ./interviews { Respondent }
-import ./meaning { accepts }
 import ./pairing { Questionnaire, Version }
 import ./search { Outcome, Search }
 import ./spaces { Space }
@@ -43,6 +42,7 @@ pub fn compare(versions: Questionnaire, limit: Size) -> List<Finding> {
     findings.append(findings_about(edit store, search, topic))
   }
 
+  paired = paired_topics(versions, :paper)
   moved = moved_topics(versions)
   for index, topic in moved {
     invariant if are_harmless(findings) {
@@ -51,7 +51,7 @@ pub fn compare(versions: Questionnaire, limit: Size) -> List<Finding> {
       }
     }
 
-    if find_reordering(edit store, search, topic, findings) is some(finding) {
+    if find_reordering(edit store, search, topic, paired, findings) is some(finding) {
       findings.push(finding)
     }
   }
@@ -73,13 +73,25 @@ fn findings_about(edit store: Store, search: Search, topic: Topic) -> List<Findi
     }
 
     outcome = search.examine(edit store, difference, store.limit)
+    if outcome is :affects_nobody and not is_plainly_missing(search.versions, difference) {
+      continue
+    }
 
-    // What's missing is worth a mention even if it affects nobody, since it's there in the text.
-    if outcome is :affects_nobody and difference is :skipped(..) { continue }
     findings.push(Finding { difference, outcome })
   }
 
   findings
+}
+
+// What's missing is worth a mention even if it affects nobody, since it's there in the text. An
+// answer that only some copies offer isn't, since copies may differ.
+fn is_plainly_missing(versions: Questionnaire, difference: Difference) -> Bool {
+  match difference {
+    :missing_question(..) => true
+    :missing_answer(only_in, topic, answers) => versions.copies(only_in, topic)
+      .all(own => { versions.always_offers_alone(only_in, own, topic, answers) })
+    :skipped(..) | :reordered(..) => false
+  }
 }
 
 fn possible_differences(versions: Questionnaire, topic: Topic) -> List<Difference> {
@@ -97,35 +109,44 @@ fn possible_differences(versions: Questionnaire, topic: Topic) -> List<Differenc
 
 fn missing_answers(versions: Questionnaire, only_in: Version, topic: Topic) -> List<Difference> {
   claim every person: Respondent {
-    if versions.asks(only_in, topic, person)
-        and versions.offer(only_in, topic) is some(own)
-        and versions.offer(only_in.other(), topic) is some(other)
-        and accepts(own, person.get(topic))
-        and not accepts(other, person.get(topic)) {
+    if versions.accepts(only_in, topic, person)
+        and versions.asks(only_in.other(), topic, person)
+        and not versions.accepts(only_in.other(), topic, person) {
       any difference in result { difference.affects(versions, person) }
     }
   }
 
-  other = versions.question(only_in.other(), topic).offer
-  tests = versions.question(only_in, topic).offer.missing_from(other)
-  tests.map(test => Difference.missing_answer(only_in, topic, test))
+  var tests = Set<Test>()
+  for own in versions.copies(only_in, topic) {
+    offer = versions.questions(only_in)[own].offer
+    for theirs in versions.copies(only_in.other(), topic) {
+      tests.extend(offer.missing_from(versions.questions(only_in.other())[theirs].offer))
+    }
+  }
+
+  tests.keys().map(test => Difference.missing_answer(only_in, topic, test))
 }
 
 fn paired_topics(versions: Questionnaire, version: Version) -> List<Topic> {
-  topics = versions.questions(version).map(question => question.topic)
-  topics.filter(topic => versions.has(version.other(), topic))
+  topics = Set.of(versions.questions(version).map(question => question.topic))
+  topics.keys().filter(topic => versions.has(version.other(), topic))
 }
 
-// Returns a few topics without which the rest are in the same order in both versions.
+// Returns a few topics without which the rest are in the same order in both versions. Those with
+// copies have no one place, so they're all included, at the end.
 fn moved_topics(versions: Questionnaire) -> List<Topic> {
   claim every first: Topic, second: Topic {
     if versions.is_reordered(first, second) { result.has(first) or result.has(second) }
   }
 
-  on_paper = paired_topics(versions, :paper)
-  moved = diff.items(on_paper, paired_topics(versions, :online)).filter_map(change => {
+  paired = paired_topics(versions, :paper)
+  on_paper = paired.filter(topic => not versions.has_copies(topic))
+  online = paired_topics(versions, :online).filter(topic => not versions.has_copies(topic))
+  displaced = diff.items(on_paper, online).filter_map(change => {
     if change is :removed(index) { on_paper[index] } else { none }
   })
+
+  moved = displaced + paired.filter(topic => versions.has_copies(topic))
 
   // Nothing is proved about the library's diff, and "Same" depends on it.
   if not versions.is_in_order_without(Set.of(moved)) { panic("a diff keeps the rest in order") }
@@ -138,6 +159,7 @@ fn find_reordering(
   edit store: Store,
   search: Search,
   moved: Topic,
+  paired: [Topic],
   earlier: [Finding],
 ) -> Finding? {
   proved require search.fits(store)
@@ -159,7 +181,7 @@ fn find_reordering(
   // spent, each gets only a share of another.
   var spare = store.limit
   share = min(store.limit, max(store.limit / questions.size, diagrams.simple_task_steps))
-  for index, question in questions {
+  for index, other in paired {
     invariant search.fits(store)
     invariant if unsettled is some(finding) {
       finding.outcome is not :affects_nobody
@@ -167,30 +189,30 @@ fn find_reordering(
     }
 
     invariant if unsettled is none and are_harmless(earlier) and are_true_of(earlier, versions) {
-      every i in 0..index { is_in_place(versions, moved, questions[i].topic) }
+      every i in 0..index { is_in_place(versions, moved, paired[i]) }
     }
 
-    difference = reordering(versions, moved, question.topic) else continue
-    outcome = search.examine(edit store, difference, max(spare, share))
-    if outcome is :undecided { spare = min(spare, store.steps_left) }
-    if outcome is :affects_nobody or earlier.any(finding => finding.difference == difference) {
-      continue
-    }
+    for difference in reorderings(versions, moved, other) {
+      outcome = search.examine(edit store, difference, max(spare, share))
+      if outcome is :undecided { spare = min(spare, store.steps_left) }
+      if outcome is :affects_nobody or earlier.any(finding => finding.difference == difference) {
+        continue
+      }
 
-    if outcome is :shown(_) { return Finding { difference, outcome } }
-    if unsettled is none { unsettled = Finding { difference, outcome } }
+      if outcome is :shown(_) { return Finding { difference, outcome } }
+      if unsettled is none { unsettled = Finding { difference, outcome } }
+    }
   }
 
   unsettled
 }
 
-// Returns none unless both versions have the other topic, on opposite sides of the moved one.
-fn reordering(versions: Questionnaire, moved: Topic, other: Topic) -> Difference? {
-  if not versions.has(:online, other) { return none }
-  is_first_on_paper = versions.position(:paper, moved) < versions.position(:paper, other)
-  is_first_online = versions.position(:online, moved) < versions.position(:online, other)
-  if is_first_on_paper == is_first_online { return none }
-  if is_first_on_paper { :reordered(moved, other) } else { :reordered(other, moved) }
+// With copies, a question can be on both sides of the other in each version.
+fn reorderings(versions: Questionnaire, moved: Topic, other: Topic) -> List<Difference> {
+  var possible = List<Difference>()
+  if versions.is_reordered(moved, other) { possible.push(:reordered(moved, other)) }
+  if versions.is_reordered(other, moved) { possible.push(:reordered(other, moved)) }
+  possible
 }
 
 spec fn affects_nobody(versions: Questionnaire, difference: Difference) -> Bool {
@@ -205,7 +227,6 @@ spec fn agree_on(versions: Questionnaire, topic: Topic) -> Bool {
 
 // Nobody is asked the topic on the other side of another one.
 spec fn is_in_place(versions: Questionnaire, topic: Topic, other: Topic) -> Bool {
-  (not versions.is_reordered(topic, other) or affects_nobody(versions, :reordered(topic, other)))
-    and (not versions.is_reordered(other, topic)
-      or affects_nobody(versions, :reordered(other, topic)))
+  affects_nobody(versions, :reordered(topic, other))
+    and affects_nobody(versions, :reordered(other, topic))
 }

@@ -1,5 +1,6 @@
 // Compares the findings with what comes of interviewing every possible respondent.
 import ./examples { Example }
+import ./forms
 import ./interviews { Answer }
 import ./model { Plan, met_by }
 import ./pairing { Both }
@@ -455,4 +456,39 @@ test "questions that steer nobody add nothing to what's kept of any finding" (
   Both { paper, online } = samples.plans_of(sketches, edits)
   expect compared(notes(count) + paper.description, notes(count) + online.description)
     == compared(paper.description, online.description)
+}
+
+// Treats every wording that's repeated as copies of one question.
+fn with_copies(paper: Str, online: Str) -> Questionnaire {
+  [a, b] = [paper, online].map(description => reader.parse(description).renumbered((_, _) => 1))
+    else panic("there are two")
+  Questionnaire(a, b)
+}
+
+const child_or_adult = "question age: Age\nnumber 0 to 120\n"
+
+fn in_branches(child: Str, adult: Str) -> Text {
+  "{child_or_adult}skip to adult if age >= 15\n"
+    + "question child: Hours\n{child}\nskip to end\nquestion adult: Hours\n{adult}\n"
+}
+
+test "numbers are compared between the copies that somebody meets" {
+  paper = in_branches("number 0 to 20", "number 0 to 99")
+  expect compare(with_copies(paper, paper), 1000).is_empty()
+
+  versions = with_copies(paper, "{child_or_adult}question hours: Hours\nnumber 0 to 60")
+  hours = versions.questions(:paper)[1].topic
+  expect shown(compare(versions, 1000)).keys() == [
+    :missing_answer(:paper, hours, :within(forms.Span { low: 61, high: 99 })),
+    :missing_answer(:online, hours, :within(forms.Span { low: 21, high: 60 })),
+  ]
+}
+
+test "a missing question's place is after the copy that its example meets" {
+  start = "{child_or_adult}question child: Health\nshow if age < 15\ntext\n"
+  rest = "question a: A\ntext\nquestion adult: Health\nshow if age >= 15\ntext"
+  versions = with_copies("{start}question x: X\nshow if age < 15\ntext\n{rest}", start + rest)
+  [finding] = compare(versions, 1000) else panic("one is missing")
+  :shown(example) = finding.outcome else panic("children are asked it")
+  expect example.routes(versions, finding.difference).online.ending == :reaches(2)
 }

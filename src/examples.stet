@@ -8,7 +8,7 @@ import ./meaning { satisfies }
 import ./pairing { Both, Questionnaire, Version }
 
 pub type Difference =
-  | skipped(asked_in: Version, topic: Topic)  // The other version has it, but passes over it.
+  | skipped(asked_in: Version, topic: Topic)  // The other version has it, but asks no copy.
   | missing_question(only_in: Version, topic: Topic)
   // A choice, or a span of numbers.
   | missing_answer(only_in: Version, topic: Topic, answers: Test)
@@ -23,10 +23,15 @@ pub spec fn Difference.affects(self, versions: Questionnaire, person: Respondent
     }
     :missing_question(only_in, topic) => versions.asks(only_in, topic, person)
     :missing_answer(only_in, topic, test) => {
-      versions.asks(only_in, topic, person) and satisfies(person.get(topic), test)
+      versions.met(only_in, topic, person) is some(own)
+        and satisfies(person.get(topic), test)
+        and (versions.always_offers_alone(only_in, own, topic, test)
+          or versions.met(only_in.other(), topic, person) is some(theirs)
+            and versions.offers_alone(only_in, own, theirs, test))
     }
-    :reordered(first, second) => every version: Version {
-      versions.asks(version, first, person) and versions.asks(version, second, person)
+    :reordered(first, second) => {
+      versions.asks_in_order(:paper, first, second, person)
+        and versions.asks_in_order(:online, second, first, person)
     }
   }
 }
@@ -59,18 +64,9 @@ pub fn Example.of(
   respondent: Respondent,
 ) -> Example? {
   claim if result is some(example) {
-    interviews.walk(
-      versions.forms.paper,
-      example.answers,
-      difference.stop(versions, :paper),
-    ) returns paper
-      and interviews.walk(
-        versions.forms.online,
-        example.answers,
-        difference.stop(versions, :online),
-      ) returns online
-      and example.shows(versions, difference, Both { paper, online })
-      and example.gives_only_asked_answers(versions, Both { paper, online })
+    interview(versions, difference, example.answers) is some(routes)
+      and example.shows(versions, difference, routes)
+      and example.gives_only_asked_answers(versions, routes)
   }
 
   claim if result is some(example) { example.is_true_of(versions, difference) }
@@ -96,16 +92,67 @@ pub fn Difference.topics(self) -> List<Topic> {
   }
 }
 
-// Returns the position at which an example's route has gone far enough to show the difference.
-pub fn Difference.stop(self, versions: Questionnaire, version: Version) -> Size {
+// The question that an example has to be asked last, and the version that asks it.
+pub fn Difference.lead(self) -> (Version, read Topic) {
   match self {
-    :skipped(_, topic) => versions.position(version, topic)
-    :missing_question(_, topic) => versions.place_for(version, topic)
-    :missing_answer(_, topic, _) => versions.position(version, topic) + 1
-    :reordered(first, second) => {
-      max(versions.position(version, first), versions.position(version, second))
-    }
+    :skipped(version, topic) | :missing_question(version, topic) => (version, topic)
+    :missing_answer(version, topic, _) => (version, topic)
+    :reordered(_, second) => (:paper, second)
   }
+}
+
+// Returns the copies of the question that the other version's route has to get to, given the
+// position of the lead. For a missing question, that's the one which it would follow.
+pub fn Difference.counterparts(self, versions: Questionnaire, lead: Size) -> [Size] {
+  match self {
+    :skipped(version, topic) | :missing_answer(version, topic, _) => {
+      versions.copies(version.other(), topic)
+    }
+    :missing_question(version, _) => versions.paired_before(version, lead)
+    :reordered(first, _) => versions.copies(:online, first)
+  }
+}
+
+// Returns the positions at which an example's routes have gone far enough to show the difference.
+// Of the lead and its counterparts, it takes the copies that are met, or else the last.
+pub fn Difference.stops(self, lead: Size, counterpart: Size?) -> Both<Size> {
+  past_counterpart: Size = if counterpart is some(position) { position + 1 } else { 0 }
+  (own, other): (Size, Size) = match self {
+    :skipped(..) | :reordered(..) => (lead, counterpart else panic("both versions have it"))
+    :missing_question(..) => (lead, past_counterpart)
+    :missing_answer(..) => (lead + 1, past_counterpart)
+  }
+
+  if @lead().0 == :paper {
+    Both { paper: own, online: other }
+  } else {
+    Both { paper: other, online: own }
+  }
+}
+
+fn stops_for(
+  versions: Questionnaire,
+  difference: Difference,
+  respondent: Respondent,
+) -> Both<Size> {
+  (version, topic) = difference.lead()
+  lead = met_or_last(versions.forms.of(version), respondent, versions.copies(version, topic))
+    else panic("the version has a question on this topic")
+  counterparts = difference.counterparts(versions, lead)
+  difference.stops(lead, met_or_last(versions.forms.of(version.other()), respondent, counterparts))
+}
+
+fn met_or_last(form: Form, respondent: Respondent, copies: [Size]) -> Size? {
+  last = try copies.last()
+  var reached: Size = 0
+  for position in copies[..copies.size - 1] {
+    if position < reached { continue }
+    some(:reaches(next)) = route_through(form, respondent, position)?.ending else break
+    if next == position { return position }
+    reached = next
+  }
+
+  last
 }
 
 fn interview(
@@ -113,8 +160,9 @@ fn interview(
   difference: Difference,
   respondent: Respondent,
 ) -> Both<Route>? {
-  paper = try route_through(versions.forms.paper, respondent, difference.stop(versions, :paper))
-  online = try route_through(versions.forms.online, respondent, difference.stop(versions, :online))
+  stops = stops_for(versions, difference, respondent)
+  paper = try route_through(versions.forms.paper, respondent, stops.paper)
+  online = try route_through(versions.forms.online, respondent, stops.online)
   Both { paper, online }
 }
 
@@ -155,7 +203,7 @@ fn add_tested(edit positions: Set<Size>, condition: Condition) {
 
 fn Example.gives_only_asked_answers(self, versions: Questionnaire, routes: Both<Route>) -> Bool {
   @answers.all((topic, _) => Version.all.any(version => {
-    versions.has(version, topic) and routes.of(version).asks(versions.position(version, topic))
+    versions.copies(version, topic).any(position => routes.of(version).asks(position))
   }))
 }
 
@@ -165,29 +213,41 @@ fn Example.shows(
   difference: Difference,
   routes: Both<Route>,
 ) -> Bool {
+  (version, topic) = difference.lead()
+  (here, there) = (routes.of(version), routes.of(version.other()))
+  lead = here.met(versions.copies(version, topic)) else return false
+  counterparts = versions.copies(version.other(), topic)
   match difference {
-    :skipped(asked_in, topic) => {
-      other = asked_in.other()
-      routes.of(asked_in).ending == :reaches(versions.position(asked_in, topic))
-        and passes_over(routes.of(other), versions.position(other, topic))
+    :skipped(..) => {
+      here.ending == :reaches(lead) and counterparts.all(position => passes_over(there, position))
     }
-    :missing_question(only_in, topic) => {
-      routes.of(only_in).ending == :reaches(versions.position(only_in, topic))
-        and not versions.has(only_in.other(), topic)
-    }
-    :missing_answer(only_in, topic, test) => {
+    :missing_question(..) => here.ending == :reaches(lead) and counterparts.is_empty()
+    :missing_answer(_, _, test) => {
       answer = @answers.get(topic) else return false
-      routes.of(only_in).answered.has(versions.position(only_in, topic))
+      here.answered.has(lead)
         and interviews.passes(answer, test)
-        and not interviews.is_offered(versions.question(only_in.other(), topic).offer, answer)
+        and (versions.always_offers_alone(version, lead, topic, test)
+          or there.met(counterparts) is some(theirs)
+            and versions.offers_alone(version, lead, theirs, test))
     }
     :reordered(first, second) => {
-      routes.paper.answered.has(versions.position(:paper, first))
-        and routes.paper.ending == :reaches(versions.position(:paper, second))
-        and routes.online.answered.has(versions.position(:online, second))
-        and routes.online.ending == :reaches(versions.position(:online, first))
+      shows_order(versions, :paper, routes.paper, first, second)
+        and shows_order(versions, :online, routes.online, second, first)
     }
   }
+}
+
+fn shows_order(
+  versions: Questionnaire,
+  version: Version,
+  route: Route,
+  first: Topic,
+  second: Topic,
+) -> Bool {
+  route.met(versions.copies(version, first)) is some(earlier)
+    and route.met(versions.copies(version, second)) is some(later)
+    and route.answered.has(earlier)
+    and route.ending == :reaches(later)
 }
 
 fn passes_over(route: Route, position: Size) -> Bool {

@@ -4,12 +4,27 @@ import ./meaning { accepts, satisfies }
 
 // Questions are referred to by their position in this list.
 pub type Form { pub readonly questions: List<Question> }
-  claim skips_lead_forward(@questions), has_distinct_topics(@questions)
+  claim skips_lead_forward(@questions)
 
 pub fn Form.new(take questions: List<Question>) -> Form {
-  proved require skips_lead_forward(questions), has_distinct_topics(questions)
+  proved require skips_lead_forward(questions)
 
   Form { questions }
+}
+
+// Returns the form with a new `occurrence` for each question, given its position and topic.
+pub fn Form.renumbered(self, occurrence: fn(Size, Topic) -> Int) -> Form {
+  var questions = copy @questions
+  for position, edit question in questions {
+    question.topic.occurrence = occurrence(position, question.topic)
+  }
+
+  Form { questions }
+}
+
+// Returns the form with each question that repeats one of these topics as a copy of it.
+pub fn Form.with_copies_of(self, topics: Set<Topic>) -> Form {
+  @renumbered((_, topic) => topic.among_copies_of(topics).occurrence)
 }
 
 pub spec fn skips_lead_forward(questions: [Question]) -> Bool {
@@ -46,12 +61,21 @@ pub type Condition =
 
 pub type Test = anything | within(Span) | includes(choice_key: Text)
 
-// What a question asks, whichever version it's in. Questions with the same topic are a pair.
+// What a question asks, whichever version it's in. Questions with the same topic are a pair, or
+// copies of one question if they're in the same form. A respondent has one answer for them all.
 pub data Topic {
   key: Text,
   kind: Kind,
   // Tells apart questions such as "Please specify", which a form may ask several times.
   occurrence: Int,
+}
+
+// The first topic with this wording and kind of answer.
+pub fn Topic.first(self) -> Topic { Topic { ..self, occurrence: 1 } }
+
+// What this becomes in `Form.with_copies_of`.
+pub fn Topic.among_copies_of(self, topics: Set<Topic>) -> Topic {
+  if topics.has(@first()) { @first() } else { self }
 }
 
 pub table Kind | description: Str {
@@ -73,6 +97,14 @@ const no_choices: Choices = Map()
 pub data Span { low: Int, high: Int } where low <= high
 
 pub fn Span.has(self, number: Int) -> Bool { @low <= number <= @high }
+
+fn Span.part_below(self, other: Span) -> Span? {
+  if @low < other.low { Span { low: @low, high: min(@high, other.low - 1) } } else { none }
+}
+
+fn Span.part_above(self, other: Span) -> Span? {
+  if @high > other.high { Span { low: max(@low, other.high + 1), high: @high } } else { none }
+}
 
 pub fn Offer.kind(self) -> Kind {
   match self {
@@ -118,15 +150,12 @@ pub fn Offer.missing_from(self, other: Offer) -> List<Test> {
     }
   }
 
+  claim every test in result { @has_alone(test, other) }
+
   var missing = List<Test>()
   if self is :number(own) and other is :number(theirs) {
-    if own.low < theirs.low {
-      missing.push(:within(Span { low: own.low, high: min(own.high, theirs.low - 1) }))
-    }
-
-    if own.high > theirs.high {
-      missing.push(:within(Span { low: max(own.low, theirs.high + 1), high: own.high }))
-    }
+    if own.part_below(theirs) is some(span) { missing.push(:within(span)) }
+    if own.part_above(theirs) is some(span) { missing.push(:within(span)) }
   }
 
   choices = @choices()
@@ -139,4 +168,19 @@ pub fn Offer.missing_from(self, other: Offer) -> List<Test> {
   }
 
   missing
+}
+
+// Returns whether the test is one of those that `missing_from` gives.
+pub fn Offer.has_alone(self, test: Test, other: Offer) -> Bool {
+  claim every answer: Answer {
+    if result and satisfies(answer, test) { not accepts(other, answer) }
+  }
+
+  match test {
+    :within(span) => self is :number(own)
+      and other is :number(theirs)
+      and (own.part_below(theirs) == span or own.part_above(theirs) == span)
+    :includes(key) => @has_choice(key) and not other.has_choice(key)
+    :anything => false
+  }
 }

@@ -25,6 +25,11 @@ pub fn Route.asks(self, position: Size) -> Bool {
   @answered.has(position) or @ending == :stuck_at(position)
 }
 
+// Returns the first of a question's copies that the route goes through or ends at.
+pub fn Route.met(self, copies: [Size]) -> Size? {
+  copies.first_where(position => @asks(position) or @ending == :reaches(position))
+}
+
 // The questions that were answered are the ones that the person is asked before the route's end, in
 // order, and they're asked the question that it ends at.
 pub spec fn Route.is_taken_by(self, form: Form, person: Respondent) -> Bool {

@@ -1,7 +1,7 @@
 // What a form's rules mean, as README.md gives them. Only claims use this.
 //
 // It follows the rules alone, and doesn't stop somebody whose answer isn't offered.
-import ./forms { Condition, Form, Offer, Test }
+import ./forms { Condition, Form, Offer, Test, Topic }
 import ./interviews { Answer, Respondent }
 
 // A question is asked unless a skip passes over it, or its display condition is false.
@@ -11,6 +11,26 @@ pub spec fn is_asked(form: Form, person: Respondent, position: Int) -> Bool {
   0 <= position < form.questions.size
     and sent_to(form, person, position) <= position
     and is_met(form, person, position, form.questions[position].shown_if)
+}
+
+// The copy of a question that the person meets is the first that they're asked. This leaves out
+// those from `end` on.
+pub spec fn copy_met(form: Form, person: Respondent, topic: Topic, end: Int) -> Int? {
+  claim if result is some(met) {
+    0 <= met < end and is_asked(form, person, met) and form.questions.get(met)?.topic == topic
+  }
+
+  claim every position in 0..(result else end) {
+    not is_asked(form, person, position) or form.questions.get(position)?.topic != topic
+  }
+
+  decreases max(end, 0)
+
+  if end <= 0 { return none }
+  last = end - 1
+  if copy_met(form, person, topic, last) is some(earlier) { return earlier }
+  is_met_here = is_asked(form, person, last) and form.questions.get(last)?.topic == topic
+  if is_met_here { last } else { none }
 }
 
 // Where the person is sent by the last question that they're asked before this position.

@@ -1,7 +1,7 @@
 // The two versions of a questionnaire, with their questions paired by topic.
-import ./forms { Form, Offer, Question, Span, Topic }
+import ./forms { Form, Offer, Question, Span, Test, Topic }
 import ./interviews { Answer, Respondent }
-import ./meaning { accepts, is_asked }
+import ./meaning { accepts, copy_met }
 
 pub table Version | title: Str {
   paper           | "Paper"
@@ -21,12 +21,23 @@ pub fn Both.of(self, version: Version) -> read T {
   if version == :paper { @paper } else { @online }
 }
 
-pub type Questionnaire { pub readonly forms: Both<Form>, positions: Both<Map<Topic, Size>> }
+pub type Questionnaire { pub readonly forms: Both<Form>, positions: Both<Map<Topic, List<Size>>> }
   claim is_index(@positions.paper, @forms.paper), is_index(@positions.online, @forms.online)
 
-spec fn is_index(positions: Map<Topic, Size>, form: Form) -> Bool {
-  (every position, question in form.questions { positions.get(question.topic) == position })
-    and every topic, position in positions { form.questions.get(position)?.topic == topic }
+spec fn is_index(positions: Map<Topic, List<Size>>, form: Form) -> Bool {
+  (every question in form.questions { positions.has(question.topic) })
+    and every topic, copies in positions { copies.size > 0 and are_copies(copies, form, topic) }
+}
+
+// These are the positions of all the form's questions on the topic, in order.
+pub spec fn are_copies(copies: [Size], form: Form, topic: Topic) -> Bool {
+  (every position in copies { form.questions.get(position)?.topic == topic })
+    and (every position, question in form.questions {
+      question.topic != topic or copies.has(position)
+    })
+    and every later in 0..copies.size {
+      every earlier in 0..later { copies[earlier] < copies[later] }
+    }
 }
 
 pub fn Questionnaire.new(take paper: Form, take online: Form) -> Questionnaire {
@@ -34,11 +45,14 @@ pub fn Questionnaire.new(take paper: Form, take online: Form) -> Questionnaire {
   Questionnaire { forms: Both { paper, online }, positions }
 }
 
-fn positions_in(form: Form) -> Map<Topic, Size> {
+fn positions_in(form: Form) -> Map<Topic, List<Size>> {
   claim is_index(result, form)
 
-  var positions = Map<Topic, Size>()
-  for position, question in form.questions { positions[question.topic] = position }
+  var positions = Map<Topic, List<Size>>()
+  for position, question in form.questions {
+    positions.get_or_insert(question.topic, []).push(position)
+  }
+
   positions
 }
 
@@ -50,12 +64,55 @@ pub fn Questionnaire.has(self, version: Version, topic: Topic) -> Bool {
   @positions.of(version).has(topic)
 }
 
-pub fn Questionnaire.position(self, version: Version, topic: Topic) -> Size {
-  @positions.of(version).get(topic) else panic("the version has a question on this topic")
+// Returns the position of each of the version's questions on the topic.
+pub fn Questionnaire.copies(self, version: Version, topic: Topic) -> [Size] {
+  claim are_copies(result, @forms.of(version), topic)
+  claim @has(version, topic) == (result.size > 0)
+
+  copies = @positions.of(version).get(topic) else return []
+  copies
 }
 
-pub fn Questionnaire.question(self, version: Version, topic: Topic) -> read Question {
-  @questions(version)[@position(version, topic)]
+pub fn Questionnaire.has_copies(self, topic: Topic) -> Bool {
+  @copies(:paper, topic).size > 1 or @copies(:online, topic).size > 1
+}
+
+// Of the first copy.
+pub fn Questionnaire.position(self, version: Version, topic: Topic) -> Size {
+  @copies(version, topic).first() else panic("the version has a question on this topic")
+}
+
+// Returns every copy of the question in either version, paper's first.
+pub fn Questionnaire.all_copies(self, topic: Topic) -> List<read Question> {
+  var questions = List<read Question>()
+  for position in @copies(:paper, topic) { questions.push(@forms.paper.questions[position]) }
+  for position in @copies(:online, topic) { questions.push(@forms.online.questions[position]) }
+  questions
+}
+
+// Returns whether the version's question at `own` offers these answers, and the other version's at
+// `theirs` doesn't.
+pub fn Questionnaire.offers_alone(
+  self,
+  version: Version,
+  own: Int,
+  theirs: Int,
+  answers: Test,
+) -> Bool {
+  @questions(version).get(own) is some(offering)
+    and @questions(version.other()).get(theirs) is some(lacking)
+    and offering.offer.has_alone(answers, lacking.offer)
+}
+
+// The same, whichever of the topic's copies the other version asks.
+pub fn Questionnaire.always_offers_alone(
+  self,
+  version: Version,
+  own: Int,
+  topic: Topic,
+  answers: Test,
+) -> Bool {
+  @copies(version.other(), topic).all(theirs => @offers_alone(version, own, theirs, answers))
 }
 
 // Counts the version's questions that have the topic's wording and kind of answer.
@@ -65,7 +122,8 @@ pub fn Questionnaire.repeats(self, version: Version, topic: Topic) -> Int {
   count
 }
 
-// Returns whether the versions have their paired questions in one order, apart from those left out.
+// Returns whether the versions have their paired questions once each and in one order, apart from
+// those left out.
 pub fn Questionnaire.is_in_order_without(self, left_out: Set<Topic>) -> Bool {
   claim if result {
     every first: Topic, second: Topic {
@@ -75,37 +133,44 @@ pub fn Questionnaire.is_in_order_without(self, left_out: Set<Topic>) -> Bool {
 
   var latest: Size = 0
   for index, question in @questions(:paper) {
-    invariant every topic, position in @positions.paper {
-      if position < index
-          and not left_out.has(topic)
-          and @positions.online.get(topic) is some(online) {
-        online <= latest
+    invariant every position in 0..index {
+      topic = @forms.paper.questions[position].topic
+      if not left_out.has(topic) and @has(:online, topic) {
+        not @has_copies(topic) and @copies(:online, topic)[0] <= latest
       }
     }
 
     invariant every first: Topic, second: Topic {
-      if @is_reordered(first, second) and @positions.paper[second] < index {
-        left_out.has(first) or left_out.has(second)
+      if @is_reordered(first, second) and @copies(:paper, second)[0] < index {
+        left_out.has(first) or left_out.has(second) or @has_copies(first)
       }
     }
 
     if left_out.has(question.topic) { continue }
-    online = @positions.online.get(question.topic) else continue
-    if online < latest { return false }
+    online = @copies(:online, question.topic).first() else continue
+    if online < latest or @has_copies(question.topic) { return false }
     latest = online
   }
 
   true
 }
 
-// Returns the topic's position in a version. If only the other one has it, returns where it would
-// go: just after the nearest paired question that it follows.
-pub fn Questionnaire.place_for(self, version: Version, topic: Topic) -> Size {
-  if @has(version, topic) { return @position(version, topic) }
+// Some copy of `first` is before one of `second` on paper, and some copy is after one online.
+pub fn Questionnaire.is_reordered(self, first: Topic, second: Topic) -> Bool {
+  @is_before(:paper, first, second) and @is_before(:online, second, first) and first != second
+}
 
-  earlier = @questions(version.other())[..@position(version.other(), topic)]
-  previous = earlier.last_where(question => @has(version, question.topic)) else return 0
-  @position(version, previous.topic) + 1
+fn Questionnaire.is_before(self, version: Version, first: Topic, second: Topic) -> Bool {
+  @copies(version, first).first() is some(a)
+    and @copies(version, second).last() is some(b)
+    and a < b
+}
+
+// Returns the other version's copies of the nearest paired question before this position.
+pub fn Questionnaire.paired_before(self, version: Version, position: Size) -> [Size] {
+  earlier = @questions(version)[..position]
+  previous = earlier.last_where(question => @has(version.other(), question.topic)) else return []
+  @copies(version.other(), previous.topic)
 }
 
 // Returns every topic, with the answers that either version offers for it. They're in the paper
@@ -127,7 +192,7 @@ pub fn Questionnaire.offers(self) -> Map<Topic, Offer> {
   var previous = -1
   for position, question in @questions(:online) {
     invariant every topic: Topic {
-      if @has(:paper, topic) or @positions.online.get(topic) is some(at) and at < position {
+      if @has(:paper, topic) or @copies(:online, topic).first() is some(at) and at < position {
         any entry in ranked { entry.1 == topic }
       }
     }
@@ -144,7 +209,7 @@ pub fn Questionnaire.offers(self) -> Map<Topic, Offer> {
   for index, (_, topic) in ranked {
     invariant every i in 0..index { offers.has(ranked[i].1) }
 
-    offers[topic] = @joint_offer(topic)
+    if not offers.has(topic) { offers[topic] = @joint_offer(topic) }
   }
 
   offers
@@ -153,9 +218,9 @@ pub fn Questionnaire.offers(self) -> Map<Topic, Offer> {
 fn Questionnaire.joint_offer(self, topic: Topic) -> Offer {
   claim @is_joint_offer(topic, result)
 
-  if not @has(:paper, topic) { return @question(:online, topic).offer }
-  var offer = @question(:paper, topic).offer
-  if @has(:online, topic) { widen(edit offer, @question(:online, topic).offer) }
+  questions = @all_copies(topic)
+  var offer = questions[0].offer
+  for question in questions[1..] { widen(edit offer, question.offer) }
   offer
 }
 
@@ -163,7 +228,7 @@ fn widen(edit offer: Offer, other: Offer) {
   proved require offer.kind() == other.kind()
   claim offer.kind() == other.kind()
   claim every answer: Answer {
-    accepts(offer, answer) == is_in_either(old offer, other, answer)
+    accepts(offer, answer) == is_between([old offer, other], answer)
   }
 
   if offer is :number(a) and other is :number(b) {
@@ -183,21 +248,41 @@ fn widen(edit offer: Offer, other: Offer) {
   }
 }
 
-// The version has a question on the topic, and its rules say to ask the person.
-pub spec fn Questionnaire.asks(self, version: Version, topic: Topic, person: Respondent) -> Bool {
-  @positions.of(version).get(topic) is some(position)
-    and is_asked(@forms.of(version), person, position)
+// The position of the version's question on the topic that its rules say to ask the person.
+pub spec fn Questionnaire.met(self, version: Version, topic: Topic, person: Respondent) -> Int? {
+  copy_met(@forms.of(version), person, topic, @questions(version).size)
 }
 
-pub spec fn Questionnaire.offer(self, version: Version, topic: Topic) -> Offer? {
-  @questions(version).get(try @positions.of(version).get(topic))?.offer
+pub spec fn Questionnaire.asks(self, version: Version, topic: Topic, person: Respondent) -> Bool {
+  @met(version, topic, person) is not none
+}
+
+// The copy that the person meets offers their answer.
+pub spec fn Questionnaire.accepts(
+  self,
+  version: Version,
+  topic: Topic,
+  person: Respondent,
+) -> Bool {
+  @met(version, topic, person) is some(position)
+    and accepts(@questions(version)[position].offer, person.get(topic))
+}
+
+pub spec fn Questionnaire.asks_in_order(
+  self,
+  version: Version,
+  first: Topic,
+  second: Topic,
+  person: Respondent,
+) -> Bool {
+  @met(version, first, person) is some(a) and @met(version, second, person) is some(b) and a < b
 }
 
 // The people that the versions are compared for. They have an answer ready for each question that
 // isn't free text, out of what the two versions offer between them.
 pub spec fn Questionnaire.is_respondent(self, person: Respondent) -> Bool {
   every topic: Topic {
-    if @offer(:paper, topic) is not none or @offer(:online, topic) is not none {
+    if @has(:paper, topic) or @has(:online, topic) {
       topic.kind == :free_text
         or person.get(topic) is some(answer) and @offer_between_them(topic, answer)
     }
@@ -205,28 +290,32 @@ pub spec fn Questionnaire.is_respondent(self, person: Respondent) -> Bool {
 }
 
 pub spec fn Questionnaire.offer_between_them(self, topic: Topic, answer: Answer) -> Bool {
-  match (@offer(:paper, topic), @offer(:online, topic)) {
-    (some(paper), some(online)) => is_in_either(paper, online, answer)
-    (some(only), none) | (none, some(only)) => accepts(only, answer)
-    (none, none) => false
-  }
+  is_between(@offers_on(:paper, topic) + @offers_on(:online, topic), answer)
 }
 
-// This takes in any numbers that lie between the two offers, and marks that are drawn from both.
-spec fn is_in_either(a: Offer, b: Offer, answer: Answer) -> Bool {
-  match (a, b, answer) {
-    (:number(x), :number(y), :number(number)) => min(x.low, y.low) <= number <= max(x.high, y.high)
-    (:one_choice(x), :one_choice(y), :one_choice(key)) => x.has(key) or y.has(key)
-    (:many_choices(x), :many_choices(y), :many_choices(keys)) => every key in keys {
-      x.has(key) or y.has(key)
+spec fn Questionnaire.offers_on(self, version: Version, topic: Topic) -> [Offer] {
+  @copies(version, topic).map(position => @questions(version)[position].offer)
+}
+
+// This takes in any numbers that lie between the offers, and marks that are drawn from several.
+spec fn is_between(offers: [Offer], answer: Answer) -> Bool {
+  match answer {
+    :number(number) => {
+      (any offer in offers { offer is :number(span) and span.low <= number })
+        and any offer in offers { offer is :number(span) and number <= span.high }
     }
-    else => false
+    :one_choice(key) => any offer in offers { offer is :one_choice(choices) and choices.has(key) }
+    :many_choices(keys) => {
+      (any offer in offers { offer is :many_choices(_) }) and every key in keys {
+        any offer in offers { offer is :many_choices(choices) and choices.has(key) }
+      }
+    }
   }
 }
 
 // `offer` has the answers that the versions offer for the topic between them.
 pub spec fn Questionnaire.is_joint_offer(self, topic: Topic, offer: Offer) -> Bool {
-  (@offer(:paper, topic) is not none or @offer(:online, topic) is not none)
+  (@has(:paper, topic) or @has(:online, topic))
     and offer.kind() == topic.kind
     and every answer: Answer { accepts(offer, answer) == @offer_between_them(topic, answer) }
 }
@@ -239,11 +328,8 @@ pub spec fn Questionnaire.is_same_for(self, person: Respondent) -> Bool {
 }
 
 pub spec fn Questionnaire.agree_on(self, topic: Topic, person: Respondent) -> Bool {
-  if not @asks(:paper, topic, person) { return not @asks(:online, topic, person) }
-  @asks(:online, topic, person)
-    and @offer(:paper, topic) is some(paper)
-    and @offer(:online, topic) is some(online)
-    and accepts(paper, person.get(topic)) == accepts(online, person.get(topic))
+  @asks(:paper, topic, person) == @asks(:online, topic, person)
+    and @accepts(:paper, topic, person) == @accepts(:online, topic, person)
 }
 
 pub spec fn Questionnaire.agree_on_order(
@@ -252,17 +338,6 @@ pub spec fn Questionnaire.agree_on_order(
   second: Topic,
   person: Respondent,
 ) -> Bool {
-  not @is_reordered(first, second)
-    or not @asks(:paper, first, person)
-    or not @asks(:paper, second, person)
-}
-
-// The paper form has `first` before `second`, and the online one has it after.
-pub spec fn Questionnaire.is_reordered(self, first: Topic, second: Topic) -> Bool {
-  @is_before(:paper, first, second) and @is_before(:online, second, first)
-}
-
-spec fn Questionnaire.is_before(self, version: Version, first: Topic, second: Topic) -> Bool {
-  positions = @positions.of(version)
-  positions.get(first) is some(a) and positions.get(second) is some(b) and a < b
+  not @asks_in_order(:paper, first, second, person)
+    or not @asks_in_order(:online, second, first, person)
 }

@@ -11,7 +11,10 @@ const reserved_words: List<Text> = ["and", "or", "not", "end"]
 // A question's heading, and the lines below it.
 type Block { heading: Line, label: Text, wording: Text, body: List<Line> = [] }
 
+// Each question gets a topic of its own. Which are copies depends on the other version too.
 pub fn parse(description: Str) -> Form {
+  claim if succeeds { forms.has_distinct_topics(result.questions) }
+
   blocks = split_blocks(description)
   positions = positions_by_label(blocks)
 

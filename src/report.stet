@@ -151,11 +151,16 @@ fn test_text(versions: Questionnaire, topic: Topic, test: Test) -> Text {
   }
 }
 
-// Names a question by its wording and its label in each version that has it.
+// Names a question by its wording and its labels in each version that has it.
 fn name_of(versions: Questionnaire, topic: Topic) -> Text {
   having = Version.all.filter(version => versions.has(version, topic))
-  labels = having.map(version => "{version.name} {versions.question(version, topic).label}")
-  "{quote(versions.question(having[0], topic).wording)} ({labels.join(", ")})"
+  labels = having.map(version => "{version.name} {labels_of(versions, version, topic)}")
+  "{quote(versions.all_copies(topic)[0].wording)} ({labels.join(", ")})"
+}
+
+fn labels_of(versions: Questionnaire, version: Version, topic: Topic) -> Text {
+  questions = versions.questions(version)
+  versions.copies(version, topic).map(position => questions[position].label).join(" or ")
 }
 
 fn Report.details(
@@ -178,7 +183,7 @@ fn Report.details(
           continue
         }
 
-        label = versions.question(only_in.other(), namesake).label
+        label = labels_of(versions, only_in.other(), namesake)
         @line(
           "   {only_in.other().title} {label} has the same wording, but takes {kind.description}"
         )
@@ -194,7 +199,8 @@ fn Report.doubt_about_pairing(edit self, versions: Questionnaire, topic: Topic) 
   online = versions.repeats(:online, topic)
   if on_paper == online or min(on_paper, online) == 0 { return }
 
-  wording = versions.question(if on_paper > online { :paper } else { :online }, topic).wording
+  fuller: Version = if on_paper > online { :paper } else { :online }
+  wording = versions.questions(fuller)[versions.position(fuller, topic)].wording
   counts = "{on_paper.with_noun("question", "questions")} on paper and {online} online"
   @line("   Check the pairing: {quote(wording)} is {counts}")
 }
@@ -228,11 +234,8 @@ fn answer_text(versions: Questionnaire, topic: Topic, answer: Answer) -> Text {
 }
 
 fn choice_text(versions: Questionnaire, topic: Topic, key: Str) -> Text {
-  for version in Version.all {
-    if versions.has(version, topic)
-        and versions.question(version, topic).offer.choices().get(key) is some(wording) {
-      return quote(wording)
-    }
+  for question in versions.all_copies(topic) {
+    if question.offer.choices().get(key) is some(wording) { return quote(wording) }
   }
 
   panic("one of the versions offers each choice")

@@ -2,8 +2,9 @@
 import ./audiences { Audience, known }
 import ./diagrams { Group, Store, TooLarge }
 import ./examples { Difference, Example }
-import ./forms { Form, Topic }
+import ./forms { Form, Test, Topic }
 import ./interviews { Respondent }
+import ./meaning { copy_met }
 import ./pairing { Both, Questionnaire, Version }
 import ./spaces { Space }
 
@@ -28,7 +29,12 @@ pub spec fn Outcome.is_true_of(self, versions: Questionnaire, difference: Differ
 }
 
 // What's known about one question of one version.
-type Reach { audience: Audience, not_offered: Group? }
+type Reach {
+  audience: Audience,
+  meeting: Group?,  // Those of the audience who weren't asked an earlier copy.
+  so_far: Group?,   // The audiences of this copy and the earlier ones.
+  not_offered: Group?,
+}
 
 pub type Search {
   pub readonly versions: read Questionnaire,
@@ -64,14 +70,22 @@ fn reaches_in(edit store: Store, space: Space, form: Form) -> List<Reach> {
   proved require space.is_for(store)
   claim store.preserves(old store), are_right(store, space, form, result)
 
-  var reaches = List<Reach>()
+  var reaches = List<Reach>(), latest_copies = Map<Topic, Size>()
   worked_out = audiences.work_out(edit store, space, form)
   for position, audience in worked_out {
     invariant store.preserves(old store), audiences.are_right(store, space, form, worked_out)
     invariant reaches.size == position, are_right(store, space, form, reaches)
 
-    not_offered = store.attempt(task => space.not_offered(edit task, form.questions[position]))
-    reaches.push(Reach { audience, not_offered })
+    question = form.questions[position]
+    var meeting = audience, so_far = audience
+    if latest_copies.put(question.topic, position) is some(previous) {
+      earlier = reaches[previous].so_far
+      meeting = store.attempt(task => task.without(known(audience), known(earlier)))
+      so_far = store.attempt(task => task.either(known(audience), known(earlier)))
+    }
+
+    not_offered = store.attempt(task => space.not_offered(edit task, question))
+    reaches.push(Reach { audience, meeting, so_far, not_offered })
   }
 
   reaches
@@ -122,27 +136,27 @@ fn Search.find(self, edit store: Store, difference: Difference, through: Through
   if affected == :nobody { return :affects_nobody }
   proof spaces.is_canonical(@space, store, affected, :nobody)
 
-  group = @getting_there(edit store, difference, through, affected)
-  if group == :nobody { return :hidden }
-
-  briefest = @briefest(edit store, difference, group)
+  (group, stops) = @getting_there(edit store, difference, through, affected) else return :hidden
+  briefest = @briefest(edit store, stops, group)
   example = Example.of(@versions, difference, @space.member(store, briefest))
   :shown(example else panic("the diagrams agree with the interviews"))
 }
 
-fn Search.reach(self, version: Version, topic: Topic) -> Reach {
-  @reaches.of(version)[@versions.position(version, topic)]
+// The people whom the version asks any copy of the question.
+fn Search.audience(self, version: Version, topic: Topic) -> Audience {
+  last = @versions.copies(version, topic).last() else return :nobody
+  @reaches.of(version)[last].so_far
 }
 
-fn Search.audience(self, version: Version, topic: Topic) -> Group {
-  known(@reach(version, topic).audience)
+fn Search.meeting(self, version: Version, position: Size) -> Group {
+  known(@reaches.of(version)[position].meeting)
 }
 
 // One audience can show that the difference affects nobody, even if the others are too large.
 fn Search.rules_out(self, difference: Difference) -> Bool {
   match difference {
     :skipped(asked_in, topic) => {
-      @asks_nobody(asked_in, topic) or @reach(asked_in.other(), topic).audience == Group.everybody
+      @asks_nobody(asked_in, topic) or @audience(asked_in.other(), topic) == Group.everybody
     }
     :missing_question(only_in, topic) | :missing_answer(only_in, topic, _) => {
       @asks_nobody(only_in, topic)
@@ -154,7 +168,7 @@ fn Search.rules_out(self, difference: Difference) -> Bool {
 }
 
 fn Search.asks_nobody(self, version: Version, topic: Topic) -> Bool {
-  @reach(version, topic).audience == Group.nobody
+  @audience(version, topic) == Group.nobody
 }
 
 // Returns the people whom the rules would bring to the difference, if nobody got stuck.
@@ -173,51 +187,148 @@ fn Search.affected(self, edit store: Store, difference: Difference) -> Group {
 
   match difference {
     :skipped(asked_in, topic) => {
-      store.without(@audience(asked_in, topic), @audience(asked_in.other(), topic))
+      store.without(known(@audience(asked_in, topic)), known(@audience(asked_in.other(), topic)))
     }
-    :missing_question(only_in, topic) => @audience(only_in, topic)
+    :missing_question(only_in, topic) => known(@audience(only_in, topic))
     :missing_answer(only_in, topic, test) => {
       passing = @space.passing(edit store, topic, test)
-      store.both(@audience(only_in, topic), passing)
+      offered = @offered_alone(edit store, only_in, topic, test)
+      store.both(offered, passing)
     }
-    :reordered(first, second) => store.all_of([
-      @audience(:paper, first),
-      @audience(:paper, second),
-      @audience(:online, first),
-      @audience(:online, second),
-    ])
+    :reordered(first, second) => {
+      online = @asked_in_order(edit store, :online, second, first, :everybody)
+      @asked_in_order(edit store, :paper, first, second, online)
+    }
   }
 }
 
-// Returns some of the affected people who aren't stuck before the difference, or nobody if all are.
+// Returns the people who are offered these answers by their copy of the question in just one
+// version.
+fn Search.offered_alone(
+  self,
+  edit store: Store,
+  only_in: Version,
+  topic: Topic,
+  answers: Test,
+) -> Group {
+  counterparts = @versions.copies(only_in.other(), topic)
+  var found: Group = :nobody
+  for own in @versions.copies(only_in, topic) {
+    var lacking: Group = :everybody
+    if not @versions.always_offers_alone(only_in, own, topic, answers) {
+      positions =
+        counterparts.filter(theirs => @versions.offers_alone(only_in, own, theirs, answers))
+      lacking = store.any_of(positions.map(theirs => @meeting(only_in.other(), theirs)))
+    }
+
+    offered = store.both(@meeting(only_in, own), lacking)
+    found = store.either(found, offered)
+  }
+
+  found
+}
+
+// Returns those of the group whom the version asks `first`, and later `second`.
+fn Search.asked_in_order(
+  self,
+  edit store: Store,
+  version: Version,
+  first: Topic,
+  second: Topic,
+  group: Group,
+) -> Group {
+  firsts = @versions.copies(version, first)
+  var found: Group = :nobody
+  for later in @versions.copies(version, second) {
+    earlier = firsts[..firsts.partition_point(position => position < later)].last() else continue
+    meeting = store.both(@meeting(version, later), group)
+    in_order = store.both(known(@reaches.of(version)[earlier].so_far), meeting)
+    found = store.either(found, in_order)
+  }
+
+  found
+}
+
+// Returns some of the affected people who aren't stuck before the difference, and where their
+// routes stop, or none if all are stuck. That depends on the copies that they meet.
 fn Search.getting_there(
   self,
   edit store: Store,
   difference: Difference,
   through: Through,
   affected: Group,
+) -> (Group, Both<Size>)? {
+  claim store.preserves(old store)
+
+  (version, topic) = difference.lead()
+  leads = @versions.copies(version, topic)
+  for index, lead in leads {
+    meeting = @meeting_or_left(edit store, affected, version, leads, index)
+    if meeting == :nobody { continue }
+
+    counterparts = difference.counterparts(@versions, lead)
+    is_missing_there = difference is not :missing_answer(_, _, answers)
+      or @versions.always_offers_alone(version, lead, topic, answers)
+    if counterparts.is_empty() or through == :own_version and is_missing_there {
+      stops = difference.stops(lead, counterparts.last())
+      group = some_unstuck(edit store, meeting, @before(stops, version))
+      if group != :nobody { return (group, stops) }
+      continue
+    }
+
+    for at, counterpart in counterparts {
+      in_both = @meeting_or_left(edit store, meeting, version.other(), counterparts, at)
+      if in_both == :nobody { continue }
+
+      stops = difference.stops(lead, counterpart)
+      group = @getting_to(edit store, difference, stops, in_both)
+      if group != :nobody { return (group, stops) }
+    }
+  }
+
+  none
+}
+
+// Returns those of the group who meet one of the copies. The last also gets those who meet none.
+fn Search.meeting_or_left(
+  self,
+  edit store: Store,
+  group: Group,
+  version: Version,
+  copies: [Size],
+  index: Size,
+) -> Group {
+  claim store.preserves(old store)
+
+  if index + 1 < copies.size { return store.both(group, @meeting(version, copies[index])) }
+  if index == 0 { return group }
+  store.without(group, known(@reaches.of(version)[copies[index - 1]].so_far))
+}
+
+// Returns some of the group who get to the difference in both versions, or nobody if none do.
+fn Search.getting_to(
+  self,
+  edit store: Store,
+  difference: Difference,
+  stops: Both<Size>,
+  group: Group,
 ) -> Group {
   claim store.preserves(old store)
 
   match difference {
     :skipped(..) | :reordered(..) => {
-      on_the_way = Version.all.flat_map(version => copy @before_stop(difference, version))
-      some_unstuck(edit store, affected, on_the_way)
+      some_unstuck(edit store, group, @before(stops, :paper) + @before(stops, :online))
     }
-    :missing_question(only_in, topic) | :missing_answer(only_in, topic, _) => {
-      here = @before_stop(difference, only_in)
-      if through == :own_version { return some_unstuck(edit store, affected, here) }
+    :missing_question(only_in, _) => {
+      some_unstuck(edit store, group, @before(stops, only_in) + @before(stops, only_in.other()))
+    }
+    :missing_answer(only_in, _, _) => {
+      there = @before(stops, only_in.other())
+      lacking = there.size - 1
 
-      other = only_in.other()
-      there = @reaches.of(other)[..@versions.place_for(other, topic)]
-      asked_in_both = if @versions.has(other, topic) {
-        // If that audience is too large, it's still worth getting as far as the question.
-        store.both(affected, @reach(other, topic).audience else :everybody)
-      } else {
-        affected
-      }
-
-      some_unstuck(edit store, asked_in_both, here + there)
+      // If that audience is too large, it's still worth getting as far as the question.
+      asked_in_both = store.both(group, there[lacking].audience else :everybody)
+      some_unstuck(edit store, asked_in_both, @before(stops, only_in) + there[..lacking])
     }
   }
 }
@@ -225,12 +336,12 @@ fn Search.getting_there(
 // Narrows the group to people with short interviews, by avoiding each question on the way that can
 // still be avoided. Questions with the same audience go together, and the largest such set is
 // first.
-fn Search.briefest(self, edit store: Store, difference: Difference, group: Group) -> Group {
+fn Search.briefest(self, edit store: Store, stops: Both<Size>, group: Group) -> Group {
   claim store.preserves(old store)
 
   var question_counts = Map<Group, Int>()
   for version in Version.all {
-    for reach in @before_stop(difference, version) {
+    for reach in @before(stops, version) {
       if reach.audience is some(audience) { question_counts.increment(audience) }
     }
   }
@@ -245,8 +356,8 @@ fn Search.briefest(self, edit store: Store, difference: Difference, group: Group
   briefest
 }
 
-fn Search.before_stop(self, difference: Difference, version: Version) -> [Reach] {
-  @reaches.of(version)[..difference.stop(@versions, version)]
+fn Search.before(self, stops: Both<Size>, version: Version) -> [Reach] {
+  @reaches.of(version)[..stops.of(version)]
 }
 
 // Returns some of the group's people who aren't stuck at any of the questions, or nobody if all
