@@ -42,7 +42,7 @@ test "an audience is the people whose interviews include the question" (sketches
     person = alone(edit store, space, form, respondent)
     if transcript.is_stuck or person == :nobody { continue }
     for position, audience in audiences {
-      is_asked = transcript.asked.has(plan.items[position].topic)
+      is_asked = transcript.asked.has(position)
       expect (store.both(known(audience), person) == person) == is_asked
     }
   }

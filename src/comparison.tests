@@ -1,11 +1,12 @@
 // Compares the findings with what comes of interviewing every possible respondent.
+import ./copies
 import ./examples { Example }
 import ./forms
 import ./interviews { Answer }
 import ./model { Plan, met_by }
 import ./pairing { Both }
 import ./reader
-import ./samples { Edit, Sketch, Small }
+import ./samples { Branching, Edit, Sketch, Small }
 
 fn met_by_anybody(plans: Both<Plan>) -> Set<Difference> {
   Set.of(
@@ -32,7 +33,17 @@ test "a difference is shown just when somebody meets it" (
   sketches: List<Sketch>,
   edits: List<Edit>,
 ) {
-  plans = samples.plans_of(sketches, edits)
+  expect_shown_just_when_met(samples.plans_of(sketches, edits))
+}
+
+test "a difference between copies is shown just when somebody meets it" (
+  branching: Branching,
+  mistakes: List<(Small, Edit)>,
+) {
+  expect_shown_just_when_met(samples.branched_plans(branching, mistakes))
+}
+
+fn expect_shown_just_when_met(plans: Both<Plan>) {
   versions = samples.versions_of(plans)
   found = shown(compare(versions, 100_000))
   met = met_by_anybody(plans)
@@ -58,10 +69,9 @@ fn expect_true_to_life(plans: Both<Plan>, difference: Difference, example: Examp
       route = routes.of(version)
       var positions = route.answered.keys()
       if route.ending is :reaches(last) | :stuck_at(last) { positions.push(last) }
-      topics = positions.map(at => plans.of(version).items[at].topic)
       asked = plans.of(version).interview(respondent).asked
-      expect topics
-        == if route.ending is :reaches(_) { asked.first_items(topics.size) } else { asked[..] }
+      expect positions
+        == if route.ending is :reaches(_) { asked.first_items(positions.size) } else { asked[..] }
     }
   }
 
@@ -100,7 +110,7 @@ test "a low limit leaves things undecided, but never wrong" (
 }
 
 fn paired(paper: Str, online: Str) -> Questionnaire {
-  Questionnaire(reader.parse(paper), reader.parse(online))
+  copies.pair(reader.parse(paper), reader.parse(online), 100_000)
 }
 
 fn compared(paper: Str, online: Str, limit: Size = 100_000) -> List<Finding> {
@@ -138,7 +148,9 @@ test "without findings, everybody has the same interview" (
   versions = samples.versions_of(plans)
   if compare(versions, 100_000).any(finding => finding.outcome is not :affects_nobody) { return }
   for respondent in samples.everybody([plans.paper, plans.online]) {
-    expect plans.paper.interview(respondent) == plans.online.interview(respondent)
+    (on_paper, online) = (plans.paper.interview(respondent), plans.online.interview(respondent))
+    expect plans.paper.topics(on_paper) == plans.online.topics(online)
+    expect on_paper.is_stuck == online.is_stuck
   }
 }
 
@@ -356,7 +368,7 @@ test "what one version rules out by itself is never undecided" (
   plain: Version,
   asks_all: Bool,
 ) {
-  plans = samples.plans_of(sketches, edits)
+  plans = samples.plans_as_read(sketches, edits)
   written = Version.all.map(version => {
     plan = plans.of(version)
     if version == plain { without_rules(plan, asks_all) } else { plan.description }
@@ -366,7 +378,8 @@ test "what one version rules out by itself is never undecided" (
     (item.topic, asks_all or item.topic == plans.of(plain).items[0].topic)
   })
 
-  for finding in compared(written[0], written[1], limit) {
+  versions = Questionnaire(reader.parse(written[0]), reader.parse(written[1]))
+  for finding in compare(versions, limit) {
     if finding.outcome is :affects_nobody { continue }
     match finding.difference {
       :skipped(asked_in, topic) => { expect is_asked[topic] == (asked_in == plain) }
@@ -458,13 +471,6 @@ test "questions that steer nobody add nothing to what's kept of any finding" (
     == compared(paper.description, online.description)
 }
 
-// Treats every wording that's repeated as copies of one question.
-fn with_copies(paper: Str, online: Str) -> Questionnaire {
-  [a, b] = [paper, online].map(description => reader.parse(description).renumbered((_, _) => 1))
-    else panic("there are two")
-  Questionnaire(a, b)
-}
-
 const child_or_adult = "question age: Age\nnumber 0 to 120\n"
 
 fn in_branches(child: Str, adult: Str) -> Text {
@@ -474,9 +480,9 @@ fn in_branches(child: Str, adult: Str) -> Text {
 
 test "numbers are compared between the copies that somebody meets" {
   paper = in_branches("number 0 to 20", "number 0 to 99")
-  expect compare(with_copies(paper, paper), 1000).is_empty()
+  expect compared(paper, paper).is_empty()
 
-  versions = with_copies(paper, "{child_or_adult}question hours: Hours\nnumber 0 to 60")
+  versions = paired(paper, "{child_or_adult}question hours: Hours\nnumber 0 to 60")
   hours = versions.questions(:paper)[1].topic
   expect shown(compare(versions, 1000)).keys() == [
     :missing_answer(:paper, hours, :within(forms.Span { low: 61, high: 99 })),
@@ -487,7 +493,7 @@ test "numbers are compared between the copies that somebody meets" {
 test "a missing question's place is after the copy that its example meets" {
   start = "{child_or_adult}question child: Health\nshow if age < 15\ntext\n"
   rest = "question a: A\ntext\nquestion adult: Health\nshow if age >= 15\ntext"
-  versions = with_copies("{start}question x: X\nshow if age < 15\ntext\n{rest}", start + rest)
+  versions = paired("{start}question x: X\nshow if age < 15\ntext\n{rest}", start + rest)
   [finding] = compare(versions, 1000) else panic("one is missing")
   :shown(example) = finding.outcome else panic("children are asked it")
   expect example.routes(versions, finding.difference).online.ending == :reaches(2)

@@ -2,7 +2,7 @@
 //
 // Each form gets a space of its own, with its questions in its own order. A path through a diagram
 // then only tests questions that were asked on that path, so it can be written as a condition.
-import ./audiences { Audience }
+import ./audiences { Audience, known }
 import ./diagrams { Group, Store }
 import ./forms { Form, Question, Span, Topic }
 import ./lines { quote }
@@ -27,13 +27,30 @@ pub type Explainer {
   claim @space.is_for(@store)
 
 pub fn Explainer.new(form: Form, limit: Size) -> Explainer {
-  space = Space.of_form(form)
+  // A condition names one copy of a question, so each needs a variable of its own.
+  separate = form.renumbered((position, _) => position)
+  space = Space.of_form(separate)
   var store = space.store(limit), questions = Map<Topic, read Question>()
-  for question in form.questions { questions[question.topic] = question }
-  worked_out = audiences.work_out(edit store, space, form)
-  Explainer { store, space, audiences: worked_out, questions }
+  var by_topic = Map<Topic, Audience>()
+  for position, audience in audiences.work_out(edit store, space, separate) {
+    question = form.questions[position]
+    questions[separate.questions[position].topic] = question
+    by_topic[question.topic] = if by_topic.get(question.topic) is some(earlier) {
+      store.attempt(task => task.either(known(earlier), known(audience)))
+    } else {
+      audience
+    }
+  }
+
+  Explainer {
+    store,
+    space,
+    audiences: form.questions.map(question => by_topic[question.topic]),
+    questions,
+  }
 }
 
+// Covers all the copies of the question at this position.
 pub fn Explainer.explain(self, position: Size) -> Explanation {
   audience = @audiences[position] else return :undecided
   match audience {

@@ -83,9 +83,7 @@ test "a description is read and followed as the model says" (sketches: List<Sket
     route = walk(form, respondent, form.questions.size)
     var positions = route.answered.keys()
     if route.ending is :stuck_at(position) { positions.push(position) }
-    expect plan.interview(respondent) == Transcript {
-      asked: positions.map(position => form.questions[position].topic),
-      is_stuck: route.ending != :finishes,
-    }
+    expect plan.interview(respondent)
+      == Transcript { asked: positions, is_stuck: route.ending != :finishes }
   }
 }

@@ -3,9 +3,9 @@ import cli
 import io
 import system
 import ./comparison
+import ./copies
 import ./forms { Form }
 import ./interviews { Respondent }
-import ./pairing { Questionnaire }
 import ./reader
 import ./report { Report }
 
@@ -58,7 +58,7 @@ fn run(options: Options) -> u8 {
 
   written: Report = match options.command {
     :compare(paper, online) => {
-      versions = Questionnaire(read_form(paper), read_form(online))
+      versions = copies.pair(read_form(paper), read_form(online), options.limit)
       report.differences(versions, comparison.compare(versions, options.limit), options.limit)
     }
     :routes(form) => report.routes(read_form(form), options.limit)

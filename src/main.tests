@@ -311,3 +311,61 @@ test "the branches that a question is printed in can be in either order" with sc
     """
   expect_comparison(health_in_branches, adults_first, all_the_same)
 }
+
+fn one_difference(entry: Str) -> CommandResult {
+  CommandResult { exit_code: 1, stdout: "1. {entry}\n\nDifferent: 1 difference found.\n" }
+}
+
+test "a choice that one copy has is shown by somebody who meets that copy" with scenarios {
+  expect_comparison(
+    health_in_branches.trim_suffix("( ) Poor\n") + "( ) Fair\n( ) Poor",
+    health_once,
+    one_difference("""
+      Only paper offers "Fair" for "How is your health?" (paper 3 or 5, online health)
+         Example respondent:
+           "Are you 15 or over?" (paper 1, online adult): "Yes"
+           "How is your health?" (paper 3 or 5, online health): "Fair"
+         Paper path:  1 > 4 > [5] > end
+         Online path: adult > work > [health] (answer not offered)
+      """),
+  )
+}
+
+test "who is asked a question covers all its copies" with scenarios {
+  expect_comparison(health_in_branches, "{health_once}show if adult is \"Yes\"", one_difference("""
+    Paper asks, but online skips, "How is your health?" (paper 3 or 5, online health)
+       Paper asks it always
+       Online asks it if adult is "Yes"
+       Example respondent:
+         "Are you 15 or over?" (paper 1, online adult): "No"
+       Paper path:  1 > 2 > [3]
+       Online path: adult > school > end
+    """))
+}
+
+test "a wording that somebody is asked twice is paired in order" with scenarios {
+  adult = "Are you 15 or over?\n( ) Yes\n( ) No\n"
+  health = "How is your health?\n( ) Good\n( ) Poor\n"
+  expect_comparison(
+    "question 1: {adult}question 2: {health}skip to end if 1 is \"No\"\nquestion 3: {health}",
+    "question adult: {adult}question health: {health}",
+    one_difference("""
+      Only paper has "How is your health?" (paper 3)
+         Paper asks it if 1 is "Yes"
+         Check the pairing: "How is your health?" is 2 questions on paper and 1 online
+         Example respondent:
+           "Are you 15 or over?" (paper 1, online adult): "Yes"
+         Paper path:  1 > 2 > [3]
+         Online path: adult > health > end
+      """),
+  )
+}
+
+test "routes lists each copy by itself" with scenarios {
+  with_tool(() => {
+    write_file("a", health_in_branches)
+    listing = run_command("routes a").stdout
+    expect listing.contains("3: How is your health?\n  Asked if 1 is \"No\"\n")
+    expect listing.contains("5: How is your health?\n  Asked if 1 is \"Yes\"\n")
+  })
+}

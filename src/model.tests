@@ -24,21 +24,46 @@ pub type Check =
   | both(Check, Check)
   | either(Check, Check)
 
-// One whole interview. If the respondent is stuck, it's at the last question that's `asked`.
-pub data Transcript { asked: List<Topic>, is_stuck: Bool }
+// One whole interview, by position. If the respondent is stuck, it's at the last that's `asked`.
+pub data Transcript { asked: List<Size>, is_stuck: Bool }
 
-pub fn Plan.position(self, topic: Topic) -> Size? { @items.find_where(item => item.topic == topic) }
+// Questions are copies of one if they have the same topic.
+pub fn Plan.copies(self, topic: Topic) -> List<Item> { @items.filter(item => item.topic == topic) }
 
-pub fn Plan.item(self, topic: Topic) -> read Item? {
-  @items.first_where(item => item.topic == topic)
+pub fn Plan.topics(self, transcript: Transcript) -> List<Topic> {
+  transcript.asked.map(position => @items[position].topic)
+}
+
+// Makes copies of the questions whose wording none of the people is asked twice by either version.
+pub fn with_copies(take plans: Both<Plan>, people: Both<List<Respondent>>) -> Both<Plan> {
+  var asked_twice = Set<Text>()
+  for version in Version.all {
+    plan = plans.of(version)
+    for person in people.of(version) {
+      var seen = Set<Text>()
+      for topic in plan.topics(plan.interview(person)) {
+        if not seen.add(topic.key) { _ = asked_twice.add(topic.key) }
+      }
+    }
+  }
+
+  var paired = plans
+  for version in Version.all {
+    edit plan = if version == :paper { paired.paper } else { paired.online }
+    for edit item in plan.items {
+      if not asked_twice.has(item.topic.key) { item.topic.occurrence = 1 }
+    }
+  }
+
+  paired
 }
 
 pub fn Plan.interview(self, respondent: Respondent) -> Transcript {
-  var asked = List<Topic>(), skipping_to = 0
+  var asked = List<Size>(), skipping_to = 0
   for position, item in @items {
     if position < skipping_to or not @meets(respondent, asked, item.shown_if) { continue }
 
-    asked.push(item.topic)
+    asked.push(position)
     if respondent.get(item.topic) is some(answer) and not item.offered.has(answer) {
       return Transcript { asked, is_stuck: true }
     }
@@ -51,12 +76,12 @@ pub fn Plan.interview(self, respondent: Respondent) -> Transcript {
   Transcript { asked, is_stuck: false }
 }
 
-fn Plan.meets(self, respondent: Respondent, asked: [Topic], check: Check) -> Bool {
+fn Plan.meets(self, respondent: Respondent, asked: [Size], check: Check) -> Bool {
   match check {
     :always => true
-    :asked(position) => asked.has(@items[position].topic)
+    :asked(position) => asked.has(position)
     :gave(position, answers) => {
-      asked.has(@items[position].topic) and answers.has(respondent[@items[position].topic])
+      asked.has(position) and answers.has(respondent[@items[position].topic])
     }
     :opposite(inner) => not @meets(respondent, asked, inner)
     :both(a, b) => @meets(respondent, asked, a) and @meets(respondent, asked, b)
@@ -71,11 +96,12 @@ pub fn met_by(plans: Both<Plan>, respondent: Respondent) -> List<Difference> {
   var met = only_in(:paper, on_paper, plans.paper, online, plans.online, respondent)
     + only_in(:online, online, plans.online, on_paper, plans.paper, respondent)
 
-  places_online = on_paper.asked.map(topic => online.asked.find(topic))
+  (topics, topics_online) = (plans.paper.topics(on_paper), plans.online.topics(online))
+  places_online = topics.map(topic => topics_online.find(topic))
   for second, second_place in places_online {
     for first, first_place in places_online[..second] {
       if first_place is some(a) and second_place is some(b) and b < a {
-        met.push(:reordered(on_paper.asked[first], on_paper.asked[second]))
+        met.push(:reordered(topics[first], topics[second]))
       }
     }
   }
@@ -92,24 +118,27 @@ fn only_in(
   respondent: Respondent,
 ) -> List<Difference> {
   var met = List<Difference>()
-  for item in plan.items {
-    if not here.asked.has(item.topic) { continue }
-    position = other.position(item.topic) else {
+  for position in here.asked {
+    item = plan.items[position]
+    last = other.items.find_last_where(each => each.topic == item.topic) else {
       met.push(:missing_question(version, item.topic))
       continue
     }
 
+    // Somebody who meets no copy there can still give an answer that they all lack.
+    counterpart = there.asked.first_where(at => other.items[at].topic == item.topic)
+    compared = if counterpart is some(at) { [other.items[at]] } else { other.copies(item.topic) }
     if respondent.get(item.topic) is some(answer) and item.offered.has(answer) {
-      for test in missing_parts(answer, item.offered, other.items[position].offered) {
-        met.push(:missing_answer(version, item.topic, test))
+      missing = compared.map(each => missing_parts(answer, item.offered, each.offered))
+      for test in missing[0] {
+        if missing.all(tests => tests.has(test)) {
+          met.push(:missing_answer(version, item.topic, test))
+        }
       }
     }
 
-    is_stuck_earlier =
-      there.is_stuck and other.items[..position].any(earlier => there.asked.last() == earlier.topic)
-    if not is_stuck_earlier and not there.asked.has(item.topic) {
-      met.push(:skipped(version, item.topic))
-    }
+    is_stuck_earlier = there.is_stuck and there.asked.all(at => at < last)
+    if counterpart is none and not is_stuck_earlier { met.push(:skipped(version, item.topic)) }
   }
 
   met

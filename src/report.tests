@@ -1,4 +1,5 @@
 // Reads printed reports back as a person would, and tries what they say on the model.
+import ./copies
 import ./interviews { Respondent }
 import ./model { Item, Plan, Transcript, met_by }
 import ./reader
@@ -28,7 +29,8 @@ fn read_back(text: Str) -> List<Printed> {
 
 fn named(plans: Both<Plan>, topic: Topic) -> Text {
   labels = Version.all.filter_map(version => {
-    plans.of(version).item(topic).map(item => "{version.name} {item.label}")
+    own = plans.of(version).copies(topic).map(item => item.label)
+    if own.is_empty() { none } else { "{version.name} {own.join(" or ")}" }
   })
 
   "\"{topic.key}\" ({labels.join(", ")})"
@@ -94,8 +96,9 @@ fn read_path(plan: Plan, path: Str) -> Trail {
   trail
 }
 
-fn Trail.is_taken_in(self, transcript: Transcript) -> Bool {
-  asked = @items.map(item => item.topic)
+fn Trail.is_taken_in(self, plan: Plan, person: Respondent) -> Bool {
+  transcript = plan.interview(person)
+  asked: List<Size> = @items.filter_map(item => plan.items.find(item))
   if @is_stuck or @is_finished {
     return transcript == Transcript { asked, is_stuck: @is_stuck }
   }
@@ -134,7 +137,7 @@ fn expect_true_as_printed(plans: Both<Plan>, entry: Printed) {
   }
 
   for person in people {
-    expect Version.all.all(each => trails.of(each).is_taken_in(plans.of(each).interview(person)))
+    expect Version.all.all(each => trails.of(each).is_taken_in(plans.of(each), person))
     expect met_by(plans, person).has(difference)
   }
 }
@@ -148,6 +151,13 @@ test "a respondent, as printed, takes the printed paths and meets the difference
   edits: List<Edit>,
 ) {
   plans = samples.plans_of(sketches, edits)
+  for entry in read_back(report_on(samples.versions_of(plans)).text) {
+    expect_true_as_printed(plans, entry)
+  }
+}
+
+test "so does a respondent who meets copies" (branching: Branching, mistakes: List<(Small, Edit)>) {
+  plans = samples.branched_plans(branching, mistakes)
   for entry in read_back(report_on(samples.versions_of(plans)).text) {
     expect_true_as_printed(plans, entry)
   }
@@ -265,15 +275,17 @@ test "a missing question comes with who is asked it, and no namesake that's pair
     """)
 }
 
-// Everybody is asked about their health once, so this shows the first open question in NOTES.md.
-test "a wording that one version repeats more often comes with a warning" {
+fn paired(paper: Str, online: Str) -> Questionnaire {
+  copies.pair(reader.parse(paper), reader.parse(online), 100_000)
+}
+
+test "a wording that somebody is asked twice, and one version has more often, comes with a warning" {
   age = "question age: Age\nnumber 0 to 120\n"
   once = "{age}question h: Health\ntext"
   twice = age + """
     skip to adult if age >= 15
     question child: Health
       text
-      skip to end
     question adult: Health
       text
     """
@@ -281,12 +293,12 @@ test "a wording that one version repeats more often comes with a warning" {
     (twice, once, "2 questions on paper and 1 online"),
     (once, twice, "1 question on paper and 2 online"),
   ] {
-    text = report_on(Questionnaire(reader.parse(paper), reader.parse(online))).text
+    text = report_on(paired(paper, online)).text
     expect read_back(text).size == 2
     expect text.count("\n   Check the pairing: \"Health\" is {counts}\n") == 2
   }
 
-  evenly = Questionnaire(reader.parse(twice), reader.parse(twice.replace("15", "16")))
+  evenly = paired(twice, twice.replace("15", "16"))
   expect not report_on(evenly).text.contains("Check the pairing")
 }
 

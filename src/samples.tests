@@ -1,4 +1,5 @@
 // Generated forms that are small enough to try every respondent on.
+import ./copies
 import ./forms { Kind, Span, Topic }
 import ./interviews { Answer, Respondent }
 import ./model { Check, Item, Plan }
@@ -53,6 +54,13 @@ pub type Edit =
   | insert(Small, Sketch)
 
 pub fn plans_of(sketches: [Sketch], edits: [Edit]) -> Both<Plan> {
+  plans = plans_as_read(sketches, edits)
+  people = Both { paper: everybody([plans.paper]), online: everybody([plans.online]) }
+  model.with_copies(plans, people)
+}
+
+// Every question has a topic of its own.
+pub fn plans_as_read(sketches: [Sketch], edits: [Edit]) -> Both<Plan> {
   Both { paper: plan_of(sketches), online: plan_of(edited(sketches, edits)) }
 }
 
@@ -74,8 +82,8 @@ fn edited(sketches: [Sketch], edits: [Edit]) -> List<Sketch> {
   changed
 }
 
-pub fn versions_of(plans: Both<Plan>) -> Questionnaire {
-  Questionnaire(reader.parse(plans.paper.description), reader.parse(plans.online.description))
+pub fn versions_of(plans: Both<Plan>, limit: Size = 100_000) -> Questionnaire {
+  copies.pair(reader.parse(plans.paper.description), reader.parse(plans.online.description), limit)
 }
 
 // A sketch with its place in a form.
