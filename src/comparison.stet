@@ -26,7 +26,7 @@ pub fn compare(versions: Questionnaire, limit: Size) -> List<Finding> {
   // Nothing is missed: unless there's a finding that isn't harmless, the versions are the same.
   claim if are_harmless(result) {
     every person: Respondent {
-      if versions.is_respondent(person) { versions.is_same_for(person) }
+      if versions.is_possible(person) { versions.is_same_for(person) }
     }
   }
 
@@ -221,7 +221,7 @@ spec fn affects_nobody(versions: Questionnaire, difference: Difference) -> Bool 
 
 spec fn agree_on(versions: Questionnaire, topic: Topic) -> Bool {
   every person: Respondent {
-    if versions.is_respondent(person) { versions.agree_on(topic, person) }
+    if versions.is_possible(person) { versions.agree_on(topic, person) }
   }
 }
 

@@ -498,3 +498,21 @@ test "a missing question's place is after the copy that its example meets" {
   :shown(example) = finding.outcome else panic("children are asked it")
   expect example.routes(versions, finding.difference).online.ending == :reaches(2)
 }
+
+test "an answer that neither version offers in the copy that's met is nobody's" {
+  start = """
+    {child_or_adult}
+    question child: Health
+      show if age < 15
+      ( ) Good
+      ( ) Poor
+    question adult: Health
+      show if age >= 15
+      ( ) Good
+      ( ) Fair
+    question why: Why
+      text
+    """
+  paper = "{start}\nshow if child is \"Poor\""
+  expect compared(paper, "{start}\nshow if age < 15 and child is not \"Good\"").is_empty()
+}

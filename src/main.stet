@@ -43,7 +43,7 @@ fn run(options: Options) -> u8 {
         result == 3
       } else {
         result == 0 and every person: Respondent {
-          if versions.is_respondent(person) { versions.is_same_for(person) }
+          if versions.is_possible(person) { versions.is_same_for(person) }
         }
       }
     }

@@ -77,6 +77,11 @@ pub fn Questionnaire.has_copies(self, topic: Topic) -> Bool {
   @copies(:paper, topic).size > 1 or @copies(:online, topic).size > 1
 }
 
+pub fn Questionnaire.topics_with_copies(self) -> List<Topic> {
+  topics = Set.of(@positions.paper.keys() + @positions.online.keys())
+  topics.keys().filter(topic => @has_copies(topic))
+}
+
 // Of the first copy.
 pub fn Questionnaire.position(self, version: Version, topic: Topic) -> Size {
   @copies(version, topic).first() else panic("the version has a question on this topic")
@@ -287,6 +292,19 @@ pub spec fn Questionnaire.is_respondent(self, person: Respondent) -> Bool {
         or person.get(topic) is some(answer) and @offer_between_them(topic, answer)
     }
   }
+}
+
+// Copies can offer different answers, so a respondent may have one that neither version offers in
+// the copy that they meet. No interview could record it, so they stand for nobody.
+pub spec fn Questionnaire.is_possible(self, person: Respondent) -> Bool {
+  @is_respondent(person) and every topic: Topic { not @rejects(topic, person) }
+}
+
+pub spec fn Questionnaire.rejects(self, topic: Topic, person: Respondent) -> Bool {
+  @has_copies(topic)
+    and (@asks(:paper, topic, person) or @asks(:online, topic, person))
+    and not @accepts(:paper, topic, person)
+    and not @accepts(:online, topic, person)
 }
 
 pub spec fn Questionnaire.offer_between_them(self, topic: Topic, answer: Answer) -> Bool {

@@ -22,7 +22,9 @@ pub spec fn Outcome.is_true_of(self, versions: Questionnaire, difference: Differ
 
   match self {
     :shown(example) => is_real and example.is_true_of(versions, difference)
-    :affects_nobody => not is_real
+    :affects_nobody => not any person: Respondent {
+      versions.is_possible(person) and difference.affects(versions, person)
+    }
     :hidden => is_real
     :undecided => true
   }
@@ -36,10 +38,15 @@ type Reach {
   not_offered: Group?,
 }
 
+// Those who are in both groups can go no further.
+type Obstacle { audience: Group?, not_offered: Group? }
+
 pub type Search {
   pub readonly versions: read Questionnaire,
   space: Space,
   reaches: Both<List<Reach>>,
+  // For each question with copies, the people whose answer neither version offers them.
+  rejections: List<Obstacle>,
 }
   claim every person: Respondent { @space.has(person) == @versions.is_respondent(person) }
 
@@ -50,7 +57,33 @@ pub fn Search.new(edit store: Store, versions: Questionnaire, take space: Space)
 
   paper = reaches_in(edit store, space, versions.forms.paper)
   online = reaches_in(edit store, space, versions.forms.online)
-  Search { versions, space, reaches: Both { paper, online } }
+  reaches = Both { paper, online }
+  var rejections = List<Obstacle>()
+  for topic in versions.topics_with_copies() {
+    copies = versions.copies(:paper, topic).map(position => paper[position])
+      + versions.copies(:online, topic).map(position => online[position])
+    rejections.push(rejection_by(edit store, copies))
+  }
+
+  Search { versions, space, reaches, rejections }
+}
+
+fn rejection_by(edit store: Store, copies: [Reach]) -> Obstacle {
+  not_offered = store.attempt(task => task.any_of(copies.map(reach => known(reach.not_offered))))
+  if not_offered == Group.nobody { return Obstacle { audience: :nobody, not_offered } }
+
+  audience = store.attempt(task => {
+    var asked: Group = :nobody, accepted: Group = :nobody
+    for reach in copies {
+      offered = task.without(known(reach.meeting), known(reach.not_offered))
+      accepted = task.either(accepted, offered)
+      asked = task.either(asked, known(reach.meeting))
+    }
+
+    task.without(asked, accepted)
+  })
+
+  Obstacle { audience, not_offered }
 }
 
 // The audiences are right, as the store now stands.
@@ -136,7 +169,11 @@ fn Search.find(self, edit store: Store, difference: Difference, through: Through
   if affected == :nobody { return :affects_nobody }
   proof spaces.is_canonical(@space, store, affected, :nobody)
 
-  (group, stops) = @getting_there(edit store, difference, through, affected) else return :hidden
+  (group, stops) = @getting_there(edit store, difference, through, affected) else {
+    is_real = some_unstuck(edit store, affected, @rejections) != :nobody
+    return if is_real { :hidden } else { :affects_nobody }
+  }
+
   briefest = @briefest(edit store, stops, group)
   example = Example.of(@versions, difference, @space.member(store, briefest))
   :shown(example else panic("the diagrams agree with the interviews"))
@@ -341,8 +378,8 @@ fn Search.briefest(self, edit store: Store, stops: Both<Size>, group: Group) -> 
 
   var question_counts = Map<Group, Int>()
   for version in Version.all {
-    for reach in @before(stops, version) {
-      if reach.audience is some(audience) { question_counts.increment(audience) }
+    for question in @before(stops, version) {
+      if question.audience is some(audience) { question_counts.increment(audience) }
     }
   }
 
@@ -356,8 +393,10 @@ fn Search.briefest(self, edit store: Store, stops: Both<Size>, group: Group) -> 
   briefest
 }
 
-fn Search.before(self, stops: Both<Size>, version: Version) -> [Reach] {
-  @reaches.of(version)[..stops.of(version)]
+fn Search.before(self, stops: Both<Size>, version: Version) -> List<Obstacle> {
+  @reaches.of(version)[..stops.of(version)].map(reach => {
+    Obstacle { audience: reach.audience, not_offered: reach.not_offered }
+  })
 }
 
 // Returns some of the group's people who aren't stuck at any of the questions, or nobody if all
@@ -366,28 +405,29 @@ fn Search.before(self, stops: Both<Size>, version: Version) -> [Reach] {
 // Somebody is stuck if their answer isn't offered and they're asked for it. Tracking both for every
 // question can be exponential, so this first settles for people with an offered answer, or else for
 // those who aren't asked. It only tracks the questions for which that leaves nobody.
-fn some_unstuck(edit store: Store, group: Group, questions: [Reach]) -> Group {
+fn some_unstuck(edit store: Store, group: Group, questions: [Obstacle]) -> Group {
   claim store.preserves(old store)
 
-  var possible = group, untracked = questions.filter(reach => reach.not_offered != Group.nobody)
+  var possible = group
+  var untracked = questions.filter(question => question.not_offered != Group.nobody)
   while possible != :nobody {
-    var narrowed = possible, obstacle: Size? = none
-    for index, reach in reverse untracked {
-      offered = store.without(narrowed, known(reach.not_offered))
+    var narrowed = possible, blocking: Size? = none
+    for index, question in reverse untracked {
+      offered = store.without(narrowed, known(question.not_offered))
       narrowed = if offered != :nobody {
         offered
       } else {
-        store.without(narrowed, known(reach.audience))
+        store.without(narrowed, known(question.audience))
       }
 
       if narrowed == :nobody {
-        obstacle = index
+        blocking = index
         break
       }
     }
 
-    reach = untracked.remove(obstacle else return narrowed)
-    stuck = store.both(known(reach.audience), known(reach.not_offered))
+    question = untracked.remove(blocking else return narrowed)
+    stuck = store.both(known(question.audience), known(question.not_offered))
     possible = store.without(possible, stuck)
   }
 

@@ -102,7 +102,13 @@ pub fn Space.passing(self, edit store: Store, topic: Topic, test: Test) -> Group
 pub fn Space.not_offered(self, edit store: Store, question: Question) -> Group {
   proved require @is_for(store)
   claim store.preserves(old store)
-  claim if succeeds { store.owns(result) }
+  claim if succeeds {
+    store.owns(result) and every person: Respondent {
+      if @has(person) and @is_in(store, result, person) {
+        not accepts(question.offer, person.get(question.topic))
+      }
+    }
+  }
 
   if question.offer is :number(span) {
     offered = @passing(edit store, question.topic, :within(span))
