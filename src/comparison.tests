@@ -109,12 +109,12 @@ test "a low limit leaves things undecided, but never wrong" (
   }
 }
 
-fn paired(paper: Str, online: Str) -> Questionnaire {
-  copies.pair(reader.parse(paper), reader.parse(online), 100_000)
+fn paired(paper: Str, online: Str, limit: Size = 100_000) -> Questionnaire {
+  copies.pair(reader.parse(paper), reader.parse(online), limit)
 }
 
 fn compared(paper: Str, online: Str, limit: Size = 100_000) -> List<Finding> {
-  compare(paired(paper, online), limit)
+  compare(paired(paper, online, limit), limit)
 }
 
 test "a difference beyond a question with no shared answer is hidden" {
@@ -515,4 +515,99 @@ test "an answer that neither version offers in the copy that's met is nobody's" 
     """
   paper = "{start}\nshow if child is \"Poor\""
   expect compared(paper, "{start}\nshow if age < 15 and child is not \"Good\"").is_empty()
+}
+
+test "at any limit, a difference that's shown is real, and one that's real isn't missed" (
+  branching: Branching,
+  mistakes: List<(Small, Edit)>,
+  limit: Small,
+) {
+  plans = samples.branched_plans(branching, mistakes)
+  findings = compare(samples.versions_of(plans, limit), each(limit, 1000))
+  met = met_by_anybody(plans)
+  if findings.all(finding => finding.outcome is :affects_nobody) { expect met.is_empty() }
+
+  // Where it's in doubt, a wording that a version skips may be called one that it lacks.
+  for difference in shown(findings) {
+    expect met.has(match difference {
+      :missing_question(version, topic)
+          if plans.of(version.other()).copies(topic.first()).size > 0 => {
+        :skipped(version, topic.first())
+      }
+      :missing_question(version, topic) => :missing_question(version, topic.first())
+      :skipped(version, topic) => :skipped(version, topic.first())
+      :missing_answer(version, topic, test) => :missing_answer(version, topic.first(), test)
+      :reordered(first, second) => :reordered(first.first(), second.first())
+    })
+  }
+}
+
+// Children are asked about their health, and adults too, by a condition that's too large for a
+// limit of 20.
+fn health_in_doubt(choices: Str = "( ) Good\n( ) Poor") -> Text {
+  """
+    {child_or_adult}
+    question child: Health
+      show if age < 15
+      {choices}
+    question adult: Health
+      show if age >= 15 and ({odd_ages()} or age >= 15)
+      ( ) Good
+      ( ) Poor
+
+    """
+}
+
+fn keys_of(findings: [Finding]) -> List<Text> {
+  findings.map(finding => finding.difference.topics()[0].key)
+}
+
+test "if it's too large to tell whether repeats are copies, what depends on that is undecided" {
+  paper = "{health_in_doubt()}question a: After\nshow if child is \"Poor\"\ntext\n"
+  online = child_or_adult + """
+    question adult: Health
+      show if age >= 15
+      ( ) Good
+      ( ) Poor
+    question child: Health
+      show if age < 15
+      ( ) Good
+      ( ) Poor
+    question a: After
+      show if child is "Poor"
+      text
+
+    """
+  expect compared(paper, online).is_empty()
+
+  findings = compared("{paper}question x: X\ntext", online, limit: 20)
+  expect keys_of(findings.filter(finding => finding.outcome is :shown(_))) == ["x"]
+  expect keys_of(findings.filter(finding => finding.outcome is :undecided)).has("after")
+}
+
+test "a difference that's real whether or not repeats are copies is shown" {
+  findings = compared(health_in_doubt("( ) Good\n( ) Fair\n( ) Poor"), health_in_doubt(), limit: 20)
+  expect shown(findings).keys() is [:missing_answer(:paper, _, :includes("fair"))]
+}
+
+test "repeats aren't in doubt if either version plainly asks somebody two of them" {
+  more = "question again: Health\n( ) Good\n"
+  once = "question h: Health\n( ) Good\n"
+  expect paired(health_in_doubt(), once, limit: 20).in_doubt.size == 1
+  expect paired(health_in_doubt() + more, once, limit: 20).in_doubt.is_empty()
+  expect paired(health_in_doubt(), once + more, limit: 20).in_doubt.is_empty()
+}
+
+test "repeats that pair in order are the same, even if they may be copies" {
+  form = "{marks()}question a: Specify\nshow if {has_pair(0)}\ntext\n"
+    + "question b: Specify\nshow if {has_pair(4)}\ntext"
+  expect paired(form, form, limit: 150).in_doubt.size == 1
+  expect compared(form, form, limit: 150).is_empty()
+}
+
+test "an answer that only the other version offers doesn't get anybody asked two copies" {
+  start = "question a: A\n( ) Yes\n( ) No\n"
+  paper = "{start}question b: B\nshow if a is not \"Yes\"\ntext\n"
+    + "question c: B\nshow if a is not \"No\"\ntext"
+  expect keys_of(compared(paper, "{start}( ) Maybe\nquestion b: B\ntext")) == ["a"]
 }

@@ -1,6 +1,6 @@
 // Decides which repeated wordings are copies of one question: those that neither version can ask
 // anybody twice. The others are paired in order.
-import ./audiences { Audience, known }
+import ./audiences { Audience }
 import ./diagrams { Group, Store }
 import ./forms { Form, Topic }
 import ./pairing { Questionnaire }
@@ -10,13 +10,14 @@ import ./spaces { Space }
 pub fn pair(take paper: Form, take online: Form, limit: Size) -> Questionnaire {
   on_paper = overlaps_in(paper, limit)
   on_screen = overlaps_in(online, limit)
-  var copied = Set<Topic>()
+  var copied = Set<Topic>(), in_doubt = Set<Topic>()
   for topic in on_paper.keys() + on_screen.keys() {
     overlaps: List<Overlap> = [on_paper.get(topic) else :nobody, on_screen.get(topic) else :nobody]
-    if overlaps.all(overlap => overlap == :nobody) { _ = copied.add(topic) }
+    if overlaps.has(:somebody) { continue }
+    _ = if overlaps.has(:too_large) { in_doubt.add(topic) } else { copied.add(topic) }
   }
 
-  Questionnaire(paper.with_copies_of(copied), online.with_copies_of(copied))
+  Questionnaire(paper.with_copies_of(copied), online.with_copies_of(copied), in_doubt)
 }
 
 // Who is asked a wording more than once.
@@ -51,12 +52,22 @@ fn repeats_in(form: Form) -> Map<Topic, List<Size>> {
 }
 
 fn overlap_of(edit store: Store, asked: [Audience]) -> Overlap {
-  var earlier: Group = :nobody
+  if asked.count(audience => audience != Group.nobody) <= 1 { return :nobody }
+
+  // After work that's too large, two of the rest can still show that somebody is asked twice.
+  var earlier: Group = :nobody, is_complete = true
   for audience in asked {
-    twice = store.attempt(task => task.both(earlier, known(audience))) else return :too_large
-    if twice != :nobody { return :somebody }
-    earlier = store.attempt(task => task.either(earlier, known(audience))) else return :too_large
+    group = audience else {
+      is_complete = false
+      continue
+    }
+
+    twice = store.attempt(task => task.both(earlier, group))
+    if twice is some(people) and people != :nobody { return :somebody }
+    joined = store.attempt(task => task.either(earlier, group))
+    if twice is none or joined is none { is_complete = false }
+    earlier = joined else group
   }
 
-  :nobody
+  if is_complete { :nobody } else { :too_large }
 }

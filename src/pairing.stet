@@ -21,7 +21,12 @@ pub fn Both.of(self, version: Version) -> read T {
   if version == :paper { @paper } else { @online }
 }
 
-pub type Questionnaire { pub readonly forms: Both<Form>, positions: Both<Map<Topic, List<Size>>> }
+pub type Questionnaire {
+  pub readonly forms: Both<Form>,
+  // The first topic of each wording whose repeats are paired in order, though they may be copies.
+  pub readonly in_doubt: Set<Topic>,
+  positions: Both<Map<Topic, List<Size>>>,
+}
   claim is_index(@positions.paper, @forms.paper), is_index(@positions.online, @forms.online)
 
 spec fn is_index(positions: Map<Topic, List<Size>>, form: Form) -> Bool {
@@ -40,9 +45,13 @@ pub spec fn are_copies(copies: [Size], form: Form, topic: Topic) -> Bool {
     }
 }
 
-pub fn Questionnaire.new(take paper: Form, take online: Form) -> Questionnaire {
+pub fn Questionnaire.new(
+  take paper: Form,
+  take online: Form,
+  take in_doubt: Set<Topic> = Set(),
+) -> Questionnaire {
   positions = Both { paper: positions_in(paper), online: positions_in(online) }
-  Questionnaire { forms: Both { paper, online }, positions }
+  Questionnaire { forms: Both { paper, online }, in_doubt, positions }
 }
 
 fn positions_in(form: Form) -> Map<Topic, List<Size>> {

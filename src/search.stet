@@ -1,6 +1,7 @@
 // Looks for a respondent who shows a given difference, among all possible respondents.
 import ./audiences { Audience, known }
 import ./diagrams { Group, Store, TooLarge }
+import ./doubts { Doubt }
 import ./examples { Difference, Example }
 import ./forms { Form, Test, Topic }
 import ./interviews { Respondent }
@@ -47,6 +48,7 @@ pub type Search {
   reaches: Both<List<Reach>>,
   // For each question with copies, the people whose answer neither version offers them.
   rejections: List<Obstacle>,
+  doubt: Doubt?,
 }
   claim every person: Respondent { @space.has(person) == @versions.is_respondent(person) }
 
@@ -65,7 +67,7 @@ pub fn Search.new(edit store: Store, versions: Questionnaire, take space: Space)
     rejections.push(rejection_by(edit store, copies))
   }
 
-  Search { versions, space, reaches, rejections }
+  Search { versions, space, reaches, rejections, doubt: Doubt.of(versions) }
 }
 
 fn rejection_by(edit store: Store, copies: [Reach]) -> Obstacle {
@@ -176,7 +178,9 @@ fn Search.find(self, edit store: Store, difference: Difference, through: Through
 
   briefest = @briefest(edit store, stops, group)
   example = Example.of(@versions, difference, @space.member(store, briefest))
-  :shown(example else panic("the diagrams agree with the interviews"))
+    else panic("the diagrams agree with the interviews")
+  if @doubt is some(doubt) and doubt.undermines(difference, example) { return :undecided }
+  :shown(example)
 }
 
 // The people whom the version asks any copy of the question.
