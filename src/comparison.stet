@@ -193,6 +193,7 @@ fn find_reordering(
     }
 
     for difference in reorderings(versions, moved, other) {
+      if repeats_a_move(versions, difference, earlier) { continue }
       outcome = search.examine(edit store, difference, max(spare, share))
       if outcome is :undecided { spare = min(spare, store.steps_left) }
       if outcome is :affects_nobody or earlier.any(finding => finding.difference == difference) {
@@ -205,6 +206,19 @@ fn find_reordering(
   }
 
   unsettled
+}
+
+// A question with copies counts as moved even if it's the other one that did. So its reordering is
+// left out if one of the two has been shown going the same way.
+fn repeats_a_move(versions: Questionnaire, difference: Difference, earlier: [Finding]) -> Bool {
+  claim if result { not are_harmless(earlier) }
+
+  :reordered(first, second) = difference else return false
+  (versions.has_copies(first) or versions.has_copies(second)) and earlier.any(finding => {
+    finding.outcome is :shown(_)
+      and finding.difference is :reordered(a, b)
+      and (a == first or b == second)
+  })
 }
 
 // With copies, a question can be on both sides of the other in each version.

@@ -611,3 +611,28 @@ test "an answer that only the other version offers doesn't get anybody asked two
     + "question c: B\nshow if a is not \"No\"\ntext"
   expect keys_of(compared(paper, "{start}( ) Maybe\nquestion b: B\ntext")) == ["a"]
 }
+
+// Has questions with these wordings for children, and then with those for adults.
+fn by_age(children: [Str], adults: [Str]) -> Text {
+  child_or_adult
+    + children.map(key => "question c{key}: {key}\nshow if age < 15\ntext\n").join("")
+    + adults.map(key => "question a{key}: {key}\nshow if age >= 15\ntext\n").join("")
+}
+
+test "a question that has moved past copies is one finding" {
+  paper = by_age(["a", "b", "c"], ["x", "a", "b", "c"])
+  expect shown(compared(paper, by_age(["a", "b", "c"], ["a", "b", "c", "x"]))).size == 1
+}
+
+test "so is a question with copies that has moved" {
+  paper = by_age(["a", "h"], ["b", "c", "h"])
+  others = by_age(["a"], ["b", "c"]).trim_prefix(child_or_adult)
+  expect shown(compared(paper, "{child_or_adult}question h: h\ntext\n{others}")).size == 1
+  expect shown(compared(paper, by_age(["a", "h"], ["h", "b", "c"]))).size == 1
+}
+
+test "two questions with copies can be in one order for children, and another for adults" {
+  paper = by_age(["a", "b"], ["b", "a"])
+  expect compared(paper, paper).is_empty()
+  expect keys_of(compared(paper, by_age(["a", "b"], ["a", "b"]))) == ["b"]
+}
