@@ -213,15 +213,31 @@ fn Report.example(edit self, versions: Questionnaire, difference: Difference, ex
       "   Example respondent:"
     }
   )
-  for topic, answer in example.answers {
-    @line("     {name_of(versions, topic)}: {answer_text(versions, topic, answer)}")
+  routes = example.routes(versions, difference)
+  for topic in in_order_asked(example.answers.keys(), versions.questions(:paper), routes.paper) {
+    @line("     {name_of(versions, topic)}: {answer_text(versions, topic, example.answers[topic])}")
   }
 
-  routes = example.routes(versions, difference)
   for version in Version.all {
     path = path_text(versions.questions(version), routes.of(version), difference.topics())
     @line("   {"{version.title} path:".pad_end(12)} {path}")
   }
+}
+
+// The topics come in the order of their first copies, and the route may have met later ones. Those
+// that it asks change places with each other, and the rest stay where they are.
+fn in_order_asked(take topics: List<Topic>, questions: [Question], route: Route) -> List<Topic> {
+  var positions = route.answered.keys()
+  if route.ending is :stuck_at(position) { positions.push(position) }
+
+  listed = Set.of(topics)
+  asked = Set.of(positions.map(at => questions[at].topic).filter(topic => listed.has(topic)))
+  var left = asked.keys().reversed()
+  for edit topic in topics {
+    if asked.has(topic) { topic = left.pop() else panic("each is listed once") }
+  }
+
+  topics
 }
 
 fn answer_text(versions: Questionnaire, topic: Topic, answer: Answer) -> Text {

@@ -117,6 +117,10 @@ fn expect_true_as_printed(plans: Both<Plan>, entry: Printed) {
   on_the_paths = trails.paper.items + trails.online.items
   for topic, _ in listed { expect on_the_paths.any(item => item.topic == topic) }
 
+  // The answers come in the order that paper asks for them.
+  leading = trails.paper.items.first_items(max(trails.paper.items.size - 1, 0))
+  expect leading.filter_map(item => listed.position(item.topic)).is_sorted()
+
   // The question that a path stops at needs no answer.
   answered = Version.all.flat_map(version => {
     Trail { items, is_finished, .. } = trails.of(version)
@@ -325,4 +329,22 @@ test "the same interviews are the same, however their questions are printed" (
   branching: Branching,
 ) {
   expect report_on(samples.versions_of(samples.branched_plans(branching))).text == same
+}
+
+test "answers are listed where the copy that's met is asked" {
+  health = "Health\n( ) Good\n( ) Poor\n"
+  start = "question age: Age\nnumber 0 to 120\nquestion child: {health}show if age < 15\n"
+    + "question work: Work\n( ) Yes\n( ) No\n"
+    + "question adult: {health}show if age >= 15 and work is \"Yes\"\n"
+  text = report_on(paired("{start}question x: X\nshow if adult is \"Poor\"\ntext", start)).text
+  expect read_back(text)[0].answers.map(answer => answer.1) == ["15", `"Yes"`, `"Poor"`]
+}
+
+test "a question with copies is named by all its labels, even if it has no pair" {
+  start = "question n: N\nnumber 1 to 3\n"
+  thrice = List.filled_by(3, n => "question {n}: Age\nshow if n = {n + 1}\ntext\n").join("")
+  text = report_on(paired(start + thrice, "{start}question age: Age\nnumber 0 to 9")).text
+  expect text.contains(`Only paper has "Age" (paper 0 or 1 or 2)` + "\n   Paper asks it always\n")
+  expect text.contains("   Paper 0 or 1 or 2 has the same wording, but takes free text\n")
+  expect text.ends_with("2 differences found.\n") and not text.contains("Check the pairing")
 }
