@@ -109,3 +109,29 @@ compare("swapped and reversed", in_order, sum(questions[::-1], start), 1, "Diffe
 places = set(random.Random(1).sample(range(120), 60))
 mixed = [(a if place in places else b).pop(0) for place in range(120)]
 compare("mixed", in_order, sum(mixed, start), 3, "Undecided: 0 differences found, ")
+
+
+def in_branches(branches, count, shared):
+    """Every branch has the same questions, which are printed for each or else once for all."""
+    lines = ["question branch: Branch", f"number 1 to {branches}"]
+    if shared:
+        return lines + [line for q in range(count) for line in yes_no(f"q{q}")]
+    for b in range(1, branches + 1):
+        for q in range(count):
+            lines += [f"question b{b}.{q}: About q{q}?", f"show if branch = {b}", "( ) Yes", "( ) No"]
+    return lines
+
+
+for branches, count in (2, 1000), (50, 100), (2000, 2):
+    name = f"{count} questions in {branches} branches"
+    paper = in_branches(branches, count, shared=False)
+    compare(f"{name}, and once", paper, in_branches(branches, count, shared=True), 0, "Same")
+    compare(f"{name}, but for a choice", paper + ["( ) Maybe"], paper, 1, "Different: 1 difference found.")
+
+# Nobody is asked both, but that's too large to work out.
+start = sum((yes_no(f"{side}{n}") for side in "ab" for n in range(40)), [])
+matched = " or ".join(f'a{n} is "Yes" and b{n} is "Yes"' for n in range(40))
+twice = ["question x: Health", f"show if {matched}", "text"]
+twice += ["question y: Health", "show if not x was asked", "text"]
+once = ["question x: Health", "text"]
+compare("perhaps copies", start + twice, start + once, 3, "Undecided: 0 differences found, ")
