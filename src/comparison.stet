@@ -3,7 +3,8 @@ import diff
 import ./diagrams { Store }
 import ./examples { Difference }
 import ./forms { Test, Topic }
-import ./interviews { Respondent }
+import ./interviews { Answer, Respondent }
+import ./meaning { accepts, satisfies }
 import ./pairing { Questionnaire, Version }
 import ./search { Outcome, Search }
 import ./spaces { Space }
@@ -117,19 +118,63 @@ fn missing_answers(versions: Questionnaire, only_in: Version, topic: Topic) -> L
   }
 
   var tests = Set<Test>()
-  for own in versions.copies(only_in, topic) {
-    offer = versions.questions(only_in)[own].offer
-    for theirs in versions.copies(only_in.other(), topic) {
-      tests.extend(offer.missing_from(versions.questions(only_in.other())[theirs].offer))
+  (own, theirs) = (versions.copies(only_in, topic), versions.copies(only_in.other(), topic))
+  for index, position in own {
+    invariant every i in 0..index {
+      every at in theirs { covers(tests, versions, only_in, own[i], at) }
+    }
+
+    offer = versions.questions(only_in)[position].offer
+    for count, counterpart in theirs {
+      invariant every i in 0..index {
+        every at in theirs { covers(tests, versions, only_in, own[i], at) }
+      }
+
+      invariant every j in 0..count { covers(tests, versions, only_in, position, theirs[j]) }
+
+      tests.extend(offer.missing_from(versions.questions(only_in.other())[counterpart].offer))
     }
   }
 
   tests.keys().map(test => Difference.missing_answer(only_in, topic, test))
 }
 
+// There's a test for each answer that one version offers at `own`, and the other lacks at `theirs`.
+spec fn covers(
+  tests: Set<Test>,
+  versions: Questionnaire,
+  only_in: Version,
+  own: Int,
+  theirs: Int,
+) -> Bool {
+  every answer: Answer {
+    if versions.questions(only_in).get(own) is some(offering)
+        and versions.questions(only_in.other()).get(theirs) is some(lacking)
+        and accepts(offering.offer, answer)
+        and not accepts(lacking.offer, answer) {
+      any test in tests {
+        satisfies(answer, test) and offering.offer.has_alone(test, lacking.offer)
+      }
+    }
+  }
+}
+
 fn paired_topics(versions: Questionnaire, version: Version) -> List<Topic> {
-  topics = Set.of(versions.questions(version).map(question => question.topic))
-  topics.keys().filter(topic => versions.has(version.other(), topic))
+  claim every topic: Topic {
+    if versions.has(:paper, topic) and versions.has(:online, topic) { result.has(topic) }
+  }
+
+  var topics = Set<Topic>()
+  questions = versions.questions(version)
+  for position, question in questions {
+    invariant every done in questions[..position] {
+      topics.has(done.topic) or not versions.has(version.other(), done.topic)
+    }
+
+    if versions.has(version.other(), question.topic) { _ = topics.add(question.topic) }
+  }
+
+  topics.keys()
 }
 
 // Returns a few topics without which the rest are in the same order in both versions. Those with
@@ -163,6 +208,12 @@ fn find_reordering(
   earlier: [Finding],
 ) -> Finding? {
   proved require search.fits(store)
+  proved require every topic: Topic {
+    if search.versions.has(:paper, topic) and search.versions.has(:online, topic) {
+      paired.has(topic)
+    }
+  }
+
   claim search.fits(store)
   claim if result is some(finding) {
     finding.outcome.is_true_of(search.versions, finding.difference)
@@ -192,7 +243,19 @@ fn find_reordering(
       every i in 0..index { is_in_place(versions, moved, paired[i]) }
     }
 
-    for difference in reorderings(versions, moved, other) {
+    possible = reorderings(versions, moved, other)
+    for count, difference in possible {
+      invariant search.fits(store)
+      invariant if unsettled is some(finding) {
+        finding.outcome is not :affects_nobody
+          and finding.outcome.is_true_of(versions, finding.difference)
+      }
+
+      invariant if unsettled is none and are_harmless(earlier) and are_true_of(earlier, versions) {
+        (every i in 0..index { is_in_place(versions, moved, paired[i]) })
+          and every i in 0..count { affects_nobody(versions, possible[i]) }
+      }
+
       if repeats_a_move(versions, difference, earlier) { continue }
       outcome = search.examine(edit store, difference, max(spare, share))
       if outcome is :undecided { spare = min(spare, store.steps_left) }
@@ -223,6 +286,10 @@ fn repeats_a_move(versions: Questionnaire, difference: Difference, earlier: [Fin
 
 // With copies, a question can be on both sides of the other in each version.
 fn reorderings(versions: Questionnaire, moved: Topic, other: Topic) -> List<Difference> {
+  claim if every difference in result { affects_nobody(versions, difference) } {
+    is_in_place(versions, moved, other)
+  }
+
   var possible = List<Difference>()
   if versions.is_reordered(moved, other) { possible.push(:reordered(moved, other)) }
   if versions.is_reordered(other, moved) { possible.push(:reordered(other, moved)) }

@@ -2,16 +2,25 @@
 // anybody twice. The others are paired in order.
 import ./audiences { Audience }
 import ./diagrams { Group, Store }
-import ./forms { Form, Topic }
+import ./forms { Form, Topic, has_distinct_topics }
+import ./interviews { Respondent }
+import ./meaning { is_asked, is_ready_for }
 import ./pairing { Questionnaire }
 import ./spaces { Space }
 
 // Takes the forms as they were read.
 pub fn pair(take paper: Form, take online: Form, limit: Size) -> Questionnaire {
+  proved require has_distinct_topics(paper.questions), has_distinct_topics(online.questions)
+  claim asks_one_copy(old paper, result.forms.paper), asks_one_copy(old online, result.forms.online)
+
   on_paper = overlaps_in(paper, limit)
   on_screen = overlaps_in(online, limit)
   var copied = Set<Topic>(), in_doubt = Set<Topic>()
   for topic in on_paper.keys() + on_screen.keys() {
+    invariant every each in copied {
+      (on_paper.get(each) else :nobody) == :nobody and (on_screen.get(each) else :nobody) == :nobody
+    }
+
     overlaps: List<Overlap> = [on_paper.get(topic) else :nobody, on_screen.get(topic) else :nobody]
     if overlaps.has(:somebody) { continue }
     _ = if overlaps.has(:too_large) { in_doubt.add(topic) } else { copied.add(topic) }
@@ -20,12 +29,42 @@ pub fn pair(take paper: Form, take online: Form, limit: Size) -> Questionnaire {
   Questionnaire(paper.with_copies_of(copied), online.with_copies_of(copied), in_doubt)
 }
 
+// The form, as it was read, asks nobody two questions that have the same topic once it's paired.
+spec fn asks_one_copy(form: Form, paired: Form) -> Bool {
+  every later, question in paired.questions {
+    every earlier in 0..later {
+      paired.questions[earlier].topic != question.topic or never_asks_both(form, earlier, later)
+    }
+  }
+}
+
+spec fn never_asks_both(form: Form, a: Int, b: Int) -> Bool {
+  every person: Respondent {
+    not (is_ready_for(form, person) and is_asked(form, person, a) and is_asked(form, person, b))
+  }
+}
+
+// Nobody is asked two questions with the topic's wording.
+spec fn asks_once(form: Form, topic: Topic) -> Bool {
+  every later, question in form.questions {
+    every earlier in 0..later {
+      if question.topic.first() == topic and form.questions[earlier].topic.first() == topic {
+        never_asks_both(form, earlier, later)
+      }
+    }
+  }
+}
+
 // Who is asked a wording more than once.
 type Overlap = nobody | somebody | too_large
 
 // Has the first topic of each wording that the form repeats. Only the form's own answers count,
 // since any other would stop the interview.
 fn overlaps_in(form: Form, limit: Size) -> Map<Topic, Overlap> {
+  claim every topic: Topic {
+    if (result.get(topic) else :nobody) == :nobody { asks_once(form, topic) }
+  }
+
   var overlaps = Map<Topic, Overlap>()
   repeats = repeats_in(form)
   if repeats.is_empty() { return overlaps }
@@ -34,8 +73,19 @@ fn overlaps_in(form: Form, limit: Size) -> Map<Topic, Overlap> {
   var store = space.store(limit)
   worked_out = audiences.work_out(edit store, space, form)
   for topic, positions in repeats {
+    invariant space.is_for(store), audiences.are_right(store, space, form, worked_out)
+    invariant every done, _ in repeats { _rest.has(done) or overlaps.has(done) }
+    invariant every done, overlap in overlaps { overlap != :nobody or asks_once(form, done) }
+
     size = store.size()
-    overlaps[topic] = overlap_of(edit store, positions.map(position => worked_out[position]))
+    asked = positions.map(position => worked_out[position])
+    prove every a in 0..positions.size {
+      every b in 0..positions.size {
+        if a != b and are_apart(store, asked) { never_asks_both(form, positions[a], positions[b]) }
+      }
+    }
+
+    overlaps[topic] = overlap_of(edit store, asked)
     store.shrink_to(size)
   }
 
@@ -43,8 +93,22 @@ fn overlaps_in(form: Form, limit: Size) -> Map<Topic, Overlap> {
 }
 
 fn repeats_in(form: Form) -> Map<Topic, List<Size>> {
+  claim every later, question in form.questions {
+    every earlier in 0..later {
+      if form.questions[earlier].topic.first() == question.topic.first() {
+        result.get(question.topic.first()) is some(positions)
+          and positions.has(earlier)
+          and positions.has(later)
+      }
+    }
+  }
+
   var repeats = Map<Topic, List<Size>>()
   for position, question in form.questions {
+    invariant every done in 0..position {
+      repeats.get(form.questions[done].topic.first()) is some(positions) and positions.has(done)
+    }
+
     repeats.get_or_insert(question.topic.first(), []).push(position)
   }
 
@@ -52,11 +116,27 @@ fn repeats_in(form: Form) -> Map<Topic, List<Size>> {
 }
 
 fn overlap_of(edit store: Store, asked: [Audience]) -> Overlap {
+  proved require every audience in asked {
+    if audience is some(group) { store.owns(group) }
+  }
+
+  claim store.preserves(old store)
+  claim if result == :nobody { are_apart(old store, asked) }
+
   if asked.count(audience => audience != Group.nobody) <= 1 { return :nobody }
 
   // After work that's too large, two of the rest can still show that somebody is asked twice.
   var earlier: Group = :nobody, is_complete = true
-  for audience in asked {
+  for index, audience in asked {
+    invariant store.preserves(old store), store.owns(earlier)
+    invariant if is_complete {
+      are_apart(old store, asked[..index]) and every done in asked[..index] {
+        done is some(group) and every point: [Int] {
+          if (old store).has(group, point) { store.has(earlier, point) }
+        }
+      }
+    }
+
     group = audience else {
       is_complete = false
       continue
@@ -70,4 +150,15 @@ fn overlap_of(edit store: Store, asked: [Audience]) -> Overlap {
   }
 
   if is_complete { :nobody } else { :too_large }
+}
+
+spec fn are_apart(store: Store, asked: [Audience]) -> Bool {
+  every later in 0..asked.size {
+    every earlier in 0..later {
+      every point: [Int] {
+        (asked[earlier] is some(a) and not store.has(a, point))
+          or asked[later] is some(b) and not store.has(b, point)
+      }
+    }
+  }
 }

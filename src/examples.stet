@@ -25,9 +25,7 @@ pub spec fn Difference.affects(self, versions: Questionnaire, person: Respondent
     :missing_answer(only_in, topic, test) => {
       versions.met(only_in, topic, person) is some(own)
         and satisfies(person.get(topic), test)
-        and (versions.always_offers_alone(only_in, own, topic, test)
-          or versions.met(only_in.other(), topic, person) is some(theirs)
-            and versions.offers_alone(only_in, own, theirs, test))
+        and versions.offers_alone_to(only_in, own, topic, test, person)
     }
     :reordered(first, second) => {
       versions.asks_in_order(:paper, first, second, person)
@@ -213,6 +211,15 @@ fn Example.shows(
   difference: Difference,
   routes: Both<Route>,
 ) -> Bool {
+  claim every person: Respondent {
+    if result
+        and routes.paper.is_taken_by(versions.forms.paper, person)
+        and routes.online.is_taken_by(versions.forms.online, person)
+        and every topic, answer in @answers { person.get(topic) == answer } {
+      difference.affects(versions, person)
+    }
+  }
+
   (version, topic) = difference.lead()
   (here, there) = (routes.of(version), routes.of(version.other()))
   lead = here.met(versions.copies(version, topic)) else return false
@@ -244,6 +251,12 @@ fn shows_order(
   first: Topic,
   second: Topic,
 ) -> Bool {
+  claim every person: Respondent {
+    if result and route.is_taken_by(versions.forms.of(version), person) {
+      versions.asks_in_order(version, first, second, person)
+    }
+  }
+
   route.met(versions.copies(version, first)) is some(earlier)
     and route.met(versions.copies(version, second)) is some(later)
     and route.answered.has(earlier)

@@ -24,6 +24,13 @@ pub fn Form.renumbered(self, occurrence: fn(Size, Topic) -> Int) -> Form {
 
 // Returns the form with each question that repeats one of these topics as a copy of it.
 pub fn Form.with_copies_of(self, topics: Set<Topic>) -> Form {
+  claim result.questions.size == @questions.size and every position, question in @questions {
+    identical(result.questions[position], Question {
+      ..question,
+      topic: question.topic.among_copies_of(topics),
+    })
+  }
+
   @renumbered((_, topic) => topic.among_copies_of(topics).occurrence)
 }
 
@@ -37,6 +44,17 @@ pub spec fn has_distinct_topics(questions: [Question]) -> Bool {
   every later in 0..questions.size {
     every earlier in 0..later { questions[earlier].topic != questions[later].topic }
   }
+}
+
+// These are the positions of all the form's questions on the topic, in order.
+pub spec fn are_copies(copies: [Size], form: Form, topic: Topic) -> Bool {
+  (every position in copies { form.questions.get(position)?.topic == topic })
+    and (every position, question in form.questions {
+      question.topic != topic or copies.has(position)
+    })
+    and every later in 0..copies.size {
+      every earlier in 0..later { copies[earlier] < copies[later] }
+    }
 }
 
 pub data Question {

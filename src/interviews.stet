@@ -1,7 +1,7 @@
 // Takes one respondent through a form, a question at a time.
 // It's kept plain, since the answers of the cleverer modules are checked against it.
-import ./forms { Condition, Form, Offer, Question, Test, Topic }
-import ./meaning { accepts, is_asked, is_met, satisfies, sent_to, skip_taken }
+import ./forms { Condition, Form, Offer, Question, Test, Topic, are_copies }
+import ./meaning { accepts, copy_met, is_asked, is_met, satisfies, sent_to, skip_taken }
 
 // A choice is given by its key. Free text has no Answer, since no rule can look inside it.
 pub type Answer = number(Int) | one_choice(Text) | many_choices(List<Text>)
@@ -27,6 +27,14 @@ pub fn Route.asks(self, position: Size) -> Bool {
 
 // Returns the first of a question's copies that the route goes through or ends at.
 pub fn Route.met(self, copies: [Size]) -> Size? {
+  claim if result is some(position) {
+    copies.has(position) and every form: Form, person: Respondent, topic: Topic {
+      if @is_taken_by(form, person) and are_copies(copies, form, topic) {
+        copy_met(form, person, topic, form.questions.size) == position
+      }
+    }
+  }
+
   copies.first_where(position => @asks(position) or @ending == :reaches(position))
 }
 

@@ -26,6 +26,8 @@ Options is cli.Cli { limit as "--limit STEPS", command as "COMMAND" }
 data Trouble { message: Text }
 
 fn read_form(file: cli.File) -> Form {
+  claim if succeeds { forms.has_distinct_topics(result.questions) }
+
   description = io.read_text(file.path()) catch e { fail Trouble { message: e.unquoted() } }
   reader.parse(description) catch mistake {
     fail Trouble { message: "{file.path()}:{mistake.line}: {mistake.message}" }

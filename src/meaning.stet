@@ -106,6 +106,14 @@ pub spec fn accepts(offer: Offer, answer: Answer?) -> Bool {
   }
 }
 
+// The person has an answer for each of the form's questions, out of those that it offers.
+pub spec fn is_ready_for(form: Form, person: Respondent) -> Bool {
+  every question in form.questions {
+    question.offer is :free_text
+      or person.has(question.topic) and accepts(question.offer, person.get(question.topic))
+  }
+}
+
 // Somebody who is sent to `to` is asked nothing on the way there.
 pub proof fn skip_passes_over(form: Form, person: Respondent, from: Int, to: Int) {
   claim if 0 <= from <= to <= sent_to(form, person, from) {

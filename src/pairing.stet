@@ -1,5 +1,5 @@
 // The two versions of a questionnaire, with their questions paired by topic.
-import ./forms { Form, Offer, Question, Span, Test, Topic }
+import ./forms { Form, Offer, Question, Span, Test, Topic, are_copies }
 import ./interviews { Answer, Respondent }
 import ./meaning { accepts, copy_met }
 
@@ -32,17 +32,6 @@ pub type Questionnaire {
 spec fn is_index(positions: Map<Topic, List<Size>>, form: Form) -> Bool {
   (every question in form.questions { positions.has(question.topic) })
     and every topic, copies in positions { copies.size > 0 and are_copies(copies, form, topic) }
-}
-
-// These are the positions of all the form's questions on the topic, in order.
-pub spec fn are_copies(copies: [Size], form: Form, topic: Topic) -> Bool {
-  (every position in copies { form.questions.get(position)?.topic == topic })
-    and (every position, question in form.questions {
-      question.topic != topic or copies.has(position)
-    })
-    and every later in 0..copies.size {
-      every earlier in 0..later { copies[earlier] < copies[later] }
-    }
 }
 
 pub fn Questionnaire.new(
@@ -96,12 +85,12 @@ pub fn Questionnaire.position(self, version: Version, topic: Topic) -> Size {
   @copies(version, topic).first() else panic("the version has a question on this topic")
 }
 
-// Returns every copy of the question in either version, paper's first.
-pub fn Questionnaire.all_copies(self, topic: Topic) -> List<read Question> {
-  var questions = List<read Question>()
-  for position in @copies(:paper, topic) { questions.push(@forms.paper.questions[position]) }
-  for position in @copies(:online, topic) { questions.push(@forms.online.questions[position]) }
-  questions
+pub fn Questionnaire.first_copy(self, version: Version, topic: Topic) -> read Question {
+  @questions(version)[@position(version, topic)]
+}
+
+fn Questionnaire.offers_on(self, version: Version, topic: Topic) -> List<Offer> {
+  @copies(version, topic).map(position => @questions(version)[position].offer)
 }
 
 // Returns whether the version's question at `own` offers these answers, and the other version's at
@@ -232,18 +221,35 @@ pub fn Questionnaire.offers(self) -> Map<Topic, Offer> {
 fn Questionnaire.joint_offer(self, topic: Topic) -> Offer {
   claim @is_joint_offer(topic, result)
 
-  questions = @all_copies(topic)
-  var offer = questions[0].offer
-  for question in questions[1..] { widen(edit offer, question.offer) }
+  offers = @offers_on(:paper, topic) + @offers_on(:online, topic)
+  var offer = offers[0]
+  for index in 1..offers.size {
+    invariant offer.kind() == topic.kind
+    invariant takes_in(offer, offers[..index])
+
+    widen(edit offer, offers[index])
+  }
+
   offer
+}
+
+// The joint offer has the lowest and highest of the offers' numbers, or all their choices.
+spec fn takes_in(joint: Offer, offers: [Offer]) -> Bool {
+  (every key: Text {
+    joint.has_choice(key) == any offer in offers { offer.has_choice(key) }
+  })
+    and if joint is :number(whole) {
+      (every offer in offers {
+        offer is :number(span) and whole.low <= span.low and span.high <= whole.high
+      })
+        and (any offer in offers { offer is :number(span) and span.low == whole.low })
+        and any offer in offers { offer is :number(span) and span.high == whole.high }
+    }
 }
 
 fn widen(edit offer: Offer, other: Offer) {
   proved require offer.kind() == other.kind()
-  claim offer.kind() == other.kind()
-  claim every answer: Answer {
-    accepts(offer, answer) == is_between([old offer, other], answer)
-  }
+  claim offer.kind() == other.kind(), takes_in(offer, [old offer, other])
 
   if offer is :number(a) and other is :number(b) {
     offer = :number(Span { low: min(a.low, b.low), high: max(a.high, b.high) })
@@ -282,6 +288,20 @@ pub spec fn Questionnaire.accepts(
     and accepts(@questions(version)[position].offer, person.get(topic))
 }
 
+// The other version lacks these answers in the copy that the person meets, or in all its copies.
+pub spec fn Questionnaire.offers_alone_to(
+  self,
+  version: Version,
+  own: Int,
+  topic: Topic,
+  answers: Test,
+  person: Respondent,
+) -> Bool {
+  @always_offers_alone(version, own, topic, answers)
+    or @met(version.other(), topic, person) is some(theirs)
+      and @offers_alone(version, own, theirs, answers)
+}
+
 pub spec fn Questionnaire.asks_in_order(
   self,
   version: Version,
@@ -318,10 +338,6 @@ pub spec fn Questionnaire.rejects(self, topic: Topic, person: Respondent) -> Boo
 
 pub spec fn Questionnaire.offer_between_them(self, topic: Topic, answer: Answer) -> Bool {
   is_between(@offers_on(:paper, topic) + @offers_on(:online, topic), answer)
-}
-
-spec fn Questionnaire.offers_on(self, version: Version, topic: Topic) -> [Offer] {
-  @copies(version, topic).map(position => @questions(version)[position].offer)
 }
 
 // This takes in any numbers that lie between the offers, and marks that are drawn from several.

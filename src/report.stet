@@ -155,7 +155,7 @@ fn test_text(versions: Questionnaire, topic: Topic, test: Test) -> Text {
 fn name_of(versions: Questionnaire, topic: Topic) -> Text {
   having = Version.all.filter(version => versions.has(version, topic))
   labels = having.map(version => "{version.name} {labels_of(versions, version, topic)}")
-  "{quote(versions.all_copies(topic)[0].wording)} ({labels.join(", ")})"
+  "{quote(versions.first_copy(having[0], topic).wording)} ({labels.join(", ")})"
 }
 
 fn labels_of(versions: Questionnaire, version: Version, topic: Topic) -> Text {
@@ -199,8 +199,7 @@ fn Report.doubt_about_pairing(edit self, versions: Questionnaire, topic: Topic) 
   online = versions.repeats(:online, topic)
   if on_paper == online or min(on_paper, online) == 0 { return }
 
-  fuller: Version = if on_paper > online { :paper } else { :online }
-  wording = versions.questions(fuller)[versions.position(fuller, topic)].wording
+  wording = versions.first_copy(if on_paper > online { :paper } else { :online }, topic).wording
   counts = "{on_paper.with_noun("question", "questions")} on paper and {online} online"
   @line("   Check the pairing: {quote(wording)} is {counts}")
 }
@@ -250,8 +249,11 @@ fn answer_text(versions: Questionnaire, topic: Topic, answer: Answer) -> Text {
 }
 
 fn choice_text(versions: Questionnaire, topic: Topic, key: Str) -> Text {
-  for question in versions.all_copies(topic) {
-    if question.offer.choices().get(key) is some(wording) { return quote(wording) }
+  for version in Version.all {
+    for position in versions.copies(version, topic) {
+      choices = versions.questions(version)[position].offer.choices()
+      if choices.get(key) is some(wording) { return quote(wording) }
+    }
   }
 
   panic("one of the versions offers each choice")

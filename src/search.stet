@@ -1,11 +1,13 @@
 // Looks for a respondent who shows a given difference, among all possible respondents.
+part proofs/search
+
 import ./audiences { Audience, known }
 import ./diagrams { Group, Store, TooLarge }
 import ./doubts { Doubt }
 import ./examples { Difference, Example }
-import ./forms { Form, Test, Topic }
+import ./forms { Form, Question, Test, Topic }
 import ./interviews { Respondent }
-import ./meaning { copy_met }
+import ./meaning { accepts, copy_met, is_asked }
 import ./pairing { Both, Questionnaire, Version }
 import ./spaces { Space }
 
@@ -60,45 +62,22 @@ pub fn Search.new(edit store: Store, versions: Questionnaire, take space: Space)
   paper = reaches_in(edit store, space, versions.forms.paper)
   online = reaches_in(edit store, space, versions.forms.online)
   reaches = Both { paper, online }
-  var rejections = List<Obstacle>()
+  var search = Search { versions, space, reaches, rejections: [], doubt: Doubt.of(versions) }
   for topic in versions.topics_with_copies() {
-    copies = versions.copies(:paper, topic).map(position => paper[position])
-      + versions.copies(:online, topic).map(position => online[position])
-    rejections.push(rejection_by(edit store, copies))
+    invariant search.fits(store), identical(search.versions, versions)
+
+    search.rejections.push(search.rejection(edit store, topic))
   }
 
-  Search { versions, space, reaches, rejections, doubt: Doubt.of(versions) }
+  search
 }
 
-fn rejection_by(edit store: Store, copies: [Reach]) -> Obstacle {
-  not_offered = store.attempt(task => task.any_of(copies.map(reach => known(reach.not_offered))))
-  if not_offered == Group.nobody { return Obstacle { audience: :nobody, not_offered } }
-
-  audience = store.attempt(task => {
-    var asked: Group = :nobody, accepted: Group = :nobody
-    for reach in copies {
-      offered = task.without(known(reach.meeting), known(reach.not_offered))
-      accepted = task.either(accepted, offered)
-      asked = task.either(asked, known(reach.meeting))
-    }
-
-    task.without(asked, accepted)
-  })
-
-  Obstacle { audience, not_offered }
-}
-
-// The audiences are right, as the store now stands.
+// The groups are right, as the store now stands.
 pub spec fn Search.fits(self, store: Store) -> Bool {
   @space.is_for(store)
     and are_right(store, @space, @versions.forms.paper, @reaches.paper)
     and are_right(store, @space, @versions.forms.online, @reaches.online)
-}
-
-spec fn are_right(store: Store, space: Space, form: Form, reaches: [Reach]) -> Bool {
-  every position, reach in reaches {
-    audiences.is_right(store, space, form, position, reach.audience)
-  }
+    and every each in @rejections { are_impossible(store, @space, @versions, each.audience) }
 }
 
 fn reaches_in(edit store: Store, space: Space, form: Form) -> List<Reach> {
@@ -110,20 +89,121 @@ fn reaches_in(edit store: Store, space: Space, form: Form) -> List<Reach> {
   for position, audience in worked_out {
     invariant store.preserves(old store), audiences.are_right(store, space, form, worked_out)
     invariant reaches.size == position, are_right(store, space, form, reaches)
-
-    question = form.questions[position]
-    var meeting = audience, so_far = audience
-    if latest_copies.put(question.topic, position) is some(previous) {
-      earlier = reaches[previous].so_far
-      meeting = store.attempt(task => task.without(known(audience), known(earlier)))
-      so_far = store.attempt(task => task.either(known(audience), known(earlier)))
+    invariant every topic, latest in latest_copies {
+      latest < position and form.questions[latest].topic == topic
     }
 
-    not_offered = store.attempt(task => space.not_offered(edit task, question))
-    reaches.push(Reach { audience, meeting, so_far, not_offered })
+    invariant every done in 0..position {
+      latest_copies.get(form.questions[done].topic) is some(latest) and done <= latest
+    }
+
+    previous = latest_copies.put(form.questions[position].topic, position)
+    earlier: Group? = if previous is some(at) { reaches[at].so_far } else { :nobody }
+    reaches.push(reach_of(edit store, space, form, position, audience, earlier))
   }
 
   reaches
+}
+
+// `earlier` is the people who have already met a copy of the question.
+fn reach_of(
+  edit store: Store,
+  space: Space,
+  form: Form,
+  position: Size,
+  audience: Audience,
+  earlier: Group?,
+) -> Reach {
+  proved require space.is_for(store), position < form.questions.size
+  proved require audiences.is_right(store, space, form, position, audience)
+  proved require have_met(store, space, form, form.questions[position].topic, position, earlier)
+  claim store.preserves(old store), result.is_right(store, space, form, position)
+
+  spec topic = form.questions[position].topic
+  prove every person: Respondent {
+    met = copy_met(form, person, topic, form.questions.size)
+    if is_asked(form, person, position) {
+      met is some(at) and at <= position
+    } else {
+      met != position
+    }
+  }
+
+  meeting = store.attempt(task => task.without(known(audience), known(earlier)))
+  prove store.preserves(old store), meet(store, space, form, topic, position, meeting)
+  so_far = store.attempt(task => task.either(known(audience), known(earlier)))
+  prove store.preserves(old store), meet(store, space, form, topic, position, meeting)
+  prove have_met(store, space, form, topic, position + 1, so_far)
+  not_offered = store.attempt(task => space.not_offered(edit task, form.questions[position]))
+  Reach { audience, meeting, so_far, not_offered }
+}
+
+// Finds who is asked a question with copies, but is offered their answer by neither version.
+fn Search.rejection(self, edit store: Store, topic: Topic) -> Obstacle {
+  proved require @fits(store), @versions.has_copies(topic)
+  claim store.preserves(old store), are_impossible(store, @space, @versions, result.audience)
+
+  not_offered = store.attempt(task => @not_always_offered(edit task, topic))
+  if not_offered == Group.nobody { return Obstacle { audience: :nobody, not_offered } }
+  Obstacle { audience: store.attempt(task => @rejected(edit task, topic)), not_offered }
+}
+
+fn Search.not_always_offered(self, edit store: Store, topic: Topic) -> Group {
+  claim store.preserves(old store)
+
+  var found: Group = :nobody
+  for version in Version.all {
+    for position in @versions.copies(version, topic) {
+      found = store.either(found, known(@reaches.of(version)[position].not_offered))
+    }
+  }
+
+  found
+}
+
+fn Search.rejected(self, edit store: Store, topic: Topic) -> Group {
+  proved require @fits(store), @versions.has_copies(topic)
+  claim store.preserves(old store)
+  claim if succeeds { are_impossible(store, @space, @versions, result) }
+
+  on_paper = @accepted(edit store, :paper, topic)
+  online = @accepted(edit store, :online, topic)
+  accepted = store.either(on_paper, online)
+  asked = store.either(known(@audience(:paper, topic)), known(@audience(:online, topic)))
+  store.without(asked, accepted)
+}
+
+// Returns the people who meet a copy of the question that offers their answer.
+fn Search.accepted(self, edit store: Store, version: Version, topic: Topic) -> Group {
+  proved require @fits(store)
+  claim store.preserves(old store)
+  claim if succeeds {
+    store.owns(result) and every person: Respondent {
+      if @space.has(person) and @versions.accepts(version, topic, person) {
+        @space.is_in(store, result, person)
+      }
+    }
+  }
+
+  var found: Group = :nobody
+  copies = @versions.copies(version, topic)
+  for index, position in copies {
+    invariant store.preserves(old store), store.owns(found)
+    invariant every person: Respondent {
+      if @space.has(person)
+          and @versions.accepts(version, topic, person)
+          and @versions.met(version, topic, person) is some(met)
+          and copies[..index].has(met) {
+        @space.is_in(store, found, person)
+      }
+    }
+
+    reach = @reaches.of(version)[position]
+    offered = store.without(known(reach.meeting), known(reach.not_offered))
+    found = store.either(found, offered)
+  }
+
+  found
 }
 
 // Leaves the store's groups as they were. Each search for an example can take that many steps.
@@ -185,7 +265,18 @@ fn Search.find(self, edit store: Store, difference: Difference, through: Through
 
 // The people whom the version asks any copy of the question.
 fn Search.audience(self, version: Version, topic: Topic) -> Audience {
-  last = @versions.copies(version, topic).last() else return :nobody
+  @asked_before(version, topic, @versions.questions(version).size)
+}
+
+fn Search.asked_before(self, version: Version, topic: Topic, end: Size) -> Group? {
+  claim every store: Store {
+    if @fits(store) {
+      have_met(store, @space, @versions.forms.of(version), topic, end, result)
+    }
+  }
+
+  copies = @versions.copies(version, topic)
+  last = copies[..copies.partition_point(position => position < end)].last() else return :nobody
   @reaches.of(version)[last].so_far
 }
 
@@ -252,18 +343,82 @@ fn Search.offered_alone(
   topic: Topic,
   answers: Test,
 ) -> Group {
-  counterparts = @versions.copies(only_in.other(), topic)
+  proved require @fits(store)
+  claim store.preserves(old store)
+  claim if succeeds {
+    store.owns(result) and every person: Respondent {
+      if @space.has(person) {
+        @space.is_in(store, result, person)
+          == (@versions.met(only_in, topic, person) is some(own)
+            and @versions.offers_alone_to(only_in, own, topic, answers, person))
+      }
+    }
+  }
+
   var found: Group = :nobody
-  for own in @versions.copies(only_in, topic) {
-    var lacking: Group = :everybody
-    if not @versions.always_offers_alone(only_in, own, topic, answers) {
-      positions =
-        counterparts.filter(theirs => @versions.offers_alone(only_in, own, theirs, answers))
-      lacking = store.any_of(positions.map(theirs => @meeting(only_in.other(), theirs)))
+  copies = @versions.copies(only_in, topic)
+  for index, own in copies {
+    invariant store.preserves(old store), store.owns(found)
+    invariant every person: Respondent {
+      if @space.has(person) {
+        @space.is_in(store, found, person)
+          == (@versions.met(only_in, topic, person) is some(met)
+            and copies[..index].has(met)
+            and @versions.offers_alone_to(only_in, met, topic, answers, person))
+      }
     }
 
+    lacking = @lacking(edit store, only_in, own, topic, answers)
     offered = store.both(@meeting(only_in, own), lacking)
     found = store.either(found, offered)
+  }
+
+  found
+}
+
+// Returns the people to whom the other version doesn't offer these answers, if the copy at `own`
+// does.
+fn Search.lacking(
+  self,
+  edit store: Store,
+  only_in: Version,
+  own: Size,
+  topic: Topic,
+  answers: Test,
+) -> Group {
+  proved require @fits(store)
+  claim store.preserves(old store)
+  claim if succeeds {
+    store.owns(result) and every person: Respondent {
+      if @space.has(person) {
+        @space.is_in(store, result, person)
+          == @versions.offers_alone_to(only_in, own, topic, answers, person)
+      }
+    }
+  }
+
+  if @versions.always_offers_alone(only_in, own, topic, answers) { return :everybody }
+
+  // If each copy has a choice of its own, this saves trying every pair of copies for each.
+  offer = @versions.questions(only_in)[own].offer
+  if answers is :includes(key) and not offer.has_choice(key) { return :nobody }
+
+  var found: Group = :nobody
+  copies = @versions.copies(only_in.other(), topic)
+  for index, theirs in copies {
+    invariant store.preserves(old store), store.owns(found)
+    invariant every person: Respondent {
+      if @space.has(person) {
+        @space.is_in(store, found, person)
+          == (@versions.met(only_in.other(), topic, person) is some(met)
+            and copies[..index].has(met)
+            and @versions.offers_alone(only_in, own, met, answers))
+      }
+    }
+
+    if @versions.offers_alone(only_in, own, theirs, answers) {
+      found = store.either(found, @meeting(only_in.other(), theirs))
+    }
   }
 
   found
@@ -278,12 +433,62 @@ fn Search.asked_in_order(
   second: Topic,
   group: Group,
 ) -> Group {
-  firsts = @versions.copies(version, first)
+  proved require @fits(store), store.owns(group)
+  claim store.preserves(old store)
+  claim if succeeds {
+    store.owns(result) and every person: Respondent {
+      if @space.has(person) {
+        @space.is_in(store, result, person)
+          == (@space.is_in(old store, group, person)
+            and @versions.asks_in_order(version, first, second, person))
+      }
+    }
+  }
+
   var found: Group = :nobody
-  for later in @versions.copies(version, second) {
-    earlier = firsts[..firsts.partition_point(position => position < later)].last() else continue
+  copies = @versions.copies(version, second)
+  for index, later in copies {
+    invariant store.preserves(old store), store.owns(found)
+    invariant every person: Respondent {
+      if @space.has(person) {
+        @space.is_in(store, found, person)
+          == (@space.is_in(old store, group, person)
+            and @versions.asks_in_order(version, first, second, person)
+            and @versions.met(version, second, person) is some(met)
+            and copies[..index].has(met))
+      }
+    }
+
+    earlier = known(@asked_before(version, first, later))
+    prove every person: Respondent {
+      if @space.has(person) and @versions.met(version, second, person) == later {
+        @space.is_in(store, earlier, person)
+          == @versions.asks_in_order(version, first, second, person)
+      }
+    }
+
+    if earlier == :nobody { continue }
     meeting = store.both(@meeting(version, later), group)
-    in_order = store.both(known(@reaches.of(version)[earlier].so_far), meeting)
+    prove store.preserves(old store),
+      every person: Respondent {
+        if @space.has(person) {
+          @space.is_in(store, meeting, person)
+            == (@space.is_in(old store, group, person)
+              and @versions.met(version, second, person) == later)
+        }
+      }
+
+    in_order = store.both(earlier, meeting)
+    prove store.preserves(old store),
+      every person: Respondent {
+        if @space.has(person) {
+          @space.is_in(store, in_order, person)
+            == (@space.is_in(old store, group, person)
+              and @versions.asks_in_order(version, first, second, person)
+              and @versions.met(version, second, person) == later)
+        }
+      }
+
     found = store.either(found, in_order)
   }
 
@@ -411,10 +616,24 @@ fn Search.before(self, stops: Both<Size>, version: Version) -> List<Obstacle> {
 // those who aren't asked. It only tracks the questions for which that leaves nobody.
 fn some_unstuck(edit store: Store, group: Group, questions: [Obstacle]) -> Group {
   claim store.preserves(old store)
+  claim if succeeds and result == :nobody and are_owned(old store, group, questions) {
+    every point: [Int] {
+      if (old store).has(group, point) { is_asked_any(old store, questions, point) }
+    }
+  }
 
   var possible = group
   var untracked = questions.filter(question => question.not_offered != Group.nobody)
   while possible != :nobody {
+    invariant store.preserves(old store), every question in untracked { questions.has(question) }
+    invariant if are_owned(old store, group, questions) {
+      store.owns(possible) and every point: [Int] {
+        if (old store).has(group, point) {
+          store.has(possible, point) or is_asked_any(old store, questions, point)
+        }
+      }
+    }
+
     var narrowed = possible, blocking: Size? = none
     for index, question in reverse untracked {
       offered = store.without(narrowed, known(question.not_offered))

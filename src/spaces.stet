@@ -7,7 +7,7 @@ part proofs/spaces
 import ./diagrams { Group, Store }
 import ./forms { Form, Offer, Question, Span, Test, Topic }
 import ./interviews { Answer, Respondent }
-import ./meaning { accepts, satisfies }
+import ./meaning { accepts, is_ready_for, satisfies }
 
 pub type Space { slots: Map<Topic, Slot>, pub readonly variables: List<Variable> }
   claim is_laid_out(@slots, @variables)
@@ -58,6 +58,10 @@ pub fn Space.new(offers: Map<Topic, Offer>) -> Space {
 }
 
 pub fn Space.of_form(form: Form) -> Space {
+  claim every person: Respondent {
+    if is_ready_for(form, person) { result.has(person) }
+  }
+
   Space(Map.of(form.questions, question => (question.topic, question.offer)))
 }
 
@@ -117,6 +121,15 @@ pub fn Space.not_offered(self, edit store: Store, question: Question) -> Group {
 
   var missing = List<Group>()
   for key, _ in @slots[question.topic].offer.choices() {
+    invariant store.preserves(old store)
+    invariant every group in missing {
+      store.owns(group) and every person: Respondent {
+        if @has(person) and @is_in(store, group, person) {
+          not accepts(question.offer, person.get(question.topic))
+        }
+      }
+    }
+
     if not question.offer.has_choice(key) {
       missing.push(@passing(edit store, question.topic, :includes(key)))
     }

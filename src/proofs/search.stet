@@ -1,0 +1,83 @@
+// What the groups that a Search keeps stand for. One that's unknown says nothing.
+part of search
+
+// The people who meet a copy of the question before the position `end`.
+spec fn have_met(
+  store: Store,
+  space: Space,
+  form: Form,
+  topic: Topic,
+  end: Int,
+  people: Group?,
+) -> Bool {
+  group = people else return true
+  store.owns(group) and every person: Respondent {
+    if space.has(person) {
+      space.is_in(store, group, person)
+        == (copy_met(form, person, topic, form.questions.size) is some(met) and met < end)
+    }
+  }
+}
+
+// The people who meet the copy at this position.
+spec fn meet(
+  store: Store,
+  space: Space,
+  form: Form,
+  topic: Topic,
+  position: Int,
+  people: Group?,
+) -> Bool {
+  group = people else return true
+  store.owns(group) and every person: Respondent {
+    if space.has(person) {
+      space.is_in(store, group, person)
+        == (copy_met(form, person, topic, form.questions.size) == position)
+    }
+  }
+}
+
+// The question offers none of these people's answers.
+spec fn are_not_offered(store: Store, space: Space, question: Question, people: Group?) -> Bool {
+  group = people else return true
+  store.owns(group) and every person: Respondent {
+    if space.has(person) and space.is_in(store, group, person) {
+      not accepts(question.offer, person.get(question.topic))
+    }
+  }
+}
+
+spec fn Reach.is_right(self, store: Store, space: Space, form: Form, position: Int) -> Bool {
+  form.questions.get(position) is some(question)
+    and meet(store, space, form, question.topic, position, @meeting)
+    and have_met(store, space, form, question.topic, position + 1, @so_far)
+    and are_not_offered(store, space, question, @not_offered)
+}
+
+spec fn are_right(store: Store, space: Space, form: Form, reaches: [Reach]) -> Bool {
+  every position, reach in reaches { reach.is_right(store, space, form, position) }
+}
+
+spec fn are_impossible(
+  store: Store,
+  space: Space,
+  versions: Questionnaire,
+  people: Group?,
+) -> Bool {
+  group = people else return true
+  store.owns(group) and every person: Respondent {
+    if space.has(person) and space.is_in(store, group, person) { not versions.is_possible(person) }
+  }
+}
+
+spec fn are_owned(store: Store, group: Group, questions: [Obstacle]) -> Bool {
+  store.owns(group) and every question in questions {
+    if question.audience is some(audience) { store.owns(audience) }
+  }
+}
+
+spec fn is_asked_any(store: Store, questions: [Obstacle], point: [Int]) -> Bool {
+  any question in questions {
+    question.audience is some(audience) and store.has(audience, point)
+  }
+}
