@@ -57,6 +57,11 @@ pub fn compare(versions: Questionnaire, limit: Size) -> List<Finding> {
     }
   }
 
+  // If two questions are out of order, one of them is among those that have moved.
+  prove if are_harmless(findings) {
+    every first: Topic, second: Topic { affects_nobody(versions, :reordered(first, second)) }
+  }
+
   findings
 }
 
@@ -120,10 +125,6 @@ fn missing_answers(versions: Questionnaire, only_in: Version, topic: Topic) -> L
   var tests = Set<Test>()
   (own, theirs) = (versions.copies(only_in, topic), versions.copies(only_in.other(), topic))
   for index, position in own {
-    invariant every i in 0..index {
-      every at in theirs { covers(tests, versions, only_in, own[i], at) }
-    }
-
     offer = versions.questions(only_in)[position].offer
     for count, counterpart in theirs {
       invariant every i in 0..index {
