@@ -348,3 +348,21 @@ test "a question with copies is named by all its labels, even if it has no pair"
   expect text.contains("   Paper 0 or 1 or 2 has the same wording, but takes free text\n")
   expect text.ends_with("2 differences found.\n") and not text.contains("Check the pairing")
 }
+
+test "who is said to be asked a question is everybody who is asked a copy" (branching: Branching) {
+  plans = samples.branched_plans(branching)
+  explainer = Explainer(samples.versions_of(plans).forms.paper, 100_000)
+  start = "{plans.paper.description}question x: X\ntext\nshow if "
+  for position, item in plans.paper.items {
+    said: Text = match explainer.explain(position) {
+      :everybody => "home0 was asked"
+      :nobody => "not home0 was asked"
+      :alternatives(conditions) => conditions.join(" or ")
+      :depends_on(_) => continue
+      :undecided => panic("the form is small")
+    }
+
+    asked = plans.paper.copies(item.topic).map(each => "{each.label} was asked").join(" or ")
+    expect report_on(paired(start + said, start + asked)).text == same
+  }
+}
