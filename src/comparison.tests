@@ -6,7 +6,7 @@ import ./interviews { Answer }
 import ./model { Plan, met_by }
 import ./pairing { Both }
 import ./reader
-import ./samples { Branching, Edit, Sketch, Small }
+import ./samples { Branching, Edit, Jump, Sketch, Small }
 
 fn met_by_anybody(plans: Both<Plan>) -> Set<Difference> {
   Set.of(
@@ -96,7 +96,10 @@ test "a low limit leaves things undecided, but never wrong" (
   edits: List<Edit>,
   limit: Small,
 ) {
-  plans = samples.plans_of(sketches, edits)
+  expect_nothing_wrong(samples.plans_of(sketches, edits), limit)
+}
+
+fn expect_nothing_wrong(plans: Both<Plan>, limit: Size) {
   versions = samples.versions_of(plans)
   findings = compare(versions, limit)
   met = met_by_anybody(plans)
@@ -635,4 +638,33 @@ test "two questions with copies can be in one order for children, and another fo
   paper = by_age(["a", "b"], ["b", "a"])
   expect compared(paper, paper).is_empty()
   expect keys_of(compared(paper, by_age(["a", "b"], ["a", "b"]))) == ["b"]
+}
+
+test "a move that's hidden for one question, and too large for another, is called too large" {
+  gate = "{child_or_adult}question gate: Gate\n( ) Yes\n"
+  moved = "question moved: Moved\ntext\n"
+  others = "question stuck: Stuck\nshow if gate is not \"Yes\"\ntext\n"
+    + "question hard: Hard\nshow if {odd_ages()}\ntext\n"
+  findings = compared("{gate}( ) No\n{moved}{others}", gate + others + moved, limit: 20)
+  expect findings.any(
+    finding => finding.difference is :reordered(..) and finding.outcome is :undecided
+  )
+}
+
+test "so is one that's hidden for a copy which only somebody who is stuck could meet" {
+  plans = samples.plans_of(
+    [
+      Sketch { subject: :home, offer: 1 },
+      Sketch {
+        subject: :travel,
+        offer: 1,
+        shown_if: :test(0, 0, 0),
+        jumps: [Jump { distance: 1, rule: none }],
+      },
+      Sketch { subject: :name, shown_if: :opposite(:test(0, 0, 1)), notes: 6 },
+      Sketch { subject: :age, jumps: [Jump { distance: 4, rule: :test(1, 2, 9) }], notes: 5 },
+    ],
+    [:insert(0, Sketch { subject: :home, jumps: [Jump { distance: 3, rule: none }], notes: 5 })],
+  )
+  expect_nothing_wrong(plans, limit: 6)
 }
