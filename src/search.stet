@@ -145,7 +145,13 @@ fn Search.rejection(self, edit store: Store, topic: Topic) -> Obstacle {
 
   not_offered = store.attempt(task => @not_always_offered(edit task, topic))
   if not_offered == Group.nobody { return Obstacle { audience: :nobody, not_offered } }
-  Obstacle { audience: store.attempt(task => @rejected(edit task, topic)), not_offered }
+
+  // These steps only make the proof quicker.
+  prove store.preserves(old store), @fits(store)
+  spec before = store
+  audience = store.attempt(task => @rejected(edit task, topic))
+  prove store.preserves(before)
+  Obstacle { audience, not_offered }
 }
 
 fn Search.not_always_offered(self, edit store: Store, topic: Topic) -> Group {
