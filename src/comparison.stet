@@ -200,7 +200,7 @@ fn moved_topics(versions: Questionnaire) -> List<Topic> {
 }
 
 // A question that has moved past fifty others is one mistake, so this returns just one finding for
-// it: the first that has an example, or else one that's undecided.
+// it: the first that has an example, or else one that's too large, or else one that's hidden.
 fn find_reordering(
   edit store: Store,
   search: Search,
@@ -265,7 +265,9 @@ fn find_reordering(
       }
 
       if outcome is :shown(_) { return Finding { difference, outcome } }
-      if unsettled is none { unsettled = Finding { difference, outcome } }
+      if unsettled is none or unsettled?.outcome is some(:hidden) and outcome is :undecided {
+        unsettled = Finding { difference, outcome }
+      }
     }
   }
 
