@@ -1,20 +1,29 @@
 # Notes
 
 ## Open questions about the spec
-- **Should other ways of printing a skip at a choice be refused too?** Only `skip to` that's followed
-  directly by `end` or a label is. "No → Go to 3" and "No → Skip to question 3" are still read as
-  wording, and send nobody.
+- **Should a choice be marked if its namesake was declared to be something else?** After just
+  `choice "Yes" = "No"`, paper's "No" has no partner. It's reported as a choice that only paper offers,
+  as retyping would give, and its example stops online, though online prints a "No" of its own.
+- **May declared copies be "Same" if it's too large to tell whether anybody is asked two?** They're
+  paired in order, like any repeats in doubt, so they are if that finds no difference. A higher
+  `--limit` could then refuse the line.
 
 ## Rules that must always hold
-1. An example respondent really takes the two paths shown, and those show the difference reported.
+1. An example respondent really takes the two paths shown, through each form as it's written and in its
+   own wordings, and those show the difference reported.
 2. A path depends only on answers to questions that were already asked.
 3. Conditions that admit the same people are never reported as different, however they're written.
 4. The versions are only called the same if everybody gets the same questions, in the same order,
-   with the same answers to choose from, whichever copies of a question they meet.
+   with the same answers to choose from, whichever copies of a question they meet. What's declared
+   counts as the same, but declaring never hides a difference of path.
 5. A comparison too large to finish is marked undecided. It's never called the same or different,
    and it doesn't hide what can be decided.
 6. If nobody can be asked any wording twice, and everybody gets the same wordings in the same order
    with the same choices, no difference is reported, however many times each version prints them.
+7. One-to-one declarations give just the differences that would come of retyping each declared pair
+   with one wording that nothing else has.
+8. An answer that the other version lacks altogether is looked for even where that version skips the
+   question.
 
 ## Other rules
 - Any of Unicode's line breaks ends a line of a description, and any of its spaces can indent one.
@@ -39,8 +48,9 @@
   the same way.
 - Whether a version can ask somebody two copies goes by the answers that it offers itself.
 - Nobody is taken to give an answer that neither version offers in the copy that they meet.
-- Somebody who meets no copy in the other version only shows a missing answer if all its copies lack it.
 - Missing numbers are given for each pair of copies that somebody meets, so two spans can overlap.
+- Somebody for whom the other version skips the question shows the choices, and the longest spans of
+  numbers, that all its copies lack.
 - A copy that's asked of nobody isn't listed as harmless, unless that goes for all the version's copies.
 - Three or more labels are all joined by `or`.
 - If it's too large to tell whether repeats are copies, they're paired in order. A difference is then
@@ -53,3 +63,12 @@
   the limit.
 - Once about 16 pieces of work have each come near the limit, memory is full. Who is asked each
   remaining question then gets only 100 steps. Looking for an example still gets the whole limit.
+- `paper only` and `online only` take one label each, and don't part a `choice` from its `question`.
+- A question that the pairs file names gets no pointer to a namesake with another kind of answer.
+- Declared copies with different wordings are named by the first on paper.
+- For `everywhere`, a choice is offered, or has a partner, if it does in any of the question's copies.
+- An `everywhere` line is refused if it names a choice twice on one side, or has an empty wording.
+- If it's too large to tell whether repeats are copies, and that would change where an `everywhere`
+  line applies, the differences that involve them are undecided.
+- A broad choice that's missing is reported once for each part, and one that's marked is printed with
+  each part that's marked.
