@@ -122,6 +122,53 @@ fn missing_answers(versions: Questionnaire, only_in: Version, topic: Topic) -> L
     }
   }
 
+  // An answer that the other version lacks altogether is looked for even if it skips the question.
+  claim every person: Respondent {
+    if versions.accepts(only_in, topic, person)
+        and versions.has(only_in.other(), topic)
+        and person.get(topic) is some(answer)
+        and versions.lacks_altogether(only_in.other(), topic, answer) {
+      any difference in result { difference.affects(versions, person) }
+    }
+  }
+
+  between = missing_between_copies(versions, only_in, topic)
+  prove every person: Respondent, key: Text {
+    if versions.accepts(only_in, topic, person)
+        and versions.has(only_in.other(), topic)
+        and satisfies(person.get(topic), :includes(key))
+        and versions.lacks_choice(only_in.other(), topic, key) {
+      any difference in between { difference.affects(versions, person) }
+    }
+  }
+
+  Set.of(between + missing_from_all_copies(versions, only_in, topic)).keys()
+}
+
+fn missing_between_copies(
+  versions: Questionnaire,
+  only_in: Version,
+  topic: Topic,
+) -> List<Difference> {
+  claim every person: Respondent {
+    if versions.accepts(only_in, topic, person)
+        and versions.asks(only_in.other(), topic, person)
+        and not versions.accepts(only_in.other(), topic, person) {
+      any difference in result { difference.affects(versions, person) }
+    }
+  }
+
+  claim every own in versions.copies(only_in, topic) {
+    every key: Text {
+      if versions.questions(only_in)[own].offer.has_choice(key)
+          and versions.has(only_in.other(), topic)
+          and versions.lacks_choice(only_in.other(), topic, key) {
+        result.has(:missing_answer(only_in, topic, :includes(key)))
+          and versions.always_offers_alone(only_in, own, topic, :includes(key))
+      }
+    }
+  }
+
   var tests = Set<Test>()
   (own, theirs) = (versions.copies(only_in, topic), versions.copies(only_in.other(), topic))
   for index, position in own {
@@ -140,6 +187,34 @@ fn missing_answers(versions: Questionnaire, only_in: Version, topic: Topic) -> L
   tests.keys().map(test => Difference.missing_answer(only_in, topic, test))
 }
 
+// A choice that all the copies lack is missing from each, but a span of numbers may be narrower
+// than what any one of them lacks.
+fn missing_from_all_copies(
+  versions: Questionnaire,
+  only_in: Version,
+  topic: Topic,
+) -> List<Difference> {
+  claim every person: Respondent {
+    if versions.accepts(only_in, topic, person)
+        and not versions.asks(only_in.other(), topic, person)
+        and person.get(topic) is some(answer)
+        and answer is :number(_)
+        and versions.lacks_altogether(only_in.other(), topic, answer) {
+      any difference in result { difference.affects(versions, person) }
+    }
+  }
+
+  var tests = List<Test>()
+  copies = versions.copies(only_in, topic)
+  for index, own in copies {
+    invariant every i in 0..index { versions.are_gaps_among(tests, only_in, copies[i], topic) }
+
+    tests.append(versions.gaps(only_in, own, topic))
+  }
+
+  tests.map(test => Difference.missing_answer(only_in, topic, test))
+}
+
 // There's a test for each answer that one version offers at `own`, and the other lacks at `theirs`.
 spec fn covers(
   tests: Set<Test>,
@@ -148,16 +223,20 @@ spec fn covers(
   own: Int,
   theirs: Int,
 ) -> Bool {
-  every answer: Answer {
-    if versions.questions(only_in).get(own) is some(offering)
-        and versions.questions(only_in.other()).get(theirs) is some(lacking)
-        and accepts(offering.offer, answer)
-        and not accepts(lacking.offer, answer) {
-      any test in tests {
-        satisfies(answer, test) and offering.offer.has_alone(test, lacking.offer)
+  offering = versions.questions(only_in).get(own) else return true
+  lacking = versions.questions(only_in.other()).get(theirs) else return true
+  (every key: Text {
+    if offering.offer.has_choice(key) and not lacking.offer.has_choice(key) {
+      tests.has(:includes(key))
+    }
+  })
+    and every answer: Answer {
+      if accepts(offering.offer, answer) and not accepts(lacking.offer, answer) {
+        any test in tests {
+          satisfies(answer, test) and offering.offer.has_alone(test, lacking.offer)
+        }
       }
     }
-  }
 }
 
 fn paired_topics(versions: Questionnaire, version: Version) -> List<Topic> {

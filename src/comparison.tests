@@ -14,6 +14,11 @@ fn met_by_anybody(plans: Both<Plan>) -> Set<Difference> {
   )
 }
 
+fn due_to_anybody(plans: Both<Plan>) -> Set<Difference> {
+  people = samples.everybody([plans.paper, plans.online])
+  Set.of(people.flat_map(respondent => model.due_to(plans, respondent)))
+}
+
 fn shown(findings: [Finding]) -> Set<Difference> {
   Set.of(
     findings.filter(finding => finding.outcome is :shown(_)).map(finding => finding.difference)
@@ -46,7 +51,7 @@ test "a difference between copies is shown just when somebody meets it" (
 fn expect_shown_just_when_met(plans: Both<Plan>) {
   versions = samples.versions_of(plans)
   found = shown(compare(versions, 100_000))
-  met = met_by_anybody(plans)
+  met = due_to_anybody(plans)
   expect met.has_all(found)
   for difference in met { expect found.any(other => stands_for(other, difference)) }
 }
@@ -102,7 +107,7 @@ test "a low limit leaves things undecided, but never wrong" (
 fn expect_nothing_wrong(plans: Both<Plan>, limit: Size) {
   versions = samples.versions_of(plans)
   findings = compare(versions, limit)
-  met = met_by_anybody(plans)
+  met = due_to_anybody(plans)
   expect met.has_all(shown(findings))
   for difference in met {
     expect findings.any(
@@ -491,6 +496,49 @@ test "numbers are compared between the copies that somebody meets" {
     :missing_answer(:paper, hours, :within(forms.Span { low: 61, high: 99 })),
     :missing_answer(:online, hours, :within(forms.Span { low: 21, high: 60 })),
   ]
+}
+
+// Returns the numbers that are shown to be missing online, where there's a copy for each of the
+// first two groups, and paper asks the groups that meet the condition.
+fn missing_online(condition: Str, on_paper: Str, first: Str, second: Str) -> List<(Int, Int)> {
+  start = "question g: Group\nnumber 1 to 3\n"
+  paper = "{start}question n: N\nshow if {condition}\nnumber {on_paper}"
+  online = "{start}question a: N\nshow if g = 1\nnumber {first}\n"
+    + "question b: N\nshow if g = 2\nnumber {second}"
+  shown(compared(paper, online)).filter_map(difference => {
+    :missing_answer(:paper, _, :within(span)) = difference else return none
+    (span.low, span.high)
+  })
+}
+
+test "numbers that no copy offers are missing for somebody who is asked none" {
+  expect missing_online("g = 3", "3 to 7", "1 to 5", "0 to 2") == [(6, 7)]
+  expect missing_online("g = 3", "0 to 9", "6 to 7", "1 to 2") == [(8, 9), (0, 0), (3, 5)]
+  expect missing_online("g >= 2", "3 to 7", "1 to 5", "0 to 2") == [(6, 7), (3, 7)]
+}
+
+test "somebody who meets a copy only shows what that copy lacks" {
+  expect missing_online("g = 2", "3 to 7", "1 to 5", "0 to 2") == [(3, 7)]
+  expect missing_online("g <= 2", "0 to 9", "0 to 2", "7 to 9") == [(3, 9), (0, 6)]
+}
+
+test "whatever numbers the copies take, and whoever is stuck first, each gap is shown truly" {
+  stuck: Edit = :offer(0, 3)
+  (own, first, second) = (each(0..4), each(0..4), each(0..4))
+  var plans = samples.branched_plans(
+    Branching {
+      sketches: [Sketch { subject: :work, offer: 1 }, Sketch { subject: :age, offer: own }],
+      variations: [[:offer(1, first)], [:offer(1, second)], []],
+      turns: Both { paper: [], online: [] },
+    },
+    each([(2, :drop(1))], [(2, :drop(1)), (2, stuck)], [(2, :offer(1, first)), (2, stuck)]),
+  )
+  expect_shown_just_when_met(plans)
+  for finding in compare(samples.versions_of(plans), 100_000) {
+    if finding.outcome is :shown(example) {
+      expect_true_to_life(plans, finding.difference, example)
+    }
+  }
 }
 
 test "a missing question's place is after the copy that its example meets" {

@@ -34,6 +34,21 @@ pub spec fn Difference.affects(self, versions: Questionnaire, person: Respondent
   }
 }
 
+// The person gives a number that all the other version's copies lack, but is stuck there before
+// it's known whether they'd meet one.
+spec fn Difference.is_met_in_own_version(
+  self,
+  versions: Questionnaire,
+  routes: Both<Route>,
+  person: Respondent,
+) -> Bool {
+  self is :missing_answer(only_in, topic, test)
+    and routes.of(only_in.other()).ending is :stuck_at(_)
+    and versions.met(only_in, topic, person) is some(own)
+    and satisfies(person.get(topic), test)
+    and versions.is_gap(only_in, own, topic, test)
+}
+
 // Has only the answers that decide its routes. The routes are as long as the forms, and there can
 // be an example for each question, so they're walked again when they're needed.
 pub type Example { pub readonly answers: Respondent }
@@ -44,7 +59,8 @@ pub spec fn Example.is_true_of(self, versions: Questionnaire, difference: Differ
     if every topic, answer in @answers { person.get(topic) == answer } {
       routes.paper.is_taken_by(versions.forms.paper, person)
         and routes.online.is_taken_by(versions.forms.online, person)
-        and difference.affects(versions, person)
+        and (difference.affects(versions, person)
+          or difference.is_met_in_own_version(versions, routes, person))
     }
   }
 }
@@ -217,6 +233,7 @@ fn Example.shows(
         and routes.online.is_taken_by(versions.forms.online, person)
         and every topic, answer in @answers { person.get(topic) == answer } {
       difference.affects(versions, person)
+        or difference.is_met_in_own_version(versions, routes, person)
     }
   }
 
@@ -234,8 +251,11 @@ fn Example.shows(
       here.answered.has(lead)
         and interviews.passes(answer, test)
         and (versions.always_offers_alone(version, lead, topic, test)
-          or there.met(counterparts) is some(theirs)
-            and versions.offers_alone(version, lead, theirs, test))
+          or match there.met(counterparts) {
+            some(theirs) => versions.offers_alone(version, lead, theirs, test)
+            none => versions.is_gap(version, lead, topic, test)
+              and (there.ending is :stuck_at(_) or counterparts.all(at => passes_over(there, at)))
+          })
     }
     :reordered(first, second) => {
       shows_order(versions, :paper, routes.paper, first, second)

@@ -169,6 +169,9 @@ pub fn Offer.missing_from(self, other: Offer) -> List<Test> {
   }
 
   claim every test in result { @has_alone(test, other) }
+  claim every key: Text {
+    if @has_choice(key) and not other.has_choice(key) { result.has(:includes(key)) }
+  }
 
   var missing = List<Test>()
   if self is :number(own) and other is :number(theirs) {
@@ -202,3 +205,63 @@ pub fn Offer.has_alone(self, test: Test, other: Offer) -> Bool {
     :anything => false
   }
 }
+
+// Returns a test for each of the longest spans of this offer's numbers that none of the others has.
+pub fn Offer.gaps_in(self, others: [Offer]) -> List<Test> {
+  claim every test in result { test is :within(gap) and @has_gap(gap, others) }
+  claim every answer: Answer {
+    if answer is :number(_)
+        and accepts(self, answer)
+        and every other in others { not accepts(other, answer) } {
+      any test in result { satisfies(answer, test) }
+    }
+  }
+
+  :number(own) = self else return []
+  var gaps: List<Span> = [own]
+  for index, other in others {
+    invariant every gap in gaps { @has_gap(gap, others[..index]) }
+    invariant every number: Int {
+      if own.has(number) and not others[..index].any(done => done.has(number)) {
+        any gap in gaps { gap.has(number) }
+      }
+    }
+
+    :number(theirs) = other else continue
+    gaps = gaps.flat_map(
+      gap => [gap.part_below(theirs), gap.part_above(theirs)].filter_map(part => part)
+    )
+  }
+
+  tests = gaps.map(gap => Test.within(gap))
+  prove every gap in gaps { tests.has(:within(gap)) }
+  prove every answer: Answer {
+    if answer is :number(number) and every other in others { not accepts(other, answer) } {
+      not others.any(other => other.has(number))
+    }
+  }
+
+  tests
+}
+
+// Returns whether the span is one of those that `gaps_in` gives.
+pub fn Offer.has_gap(self, gap: Span, others: [Offer]) -> Bool {
+  // This offers all of a gap, and the others none of it.
+  claim every number in gap.low..=gap.high {
+    if result {
+      accepts(self, Answer.number(number))
+        and every other in others { not accepts(other, Answer.number(number)) }
+    }
+  }
+
+  :number(own) = self else return false
+  own.low <= gap.low
+    and gap.high <= own.high
+    and not others.any(
+      other => other is :number(span) and span.low <= gap.high and gap.low <= span.high
+    )
+    and (gap.low == own.low or others.any(other => other.has(gap.low - 1)))
+    and (gap.high == own.high or others.any(other => other.has(gap.high + 1)))
+}
+
+fn Offer.has(self, number: Int) -> Bool { self is :number(span) and span.has(number) }

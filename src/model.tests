@@ -109,6 +109,28 @@ pub fn met_by(plans: Both<Plan>, respondent: Respondent) -> List<Difference> {
   met
 }
 
+// The differences that have to be reported for one person's sake. If they're stuck on the way to a
+// copy, what that copy lacks stands for any narrower span that all the copies lack.
+pub fn due_to(plans: Both<Plan>, respondent: Respondent) -> List<Difference> {
+  met_by(plans, respondent).filter(difference => {
+    :missing_answer(version, topic, :within(span)) = difference else return true
+    (plan, other) = (plans.of(version), plans.of(version.other()))
+    theirs = other.copy_met(respondent, topic) else return true
+    own = plan.copy_met(respondent, topic) else panic("they've given it their answer")
+    missing_parts(respondent[topic], own.offered, theirs.offered).has(:within(span))
+  })
+}
+
+// The copy that the rules would bring the respondent to, if they were never stuck.
+fn Plan.copy_met(self, respondent: Respondent, topic: Topic) -> Item? {
+  var lenient = copy self
+  for edit item in lenient.items {
+    if respondent.get(item.topic) is some(answer) { item.offered = [answer] }
+  }
+
+  @items[try lenient.interview(respondent).asked.first_where(at => @items[at].topic == topic)]
+}
+
 fn only_in(
   version: Version,
   here: Transcript,
@@ -129,11 +151,12 @@ fn only_in(
     counterpart = there.asked.first_where(at => other.items[at].topic == item.topic)
     compared = if counterpart is some(at) { [other.items[at]] } else { other.copies(item.topic) }
     if respondent.get(item.topic) is some(answer) and item.offered.has(answer) {
-      missing = compared.map(each => missing_parts(answer, item.offered, each.offered))
-      for test in missing[0] {
-        if missing.all(tests => tests.has(test)) {
-          met.push(:missing_answer(version, item.topic, test))
-        }
+      for test in missing_parts(
+        answer,
+        item.offered,
+        compared.flat_map(each => copy each.offered),
+      ) {
+        met.push(:missing_answer(version, item.topic, test))
       }
     }
 

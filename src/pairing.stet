@@ -1,7 +1,7 @@
 // The two versions of a questionnaire, with their questions paired by topic.
 import ./forms { Form, Offer, Question, Span, Test, Topic, are_copies }
 import ./interviews { Answer, Respondent }
-import ./meaning { accepts, copy_met }
+import ./meaning { accepts, copy_met, satisfies }
 
 pub table Version | title: Str {
   paper           | "Paper"
@@ -116,6 +116,33 @@ pub fn Questionnaire.always_offers_alone(
   answers: Test,
 ) -> Bool {
   @copies(version.other(), topic).all(theirs => @offers_alone(version, own, theirs, answers))
+}
+
+// Returns the longest spans of numbers that the version's question at `own` offers, and none of the
+// other version's copies does.
+pub fn Questionnaire.gaps(self, version: Version, own: Size, topic: Topic) -> List<Test> {
+  claim @are_gaps_among(result, version, own, topic)
+
+  offer = @questions(version)[own].offer
+  if offer is not :number(_) { return [] }
+
+  others = @offers_on(version.other(), topic)
+  prove every answer: Answer {
+    if answer is :number(_) and @lacks_altogether(version.other(), topic, answer) {
+      every other in others { not accepts(other, answer) }
+    }
+  }
+
+  tests = offer.gaps_in(others)
+  prove every test in tests { @is_gap(version, own, topic, test) }
+  tests
+}
+
+// Returns whether these answers are one of those spans.
+pub fn Questionnaire.is_gap(self, version: Version, own: Int, topic: Topic, answers: Test) -> Bool {
+  answers is :within(span)
+    and @questions(version).get(own) is some(offering)
+    and offering.offer.has_gap(span, @offers_on(version.other(), topic))
 }
 
 // Counts the version's questions that have the topic's wording and kind of answer.
@@ -288,7 +315,8 @@ pub spec fn Questionnaire.accepts(
     and accepts(@questions(version)[position].offer, person.get(topic))
 }
 
-// The other version lacks these answers in the copy that the person meets, or in all its copies.
+// The other version lacks these answers in the copy that the person meets, or in all its copies if
+// they meet none.
 pub spec fn Questionnaire.offers_alone_to(
   self,
   version: Version,
@@ -297,9 +325,50 @@ pub spec fn Questionnaire.offers_alone_to(
   answers: Test,
   person: Respondent,
 ) -> Bool {
-  @always_offers_alone(version, own, topic, answers)
-    or @met(version.other(), topic, person) is some(theirs)
-      and @offers_alone(version, own, theirs, answers)
+  @always_offers_alone(version, own, topic, answers) or match @met(version.other(), topic, person) {
+    some(theirs) => @offers_alone(version, own, theirs, answers)
+    none => @is_gap(version, own, topic, answers)
+  }
+}
+
+// There's a test for each number that the version offers at `own`, and the other lacks altogether.
+pub spec fn Questionnaire.are_gaps_among(
+  self,
+  tests: [Test],
+  version: Version,
+  own: Int,
+  topic: Topic,
+) -> Bool {
+  every answer: Answer {
+    if answer is :number(_)
+        and @questions(version).get(own) is some(offering)
+        and accepts(offering.offer, answer)
+        and @lacks_altogether(version.other(), topic, answer) {
+      any test in tests {
+        satisfies(answer, test) and @is_gap(version, own, topic, test)
+      }
+    }
+  }
+}
+
+// None of the version's copies offers the answer's number, or one of its choices.
+pub spec fn Questionnaire.lacks_altogether(
+  self,
+  version: Version,
+  topic: Topic,
+  answer: Answer,
+) -> Bool {
+  match answer {
+    :number(_) => {
+      every at in @copies(version, topic) { not accepts(@questions(version)[at].offer, answer) }
+    }
+    :one_choice(key) => @lacks_choice(version, topic, key)
+    :many_choices(keys) => any key in keys { @lacks_choice(version, topic, key) }
+  }
+}
+
+pub spec fn Questionnaire.lacks_choice(self, version: Version, topic: Topic, key: Text) -> Bool {
+  every at in @copies(version, topic) { not @questions(version)[at].offer.has_choice(key) }
 }
 
 pub spec fn Questionnaire.asks_in_order(

@@ -427,7 +427,32 @@ fn Search.lacking(
     }
   }
 
-  found
+  prove every person: Respondent {
+    if @space.has(person) {
+      @space.is_in(store, found, person)
+        == (@versions.met(only_in.other(), topic, person) is some(met)
+          and @versions.offers_alone(only_in, own, met, answers))
+    }
+  }
+
+  if not @versions.is_gap(only_in, own, topic, answers) { return found }
+  skipping = @not_asked(edit store, only_in.other(), topic)
+  store.either(found, skipping)
+}
+
+// Returns the people whom the version asks no copy of the question.
+fn Search.not_asked(self, edit store: Store, version: Version, topic: Topic) -> Group {
+  proved require @fits(store)
+  claim store.preserves(old store)
+  claim if succeeds {
+    store.owns(result) and every person: Respondent {
+      if @space.has(person) {
+        @space.is_in(store, result, person) == not @versions.asks(version, topic, person)
+      }
+    }
+  }
+
+  store.without(:everybody, known(@audience(version, topic)))
 }
 
 // Returns those of the group whom the version asks `first`, and later `second`.
@@ -521,6 +546,7 @@ fn Search.getting_there(
     counterparts = difference.counterparts(@versions, lead)
     is_missing_there = difference is not :missing_answer(_, _, answers)
       or @versions.always_offers_alone(version, lead, topic, answers)
+      or @versions.is_gap(version, lead, topic, answers)
     if counterparts.is_empty() or through == :own_version and is_missing_there {
       stops = difference.stops(lead, counterparts.last())
       group = some_unstuck(edit store, meeting, @before(stops, version))
