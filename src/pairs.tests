@@ -1,0 +1,64 @@
+import ./lines { Mistake }
+import ./reader
+
+fn read(description: Str) -> Pairs {
+  paper = """
+    question 1: Age
+      number 0 to 120
+    question 2: Child's health
+      ( ) Good
+      ( ) Poor
+    question 3: Adult's health
+      ( ) Good
+      ( ) Fair
+    """
+  online = """
+    question only: Years
+      number 0 to 120
+    question 2: Health
+      ( ) Good
+      ( ) "Bad"
+    """
+  parse(description, Both { paper: reader.parse(paper), online: reader.parse(online) })
+}
+
+fn refusal(description: Str) -> Text {
+  _ = read(description) catch Mistake { line, message } { return "{line}: {message}" }
+  "accepted"
+}
+
+test "a line names a question's copies in each version, or in just one" {
+  expect read("# Ours\n\n  question 3 or 2=2\r\npaper only 1\n\tonline  only only").questions == [
+    Named { line: 3, positions: Both { paper: [1, 2], online: [1] } },
+    Named { line: 4, positions: Both { paper: [0], online: [] } },
+    Named { line: 5, positions: Both { paper: [], online: [0] } },
+  ]
+}
+
+test "a file can declare nothing" { expect read(each("", "# Not yet\n")) == Pairs {} }
+
+test "a line that can't be read is refused" {
+  expect refusal("\n1 = only").starts_with("2: expected `question`, ")
+  expect refusal("question 1 only") == "1: expected `=` at `only`"
+  expect refusal("question 1 =") == "1: expected a question's label at the end of the line"
+  expect refusal("question 1 = only # Age") == "1: expected nothing more at `# Age`"
+  expect refusal("paper 1") == "1: expected `only` at `1`"
+  expect refusal("paper only 2 or 3") == "1: expected nothing more at `or 3`"
+}
+
+test "a label has to be in the version on its side" {
+  expect refusal("question only = 1") == "1: no paper question has the label only"
+  expect refusal(each("question 2 = 3", "online only 3")) == "1: no online question has the label 3"
+}
+
+test "a label can't be named twice" {
+  expect refusal("question 2 or 2 = 2") == "1: paper 2 is named twice"
+  expect refusal("question 2 = 2\nquestion 3 = 2") == "2: online 2 is named twice"
+  expect refusal("paper only 1\nquestion 1 = only") == "2: paper 1 is named twice"
+}
+
+test "a question takes one kind of answer" {
+  expect refusal("question 1 = 2") == "1: paper 1 takes a number, but online 2 takes one choice"
+  expect refusal("question 1 or 2 = only")
+    == "1: paper 1 takes a number, but paper 2 takes one choice"
+}
