@@ -4,16 +4,21 @@ import io
 import system
 import ./comparison
 import ./copies
+import ./declarations
 import ./forms { Form }
 import ./interviews { Respondent }
+import ./lines { Mistake }
+import ./pairing { Both, Questionnaire }
+import ./pairs
 import ./reader
 import ./report { Report }
 
 // Compares the paper and online versions of a questionnaire.
 data Options {
   limit: Limit = 250_000,  // steps to spend on one piece of work
+  pairs: cli.File?,        // for compare, the questions and choices that are declared the same
   command: Command,
-}
+} where pairs is none or command is :compare(..), "--pairs is only for compare"
 
 type Limit = Int where 1 <= it <= 1_000_000_000_000
 
@@ -21,16 +26,31 @@ type Command =
   | compare(paper: cli.File, online: cli.File)  // report how the two versions differ
   | routes(form: cli.File)                      // say which earlier answers lead to each question
 
-Options is cli.Cli { limit as "--limit STEPS", command as "COMMAND" }
+Options is cli.Cli {
+  limit as "--limit STEPS", pairs as "--pairs FILE", command as "COMMAND"
+}
 
 data Trouble { message: Text }
+
+fn read_text(file: cli.File) -> Text {
+  io.read_text(file.path()) catch e { fail Trouble { message: e.unquoted() } }
+}
+
+fn trouble_in(file: cli.File, mistake: Mistake) -> Trouble {
+  Trouble { message: "{file.path()}:{mistake.line}: {mistake.message}" }
+}
 
 fn read_form(file: cli.File) -> Form {
   claim if succeeds { forms.has_distinct_topics(result.questions) }
 
-  description = io.read_text(file.path()) catch e { fail Trouble { message: e.unquoted() } }
-  reader.parse(description) catch mistake {
-    fail Trouble { message: "{file.path()}:{mistake.line}: {mistake.message}" }
+  description = read_text(file)
+  reader.parse(description) catch mistake { fail trouble_in(file, mistake) }
+}
+
+fn pair_as_declared(file: cli.File, read: Both<Form>, limit: Size) -> Questionnaire {
+  description = read_text(file)
+  declarations.pair(read, pairs.parse(description, read), limit) catch mistake {
+    fail trouble_in(file, mistake)
   }
 }
 
@@ -53,15 +73,22 @@ fn run(options: Options) -> u8 {
 
   // It prints the report that the exit code came from, and nothing else.
   claim if succeeds and options.command is :compare(..) {
-    any report.differences(_, _, _) returned made {
+    any report.differences(_, _, _, _) returned made {
       io.printed() == made.text.bytes and result == made.verdict.exit_code
     }
   }
 
   written: Report = match options.command {
     :compare(paper, online) => {
-      versions = copies.pair(read_form(paper), read_form(online), options.limit)
-      report.differences(versions, comparison.compare(versions, options.limit), options.limit)
+      read = Both { paper: read_form(paper), online: read_form(online) }
+      versions = if options.pairs is some(file) {
+        pair_as_declared(file, read, options.limit)
+      } else {
+        copies.pair(take read.paper, take read.online, options.limit)
+      }
+
+      findings = comparison.compare(versions, options.limit)
+      report.differences(versions, findings, options.limit, options.pairs is not none)
     }
     :routes(form) => report.routes(read_form(form), options.limit)
   }

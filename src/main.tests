@@ -369,3 +369,92 @@ test "routes lists each copy by itself" with scenarios {
     expect listing.contains("5: How is your health?\n  Asked if 1 is \"Yes\"\n")
   })
 }
+
+fn expect_declared(on_paper: Str, on_screen: Str, declared: Str, expected: CommandResult) {
+  with_tool(() => {
+    write_file("a", on_paper)
+    write_file("b", on_screen)
+    write_file("pairs.txt", declared)
+    expect run_command("compare a b --pairs pairs.txt") == expected
+  })
+}
+
+const same_as_declared = CommandResult {
+  stdout: "Same, given the declared pairs: "
+    + "everybody gets the same questions in the same order, with the same choices.\n",
+}
+
+fn refused(message: Str) -> CommandResult {
+  CommandResult { exit_code: 2, stderr: "question-paths: {message}\n" }
+}
+
+test "declared questions are paired, and their paths still compared" with scenarios {
+  expect_declared(
+    """
+      question 1: What was your age last birthday?
+        number 0 to 115
+        skip to end if 1 < 15
+      question 2: Did you work last week?
+        ( ) Yes
+        ( ) No
+      """,
+    """
+      question age: How old are you?
+        number 0 to 115
+      question work: Last week, did you have a job?
+        show if age > 15
+        ( ) Yes
+        ( ) No
+      """,
+    "question 1 = age\nquestion 2 = work\n",
+    one_difference("""
+      Paper asks, but online skips, "Did you work last week?" (paper 2, online work)
+         Paper asks it if 1 >= 15
+         Online asks it if age >= 16
+         Example respondent:
+           "What was your age last birthday?" (paper 1, online age): 15
+         Paper path:  1 > [2]
+         Online path: age > end
+      """),
+  )
+}
+
+test "declared copies can have different wordings" with scenarios {
+  expect_declared(
+    health_in_branches.replace("3: How is your", "3: How is this child's"),
+    health_once.replace("How is your", "How is this person's"),
+    "question 3 or 5 = health",
+    same_as_declared,
+  )
+}
+
+test "declared copies are refused if somebody can be asked two" with scenarios {
+  expect_declared(
+    health_in_branches.replace("skip to end", ""),
+    health_once,
+    "question 1 = adult\nquestion 3 or 5 = health\n",
+    refused(
+      "pairs.txt:2: a version can ask somebody two of these, so they aren't copies of one question"
+    ),
+  )
+}
+
+test "a pairs file that can't be used is named" with scenarios {
+  expect_declared(
+    health_in_branches,
+    health_once,
+    "\nquestion 1 = age",
+    refused("pairs.txt:2: no online question has the label age"),
+  )
+}
+
+test "so is one that's missing, and routes takes none" with scenarios {
+  with_tool(() => {
+    expect run_command("compare paper online --pairs x") == refused("x: no such file or folder")
+    write_file("x", "")
+    expect run_command("--pairs x compare paper paper") == same_as_declared
+    result = run_command("routes paper --pairs x")
+    expect result is CommandResult { exit_code: 2, stdout: "", .. }
+    expect result.stderr.contains("--pairs is only for compare")
+  })
+}

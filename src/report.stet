@@ -7,6 +7,7 @@ import ./forms { Form, Kind, Question, Test, Topic }
 import ./interviews { Answer, Route }
 import ./lines { quote }
 import ./pairing { Both, Questionnaire, Version }
+import ./wording { is_declared }
 
 pub table Verdict | exit_code: u8 {
   fine            | 0
@@ -55,12 +56,19 @@ fn Report.explanation(edit self, lead: Str, explanation: Explanation) {
 const min_folded_run = 6
 
 const same = "Same: everybody gets the same questions in the same order, with the same choices.\n"
+const same_as_declared = "Same, given the declared pairs: everybody gets the same questions in the same order, with the same choices.\n"
 
-pub fn differences(versions: Questionnaire, findings: [Finding], limit: Size) -> Report {
+pub fn differences(
+  versions: Questionnaire,
+  findings: [Finding],
+  limit: Size,
+  has_pairs: Bool = false,
+) -> Report {
   // "Same" never comes with something undecided, and "different" always comes with an example.
   claim (result.verdict == :fine) == are_harmless(findings)
   claim (result.verdict == :different) == findings.any(finding => finding.outcome is :shown(_))
-  claim result.text.ends_with(same) == are_harmless(findings)
+  claim result.text.ends_with(same) == (are_harmless(findings) and not has_pairs)
+  claim result.text.ends_with(same_as_declared) == (are_harmless(findings) and has_pairs)
 
   explainers = Both {
     paper: Explainer(versions.forms.paper, limit),
@@ -95,7 +103,7 @@ pub fn differences(versions: Questionnaire, findings: [Finding], limit: Size) ->
     undecided,
   )
   report.list("These possible differences are undecided, as a missing answer comes first:", hidden)
-  report.conclude(shown, undecided.size + hidden.size)
+  report.conclude(shown, undecided.size + hidden.size, has_pairs)
   report
 }
 
@@ -106,7 +114,7 @@ fn Report.list(edit self, heading: Str, items: [Text]) {
   @line("")
 }
 
-fn Report.conclude(edit self, shown: Int, undecided: Int) {
+fn Report.conclude(edit self, shown: Int, undecided: Int, has_pairs: Bool) {
   claim @verdict
     == if shown > 0 {
       Verdict.different
@@ -116,11 +124,13 @@ fn Report.conclude(edit self, shown: Int, undecided: Int) {
       Verdict.fine
     }
 
-  claim @text.ends_with(same) == (@verdict == :fine)
+  claim @text.ends_with(same) == (@verdict == :fine and not has_pairs)
+  claim @text.ends_with(same_as_declared) == (@verdict == :fine and has_pairs)
 
   @verdict = if shown > 0 { :different } else if undecided > 0 { :undecided } else { :fine }
   found = shown.with_noun("difference", "differences")
   @text.add(match @verdict {
+    :fine if has_pairs => same_as_declared
     :fine => same
     :undecided => "Undecided: {found} found, {undecided} undecided.\n"
     :different if undecided > 0 => "Different: {found} found, {undecided} undecided.\n"
@@ -195,6 +205,8 @@ fn Report.details(
 
 // Repeated wordings are paired in order, which is a guess if one version has more of them.
 fn Report.doubt_about_pairing(edit self, versions: Questionnaire, topic: Topic) {
+  if is_declared(topic.key) { return }
+
   on_paper = versions.repeats(:paper, topic)
   online = versions.repeats(:online, topic)
   if on_paper == online or min(on_paper, online) == 0 { return }

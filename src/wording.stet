@@ -16,6 +16,12 @@ pub fn key(wording: Str) -> Text {
   without_optional_spaces(spaced.replace("...", "…"))
 }
 
+// The key of the question that a pairs file names in this place. No wording has a line break, so
+// nothing else has this key.
+pub fn declared_key(place: Size) -> Text { "\n{place}" }
+
+pub fn is_declared(question_key: Str) -> Bool { question_key.starts_with("\n") }
+
 fn without_typography(char: Char) -> Char {
   match char {
     '‘' | '’' | '‚' | '‛' | '‹' | '›' | 'ʼ' | '＇' => '\''

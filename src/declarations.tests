@@ -1,0 +1,64 @@
+import ./comparison
+import ./reader
+import ./report
+
+fn report_on(paper: Str, online: Str, declared: Str, limit: Size = 100_000) -> Text {
+  read = Both { paper: reader.parse(paper), online: reader.parse(online) }
+  versions = pair(read, pairs.parse(declared, read), limit)
+  report.differences(versions, comparison.compare(versions, limit), limit, true).text
+}
+
+// The first line of each difference that's shown, without its number.
+fn headings(text: Str) -> List<Text> {
+  text.lines().filter_map(line => {
+    (number, some(heading)) = line.cut_text(". ") else return none
+    if number.to_int() is none { none } else { copy heading }
+  })
+}
+
+fn is_same(text: Str) -> Bool { text.starts_with("Same, given the declared pairs: ") }
+
+const age = "question age: Age\nnumber 0 to 120\n"
+
+test "a question that's declared to have no pair isn't paired with its namesake" {
+  expect headings(report_on(age, age, each("paper only age", "online only age")))
+    == [`Only online has "Age" (online age)`, `Only paper has "Age" (paper age)`]
+}
+
+test "the questions that aren't named are paired in order without those that are" {
+  specify = ["x", "y", "z"].map(label => "question {label}: Specify\ntext\n")
+  text = report_on(specify.join(""), specify[1] + specify[2], "paper only x")
+  expect headings(text) == [`Only paper has "Specify" (paper x)`]
+  expect not text.contains("Check the pairing")
+  expect report_on(specify.join(""), specify[2], "paper only x")
+      .count(`Check the pairing: "Specify" is 2 questions on paper and 1 online`)
+    == 1
+}
+
+const child_and_adult =
+  "question c: Health\nshow if age < 15\ntext\n" + "question a: Health\nshow if age >= 15\ntext\n"
+
+test "and they can be copies without them" {
+  paper = "{age}{child_and_adult}question again: Health\ntext"
+  online = "{age}question h: Health\ntext\nquestion more: More\ntext"
+  expect is_same(report_on(paper, online, "question again = more"))
+}
+
+test "copies that are too large to check leave undecided only what depends on them" {
+  odd_ages = List.filled_by(30, n => "age = {2 * n + 1}").join(" or ")
+  paper = age + child_and_adult.replace(">= 15", ">= 15 and ({odd_ages} or age >= 15)")
+  online = "{age}question h: Well?\ntext\n"
+  expect is_same(report_on(paper, online, "question c or a = h"))
+  expect report_on(paper, online, "question c or a = h", limit: 20).contains("\nUndecided: ")
+
+  text = report_on(paper, "{online}question x: X\ntext", "question c or a = h", limit: 20)
+  expect headings(text) == [`Only online has "X" (online x)`]
+}
+
+test "declared copies that are in doubt never get a warning about their pairing" {
+  odd_ages = List.filled_by(30, n => "age = {2 * n + 1}").join(" or ")
+  paper = age + child_and_adult.replace(">= 15", ">= 15 and ({odd_ages})")
+  online = "{age}question h: Well?\nshow if age > 200\ntext"
+  text = report_on(paper, online, "question c or a = h", limit: 20)
+  expect headings(text).size == 1 and not text.contains("Check the pairing")
+}
