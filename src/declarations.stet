@@ -1,15 +1,24 @@
 // Pairs two forms as a pairs file declares. Whatever it names gets a key that nothing else has, so
 // the comparison needs no rules of its own for them.
 import ./copies
-import ./forms { Form, Topic }
+import ./forms { Choices, Form, Topic }
 import ./lines { Mistake }
 import ./pairing { Both, Questionnaire, Version }
 import ./pairs { Named, Pairs }
-import ./retyping
+import ./partners
+import ./retyping { Parts }
 import ./wording
 
+// `written` has the same questions and topics as `versions`, but each form's own choices.
+pub data Paired { versions: Questionnaire, written: Both<Form> }
+
 // Takes the forms as they were read. Fails if declared copies can both be asked of somebody.
-pub fn pair(forms: Both<Form>, declared: Pairs, limit: Size) -> Questionnaire {
+pub fn pair(forms: Both<Form>, declared: Pairs, limit: Size) -> Paired {
+  written = pair_questions(forms, declared, limit)
+  Paired { versions: pair_choices(written, declared), written: written.forms }
+}
+
+fn pair_questions(forms: Both<Form>, declared: Pairs, limit: Size) -> Questionnaire {
   paper = set_aside(forms, :paper, declared)
   versions = copies.pair(paper, set_aside(forms, :online, declared), limit)
   for named in declared.questions {
@@ -39,4 +48,48 @@ fn set_aside(forms: Both<Form>, version: Version, declared: Pairs) -> Form {
 fn topic_of(versions: Questionnaire, named: Named) -> Topic {
   version: Version = if named.positions.paper.is_empty() { :online } else { :paper }
   versions.questions(version)[named.positions.of(version)[0]].topic
+}
+
+fn pair_choices(written: Questionnaire, declared: Pairs) -> Questionnaire {
+  var parts = Both { paper: Map<Topic, Parts>(), online: Map<Topic, Parts>() }
+  for named in declared.questions {
+    if named.choices.is_empty() { continue }
+    topics = possible_copies(written, topic_of(written, named))
+    shared = partners.parts_of(offered_on(written, topics), named.choices)
+    for topic in topics {
+      parts.paper[topic] = shared.paper
+      parts.online[topic] = shared.online
+    }
+  }
+
+  paper = retyping.with_parts(written.forms.paper, parts.paper)
+  Questionnaire(paper, retyping.with_parts(written.forms.online, parts.online), written.in_doubt)
+}
+
+// Returns the topic, and if it's in doubt the repeats that may be its copies.
+fn possible_copies(versions: Questionnaire, topic: Topic) -> List<Topic> {
+  if not versions.in_doubt.has(topic) { return [topic] }
+  count = max(versions.repeats(:paper, topic), versions.repeats(:online, topic))
+  List.filled_by(count, index => Topic { ..topic, occurrence: index + 1 })
+}
+
+// Returns the choices that any of each version's questions on the topics offers.
+fn offered_on(versions: Questionnaire, topics: [Topic]) -> Both<Choices> {
+  Both {
+    paper: offered_in(versions, :paper, topics),
+    online: offered_in(versions, :online, topics),
+  }
+}
+
+fn offered_in(versions: Questionnaire, version: Version, topics: [Topic]) -> Choices {
+  var offered: Choices = Map()
+  for topic in topics {
+    for position in versions.copies(version, topic) {
+      for key, text in versions.questions(version)[position].offer.choices() {
+        _ = offered.get_or_insert(key, text)
+      }
+    }
+  }
+
+  offered
 }

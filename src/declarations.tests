@@ -4,8 +4,8 @@ import ./report
 
 fn report_on(paper: Str, online: Str, declared: Str, limit: Size = 100_000) -> Text {
   read = Both { paper: reader.parse(paper), online: reader.parse(online) }
-  versions = pair(read, pairs.parse(declared, read), limit)
-  report.differences(versions, comparison.compare(versions, limit), limit, true).text
+  Paired { versions, written } = pair(read, pairs.parse(declared, read), limit)
+  report.differences(versions, comparison.compare(versions, limit), limit, written).text
 }
 
 // The first line of each difference that's shown, without its number.
@@ -61,4 +61,39 @@ test "declared copies that are in doubt never get a warning about their pairing"
   online = "{age}question h: Well?\nshow if age > 200\ntext"
   text = report_on(paper, online, "question c or a = h", limit: 20)
   expect headings(text).size == 1 and not text.contains("Check the pairing")
+}
+
+fn one_of(choices: Str, label: Str = "q") -> Text {
+  "question {label}: Q\n" + choices.words().map(choice => "( ) {choice}\n").join("")
+}
+
+test "a declared choice is set aside, so its namesake is left without a partner" {
+  yes_no = one_of("Yes No")
+  expect headings(report_on(yes_no, yes_no, "question q = q\n" + `choice "Yes" = "No"`)) == [
+    `Only paper offers "No" for "Q" (paper q, online q)`,
+    `Only online offers "Yes" for "Q" (paper q, online q)`,
+  ]
+}
+
+test "a part that one copy lacks is missing for those who meet that copy" {
+  online = "{age}{one_of("A B", "c")}show if age < 15\n{one_of("A B C", "a")}show if age >= 15"
+  text = report_on(
+    age + one_of("A Rest"),
+    online,
+    "question q = c or a\n" + `choice "rest" = "c" or "b"`,
+  )
+  expect headings(text)
+    == [`Only paper offers "Rest" (online "C") for "Q" (paper q, online c or a)`]
+  expect text.contains(`(paper age, online age): 14`)
+}
+
+test "a broad choice is marked by any of its parts, and each that's marked is printed" {
+  paper = "question t: T\n[ ] Bus\n[ ] Train\n[ ] Car\nquestion x: X\ntext\nshow if "
+  online = "question t: T\n[ ] Car\n[ ] Public\nquestion x: X\ntext\nshow if t has \"Public\""
+  declared = "question t = t\n" + `choice "Train" or "Bus" = "Public"`
+  expect is_same(report_on(paper + `t has one of "Bus", "Train"`, online, declared))
+
+  just_one = `t has one of "Bus", "Train" and not (t has "Bus" and t has "Train" and t has "Car")`
+  expect report_on(paper + just_one, online, declared)
+    .contains(`: "Bus" (online "Public"), "Train" (online "Public"), "Car"` + "\n")
 }

@@ -4,7 +4,7 @@ import io
 import system
 import ./comparison
 import ./copies
-import ./declarations
+import ./declarations { Paired }
 import ./forms { Form }
 import ./interviews { Respondent }
 import ./lines { Mistake }
@@ -47,7 +47,7 @@ fn read_form(file: cli.File) -> Form {
   reader.parse(description) catch mistake { fail trouble_in(file, mistake) }
 }
 
-fn pair_as_declared(file: cli.File, read: Both<Form>, limit: Size) -> Questionnaire {
+fn pair_as_declared(file: cli.File, read: Both<Form>, limit: Size) -> Paired {
   description = read_text(file)
   declarations.pair(read, pairs.parse(description, read), limit) catch mistake {
     fail trouble_in(file, mistake)
@@ -78,26 +78,27 @@ fn run(options: Options) -> u8 {
     }
   }
 
-  written: Report = match options.command {
+  output: Report = match options.command {
     :compare(paper, online) => {
       read = Both { paper: read_form(paper), online: read_form(online) }
-      versions = if options.pairs is some(file) {
-        pair_as_declared(file, read, options.limit)
+      (versions, own_wordings): (Questionnaire, Both<Form>?) = if options.pairs is some(file) {
+        Paired { versions, written } = pair_as_declared(file, read, options.limit)
+        (versions, written)
       } else {
-        copies.pair(take read.paper, take read.online, options.limit)
+        (copies.pair(take read.paper, take read.online, options.limit), none)
       }
 
       findings = comparison.compare(versions, options.limit)
-      report.differences(versions, findings, options.limit, options.pairs is not none)
+      report.differences(versions, findings, options.limit, own_wordings)
     }
     :routes(form) => report.routes(read_form(form), options.limit)
   }
 
-  io.with_stdout(add => add(written.text)) catch e {
+  io.with_stdout(add => add(output.text)) catch e {
     fail Trouble { message: "the output is incomplete: {e.text()}" }
   }
 
-  written.verdict.exit_code
+  output.verdict.exit_code
 }
 
 fn main() -> u8 {

@@ -458,3 +458,110 @@ test "so is one that's missing, and routes takes none" with scenarios {
     expect result.stderr.contains("--pairs is only for compare")
   })
 }
+
+test "declared choices can be swapped, and conditions keep their own wordings" with scenarios {
+  arrive = "In what year did you arrive?\nnumber 1910 to 2027\n"
+  expect_declared(
+    "question 1: Were you born in this country?\n( ) Yes\n( ) No\nskip to end if 1 is \"Yes\"\n"
+      + "question 2: {arrive}",
+    "question abroad: Were you born abroad?\n( ) Yes\n( ) No\n"
+      + "question arrive: {arrive}show if abroad is \"No\"",
+    """
+      question 1 = abroad
+        choice "Yes" = "No"
+        choice "No" = "Yes"
+      """,
+    CommandResult {
+      exit_code: 1,
+      stdout: """
+        1. Paper asks, but online skips, "In what year did you arrive?" (paper 2, online arrive)
+           Paper asks it if 1 is "No"
+           Online asks it if abroad is "No"
+           Example respondent:
+             "Were you born in this country?" (paper 1, online abroad): "No" (online "Yes")
+           Paper path:  1 > [2]
+           Online path: abroad > end
+
+        2. Online asks, but paper skips, "In what year did you arrive?" (paper 2, online arrive)
+           Paper asks it if 1 is "No"
+           Online asks it if abroad is "No"
+           Example respondent:
+             "Were you born in this country?" (paper 1, online abroad): "Yes" (online "No")
+           Paper path:  1 > end
+           Online path: abroad > [arrive]
+
+        Different: 2 differences found.
+
+        """,
+    },
+  )
+}
+
+fn expect_marital(last_part: Str, expected: CommandResult) {
+  expect_declared(
+    """
+      question 1: What is your marital status?
+        ( ) Single
+        ( ) Married
+        ( ) Divorced or separated
+        skip to end if 1 is not "Divorced or separated"
+      question 2: In what year did you stop living together?
+        number 1940 to 2027
+      """,
+    """
+      question marital: What is your marital status?
+        ( ) Never married
+        ( ) Married
+        ( ) Divorced
+        ( ) Separated
+      question parted: In what year did you stop living together?
+        show if marital is "Divorced"
+        number 1940 to 2027
+      """,
+    """
+      question 1 = marital
+        choice "Single" = "Never married"
+        choice "Divorced or separated" = "Divorced" or "{last_part}"
+      """,
+    expected,
+  )
+}
+
+test "the parts of a broad choice can take different paths" with scenarios {
+  expect_marital("Separated", one_difference("""
+    Paper asks, but online skips, "In what year did you stop living together?" (paper 2, online parted)
+       Paper asks it if 1 is "Divorced or separated"
+       Online asks it if marital is "Divorced"
+       Example respondent:
+         "What is your marital status?" (paper 1, online marital): "Divorced or separated" (online "Separated")
+       Paper path:  1 > [2]
+       Online path: marital > end
+    """))
+}
+
+test "a declared choice that isn't offered is refused" with scenarios {
+  expect_marital(
+    "Living apart",
+    refused(`pairs.txt:3: online marital has no choice "Living apart"`),
+  )
+}
+
+test "a broad choice is marked if any of its parts is" with scenarios {
+  pass = "Do you have a travel pass?\n( ) Yes\n( ) No\nshow if"
+  expect_declared(
+    "question 1: Which did you use? Mark all that apply.\n[ ] Bus\n[ ] Train\n"
+      + "question 2: {pass} 1 has \"Bus\"",
+    "question travel: Which did you use? Select all that apply.\n[ ] Public transport\n"
+      + "question pass: {pass} travel has \"Public transport\"",
+    "question 1 = travel\n" + `choice "Bus" or "Train" = "Public transport"`,
+    one_difference("""
+      Online asks, but paper skips, "Do you have a travel pass?" (paper 2, online pass)
+         Paper asks it if 1 has "Bus"
+         Online asks it if travel has "Public transport"
+         Example respondent:
+           "Which did you use? Mark all that apply." (paper 1, online travel): "Train" (online "Public transport")
+         Paper path:  1 > end
+         Online path: travel > [pass]
+      """),
+  )
+}

@@ -1,33 +1,43 @@
 // Reads a pairs file, which declares what's the same in two forms. README.md gives the format.
 import ./forms { Form }
-import ./lines { Cursor }
+import ./lines { Cursor, Line, quote }
 import ./pairing { Both, Version }
+import ./wording
 
 pub data Pairs { questions: List<Named> = [] }
 
 // One question, by the positions of its copies in each form. A version that lacks it has none.
-pub data Named { line: Int, positions: Both<List<Size>> }
+pub data Named { line: Int, positions: Both<List<Size>>, choices: List<Link> = [] }
+
+// The keys of choices that are one answer. If a side has several, they're the parts of the other's.
+pub type Link = Both<List<Text>>
 
 pub fn parse(description: Str, forms: Both<Form>) -> Pairs {
   var labels = Both { paper: Labels(forms, :paper), online: Labels(forms, :online) }
-  var pairs = Pairs {}
+  var pairs = Pairs {}, nearest: Heading? = none
   for line in lines.split(description) {
     var cursor = Cursor(line)
     if cursor.eat_keyword("question") {
-      pairs.questions.push(Named {
-        line: line.number,
-        positions: parse_question(edit cursor, edit labels, forms),
-      })
+      nearest = Heading { index: pairs.questions.size }
+      positions = parse_question(edit cursor, edit labels, forms)
+      pairs.questions.push(Named { line: line.number, positions })
+    } else if cursor.eat_keyword("choice") {
+      edit heading = nearest else fail line.mistake("a `choice` needs a `question` line above it")
+      edit named = pairs.questions[heading.index]
+      written = parse_wordings(edit cursor)
+      check_offered(line, written, named.positions, forms)
+      named.choices.push(link_of(line, written, edit heading.used))
     } else {
-      pairs.questions.push(Named {
-        line: line.number,
-        positions: parse_only(edit cursor, edit labels),
-      })
+      positions = parse_only(edit cursor, edit labels)
+      pairs.questions.push(Named { line: line.number, positions })
     }
   }
 
   pairs
 }
+
+// A `question` line, and the keys that the `choice` lines below it have named so far.
+type Heading { index: Size, used: Both<Set<Text>> = Both { paper: Set(), online: Set() } }
 
 // One version's questions by their labels, and those that have been named so far.
 type Labels { version: Version, positions: Map<Text, Size>, named: Set<Size> = Set() }
@@ -85,7 +95,7 @@ fn parse_question(
 fn parse_only(edit cursor: Cursor, edit labels: Both<Labels>) -> Both<List<Size>> {
   is_on_paper = cursor.eat_keyword("paper")
   if not is_on_paper and not cursor.eat_keyword("online") {
-    fail cursor.expected("`question`, `paper only` or `online only`")
+    fail cursor.expected("`question`, `choice`, `paper only` or `online only`")
   }
 
   cursor.expect_keyword("only")
@@ -97,4 +107,62 @@ fn parse_only(edit cursor: Cursor, edit labels: Both<Labels>) -> Both<List<Size>
 
   cursor.expect_end()
   positions
+}
+
+// Reads `"A" = "B" or "C"`.
+fn parse_wordings(edit cursor: Cursor) -> Both<List<Text>> {
+  paper = parse_parts(edit cursor)
+  if not cursor.eat_symbol("=") { fail cursor.expected("`=`") }
+  online = parse_parts(edit cursor)
+  cursor.expect_end()
+  if paper.size > 1 and online.size > 1 {
+    fail cursor.mistake("only one side can have several choices")
+  }
+
+  Both { paper, online }
+}
+
+fn parse_parts(edit cursor: Cursor) -> List<Text> {
+  var parts: List<Text> = [cursor.quoted()]
+  while cursor.eat_keyword("or") { parts.push(cursor.quoted()) }
+  parts
+}
+
+fn check_offered(
+  line: Line,
+  written: Both<List<Text>>,
+  positions: Both<List<Size>>,
+  forms: Both<Form>,
+) {
+  for version in Version.all {
+    questions = forms.of(version).questions
+    for text in written.of(version) {
+      key = wording.key(text)
+      if positions.of(version).any(position => questions[position].offer.has_choice(key)) {
+        continue
+      }
+
+      labels = positions.of(version).map(position => questions[position].label)
+      fail line.mistake("{version.name} {labels.join(" or ")} has no choice {quote(text)}")
+    }
+  }
+}
+
+// Adds the link's keys to those that are used.
+fn link_of(line: Line, written: Both<List<Text>>, edit used: Both<Set<Text>>) -> Link {
+  Both {
+    paper: keys_of(line, :paper, written.paper, edit used.paper),
+    online: keys_of(line, :online, written.online, edit used.online),
+  }
+}
+
+fn keys_of(line: Line, version: Version, written: [Text], edit used: Set<Text>) -> List<Text> {
+  written.map(text => {
+    key = wording.key(text)
+    if not used.add(key) {
+      fail line.mistake("the {version.name} choice {quote(text)} is named twice")
+    }
+
+    key
+  })
 }

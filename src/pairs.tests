@@ -62,3 +62,44 @@ test "a question takes one kind of answer" {
   expect refusal("question 1 or 2 = only")
     == "1: paper 1 takes a number, but paper 2 takes one choice"
 }
+
+const health = "question 2 or 3 = 2\n"
+
+test "a choice belongs to the nearest question line, and is matched as in a form" {
+  description = "question 1 = only\n{health}" + `choice "POOR." or "fair" = "\"Bad\""`
+  expect read(description).questions.map(named => named.choices)
+    == [[], [Both { paper: ["poor", "fair"], online: [`"bad"`] }]]
+
+  across = read(`question 2 = 2` + "\npaper only 3\n" + `choice "Poor" = "Good"`)
+  expect across.questions.map(named => named.choices.size) == [1, 0]
+}
+
+test "a choice needs a question line above it" {
+  expect refusal(each("", "paper only 2") + "\n" + `choice "Good" = "Good"`)
+    == "2: a `choice` needs a `question` line above it"
+}
+
+test "a choice line that can't be read is refused" {
+  expect refusal(health + `choice Good = Good`).starts_with("2: expected a choice in double quotes")
+  expect refusal(health + `choice "Good" "Good"`).starts_with("2: expected `=`")
+  expect refusal(health + `choice "Good" = "Good", "Bad"`).starts_with("2: expected nothing more")
+}
+
+test "one of that side's copies has to offer a choice" {
+  expect refusal(health + `choice "Good" = "Poor"`) == `2: online 2 has no choice "Poor"`
+  expect refusal(health + `choice "" = "Good"`) == `2: paper 2 or 3 has no choice ""`
+  expect refusal("question 1 = only\n" + `choice "1" = "1"`) == `2: paper 1 has no choice "1"`
+}
+
+test "a choice can be named once on each side of a question" {
+  expect refusal(health + `choice "Good" = "Good"`) == "accepted"
+  expect refusal(health + `choice "Poor" or "poor" = "Good"`)
+    == `2: the paper choice "poor" is named twice`
+  expect refusal(health + `choice "Poor" = "Good"` + "\n" + `choice "Fair" = "good"`)
+    == `3: the online choice "good" is named twice`
+}
+
+test "only one side can have parts" {
+  expect refusal(health + `choice "Poor" or "Fair" = "Good" or "\"Bad\""`)
+    == "2: only one side can have several choices"
+}

@@ -7,7 +7,7 @@ import ./forms { Form, Kind, Question, Test, Topic }
 import ./interviews { Answer, Route }
 import ./lines { quote }
 import ./pairing { Both, Questionnaire, Version }
-import ./wording { is_declared }
+import ./wording { is_declared, joint_wordings }
 
 pub table Verdict | exit_code: u8 {
   fine            | 0
@@ -58,22 +58,21 @@ const min_folded_run = 6
 const same = "Same: everybody gets the same questions in the same order, with the same choices.\n"
 const same_as_declared = "Same, given the declared pairs: everybody gets the same questions in the same order, with the same choices.\n"
 
+// If pairs were declared, `written` has the forms with their own choices.
 pub fn differences(
   versions: Questionnaire,
   findings: [Finding],
   limit: Size,
-  has_pairs: Bool = false,
+  written: Both<Form>? = none,
 ) -> Report {
   // "Same" never comes with something undecided, and "different" always comes with an example.
   claim (result.verdict == :fine) == are_harmless(findings)
   claim (result.verdict == :different) == findings.any(finding => finding.outcome is :shown(_))
-  claim result.text.ends_with(same) == (are_harmless(findings) and not has_pairs)
-  claim result.text.ends_with(same_as_declared) == (are_harmless(findings) and has_pairs)
+  claim result.text.ends_with(same) == (are_harmless(findings) and written is none)
+  claim result.text.ends_with(same_as_declared) == (are_harmless(findings) and written is not none)
 
-  explainers = Both {
-    paper: Explainer(versions.forms.paper, limit),
-    online: Explainer(versions.forms.online, limit),
-  }
+  own = written else versions.forms
+  explainers = Both { paper: Explainer(own.paper, limit), online: Explainer(own.online, limit) }
 
   var report = Report {}, shown = 0, undecided = List<Text>(), hidden = List<Text>()
   var harmless = List<Text>()
@@ -103,7 +102,7 @@ pub fn differences(
     undecided,
   )
   report.list("These possible differences are undecided, as a missing answer comes first:", hidden)
-  report.conclude(shown, undecided.size + hidden.size, has_pairs)
+  report.conclude(shown, undecided.size + hidden.size, has_pairs: written is not none)
   report
 }
 
@@ -261,6 +260,10 @@ fn answer_text(versions: Questionnaire, topic: Topic, answer: Answer) -> Text {
 }
 
 fn choice_text(versions: Questionnaire, topic: Topic, key: Str) -> Text {
+  if joint_wordings(key) is some((on_paper, online)) {
+    return "{quote(on_paper)} (online {quote(online)})"
+  }
+
   for version in Version.all {
     for position in versions.copies(version, topic) {
       choices = versions.questions(version)[position].offer.choices()

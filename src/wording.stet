@@ -22,6 +22,15 @@ pub fn declared_key(place: Size) -> Text { "\n{place}" }
 
 pub fn is_declared(question_key: Str) -> Bool { question_key.starts_with("\n") }
 
+// The same for a declared choice, or a part of one, given its wording in each version.
+pub fn joint_key(on_paper: Str, online: Str) -> Text { "{on_paper}\n{online}" }
+
+// Returns those two wordings, or none unless the choice is declared.
+pub fn joint_wordings(choice_key: Str) -> (Str, Str)? {
+  (on_paper, online) = choice_key.cut('\n')
+  (on_paper, try online)
+}
+
 fn without_typography(char: Char) -> Char {
   match char {
     '‘' | '’' | '‚' | '‛' | '‹' | '›' | 'ʼ' | '＇' => '\''
