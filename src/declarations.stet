@@ -52,13 +52,19 @@ fn topic_of(versions: Questionnaire, named: Named) -> Topic {
 
 fn pair_choices(written: Questionnaire, declared: Pairs) -> Questionnaire {
   var parts = Both { paper: Map<Topic, Parts>(), online: Map<Topic, Parts>() }
-  for named in declared.questions {
-    if named.choices.is_empty() { continue }
-    topics = possible_copies(written, topic_of(written, named))
-    shared = partners.parts_of(offered_on(written, topics), named.choices)
-    for topic in topics {
-      parts.paper[topic] = shared.paper
-      parts.online[topic] = shared.online
+  own_links = Map.of(declared.questions, named => (topic_of(written, named), named.choices))
+  for topic in Set.of(written.questions(:paper).map(question => question.topic)) {
+    if topic.occurrence > 1 and written.in_doubt.has(topic.first()) { continue }
+
+    topics = possible_copies(written, topic)
+    offered = offered_on(written, topics)
+    links = partners.links_for(offered, own_links.get(topic) else [], declared.everywhere)
+    if links.is_empty() { continue }
+
+    shared = partners.parts_of(offered, links)
+    for each in topics {
+      parts.paper[each] = shared.paper
+      parts.online[each] = shared.online
     }
   }
 

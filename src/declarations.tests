@@ -97,3 +97,42 @@ test "a broad choice is marked by any of its parts, and each that's marked is pr
   expect report_on(paper + just_one, online, declared)
     .contains(`: "Bus" (online "Public"), "Train" (online "Public"), "Car"` + "\n")
 }
+
+// Returns the choices that are reported as missing from either version of one question.
+fn unpartnered(on_paper: Str, online: Str, declared: Str) -> List<Text> {
+  headings(report_on(one_of(on_paper), one_of(online), declared.replace("'", "\"")))
+    .map(heading => heading.trim_prefix("Only ").cut_text(" for ").0.replace("\"", ""))
+}
+
+test "an everywhere line applies only if all its choices are offered" {
+  expect unpartnered("A B", "A C D", "everywhere 'B' = 'C' or 'D'").is_empty()
+  expect unpartnered("A B", "A C", "everywhere 'B' = 'C' or 'D'")
+    == ["paper offers B", "online offers C"]
+  expect unpartnered("A B", "A C", "everywhere 'C' = 'B'") == ["paper offers B", "online offers C"]
+}
+
+test "and only if none of them has a partner yet" {
+  expect unpartnered("A B", "A", "everywhere 'B' = 'A'") == ["paper offers B"]
+  expect unpartnered("B", "C D", "everywhere 'B' = 'D'\neverywhere 'B' = 'C'")
+    == ["online offers C"]
+  expect unpartnered("B", "C D", "everywhere 'B' = 'D'\nquestion q = q\nchoice 'B' = 'C'")
+    == ["online offers D"]
+}
+
+test "it can give a partner to a choice whose namesake was set aside" {
+  expect unpartnered("A B", "A C", "question q = q\nchoice 'A' = 'C'\neverywhere 'B' = 'A'")
+    .is_empty()
+}
+
+test "it goes by the choices of all a question's copies" {
+  online = "{age}{one_of("A C", "c")}show if age < 15\n{one_of("A B", "a")}show if age >= 15"
+  expect headings(report_on(age + one_of("A B"), online, `everywhere "B" = "C"`)) == [
+    `Only paper offers "B" for "Q" (paper q, online c or a)`,
+    `Only online offers "C" for "Q" (paper q, online c or a)`,
+  ]
+}
+
+test "but repeats that are paired in order each have their own" {
+  online = one_of("A C", "x") + one_of("A B", "y")
+  expect is_same(report_on(one_of("A B", "x") + one_of("A B", "y"), online, `everywhere "B" = "C"`))
+}

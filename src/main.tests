@@ -565,3 +565,68 @@ test "a broad choice is marked if any of its parts is" with scenarios {
       """),
   )
 }
+
+fn expect_health(after_child: Str, declared: Str, expected: CommandResult) {
+  (dont_know, not_sure) = ("( ) Don't know\n", "( ) Not sure\n")
+  work = "Did you work last week?\n( ) Yes\n( ) No\n"
+  expect_declared(
+    "question 1: What was your age last birthday?\nnumber 0 to 115\nskip to 3 if 1 >= 15\n"
+      + "question 2: How is this child's health?\n( ) Good\n( ) Poor\n{dont_know}{after_child}\n"
+      + "question 3: How is your health?\n( ) Good\n( ) Poor\n{dont_know}"
+      + "question 4: {work}{dont_know}",
+    "question age: How old are you?\nnumber 0 to 115\n"
+      + "question health: How is this person's health?\n( ) Good\n( ) Bad\n{not_sure}"
+      + "question work: {work}{not_sure}show if age > 14",
+    declared,
+    expected,
+  )
+}
+
+test "an everywhere line applies to declared questions, and to the others" with scenarios {
+  expect_health(
+    "skip to end",
+    """
+      # Paper is on the left.
+      everywhere "Don't know" = "Not sure"
+      question 1 = age
+      question 2 or 3 = health
+        choice "poor" = "Bad"
+      """,
+    same_as_declared,
+  )
+}
+
+test "questions aren't copies if children go on to the one for adults" with scenarios {
+  expect_health(
+    "",
+    "question 1 = age\nquestion 2 or 3 = health\n",
+    refused(
+      "pairs.txt:2: a version can ask somebody two of these, so they aren't copies of one question"
+    ),
+  )
+}
+
+test "a repeat that's declared to be on paper only leaves the others to pair up" with scenarios {
+  born = "Where were you born?\n( ) Here\n( ) Elsewhere\n"
+  language = "What is your main language?\n( ) English\n"
+  specify = "Please specify\ntext\n"
+  expect_declared(
+    "question 1: {born}skip to 3 if 1 is \"Here\"\nquestion 2: {specify}"
+      + "question 3: {language}( ) Other\nskip to end if 3 is \"English\"\nquestion 4: {specify}",
+    "question born: {born}question lang: {language}( ) Another language\n"
+      + "question lang_other: {specify}show if lang is \"Another language\"",
+    """
+      paper only 2
+      everywhere "English" = "Another language"
+      everywhere "Other" = "Another language"
+      """,
+    one_difference("""
+      Only paper has "Please specify" (paper 2)
+         Paper asks it if 1 is "Elsewhere"
+         Example respondent:
+           "Where were you born?" (paper 1, online born): "Elsewhere"
+         Paper path:  1 > [2]
+         Online path: born > lang
+      """),
+  )
+}

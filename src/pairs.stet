@@ -4,7 +4,7 @@ import ./lines { Cursor, Line, quote }
 import ./pairing { Both, Version }
 import ./wording
 
-pub data Pairs { questions: List<Named> = [] }
+pub data Pairs { questions: List<Named> = [], everywhere: List<Link> = [] }
 
 // One question, by the positions of its copies in each form. A version that lacks it has none.
 pub data Named { line: Int, positions: Both<List<Size>>, choices: List<Link> = [] }
@@ -27,6 +27,9 @@ pub fn parse(description: Str, forms: Both<Form>) -> Pairs {
       written = parse_wordings(edit cursor)
       check_offered(line, written, named.positions, forms)
       named.choices.push(link_of(line, written, edit heading.used))
+    } else if cursor.eat_keyword("everywhere") {
+      var used = none_used
+      pairs.everywhere.push(link_of(line, parse_wordings(edit cursor), edit used))
     } else {
       positions = parse_only(edit cursor, edit labels)
       pairs.questions.push(Named { line: line.number, positions })
@@ -37,7 +40,9 @@ pub fn parse(description: Str, forms: Both<Form>) -> Pairs {
 }
 
 // A `question` line, and the keys that the `choice` lines below it have named so far.
-type Heading { index: Size, used: Both<Set<Text>> = Both { paper: Set(), online: Set() } }
+type Heading { index: Size, used: Both<Set<Text>> = none_used }
+
+const none_used: Both<Set<Text>> = Both { paper: Set(), online: Set() }
 
 // One version's questions by their labels, and those that have been named so far.
 type Labels { version: Version, positions: Map<Text, Size>, named: Set<Size> = Set() }
@@ -95,7 +100,7 @@ fn parse_question(
 fn parse_only(edit cursor: Cursor, edit labels: Both<Labels>) -> Both<List<Size>> {
   is_on_paper = cursor.eat_keyword("paper")
   if not is_on_paper and not cursor.eat_keyword("online") {
-    fail cursor.expected("`question`, `choice`, `paper only` or `online only`")
+    fail cursor.expected("`question`, `choice`, `everywhere`, `paper only` or `online only`")
   }
 
   cursor.expect_keyword("only")
@@ -159,6 +164,7 @@ fn link_of(line: Line, written: Both<List<Text>>, edit used: Both<Set<Text>>) ->
 fn keys_of(line: Line, version: Version, written: [Text], edit used: Set<Text>) -> List<Text> {
   written.map(text => {
     key = wording.key(text)
+    if key.is_empty() { fail line.mistake("the wording is missing") }
     if not used.add(key) {
       fail line.mistake("the {version.name} choice {quote(text)} is named twice")
     }

@@ -103,3 +103,22 @@ test "only one side can have parts" {
   expect refusal(health + `choice "Poor" or "Fair" = "Good" or "\"Bad\""`)
     == "2: only one side can have several choices"
 }
+
+test "everywhere lines can name any choices, and don't part a choice from its question" {
+  declared = read(
+    health + """
+      everywhere "Don't know" = "Not sure" or "Refused"
+      everywhere "Don't know" = "Good"
+      choice "Good" = "Good"
+      """
+  )
+  expect declared.everywhere.map(link => link.online) == [["not sure", "refused"], ["good"]]
+  expect declared.questions[0].choices.size == 1
+}
+
+test "an everywhere line is held to the rules of a choice line" {
+  expect refusal(`everywhere "A" or "B" = "C" or "D"`)
+    == "1: only one side can have several choices"
+  expect refusal(`everywhere "A" = "B" or "b"`) == `1: the online choice "b" is named twice`
+  expect refusal(`everywhere "A" = " "`) == "1: the wording is missing"
+}

@@ -1,9 +1,31 @@
 // Works out which of one question's choices are the same answer in the two versions.
 import ./forms { Choices }
-import ./pairing { Both }
+import ./pairing { Both, Version }
 import ./pairs { Link }
 import ./retyping { Parts }
 import ./wording
+
+// Returns the question's own links, and then each of those for everywhere that applies to it.
+pub fn links_for(offered: Both<Choices>, own: [Link], everywhere: [Link]) -> List<Link> {
+  var links = copy own, left = copy offered
+  for link in own { set_aside(edit left, link) }
+
+  by_wording = left.paper.keys().filter(key => left.online.has(key))
+  set_aside(edit left, Both { paper: by_wording, online: by_wording })
+  for link in everywhere {
+    if Version.all.all(version => link.of(version).all(key => left.of(version).has(key))) {
+      set_aside(edit left, link)
+      links.push(link)
+    }
+  }
+
+  links
+}
+
+fn set_aside(edit left: Both<Choices>, link: Link) {
+  for key in link.paper { left.paper.swap_remove(key) }
+  for key in link.online { left.online.swap_remove(key) }
+}
 
 // Gives the choices of each link their shared answers. The rest keep their keys, and so are paired
 // by wording.
