@@ -4,7 +4,7 @@ import ./copies
 import ./forms { Choices, Form, Topic }
 import ./lines { Mistake }
 import ./pairing { Both, Questionnaire, Version }
-import ./pairs { Named, Pairs }
+import ./pairs { Link, Named, Pairs }
 import ./partners
 import ./retyping { Parts }
 import ./wording
@@ -52,6 +52,7 @@ fn topic_of(versions: Questionnaire, named: Named) -> Topic {
 
 fn pair_choices(written: Questionnaire, declared: Pairs) -> Questionnaire {
   var parts = Both { paper: Map<Topic, Parts>(), online: Map<Topic, Parts>() }
+  var choices_in_doubt = Set<Topic>()
   own_links = Map.of(declared.questions, named => (topic_of(written, named), named.choices))
   for topic in Set.of(written.questions(:paper).map(question => question.topic)) {
     if topic.occurrence > 1 and written.in_doubt.has(topic.first()) { continue }
@@ -59,6 +60,13 @@ fn pair_choices(written: Questionnaire, declared: Pairs) -> Questionnaire {
     topics = possible_copies(written, topic)
     offered = offered_on(written, topics)
     links = partners.links_for(offered, own_links.get(topic) else [], declared.everywhere)
+    if not own_links.has(topic)
+        and topics.size > 1
+        and not hold_in_order(written, topics, links, declared.everywhere) {
+      _ = choices_in_doubt.add(topic)
+      continue
+    }
+
     if links.is_empty() { continue }
 
     shared = partners.parts_of(offered, links)
@@ -69,7 +77,25 @@ fn pair_choices(written: Questionnaire, declared: Pairs) -> Questionnaire {
   }
 
   paper = retyping.with_parts(written.forms.paper, parts.paper)
-  Questionnaire(paper, retyping.with_parts(written.forms.online, parts.online), written.in_doubt)
+  online = retyping.with_parts(written.forms.online, parts.online)
+  Questionnaire(paper, online, written.in_doubt, choices_in_doubt)
+}
+
+// Repeats that are in doubt have these links if they're copies. Returns whether each pair of them
+// would have the same, for the choices that it offers, if they aren't.
+fn hold_in_order(
+  versions: Questionnaire,
+  repeats: [Topic],
+  links: [Link],
+  everywhere: [Link],
+) -> Bool {
+  repeats.all(topic => {
+    if not Version.all.all(version => versions.has(version, topic)) { return true }
+    offered = offered_on(versions, [topic])
+    partners.links_for(offered, [], everywhere) == links.filter(link => {
+      Version.all.any(version => link.of(version).any(key => offered.of(version).has(key)))
+    })
+  })
 }
 
 // Returns the topic, and if it's in doubt the repeats that may be its copies.

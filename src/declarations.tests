@@ -136,3 +136,34 @@ test "but repeats that are paired in order each have their own" {
   online = one_of("A C", "x") + one_of("A B", "y")
   expect is_same(report_on(one_of("A B", "x") + one_of("A B", "y"), online, `everywhere "B" = "C"`))
 }
+
+// Nobody is asked both, but that's too large to work out at a limit of 20.
+fn perhaps_copies(first: Str, second: Str, first_is_for_adults: Bool = false) -> Text {
+  odd_ages = List.filled_by(30, n => "age = {2 * n + 1}").join(" or ")
+  (child, adult) = ("show if age < 15\n", "show if age >= 15\n")
+  "{age}{one_of(first, "x")}{if first_is_for_adults { adult } else { child }}"
+    + "{one_of(second, "y")}{if first_is_for_adults { child } else { adult }}"
+    + "{one_of("A", "z")}show if ({odd_ages}) and age > 200"
+}
+
+test "where an everywhere line depends on whether repeats are copies, so do their choices" {
+  declared = `everywhere "B" = "C"`
+  (paper, online) =
+    (perhaps_copies("A B", "A"), perhaps_copies("A", "A C", first_is_for_adults: true))
+  expect is_same(report_on(paper, online, declared))
+  expect report_on(paper, online, declared, limit: 20).contains("\nUndecided: ")
+}
+
+test "nor are they called the same because it applies to repeats in order" {
+  declared = `everywhere "B" = "C"`
+  (paper, online) = (perhaps_copies("A B", "A B"), perhaps_copies("A C", "A B"))
+  expect headings(report_on(paper, online, declared)).size == 2
+  expect report_on(paper, online, declared, limit: 20).contains(`Only online offers "C"`)
+  expect report_on(paper, online, declared, limit: 20).contains("\nUndecided: ")
+}
+
+test "where it doesn't, they're decided" {
+  (paper, online) = (perhaps_copies("A B", "A"), perhaps_copies("A C D", "A"))
+  expect headings(report_on(paper, online, `everywhere "B" = "C"`, limit: 20))
+    == [`Only online offers "D" for "Q" (paper x, online x)`]
+}

@@ -5,7 +5,7 @@ import ./examples { Difference, Example }
 import ./forms { Topic }
 import ./pairing { Questionnaire }
 
-pub type Doubt { topics: Set<Topic>, as_copies: Questionnaire }
+pub type Doubt { topics: Set<Topic>, choices_in_doubt: Set<Topic>, as_copies: Questionnaire }
 
 // Returns none if the pairing is certain.
 pub fn Doubt.of(versions: Questionnaire) -> Doubt? {
@@ -13,12 +13,14 @@ pub fn Doubt.of(versions: Questionnaire) -> Doubt? {
   if topics.is_empty() { return none }
 
   paper = versions.forms.paper.with_copies_of(topics)
-  Doubt { topics, as_copies: Questionnaire(paper, versions.forms.online.with_copies_of(topics)) }
+  as_copies = Questionnaire(paper, versions.forms.online.with_copies_of(topics))
+  Doubt { topics, choices_in_doubt: versions.choices_in_doubt, as_copies }
 }
 
 pub fn Doubt.undermines(self, difference: Difference, example: Example) -> Bool {
   involved = difference.topics() + example.answers.keys()
   if not involved.any(topic => @topics.has(topic.first())) { return false }
+  if involved.any(topic => @choices_in_doubt.has(topic.first())) { return true }
 
   answers = Map.of(example.answers.into_list(), ((topic, answer)) => (@shared(topic), answer))
   example.answers.any((topic, answer) => answers[@shared(topic)] != answer)

@@ -25,6 +25,8 @@ pub type Questionnaire {
   pub readonly forms: Both<Form>,
   // The first topic of each wording whose repeats are paired in order, though they may be copies.
   pub readonly in_doubt: Set<Topic>,
+  // Those of them whose choices would have other partners if they were.
+  pub readonly choices_in_doubt: Set<Topic>,
   positions: Both<Map<Topic, List<Size>>>,
 }
   claim is_index(@positions.paper, @forms.paper), is_index(@positions.online, @forms.online)
@@ -38,9 +40,10 @@ pub fn Questionnaire.new(
   take paper: Form,
   take online: Form,
   take in_doubt: Set<Topic> = Set(),
+  take choices_in_doubt: Set<Topic> = Set(),
 ) -> Questionnaire {
   positions = Both { paper: positions_in(paper), online: positions_in(online) }
-  Questionnaire { forms: Both { paper, online }, in_doubt, positions }
+  Questionnaire { forms: Both { paper, online }, in_doubt, choices_in_doubt, positions }
 }
 
 fn positions_in(form: Form) -> Map<Topic, List<Size>> {
