@@ -1,9 +1,12 @@
 // Reads printed reports back as a person would, and tries what they say on the model.
 import ./copies
+import ./declarations { Paired }
+import ./disguises { Disguised }
 import ./interviews { Respondent }
 import ./model { Item, Plan, Transcript, met_by }
+import ./pairs
 import ./reader
-import ./samples { Branching, Edit, Sketch, Small }
+import ./samples { Branching, Edit, Sketch, Small, Subject }
 
 // One numbered difference. An answer is what's named, and what's said.
 type Printed { heading: Text, answers: List<(Text, Text)> = [], paths: List<Text> = [] }
@@ -365,4 +368,103 @@ test "who is said to be asked a question is everybody who is asked a copy" (bran
     asked = plans.paper.copies(item.topic).map(each => "{each.label} was asked").join(" or ")
     expect report_on(paired(start + said, start + asked)).text == same
   }
+}
+
+fn report_on_disguised(disguised: Disguised) -> Report {
+  Both { paper, online } = disguised.plans
+  read = Both { paper: reader.parse(paper.description), online: reader.parse(online.description) }
+  Paired { versions, written } =
+    declarations.pair(read, pairs.parse(disguised.pairs, read), 100_000)
+  differences(versions, comparison.compare(versions, 100_000), 100_000, written)
+}
+
+fn expect_as_if_retyped(plans: Both<Plan>, subjects: [Subject]) {
+  retyped = report_on(samples.versions_of(plans))
+  declared = report_on_disguised(disguises.one_to_one(plans, subjects))
+  expect declared.verdict == retyped.verdict
+
+  // Online's conditions keep its own wordings, and a named question gets no warning.
+  [expected, found] = [retyped.text, disguises.as_worded_in(:paper, declared.text)].map(text => {
+    text.replace(same_as_declared, same).lines().filter_map(line => {
+      is_left_out = ["   Online asks it", "      ", "   Check the pairing"].any(
+        start => line.starts_with(start)
+      )
+      if is_left_out { none } else { copy line }
+    })
+  }) else panic("there are two")
+
+  expect found == expected
+}
+
+test "one-to-one lines give the report that retyping would" (
+  sketches: List<Sketch>,
+  edits: List<Edit>,
+  subjects: List<Subject>,
+) {
+  expect_as_if_retyped(samples.plans_of(sketches, edits), subjects)
+}
+
+test "so do lines that declare copies" (
+  branching: Branching,
+  mistakes: List<(Small, Edit)>,
+  subjects: List<Subject>,
+) {
+  expect_as_if_retyped(samples.branched_plans(branching, mistakes), subjects)
+}
+
+// Each form is followed as it's written, by everybody who answers with parts.
+fn expect_true_of_parts(disguised: Disguised, broad: Version) {
+  plans = disguised.plans
+  people = samples.everybody([plans.paper, plans.online])
+  is_asked_twice = Version.all.any(version => people.any(person => {
+    topics = plans.of(version).topics(plans.of(version).interview(person))
+    Set.of(topics).size < topics.size
+  }))
+
+  // Copies with no pair aren't declared, and a broad choice may have made them mere repeats.
+  has_unpaired_copies = Version.all.any(version => plans.of(version).items.any(item => {
+    plans.of(version).copies(item.topic).size > 1
+      and plans.of(version.other()).copies(item.topic).is_empty()
+  }))
+
+  if is_asked_twice and has_unpaired_copies { return }
+  if is_asked_twice {
+    expect report_on_disguised(disguised) fails lines.Mistake { .. }
+    return
+  }
+
+  Report { text, verdict } = report_on_disguised(disguised)
+  entries = read_back(disguises.as_worded_in(broad.other(), text))
+  for entry in entries { expect_true_as_printed(plans, entry) }
+
+  due = Set.of(people.flat_map(person => model.due_to(plans, person)))
+  expect (verdict == :fine) == due.is_empty()
+  for difference in due {
+    expect entries.any(entry => if difference is :reordered(..) {
+      entry.heading.ends_with("but online after")
+        and difference.topics().any(topic => entry.heading.contains(named(plans, topic)))
+    } else {
+      entry.heading == heading_of(plans, difference)
+    })
+  }
+}
+
+test "with broad choices, each difference is shown by somebody who meets it" (
+  sketches: List<Sketch>,
+  edits: List<Edit>,
+  broad: Version,
+) {
+  expect_true_of_parts(
+    disguises.with_broad_choices(samples.plans_of(sketches, edits), broad),
+    broad,
+  )
+}
+
+test "and likewise in questions with copies" (
+  branching: Branching,
+  mistakes: List<(Small, Edit)>,
+  broad: Version,
+) {
+  plans = samples.branched_plans(branching, mistakes)
+  expect_true_of_parts(disguises.with_broad_choices(plans, broad), broad)
 }
