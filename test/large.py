@@ -6,13 +6,13 @@ import subprocess
 import time
 
 
-def compare(name, paper, online, exit_code, conclusion):
-    for file, lines in ("paper", paper), ("online", online):
+def compare(name, paper, online, exit_code, conclusion, pairs=()):
+    for file, lines in ("paper", paper), ("online", online), ("pairs", pairs):
         with open(file, "w") as out:
             out.write("\n".join(lines))
     start = time.monotonic()
     run = subprocess.run(
-        [os.environ["PROGRAM"], "compare", "paper", "online"],
+        [os.environ["PROGRAM"], "compare", "paper", "online"] + (["--pairs", "pairs"] if pairs else []),
         capture_output=True,
         text=True,
         timeout=60,
@@ -135,3 +135,47 @@ twice = ["question x: Health", f"show if {matched}", "text"]
 twice += ["question y: Health", "show if not x was asked", "text"]
 once = ["question x: Health", "text"]
 compare("perhaps copies", start + twice, start + once, 3, "Undecided: 0 differences found, ")
+compare("declared copies, perhaps", start + twice, start + once, 3, "Undecided: ", ["question x or y = x"])
+
+
+def reworded(lines):
+    """Gives every question and choice another wording."""
+    return [line.replace(": ", ": Please, ").replace("Yes", "Y").replace("No", "N") for line in lines]
+
+
+def one_to_one(lines):
+    labels = [line.split()[1][:-1] for line in lines if line.startswith("question")]
+    return [f"question {label} = {label}" for label in labels]
+
+
+paper, online = census(1000, 15)
+unused = [f'everywhere "Unused {n}" = "N"' for n in range(1000)]
+pairs = one_to_one(paper) + unused + ['everywhere "Yes" = "Y"', 'everywhere "No" = "N"']
+compare("10,000 declared questions", paper, reworded(online), 0, "Same, given", pairs)
+
+trades = ["question job: Trade"] + [f"( ) Trade {n}" for n in range(30_000)]
+pairs = ["question job = job"] + [f'choice "Job {n}" = "Trade {n}"' for n in range(29_999)]
+compare("30,000 declared choices", jobs, trades, 1, "Different: 2 differences found.", pairs)
+
+parts = " or ".join(f'"Job {n}"' for n in range(1, 30_000))
+compare(
+    "30,000 parts",
+    jobs + yes_no("q", 'show if job is not "Job 0"'),
+    jobs[:2] + ["( ) Other"] + yes_no("q", 'show if job is "Other"'),
+    0,
+    "Same, given",
+    ["question job = job", f'choice {parts} = "Other"'],
+)
+
+nested = 'a is "Yes"'
+for depth in range(1000):
+    nested = f'not a was asked or a was asked and ({nested})'
+paper = yes_no("a") + yes_no("q", 'show if a is "Yes"')
+online = reworded(yes_no("a") + yes_no("q", f"show if {nested}"))
+pairs = one_to_one(paper) + ['everywhere "Yes" = "Y"', 'everywhere "No" = "N"']
+compare("declared, and nested 1,000 deep", paper, online, 0, "Same, given", pairs)
+
+paper = in_branches(2000, 1, shared=False)
+copies = " or ".join(f"b{b}.0" for b in range(1, 2001))
+pairs = ["question branch = branch", f"question {copies} = q0", 'choice "Yes" = "Y"', 'choice "No" = "N"']
+compare("2,000 declared copies", paper, reworded(in_branches(2000, 1, shared=True)), 0, "Same, given", pairs)
