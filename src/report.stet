@@ -135,6 +135,11 @@ fn Report.conclude(edit self, shown: Int, undecided: Int, has_pairs: Bool) {
     :different if undecided > 0 => "Different: {found} found, {undecided} undecided.\n"
     :different => "Different: {found} found.\n"
   })
+
+  // The two ways of saying "Same" end alike, up to this byte.
+  prove if @verdict == :fine {
+    (@text.bytes[@text.size - same.size] == 'S') == not has_pairs
+  }
 }
 
 fn summary_of(versions: Questionnaire, difference: Difference) -> Text {
