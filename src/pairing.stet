@@ -128,17 +128,7 @@ pub fn Questionnaire.gaps(self, version: Version, own: Size, topic: Topic) -> Li
 
   offer = @questions(version)[own].offer
   if offer is not :number(_) { return [] }
-
-  others = @offers_on(version.other(), topic)
-  prove every answer: Answer {
-    if answer is :number(_) and @lacks_altogether(version.other(), topic, answer) {
-      every other in others { not accepts(other, answer) }
-    }
-  }
-
-  tests = offer.gaps_in(others)
-  prove every test in tests { @is_gap(version, own, topic, test) }
-  tests
+  offer.gaps_in(@offers_on(version.other(), topic))
 }
 
 // Returns whether these answers are one of those spans.

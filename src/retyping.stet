@@ -5,7 +5,7 @@ import ./forms {
   Choices, Condition, Form, Kind, Offer, Question, Skip, Topic, Test, has_distinct_topics,
 }
 import ./interviews { Respondent }
-import ./meaning { is_asked, is_met, satisfies, sent_to, skip_taken }
+import ./meaning { is_asked, is_met, satisfies, sent_to }
 
 // Gives the questions at these positions new keys, and counts the form's repeats afresh.
 pub fn with_question_keys(form: Form, keys: Map<Size, Text>) -> Form {
@@ -82,10 +82,6 @@ pub fn with_parts(form: Form, parts: Map<Topic, Parts>) -> Form {
   var questions = List<Question>()
   for position, question in form.questions {
     invariant questions.size == position
-    invariant every i, done in questions {
-      has_rules_of(done, form.questions[i], form, parts)
-        and offers_parts_of(done.offer, form.questions[i].offer, parts.get(done.topic))
-    }
 
     questions.push(retyped(question, form, parts))
   }

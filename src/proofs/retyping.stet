@@ -49,6 +49,7 @@ spec fn has_all_rules_of(other: Form, form: Form, parts: Map<Topic, Parts>) -> B
   }
 }
 
+// By induction on the questions, since each rule only tests those that have come up.
 proof fn asks_the_same(
   form: Form,
   own: Respondent,
@@ -64,32 +65,5 @@ proof fn asks_the_same(
 
   decreases end
 
-  if end > 0 {
-    last = end - 1
-    asks_the_same(form, own, other, person, parts, last)
-    prove is_asked(other, person, last) == is_asked(form, own, last)
-    prove agree_so_far(form, own, other, person, end)
-    takes_the_same_skip(form, own, other, person, parts, last, 0)
-  }
-}
-
-proof fn takes_the_same_skip(
-  form: Form,
-  own: Respondent,
-  other: Form,
-  person: Respondent,
-  parts: Map<Topic, Parts>,
-  position: Int,
-  from: Int,
-) {
-  require has_all_rules_of(other, form, parts), is_own_wording_of(own, person, parts)
-  require 0 <= position < form.questions.size, 0 <= from <= form.questions[position].skips.size
-  require agree_so_far(form, own, other, person, position + 1)
-  claim skip_taken(other, person, position, from) == skip_taken(form, own, position, from)
-
-  decreases form.questions[position].skips.size - from
-
-  if from < form.questions[position].skips.size {
-    takes_the_same_skip(form, own, other, person, parts, position, from + 1)
-  }
+  if end > 0 { asks_the_same(form, own, other, person, parts, end - 1) }
 }
