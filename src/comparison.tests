@@ -522,6 +522,18 @@ test "somebody who meets a copy only shows what that copy lacks" {
   expect missing_online("g <= 2", "0 to 9", "0 to 2", "7 to 9") == [(3, 9), (0, 6)]
 }
 
+test "a span is shown at a copy that has just those numbers to itself, if there is one" {
+  start = "question g: Group\nnumber 1 to 4\n"
+  versions = paired(
+    "{start}question a: N\nshow if g = 3\nnumber 3 to 6\nquestion b: N\nshow if g = 4\nnumber 5 to 6",
+    "{start}question a: N\nshow if g = 1\nnumber 2 to 2\nquestion b: N\nshow if g = 2\nnumber 3 to 4",
+  )
+  finding = compare(versions, 1000)
+      .first_where(each => each.difference is :missing_answer(:paper, _, _))
+    else panic("5 to 6 is missing")
+  expect finding.outcome is :shown(example) and example.answers.values()[0] == :number(4)
+}
+
 test "whatever numbers the copies take, and whoever is stuck first, each gap is shown truly" {
   stuck: Edit = :offer(0, 3)
   (own, first, second) = (each(0..4), each(0..4), each(0..4))

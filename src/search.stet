@@ -223,12 +223,17 @@ pub fn Search.examine(self, edit store: Store, difference: Difference, steps: Si
     return outcome
   }
 
-  @try_to_find(edit store, difference, :own_version, steps)
+  fallback = @try_to_find(edit store, difference, :own_version, steps)
+  may_be_gap = difference is :missing_answer(_, topic, :within(_)) and @versions.has_copies(topic)
+  if fallback is :shown(_) | :affects_nobody or not may_be_gap { return fallback }
+
+  @try_to_find(edit store, difference, :gap, steps)
 }
 
 // What's missing from one version is best shown by somebody who gets to its place in both. If
 // there's nobody, or that's too large, it's enough that they get there in the version that has it.
-type Through = both_versions | own_version
+// Last come the copies for which a span is narrower than what some of the others lack.
+type Through = both_versions | own_version | gap
 
 fn Search.try_to_find(
   self,
@@ -546,8 +551,8 @@ fn Search.getting_there(
     counterparts = difference.counterparts(@versions, lead)
     is_missing_there = difference is not :missing_answer(_, _, answers)
       or @versions.always_offers_alone(version, lead, topic, answers)
-      or @versions.is_gap(version, lead, topic, answers)
-    if counterparts.is_empty() or through == :own_version and is_missing_there {
+      or through == :gap and @versions.is_gap(version, lead, topic, answers)
+    if counterparts.is_empty() or through != :both_versions and is_missing_there {
       stops = difference.stops(lead, counterparts.last())
       group = some_unstuck(edit store, meeting, @before(stops, version))
       if group != :nobody { return (group, stops) }
