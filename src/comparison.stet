@@ -31,6 +31,9 @@ pub fn compare(versions: Questionnaire, limit: Size) -> List<Finding> {
     }
   }
 
+  // An answer that the other version lacks altogether is found even where it skips the question.
+  claim every topic: Topic { has_missing_answers(result, versions, topic) }
+
   offers = versions.offers()
   space = Space(offers)
   var store = space.store(limit), findings = List<Finding>()
@@ -38,6 +41,10 @@ pub fn compare(versions: Questionnaire, limit: Size) -> List<Finding> {
   for topic, _ in offers {
     invariant if are_harmless(findings) {
       every done, _ in offers { _rest.has(done) or agree_on(versions, done) }
+    }
+
+    invariant every done, _ in offers {
+      _rest.has(done) or has_missing_answers(findings, versions, done)
     }
 
     findings.append(findings_about(edit store, search, topic))
@@ -51,6 +58,8 @@ pub fn compare(versions: Questionnaire, limit: Size) -> List<Finding> {
         every other: Topic { is_in_place(versions, moved[i], other) }
       }
     }
+
+    invariant every each: Topic { has_missing_answers(findings, versions, each) }
 
     if find_reordering(edit store, search, topic, paired, findings) is some(finding) {
       findings.push(finding)
@@ -70,12 +79,18 @@ fn findings_about(edit store: Store, search: Search, topic: Topic) -> List<Findi
   proved require search.fits(store)
   claim search.fits(store), are_true_of(result, search.versions)
   claim if are_harmless(result) { agree_on(search.versions, topic) }
+  claim has_missing_answers(result, search.versions, topic)
 
   var findings = List<Finding>()
   differences = possible_differences(search.versions, topic)
   for index, difference in differences {
     invariant if are_harmless(findings) {
       every i in 0..index { affects_nobody(search.versions, differences[i]) }
+    }
+
+    invariant every i in 0..index {
+      affects_nobody(search.versions, differences[i])
+        or any finding in findings { finding.difference == differences[i] }
     }
 
     outcome = search.examine(edit store, difference, store.limit)
@@ -106,6 +121,14 @@ fn possible_differences(versions: Questionnaire, topic: Topic) -> List<Differenc
       or any difference in result { difference.affects(versions, person) }
   }
 
+  claim every person: Respondent, only_in: Version {
+    if has_answer_only_in(versions, only_in, topic, person) {
+      any difference in result {
+        is_answer_in(difference, only_in, topic) and difference.affects(versions, person)
+      }
+    }
+  }
+
   if not versions.has(:paper, topic) { return [:missing_question(:online, topic)] }
   if not versions.has(:online, topic) { return [:missing_question(:paper, topic)] }
 
@@ -122,15 +145,13 @@ fn missing_answers(versions: Questionnaire, only_in: Version, topic: Topic) -> L
     }
   }
 
-  // An answer that the other version lacks altogether is looked for even if it skips the question.
   claim every person: Respondent {
-    if versions.accepts(only_in, topic, person)
-        and versions.has(only_in.other(), topic)
-        and person.get(topic) is some(answer)
-        and versions.lacks_altogether(only_in.other(), topic, answer) {
+    if has_answer_only_in(versions, only_in, topic, person) {
       any difference in result { difference.affects(versions, person) }
     }
   }
+
+  claim every difference in result { is_answer_in(difference, only_in, topic) }
 
   between = missing_between_copies(versions, only_in, topic)
   prove every person: Respondent, key: Text {
@@ -392,4 +413,33 @@ spec fn agree_on(versions: Questionnaire, topic: Topic) -> Bool {
 spec fn is_in_place(versions: Questionnaire, topic: Topic, other: Topic) -> Bool {
   affects_nobody(versions, :reordered(topic, other))
     and affects_nobody(versions, :reordered(other, topic))
+}
+
+// One version takes an answer from the person that none of the other's copies offers.
+spec fn has_answer_only_in(
+  versions: Questionnaire,
+  only_in: Version,
+  topic: Topic,
+  person: Respondent,
+) -> Bool {
+  versions.accepts(only_in, topic, person)
+    and versions.has(only_in.other(), topic)
+    and person.get(topic) is some(answer)
+    and versions.lacks_altogether(only_in.other(), topic, answer)
+}
+
+spec fn is_answer_in(difference: Difference, only_in: Version, topic: Topic) -> Bool {
+  difference is :missing_answer(version, its_topic, _) and version == only_in and its_topic == topic
+}
+
+// There is a finding for each such answer.
+spec fn has_missing_answers(findings: [Finding], versions: Questionnaire, topic: Topic) -> Bool {
+  every person: Respondent, only_in: Version {
+    if versions.is_possible(person) and has_answer_only_in(versions, only_in, topic, person) {
+      any finding in findings {
+        is_answer_in(finding.difference, only_in, topic)
+          and finding.difference.affects(versions, person)
+      }
+    }
+  }
 }
