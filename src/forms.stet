@@ -264,4 +264,4 @@ pub fn Offer.has_gap(self, gap: Span, others: [Offer]) -> Bool {
     and (gap.high == own.high or others.any(other => other.has(gap.high + 1)))
 }
 
-fn Offer.has(self, number: Int) -> Bool { self is :number(span) and span.has(number) }
+pub fn Offer.has(self, number: Int) -> Bool { self is :number(span) and span.has(number) }

@@ -135,6 +135,7 @@ pub fn Questionnaire.gaps(self, version: Version, own: Size, topic: Topic) -> Li
 pub fn Questionnaire.is_gap(self, version: Version, own: Int, topic: Topic, answers: Test) -> Bool {
   answers is :within(span)
     and @questions(version).get(own) is some(offering)
+    and offering.offer.has(span.low)  // With many copies, this saves listing their offers for most.
     and offering.offer.has_gap(span, @offers_on(version.other(), topic))
 }
 
