@@ -1,12 +1,12 @@
 # Notes
 
 ## Open questions about the spec
-- **Should a choice be marked if its namesake was declared to be something else?** After just
-  `choice "Yes" = "No"`, paper's "No" has no partner. It's reported as a choice that only paper offers,
-  as retyping would give, and its example stops online, though online prints a "No" of its own.
-- **May declared copies be "Same" if it's too large to tell whether anybody is asked two?** They're
-  paired in order, like any repeats in doubt, so they are if that finds no difference. A higher
-  `--limit` could then refuse the line.
+- **Should a path be let off if only people who give an allowed choice take it?** Say paper has
+  `skip to end if 1 is "No"`, and online has `show if work is "Yes"` on the next question. The two
+  rules part for just those who say "Prefer not to say". That's still listed as undecided, so the run
+  doesn't exit with 0, though the ticket wants an allowed choice to cost no more reading. Rule 4 comes
+  first: leaving these out would also pass an online skip that paper has nothing like. Writing paper's
+  rule as `1 is not "Yes"` says where such people belong, and settles it.
 
 ## Rules that must always hold
 1. An example respondent really takes the two paths shown, through each form as it's written and in its
@@ -14,8 +14,9 @@
 2. A path depends only on answers to questions that were already asked.
 3. Conditions that admit the same people are never reported as different, however they're written.
 4. The versions are only called the same if everybody gets the same questions, in the same order,
-   with the same answers to choose from, whichever copies of a question they meet. What's declared
-   counts as the same, but declaring never hides a difference of path.
+   with the same answers to choose from but for the allowed choices, whichever copies of a question
+   they meet. What's declared counts as the same, but declaring or allowing never hides a difference
+   of path.
 5. A comparison too large to finish is marked undecided. It's never called the same or different,
    and it doesn't hide what can be decided.
 6. If nobody can be asked any wording twice, and everybody gets the same wordings in the same order
@@ -24,6 +25,9 @@
    with one wording that nothing else has.
 8. An answer that the other version lacks altogether is looked for even where that version skips the
    question.
+9. If no `allow` line covers anything, the report and exit code are as they'd be without those lines.
+10. `allow online` never covers a choice that only paper offers, nor the reverse.
+11. Every question that an `allow` line covers is counted under `Allowed:`.
 
 ## Other rules
 - Any of Unicode's line breaks ends a line of a description, and any of its spaces can indent one.
@@ -72,3 +76,10 @@
   line applies, the differences that involve them are undecided.
 - A broad choice that's missing is reported once for each part, and one that's marked is printed with
   each part that's marked.
+- An `allow` line takes one wording. It repeats another if it has the same version and the wordings
+  match.
+- An `allow` line doesn't cover a choice that an `everywhere` line may have paired, if that depends on
+  repeats that are in doubt. The choice stays undecided, by rule 5.
+- Under `Allowed:`, repeats that are paired in order count as a question each, even if they're in doubt.
+- The last line mentions the allowed choices even if all that's covered would have been harmless.
+- The example for another difference may still give an allowed choice as one of its answers.
