@@ -568,7 +568,6 @@ test "a broad choice is marked if any of its parts is" with scenarios {
 
 fn expect_health(after_child: Str, declared: Str, expected: CommandResult) {
   (dont_know, not_sure) = ("( ) Don't know\n", "( ) Not sure\n")
-  work = "Did you work last week?\n( ) Yes\n( ) No\n"
   expect_declared(
     "question 1: What was your age last birthday?\nnumber 0 to 115\nskip to 3 if 1 >= 15\n"
       + "question 2: How is this child's health?\n( ) Good\n( ) Poor\n{dont_know}{after_child}\n"
@@ -628,5 +627,28 @@ test "a repeat that's declared to be on paper only leaves the others to pair up"
          Paper path:  1 > [2]
          Online path: born > lang
       """),
+  )
+}
+
+const work = "Did you work last week?\n( ) Yes\n( ) No\n"
+const rather_not = "( ) Prefer not to say\n"
+const allow_online = "allow online \"Prefer not to say\"\n"
+
+test "an allow line that repeats another, or names no version, is refused" with scenarios {
+  (declared, message) = each(
+    (
+      "{allow_online}allow paper \"Prefer not to say\"\nallow online \"prefer not to say.\"\n",
+      `pairs.txt:3: the online choice "prefer not to say." is allowed twice`,
+    ),
+    (
+      "# Which version?\nallow \"Prefer not to say\"\n",
+      "pairs.txt:2: expected `paper` or `online` at `\"Prefer not to say\"`",
+    ),
+  )
+  expect_declared(
+    "question 1: {work}",
+    "question work: {work}{rather_not}",
+    declared,
+    refused(message),
   )
 }

@@ -21,6 +21,13 @@ pub fn Both.of(self, version: Version) -> read T {
   if version == :paper { @paper } else { @online }
 }
 
+// One version's choice, on whichever questions offer it.
+pub data Choice { version: Version, key: Text }
+
+// The choices that one version may offer alone, with their wordings in the pairs file, in its
+// order.
+pub type Allowed = Map<Choice, Text>
+
 pub type Questionnaire {
   pub readonly forms: Both<Form>,
   // The first topic of each wording whose repeats are paired in order, though they may be copies.

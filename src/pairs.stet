@@ -1,10 +1,14 @@
 // Reads a pairs file, which declares what's the same in two forms. README.md gives the format.
 import ./forms { Form }
 import ./lines { Cursor, Line, quote }
-import ./pairing { Both, Version }
+import ./pairing { Allowed, Both, Choice, Version }
 import ./wording
 
-pub data Pairs { questions: List<Named> = [], everywhere: List<Link> = [] }
+pub data Pairs {
+  questions: List<Named> = [],
+  everywhere: List<Link> = [],
+  allowed: Allowed = Map(),
+}
 
 // One question, by the positions of its copies in each form. A version that lacks it has none.
 pub data Named { line: Int, positions: Both<List<Size>>, choices: List<Link> = [] }
@@ -30,6 +34,8 @@ pub fn parse(description: Str, forms: Both<Form>) -> Pairs {
     } else if cursor.eat_keyword("everywhere") {
       var used = none_used
       pairs.everywhere.push(link_of(line, parse_wordings(edit cursor), edit used))
+    } else if cursor.eat_keyword("allow") {
+      parse_allow(edit cursor, edit pairs.allowed)
     } else {
       positions = parse_only(edit cursor, edit labels)
       pairs.questions.push(Named { line: line.number, positions })
@@ -100,7 +106,9 @@ fn parse_question(
 fn parse_only(edit cursor: Cursor, edit labels: Both<Labels>) -> Both<List<Size>> {
   is_on_paper = cursor.eat_keyword("paper")
   if not is_on_paper and not cursor.eat_keyword("online") {
-    fail cursor.expected("`question`, `choice`, `everywhere`, `paper only` or `online only`")
+    fail cursor.expected(
+      "`question`, `choice`, `everywhere`, `allow`, `paper only` or `online only`"
+    )
   }
 
   cursor.expect_keyword("only")
@@ -112,6 +120,22 @@ fn parse_only(edit cursor: Cursor, edit labels: Both<Labels>) -> Both<List<Size>
 
   cursor.expect_end()
   positions
+}
+
+// Reads the rest of `allow online "Prefer not to say"`.
+fn parse_allow(edit cursor: Cursor, edit allowed: Allowed) {
+  is_on_paper = cursor.eat_keyword("paper")
+  if not is_on_paper and not cursor.eat_keyword("online") {
+    fail cursor.expected("`paper` or `online`")
+  }
+
+  text = cursor.quoted().replace("\t", " ")  // It's printed, like a wording in a form.
+  cursor.expect_end()
+  choice = Choice { version: if is_on_paper { :paper } else { :online }, key: wording.key(text) }
+  if choice.key.is_empty() { fail cursor.mistake("the wording is missing") }
+  if allowed.put(choice, text) is not none {
+    fail cursor.mistake("the {choice.version.name} choice {quote(text)} is allowed twice")
+  }
 }
 
 // Reads `"A" = "B" or "C"`.

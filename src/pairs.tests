@@ -122,3 +122,33 @@ test "an everywhere line is held to the rules of a choice line" {
   expect refusal(`everywhere "A" = "B" or "b"`) == `1: the online choice "b" is named twice`
   expect refusal(`everywhere "A" = " "`) == "1: the wording is missing"
 }
+
+test "allow lines keep their order and wording, and don't part a choice from its question" {
+  declared = read(
+    `allow online "No\"thing"`
+      + "\n{health}  allow  paper\t\"NOT\tsure.\"\n"
+      + `choice "Good" = "Good"`
+  )
+  expect declared.allowed.into_list() == [
+    (Choice { version: :online, key: `no"thing` }, `No"thing`),
+    (Choice { version: :paper, key: "not sure" }, "NOT sure."),
+  ]
+  expect declared.questions[0].choices.size == 1
+}
+
+test "an allow line that can't be read is refused" {
+  expect refusal(`allow "A"`) == "1: expected `paper` or `online` at `\"A\"`"
+  expect refusal("allow paper A") == "1: expected a choice in double quotes at `A`"
+  expect refusal(`allow paper "A`) == "1: expected a closing quote at the end of the line"
+  expect refusal(`allow paper "A" or "B"`) == "1: expected nothing more at `or \"B\"`"
+}
+
+test "so is one with an empty wording" {
+  expect refusal("allow online \"{each("", " ", "?")}\"") == "1: the wording is missing"
+}
+
+test "a choice can be allowed once for each version" {
+  both = `allow online "A"` + "\n" + `allow paper "A"` + "\n"
+  expect refusal(both) == "accepted"
+  expect refusal(both + `allow online "a."`) == `3: the online choice "a." is allowed twice`
+}
