@@ -16,7 +16,7 @@ pub spec fn are_true_of(findings: [Finding], versions: Questionnaire) -> Bool {
 }
 
 pub spec fn are_harmless(findings: [Finding]) -> Bool {
-  every finding in findings { finding.outcome is :affects_nobody }
+  every finding in findings { finding.outcome is :affects_nobody | :allowed(_) }
 }
 
 // Returns no findings if the versions are the same. `limit` is in steps for each piece of work.
@@ -93,15 +93,29 @@ fn findings_about(edit store: Store, search: Search, topic: Topic) -> List<Findi
         or any finding in findings { finding.difference == differences[i] }
     }
 
-    outcome = search.examine(edit store, difference, store.limit)
-    if outcome is :affects_nobody and not is_plainly_missing(search.versions, difference) {
-      continue
-    }
-
+    outcome = outcome_of(edit store, search, difference) else continue
     findings.push(Finding { difference, outcome })
   }
 
   findings
+}
+
+// Returns none if the difference isn't worth a mention.
+fn outcome_of(edit store: Store, search: Search, difference: Difference) -> Outcome? {
+  proved require search.fits(store)
+  claim search.fits(store)
+  claim (result else :affects_nobody).is_true_of(search.versions, difference)
+
+  // Most questions may have an allowed choice, and their examples would be slow to find.
+  allowed = difference.allowed_choice(search.versions).map(choice => Outcome.allowed(choice))
+  if allowed is not none and is_plainly_missing(search.versions, difference) { return allowed }
+
+  outcome = search.examine(edit store, difference, store.limit)
+  if outcome is :affects_nobody and not is_plainly_missing(search.versions, difference) {
+    return none
+  }
+
+  allowed else outcome
 }
 
 // What's missing is worth a mention even if it affects nobody, since it's there in the text. An

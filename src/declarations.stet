@@ -78,7 +78,7 @@ fn pair_choices(written: Questionnaire, declared: Pairs) -> Questionnaire {
 
   paper = retyping.with_parts(written.forms.paper, parts.paper)
   online = retyping.with_parts(written.forms.online, parts.online)
-  Questionnaire(paper, online, written.in_doubt, choices_in_doubt)
+  Questionnaire(paper, online, written.in_doubt, choices_in_doubt, declared.allowed)
 }
 
 // Repeats that are in doubt have these links if they're copies. Returns whether each pair of them

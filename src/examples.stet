@@ -5,7 +5,7 @@
 import ./forms { Condition, Form, Test, Topic }
 import ./interviews { Respondent, Route }
 import ./meaning { satisfies }
-import ./pairing { Both, Questionnaire, Version }
+import ./pairing { Both, Choice, Questionnaire, Version }
 
 pub type Difference =
   | skipped(asked_in: Version, topic: Topic)  // The other version has it, but asks no copy.
@@ -104,6 +104,14 @@ pub fn Difference.topics(self) -> List<Topic> {
     :skipped(_, topic) | :missing_question(_, topic) | :missing_answer(_, topic, _) => [topic]
     :reordered(first, second) => [first, second]
   }
+}
+
+// Returns the choice that's missing, if the version that has it may offer it alone. One that a line
+// has paired has another key by now, and so isn't allowed.
+pub fn Difference.allowed_choice(self, versions: Questionnaire) -> Choice? {
+  :missing_answer(version, _, :includes(key)) = self else return none
+  choice = Choice { version, key }
+  if versions.allowed.has(choice) { choice } else { none }
 }
 
 // The question that an example has to be asked last, and the version that asks it.

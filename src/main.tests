@@ -652,3 +652,133 @@ test "an allow line that repeats another, or names no version, is refused" with 
     refused(message),
   )
 }
+
+fn same_but_for(lines: [Str]) -> CommandResult {
+  CommandResult {
+    stdout: "Allowed:\n{lines.map(line => "   {line}\n").join("")}\n"
+      + "Same, given the declared pairs, apart from the allowed choices.\n",
+  }
+}
+
+const voluntary = "Did you do any voluntary work?\n( ) Yes\n( ) No\n"
+
+test "an allowed choice is counted, and isn't a difference" with scenarios {
+  expect_declared(
+    "question 1: {work}question 2: {voluntary}",
+    "question work: {work}{rather_not}question vol: {voluntary}{rather_not}",
+    allow_online,
+    same_but_for([`Only online offers "Prefer not to say" for 2 questions`]),
+  )
+}
+
+test "other differences are reported before what's allowed" with scenarios {
+  age = "How old are you?\nnumber 0 to 120\n"
+  expect_declared(
+    "question 1: {age}skip to end if 1 < 15\nquestion 2: {work}",
+    "question age: {age}question work: {work}{rather_not}show if age > 15",
+    allow_online,
+    one_difference("""
+      Paper asks, but online skips, "Did you work last week?" (paper 2, online work)
+         Paper asks it if 1 >= 15
+         Online asks it if age >= 16
+         Example respondent:
+           "How old are you?" (paper 1, online age): 15
+         Paper path:  1 > [2]
+         Online path: age > end
+
+      Allowed:
+         Only online offers "Prefer not to say" for 1 question
+      """),
+  )
+}
+
+test "a choice that's allowed online isn't allowed on paper" with scenarios {
+  expect_declared(
+    "question 1: {work}{rather_not}question 2: {voluntary}",
+    "question work: {work}question vol: {voluntary}",
+    allow_online,
+    one_difference("""
+      Only paper offers "Prefer not to say" for "Did you work last week?" (paper 1, online work)
+         Example respondent:
+           "Did you work last week?" (paper 1, online work): "Prefer not to say"
+         Paper path:  [1] > 2
+         Online path: [work] (answer not offered)
+      """),
+  )
+}
+
+test "what's allowed is in the file's order and wording, with copies counted once" with scenarios {
+  age = "How old are you?\nnumber 0 to 120\n"
+  health = "How is your health?\n( ) Good\n( ) Poor\n"
+  travel = "How do you travel?\n[ ] Bus\n[ ] Train\n"
+  expect_declared(
+    "question 1: {age}question 2: {health}show if 1 < 15\n"
+      + "question 3: {health}( ) Not applicable\nshow if 1 >= 15\nquestion 4: {travel}",
+    "question age: {age}question child: {health}{rather_not}show if age < 15\n"
+      + "question adult: {health}{rather_not}show if age >= 15\n"
+      + "question travel: {travel}[ ] PREFER NOT TO SAY.",
+    "allow paper \"not applicable\"\nallow online \"Other\"\n{allow_online}",
+    same_but_for([
+      `Only paper offers "not applicable" for 1 question`,
+      `Only online offers "Prefer not to say" for 2 questions`,
+    ]),
+  )
+}
+
+test "a choice isn't covered where a line has paired it" with scenarios {
+  expect_declared(
+    "question 1: {work}( ) Refused\nquestion 2: Marital status\n( ) Single\n( ) Married",
+    "question work: {work}{rather_not}"
+      + "question marital: Are you married?\n( ) Never married\n( ) Married\n{rather_not}",
+    """
+      question 2 = marital
+      allow online "Prefer not to say"
+        choice "Single" = "Never married"
+      everywhere "Refused" = "Prefer not to say"
+      """,
+    same_but_for([`Only online offers "Prefer not to say" for 1 question`]),
+  )
+}
+
+test "an allow line that covers nothing isn't mentioned" with scenarios {
+  expect_declared(
+    "question 1: {work}{rather_not}",
+    "question work: {work}{rather_not}",
+    allow_online,
+    same_as_declared,
+  )
+}
+
+test "allowing a choice doesn't hide that it leads somewhere else" with scenarios {
+  (on_paper, on_screen) = each(
+    ("", `skip to end if work is "Prefer not to say"`),
+    (`skip to end if 1 is "No"`, `skip to end if work is not "Yes"`),
+  )
+  expect_declared(
+    "question 1: {work}{on_paper}\nquestion 2: {voluntary}",
+    "question work: {work}{rather_not}{on_screen}\nquestion vol: {voluntary}",
+    allow_online,
+    CommandResult {
+      exit_code: 3,
+      stdout: """
+        These possible differences are undecided, as a missing answer comes first:
+           Paper asks, but online skips, "Did you do any voluntary work?" (paper 2, online vol)
+
+        Allowed:
+           Only online offers "Prefer not to say" for 1 question
+
+        Undecided: 0 differences found, 1 undecided.
+
+        """,
+    },
+  )
+}
+
+test "the versions are the same if both rules would send it the same way" with scenarios {
+  expect_declared(
+    "question 1: {work}skip to end if 1 is not \"Yes\"\nquestion 2: {voluntary}",
+    "question work: {work}{rather_not}question vol: {voluntary}show if work is \"Yes\"",
+    allow_online,
+    same_but_for([`Only online offers "Prefer not to say" for 1 question`]),
+  )
+}

@@ -34,6 +34,7 @@ pub type Questionnaire {
   pub readonly in_doubt: Set<Topic>,
   // Those of them whose choices would have other partners if they were.
   pub readonly choices_in_doubt: Set<Topic>,
+  pub readonly allowed: Allowed,
   positions: Both<Map<Topic, List<Size>>>,
 }
   claim is_index(@positions.paper, @forms.paper), is_index(@positions.online, @forms.online)
@@ -48,9 +49,10 @@ pub fn Questionnaire.new(
   take online: Form,
   take in_doubt: Set<Topic> = Set(),
   take choices_in_doubt: Set<Topic> = Set(),
+  take allowed: Allowed = Map(),
 ) -> Questionnaire {
   positions = Both { paper: positions_in(paper), online: positions_in(online) }
-  Questionnaire { forms: Both { paper, online }, in_doubt, choices_in_doubt, positions }
+  Questionnaire { forms: Both { paper, online }, in_doubt, choices_in_doubt, allowed, positions }
 }
 
 fn positions_in(form: Form) -> Map<Topic, List<Size>> {

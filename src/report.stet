@@ -6,7 +6,7 @@ import ./explanations { Explainer, Explanation }
 import ./forms { Form, Kind, Question, Test, Topic }
 import ./interviews { Answer, Route }
 import ./lines { quote }
-import ./pairing { Both, Questionnaire, Version }
+import ./pairing { Allowed, Both, Choice, Questionnaire, Version }
 import ./wording { is_declared, joint_wordings }
 
 pub table Verdict | exit_code: u8 {
@@ -57,6 +57,7 @@ const min_folded_run = 6
 
 const same = "Same: everybody gets the same questions in the same order, with the same choices.\n"
 const same_as_declared = "Same, given the declared pairs: everybody gets the same questions in the same order, with the same choices.\n"
+const same_as_allowed = "Same, given the declared pairs, apart from the allowed choices.\n"
 
 // If pairs were declared, `written` has the forms with their own choices.
 pub fn differences(
@@ -93,6 +94,7 @@ pub fn differences(
       :undecided => undecided.push(summary)
       :hidden => hidden.push(summary)
       :affects_nobody => harmless.push(summary)
+      :allowed(_) => {}
     }
   }
 
@@ -102,8 +104,32 @@ pub fn differences(
     undecided,
   )
   report.list("These possible differences are undecided, as a missing answer comes first:", hidden)
-  report.conclude(shown, undecided.size + hidden.size, has_pairs: written is not none)
+  covered = coverage(findings)
+  report.list("Allowed:", allowed_lines(versions.allowed, covered))
+  report.conclude(
+    shown,
+    undecided.size + hidden.size,
+    has_pairs: written is not none,
+    has_allowed: not covered.is_empty(),
+  )
   report
+}
+
+// Counts the questions that each allowed choice covers.
+fn coverage(findings: [Finding]) -> Map<Choice, Int> {
+  var counts = Map<Choice, Int>()
+  for finding in findings {
+    if finding.outcome is :allowed(choice) { counts.increment(choice) }
+  }
+
+  counts
+}
+
+fn allowed_lines(allowed: Allowed, covered: Map<Choice, Int>) -> List<Text> {
+  allowed.filter_map((choice, wording) => {
+    questions = (try covered.get(choice)).with_noun("question", "questions")
+    "Only {choice.version.name} offers {quote(wording)} for {questions}"
+  })
 }
 
 fn Report.list(edit self, heading: Str, items: [Text]) {
@@ -113,7 +139,7 @@ fn Report.list(edit self, heading: Str, items: [Text]) {
   @line("")
 }
 
-fn Report.conclude(edit self, shown: Int, undecided: Int, has_pairs: Bool) {
+fn Report.conclude(edit self, shown: Int, undecided: Int, has_pairs: Bool, has_allowed: Bool) {
   claim @verdict
     == if shown > 0 {
       Verdict.different
@@ -129,6 +155,7 @@ fn Report.conclude(edit self, shown: Int, undecided: Int, has_pairs: Bool) {
   @verdict = if shown > 0 { :different } else if undecided > 0 { :undecided } else { :fine }
   found = shown.with_noun("difference", "differences")
   @text.add(match @verdict {
+    :fine if has_allowed => same_as_allowed
     :fine if has_pairs => same_as_declared
     :fine => same
     :undecided => "Undecided: {found} found, {undecided} undecided.\n"

@@ -8,7 +8,7 @@ import ./examples { Difference, Example }
 import ./forms { Form, Question, Test, Topic }
 import ./interviews { Respondent }
 import ./meaning { accepts, copy_met, is_asked }
-import ./pairing { Both, Questionnaire, Version }
+import ./pairing { Both, Choice, Questionnaire, Version }
 import ./spaces { Space }
 
 pub type Outcome =
@@ -16,6 +16,7 @@ pub type Outcome =
   | affects_nobody
   | hidden  // Everybody it could affect is stuck at an earlier question.
   | undecided
+  | allowed(Choice)  // The pairs file says that it isn't a difference.
 
 // Whatever the limit, an outcome that isn't `undecided` is true.
 pub spec fn Outcome.is_true_of(self, versions: Questionnaire, difference: Difference) -> Bool {
@@ -30,6 +31,7 @@ pub spec fn Outcome.is_true_of(self, versions: Questionnaire, difference: Differ
     }
     :hidden => is_real
     :undecided => true
+    :allowed(choice) => difference.allowed_choice(versions) == choice
   }
 }
 
