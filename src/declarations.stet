@@ -3,7 +3,7 @@
 import ./copies
 import ./forms { Choices, Form, Topic }
 import ./lines { Mistake }
-import ./pairing { Both, Questionnaire, Version }
+import ./pairing { Both, Choice, Questionnaire, Version }
 import ./pairs { Link, Named, Pairs }
 import ./partners
 import ./retyping { Parts }
@@ -52,7 +52,7 @@ fn topic_of(versions: Questionnaire, named: Named) -> Topic {
 
 fn pair_choices(written: Questionnaire, declared: Pairs) -> Questionnaire {
   var parts = Both { paper: Map<Topic, Parts>(), online: Map<Topic, Parts>() }
-  var choices_in_doubt = Set<Topic>()
+  var choices_in_doubt = Map<Topic, Set<Choice>>()
   own_links = Map.of(declared.questions, named => (topic_of(written, named), named.choices))
   for topic in Set.of(written.questions(:paper).map(question => question.topic)) {
     if topic.occurrence > 1 and written.in_doubt.has(topic.first()) { continue }
@@ -63,7 +63,7 @@ fn pair_choices(written: Questionnaire, declared: Pairs) -> Questionnaire {
     if not own_links.has(topic)
         and topics.size > 1
         and not hold_in_order(written, topics, links, declared.everywhere) {
-      _ = choices_in_doubt.add(topic)
+      choices_in_doubt[topic] = perhaps_paired(written, topics, links, declared.everywhere)
       continue
     }
 
@@ -96,6 +96,26 @@ fn hold_in_order(
       Version.all.any(version => link.of(version).any(key => offered.of(version).has(key)))
     })
   })
+}
+
+// Returns the choices in the links that the repeats have if they're copies, or that any pair of
+// them has if they aren't.
+fn perhaps_paired(
+  versions: Questionnaire,
+  repeats: [Topic],
+  links: [Link],
+  everywhere: [Link],
+) -> Set<Choice> {
+  in_order =
+    repeats.flat_map(topic => partners.links_for(offered_on(versions, [topic]), [], everywhere))
+  var choices = Set<Choice>()
+  for link in links + in_order {
+    for version in Version.all {
+      choices.extend(link.of(version).map(key => Choice { version, key }))
+    }
+  }
+
+  choices
 }
 
 // Returns the topic, and if it's in doubt the repeats that may be its copies.

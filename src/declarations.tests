@@ -167,3 +167,53 @@ test "where it doesn't, they're decided" {
   expect headings(report_on(paper, online, `everywhere "B" = "C"`, limit: 20))
     == [`Only online offers "D" for "Q" (paper x, online x)`]
 }
+
+// Returns the lines under `Allowed:`.
+fn allowed(text: Str) -> List<Text> {
+  (_, some(rest)) = text.cut_text("Allowed:\n") else return []
+  rest.cut_text("\n\n").0.lines().map(line => copy line.trim())
+}
+
+const allow_both = `allow paper "B"` + "\n" + `allow online "C"` + "\n"
+
+test "a choice that an everywhere line may have paired isn't covered, and stays undecided" {
+  declared = allow_both + `everywhere "B" = "C"`
+  (paper, online) = (perhaps_copies("A B", "A"), perhaps_copies("A", "A C"))
+  expect headings(report_on(paper, online, declared)).size == 2
+
+  text = report_on(paper, online, declared, limit: 20)
+  expect allowed(text).is_empty() and text.contains("\nUndecided: ")
+}
+
+test "nor is one that it pairs only if the repeats aren't copies" {
+  (paper, online) = (perhaps_copies("A B", "A B"), perhaps_copies("A C", "A B"))
+  declared = allow_both + `everywhere "B" = "C"`
+  expect allowed(report_on(paper, online, declared)).size == 2
+  expect allowed(report_on(paper, online, declared, limit: 20)).is_empty()
+}
+
+test "the other choices of those repeats are covered, and each repeat counts" {
+  (paper, online) = (perhaps_copies("A B", "A"), perhaps_copies("A D", "A C D"))
+  declared = `everywhere "B" = "C"` + "\n" + `everywhere "E" = "D"` + "\n" + `allow online "D"`
+  expect allowed(report_on(paper, online, declared)) == [`Only online offers "D" for 1 question`]
+  expect allowed(report_on(paper, online, declared, limit: 20))
+    == [`Only online offers "D" for 2 questions`]
+}
+
+test "a declared choice that one copy lacks isn't covered" {
+  online = "{age}{one_of("A", "c")}show if age < 15\n{one_of("A B", "a")}show if age >= 15"
+  paper = age + one_of("A B")
+  declared = "{allow_both}question q = c or a\n"
+  expect allowed(report_on(paper, online, declared)) == [`Only paper offers "B" for 1 question`]
+
+  text = report_on(paper, online, declared + `choice "B" = "B"`)
+  expect allowed(text).is_empty() and headings(text).size == 1
+}
+
+test "a choice whose namesake was set aside is covered only for its own version" {
+  yes_no = one_of("Yes No")
+  declared = "question q = q\nchoice 'Yes' = 'No'\nallow online 'No'\nallow paper 'No'"
+  text = report_on(yes_no, yes_no, declared.replace("'", "\""))
+  expect allowed(text) == [`Only paper offers "No" for 1 question`]
+  expect headings(text) == [`Only online offers "Yes" for "Q" (paper q, online q)`]
+}

@@ -14,7 +14,7 @@ pub fn Doubt.of(versions: Questionnaire) -> Doubt? {
 
   paper = versions.forms.paper.with_copies_of(topics)
   as_copies = Questionnaire(paper, versions.forms.online.with_copies_of(topics))
-  Doubt { topics, choices_in_doubt: versions.choices_in_doubt, as_copies }
+  Doubt { topics, choices_in_doubt: Set.of(versions.choices_in_doubt.keys()), as_copies }
 }
 
 pub fn Doubt.undermines(self, difference: Difference, example: Example) -> Bool {

@@ -107,11 +107,13 @@ pub fn Difference.topics(self) -> List<Topic> {
 }
 
 // Returns the choice that's missing, if the version that has it may offer it alone. One that a line
-// has paired has another key by now, and so isn't allowed.
+// has paired has another key by now, and so isn't allowed. Nor is one that a line may have paired.
 pub fn Difference.allowed_choice(self, versions: Questionnaire) -> Choice? {
-  :missing_answer(version, _, :includes(key)) = self else return none
+  :missing_answer(version, topic, :includes(key)) = self else return none
   choice = Choice { version, key }
-  if versions.allowed.has(choice) { choice } else { none }
+  is_in_doubt =
+    versions.choices_in_doubt.get(topic.first()) is some(choices) and choices.has(choice)
+  if versions.allowed.has(choice) and not is_in_doubt { choice } else { none }
 }
 
 // The question that an example has to be asked last, and the version that asks it.

@@ -32,8 +32,9 @@ pub type Questionnaire {
   pub readonly forms: Both<Form>,
   // The first topic of each wording whose repeats are paired in order, though they may be copies.
   pub readonly in_doubt: Set<Topic>,
-  // Those of them whose choices would have other partners if they were.
-  pub readonly choices_in_doubt: Set<Topic>,
+  // Those of them whose choices would have other partners if they were, with the choices that an
+  // `everywhere` line would pair in one case or the other.
+  pub readonly choices_in_doubt: Map<Topic, Set<Choice>>,
   pub readonly allowed: Allowed,
   positions: Both<Map<Topic, List<Size>>>,
 }
@@ -48,7 +49,7 @@ pub fn Questionnaire.new(
   take paper: Form,
   take online: Form,
   take in_doubt: Set<Topic> = Set(),
-  take choices_in_doubt: Set<Topic> = Set(),
+  take choices_in_doubt: Map<Topic, Set<Choice>> = Map(),
   take allowed: Allowed = Map(),
 ) -> Questionnaire {
   positions = Both { paper: positions_in(paper), online: positions_in(online) }
