@@ -468,3 +468,91 @@ test "and likewise in questions with copies" (
   plans = samples.branched_plans(branching, mistakes)
   expect_true_of_parts(disguises.with_broad_choices(plans, broad), broad)
 }
+
+// An `allow` line for one of the choices that generated forms have.
+data Allowance { version: Version, choice: Letter }
+type Letter = a | b | c
+
+fn Allowance.lead(self) -> Text { "Only {@version.name} offers \"{@choice.name}\" for " }
+
+fn report_allowing(plans: Both<Plan>, allowances: [Allowance], limit: Size) -> Report {
+  read = Both {
+    paper: reader.parse(plans.paper.description),
+    online: reader.parse(plans.online.description),
+  }
+
+  declared = allowances.map(one => "allow {one.version.name} \"{one.choice.name}\"\n").join("")
+  Paired { versions, written } = declarations.pair(read, pairs.parse(declared, read), limit)
+  differences(versions, comparison.compare(versions, limit), limit, written)
+}
+
+// Edits the report that has nothing allowed, as a person would with a pencil.
+fn with_allowed_struck_out(plain: Report, allowances: [Allowance]) -> Report {
+  covered = allowances.filter(one => plain.text.contains(one.lead()))
+  if covered.is_empty() { return plain }
+
+  var text = "", shown = 0, undecided = 0
+  paragraphs = plain.text.split_text("\n\n")
+  for paragraph in paragraphs[..paragraphs.size - 1] {
+    if paragraph[0].is_digit() {
+      if covered.any(one => paragraph.contains(one.lead())) { continue }
+      shown += 1
+      text.add("{shown}.{paragraph.cut('.').1 else panic("it's numbered")}\n\n")
+    } else {
+      left = paragraph.lines().filter(line => not covered.any(one => line.contains(one.lead())))
+      if left[0].contains("undecided") { undecided += left.size - 1 }
+      if left.size > 1 { text.add("{left.join("\n")}\n\n") }
+    }
+  }
+
+  text.add("Allowed:\n")
+  for one in covered {
+    text.add("   {one.lead()}{plain.text.count(one.lead()).with_noun("question", "questions")}\n")
+  }
+
+  found = shown.with_noun("difference", "differences")
+  rest = if undecided > 0 { ", {undecided} undecided" } else { "" }
+  (last_line, verdict): (Text, Verdict) = if shown > 0 {
+    ("Different: {found} found{rest}.", :different)
+  } else if undecided > 0 {
+    ("Undecided: {found} found{rest}.", :undecided)
+  } else {
+    ("Same, given the declared pairs, apart from the allowed choices.", :fine)
+  }
+
+  Report { text: "{text}\n{last_line}\n", verdict }
+}
+
+fn expect_only_struck_out(plans: Both<Plan>, drawn: [Allowance], limit: Size) {
+  allowances = Set.of(drawn).keys()
+  report = report_allowing(plans, allowances, limit)
+  expect report == with_allowed_struck_out(report_allowing(plans, [], limit), allowances)
+  if report.verdict != :fine { return }
+
+  for person in samples.everybody([plans.paper, plans.online]) {
+    for difference in met_by(plans, person) {
+      expect allowances.any(one => heading_of(plans, difference).starts_with(one.lead()))
+    }
+  }
+}
+
+test "allow lines strike out and count their choices, and change nothing else" (
+  sketches: List<Sketch>,
+  offers: List<(Small, Small)>,
+  others: List<Edit>,
+  allowances: List<Allowance>,
+  low_limit: Small?,
+) {
+  edits = offers.first_items(3).map(((at, offer)) => Edit.offer(at, offer % 5)) + others
+  expect_only_struck_out(samples.plans_of(sketches, edits), allowances, low_limit else 100_000)
+}
+
+test "and likewise for the choices of copies" (
+  branching: Branching,
+  mistakes: List<(Small, Edit)>,
+  allowances: List<Allowance>,
+  low_limit: Small?,
+) {
+  plans = samples.branched_plans(branching, mistakes)
+  expect_only_struck_out(plans, allowances, low_limit else 100_000)
+}

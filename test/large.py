@@ -179,3 +179,20 @@ paper = in_branches(2000, 1, shared=False)
 copies = " or ".join(f"b{b}.0" for b in range(1, 2001))
 pairs = ["question branch = branch", f"question {copies} = q0", 'choice "Yes" = "Y"', 'choice "No" = "N"']
 compare("2,000 declared copies", paper, reworded(in_branches(2000, 1, shared=True)), 0, "Same, given", pairs)
+
+# Finding an example for each of these choices would take many minutes.
+paper, online = census(1000, 15)
+paper = [line.replace('is "No"', 'is not "Yes"') for line in paper]
+online = [line.replace("( ) No", "( ) No\n( ) Prefer not to say") for line in online]
+pairs = ['allow online "Prefer not to say"']
+output = compare("10,000 questions with an allowed choice", paper, online, 0, "Same, given", pairs)
+assert output.startswith('Allowed:\n   Only online offers "Prefer not to say" for 9,000 questions\n\n'), output
+
+pairs = [f'allow paper "Job {n}"' for n in range(30_000)]
+output = compare("30,000 allowed choices", jobs, jobs[:2], 0, "Same, given", pairs)
+assert output.count(" for 1 question\n") == 29_999
+
+paper = in_branches(2000, 2, shared=False)
+online = [line.replace("( ) No", "( ) No\n( ) Maybe") for line in paper]
+output = compare("2,000 copies with an allowed choice", paper, online, 0, "Same, given", ['allow online "Maybe"'])
+assert output.startswith('Allowed:\n   Only online offers "Maybe" for 2 questions\n\n'), output
