@@ -31,6 +31,14 @@ pub fn compare(versions: Questionnaire, limit: Size) -> List<Finding> {
     }
   }
 
+  // An allowed choice never gets an example, or a place in a list. Nothing else is let off.
+  claim every finding in result {
+    is_allowed_rightly(versions, finding.difference, finding.outcome)
+  }
+
+  // A choice is only allowed for a version that offers it, on a question where the other doesn't.
+  claim every finding in result { is_own_choice(versions, finding.difference) }
+
   // An answer that the other version lacks altogether is found even where it skips the question.
   claim every topic: Topic { has_missing_answers(result, versions, topic) }
 
@@ -80,12 +88,16 @@ fn findings_about(edit store: Store, search: Search, topic: Topic) -> List<Findi
   claim search.fits(store), are_true_of(result, search.versions)
   claim if are_harmless(result) { agree_on(search.versions, topic) }
   claim has_missing_answers(result, search.versions, topic)
+  claim every finding in result { is_own_choice(search.versions, finding.difference) }
+  claim every finding in result {
+    is_allowed_rightly(search.versions, finding.difference, finding.outcome)
+  }
 
   var findings = List<Finding>()
   differences = possible_differences(search.versions, topic)
   for index, difference in differences {
     invariant if are_harmless(findings) {
-      every i in 0..index { affects_nobody(search.versions, differences[i]) }
+      every i in 0..index { is_harmless(search.versions, differences[i]) }
     }
 
     invariant every i in 0..index {
@@ -105,6 +117,7 @@ fn outcome_of(edit store: Store, search: Search, difference: Difference) -> Outc
   proved require search.fits(store)
   claim search.fits(store)
   claim (result else :affects_nobody).is_true_of(search.versions, difference)
+  claim if result is some(outcome) { is_allowed_rightly(search.versions, difference, outcome) }
 
   // Most questions may have an allowed choice, and their examples would be slow to find.
   allowed = difference.allowed_choice(search.versions).map(choice => Outcome.allowed(choice))
@@ -131,8 +144,9 @@ fn is_plainly_missing(versions: Questionnaire, difference: Difference) -> Bool {
 
 fn possible_differences(versions: Questionnaire, topic: Topic) -> List<Difference> {
   claim every person: Respondent {
-    versions.agree_on(topic, person)
-      or any difference in result { difference.affects(versions, person) }
+    versions.agree_on(topic, person) or any difference in result {
+      difference.affects(versions, person) and difference.allowed_choice(versions) is none
+    }
   }
 
   claim every person: Respondent, only_in: Version {
@@ -142,6 +156,8 @@ fn possible_differences(versions: Questionnaire, topic: Topic) -> List<Differenc
       }
     }
   }
+
+  claim every difference in result { is_own_choice(versions, difference) }
 
   if not versions.has(:paper, topic) { return [:missing_question(:online, topic)] }
   if not versions.has(:online, topic) { return [:missing_question(:paper, topic)] }
@@ -166,6 +182,7 @@ fn missing_answers(versions: Questionnaire, only_in: Version, topic: Topic) -> L
   }
 
   claim every difference in result { is_answer_in(difference, only_in, topic) }
+  claim every difference in result { is_own_choice(versions, difference) }
 
   between = missing_between_copies(versions, only_in, topic)
   prove every person: Respondent, key: Text {
@@ -204,9 +221,15 @@ fn missing_between_copies(
     }
   }
 
+  claim every difference in result { is_own_choice(versions, difference) }
+
   var tests = Set<Test>()
   (own, theirs) = (versions.copies(only_in, topic), versions.copies(only_in.other(), topic))
   for index, position in own {
+    invariant every test in tests {
+      is_own_choice(versions, :missing_answer(only_in, topic, test))
+    }
+
     offer = versions.questions(only_in)[position].offer
     for count, counterpart in theirs {
       invariant every i in 0..index {
@@ -214,6 +237,9 @@ fn missing_between_copies(
       }
 
       invariant every j in 0..count { covers(tests, versions, only_in, position, theirs[j]) }
+      invariant every test in tests {
+        is_own_choice(versions, :missing_answer(only_in, topic, test))
+      }
 
       tests.extend(offer.missing_from(versions.questions(only_in.other())[counterpart].offer))
     }
@@ -239,10 +265,13 @@ fn missing_from_all_copies(
     }
   }
 
+  claim every difference in result { is_own_choice(versions, difference) }
+
   var tests = List<Test>()
   copies = versions.copies(only_in, topic)
   for index, own in copies {
     invariant every i in 0..index { versions.are_gaps_among(tests, only_in, copies[i], topic) }
+    invariant every test in tests { test is :within(_) }
 
     tests.append(versions.gaps(only_in, own, topic))
   }
@@ -334,7 +363,8 @@ fn find_reordering(
     finding.outcome.is_true_of(search.versions, finding.difference)
   }
 
-  claim if result is some(finding) { finding.outcome is not :affects_nobody }
+  claim if result is some(finding) { finding.outcome is :shown(_) | :hidden | :undecided }
+  claim if result is some(finding) { finding.difference is :reordered(..) }
   claim if result is none and are_harmless(earlier) and are_true_of(earlier, search.versions) {
     every other: Topic { is_in_place(search.versions, moved, other) }
   }
@@ -351,6 +381,7 @@ fn find_reordering(
     invariant search.fits(store)
     invariant if unsettled is some(finding) {
       finding.outcome is not :affects_nobody
+        and finding.difference is :reordered(..)
         and finding.outcome.is_true_of(versions, finding.difference)
     }
 
@@ -363,6 +394,7 @@ fn find_reordering(
       invariant search.fits(store)
       invariant if unsettled is some(finding) {
         finding.outcome is not :affects_nobody
+          and finding.difference is :reordered(..)
           and finding.outcome.is_true_of(versions, finding.difference)
       }
 
@@ -407,6 +439,8 @@ fn reorderings(versions: Questionnaire, moved: Topic, other: Topic) -> List<Diff
     is_in_place(versions, moved, other)
   }
 
+  claim every difference in result { difference is :reordered(..) }
+
   var possible = List<Difference>()
   if versions.is_reordered(moved, other) { possible.push(:reordered(moved, other)) }
   if versions.is_reordered(other, moved) { possible.push(:reordered(other, moved)) }
@@ -415,6 +449,27 @@ fn reorderings(versions: Questionnaire, moved: Topic, other: Topic) -> List<Diff
 
 spec fn affects_nobody(versions: Questionnaire, difference: Difference) -> Bool {
   Outcome.affects_nobody.is_true_of(versions, difference)
+}
+
+spec fn is_harmless(versions: Questionnaire, difference: Difference) -> Bool {
+  affects_nobody(versions, difference) or difference.allowed_choice(versions) is not none
+}
+
+spec fn is_allowed_rightly(
+  versions: Questionnaire,
+  difference: Difference,
+  outcome: Outcome,
+) -> Bool {
+  difference.allowed_choice(versions) == if outcome is :allowed(choice) { choice } else { none }
+}
+
+// If it's a missing choice, one of that version's copies offers it and one of the other's doesn't.
+spec fn is_own_choice(versions: Questionnaire, difference: Difference) -> Bool {
+  :missing_answer(only_in, topic, :includes(key)) = difference else return true
+  not versions.lacks_choice(only_in, topic, key)
+    and any theirs in versions.copies(only_in.other(), topic) {
+      not versions.questions(only_in.other())[theirs].offer.has_choice(key)
+    }
 }
 
 spec fn agree_on(versions: Questionnaire, topic: Topic) -> Bool {

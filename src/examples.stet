@@ -109,6 +109,14 @@ pub fn Difference.topics(self) -> List<Topic> {
 // Returns the choice that's missing, if the version that has it may offer it alone. One that a line
 // has paired has another key by now, and so isn't allowed. Nor is one that a line may have paired.
 pub fn Difference.allowed_choice(self, versions: Questionnaire) -> Choice? {
+  // `allow online` never covers a choice that only paper offers, nor the reverse.
+  claim if result is some(choice) {
+    versions.allowed.has(choice)
+      and self is :missing_answer(only_in, _, :includes(key))
+      and only_in == choice.version
+      and key == choice.key
+  }
+
   :missing_answer(version, topic, :includes(key)) = self else return none
   choice = Choice { version, key }
   is_in_doubt =

@@ -55,8 +55,9 @@ fn pair_as_declared(file: cli.File, read: Both<Form>, limit: Size) -> Paired {
 }
 
 fn run(options: Options) -> u8 {
-  // The exit code of `compare` is 0 only if the versions are the same for everybody, 1 if there's
-  // an example of a difference, and 3 if there's none but something is undecided.
+  // The exit code of `compare` is 0 only if the versions are the same for everybody, but for the
+  // allowed choices, 1 if there's an example of a difference, and 3 if there's none but something
+  // is undecided.
   claim if succeeds and options.command is :compare(..) {
     any comparison.compare(versions, _) returned findings {
       if findings.any(finding => finding.outcome is :shown(_)) {

@@ -134,7 +134,7 @@ pub fn Questionnaire.always_offers_alone(
 // Returns the longest spans of numbers that the version's question at `own` offers, and none of the
 // other version's copies does.
 pub fn Questionnaire.gaps(self, version: Version, own: Size, topic: Topic) -> List<Test> {
-  claim @are_gaps_among(result, version, own, topic)
+  claim @are_gaps_among(result, version, own, topic), every test in result { test is :within(_) }
 
   offer = @questions(version)[own].offer
   if offer is not :number(_) { return [] }
@@ -437,15 +437,33 @@ pub spec fn Questionnaire.is_joint_offer(self, topic: Topic, offer: Offer) -> Bo
 }
 
 // The person is asked the same questions by both versions, in the same order, and each of their
-// answers is offered by both or by neither.
+// answers is offered by both or by neither, but for the allowed choices.
 pub spec fn Questionnaire.is_same_for(self, person: Respondent) -> Bool {
   (every topic: Topic { @agree_on(topic, person) })
     and every first: Topic, second: Topic { @agree_on_order(first, second, person) }
 }
 
 pub spec fn Questionnaire.agree_on(self, topic: Topic, person: Respondent) -> Bool {
-  @asks(:paper, topic, person) == @asks(:online, topic, person)
-    and @accepts(:paper, topic, person) == @accepts(:online, topic, person)
+  @asks(:paper, topic, person) == @asks(:online, topic, person) and every version: Version {
+    if @accepts(version, topic, person) and not @accepts(version.other(), topic, person) {
+      @gives_allowed_choice(version, topic, person)
+    }
+  }
+}
+
+// The person picks or marks a choice that this version may offer alone, and does offer them alone.
+spec fn Questionnaire.gives_allowed_choice(
+  self,
+  version: Version,
+  topic: Topic,
+  person: Respondent,
+) -> Bool {
+  any choice, _ in @allowed {
+    choice.version == version
+      and satisfies(person.get(topic), :includes(choice.key))
+      and @met(version, topic, person) is some(own)
+      and @offers_alone_to(version, own, topic, :includes(choice.key), person)
+  }
 }
 
 pub spec fn Questionnaire.agree_on_order(

@@ -69,8 +69,14 @@ pub fn differences(
   // "Same" never comes with something undecided, and "different" always comes with an example.
   claim (result.verdict == :fine) == are_harmless(findings)
   claim (result.verdict == :different) == findings.any(finding => finding.outcome is :shown(_))
-  claim result.text.ends_with(same) == (are_harmless(findings) and written is none)
-  claim result.text.ends_with(same_as_declared) == (are_harmless(findings) and written is not none)
+
+  // It never says that the choices are the same if some were only allowed.
+  spec has_allowed = findings.any(finding => finding.outcome is :allowed(_))
+  claim result.text.ends_with(same_as_allowed) == (are_harmless(findings) and has_allowed)
+  claim result.text.ends_with(same)
+    == (are_harmless(findings) and not has_allowed and written is none)
+  claim result.text.ends_with(same_as_declared)
+    == (are_harmless(findings) and not has_allowed and written is not none)
 
   own = written else versions.forms
   explainers = Both { paper: Explainer(own.paper, limit), online: Explainer(own.online, limit) }
@@ -117,6 +123,13 @@ pub fn differences(
 
 // Counts the questions that each allowed choice covers.
 fn coverage(findings: [Finding]) -> Map<Choice, Int> {
+  claim every choice: Choice {
+    (result.get(choice) else 0)
+      == findings.count(finding => finding.outcome is :allowed(its) and its == choice)
+  }
+
+  claim result.is_empty() == not findings.any(finding => finding.outcome is :allowed(_))
+
   var counts = Map<Choice, Int>()
   for finding in findings {
     if finding.outcome is :allowed(choice) { counts.increment(choice) }
@@ -149,8 +162,9 @@ fn Report.conclude(edit self, shown: Int, undecided: Int, has_pairs: Bool, has_a
       Verdict.fine
     }
 
-  claim @text.ends_with(same) == (@verdict == :fine and not has_pairs)
-  claim @text.ends_with(same_as_declared) == (@verdict == :fine and has_pairs)
+  claim @text.ends_with(same_as_allowed) == (@verdict == :fine and has_allowed)
+  claim @text.ends_with(same) == (@verdict == :fine and not has_allowed and not has_pairs)
+  claim @text.ends_with(same_as_declared) == (@verdict == :fine and not has_allowed and has_pairs)
 
   @verdict = if shown > 0 { :different } else if undecided > 0 { :undecided } else { :fine }
   found = shown.with_noun("difference", "differences")
@@ -163,8 +177,10 @@ fn Report.conclude(edit self, shown: Int, undecided: Int, has_pairs: Bool, has_a
     :different => "Different: {found} found.\n"
   })
 
-  // The two ways of saying "Same" end alike, up to this byte.
-  prove if @verdict == :fine {
+  // Every last line ends alike. These are the bytes that tell the ways of saying "Same" apart.
+  prove (@text.bytes[@text.size - 3] == 's') == (@verdict == :fine)
+  prove if @verdict == :fine { (@text.bytes[@text.size - 11] == 'd') == has_allowed }
+  prove if @verdict == :fine and not has_allowed {
     (@text.bytes[@text.size - same.size] == 'S') == not has_pairs
   }
 }
