@@ -105,3 +105,88 @@ These look deliberate, but could hurt. What the tickets have already settled is 
   "Prefer not to say" allowed on all 500, that's undecided at the default limit. With 300 it's found.
 - **A second `--pairs` replaces the first,** with no warning. That would catch a team which keeps its
   `allow` lines in a file of their own.
+
+## 2027-01-09, a second review, of 409b140
+
+The code is as it was above, so those bugs stand. Again no wrong "Same", wrong path or panic was
+found. There are three more bugs, and none needs a pairs file.
+
+**Tried**
+- 446,000 random pairs of small forms with pairs files, this time against a separate model of
+  `question`, `choice`, broad choices, `everywhere`, `allow` and `paper only`. The verdicts, refusals,
+  printed respondents, paths and `asks it if` agreed, and no skip or missing choice was overlooked.
+  A quarter ran at limits of 1 to 12, where just the verdicts and examples were checked.
+- Nested sections of 100 to 1,000 questions, as skips on paper and conditions online, with rewordings,
+  extra answers and copies. None took over 8 s.
+- Lists with follow-ups and then a question for "any of those", with copies, moves and a full memory,
+  which peaked at 825 MB.
+- Wordings that might be paired wrongly (fractions, superscripts, other scripts' marks), text that
+  looks like a skip, a link, a folder, and one file given twice.
+
+### Bugs, worst first
+
+This writes the inputs.
+
+```python
+def q(label, about, rule=""):
+    return f"question {label}: About {about}?\n( ) Yes\n( ) No\n" + (rule and f"show if {rule}\n")
+def part(tag, about, count, rule):
+    return "".join(q(f"{tag}{i}", f"{about}{i}", rule) for i in range(count))
+def health(n):  # A list of illnesses, "Do you still have it?" for each, and one question if any is.
+    return ("question had: Which have you had?\n" + "".join(f"[ ] {i}\n" for i in range(n))
+        + "".join(q(f"s{i}", f"still {i}", f'had has "{i}"') for i in range(n))
+        + q("ill", "ill", " or ".join(f's{i} is "Yes"' for i in range(n))))
+ill, well = part("i", "q", 100, "ill was asked"), part("w", "q", 100, "not ill was asked")
+age, x = "question age: Age\nnumber 0 to 120\n", q("x", "x")
+child, adult = part("c", "c", 40, "age < 15"), part("a", "a", 50, "age >= 15")
+long = health(14) + "".join(
+    q(f"g{i}", f"g{i}") + q(f"f{i}", f"f{i}", f'ill is "Yes" and g{i} is "Yes"') for i in range(120))
+for name, text in {
+    "form1": health(15) + ill + well,
+    "paper2": age + x + child + adult, "online2": age + adult + child + x,
+    "paper3": long, "online3": long.replace('g0 is "Yes"', 'g0 is "No"'),
+    "form4": health(17),
+}.items(): open(name, "w").write(text)
+```
+
+**1. A form of 217 questions takes minutes to compare with itself.**
+- Input: `compare form1 form1`. After a list of 15 illnesses, the same 100 questions are printed for
+  those who are still ill and again for those who aren't.
+- Right: seconds. README.md only warns of minutes for thousands of differences in thousands of
+  questions. If the two branches have different wordings it takes 4 s, and `routes` takes 1.5 s.
+- Seen: "Same", after 115 to 180 s. Twice the questions take over four times as long. With 12
+  illnesses and 300 questions in each branch it takes 76 s.
+
+**2. One question that has moved is reported 40 times.**
+- Input: `compare paper2 online2`. `x` is asked of everybody, first on paper and last online. Online
+  also has the children's and the adults' sections the other way round, which affects nobody.
+- Right: one difference. NOTES.md says that a question which has moved "is reported once, however many
+  it has passed". The move alone gives one, and the swap alone is "Same".
+- Seen: `Different: 40 differences found.` Each is `Paper asks "About x?" … before` one of the
+  children's questions.
+
+**3. Questions at the end of a form hide a difference near its start.**
+- Input: `compare paper3 online3`. They have 256 questions, and differ only in the rule of the 18th,
+  `f0`, which is the opposite online.
+- Right: the two differences for `f0`, and exit code 1. They're found if the last 40 questions are cut
+  from both forms, and those can't affect `f0`. By rule 5, large work "doesn't hide what can be
+  decided". NOTES.md does say that a full memory starves "each remaining question", but a reader would
+  take that for the later ones.
+- Seen: `Undecided: 0 differences found, 240 undecided.`, with exit code 3. That's every `f` question,
+  from the first. `--limit 500000` finds the two.
+
+### For the owner to decide
+
+- **A short, ordinary form can be too large.** `form4` has 19 questions, and is undecided against
+  itself. A higher `--limit` only goes so far: 20 illnesses took 690 MB, and 25 were still undecided at
+  10,000,000 steps and 2.7 GB. Should such a form, or at least two identical rules, be decided?
+- **Copies that word a choice differently can't be declared the same.** Paper's children's copy has
+  "Not sure", its adults' copy has "Don't know", and online's one question has "Not sure".
+  `everywhere "Don't know" = "Not sure"` doesn't apply, the same as a `choice` line moves the two
+  differences to the children, and `choice "Don't know" or "Not sure" = "Not sure"` leaves two as well.
+- **The usual ways to print a skip aren't refused.** `( ) No → SKIP to question 3`, `Skip to: 3`,
+  `skip to the end`, and `Skip to Q3` where the label is `3`, are all taken as wording. So is a
+  question's `(If no, skip to 3)`. `routes` then says `Asked always` of the next question, with no
+  warning. That's as the ticket has it, but it's the mistake that the ticket meant to catch.
+- **One `has one of` with nine choices isn't explained.** If online adds a tenth to the rule, both
+  versions ask it `in too many cases to list, depending on` that question. The example is right.
