@@ -226,6 +226,78 @@ test "both commands refuse a skip that seems to belong to a choice" with scenari
   })
 }
 
+const age_question = "question age: How old are you?\n  number 0 to 120\n"
+
+fn refused_condition(place: Str) -> CommandResult {
+  refused(
+    "{place}: a `show if` between choices would apply to the whole question: "
+      + "a single choice can't have a condition"
+  )
+}
+
+test "a condition that seems to belong to a choice is refused" with scenarios {
+  start = "{age_question}question status: What do you mainly do?\n"
+  expect_comparison(
+    "{start}  show if age >= 50\n  ( ) Working\n  ( ) Retired\n  ( ) Other\n",
+    "{start}  ( ) Working\n  ( ) Retired\n    show if age >= 50\n  ( ) Other\n",
+    refused_condition("b:6"),
+  )
+}
+
+test "so is one among marks, whatever other lines are around it" with scenarios {
+  with_tool(() => {
+    write_file(
+      "form",
+      age_question + """
+        question travel: How do you travel?
+          [ ] Bus
+          [ ] Own car
+
+          # Drivers only.
+          show if age >= 17
+          skip to end if travel has "Bus"
+          [ ] Train
+        question notes: Anything else?
+          text
+        """,
+    )
+    expect run_command("routes form") == refused_condition("form:8")
+  })
+}
+
+test "a condition can be above the first choice or below the last" with scenarios {
+  with_tool(() => {
+    write_file(
+      "form",
+      age_question + """
+        question work: Do you work?
+          show if age >= 15
+          ( ) Yes
+          ( ) No
+        question travel: How do you travel?
+          [ ] Bus
+          [ ] Train
+          show if age >= 17
+        question notes: Anything else?
+          text
+        """,
+    )
+    expect run_command("routes form") == CommandResult {
+      stdout: """
+        age: How old are you?
+          Asked always
+        work: Do you work?
+          Asked if age >= 15
+        travel: How do you travel?
+          Asked if age >= 17
+        notes: Anything else?
+          Asked always
+
+        """,
+    }
+  })
+}
+
 const health_in_branches = """
   question 1: Are you 15 or over?
     ( ) Yes
