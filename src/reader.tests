@@ -206,6 +206,38 @@ test "a skip without `if` is refused just between choices, and the advice ties i
   expect mistake_in("{description}question b: B\n( ) Next") == expected
 }
 
+test "no rule that could be meant for one choice is applied to the whole question" (
+  drawn: List<BodyLine>,
+  place: u8,
+  takes_many: Bool,
+) {
+  box = if takes_many { "[ ]" } else { "( )" }
+  var body = List<Text>()
+  for index, line in [BodyLine.choice, :choice] + drawn {
+    body.insert(index / 2, match line {
+      :choice => "{box} Choice {index}"
+      :bare_skip => "skip to end"
+      :skip_if => "skip to end if a was asked"
+      :comment => "# show if z = 1"
+    })
+  }
+
+  body.insert(Int(place) % (body.size + 1), "show if z = 1")
+  start = "question z: Z\nnumber 0 to 1\nquestion a: A\n"
+  (choices, rules) =
+    (body.filter(line => line.starts_with(box)), body.filter(line => not line.starts_with(box)))
+  for index, line in body {
+    if line is "show if z = 1" | "skip to end"
+        and body[..index].any(each => choices.has(each))
+        and body[index..].any(each => choices.has(each)) {
+      expect mistake_in(start + body.join("\n")).starts_with("{index + 4}: ")
+      return
+    }
+  }
+
+  expect parse(start + body.join("\n")) == parse(start + (choices + rules).join("\n"))
+}
+
 fn with_choice(text: Str) -> Text {
   "question a: A\n[ ] {text}\nquestion 3: B\ntext\nquestion Q4.b: C\ntext"
 }
