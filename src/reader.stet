@@ -2,7 +2,7 @@
 import ./conditions { Scope }
 import ./forms { Choices, Condition, Form, Kind, Offer, Question, Skip, Topic }
 import ./lines { Cursor, Line, Mistake }
-import ./stray_skips
+import ./stray_rules
 import ./wording
 
 // These would be ambiguous as labels in a rule.
@@ -90,12 +90,12 @@ fn parse_offer(block: Block, positions: Map<Text, Size>) -> Offer {
   var offer: Offer? = none, stray: Mistake? = none
   for line in block.body {
     if stray is none and offer is some(so_far) {
-      stray = stray_skips.below_choice(line, block.label, so_far)
+      stray = stray_rules.below_choice(line, block.label, so_far)
     }
 
     if begins_with(line, "show") or begins_with(line, "skip") { continue }
     addition = parse_offer_line(line)
-    stray_skips.refuse_in_choice(line, block.label, addition, positions)
+    stray_rules.refuse_in_choice(line, block.label, addition, positions)
     if edit offer is some(so_far) {
       add_choice(edit so_far, addition, line)
       if stray is some(mistake) { fail mistake }  // It wasn't below the last choice.

@@ -1,17 +1,26 @@
-// Finds skips that were copied from where a paper form prints them, at a choice. Here a skip
-// belongs to its question, so they wouldn't do what they seem to.
+// Finds rules that were written at a choice, where a paper form prints them. Here a rule belongs to
+// its question, so they wouldn't do what they seem to.
 import unicode
 import ./forms { Offer }
 import ./lines { Cursor, Line, Mistake, quote }
 
-// If the line is a skip without `if`, returns the mistake that it would be for a choice to follow.
-// `above` is what the lines before it offer.
+// If the line is a `show if`, or a skip without `if`, returns the mistake that it would be for a
+// choice to follow. `above` is what the lines before it offer.
 pub fn below_choice(line: Line, label: Str, above: Offer) -> Mistake? {
+  choices = above.choices()
+  if choices.is_empty() { return none }
+
   var cursor = Cursor(line)
+  if cursor.eat_keyword("show") {
+    return line.mistake(
+      "a `show if` between choices would apply to the whole question: "
+        + "a single choice can't have a condition"
+    )
+  }
+
   if not cursor.eat_keyword("skip") or not cursor.eat_keyword("to") { return none }
   target = cursor.label()
-  choices = above.choices()
-  if not cursor.rest().is_empty() or choices.is_empty() { return none }
+  if not cursor.rest().is_empty() { return none }
 
   mend = advice(target, label, above, choices.value_at(choices.size - 1))
   line.mistake("a skip between choices would apply to everybody: {mend}")
