@@ -1,12 +1,7 @@
 # Notes
 
 ## Open questions about the spec
-- **Should a path be let off if only people who give an allowed choice take it?** Say paper has
-  `skip to end if 1 is "No"`, and online has `show if work is "Yes"` on the next question. The two
-  rules part for just those who say "Prefer not to say". That's still listed as undecided, so the run
-  doesn't exit with 0, though the ticket wants an allowed choice to cost no more reading. Rule 4 comes
-  first: leaving these out would also pass an online skip that paper has nothing like. Writing paper's
-  rule as `1 is not "Yes"` says where such people belong, and settles it.
+None.
 
 ## Rules that must always hold
 1. An example respondent really takes the two paths shown, through each form as it's written and in its
@@ -82,4 +77,6 @@
   repeats that are in doubt. The choice stays undecided, by rule 5.
 - Under `Allowed:`, repeats that are paired in order count as a question each, even if they're in doubt.
 - The last line mentions the allowed choices even if all that's covered would have been harmless.
+- A path isn't let off because only an allowed choice leads there. Somebody whom only an allowed choice
+  brings to a second copy counts as asked once.
 - The example for another difference may still give an allowed choice as one of its answers.
