@@ -84,6 +84,37 @@ output = compare(
 )
 assert output.startswith('1. Paper asks, but online skips, "About easy?"'), output
 
+
+def illnesses(count):
+    """People mark what they've had, and are asked of each whether they still have it."""
+    lines = ["question had: Which have you had?"] + [f"[ ] {n}" for n in range(count)]
+    return sum((yes_no(f"s{n}", f'show if had has "{n}"') for n in range(count)), lines)
+
+
+def still_any(numbers):
+    return " or ".join(f's{n} is "Yes"' for n in numbers)
+
+
+def after_ill(first_gate):
+    """Who is asked each of these takes as much memory as who is asked `ill`."""
+    lines = []
+    for n in range(120):
+        gate = first_gate if n == 0 else "Yes"
+        lines += yes_no(f"g{n}") + yes_no(f"f{n}", f'show if ill is "Yes" and g{n} is "{gate}"')
+    return lines
+
+
+start = sum((yes_no(f"{side}{n}") for side in "ab" for n in range(14)), [])
+matched = " or ".join(f'a{n} is "Yes" and b{n} is "Yes"' for n in range(14))
+for name, start in (
+    ("matching pairs", start + yes_no("ill", f"show if {matched}")),
+    ("illnesses", illnesses(14) + yes_no("ill", f"show if {still_any(range(14))}")),
+):
+    paper, online = start + after_ill("Yes"), start + after_ill("No")
+    output = compare(f"memory fills up, after {name}", paper, online, 1, "Different: 2 differences found")
+    assert output.startswith('1. Paper asks, but online skips, "About f0?"'), output
+    assert '\n2. Online asks, but paper skips, "About f0?"' in output, output
+
 # Nobody can answer a follow-up in both versions, so each example has to avoid the others.
 gates = ["question gate: Gate"] + [f"[ ] {n}" for n in range(100)]
 paper, online = gates.copy(), gates.copy()
