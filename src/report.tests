@@ -556,3 +556,80 @@ test "and likewise for the choices of copies" (
   plans = samples.branched_plans(branching, mistakes)
   expect_only_struck_out(plans, allowances, low_limit else 100_000)
 }
+
+// A way for the versions to differ that takes some hundreds of steps to find or to explain.
+type Piece = rule | choices | branches | move | own_questions(Version)
+
+// Passes that many answers to the question, from the one given on, and none that are neighbors.
+fn scattered(label: Str, count: Int, from: Int = 0) -> Text {
+  List.filled_by(count, n => "{label} = {from + 2 * n}").join(" or ")
+}
+
+fn text_question(label: Str, condition: Str = "") -> Text {
+  "question {label}: {label}\ntext\n"
+    + if condition.is_empty() { "" } else { "show if {condition}\n" }
+}
+
+// `n` is a label for the piece's own number question.
+fn Piece.written(self, n: Str, version: Version) -> Text {
+  is_paper = version == :paper
+  "question {n}: {n}\nnumber 0 to 999\n" + match self {
+    :rule => text_question("{n}q", scattered(n, if is_paper { 30 } else { 31 }))
+    :choices => {
+      others =
+        List.filled_by(if is_paper { 0 } else { 30 }, choice => "( ) {choice}\n( ) x{choice}\n")
+      "question {n}q: {n}q\n( ) Yes\n{others.join("")}"
+    }
+    :branches => {
+      first = text_question("{n}a", scattered(n, 30))
+      if is_paper {
+        "{first}question {n}b: {n}a\ntext\nshow if {scattered(n, 30, 1)}\n"
+      } else {
+        first
+      }
+    }
+    :move => {
+      // Who meets both of these conditions is too large to work out.
+      [half, other_half] = [0, 4].map(from => {
+        List.filled_by(4, at => "{n}t has \"{from + at}\" and {n}t has \"{8 + at}\"").join(" or ")
+      }) else panic("there are two")
+
+      marks = "question {n}t: {n}t\n" + List.filled_by(12, mark => "[ ] {mark}\n").join("")
+      moved = text_question("{n}q", half)
+      others = text_question("{n}a", other_half) + text_question("{n}b", scattered(n, 10))
+      marks + if is_paper { moved + others } else { others + moved }
+    }
+    :own_questions(only_in) => {
+      count = if only_in == version { 90 } else { 0 }
+      "skip to {n}q\n{List.filled_by(count, at => text_question("{n}_{at}")).join("")}"
+        + text_question("{n}q")
+    }
+  }
+}
+
+fn numbered_entries(paper: Str, online: Str, limit: Size) -> List<Text> {
+  text = report_on(copies.pair(reader.parse(paper), reader.parse(online), limit), limit).text
+  text.split_text("\n\n").filter_map(entry => if entry[0].is_digit() { copy entry } else { none })
+}
+
+test "later questions change no difference that's found, however heavy their rules" (
+  pieces: [Piece; 2],
+  weights: [Small; 3],
+  extra_steps: Small,
+) {
+  set_time_limit(120s)
+  limit = 300 + 20 * extra_steps
+  [paper, online] = Version.all.map(version => {
+    pieces[0].written("m", version) + pieces[1].written("n", version) + text_question("last")
+  }) else panic("there are two")
+
+  later = List
+    .filled_by(80, at => {
+      "question z{at}: z{at}\nnumber 0 to 999\n"
+        + text_question("y{at}", scattered("z{at}", if at < 50 { 25 + weights[at % 3] } else { 5 }))
+    })
+    .join("")
+
+  expect numbered_entries(paper + later, online + later, limit)
+    == numbered_entries(paper, online, limit)
+}
