@@ -23,6 +23,8 @@ None.
 9. If no `allow` line covers anything, the report and exit code are as they'd be without those lines.
 10. `allow online` never covers a choice that only paper offers, nor the reverse.
 11. Every question that an `allow` line covers is counted under `Allowed:`.
+12. A difference that's found is still found when later questions that can't affect it are added to both
+    versions, however heavy their rules.
 
 ## Other rules
 - Any of Unicode's line breaks ends a line of a description, and any of its spaces can indent one.
@@ -55,13 +57,15 @@ None.
 - If it's too large to tell whether repeats are copies, they're paired in order. A difference is then
   shown only if its example would also be true of copies, and is otherwise undecided.
 - Once the limit has been spent in vain on a question that has moved, the others that it has passed
-  get the limit divided by the number of questions, or 100 steps if that's more.
+  get the limit divided by the number of questions up to its latest place in either version, or 100
+  steps if that's more.
 - Examples are short, but not always the shortest possible.
 - A question that's reached in more than 8 ways is explained only by the questions that it depends on.
 - A condition can be nested 1,000 deep. Work that chains more than 4,096 tests is undecided whatever
   the limit.
-- Once about 16 pieces of work have each come near the limit, memory is full. Who is asked each
-  remaining question then gets only 100 steps. Looking for an example still gets the whole limit.
+- Once about 16 pieces of work have each come near the limit, memory is full. The versions are worked
+  out side by side, and who is asked each later question then gets only 100 steps. Looking for an example
+  still gets the whole limit.
 - `paper only` and `online only` take one label each, and don't part a `choice` from its `question`.
 - A question that the pairs file names gets no pointer to a namesake with another kind of answer.
 - Declared copies with different wordings are named by the first on paper.

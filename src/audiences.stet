@@ -32,27 +32,40 @@ pub spec fn are_right(store: Store, space: Space, form: Form, audiences: [Audien
   every position, audience in audiences { is_right(store, space, form, position, audience) }
 }
 
-pub fn work_out(edit store: Store, space: Space, form: Form) -> List<Audience> {
-  proved require space.is_for(store)
-  claim store.preserves(old store)
-  claim result.size == form.questions.size and are_right(store, space, form, result)
+// A form that's been worked out as far as some question.
+//
+// Later questions can fill the store. So a caller does all that it needs for one question before it
+// goes on to the next.
+pub type Progress { pub readonly audiences: List<Audience>, flow: Flow }
 
-  var audiences = List<Audience>(), flow = Flow { arriving: :everybody, skipping: Map() }
-  for position, question in form.questions {
-    // The audiences so far are right, and the flow knows where everybody is bound for.
-    invariant audiences.size == position and are_right(store, space, form, audiences)
-    invariant flow.is_tracked(store, space, form, just_after(form, position - 1))
+pub fn Progress.new() -> Progress {
+  claim result.audiences.is_empty()
+  claim every store: Store, space: Space, form: Form { result.fits(store, space, form) }
 
-    Rules { space, form, audiences }.land(edit store, edit flow)
-    audiences.push(Rules { space, form, audiences }.next_audience(edit store, flow))
-    for index in 0..question.skips.size {
-      invariant store.preserves(old store), are_right(store, space, form, audiences)
+  Progress { audiences: [], flow: Flow { arriving: :everybody, skipping: Map() } }
+}
 
-      Rules { space, form, audiences }.divert(edit store, edit flow, position, index)
-    }
+// The audiences so far are right, and the flow knows where everybody is bound for.
+pub spec fn Progress.fits(self, store: Store, space: Space, form: Form) -> Bool {
+  are_right(store, space, form, @audiences)
+    and @flow.is_tracked(store, space, form, just_after(form, @audiences.size - 1))
+}
+
+// Works out who is asked the next question.
+pub fn Progress.advance(edit self, edit store: Store, space: Space, form: Form) {
+  require @audiences.size < form.questions.size
+  proved require space.is_for(store), @fits(store, space, form)
+  claim store.preserves(old store), @fits(store, space, form)
+  claim @audiences.size == old @audiences.size + 1
+
+  position = @audiences.size
+  Rules { space, form, audiences: @audiences }.land(edit store, edit @flow)
+  @audiences.push(Rules { space, form, audiences: @audiences }.next_audience(edit store, @flow))
+  for index in 0..form.questions[position].skips.size {
+    invariant store.preserves(old store), are_right(store, space, form, @audiences)
+
+    Rules { space, form, audiences: @audiences }.divert(edit store, edit @flow, position, index)
   }
-
-  audiences
 }
 
 // Work that needs a group that was too large is too large itself.

@@ -3,6 +3,12 @@ import ./interviews { Respondent }
 import ./reader
 import ./samples { Sketch }
 
+fn work_out(edit store: Store, space: Space, form: Form) -> List<Audience> {
+  var progress = Progress()
+  for _ in form.questions { progress.advance(edit store, space, form) }
+  progress.audiences
+}
+
 fn audiences_of(description: Str, limit: Size = 1000) -> List<Audience> {
   form = reader.parse(description)
   space = Space.of_form(form)

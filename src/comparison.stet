@@ -370,13 +370,13 @@ fn find_reordering(
   }
 
   versions = search.versions
-  questions = versions.questions(:paper)
   var unsettled: Finding? = none
 
   // The questions that it has passed share one limit for work that comes to nothing. Once that's
   // spent, each gets only a share of another.
   var spare = store.limit
-  share = min(store.limit, max(store.limit / questions.size, diagrams.simple_task_steps))
+  place = max(last_position(versions, :paper, moved), last_position(versions, :online, moved))
+  share = min(store.limit, max(store.limit / (place + 1), diagrams.simple_task_steps))
   for index, other in paired {
     invariant search.fits(store)
     invariant if unsettled is some(finding) {
@@ -418,6 +418,10 @@ fn find_reordering(
   }
 
   unsettled
+}
+
+fn last_position(versions: Questionnaire, version: Version, topic: Topic) -> Size {
+  versions.copies(version, topic).last() else panic("what has moved is in both versions")
 }
 
 // A question with copies counts as moved even if it's the other one that did. So its reordering is

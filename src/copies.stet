@@ -1,6 +1,6 @@
 // Decides which repeated wordings are copies of one question: those that neither version can ask
 // anybody twice. The others are paired in order.
-import ./audiences { Audience }
+import ./audiences { Audience, Progress }
 import ./diagrams { Group, Store }
 import ./forms { Form, Topic, has_distinct_topics }
 import ./interviews { Respondent }
@@ -65,20 +65,25 @@ fn overlaps_in(form: Form, limit: Size) -> Map<Topic, Overlap> {
     if (result.get(topic) else :nobody) == :nobody { asks_once(form, topic) }
   }
 
-  var overlaps = Map<Topic, Overlap>()
   repeats = repeats_in(form)
+  var overlaps = Map<Topic, Overlap>()
+  for topic, _ in repeats { overlaps[topic] = :too_large }
   if repeats.is_empty() { return overlaps }
 
   space = Space.of_form(form)
-  var store = space.store(limit)
-  worked_out = audiences.work_out(edit store, space, form)
-  for topic, positions in repeats {
-    invariant space.is_for(store), audiences.are_right(store, space, form, worked_out)
-    invariant every done, _ in repeats { _rest.has(done) or overlaps.has(done) }
+  var store = space.store(limit), progress = Progress()
+  for last, question in form.questions {
+    invariant space.is_for(store), progress.fits(store, space, form)
+    invariant every topic, _ in repeats { overlaps.has(topic) }
     invariant every done, overlap in overlaps { overlap != :nobody or asks_once(form, done) }
 
+    progress.advance(edit store, space, form)
+    topic = question.topic.first()
+    positions = repeats.get(topic) else continue
+    if positions.last() != last { continue }
+
     size = store.size()
-    asked = positions.map(position => worked_out[position])
+    asked = positions.map(position => progress.audiences[position])
     prove every a in 0..positions.size {
       every b in 0..positions.size {
         if a != b and are_apart(store, asked) { never_asks_both(form, positions[a], positions[b]) }

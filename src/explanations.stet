@@ -2,7 +2,7 @@
 //
 // Each form gets a space of its own, with its questions in its own order. A path through a diagram
 // then only tests questions that were asked on that path, so it can be written as a condition.
-import ./audiences { Audience, known }
+import ./audiences { Audience, Progress, known }
 import ./diagrams { Group, Store }
 import ./forms { Form, Question, Span, Topic }
 import ./lines { quote }
@@ -31,15 +31,14 @@ pub fn Explainer.new(form: Form, limit: Size) -> Explainer {
   separate = form.renumbered((position, _) => position)
   space = Space.of_form(separate)
   var store = space.store(limit), questions = Map<Topic, read Question>()
-  var by_topic = Map<Topic, Audience>()
-  for position, audience in audiences.work_out(edit store, space, separate) {
-    question = form.questions[position]
+  var by_topic = Map<Topic, Audience>(), progress = Progress()
+  for position, question in form.questions {
+    invariant space.is_for(store), progress.fits(store, space, separate)
+
+    progress.advance(edit store, space, separate)
     questions[separate.questions[position].topic] = question
-    by_topic[question.topic] = if by_topic.get(question.topic) is some(earlier) {
-      store.attempt(task => task.either(known(earlier), known(audience)))
-    } else {
-      audience
-    }
+    earlier: Audience = by_topic.get(question.topic) else some(:nobody)
+    by_topic[question.topic] = asked_either(edit store, earlier, progress.audiences[position])
   }
 
   Explainer {
@@ -48,6 +47,12 @@ pub fn Explainer.new(form: Form, limit: Size) -> Explainer {
     audiences: form.questions.map(question => by_topic[question.topic]),
     questions,
   }
+}
+
+fn asked_either(edit store: Store, a: Audience, b: Audience) -> Audience {
+  claim store.preserves(old store)
+
+  store.attempt(task => task.either(known(a), known(b)))
 }
 
 // Covers all the copies of the question at this position.

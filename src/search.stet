@@ -1,7 +1,7 @@
 // Looks for a respondent who shows a given difference, among all possible respondents.
 part proofs/search
 
-import ./audiences { Audience, known }
+import ./audiences { Audience, Progress, known }
 import ./diagrams { Group, Store, TooLarge }
 import ./doubts { Doubt }
 import ./examples { Difference, Example }
@@ -61,9 +61,18 @@ pub fn Search.new(edit store: Store, versions: Questionnaire, take space: Space)
   proved require every person: Respondent { space.has(person) == versions.is_respondent(person) }
   claim result.fits(store), identical(result.versions, versions)
 
-  paper = reaches_in(edit store, space, versions.forms.paper)
-  online = reaches_in(edit store, space, versions.forms.online)
-  reaches = Both { paper, online }
+  var paper = Survey {}, online = Survey {}
+  for version in versions.side_by_side() {
+    invariant paper.fits(store, space, versions.forms.paper)
+    invariant online.fits(store, space, versions.forms.online), space.is_for(store)
+
+    match version {
+      :paper => paper.advance(edit store, space, versions.forms.paper)
+      :online => online.advance(edit store, space, versions.forms.online)
+    }
+  }
+
+  reaches = Both { paper: take paper.reaches, online: take online.reaches }
   var search = Search { versions, space, reaches, rejections: [], doubt: Doubt.of(versions) }
   for topic in versions.topics_with_copies() {
     invariant search.fits(store), identical(search.versions, versions)
@@ -82,29 +91,22 @@ pub spec fn Search.fits(self, store: Store) -> Bool {
     and every each in @rejections { are_impossible(store, @space, @versions, each.audience) }
 }
 
-fn reaches_in(edit store: Store, space: Space, form: Form) -> List<Reach> {
-  proved require space.is_for(store)
-  claim store.preserves(old store), are_right(store, space, form, result)
+// What's known about one version's questions so far.
+type Survey {
+  progress: Progress = Progress(),
+  reaches: List<Reach> = [],
+  latest_copies: Map<Topic, Size> = Map(),
+}
 
-  var reaches = List<Reach>(), latest_copies = Map<Topic, Size>()
-  worked_out = audiences.work_out(edit store, space, form)
-  for position, audience in worked_out {
-    invariant store.preserves(old store), audiences.are_right(store, space, form, worked_out)
-    invariant reaches.size == position, are_right(store, space, form, reaches)
-    invariant every topic, latest in latest_copies {
-      latest < position and form.questions[latest].topic == topic
-    }
+fn Survey.advance(edit self, edit store: Store, space: Space, form: Form) {
+  proved require space.is_for(store), @fits(store, space, form)
+  claim store.preserves(old store), @fits(store, space, form)
 
-    invariant every done in 0..position {
-      latest_copies.get(form.questions[done].topic) is some(latest) and done <= latest
-    }
-
-    previous = latest_copies.put(form.questions[position].topic, position)
-    earlier: Group? = if previous is some(at) { reaches[at].so_far } else { :nobody }
-    reaches.push(reach_of(edit store, space, form, position, audience, earlier))
-  }
-
-  reaches
+  position = @reaches.size
+  @progress.advance(edit store, space, form)
+  previous = @latest_copies.put(form.questions[position].topic, position)
+  earlier: Group? = if previous is some(at) { @reaches[at].so_far } else { :nobody }
+  @reaches.push(reach_of(edit store, space, form, position, @progress.audiences[position], earlier))
 }
 
 // `earlier` is the people who have already met a copy of the question.

@@ -1,4 +1,4 @@
-// Where each person is while `work_out` goes through a form.
+// Where each person is while a form is worked out.
 part of audiences
 
 // A question, and how many of its skips have been dealt with.

@@ -58,6 +58,20 @@ spec fn are_right(store: Store, space: Space, form: Form, reaches: [Reach]) -> B
   every position, reach in reaches { reach.is_right(store, space, form, position) }
 }
 
+spec fn Survey.fits(self, store: Store, space: Space, form: Form) -> Bool {
+  @progress.fits(store, space, form)
+    and @progress.audiences.size == @reaches.size
+    and are_right(store, space, form, @reaches)
+    and (every topic, latest in @latest_copies {
+      latest < @reaches.size and form.questions.get(latest)?.topic == topic
+    })
+    and every done in 0..@reaches.size {
+      form.questions.get(done) is some(question)
+        and @latest_copies.get(question.topic) is some(latest)
+        and done <= latest
+    }
+}
+
 spec fn are_impossible(
   store: Store,
   space: Space,
