@@ -3,6 +3,7 @@ import ./copies
 import ./declarations { Paired }
 import ./disguises { Disguised }
 import ./interviews { Respondent }
+import ./lists { Listing, Style }
 import ./model { Item, Plan, Transcript, met_by }
 import ./pairs
 import ./reader
@@ -632,4 +633,36 @@ test "later questions change no difference that's found, however heavy their rul
 
   expect numbered_entries(paper + later, online + later, limit)
     == numbered_entries(paper, online, limit)
+}
+
+// Far too low for the 2^17 sets of items that the shortest list has.
+const limit_for_lists = 10_000
+
+fn report_on_lists(paper: Str, online: Str) -> Report {
+  versions = copies.pair(reader.parse(paper), reader.parse(online), limit_for_lists)
+  report_on(versions, limit_for_lists)
+}
+
+test "a list with follow-ups is decided, however it's routed" (
+  listing: Listing,
+  styles: Both<Style>,
+) {
+  set_time_limit(120s)
+  (paper, online) = (listing.written(styles.paper), listing.written(styles.online))
+  expect report_on_lists(paper, online).text == same
+  expect routes(reader.parse(paper), limit_for_lists).verdict == :fine
+}
+
+test "whichever item a rule leaves out, somebody who has it shows that" (
+  listing: Listing,
+  styles: Both<Style>,
+  drawn: u8,
+) {
+  set_time_limit(120s)
+  item = Int(drawn) % listing.length
+  text = report_on_lists(listing.written(styles.paper), listing.written(styles.online, item)).text
+  expect text.ends_with("Different: 1 difference found.\n") and not text.contains("undecided")
+  [entry] = read_back(text) else panic("there's one")
+  expect entry.heading == `Paper asks, but online skips, "Last" (paper last, online last)`
+  expect entry.answers.has(("\"Still {item}\" (paper s{item}, online s{item})", `"Yes"`))
 }
