@@ -1,9 +1,11 @@
 // Says which earlier answers lead to each question of a form.
 //
 // Each form gets a space of its own, with its questions in its own order. A path through a diagram
-// then only tests questions that were asked on that path, so it can be written as a condition.
+// then only tests questions that were asked on that path, so it can be written as a condition. A
+// diagram that was worked out in another order is copied into that one first.
 import ./audiences { Audience, Progress, known }
 import ./diagrams { Group, Store }
+import ./follow_ups
 import ./forms { Form, Question, Span, Topic }
 import ./lines { quote }
 import ./spaces { Space, Variable }
@@ -18,18 +20,44 @@ pub type Explanation =
   | depends_on(labels: List<Text>)
   | undecided
 
+// Explains the questions at these positions. Each explanation covers all the question's copies.
+pub fn explain(form: Form, positions: [Size], limit: Size) -> Map<Size, Explanation> {
+  if positions.is_empty() { return Map() }
+
+  var found = Explainer(form, limit).explain_each(positions)
+  undecided = positions.filter(position => found[position] == :undecided)
+  if undecided.is_empty() { return found }
+
+  separate = separated(form)
+  order = follow_ups.order(Space.of_form(separate), [separate]) else return found
+  for position, explanation in Explainer(form, limit, order).explain_each(undecided) {
+    found[position] = explanation
+  }
+
+  found
+}
+
+// A condition names one copy of a question, so each needs a variable of its own.
+fn separated(form: Form) -> Form { form.renumbered((position, _) => position) }
+
 pub type Explainer {
   store: Store,
   space: Space,
+  as_asked: Space?,  // The space in the order asked, if that isn't the order that's used.
   audiences: List<Audience>,
   questions: Map<Topic, read Question>,
 }
   claim @space.is_for(@store)
 
-pub fn Explainer.new(form: Form, limit: Size) -> Explainer {
-  // A condition names one copy of a question, so each needs a variable of its own.
-  separate = form.renumbered((position, _) => position)
-  space = Space.of_form(separate)
+pub fn Explainer.new(form: Form, limit: Size, take order: List<Size>? = none) -> Explainer {
+  separate = separated(form)
+  plain = Space.of_form(separate)
+  (space, as_asked): (Space, Space?) = if order is some(other) {
+    (plain.rearranged(other), plain)
+  } else {
+    (plain, none)
+  }
+
   var store = space.store(limit), questions = Map<Topic, read Question>()
   var by_topic = Map<Topic, Audience>(), progress = Progress()
   for position, question in form.questions {
@@ -44,6 +72,7 @@ pub fn Explainer.new(form: Form, limit: Size) -> Explainer {
   Explainer {
     store,
     space,
+    as_asked,
     audiences: form.questions.map(question => by_topic[question.topic]),
     questions,
   }
@@ -55,13 +84,17 @@ fn asked_either(edit store: Store, a: Audience, b: Audience) -> Audience {
   store.attempt(task => task.either(known(a), known(b)))
 }
 
+fn Explainer.explain_each(self, positions: [Size]) -> Map<Size, Explanation> {
+  Map.of(positions, position => (position, @explain(position)))
+}
+
 // Covers all the copies of the question at this position.
 pub fn Explainer.explain(self, position: Size) -> Explanation {
   audience = @audiences[position] else return :undecided
   match audience {
     :everybody => :everybody
     :nobody => :nobody
-    :node(_) => if @alternatives(audience) is some(conditions) {
+    :node(_) => if @conditions_for(audience) is some(conditions) {
       :alternatives(conditions)
     } else {
       :depends_on(@tested_labels(audience))
@@ -69,8 +102,36 @@ pub fn Explainer.explain(self, position: Size) -> Explanation {
   }
 }
 
+// Returns none if there are too many.
+fn Explainer.conditions_for(self, audience: Group) -> List<Text>? {
+  conditions = try @alternatives(@space, @store, audience)
+  space = @as_asked else return conditions
+  var store = space.store(@store.limit)
+  copied = try store.attempt(task => @copy_into(edit task, space, audience))
+  @alternatives(space, store, copied)
+}
+
+fn Explainer.copy_into(self, edit store: Store, space: Space, audience: Group) -> Group {
+  proved require space.is_for(store)
+  claim store.preserves(old store)
+
+  var copies = Map<Group, Group>.of_pairs([(:nobody, :nobody), (:everybody, :everybody)])
+  for position in @nodes_of(audience).sorted() {
+    node = @store.node(position)
+    span = Span { low: Int.min_value(), high: node.bound }
+    is_low = space.within(edit store, @space.order[node.variable], span)
+    low = store.both(copies[node.at_most], is_low)
+    high = store.without(copies[node.above], is_low)
+    copies[:node(position)] = store.either(low, high)
+  }
+
+  copies[audience]
+}
+
 // Returns a condition for each path to everybody, or none if there are too many.
-fn Explainer.alternatives(self, audience: Group) -> List<Text>? {
+fn Explainer.alternatives(self, space: Space, store: Store, audience: Group) -> List<Text>? {
+  proved require space.is_for(store)
+
   var conditions = List<Text>(), unfinished: List<(Text, Group)> = [("", audience)]
   while unfinished.pop() is some((condition, rest)) {
     :node(position) = rest else {
@@ -78,8 +139,8 @@ fn Explainer.alternatives(self, audience: Group) -> List<Text>? {
       continue
     }
 
-    variable = @space.variables[@store.node(position).variable]
-    branches = @space.branches(@store, position).filter(branch => branch.rest != :nobody)
+    variable = space.variable_at(store.node(position).variable)
+    branches = space.branches(store, position).filter(branch => branch.rest != :nobody)
     for (next, alike) in reverse branches.group_by(branch => branch.rest).into_list() {
       test = @test_text(variable, alike.map(branch => branch.span))
       unfinished.push((if condition.is_empty() { test } else { "{condition} and {test}" }, next))
@@ -127,18 +188,22 @@ fn choice_test(label: Str, wordings: [Text], spans: [Span]) -> Text {
   "{label} {verb} {if listed.size > 1 { "one of " } else { "" }}{listed.join(", ")}"
 }
 
-fn Explainer.tested_labels(self, audience: Group) -> List<Text> {
-  var seen = Set<Size>(), variables = Set<Size>(), unvisited: List<Group> = [audience]
+fn Explainer.nodes_of(self, audience: Group) -> List<Size> {
+  var seen = Set<Size>(), unvisited: List<Group> = [audience]
   while unvisited.pop() is some(group) {
     if group is :node(position) and seen.add(position) {
       node = @store.node(position)
-      _ = variables.add(node.variable)
       unvisited.extend([node.at_most, node.above])
     }
   }
 
+  seen.keys()
+}
+
+fn Explainer.tested_labels(self, audience: Group) -> List<Text> {
+  levels = Set.of(@nodes_of(audience).map(position => @store.node(position).variable))
   var labels = List<Text>()
-  for variable in variables.keys().sorted() {
+  for variable in levels.keys().map(level => @space.order[level]).sorted() {
     labels.push(@questions[@space.variables[variable].topic].label)
   }
 

@@ -73,3 +73,25 @@ test "the explanations can replace a form's rules" (sketches: List<Sketch>) {
     expect interviews.walk(without_skips, respondent, 99) == interviews.walk(form, respondent, 99)
   }
 }
+
+test "the conditions are the same in whatever order the work was done" (
+  sketches: List<Sketch>,
+  ranks: List<u8>,
+) {
+  form = reader.parse(samples.plan_of(sketches).description)
+  count = Space.of_form(form).variables.size
+  order = List.filled_by(count, at => Size(at)).sorted_by(at => ranks.get(at) else 0)
+  (as_asked, rearranged) = (Explainer(form, 100_000), Explainer(form, 100_000, order))
+  for position, _ in form.questions {
+    expected = as_asked.explain(position)
+    found = rearranged.explain(position)
+
+    // One order can have more paths than the other.
+    if found is :depends_on(_) and expected is :alternatives(_) {
+      audience = as_asked.audiences[position] else panic("the form is small")
+      expect found == :depends_on(as_asked.tested_labels(audience))
+    } else {
+      expect found == expected
+    }
+  }
+}

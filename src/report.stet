@@ -2,7 +2,7 @@
 import printf
 import ./comparison { Finding, are_harmless }
 import ./examples { Difference, Example }
-import ./explanations { Explainer, Explanation }
+import ./explanations { Explanation }
 import ./forms { Form, Kind, Question, Test, Topic }
 import ./interviews { Answer, Route }
 import ./lines { quote }
@@ -22,13 +22,21 @@ fn Report.line(edit self, line: Str) { @text.add("{printf.replace_control_chars(
 
 pub fn routes(form: Form, limit: Size) -> Report {
   // The verdict is undecided just when some question's explanation is.
-  claim result.verdict
-    == if Explainer.explain returned :undecided { Verdict.undecided } else { Verdict.fine }
+  claim any explanations.explain(_, _, _) returned explained {
+    result.verdict
+      == if (any position in 0..form.questions.size {
+        explained.get(position) == Explanation.undecided
+      }) {
+        Verdict.undecided
+      } else {
+        Verdict.fine
+      }
+  }
 
-  explainer = Explainer(form, limit)
+  explained = explanations.explain(form, List.filled_by(form.questions.size, at => Size(at)), limit)
   var report = Report {}
   for position, question in form.questions {
-    explanation = explainer.explain(position)
+    explanation = explained[position]
     if explanation == :undecided { report.verdict = :undecided }
     report.line("{question.label}: {question.wording}")
     report.explanation("  Asked", explanation)
@@ -79,7 +87,10 @@ pub fn differences(
     == (are_harmless(findings) and not has_allowed and written is not none)
 
   own = written else versions.forms
-  explainers = Both { paper: Explainer(own.paper, limit), online: Explainer(own.online, limit) }
+  explained = Both {
+    paper: explanations.explain(own.paper, to_explain(versions, findings, :paper), limit),
+    online: explanations.explain(own.online, to_explain(versions, findings, :online), limit),
+  }
 
   var report = Report {}, shown = 0, undecided = List<Text>(), hidden = List<Text>()
   var harmless = List<Text>()
@@ -92,7 +103,7 @@ pub fn differences(
       :shown(example) => {
         shown += 1
         report.line("{shown}. {summary}")
-        report.details(versions, explainers, finding.difference)
+        report.details(versions, explained, finding.difference)
         for topic in finding.difference.topics() { report.doubt_about_pairing(versions, topic) }
         report.example(versions, finding.difference, example)
         report.line("")
@@ -220,19 +231,28 @@ fn labels_of(versions: Questionnaire, version: Version, topic: Topic) -> Text {
   versions.copies(version, topic).map(position => questions[position].label).join(" or ")
 }
 
+// Returns the positions of the version's questions for which `details` says who is asked them.
+fn to_explain(versions: Questionnaire, findings: [Finding], version: Version) -> List<Size> {
+  findings.filter_map(finding => {
+    if finding.outcome is not :shown(_) { return none }
+    :skipped(_, topic) | :missing_question(_, topic) = finding.difference else return none
+    versions.copies(version, topic).first()
+  })
+}
+
 fn Report.details(
   edit self,
   versions: Questionnaire,
-  explainers: Both<Explainer>,
+  explained: Both<Map<Size, Explanation>>,
   difference: Difference,
 ) {
   match difference {
     :skipped(_, topic) => for version in Version.all {
-      explanation = explainers.of(version).explain(versions.position(version, topic))
+      explanation = explained.of(version)[versions.position(version, topic)]
       @explanation("   {version.title} asks it", explanation)
     }
     :missing_question(only_in, topic) => {
-      explanation = explainers.of(only_in).explain(versions.position(only_in, topic))
+      explanation = explained.of(only_in)[versions.position(only_in, topic)]
       @explanation("   {only_in.title} asks it", explanation)
       for kind in Kind.all {
         namesake = Topic { ..topic, kind }

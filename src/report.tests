@@ -2,6 +2,7 @@
 import ./copies
 import ./declarations { Paired }
 import ./disguises { Disguised }
+import ./explanations { Explainer }
 import ./interviews { Respondent }
 import ./lists { Listing, Style }
 import ./model { Item, Plan, Transcript, met_by }

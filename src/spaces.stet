@@ -9,8 +9,16 @@ import ./forms { Form, Offer, Question, Span, Test, Topic }
 import ./interviews { Answer, Respondent }
 import ./meaning { accepts, is_ready_for, satisfies }
 
-pub type Space { slots: Map<Topic, Slot>, pub readonly variables: List<Variable> }
+// The variables are in the order that they're asked. A diagram tests them in the `order` given, and
+// knows each by its level in that.
+pub type Space {
+  slots: Map<Topic, Slot>,
+  pub readonly variables: List<Variable>,
+  pub readonly order: List<Size>,
+  levels: List<Size>,
+}
   claim is_laid_out(@slots, @variables)
+  claim @order.size == @variables.size and are_inverses(@order, @levels)
 
 // `choice` is the position of the choice that the variable marks, if the topic takes many.
 pub data Variable { topic: Topic, domain: Span, choice: Size = 0 }
@@ -23,8 +31,8 @@ type Slot { first: Size, offer: Offer }
 
 const marked = Span { low: 1, high: 1 }
 
-// Takes every answer that a respondent may have for each topic. Diagrams stay small if the topics
-// are in the order that they're asked.
+// Takes every answer that a respondent may have for each topic. Diagrams tend to stay small if the
+// topics are in the order that they're asked.
 pub fn Space.new(offers: Map<Topic, Offer>) -> Space {
   claim every topic: Topic { identical(result.offer(topic), offers.get(topic)) }
 
@@ -54,7 +62,43 @@ pub fn Space.new(offers: Map<Topic, Offer>) -> Space {
     }
   }
 
-  Space { slots, variables }
+  order = List.filled_by(variables.size, at => Size(at))
+  Space { slots, variables, order, levels: order }
+}
+
+// Returns the space with its variables tested in another order, which has to name each once.
+pub fn Space.rearranged(self, take order: List<Size>) -> Space {
+  require order.size == @variables.size
+  claim every person: Respondent { result.has(person) == @has(person) }
+
+  var levels = List.filled(@variables.size, Size(0))
+  for level, variable in order { levels[variable] = level }
+  for variable, level in levels {
+    invariant every done in 0..variable { order.get(levels[done]) == done }
+
+    if order.get(level) != variable { panic("the order names each variable") }
+  }
+
+  for level, variable in order {
+    invariant every done in 0..level { levels.get(order[done]) == done }
+
+    if levels.get(variable) != level { panic("the order names no variable twice") }
+  }
+
+  Space { slots: @slots, variables: @variables, order, levels }
+}
+
+// Returns the variable that a node with this level tests.
+pub fn Space.variable_at(self, level: Size) -> read Variable { @variables[@order[level]] }
+
+// Returns the position of the mark that the test is of, or else of the topic's first variable.
+pub fn Space.variable_for(self, topic: Topic, test: Test) -> Size {
+  slot = @slots[topic]
+  if slot.offer is :many_choices(choices) and test is :includes(key) {
+    return slot.first + (choices.position(key) else panic("a rule only names a known choice"))
+  }
+
+  slot.first
 }
 
 pub fn Space.of_form(form: Form) -> Space {
@@ -69,12 +113,12 @@ pub fn Space.of_form(form: Form) -> Space {
 pub fn Space.store(self, limit: Size) -> Store {
   claim @is_for(result)
 
-  Store(limit, proof_only(@variables.map(variable => variable.domain)))
+  Store(limit, proof_only(@order.map(variable => @variables[variable].domain)))
 }
 
 pub spec fn Space.is_for(self, store: Store) -> Bool {
   store.domains.size == @variables.size
-    and every i in 0..@variables.size { store.domains[i] == @variables[i].domain }
+    and every i in 0..@variables.size { store.domains[i] == @variable_at(i).domain }
 }
 
 // Returns the people whose answer would pass the test, whether or not they're asked.
@@ -140,13 +184,14 @@ pub fn Space.not_offered(self, edit store: Store, question: Question) -> Group {
 
 // No node gets a bound outside its variable's domain. That's what makes `age <= 120` the same group
 // as everybody, and keeps anybody from being invented with an age of 121.
-fn Space.within(self, edit store: Store, variable: Size, span: Span) -> Group {
+pub fn Space.within(self, edit store: Store, variable: Size, span: Span) -> Group {
   proved require @is_for(store)
   claim store.preserves(old store)
   claim if succeeds {
     store.owns(result) and every person: Respondent {
       if @has(person) {
-        @is_in(store, result, person) == span.has(diagrams.value(@point_of(person), variable))
+        @is_in(store, result, person)
+          == span.has(diagrams.value(@point_of(person), @levels[variable]))
       }
     }
   }
@@ -155,13 +200,13 @@ fn Space.within(self, edit store: Store, variable: Size, span: Span) -> Group {
   if span.high < domain.low or span.low > domain.high { return :nobody }
 
   up_to_high: Group = if span.high < domain.high {
-    store.at_most(variable, span.high)
+    store.at_most(@levels[variable], span.high)
   } else {
     :everybody
   }
 
   below_low: Group = if span.low > domain.low {
-    store.at_most(variable, span.low - 1)
+    store.at_most(@levels[variable], span.low - 1)
   } else {
     :nobody
   }
@@ -173,12 +218,12 @@ fn Space.within(self, edit store: Store, variable: Size, span: Span) -> Group {
 pub fn Space.branches(self, store: Store, position: Size) -> List<Branch> {
   proved require @is_for(store)
   claim every branch in result {
-    domain = @variables[store.node(position).variable].domain
+    domain = @variable_at(store.node(position).variable).domain
     domain.low <= branch.span.low and branch.span.high <= domain.high
   }
 
   variable = store.node(position).variable
-  domain = @variables[variable].domain
+  domain = @variable_at(variable).domain
   var branches = List<Branch>(), low = domain.low, rest: Group = :node(position)
   while rest is :node(next) and store.node(next).variable == variable {
     node = store.node(next)
@@ -198,7 +243,7 @@ pub fn Space.member(self, store: Store, group: Group) -> Respondent {
 
   var values = @variables.map(variable => variable.domain.low), rest = group
   while rest is :node(position) {
-    index = store.node(position).variable
+    index = @order[store.node(position).variable]
     branches = @branches(store, position)
     branch = branches.first_where(each => each.rest != :nobody) else panic("no node is empty")
 
@@ -269,6 +314,6 @@ pub proof fn is_canonical(space: Space, store: Store, a: Group, b: Group) {
   }
 
   point = store.point_between(a, b)
-  person = space.respondent_at(point)
+  person = space.respondent_at(space.levels.map(level => point[level]))
   prove every i in 0..point.size { space.point_of(person)[i] == point[i] }
 }

@@ -28,11 +28,11 @@ pub spec fn Space.point_of(self, person: Respondent) -> [Int] {
 
   claim result.size == @variables.size
   claim every i in 0..result.size {
-    result[i] == @value_of(person, @variables[i])
+    result[i] == @value_of(person, @variable_at(i))
       and Int.min_value() <= result[i] <= Int.max_value()
   }
 
-  @variables.map(variable => @value_of(person, variable))
+  @order.map(variable => @value_of(person, @variables[variable]))
 }
 
 spec fn Space.value_of(self, person: Respondent, variable: Variable) -> Int {
@@ -62,6 +62,12 @@ spec fn is_laid_out(slots: Map<Topic, Slot>, variables: [Variable]) -> Bool {
     and every i, variable in variables {
       slots.get(variable.topic) is some(slot) and slot.first <= i < slot.first + width(slot.offer)
     }
+}
+
+spec fn are_inverses(a: [Size], b: [Size]) -> Bool {
+  a.size == b.size
+    and (every i in 0..a.size { a[i] < b.size and b[a[i]] == i })
+    and every i in 0..b.size { b[i] < a.size and a[b[i]] == i }
 }
 
 spec fn width(offer: Offer) -> Int {
