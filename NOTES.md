@@ -61,6 +61,9 @@ None.
   steps if that's more.
 - Examples are short, but not always the shortest possible.
 - A question that's reached in more than 8 ways is explained only by the questions that it depends on.
+- Work that's too large is tried once more, with each follow-up next to the item that it's about, if
+  there are at least 3 such items. That has its own limit and memory. A follow-up is known by its
+  `show if`, or else by the latest skip.
 - A condition can be nested 1,000 deep. Work that chains more than 4,096 tests is undecided whatever
   the limit.
 - Once about 16 pieces of work have each come near the limit, memory is full. The versions are worked

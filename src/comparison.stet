@@ -1,13 +1,13 @@
 // Lists every way in which the two versions might differ, and examines each.
 import diff
-import ./diagrams { Store }
+import ./diagrams
+import ./examiners { Budget, Examiner }
 import ./examples { Difference }
 import ./forms { Test, Topic }
 import ./interviews { Answer, Respondent }
 import ./meaning { accepts, satisfies }
 import ./pairing { Questionnaire, Version }
-import ./search { Outcome, Search }
-import ./spaces { Space }
+import ./search { Outcome }
 
 pub data Finding { difference: Difference, outcome: Outcome }
 
@@ -43,10 +43,9 @@ pub fn compare(versions: Questionnaire, limit: Size) -> List<Finding> {
   claim every topic: Topic { has_missing_answers(result, versions, topic) }
 
   offers = versions.offers()
-  space = Space(offers)
-  var store = space.store(limit), findings = List<Finding>()
-  search = Search(edit store, versions, space)
+  var examiner = Examiner(versions, limit), findings = List<Finding>()
   for topic, _ in offers {
+    invariant identical(examiner.versions, versions)
     invariant if are_harmless(findings) {
       every done, _ in offers { _rest.has(done) or agree_on(versions, done) }
     }
@@ -55,12 +54,13 @@ pub fn compare(versions: Questionnaire, limit: Size) -> List<Finding> {
       _rest.has(done) or has_missing_answers(findings, versions, done)
     }
 
-    findings.append(findings_about(edit store, search, topic))
+    findings.append(findings_about(edit examiner, topic))
   }
 
   paired = paired_topics(versions, :paper)
   moved = moved_topics(versions)
   for index, topic in moved {
+    invariant identical(examiner.versions, versions)
     invariant if are_harmless(findings) {
       (every each: Topic { agree_on(versions, each) }) and every i in 0..index {
         every other: Topic { is_in_place(versions, moved[i], other) }
@@ -69,7 +69,7 @@ pub fn compare(versions: Questionnaire, limit: Size) -> List<Finding> {
 
     invariant every each: Topic { has_missing_answers(findings, versions, each) }
 
-    if find_reordering(edit store, search, topic, paired, findings) is some(finding) {
+    if find_reordering(edit examiner, topic, paired, findings) is some(finding) {
       findings.push(finding)
     }
   }
@@ -83,29 +83,29 @@ pub fn compare(versions: Questionnaire, limit: Size) -> List<Finding> {
 }
 
 // Examines everything about the topic but its place in the order.
-fn findings_about(edit store: Store, search: Search, topic: Topic) -> List<Finding> {
-  proved require search.fits(store)
-  claim search.fits(store), are_true_of(result, search.versions)
-  claim if are_harmless(result) { agree_on(search.versions, topic) }
-  claim has_missing_answers(result, search.versions, topic)
-  claim every finding in result { is_own_choice(search.versions, finding.difference) }
+fn findings_about(edit examiner: Examiner, topic: Topic) -> List<Finding> {
+  claim identical(examiner.versions, old examiner.versions), are_true_of(result, examiner.versions)
+  claim if are_harmless(result) { agree_on(examiner.versions, topic) }
+  claim has_missing_answers(result, examiner.versions, topic)
+  claim every finding in result { is_own_choice(examiner.versions, finding.difference) }
   claim every finding in result {
-    is_allowed_rightly(search.versions, finding.difference, finding.outcome)
+    is_allowed_rightly(examiner.versions, finding.difference, finding.outcome)
   }
 
   var findings = List<Finding>()
-  differences = possible_differences(search.versions, topic)
+  differences = possible_differences(examiner.versions, topic)
   for index, difference in differences {
+    invariant identical(examiner.versions, old examiner.versions)
     invariant if are_harmless(findings) {
-      every i in 0..index { is_harmless(search.versions, differences[i]) }
+      every i in 0..index { is_harmless(examiner.versions, differences[i]) }
     }
 
     invariant every i in 0..index {
-      affects_nobody(search.versions, differences[i])
+      affects_nobody(examiner.versions, differences[i])
         or any finding in findings { finding.difference == differences[i] }
     }
 
-    outcome = outcome_of(edit store, search, difference) else continue
+    outcome = outcome_of(edit examiner, difference) else continue
     findings.push(Finding { difference, outcome })
   }
 
@@ -113,18 +113,18 @@ fn findings_about(edit store: Store, search: Search, topic: Topic) -> List<Findi
 }
 
 // Returns none if the difference isn't worth a mention.
-fn outcome_of(edit store: Store, search: Search, difference: Difference) -> Outcome? {
-  proved require search.fits(store)
-  claim search.fits(store)
-  claim (result else :affects_nobody).is_true_of(search.versions, difference)
-  claim if result is some(outcome) { is_allowed_rightly(search.versions, difference, outcome) }
+fn outcome_of(edit examiner: Examiner, difference: Difference) -> Outcome? {
+  claim identical(examiner.versions, old examiner.versions)
+  claim (result else :affects_nobody).is_true_of(examiner.versions, difference)
+  claim if result is some(outcome) { is_allowed_rightly(examiner.versions, difference, outcome) }
 
   // Most questions may have an allowed choice, and their examples would be slow to find.
-  allowed = difference.allowed_choice(search.versions).map(choice => Outcome.allowed(choice))
-  if allowed is not none and is_plainly_missing(search.versions, difference) { return allowed }
+  allowed = difference.allowed_choice(examiner.versions).map(choice => Outcome.allowed(choice))
+  if allowed is not none and is_plainly_missing(examiner.versions, difference) { return allowed }
 
-  outcome = search.examine(edit store, difference, store.limit)
-  if outcome is :affects_nobody and not is_plainly_missing(search.versions, difference) {
+  var budget = Budget(examiner.limit)
+  outcome = examiner.examine(difference, edit budget)
+  if outcome is :affects_nobody and not is_plainly_missing(examiner.versions, difference) {
     return none
   }
 
@@ -345,40 +345,38 @@ fn moved_topics(versions: Questionnaire) -> List<Topic> {
 // A question that has moved past fifty others is one mistake, so this returns just one finding for
 // it: the first that has an example, or else one that's too large, or else one that's hidden.
 fn find_reordering(
-  edit store: Store,
-  search: Search,
+  edit examiner: Examiner,
   moved: Topic,
   paired: [Topic],
   earlier: [Finding],
 ) -> Finding? {
-  proved require search.fits(store)
   proved require every topic: Topic {
-    if search.versions.has(:paper, topic) and search.versions.has(:online, topic) {
+    if examiner.versions.has(:paper, topic) and examiner.versions.has(:online, topic) {
       paired.has(topic)
     }
   }
 
-  claim search.fits(store)
+  claim identical(examiner.versions, old examiner.versions)
   claim if result is some(finding) {
-    finding.outcome.is_true_of(search.versions, finding.difference)
+    finding.outcome.is_true_of(examiner.versions, finding.difference)
   }
 
   claim if result is some(finding) { finding.outcome is :shown(_) | :hidden | :undecided }
   claim if result is some(finding) { finding.difference is :reordered(..) }
-  claim if result is none and are_harmless(earlier) and are_true_of(earlier, search.versions) {
-    every other: Topic { is_in_place(search.versions, moved, other) }
+  claim if result is none and are_harmless(earlier) and are_true_of(earlier, examiner.versions) {
+    every other: Topic { is_in_place(examiner.versions, moved, other) }
   }
 
-  versions = search.versions
+  versions = examiner.versions
   var unsettled: Finding? = none
 
   // The questions that it has passed share one limit for work that comes to nothing. Once that's
   // spent, each gets only a share of another.
-  var spare = store.limit
   place = max(last_position(versions, :paper, moved), last_position(versions, :online, moved))
-  share = min(store.limit, max(store.limit / (place + 1), diagrams.simple_task_steps))
+  limit = examiner.limit
+  var budget = Budget(limit, min(limit, max(limit / (place + 1), diagrams.simple_task_steps)))
   for index, other in paired {
-    invariant search.fits(store)
+    invariant identical(examiner.versions, versions)
     invariant if unsettled is some(finding) {
       finding.outcome is not :affects_nobody
         and finding.difference is :reordered(..)
@@ -391,7 +389,7 @@ fn find_reordering(
 
     possible = reorderings(versions, moved, other)
     for count, difference in possible {
-      invariant search.fits(store)
+      invariant identical(examiner.versions, versions)
       invariant if unsettled is some(finding) {
         finding.outcome is not :affects_nobody
           and finding.difference is :reordered(..)
@@ -404,8 +402,7 @@ fn find_reordering(
       }
 
       if repeats_a_move(versions, difference, earlier) { continue }
-      outcome = search.examine(edit store, difference, max(spare, share))
-      if outcome is :undecided { spare = min(spare, store.steps_left) }
+      outcome = examiner.examine(difference, edit budget)
       if outcome is :affects_nobody or earlier.any(finding => finding.difference == difference) {
         continue
       }

@@ -2,6 +2,7 @@
 // anybody twice. The others are paired in order.
 import ./audiences { Audience, Progress }
 import ./diagrams { Group, Store }
+import ./follow_ups
 import ./forms { Form, Topic, has_distinct_topics }
 import ./interviews { Respondent }
 import ./meaning { is_asked, is_ready_for }
@@ -71,16 +72,38 @@ fn overlaps_in(form: Form, limit: Size) -> Map<Topic, Overlap> {
   if repeats.is_empty() { return overlaps }
 
   space = Space.of_form(form)
+  settle(edit overlaps, form, repeats, space, limit)
+  if overlaps.values().has(:too_large) and follow_ups.order(space, [form]) is some(order) {
+    settle(edit overlaps, form, repeats, space.rearranged(order), limit)
+  }
+
+  overlaps
+}
+
+// Works out the overlaps that are still too large, as far as it can.
+fn settle(
+  edit overlaps: Map<Topic, Overlap>,
+  form: Form,
+  repeats: Map<Topic, List<Size>>,
+  space: Space,
+  limit: Size,
+) {
+  proved require are_repeats(repeats, form), are_true_of(overlaps, form, repeats)
+  proved require every person: Respondent {
+    if is_ready_for(form, person) { space.has(person) }
+  }
+
+  claim are_true_of(overlaps, form, repeats)
+
   var store = space.store(limit), progress = Progress()
   for last, question in form.questions {
     invariant space.is_for(store), progress.fits(store, space, form)
-    invariant every topic, _ in repeats { overlaps.has(topic) }
-    invariant every done, overlap in overlaps { overlap != :nobody or asks_once(form, done) }
+    invariant are_true_of(overlaps, form, repeats)
 
     progress.advance(edit store, space, form)
     topic = question.topic.first()
     positions = repeats.get(topic) else continue
-    if positions.last() != last { continue }
+    if positions.last() != last or overlaps[topic] != :too_large { continue }
 
     size = store.size()
     asked = positions.map(position => progress.audiences[position])
@@ -93,20 +116,32 @@ fn overlaps_in(form: Form, limit: Size) -> Map<Topic, Overlap> {
     overlaps[topic] = overlap_of(edit store, asked)
     store.shrink_to(size)
   }
-
-  overlaps
 }
 
-fn repeats_in(form: Form) -> Map<Topic, List<Size>> {
-  claim every later, question in form.questions {
+spec fn are_true_of(
+  overlaps: Map<Topic, Overlap>,
+  form: Form,
+  repeats: Map<Topic, List<Size>>,
+) -> Bool {
+  (every topic, _ in repeats { overlaps.has(topic) })
+    and every topic, overlap in overlaps { overlap != :nobody or asks_once(form, topic) }
+}
+
+// Any two questions with one wording are listed under its first topic.
+spec fn are_repeats(repeats: Map<Topic, List<Size>>, form: Form) -> Bool {
+  every later, question in form.questions {
     every earlier in 0..later {
       if form.questions[earlier].topic.first() == question.topic.first() {
-        result.get(question.topic.first()) is some(positions)
+        repeats.get(question.topic.first()) is some(positions)
           and positions.has(earlier)
           and positions.has(later)
       }
     }
   }
+}
+
+fn repeats_in(form: Form) -> Map<Topic, List<Size>> {
+  claim are_repeats(result, form)
 
   var repeats = Map<Topic, List<Size>>()
   for position, question in form.questions {

@@ -83,15 +83,31 @@ test "the conditions are the same in whatever order the work was done" (
   order = List.filled_by(count, at => Size(at)).sorted_by(at => ranks.get(at) else 0)
   (as_asked, rearranged) = (Explainer(form, 100_000), Explainer(form, 100_000, order))
   for position, _ in form.questions {
-    expected = as_asked.explain(position)
+    audience = as_asked.audiences[position] else panic("the form is small")
     found = rearranged.explain(position)
 
     // One order can have more paths than the other.
-    if found is :depends_on(_) and expected is :alternatives(_) {
-      audience = as_asked.audiences[position] else panic("the form is small")
-      expect found == :depends_on(as_asked.tested_labels(audience))
-    } else {
-      expect found == expected
-    }
+    is_too_many = found is :depends_on(_)
+    expect found
+      == if is_too_many {
+        :depends_on(as_asked.tested_labels(audience))
+      } else {
+        as_asked.explain(position)
+      }
   }
+}
+
+test "a simple audience beyond a long list is given by conditions, in the order asked" {
+  items = List.filled_by(20, n => n)
+  form = reader.parse(
+    "question had: Had\n{items.map(n => "[ ] {n}\n").join("")}[ ] None\n"
+      + "skip to end if had has \"None\"\n"
+      + items.map(n => "question s{n}: S{n}\nshow if had has \"{n}\"\n( ) Yes\n( ) No\n").join("")
+      + "question gate: Gate\ntext\n"
+      + "skip to end if {items.map(n => "s{n} is not \"Yes\"").join(" and ")}\n"
+      + "question last: Last\ntext\nshow if s3 is \"Yes\""
+  )
+  expect Explainer(form, 10_000).explain(22) == :undecided
+  expect explain(form, [22], 10_000)[22]
+    == :alternatives([`had has "3" and not had has "None" and s3 is "Yes"`])
 }

@@ -104,6 +104,10 @@ def after_ill(first_gate):
     return lines
 
 
+paper = illnesses(40) + yes_no("health", f"skip to end if not ({still_any(range(40))})") + yes_no("ill")
+online = illnesses(40) + yes_no("health") + yes_no("ill", f"show if {still_any(range(40))}")
+compare("40 illnesses", paper + after_ill("Yes"), online + after_ill("Yes"), 1, "Different: 120 differences found.")
+
 start = sum((yes_no(f"{side}{n}") for side in "ab" for n in range(14)), [])
 matched = " or ".join(f'a{n} is "Yes" and b{n} is "Yes"' for n in range(14))
 for name, start in (
