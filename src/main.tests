@@ -442,6 +442,43 @@ test "routes lists each copy by itself" with scenarios {
   })
 }
 
+test "an example gives no answer that only the copies for other people offer" with scenarios {
+  (lunch, travel) = ("Where do you eat lunch?\nshow if", "How do you travel?\nshow if")
+  expect_comparison(
+    "question 1: Do you work?\n( ) Yes\n( ) No\n"
+      + "question 2: {lunch} 1 is \"Yes\"\n( ) At work\n( ) At home\n"
+      + "question 3: {lunch} 1 is \"No\"\n( ) At home\n"
+      + "question 4: {travel} 1 is \"Yes\"\n( ) Bus\n",
+    "question work: Do you work?\n( ) Yes\n( ) No\n"
+      + "question t2: {travel} work is \"No\"\n( ) Bus\n( ) Car\n"
+      + "question l1: {lunch} work is \"Yes\"\n( ) At work\n( ) At home\n"
+      + "question l2: {lunch} work is \"No\"\n( ) At home\n"
+      + "question t1: {travel} work is \"Yes\"\n( ) Bus\n",
+    CommandResult {
+      exit_code: 1,
+      stdout: """
+        1. Online asks, but paper skips, "How do you travel?" (paper 4, online t2 or t1)
+           Paper asks it if 1 is "Yes"
+           Online asks it always
+           Example respondent:
+             "Do you work?" (paper 1, online work): "No"
+           Paper path:  1 > 3 > end
+           Online path: work > [t2]
+
+        2. Only online offers "Car" for "How do you travel?" (paper 4, online t2 or t1)
+           Example respondent:
+             "Do you work?" (paper 1, online work): "No"
+             "How do you travel?" (paper 4, online t2 or t1): "Car"
+           Paper path:  1 > 3 > end
+           Online path: work > [t2] > l2
+
+        Different: 2 differences found.
+
+        """,
+    },
+  )
+}
+
 // People mark what they've had, and are asked of each whether they still have it.
 fn illnesses(count: Int) -> Text {
   marks = List.filled_by(count, n => "[ ] Illness {n + 1}\n")
