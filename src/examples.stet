@@ -65,6 +65,17 @@ pub spec fn Example.is_true_of(self, versions: Questionnaire, difference: Differ
   }
 }
 
+// Anybody who gives the example's answers meets, for each of them, a copy that offers it.
+pub spec fn Example.can_be_given(self, versions: Questionnaire) -> Bool {
+  every person: Respondent {
+    if every topic, answer in @answers { person.get(topic) == answer } {
+      every topic, _ in @answers {
+        versions.accepts(:paper, topic, person) or versions.accepts(:online, topic, person)
+      }
+    }
+  }
+}
+
 pub fn Example.routes(self, versions: Questionnaire, difference: Difference) -> Both<Route> {
   claim interview(versions, difference, @answers) is some(routes) and identical(result, routes)
 
@@ -83,7 +94,9 @@ pub fn Example.of(
       and example.gives_only_asked_answers(versions, routes)
   }
 
-  claim if result is some(example) { example.is_true_of(versions, difference) }
+  claim if result is some(example) {
+    example.is_true_of(versions, difference) and example.can_be_given(versions)
+  }
 
   whole = try interview(versions, difference, respondent)
   var deciding = Set<Topic>()

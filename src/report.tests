@@ -8,7 +8,7 @@ import ./lists { Listing, Style }
 import ./model { Item, Plan, Transcript, met_by }
 import ./pairs
 import ./reader
-import ./samples { Branching, Edit, Sketch, Small, Subject }
+import ./samples { Branching, Edit, Sketch, Small, Subject, Turn }
 
 // One numbered difference. An answer is what's named, and what's said.
 type Printed { heading: Text, answers: List<(Text, Text)> = [], paths: List<Text> = [] }
@@ -120,7 +120,10 @@ fn expect_true_as_printed(plans: Both<Plan>, entry: Printed) {
   }
 
   on_the_paths = trails.paper.items + trails.online.items
-  for topic, _ in listed { expect on_the_paths.any(item => item.topic == topic) }
+  for topic, said in listed {
+    answer: Answer = if said is :many_choices(marks) { :many_choices(marks.sorted()) } else { said }
+    expect on_the_paths.any(item => item.topic == topic and item.offered.has(answer))
+  }
 
   // The answers come in the order that paper asks for them.
   leading = trails.paper.items.first_items(max(trails.paper.items.size - 1, 0))
@@ -170,6 +173,31 @@ test "so does a respondent who meets copies" (branching: Branching, mistakes: Li
   for entry in read_back(report_on(samples.versions_of(plans)).text) {
     expect_true_as_printed(plans, entry)
   }
+}
+
+test "at any limit, so does one who shows what a version lacks where it skips the question" (
+  sketches: [Sketch; 3],
+  offers: [Small; 3],
+  variations: [List<Edit>; 3],
+  turns: Both<List<Turn>>,
+  place: Small,
+  low_limit: Small?,
+) {
+  subjects: List<Subject> = [:work, :travel, :age]
+  plans = samples.branched_plans(
+    Branching {
+      sketches: List.filled_by(3, at => {
+        Sketch { ..sketches[at], subject: subjects[(at + place) % 3], offer: offers[at] % 5 }
+      }),
+      variations,
+      turns,
+    },
+    [(0, :offer(place, offers[0] % 4)), (0, :swap(0, 2)), (0, :drop(place / 3))],
+  )
+
+  limit = if low_limit is some(low) { 3 * low } else { 100_000 }
+  versions = samples.versions_of(plans)
+  for entry in read_back(report_on(versions, limit).text) { expect_true_as_printed(plans, entry) }
 }
 
 test "the last line and the exit code say just what's known" (

@@ -25,7 +25,9 @@ pub spec fn Outcome.is_true_of(self, versions: Questionnaire, difference: Differ
   }
 
   match self {
-    :shown(example) => is_real and example.is_true_of(versions, difference)
+    :shown(example) => {
+      is_real and example.is_true_of(versions, difference) and example.can_be_given(versions)
+    }
     :affects_nobody => not any person: Respondent {
       versions.is_possible(person) and difference.affects(versions, person)
     }
