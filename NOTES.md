@@ -25,6 +25,8 @@ None.
 11. Every question that an `allow` line covers is counted under `Allowed:`.
 12. A difference that's found is still found when later questions that can't affect it are added to both
     versions, however heavy their rules.
+13. Every answer in an example is offered by a copy of that question which the respondent meets, at any
+    limit.
 
 ## Other rules
 - Any of Unicode's line breaks ends a line of a description, and any of its spaces can indent one.

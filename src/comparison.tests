@@ -553,6 +553,26 @@ test "whatever numbers the copies take, and whoever is stuck first, each gap is 
   }
 }
 
+// Paper asks nobody their route, so nobody can answer "A". It would lead past both copies online.
+test "a gap is only shown by somebody whose answers are offered to them" {
+  start = "question g: Group\nnumber 1 to 2\n"
+  has_other_way = each(false, true)
+  paper = "{start}question r: Route\nshow if g > 2\n( ) A\nquestion n: N\nnumber 0 to 9"
+  online = "{start}question r: Route\n( ) B\n( ) C\n{if has_other_way { "( ) D\n" } else { "" }}"
+    + "question a: N\nshow if r is \"B\"\nnumber 6 to 7\n"
+    + "question b: N\nshow if r is \"C\"\nnumber 0 to 2"
+  versions = paired(paper, online)
+  gap: Test = :within(forms.Span { low: 3, high: 5 })
+  finding = compare(versions, 1000)
+      .first_where(each => each.difference is :missing_answer(:paper, _, test) and test == gap)
+    else panic("it's looked for")
+  if has_other_way {
+    expect finding.outcome is :shown(example) and example.answers.values().has(:one_choice("d"))
+  } else {
+    expect finding.outcome is :hidden
+  }
+}
+
 test "a missing question's place is after the copy that its example meets" {
   start = "{child_or_adult}question child: Health\nshow if age < 15\ntext\n"
   rest = "question a: A\ntext\nquestion adult: Health\nshow if age >= 15\ntext"

@@ -3,7 +3,7 @@
 // An Example can only be made here, by interviewing its respondent with both forms. So whatever
 // the search gets wrong, no report shows a path that wasn't taken.
 import ./forms { Condition, Form, Test, Topic }
-import ./interviews { Respondent, Route }
+import ./interviews { Answer, Respondent, Route }
 import ./meaning { satisfies }
 import ./pairing { Both, Choice, Questionnaire, Version }
 
@@ -109,7 +109,47 @@ pub fn Example.of(
   routes = try interview(versions, difference, example.answers)
   is_true = example.shows(versions, difference, routes)
     and example.gives_only_asked_answers(versions, routes)
+    and example.gives_only_offered_answers(versions, routes)
   if is_true { example } else { none }
+}
+
+// What's missing can be shown by somebody who was only chosen for their route through the version
+// that has it. The other may stop them at an answer that neither offers them, and this changes
+// those.
+pub fn Example.like(
+  versions: Questionnaire,
+  difference: Difference,
+  respondent: Respondent,
+) -> Example? {
+  claim if result is some(example) {
+    example.is_true_of(versions, difference) and example.can_be_given(versions)
+  }
+
+  Example.of(versions, difference, respondent) else Example.of(
+    versions,
+    difference,
+    try with_offered_answers(versions, difference, respondent),
+  )
+}
+
+fn with_offered_answers(
+  versions: Questionnaire,
+  difference: Difference,
+  respondent: Respondent,
+) -> Respondent? {
+  version = difference.lead().0
+  routes = try interview(versions, difference, respondent)
+  offered = respondent.filter((topic, answer) => {
+    is_offered_on(versions, version, routes.of(version), topic, answer)
+  })
+
+  interviews.get_through(
+    versions.forms.of(version.other()),
+    respondent,
+    Set.of(offered.keys()),
+  ) catch interviews.AnswerNeeded { .. } {
+    return none
+  }
 }
 
 pub fn Difference.topics(self) -> List<Topic> {
@@ -250,6 +290,32 @@ fn Example.gives_only_asked_answers(self, versions: Questionnaire, routes: Both<
   @answers.all((topic, _) => Version.all.any(version => {
     versions.copies(version, topic).any(position => routes.of(version).asks(position))
   }))
+}
+
+fn Example.gives_only_offered_answers(self, versions: Questionnaire, routes: Both<Route>) -> Bool {
+  @answers.all((topic, answer) => {
+    is_offered_on(versions, :paper, routes.paper, topic, answer)
+      or is_offered_on(versions, :online, routes.online, topic, answer)
+  })
+}
+
+fn is_offered_on(
+  versions: Questionnaire,
+  version: Version,
+  route: Route,
+  topic: Topic,
+  answer: Answer,
+) -> Bool {
+  claim every person: Respondent {
+    if result
+        and route.is_taken_by(versions.forms.of(version), person)
+        and person.get(topic) == answer {
+      versions.accepts(version, topic, person)
+    }
+  }
+
+  route.met(versions.copies(version, topic)) is some(position)
+    and interviews.is_offered(versions.questions(version)[position].offer, answer)
 }
 
 fn Example.shows(

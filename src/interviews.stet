@@ -167,6 +167,42 @@ pub fn walk(form: Form, respondent: Respondent, stop: Size) -> Route {
   Route { answered, ending: :finishes }
 }
 
+// Changes each answer that would stop the respondent to one that's offered, until they're stopped
+// by one that's `settled`.
+pub fn get_through(
+  form: Form,
+  take respondent: Respondent,
+  take settled: Set<Topic>,
+) -> Respondent {
+  var answered: Answered = Map(), position: Size = 0
+  while form.questions.get(position) is some(question) {
+    if not holds(question.shown_if, answered) {
+      position += 1
+      continue
+    }
+
+    is_open = settled.add(question.topic)
+    if respondent.get(question.topic) is some(given) and not is_offered(question.offer, given) {
+      if not is_open { break }
+      respondent[question.topic] = first_answer(question.offer)
+    }
+
+    answered[position] = respondent.get(question.topic)
+    position = skip_target(question, answered) else position + 1
+  }
+
+  respondent
+}
+
+fn first_answer(offer: Offer) -> Answer {
+  match offer {
+    :number(span) => :number(span.low)
+    :one_choice(choices) => :one_choice(choices.key_at(0))
+    :many_choices(_) => :many_choices([])
+    :free_text => panic("free text has no Answer")
+  }
+}
+
 fn skip_target(question: Question, answered: Answered) -> Size? {
   claim if fails AnswerNeeded(needed) { answered.get(needed.question) is some(none) }
   claim if succeeds and result is some(to) {

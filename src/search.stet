@@ -274,7 +274,7 @@ fn Search.find(self, edit store: Store, difference: Difference, through: Through
   }
 
   briefest = @briefest(edit store, stops, group)
-  example = Example.of(@versions, difference, @space.member(store, briefest))
+  example = Example.like(@versions, difference, @space.member(store, briefest))
     else panic("the diagrams agree with the interviews")
   if @doubt is some(doubt) and doubt.undermines(difference, example) { return :undecided }
   :shown(example)
@@ -560,7 +560,9 @@ fn Search.getting_there(
       or through == :gap and @versions.is_gap(version, lead, topic, answers)
     if counterparts.is_empty() or through != :both_versions and is_missing_there {
       stops = difference.stops(lead, counterparts.last())
-      group = some_unstuck(edit store, meeting, @before(stops, version))
+      var obstacles = @before(stops, version)
+      if through == :gap { obstacles += @offered_by_neither(edit store, stops, version) }
+      group = some_unstuck(edit store, meeting, obstacles)
       if group != :nobody { return (group, stops) }
       continue
     }
@@ -576,6 +578,29 @@ fn Search.getting_there(
   }
 
   none
+}
+
+// Returns the other version's obstacles, but for the answers that this one takes. Whether somebody
+// shows a gap depends on their route through both, so their answers can't be changed afterward.
+fn Search.offered_by_neither(
+  self,
+  edit store: Store,
+  stops: Both<Size>,
+  version: Version,
+) -> List<Obstacle> {
+  claim store.preserves(old store)
+
+  var obstacles = @before(stops, version.other())
+  for position, edit obstacle in obstacles {
+    invariant store.preserves(old store)
+
+    if obstacle.not_offered == Group.nobody { continue }
+    topic = @versions.questions(version.other())[position].topic
+    asked = @asked_before(version, topic, stops.of(version))
+    obstacle.not_offered = store.without(known(obstacle.not_offered), known(asked))
+  }
+
+  obstacles
 }
 
 // Returns those of the group who meet one of the copies. The last also gets those who meet none.
