@@ -479,6 +479,25 @@ test "an example gives no answer that only the copies for other people offer" wi
   )
 }
 
+test "a moved question is reported once, even if two sections are swapped too" with scenarios {
+  born = "question born: Where were you born?\ntext\n"
+  (child, adult) = ("show if age < 15\ntext\n", "show if age >= 15\ntext\n")
+  children = "question school: Which school?\n{child}question class: Which class?\n{child}"
+  adults = "question job: What is your job?\n{adult}question boss: Who is your employer?\n{adult}"
+    + "question pay: How are you paid?\n{adult}"
+  expect_comparison(
+    age_question + born + children + adults,
+    age_question + adults + children + born,
+    one_difference("""
+      Paper asks "Where were you born?" (paper born, online born) before "Which school?" (paper school, online school), but online after
+         Example respondent:
+           "How old are you?" (paper age, online age): 14
+         Paper path:  age > [born] > [school]
+         Online path: age > [school] > class > [born]
+      """),
+  )
+}
+
 // People mark what they've had, and are asked of each whether they still have it.
 fn illnesses(count: Int) -> Text {
   marks = List.filled_by(count, n => "[ ] Illness {n + 1}\n")

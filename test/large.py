@@ -59,6 +59,12 @@ plain = [yes_no(f"q{q}") for q in range(1000)]
 compare("reversed", sum(plain, []), sum(plain[::-1], []), 1, "Different: 999 differences found.")
 
 age = ["question age: Age", "number 0 to 120"]
+for size in 40, 1000:
+    child = sum((yes_no(f"c{q}", "show if age < 15") for q in range(size)), [])
+    adult = sum((yes_no(f"a{q}", "show if age >= 15") for q in range(size + 10)), [])
+    paper, online = age + yes_no("x") + child + adult, age + adult + child + yes_no("x")
+    compare(f"one moved, and {size} swapped", paper, online, 1, "Different: 1 difference found.")
+
 nested = "age >= 15"
 for depth in range(1000):
     nested = f"age > 200 or age >= 0 and ({nested})"
