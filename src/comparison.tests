@@ -748,3 +748,105 @@ test "so is one that's hidden for a copy which only somebody who is stuck could 
   )
   expect_nothing_wrong(plans, limit: 6)
 }
+
+// Who is asked a question. Nobody is in two groups.
+type Asked = all | first_group | second_group | third_group
+
+// What the questions for a group have in common.
+type Sections =
+  | one_rule
+  | own_rules
+  | wordings  // So they're copies.
+
+// Each question is given by its place in `asked`.
+fn in_order(asked: [Asked], sections: Sections, order: [Int]) -> Text {
+  start = "question g: Group\nnumber 1 to 3\nquestion n: Number\nnumber 0 to 99\n"
+  start
+    + order
+      .map(at => {
+        group = asked[at]
+        if group == :all { return "question q{at}: Q{at}\ntext\n" }
+        wording = if sections == :wordings {
+          "C{asked[..at].count(each => each == group)}"
+        } else {
+          "Q{at}"
+        }
+
+        own_test = if sections == :own_rules { " and n != {at}" } else { "" }
+        "question q{at}: {wording}\ntext\nshow if g = {Int(group)}{own_test}\n"
+      })
+      .join("")
+}
+
+// Sorts each run of questions for groups by group, which affects nobody.
+fn regrouped(asked: [Asked], order: [Int], ranks: [Small; 4]) -> List<Int> {
+  order
+    .chunks_by(at => asked[at] == :all)
+    .flat_map(run => run.sorted_by(at => ranks[Int(asked[at])]))
+}
+
+fn shown_differences(paper: Str, online: Str) -> List<Difference> {
+  findings = compared(paper, online)
+  expect findings.all(finding => finding.outcome is :shown(_))
+  findings.map(finding => finding.difference)
+}
+
+test "a moved question is reported once, whatever else is reordered that affects nobody" (
+  runs: [(Asked, Small); 5],
+  sections: Sections,
+  from: u8,
+  to: u8,
+  ranks: [Small; 4],
+  is_regrouped_first: Bool,
+) {
+  asked = runs.flat_map(
+    ((group, size)) => List.filled(if group == :all { 1 } else { 1 + size % 4 }, group)
+  )
+  on_paper = List.filled_by(asked.size, at => at)
+  var online = if is_regrouped_first { regrouped(asked, on_paper, ranks) } else { copy on_paper }
+  moved = online.remove(Int(from) % asked.size)
+  online.insert(Int(to) % asked.size, moved)
+
+  paper = in_order(asked, sections, on_paper)
+  alone = shown_differences(paper, in_order(asked, sections, online))
+  swapped = shown_differences(paper, in_order(asked, sections, regrouped(asked, online, ranks)))
+  expect alone.size <= 1 and swapped == alone
+}
+
+test "two moved questions are reported once each, wherever they are among swapped sections" {
+  asked: List<Asked> =
+    [:all, :all] + List.filled(4, Asked.first_group) + List.filled(3, Asked.second_group)
+  online: List<Int> = each([6, 7, 8, 0, 1, 2, 3, 4, 5], [6, 7, 8, 2, 3, 4, 5, 0, 1])
+  sections: Sections = each(:one_rule, :own_rules)
+  found = shown_differences(
+    in_order(asked, sections, [0, 1, 2, 3, 4, 5, 6, 7, 8]),
+    in_order(asked, sections, online),
+  )
+  expect found.map(difference => difference.topics()[0].key) == ["q0", "q1"]
+}
+
+test "a moved question is shown once if it's undecided whether the swap affects anybody" {
+  // Only an answer that paper lacks leads to both sections, or else that's too large to tell.
+  (first, second, extra) =
+    each((`w is not "No"`, `w is not "Yes"`, "( ) Maybe\n"), (has_pair(0), has_pair(4), ""))
+  start = "{marks()}question w: W\n( ) Yes\n( ) No\n"
+  x = "question x: X\ntext\n"
+  a = List.filled_by(4, n => "question a{n}: A{n}\nshow if {first}\ntext\n").join("")
+  b = List.filled_by(3, n => "question b{n}: B{n}\nshow if {second}\ntext\n").join("")
+  findings = compared(start + x + a + b, start + extra + each(b + a + x, b + x + a), limit: 150)
+  expect shown(findings).count(difference => difference is :reordered(..)) == 1
+  expect findings.any(finding => finding.outcome is :undecided | :hidden)
+}
+
+test "a move that's undecided is listed once too" {
+  children = by_age(["a", "b"], []).trim_prefix(child_or_adult)
+  adults = by_age([], each(["c", "d", "e"], ["a", "b", "e"])).trim_prefix(child_or_adult)
+  (own, rule) = each(("Y", ""), ("Yes", "show if {odd_ages()}\n"))
+  x = "question x: X\ntext\n{rule}"
+  findings = compared(
+    "{child_or_adult}question w: W\n( ) Yes\n{x}{children}{adults}",
+    "{child_or_adult}question w: W\n( ) {own}\n{adults}{children}{x}",
+    limit: 20,
+  )
+  expect findings.count(finding => finding.difference is :reordered(..)) == 1
+}
