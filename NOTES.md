@@ -27,6 +27,7 @@ None.
     versions, however heavy their rules.
 13. Every answer in an example is offered by a copy of that question which the respondent meets, at any
     limit.
+14. One moved question is reported once, whatever else was reordered that affects nobody.
 
 ## Other rules
 - Any of Unicode's line breaks ends a line of a description, and any of its spaces can indent one.
@@ -46,9 +47,11 @@ None.
 - A missing question or answer is shown by somebody who gets to its place in both versions. If there's
   nobody, or that's too large to work out, it's enough to get there in the version that has it.
 - A change of order counts only if somebody is asked both questions in both versions. A question that
-  has moved is reported once, however many it has passed.
-- A change of order that involves copies is left out if either question has already been shown going
-  the same way.
+  has moved is reported once, with the first on paper of those that it has passed.
+- Several moves are put down to few questions, but not always the fewest possible.
+- A change of order that involves copies, or is hidden by a missing answer or nearly too large, is left
+  out if either question has already been reported going the same way. One that's undecided doesn't
+  stand for one that has an example.
 - Whether a version can ask somebody two copies goes by the answers that it offers itself.
 - Nobody is taken to give an answer that neither version offers in the copy that they meet.
 - Missing numbers are given for each pair of copies that somebody meets, so two spans can overlap.

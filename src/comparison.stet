@@ -1,11 +1,11 @@
 // Lists every way in which the two versions might differ, and examines each.
 import diff
-import ./diagrams
 import ./examiners { Budget, Examiner }
 import ./examples { Difference }
 import ./forms { Test, Topic }
 import ./interviews { Answer, Respondent }
 import ./meaning { accepts, satisfies }
+import ./moves { Reported, Weight }
 import ./pairing { Questionnaire, Version }
 import ./search { Outcome }
 
@@ -58,8 +58,12 @@ pub fn compare(versions: Questionnaire, limit: Size) -> List<Finding> {
   }
 
   paired = paired_topics(versions, :paper)
-  moved = moved_topics(versions)
+  suspects = moved_topics(versions)
+  to_blame = Set.of(moves.to_blame(edit examiner, paired, Set.of(suspects)))
+  moved = in_turn(versions, to_blame, suspects)
+  var reported = Reported()
   for index, topic in moved {
+    invariant reported.is_empty() or not are_harmless(findings)
     invariant identical(examiner.versions, versions)
     invariant if are_harmless(findings) {
       (every each: Topic { agree_on(versions, each) }) and every i in 0..index {
@@ -69,12 +73,18 @@ pub fn compare(versions: Questionnaire, limit: Size) -> List<Finding> {
 
     invariant every each: Topic { has_missing_answers(findings, versions, each) }
 
-    if find_reordering(edit examiner, topic, paired, findings) is some(finding) {
+    if find_reordering(edit examiner, topic, to_blame.has(topic), paired, reported)
+        is some(finding) {
+      reported.add(finding.difference, Weight.of(finding.outcome))
       findings.push(finding)
     }
   }
 
   // If two questions are out of order, one of them is among those that have moved.
+  prove every first: Topic, second: Topic {
+    if versions.is_reordered(first, second) { moved.has(first) or moved.has(second) }
+  }
+
   prove if are_harmless(findings) {
     every first: Topic, second: Topic { affects_nobody(versions, :reordered(first, second)) }
   }
@@ -342,13 +352,24 @@ fn moved_topics(versions: Questionnaire) -> List<Topic> {
   moved
 }
 
+// Those to blame go first, and the others only get a finding for what's left.
+fn in_turn(versions: Questionnaire, to_blame: Set<Topic>, moved: [Topic]) -> List<Topic> {
+  claim every topic in moved { result.has(topic) }
+
+  var topics = copy to_blame
+  topics.extend(moved.filter(topic => versions.has_copies(topic)))
+  topics.extend(moved)
+  topics.keys()
+}
+
 // A question that has moved past fifty others is one mistake, so this returns just one finding for
 // it: the first that has an example, or else one that's too large, or else one that's hidden.
 fn find_reordering(
   edit examiner: Examiner,
   moved: Topic,
+  is_to_blame: Bool,
   paired: [Topic],
-  earlier: [Finding],
+  reported: Reported,
 ) -> Finding? {
   proved require every topic: Topic {
     if examiner.versions.has(:paper, topic) and examiner.versions.has(:online, topic) {
@@ -363,18 +384,14 @@ fn find_reordering(
 
   claim if result is some(finding) { finding.outcome is :shown(_) | :hidden | :undecided }
   claim if result is some(finding) { finding.difference is :reordered(..) }
-  claim if result is none and are_harmless(earlier) and are_true_of(earlier, examiner.versions) {
+  claim if result is none and reported.is_empty() {
     every other: Topic { is_in_place(examiner.versions, moved, other) }
   }
 
   versions = examiner.versions
   var unsettled: Finding? = none
-
-  // The questions that it has passed share one limit for work that comes to nothing. Once that's
-  // spent, each gets only a share of another.
   place = max(last_position(versions, :paper, moved), last_position(versions, :online, moved))
-  limit = examiner.limit
-  var budget = Budget(limit, min(limit, max(limit / (place + 1), diagrams.simple_task_steps)))
+  var budget = Budget.shared_by(place + 1, examiner.limit)
   for index, other in paired {
     invariant identical(examiner.versions, versions)
     invariant if unsettled is some(finding) {
@@ -383,7 +400,7 @@ fn find_reordering(
         and finding.outcome.is_true_of(versions, finding.difference)
     }
 
-    invariant if unsettled is none and are_harmless(earlier) and are_true_of(earlier, versions) {
+    invariant if unsettled is none and reported.is_empty() {
       every i in 0..index { is_in_place(versions, moved, paired[i]) }
     }
 
@@ -396,14 +413,15 @@ fn find_reordering(
           and finding.outcome.is_true_of(versions, finding.difference)
       }
 
-      invariant if unsettled is none and are_harmless(earlier) and are_true_of(earlier, versions) {
+      invariant if unsettled is none and reported.is_empty() {
         (every i in 0..index { is_in_place(versions, moved, paired[i]) })
           and every i in 0..count { affects_nobody(versions, possible[i]) }
       }
 
-      if repeats_a_move(versions, difference, earlier) { continue }
+      if reported.repeats(versions, difference, :shown, moved, is_to_blame) { continue }
       outcome = examiner.examine(difference, edit budget)
-      if outcome is :affects_nobody or earlier.any(finding => finding.difference == difference) {
+      if outcome is :affects_nobody
+          or reported.repeats(versions, difference, Weight.of(outcome), moved, is_to_blame) {
         continue
       }
 
@@ -419,19 +437,6 @@ fn find_reordering(
 
 fn last_position(versions: Questionnaire, version: Version, topic: Topic) -> Size {
   versions.copies(version, topic).last() else panic("what has moved is in both versions")
-}
-
-// A question with copies counts as moved even if it's the other one that did. So its reordering is
-// left out if one of the two has been shown going the same way.
-fn repeats_a_move(versions: Questionnaire, difference: Difference, earlier: [Finding]) -> Bool {
-  claim if result { not are_harmless(earlier) }
-
-  :reordered(first, second) = difference else return false
-  (versions.has_copies(first) or versions.has_copies(second)) and earlier.any(finding => {
-    finding.outcome is :shown(_)
-      and finding.difference is :reordered(a, b)
-      and (a == first or b == second)
-  })
 }
 
 // With copies, a question can be on both sides of the other in each version.

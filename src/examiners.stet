@@ -1,10 +1,12 @@
 // Examines differences with the variables in the order asked. What's too large for that is tried
 // again with each follow-up next to its item, in a store of its own.
+import ./audiences { Audience }
 import ./diagrams { Store }
 import ./examples { Difference }
 import ./follow_ups
+import ./forms { Topic }
 import ./interviews { Respondent }
-import ./pairing { Questionnaire }
+import ./pairing { Both, Questionnaire }
 import ./search { Outcome, Search }
 import ./spaces { Space }
 
@@ -16,6 +18,11 @@ pub type Budget { first: Allowance, second: Allowance }
 
 pub fn Budget.new(spare: Size, share: Size = 0) -> Budget {
   Budget { first: Allowance { spare, share }, second: Allowance { spare, share } }
+}
+
+// For the examinations of that many questions, which get a share each of one more limit.
+pub fn Budget.shared_by(count: Size, limit: Size) -> Budget {
+  Budget(limit, min(limit, max(limit / count, diagrams.simple_task_steps)))
 }
 
 type Trial { store: Store, search: Search }
@@ -37,6 +44,15 @@ fn Trial.examine(edit self, difference: Difference, edit allowance: Allowance) -
   outcome = @search.examine(edit @store, difference, max(allowance.spare, allowance.share))
   if outcome is :undecided { allowance.spare = min(allowance.spare, @store.steps_left) }
   outcome
+}
+
+// All of this work is taken from `spare`, since even an answer doesn't end the series.
+fn Trial.affects_anybody(edit self, difference: Difference, edit allowance: Allowance) -> Bool? {
+  claim identical(@search, old @search)
+
+  found = @search.affects_anybody(edit @store, difference, max(allowance.spare, allowance.share))
+  allowance.spare = min(allowance.spare, @store.steps_left)
+  found
 }
 
 pub type Examiner {
@@ -64,6 +80,27 @@ pub fn Examiner.examine(edit self, difference: Difference, edit budget: Budget) 
   @prepare_second()
   edit trial = @second else return :undecided
   trial.examine(difference, edit budget.second)
+}
+
+// Returns whether the rules were found to bring somebody to the difference, even if they're stuck.
+pub fn Examiner.is_known_to_affect(edit self, difference: Difference, edit budget: Budget) -> Bool {
+  claim identical(@versions, old @versions)
+
+  if @first.affects_anybody(difference, edit budget.first) is some(found) { return found }
+
+  @prepare_second()
+  edit trial = @second else return false
+  trial.affects_anybody(difference, edit budget.second) == true
+}
+
+// Questions that are alike are asked of the same people, as far as that's known.
+pub data Likeness { first: Both<Audience>, second: Both<Audience>? }
+
+pub fn Examiner.likeness(self, topic: Topic) -> Likeness {
+  Likeness {
+    first: @first.search.audiences(topic),
+    second: @second.map(trial => trial.search.audiences(topic)),
+  }
 }
 
 // Most comparisons never need it.

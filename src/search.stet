@@ -236,6 +236,22 @@ pub fn Search.examine(self, edit store: Store, difference: Difference, steps: Si
   @try_to_find(edit store, difference, :gap, steps)
 }
 
+// Returns whether the rules bring anybody to the difference, or none if that's too large.
+pub fn Search.affects_anybody(
+  self,
+  edit store: Store,
+  difference: Difference,
+  steps: Size,
+) -> Bool? {
+  proved require @fits(store)
+  claim store.preserves(old store)
+
+  size = store.size()
+  found = store.attempt_within(steps, task => @affected(edit task, difference) != :nobody)
+  store.shrink_to(size)
+  found
+}
+
 // What's missing from one version is best shown by somebody who gets to its place in both. If
 // there's nobody, or that's too large, it's enough that they get there in the version that has it.
 // Last come the copies for which a span is narrower than what some of the others lack.
@@ -278,6 +294,10 @@ fn Search.find(self, edit store: Store, difference: Difference, through: Through
     else panic("the diagrams agree with the interviews")
   if @doubt is some(doubt) and doubt.undermines(difference, example) { return :undecided }
   :shown(example)
+}
+
+pub fn Search.audiences(self, topic: Topic) -> Both<Audience> {
+  Both { paper: @audience(:paper, topic), online: @audience(:online, topic) }
 }
 
 // The people whom the version asks any copy of the question.
