@@ -233,7 +233,8 @@ pub fn Search.examine(self, edit store: Store, difference: Difference, steps: Si
   may_be_gap = difference is :missing_answer(_, topic, :within(_)) and @versions.has_copies(topic)
   if fallback is :shown(_) | :affects_nobody or not may_be_gap { return fallback }
 
-  @try_to_find(edit store, difference, :gap, steps)
+  gap = @try_to_find(edit store, difference, :gap, steps)
+  if gap is :undecided { @try_to_find(edit store, difference, :offered_gap, steps) } else { gap }
 }
 
 // Returns whether the rules bring anybody to the difference, or none if that's too large.
@@ -254,8 +255,9 @@ pub fn Search.affects_anybody(
 
 // What's missing from one version is best shown by somebody who gets to its place in both. If
 // there's nobody, or that's too large, it's enough that they get there in the version that has it.
-// Last come the copies for which a span is narrower than what some of the others lack.
-type Through = both_versions | own_version | gap
+// Last come the copies for which a span is narrower than what some of the others lack. That
+// depends on both routes, so it may take a search for somebody whose answers are offered on them.
+type Through = both_versions | own_version | gap | offered_gap
 
 fn Search.try_to_find(
   self,
@@ -290,8 +292,11 @@ fn Search.find(self, edit store: Store, difference: Difference, through: Through
   }
 
   briefest = @briefest(edit store, stops, group)
-  example = Example.like(@versions, difference, @space.member(store, briefest))
-    else panic("the diagrams agree with the interviews")
+  example = Example.like(@versions, difference, @space.member(store, briefest)) else {
+    if through == :gap { return :undecided }
+    panic("the diagrams agree with the interviews")
+  }
+
   if @doubt is some(doubt) and doubt.undermines(difference, example) { return :undecided }
   :shown(example)
 }
@@ -577,11 +582,11 @@ fn Search.getting_there(
     counterparts = difference.counterparts(@versions, lead)
     is_missing_there = difference is not :missing_answer(_, _, answers)
       or @versions.always_offers_alone(version, lead, topic, answers)
-      or through == :gap and @versions.is_gap(version, lead, topic, answers)
+      or through is :gap | :offered_gap and @versions.is_gap(version, lead, topic, answers)
     if counterparts.is_empty() or through != :both_versions and is_missing_there {
       stops = difference.stops(lead, counterparts.last())
       var obstacles = @before(stops, version)
-      if through == :gap { obstacles += @offered_by_neither(edit store, stops, version) }
+      if through == :offered_gap { obstacles += @offered_by_neither(edit store, stops, version) }
       group = some_unstuck(edit store, meeting, obstacles)
       if group != :nobody { return (group, stops) }
       continue
@@ -600,8 +605,7 @@ fn Search.getting_there(
   none
 }
 
-// Returns the other version's obstacles, but for the answers that this one takes. Whether somebody
-// shows a gap depends on their route through both, so their answers can't be changed afterward.
+// Returns the other version's obstacles, but for the answers that this one takes.
 fn Search.offered_by_neither(
   self,
   edit store: Store,
