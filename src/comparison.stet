@@ -105,7 +105,6 @@ fn findings_about(edit examiner: Examiner, topic: Topic) -> List<Finding> {
   var findings = List<Finding>()
   differences = possible_differences(examiner.versions, topic)
   for index, difference in differences {
-    invariant identical(examiner.versions, old examiner.versions)
     invariant if are_harmless(findings) {
       every i in 0..index { is_harmless(examiner.versions, differences[i]) }
     }

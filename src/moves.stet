@@ -21,8 +21,6 @@ pub fn to_blame(edit examiner: Examiner, paired: [Topic], displaced: Set<Topic>)
   // Each shortest stretch that has the same questions in both versions is settled by itself.
   var blamed = List<Topic>(), start: Size = 0, latest: Size = 0
   for last, place in places {
-    invariant identical(examiner.versions, old examiner.versions)
-
     latest = max(latest, place)
     if latest != sorted[last] { continue }
     if start < last {
@@ -59,13 +57,9 @@ fn clashes_in(edit examiner: Examiner, topics: [Topic], places: [Size], picked: 
   var examined = Map<(Size, Size), Bool>(), rows = List.filled(topics.size, List<Bool>())
   var budget = Budget.shared_by(topics.size, examiner.limit)
   for own in 0..topics.size {
-    invariant identical(examiner.versions, old examiner.versions)
-
     if not picked[own] { continue }
     rows[own] = List.filled(topics.size, false)
     for other in 0..topics.size {
-      invariant identical(examiner.versions, old examiner.versions)
-
       (first, second) = (min(own, other), max(own, other))
       if places[first] <= places[second] or other < own and picked[other] { continue }
 

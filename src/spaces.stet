@@ -80,8 +80,6 @@ pub fn Space.rearranged(self, take order: List<Size>) -> Space {
   }
 
   for level, variable in order {
-    invariant every done in 0..level { levels.get(order[done]) == done }
-
     if levels.get(variable) != level { panic("the order names no variable twice") }
   }
 
