@@ -49,9 +49,11 @@ None.
 - A change of order counts only if somebody is asked both questions in both versions. A question that
   has moved is reported once, with the first on paper of those that it has passed.
 - Several moves are put down to few questions, but not always the fewest possible.
-- A change of order that involves copies, or is hidden by a missing answer or nearly too large, is left
+- A change of order that involves copies, that's undecided or that takes nearly the whole limit is left
   out if either question has already been reported going the same way. One that's undecided doesn't
   stand for one that has an example.
+- If two sections change places around a question, that question has moved, and is reported once. With
+  copies it's reported once for each direction.
 - Whether a version can ask somebody two copies goes by the answers that it offers itself.
 - Nobody is taken to give an answer that neither version offers in the copy that they meet.
 - Missing numbers are given for each pair of copies that somebody meets, so two spans can overlap.
@@ -64,6 +66,8 @@ None.
 - Once the limit has been spent in vain on a question that has moved, the others that it has passed
   get the limit divided by the number of questions up to its latest place in either version, or 100
   steps if that's more.
+- Numbers that a version lacks are undecided if only an answer that nobody is offered leads past
+  its copies.
 - Examples are short, but not always the shortest possible.
 - A question that's reached in more than 8 ways is explained only by the questions that it depends on.
 - Work that's too large is tried once more, with each follow-up next to the item that it's about, if
@@ -72,8 +76,8 @@ None.
 - A condition can be nested 1,000 deep. Work that chains more than 4,096 tests is undecided whatever
   the limit.
 - Once about 16 pieces of work have each come near the limit, memory is full. The versions are worked
-  out side by side, and who is asked each later question then gets only 100 steps. Looking for an example
-  still gets the whole limit.
+  out side by side, and who is asked each later question then gets only 100 steps. Looking for an
+  example still gets the whole limit.
 - `paper only` and `online only` take one label each, and don't part a `choice` from its `question`.
 - A question that the pairs file names gets no pointer to a namesake with another kind of answer.
 - Declared copies with different wordings are named by the first on paper.
