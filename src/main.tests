@@ -978,3 +978,350 @@ test "the versions are the same if both rules would send it the same way" with s
     same_but_for([`Only online offers "Prefer not to say" for 1 question`]),
   )
 }
+
+test "routes gives each way to a question, and says if there is none" with scenarios {
+  with_tool(() => {
+    write_file(
+      "form.txt",
+      """
+        question age: How old are you?
+          number 0 to 120
+        question travel: How do you travel?
+          show if age is 15 to 64
+          [ ] Bus
+          [ ] Car
+        question pass: Do you have a travel pass?
+          show if age >= 65 or travel has "Bus"
+          ( ) Yes
+          ( ) No
+        question school: Which school?
+          show if age < 15 and travel was asked
+          text
+        question moved: Did you move last year?
+          show if age != 0
+          ( ) Yes
+          ( ) No
+        """,
+    )
+    expect run_command("routes form.txt") == CommandResult {
+      stdout: """
+        age: How old are you?
+          Asked always
+        travel: How do you travel?
+          Asked if age is 15 to 64
+        pass: Do you have a travel pass?
+          Asked if age is 15 to 64 and travel has "Bus"
+                or age >= 65
+        school: Which school?
+          Asked never
+        moved: Did you move last year?
+          Asked if age >= 1
+
+        """,
+    }
+  })
+}
+
+test "a question with another kind of answer is missing from each version" with scenarios {
+  with_tool(() => {
+    write_file(
+      "paper.txt",
+      """
+        question 1: First name
+          text
+        question 2: Last name
+          text
+        question 3: Street
+          text
+        question 4: Town
+          text
+        question 5: Postcode
+          text
+        question 6: Telephone
+          text
+        question 7: How many rooms?
+          number 1 to 20
+        """,
+    )
+    write_file(
+      "online.txt",
+      """
+        question a1: First name
+          text
+        question a2: Last name
+          text
+        question a3: Street
+          text
+        question a4: Town
+          text
+        question a5: Postcode
+          text
+        question a6: Telephone
+          text
+        question rooms: How many rooms?
+          ( ) Up to 3
+          ( ) More
+        """,
+    )
+    expect run_command("compare paper.txt online.txt") == CommandResult {
+      exit_code: 1,
+      stdout: """
+        1. Only online has "How many rooms?" (online rooms)
+           Online asks it always
+           Paper 7 has the same wording, but takes a number
+           Example respondent: anybody
+           Paper path:  1 through 6 > 7
+           Online path: a1 through a6 > [rooms]
+
+        2. Only paper has "How many rooms?" (paper 7)
+           Paper asks it always
+           Online rooms has the same wording, but takes one choice
+           Example respondent: anybody
+           Paper path:  1 through 6 > [7]
+           Online path: a1 through a6 > rooms
+
+        Different: 2 differences found.
+
+        """,
+    }
+  })
+}
+
+test "a report gives one missing number by itself, and says when nothing is marked" with scenarios {
+  with_tool(() => {
+    write_file(
+      "paper.txt",
+      """
+        question 1: How many hours?
+          number 0 to 100
+        question 2: How do you travel?
+          [ ] Bus
+          [ ] Car
+          skip to end if not 2 has one of "Bus", "Car"
+        question 3: How long does it take?
+          text
+        """,
+    )
+    write_file(
+      "online.txt",
+      """
+        question hours: How many hours?
+          number 0 to 99
+        question travel: How do you travel?
+          [ ] Bus
+          [ ] Car
+        question time: How long does it take?
+          text
+        """,
+    )
+    expect run_command("compare paper.txt online.txt") == CommandResult {
+      exit_code: 1,
+      stdout: """
+        1. Only paper offers 100 for "How many hours?" (paper 1, online hours)
+           Example respondent:
+             "How many hours?" (paper 1, online hours): 100
+           Paper path:  [1] > 2
+           Online path: [hours] (answer not offered)
+
+        2. Online asks, but paper skips, "How long does it take?" (paper 3, online time)
+           Paper asks it if not 2 has "Bus" and 2 has "Car"
+                         or 2 has "Bus"
+           Online asks it always
+           Example respondent:
+             "How do you travel?" (paper 2, online travel): nothing marked
+           Paper path:  1 > 2 > end
+           Online path: hours > travel > [time]
+
+        Different: 2 differences found.
+
+        """,
+    }
+  })
+}
+
+test "versions are the same despite their typesetting, and a question that nobody is asked"
+    with scenarios {
+  with_tool(() => {
+    write_file(
+      "paper.txt",
+      """
+        question 1: What’s your age group?
+          ( ) 15–64
+          ( ) 65 or over
+        """,
+    )
+    write_file(
+      "online.txt",
+      """
+        question group: WHAT'S YOUR AGE GROUP
+          ( ) 65 or over.
+          ( ) 15 - 64
+          skip to end
+        question old: Any comments?
+          text
+        """,
+    )
+    expect run_command("compare paper.txt online.txt") == CommandResult {
+      stdout: """
+        Harmless, because that version asks the question of nobody:
+           Only online has "Any comments?" (online old)
+
+        Same: everybody gets the same questions in the same order, with the same choices.
+
+        """,
+    }
+  })
+}
+
+test "a skip and a condition that part only for an allowed choice are undecided" with scenarios {
+  with_tool(() => {
+    write_file(
+      "paper.txt",
+      """
+        question 1: Do you work?
+          ( ) Yes
+          ( ) No
+          skip to end if 1 is "No"
+        question 2: What is your job?
+          text
+        """,
+    )
+    write_file(
+      "online.txt",
+      """
+        question work: Do you work?
+          ( ) Yes
+          ( ) No
+          ( ) Prefer not to say
+        question job: What is your job?
+          show if work is "Yes"
+          text
+        """,
+    )
+    write_file("pairs.txt", allow_online)
+    expect run_command("compare paper.txt online.txt --pairs pairs.txt") == CommandResult {
+      exit_code: 3,
+      stdout: """
+        These possible differences are undecided, as a missing answer comes first:
+           Paper asks, but online skips, "What is your job?" (paper 2, online job)
+
+        Allowed:
+           Only online offers "Prefer not to say" for 1 question
+
+        Undecided: 0 differences found, 1 undecided.
+
+        """,
+    }
+  })
+}
+
+test "a difference is reported beside those that are too large" with scenarios {
+  start = """
+    question age: How old are you?
+      number 0 to 120
+    question check: Have you had your check-up?
+      show if age = 40 or age = 45 or age = 50 or age = 55 or age = 60 or age = 65 or age = 70 or age = 75
+      ( ) Yes
+      ( ) No
+
+    """
+  with_tool(() => {
+    write_file("paper.txt", start)
+    write_file("online.txt", "{start}question mail: What is your email?\n  text\n")
+    expect run_command("--limit 3 compare paper.txt online.txt") == CommandResult {
+      exit_code: 1,
+      stdout: """
+        1. Only online has "What is your email?" (online mail)
+           Online asks it always
+           Example respondent:
+             "How old are you?" (paper age, online age): 0
+           Paper path:  age > end
+           Online path: age > [mail]
+
+        These possible differences are undecided, as they're too large (see --limit):
+           Paper asks, but online skips, "Have you had your check-up?" (paper check, online check)
+           Online asks, but paper skips, "Have you had your check-up?" (paper check, online check)
+
+        Different: 1 difference found, 2 undecided.
+
+        """,
+    }
+  })
+}
+
+test "two sections that change places around a question are one difference" with scenarios {
+  with_tool(() => {
+    write_file(
+      "paper.txt",
+      """
+        question age: How old are you?
+          number 0 to 120
+        question school: Which school?
+          show if age < 15
+          text
+        question class: Which class?
+          show if age < 15
+          text
+        question born: Where were you born?
+          text
+        question job: What is your job?
+          show if age >= 15
+          text
+        question pay: How are you paid?
+          show if age >= 15
+          text
+        """,
+    )
+    write_file(
+      "online.txt",
+      """
+        question age: How old are you?
+          number 0 to 120
+        question job: What is your job?
+          show if age >= 15
+          text
+        question pay: How are you paid?
+          show if age >= 15
+          text
+        question born: Where were you born?
+          text
+        question school: Which school?
+          show if age < 15
+          text
+        question class: Which class?
+          show if age < 15
+          text
+        """,
+    )
+    expect run_command("compare paper.txt online.txt") == CommandResult {
+      exit_code: 1,
+      stdout: """
+        1. Paper asks "Which school?" (paper school, online school) before "Where were you born?" (paper born, online born), but online after
+           Example respondent:
+             "How old are you?" (paper age, online age): 14
+           Paper path:  age > [school] > class > [born]
+           Online path: age > [born] > [school]
+
+        Different: 1 difference found.
+
+        """,
+    }
+  })
+}
+
+test "a rule that tests a later question is refused" with scenarios {
+  with_tool(() => {
+    write_file(
+      "form.txt",
+      """
+        question job: What is your job?
+          show if age >= 15
+          text
+        question age: How old are you?
+          number 0 to 120
+        """,
+    )
+    expect run_command("routes form.txt")
+      == refused("form.txt:2: age hasn't been asked yet when this rule applies")
+  })
+}
