@@ -1,23 +1,12 @@
 // Lists every way in which the two versions might differ, and examines each.
-import diff
 import ./examiners { Budget, Examiner }
 import ./examples { Difference }
 import ./forms { Test, Topic }
 import ./interviews { Answer, Respondent }
 import ./meaning { accepts, satisfies }
-import ./moves { Reported, Weight }
+import ./moves
+import ./outcomes { Finding, Outcome, affects_nobody, are_harmless, are_true_of }
 import ./pairing { Questionnaire, Version }
-import ./search { Outcome }
-
-pub data Finding { difference: Difference, outcome: Outcome }
-
-pub spec fn are_true_of(findings: [Finding], versions: Questionnaire) -> Bool {
-  every finding in findings { finding.outcome.is_true_of(versions, finding.difference) }
-}
-
-pub spec fn are_harmless(findings: [Finding]) -> Bool {
-  every finding in findings { finding.outcome is :affects_nobody | :allowed(_) }
-}
 
 // Returns no findings if the versions are the same. `limit` is in steps for each piece of work.
 pub fn compare(versions: Questionnaire, limit: Size) -> List<Finding> {
@@ -57,38 +46,7 @@ pub fn compare(versions: Questionnaire, limit: Size) -> List<Finding> {
     findings.append(findings_about(edit examiner, topic))
   }
 
-  paired = paired_topics(versions, :paper)
-  suspects = moved_topics(versions)
-  to_blame = Set.of(moves.to_blame(edit examiner, paired, Set.of(suspects)))
-  moved = in_turn(versions, to_blame, suspects)
-  var reported = Reported()
-  for index, topic in moved {
-    invariant reported.is_empty() or not are_harmless(findings)
-    invariant identical(examiner.versions, versions)
-    invariant if are_harmless(findings) {
-      (every each: Topic { agree_on(versions, each) }) and every i in 0..index {
-        every other: Topic { is_in_place(versions, moved[i], other) }
-      }
-    }
-
-    invariant every each: Topic { has_missing_answers(findings, versions, each) }
-
-    if find_reordering(edit examiner, topic, to_blame.has(topic), paired, reported)
-        is some(finding) {
-      reported.add(finding.difference, Weight.of(finding.outcome))
-      findings.push(finding)
-    }
-  }
-
-  // If two questions are out of order, one of them is among those that have moved.
-  prove every first: Topic, second: Topic {
-    if versions.is_reordered(first, second) { moved.has(first) or moved.has(second) }
-  }
-
-  prove if are_harmless(findings) {
-    every first: Topic, second: Topic { affects_nobody(versions, :reordered(first, second)) }
-  }
-
+  findings.append(moves.examine(edit examiner))
   findings
 }
 
@@ -312,150 +270,6 @@ spec fn covers(
     }
 }
 
-fn paired_topics(versions: Questionnaire, version: Version) -> List<Topic> {
-  claim every topic: Topic {
-    if versions.has(:paper, topic) and versions.has(:online, topic) { result.has(topic) }
-  }
-
-  var topics = Set<Topic>()
-  questions = versions.questions(version)
-  for position, question in questions {
-    invariant every done in questions[..position] {
-      topics.has(done.topic) or not versions.has(version.other(), done.topic)
-    }
-
-    if versions.has(version.other(), question.topic) { _ = topics.add(question.topic) }
-  }
-
-  topics.keys()
-}
-
-// Returns a few topics without which the rest are in the same order in both versions. Those with
-// copies have no one place, so they're all included, at the end.
-fn moved_topics(versions: Questionnaire) -> List<Topic> {
-  claim every first: Topic, second: Topic {
-    if versions.is_reordered(first, second) { result.has(first) or result.has(second) }
-  }
-
-  paired = paired_topics(versions, :paper)
-  on_paper = paired.filter(topic => not versions.has_copies(topic))
-  online = paired_topics(versions, :online).filter(topic => not versions.has_copies(topic))
-  displaced = diff.items(on_paper, online).filter_map(change => {
-    if change is :removed(index) { on_paper[index] } else { none }
-  })
-
-  moved = displaced + paired.filter(topic => versions.has_copies(topic))
-
-  // Nothing is proved about the library's diff, and "Same" depends on it.
-  if not versions.is_in_order_without(Set.of(moved)) { panic("a diff keeps the rest in order") }
-  moved
-}
-
-// Those to blame go first, and the others only get a finding for what's left.
-fn in_turn(versions: Questionnaire, to_blame: Set<Topic>, moved: [Topic]) -> List<Topic> {
-  claim every topic in moved { result.has(topic) }
-
-  var topics = copy to_blame
-  topics.extend(moved.filter(topic => versions.has_copies(topic)))
-  topics.extend(moved)
-  topics.keys()
-}
-
-// A question that has moved past fifty others is one mistake, so this returns just one finding for
-// it: the first that has an example, or else one that's too large, or else one that's hidden.
-fn find_reordering(
-  edit examiner: Examiner,
-  moved: Topic,
-  is_to_blame: Bool,
-  paired: [Topic],
-  reported: Reported,
-) -> Finding? {
-  proved require every topic: Topic {
-    if examiner.versions.has(:paper, topic) and examiner.versions.has(:online, topic) {
-      paired.has(topic)
-    }
-  }
-
-  claim identical(examiner.versions, old examiner.versions)
-  claim if result is some(finding) {
-    finding.outcome.is_true_of(examiner.versions, finding.difference)
-  }
-
-  claim if result is some(finding) { finding.outcome is :shown(_) | :hidden | :undecided }
-  claim if result is some(finding) { finding.difference is :reordered(..) }
-  claim if result is none and reported.is_empty() {
-    every other: Topic { is_in_place(examiner.versions, moved, other) }
-  }
-
-  versions = examiner.versions
-  var unsettled: Finding? = none
-  place = max(last_position(versions, :paper, moved), last_position(versions, :online, moved))
-  var budget = Budget.shared_by(place + 1, examiner.limit)
-  for index, other in paired {
-    invariant identical(examiner.versions, versions)
-    invariant if unsettled is some(finding) {
-      finding.outcome is not :affects_nobody
-        and finding.difference is :reordered(..)
-        and finding.outcome.is_true_of(versions, finding.difference)
-    }
-
-    invariant if unsettled is none and reported.is_empty() {
-      every i in 0..index { is_in_place(versions, moved, paired[i]) }
-    }
-
-    possible = reorderings(versions, moved, other)
-    for count, difference in possible {
-      invariant identical(examiner.versions, versions)
-      invariant if unsettled is some(finding) {
-        finding.outcome is not :affects_nobody
-          and finding.difference is :reordered(..)
-          and finding.outcome.is_true_of(versions, finding.difference)
-      }
-
-      invariant if unsettled is none and reported.is_empty() {
-        (every i in 0..index { is_in_place(versions, moved, paired[i]) })
-          and every i in 0..count { affects_nobody(versions, possible[i]) }
-      }
-
-      if reported.repeats(versions, difference, :shown, moved, is_to_blame) { continue }
-      outcome = examiner.examine(difference, edit budget)
-      if outcome is :affects_nobody
-          or reported.repeats(versions, difference, Weight.of(outcome), moved, is_to_blame) {
-        continue
-      }
-
-      if outcome is :shown(_) { return Finding { difference, outcome } }
-      if unsettled is none or unsettled?.outcome is some(:hidden) and outcome is :undecided {
-        unsettled = Finding { difference, outcome }
-      }
-    }
-  }
-
-  unsettled
-}
-
-fn last_position(versions: Questionnaire, version: Version, topic: Topic) -> Size {
-  versions.copies(version, topic).last() else panic("what has moved is in both versions")
-}
-
-// With copies, a question can be on both sides of the other in each version.
-fn reorderings(versions: Questionnaire, moved: Topic, other: Topic) -> List<Difference> {
-  claim if every difference in result { affects_nobody(versions, difference) } {
-    is_in_place(versions, moved, other)
-  }
-
-  claim every difference in result { difference is :reordered(..) }
-
-  var possible = List<Difference>()
-  if versions.is_reordered(moved, other) { possible.push(:reordered(moved, other)) }
-  if versions.is_reordered(other, moved) { possible.push(:reordered(other, moved)) }
-  possible
-}
-
-spec fn affects_nobody(versions: Questionnaire, difference: Difference) -> Bool {
-  Outcome.affects_nobody.is_true_of(versions, difference)
-}
-
 spec fn is_harmless(versions: Questionnaire, difference: Difference) -> Bool {
   affects_nobody(versions, difference) or difference.allowed_choice(versions) is not none
 }
@@ -481,12 +295,6 @@ spec fn agree_on(versions: Questionnaire, topic: Topic) -> Bool {
   every person: Respondent {
     if versions.is_possible(person) { versions.agree_on(topic, person) }
   }
-}
-
-// Nobody is asked the topic on the other side of another one.
-spec fn is_in_place(versions: Questionnaire, topic: Topic, other: Topic) -> Bool {
-  affects_nobody(versions, :reordered(topic, other))
-    and affects_nobody(versions, :reordered(other, topic))
 }
 
 // One version takes an answer from the person that none of the other's copies offers.

@@ -1,10 +1,9 @@
 // Compares the findings with what comes of interviewing every possible respondent.
 import ./copies
 import ./examples { Example }
-import ./forms
-import ./interviews { Answer }
+import ./interviews { Route }
 import ./model { Plan, met_by }
-import ./pairing { Both }
+import ./pairing { Both, Choice }
 import ./reader
 import ./samples { Branching, Edit, Jump, Sketch, Small }
 

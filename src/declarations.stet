@@ -23,7 +23,7 @@ fn pair_questions(forms: Both<Form>, declared: Pairs, limit: Size) -> Questionna
   versions = copies.pair(paper, set_aside(forms, :online, declared), limit)
   for named in declared.questions {
     topic = topic_of(versions, named)
-    is_split = Version.all.any(version => versions.repeats(version, topic) > 1)
+    is_split = Version.all.any(version => versions.repeat_count(version, topic) > 1)
     if is_split and not versions.in_doubt.has(topic) {
       fail Mistake {
         line: named.line,
@@ -121,7 +121,7 @@ fn perhaps_paired(
 // Returns the topic, and if it's in doubt the repeats that may be its copies.
 fn possible_copies(versions: Questionnaire, topic: Topic) -> List<Topic> {
   if not versions.in_doubt.has(topic) { return [topic] }
-  count = max(versions.repeats(:paper, topic), versions.repeats(:online, topic))
+  count = max(versions.repeat_count(:paper, topic), versions.repeat_count(:online, topic))
   List.filled_by(count, index => Topic { ..topic, occurrence: index + 1 })
 }
 

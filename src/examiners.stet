@@ -5,9 +5,9 @@ import ./diagrams { Store }
 import ./examples { Difference }
 import ./follow_ups
 import ./forms { Topic }
-import ./interviews { Respondent }
+import ./outcomes { Outcome }
 import ./pairing { Both, Questionnaire }
-import ./search { Outcome, Search }
+import ./search { Search }
 import ./spaces { Space }
 
 // The steps that a series of examinations can take in one order of the variables. They share

@@ -150,7 +150,7 @@ pub fn Questionnaire.is_gap(self, version: Version, own: Int, topic: Topic, answ
 }
 
 // Counts the version's questions that have the topic's wording and kind of answer.
-pub fn Questionnaire.repeats(self, version: Version, topic: Topic) -> Int {
+pub fn Questionnaire.repeat_count(self, version: Version, topic: Topic) -> Int {
   var count = 0
   while @has(version, Topic { ..topic, occurrence: count + 1 }) { count += 1 }
   count

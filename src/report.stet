@@ -1,11 +1,11 @@
 // Writes what was worked out, for people to read.
 import printf
-import ./comparison { Finding, are_harmless }
 import ./examples { Difference, Example }
 import ./explanations { Explanation }
 import ./forms { Form, Kind, Question, Test, Topic }
 import ./interviews { Answer, Route }
 import ./lines { quote }
+import ./outcomes { Finding, are_harmless }
 import ./pairing { Allowed, Both, Choice, Questionnaire, Version }
 import ./wording { is_declared, joint_wordings }
 
@@ -274,8 +274,8 @@ fn Report.details(
 fn Report.doubt_about_pairing(edit self, versions: Questionnaire, topic: Topic) {
   if is_declared(topic.key) { return }
 
-  on_paper = versions.repeats(:paper, topic)
-  online = versions.repeats(:online, topic)
+  on_paper = versions.repeat_count(:paper, topic)
+  online = versions.repeat_count(:online, topic)
   if on_paper == online or min(on_paper, online) == 0 { return }
 
   wording = versions.first_copy(if on_paper > online { :paper } else { :online }, topic).wording

@@ -1,11 +1,12 @@
 // Reads printed reports back as a person would, and tries what they say on the model.
+import ./comparison
 import ./copies
 import ./declarations { Paired }
 import ./disguises { Disguised }
 import ./explanations { Explainer }
 import ./interviews { Respondent }
 import ./lists { Listing, Style }
-import ./model { Item, Plan, Transcript, met_by }
+import ./model { Check, Item, Plan, Transcript, met_by }
 import ./pairs
 import ./reader
 import ./samples { Branching, Edit, Sketch, Small, Subject, Turn }

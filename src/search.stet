@@ -8,34 +8,9 @@ import ./examples { Difference, Example }
 import ./forms { Form, Question, Test, Topic }
 import ./interviews { Respondent }
 import ./meaning { accepts, copy_met, is_asked }
-import ./pairing { Both, Choice, Questionnaire, Version }
+import ./outcomes { Outcome }
+import ./pairing { Both, Questionnaire, Version }
 import ./spaces { Space }
-
-pub type Outcome =
-  | shown(Example)
-  | affects_nobody
-  | hidden  // Everybody it could affect is stuck at an earlier question.
-  | undecided
-  | allowed(Choice)  // The pairs file says that it isn't a difference.
-
-// Whatever the limit, an outcome that isn't `undecided` is true.
-pub spec fn Outcome.is_true_of(self, versions: Questionnaire, difference: Difference) -> Bool {
-  is_real = any person: Respondent {
-    versions.is_respondent(person) and difference.affects(versions, person)
-  }
-
-  match self {
-    :shown(example) => {
-      is_real and example.is_true_of(versions, difference) and example.can_be_given(versions)
-    }
-    :affects_nobody => not any person: Respondent {
-      versions.is_possible(person) and difference.affects(versions, person)
-    }
-    :hidden => is_real
-    :undecided => true
-    :allowed(choice) => difference.allowed_choice(versions) == choice
-  }
-}
 
 // What's known about one question of one version.
 type Reach {
