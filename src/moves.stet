@@ -1,13 +1,37 @@
-// Decides which questions a change of order is put down to, so that each move is reported once.
+// Finds the changes of order, and puts each down to a question so that a move is reported once.
 //
-// A diff of the two orders finds few questions that account for all of it. But it also counts pairs
-// that nobody is asked both of, and so can pick a whole section that one question has passed.
+// A diff of the two orders gives the *displaced* questions, without which the rest are in the same
+// order. From those come the *suspects*, which are examined in turn and get one finding at most.
 import diff
-import ./examiners { Budget, Examiner, Likeness }
+import ./blame
+import ./examiners { Budget, Examiner }
 import ./examples { Difference }
 import ./forms { Topic }
-import ./outcomes { Finding, Outcome, affects_nobody, are_harmless, are_true_of }
+import ./outcomes { Finding, affects_nobody, are_harmless, are_true_of }
 import ./pairing { Questionnaire, Version }
+
+// Why a question is a suspect. Suspects take their turns in this order.
+type Grounds =
+  | blamed     // It's one of the few that account for the changes which somebody was found to meet.
+  | copied     // It has copies, and so no one place.
+  | displaced  // It's displaced, but isn't blamed.
+
+// Where a question is online, against its place on paper.
+type Direction = later | earlier
+
+fn Direction.opposite(self) -> Direction {
+  if self == :later { :earlier } else { :later }
+}
+
+// A suspect has gone past another question, for anybody who is asked both.
+type Crossing { suspect: read Topic, direction: Direction, passed: read Topic }
+
+fn Crossing.difference(self) -> Difference {
+  match @direction {
+    :later => :reordered(@suspect, @passed)
+    :earlier => :reordered(@passed, @suspect)
+  }
+}
 
 // Returns a finding for each question that has moved.
 pub fn examine(edit examiner: Examiner) -> List<Finding> {
@@ -21,35 +45,60 @@ pub fn examine(edit examiner: Examiner) -> List<Finding> {
 
   versions = examiner.versions
   paired = paired_topics(versions, :paper)
-  suspects = moved_topics(versions)
-  blamed = Set.of(to_blame(edit examiner, paired, Set.of(suspects)))
-  moved = in_turn(versions, blamed, suspects)
-  var reported = Reported(), findings = List<Finding>()
-  for index, topic in moved {
-    invariant reported.is_empty() or not are_harmless(findings)
+  suspects = suspects_among(edit examiner, paired)
+  var reported = Reported {}, findings = List<Finding>()
+  for suspect, grounds in suspects {
     invariant identical(examiner.versions, versions)
     invariant if are_harmless(findings) {
-      every i in 0..index {
-        every other: Topic { is_in_place(versions, moved[i], other) }
+      reported.is_empty() and every done, _ in suspects {
+        _rest.has(done) or every other: Topic { is_in_place(versions, done, other) }
       }
     }
 
-    if find_reordering(edit examiner, topic, blamed.has(topic), paired, reported) is some(finding) {
-      reported.add(finding.difference, Weight.of(finding.outcome))
-      findings.push(finding)
-    }
-  }
-
-  // If two questions are out of order, one of them is among those that have moved.
-  prove every first: Topic, second: Topic {
-    if versions.is_reordered(first, second) { moved.has(first) or moved.has(second) }
-  }
-
-  prove if are_harmless(findings) {
-    every first: Topic, second: Topic { affects_nobody(versions, :reordered(first, second)) }
+    finding = best_finding(edit examiner, suspect, grounds, paired, reported) else continue
+    reported.add(finding)
+    findings.push(finding)
   }
 
   findings
+}
+
+// Returns the suspects, in the order of their turns.
+fn suspects_among(edit examiner: Examiner, paired: [Topic]) -> Map<Topic, Grounds> {
+  claim identical(examiner.versions, old examiner.versions)
+
+  // If two questions are out of order, one of them is a suspect.
+  claim every first: Topic, second: Topic {
+    if is_reordered(examiner.versions, first, second) { result.has(first) or result.has(second) }
+  }
+
+  versions = examiner.versions
+  copied = paired.filter(topic => versions.has_copies(topic))
+  on_paper = paired.filter(topic => not versions.has_copies(topic))
+  online = paired_topics(versions, :online).filter(topic => not versions.has_copies(topic))
+  displaced = diff.items(on_paper, online).filter_map(change => {
+    if change is :removed(index) { on_paper[index] } else { none }
+  })
+
+  // Nothing is proved about the library's diff, and "Same" depends on it.
+  if not is_in_order_without(versions, Set.of(displaced + copied)) {
+    panic("a diff keeps the rest in order")
+  }
+
+  var suspects = Map<Topic, Grounds>()
+  add_suspects(edit suspects, blame.assign(edit examiner, on_paper, Set.of(displaced)), :blamed)
+  add_suspects(edit suspects, copied, :copied)
+  add_suspects(edit suspects, displaced, :displaced)
+  suspects
+}
+
+// One that's already a suspect keeps its turn and its grounds.
+fn add_suspects(edit suspects: Map<Topic, Grounds>, topics: [Topic], grounds: Grounds) {
+  claim every topic: Topic {
+    suspects.has(topic) == ((old suspects).has(topic) or topics.has(topic))
+  }
+
+  for topic in topics { _ = suspects.get_or_insert(topic, grounds) }
 }
 
 fn paired_topics(versions: Questionnaire, version: Version) -> List<Topic> {
@@ -70,43 +119,58 @@ fn paired_topics(versions: Questionnaire, version: Version) -> List<Topic> {
   topics.keys()
 }
 
-// Returns a few topics without which the rest are in the same order in both versions. Those with
-// copies have no one place, so they're all included, at the end.
-fn moved_topics(versions: Questionnaire) -> List<Topic> {
-  claim every first: Topic, second: Topic {
-    if versions.is_reordered(first, second) { result.has(first) or result.has(second) }
+// Returns whether the versions have their paired questions once each and in one order, apart from
+// those left out.
+fn is_in_order_without(versions: Questionnaire, left_out: Set<Topic>) -> Bool {
+  claim if result {
+    every first: Topic, second: Topic {
+      if is_reordered(versions, first, second) { left_out.has(first) or left_out.has(second) }
+    }
   }
 
-  paired = paired_topics(versions, :paper)
-  on_paper = paired.filter(topic => not versions.has_copies(topic))
-  online = paired_topics(versions, :online).filter(topic => not versions.has_copies(topic))
-  displaced = diff.items(on_paper, online).filter_map(change => {
-    if change is :removed(index) { on_paper[index] } else { none }
-  })
+  var latest: Size = 0
+  for index, question in versions.questions(:paper) {
+    invariant every position in 0..index {
+      topic = versions.forms.paper.questions[position].topic
+      if not left_out.has(topic) and versions.has(:online, topic) {
+        not versions.has_copies(topic) and versions.copies(:online, topic)[0] <= latest
+      }
+    }
 
-  moved = displaced + paired.filter(topic => versions.has_copies(topic))
+    invariant every first: Topic, second: Topic {
+      if is_reordered(versions, first, second) and versions.copies(:paper, second)[0] < index {
+        left_out.has(first) or left_out.has(second) or versions.has_copies(first)
+      }
+    }
 
-  // Nothing is proved about the library's diff, and "Same" depends on it.
-  if not versions.is_in_order_without(Set.of(moved)) { panic("a diff keeps the rest in order") }
-  moved
+    if left_out.has(question.topic) { continue }
+    online = versions.copies(:online, question.topic).first() else continue
+    if online < latest or versions.has_copies(question.topic) { return false }
+    latest = online
+  }
+
+  true
 }
 
-// Those to blame go first, and the others only get a finding for what's left.
-fn in_turn(versions: Questionnaire, blamed: Set<Topic>, moved: [Topic]) -> List<Topic> {
-  claim every topic in moved { result.has(topic) }
+// Some copy of `first` is before one of `second` on paper, and some copy is after one online.
+fn is_reordered(versions: Questionnaire, first: Topic, second: Topic) -> Bool {
+  is_before(versions, :paper, first, second)
+    and is_before(versions, :online, second, first)
+    and first != second
+}
 
-  var topics = copy blamed
-  topics.extend(moved.filter(topic => versions.has_copies(topic)))
-  topics.extend(moved)
-  topics.keys()
+fn is_before(versions: Questionnaire, version: Version, first: Topic, second: Topic) -> Bool {
+  versions.copies(version, first).first() is some(a)
+    and versions.copies(version, second).last() is some(b)
+    and a < b
 }
 
 // A question that has moved past fifty others is one mistake, so this returns just one finding for
-// it: the first that has an example, or else one that's too large, or else one that's hidden.
-fn find_reordering(
+// it: the first of those that weigh the most, leaving out what has been reported.
+fn best_finding(
   edit examiner: Examiner,
-  moved: Topic,
-  is_to_blame: Bool,
+  suspect: Topic,
+  grounds: Grounds,
   paired: [Topic],
   reported: Reported,
 ) -> Finding? {
@@ -117,61 +181,46 @@ fn find_reordering(
   }
 
   claim identical(examiner.versions, old examiner.versions)
-  claim if result is some(finding) {
-    finding.outcome.is_true_of(examiner.versions, finding.difference)
-  }
-
-  claim if result is some(finding) { finding.outcome is :shown(_) | :hidden | :undecided }
-  claim if result is some(finding) { finding.difference is :reordered(..) }
+  claim if result is some(finding) { is_true_move(examiner.versions, finding) }
   claim if result is none and reported.is_empty() {
-    every other: Topic { is_in_place(examiner.versions, moved, other) }
+    every other: Topic { is_in_place(examiner.versions, suspect, other) }
   }
 
   versions = examiner.versions
-  var unsettled: Finding? = none
-  place = max(last_position(versions, :paper, moved), last_position(versions, :online, moved))
-  var budget = Budget.shared_by(place + 1, examiner.limit)
+  place = max(last_position(versions, :paper, suspect), last_position(versions, :online, suspect))
+  var budget = Budget.shared_by(place + 1, examiner.limit), best: Finding? = none
   for index, other in paired {
     invariant identical(examiner.versions, versions)
-    invariant if unsettled is some(finding) {
-      finding.outcome is not :affects_nobody
-        and finding.difference is :reordered(..)
-        and finding.outcome.is_true_of(versions, finding.difference)
+    invariant if best is some(finding) { is_true_move(versions, finding) }
+    invariant if best is none and reported.is_empty() {
+      every i in 0..index { is_in_place(versions, suspect, paired[i]) }
     }
 
-    invariant if unsettled is none and reported.is_empty() {
-      every i in 0..index { is_in_place(versions, moved, paired[i]) }
-    }
-
-    possible = reorderings(versions, moved, other)
-    for count, difference in possible {
+    crossings = crossings_of(versions, suspect, other)
+    for count, crossing in crossings {
       invariant identical(examiner.versions, versions)
-      invariant if unsettled is some(finding) {
-        finding.outcome is not :affects_nobody
-          and finding.difference is :reordered(..)
-          and finding.outcome.is_true_of(versions, finding.difference)
+      invariant if best is some(finding) { is_true_move(versions, finding) }
+      invariant if best is none and reported.is_empty() {
+        (every i in 0..index { is_in_place(versions, suspect, paired[i]) })
+          and every i in 0..count { affects_nobody(versions, crossings[i].difference()) }
       }
 
-      invariant if unsettled is none and reported.is_empty() {
-        (every i in 0..index { is_in_place(versions, moved, paired[i]) })
-          and every i in 0..count { affects_nobody(versions, possible[i]) }
-      }
+      difference = crossing.difference()
+      if reported.differences.has(difference) { continue }
 
-      if reported.repeats(versions, difference, :shown, moved, is_to_blame) { continue }
-      outcome = examiner.examine(difference, edit budget)
-      if outcome is :affects_nobody
-          or reported.repeats(versions, difference, Weight.of(outcome), moved, is_to_blame) {
-        continue
-      }
+      // Copies have no one place, so it's unclear which has moved if either question has them.
+      said =
+        reported.standing_for(crossing, if versions.has_copies(other) { :copied } else { grounds })
+      if said == :shown { continue }
 
-      if outcome is :shown(_) { return Finding { difference, outcome } }
-      if unsettled is none or unsettled?.outcome is some(:hidden) and outcome is :undecided {
-        unsettled = Finding { difference, outcome }
-      }
+      finding = Finding { difference, outcome: examiner.examine(difference, edit budget) }
+      weight = Weight.of(finding)
+      if weight == :shown { return finding }
+      if weight.exceeds(said) and weight.exceeds(Weight.of(best)) { best = finding }
     }
   }
 
-  unsettled
+  best
 }
 
 fn last_position(versions: Questionnaire, version: Version, topic: Topic) -> Size {
@@ -179,183 +228,87 @@ fn last_position(versions: Questionnaire, version: Version, topic: Topic) -> Siz
 }
 
 // With copies, a question can be on both sides of the other in each version.
-fn reorderings(versions: Questionnaire, moved: Topic, other: Topic) -> List<Difference> {
-  claim if every difference in result { affects_nobody(versions, difference) } {
-    is_in_place(versions, moved, other)
+fn crossings_of(versions: Questionnaire, suspect: Topic, passed: Topic) -> List<Crossing> {
+  claim if every crossing in result { affects_nobody(versions, crossing.difference()) } {
+    is_in_place(versions, suspect, passed)
   }
 
-  claim every difference in result { difference is :reordered(..) }
+  var crossings = List<Crossing>()
+  if is_reordered(versions, suspect, passed) {
+    crossings.push(Crossing { suspect, direction: :later, passed })
+  }
 
-  var possible = List<Difference>()
-  if versions.is_reordered(moved, other) { possible.push(:reordered(moved, other)) }
-  if versions.is_reordered(other, moved) { possible.push(:reordered(other, moved)) }
-  possible
+  if is_reordered(versions, passed, suspect) {
+    crossings.push(Crossing { suspect, direction: :earlier, passed })
+  }
+
+  crossings
+}
+
+// How much a finding says about a change of order, from the least to the most.
+type Weight = nothing | hidden | undecided | shown
+
+fn Weight.of(finding: Finding?) -> Weight {
+  match finding?.outcome {
+    some(:shown(_)) => :shown
+    some(:undecided) => :undecided
+    some(:hidden) => :hidden
+    some(:affects_nobody) | some(:allowed(_)) | none => :nothing
+  }
+}
+
+fn Weight.exceeds(self, other: Weight) -> Bool { Int(self) > Int(other) }
+
+fn heavier(a: Weight, b: Weight) -> Weight {
+  if a.exceeds(b) { a } else { b }
+}
+
+// The changes of order that have a finding, and the most that those say of each question's going
+// later or earlier.
+type Reported {
+  differences: Set<Difference> = Set(),
+  later: Map<Topic, Weight> = Map(),
+  earlier: Map<Topic, Weight> = Map(),
+}
+
+fn Reported.add(edit self, finding: Finding) {
+  :reordered(first, second) = finding.difference else panic("it's a change of order")
+  _ = @differences.add(finding.difference)
+  @later[first] = heavier(@going(first, :later), Weight.of(finding))
+  @earlier[second] = heavier(@going(second, :earlier), Weight.of(finding))
+}
+
+fn Reported.going(self, topic: Topic, direction: Direction) -> Weight {
+  (if direction == :later { @later } else { @earlier }).get(topic) else :nothing
+}
+
+// Returns the weight of the findings that may be about the same move as this crossing. A finding
+// for it has to weigh more. The weaker the grounds are, the more findings can stand for it.
+fn Reported.standing_for(self, crossing: Crossing, grounds: Grounds) -> Weight {
+  claim if @is_empty() { result == :nothing }
+
+  Crossing { suspect, direction, passed } = crossing
+  same_way = heavier(@going(suspect, direction), @going(passed, direction.opposite()))
+  match grounds {
+    :blamed => :nothing
+    :copied => same_way
+    // The question that it has passed can have gone both ways, for different people.
+    :displaced => heavier(same_way, @going(passed, direction))
+  }
+}
+
+spec fn Reported.is_empty(self) -> Bool {
+  @differences.is_empty() and @later.is_empty() and @earlier.is_empty()
+}
+
+spec fn is_true_move(versions: Questionnaire, finding: Finding) -> Bool {
+  finding.difference is :reordered(..)
+    and finding.outcome is :shown(_) | :hidden | :undecided
+    and finding.outcome.is_true_of(versions, finding.difference)
 }
 
 // Nobody is asked the topic on the other side of another one.
 spec fn is_in_place(versions: Questionnaire, topic: Topic, other: Topic) -> Bool {
   affects_nobody(versions, :reordered(topic, other))
     and affects_nobody(versions, :reordered(other, topic))
-}
-
-// Returns a few questions without copies, in the paper form's order, of which one is in each change
-// of order that somebody was found to meet. `displaced` has those that the diff picked.
-fn to_blame(edit examiner: Examiner, paired: [Topic], displaced: Set<Topic>) -> List<Topic> {
-  claim identical(examiner.versions, old examiner.versions)
-
-  versions = examiner.versions
-  topics = paired.filter(topic => not versions.has_copies(topic))
-  places = topics.map(topic => versions.position(:online, topic))
-  sorted = places.sorted()
-
-  // Each shortest stretch that has the same questions in both versions is settled by itself.
-  var blamed = List<Topic>(), start: Size = 0, latest: Size = 0
-  for last, place in places {
-    latest = max(latest, place)
-    if latest != sorted[last] { continue }
-    if start < last {
-      stretch = topics[start..=last]
-      picked = stretch.map(topic => displaced.has(topic))
-      clashes = clashes_in(edit examiner, stretch, places[start..=last], picked)
-      blamed.extend(clashes.fewest(picked).map(at => stretch[at]))
-    }
-
-    start = last + 1
-  }
-
-  blamed
-}
-
-// Which pairs of a stretch's questions somebody is asked in both orders. Each has a question that
-// the diff picked, so only those have a row.
-type Clashes { rows: List<List<Bool>> }
-
-fn Clashes.has(self, a: Size, b: Size) -> Bool {
-  (@rows[a].get(b) else false) or (@rows[b].get(a) else false)
-}
-
-fn clashes_in(edit examiner: Examiner, topics: [Topic], places: [Size], picked: [Bool]) -> Clashes {
-  claim identical(examiner.versions, old examiner.versions)
-
-  var kinds = Map<Likeness, Size>(), kind_of = List<Size>()
-  for topic in topics {
-    kind_of.push(kinds.get_or_insert(examiner.likeness(topic), kinds.size))
-  }
-
-  // Looking for an example is slow, so one stands for all the pairs that are asked of the same
-  // people. After one for each question, it's enough that the rules bring somebody to both.
-  var examined = Map<(Size, Size), Bool>(), rows = List.filled(topics.size, List<Bool>())
-  var budget = Budget.shared_by(topics.size, examiner.limit)
-  for own in 0..topics.size {
-    if not picked[own] { continue }
-    rows[own] = List.filled(topics.size, false)
-    for other in 0..topics.size {
-      (first, second) = (min(own, other), max(own, other))
-      if places[first] <= places[second] or other < own and picked[other] { continue }
-
-      pair = (kind_of[first], kind_of[second])
-      if examined.get(pair) is some(is_met) {
-        rows[own][other] = is_met
-        continue
-      }
-
-      difference: Difference = :reordered(topics[first], topics[second])
-      if not examiner.is_known_to_affect(difference, edit budget) { continue }
-      if examined.size < topics.size {
-        examined[pair] = examiner.examine(difference, edit budget) is :shown(_)
-      }
-
-      rows[own][other] = examined.get(pair) else true
-    }
-  }
-
-  Clashes { rows }
-}
-
-// Returns the positions of a few questions that leave no clash. They're those that the diff picked,
-// unless fewer are found.
-fn Clashes.fewest(self, picked: [Bool]) -> List<Size> {
-  all = List.filled_by(picked.size, at => Size(at))
-  var counts = all.map(at => all.count(other => @has(at, other)))
-  by_diff = all.filter(at => picked[at] and counts[at] > 0)
-
-  var chosen = List<Size>()
-  while counts.find_max_by(count => count) is some(busiest) and counts[busiest] > 0 {
-    // A question with one clash can always leave it to the other.
-    next = if counts.find(1) is some(lone) {
-      all.first_where(at => counts[at] > 0 and @has(lone, at)) else panic("it has a clash left")
-    } else {
-      busiest
-    }
-
-    chosen.push(next)
-    counts[next] = 0
-    for at, edit count in counts {
-      if count > 0 and @has(next, at) { count -= 1 }
-    }
-  }
-
-  if chosen.size < by_diff.size { chosen.sorted() } else { by_diff }
-}
-
-// How much a finding says about a change of order, from the least to the most.
-type Weight = hidden | undecided | shown
-
-fn Weight.of(outcome: Outcome) -> Weight {
-  match outcome {
-    :shown(_) => :shown
-    :undecided => :undecided
-    :hidden => :hidden
-    :affects_nobody | :allowed(_) => panic("such a change of order isn't reported")
-  }
-}
-
-// The changes of order that have a finding, and the most that's said of each question as the first
-// of a pair on paper, or as the second.
-type Reported {
-  pairs: Set<Difference> = Set(),
-  firsts: Map<Topic, Int> = Map(),
-  seconds: Map<Topic, Int> = Map(),
-}
-
-fn Reported.new() -> Reported { Reported {} }
-
-fn Reported.is_empty(self) -> Bool { @pairs.is_empty() }
-
-fn Reported.add(edit self, difference: Difference, weight: Weight) {
-  :reordered(first, second) = difference else panic("it's a change of order")
-  _ = @pairs.add(difference)
-  @firsts[first] = max(@firsts.get(first) else 0, Int(weight))
-  @seconds[second] = max(@seconds.get(second) else 0, Int(weight))
-}
-
-// Returns whether a finding of this weight would only say again what has been said. `own` is the
-// question that it would be for.
-fn Reported.repeats(
-  self,
-  versions: Questionnaire,
-  difference: Difference,
-  weight: Weight,
-  own: Topic,
-  is_to_blame: Bool,
-) -> Bool {
-  claim if result { not @is_empty() }
-
-  if @is_empty() { return false }
-  if @pairs.has(difference) { return true }
-  :reordered(first, second) = difference else panic("it's a change of order")
-
-  // A question with copies counts as moved even if it's the other one that did, and so does one
-  // that isn't to blame. So it's left out if one of the two has been reported going the same way.
-  is_same_way = says(@firsts, first, weight) or says(@seconds, second, weight)
-  if versions.has_copies(first) or versions.has_copies(second) { return is_same_way }
-  if is_to_blame { return false }
-
-  // The one to blame can have gone both ways, for different people.
-  is_same_way
-    or if own == first { says(@firsts, second, weight) } else { says(@seconds, first, weight) }
-}
-
-fn says(weights: Map<Topic, Int>, topic: Topic, weight: Weight) -> Bool {
-  weights.get(topic) is some(most) and most >= Int(weight)
 }

@@ -156,50 +156,6 @@ pub fn Questionnaire.repeat_count(self, version: Version, topic: Topic) -> Int {
   count
 }
 
-// Returns whether the versions have their paired questions once each and in one order, apart from
-// those left out.
-pub fn Questionnaire.is_in_order_without(self, left_out: Set<Topic>) -> Bool {
-  claim if result {
-    every first: Topic, second: Topic {
-      if @is_reordered(first, second) { left_out.has(first) or left_out.has(second) }
-    }
-  }
-
-  var latest: Size = 0
-  for index, question in @questions(:paper) {
-    invariant every position in 0..index {
-      topic = @forms.paper.questions[position].topic
-      if not left_out.has(topic) and @has(:online, topic) {
-        not @has_copies(topic) and @copies(:online, topic)[0] <= latest
-      }
-    }
-
-    invariant every first: Topic, second: Topic {
-      if @is_reordered(first, second) and @copies(:paper, second)[0] < index {
-        left_out.has(first) or left_out.has(second) or @has_copies(first)
-      }
-    }
-
-    if left_out.has(question.topic) { continue }
-    online = @copies(:online, question.topic).first() else continue
-    if online < latest or @has_copies(question.topic) { return false }
-    latest = online
-  }
-
-  true
-}
-
-// Some copy of `first` is before one of `second` on paper, and some copy is after one online.
-pub fn Questionnaire.is_reordered(self, first: Topic, second: Topic) -> Bool {
-  @is_before(:paper, first, second) and @is_before(:online, second, first) and first != second
-}
-
-fn Questionnaire.is_before(self, version: Version, first: Topic, second: Topic) -> Bool {
-  @copies(version, first).first() is some(a)
-    and @copies(version, second).last() is some(b)
-    and a < b
-}
-
 // Returns the other version's copies of the nearest paired question before this position.
 pub fn Questionnaire.paired_before(self, version: Version, position: Size) -> [Size] {
   earlier = @questions(version)[..position]

@@ -32,12 +32,3 @@ test "a topic that's only online keeps its place" {
   )
   expect both.offers().keys().map(topic => topic.key) == ["x", "a", "y", "b"]
 }
-
-test "the order is the same once a question that has moved is left out" {
-  both = paired(
-    "question a: A\ntext\nquestion b: B\ntext\nquestion c: C\ntext\nquestion x: X\ntext",
-    "question b: B\ntext\nquestion c: C\ntext\nquestion a: A\ntext",
-  )
-  left_out = both.questions(:paper)[each(0..4)].topic
-  expect both.is_in_order_without(Set.of([left_out])) == (left_out.key == "a")
-}
