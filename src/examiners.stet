@@ -9,6 +9,7 @@ import ./outcomes { Outcome }
 import ./pairing { Both, Questionnaire }
 import ./search { Search }
 import ./spaces { Space }
+import ./surveys { Survey }
 
 // The steps that a series of examinations can take in one order of the variables. They share
 // `spare` for work that comes to nothing. Once that's spent, each gets only `share`.
@@ -26,20 +27,20 @@ pub fn Budget.shared_by(count: Size, limit: Size) -> Budget {
 }
 
 type Trial { store: Store, search: Search }
-  claim @search.fits(@store)
+  claim @search.survey.fits(@store)
 
 fn Trial.new(versions: Questionnaire, limit: Size, take order: List<Size>?) -> Trial {
-  claim identical(result.search.versions, versions)
+  claim identical(result.search.survey.versions, versions)
 
   as_asked = Space(versions.offers())
   space = if order is some(other) { as_asked.rearranged(other) } else { as_asked }
   var store = space.store(limit)
-  search = Search(edit store, versions, space)
+  search = Search(Survey(edit store, versions, space))
   Trial { store, search }
 }
 
 fn Trial.examine(edit self, difference: Difference, edit allowance: Allowance) -> Outcome {
-  claim identical(@search, old @search), result.is_true_of(@search.versions, difference)
+  claim identical(@search, old @search), result.is_true_of(@search.survey.versions, difference)
 
   outcome = @search.examine(edit @store, difference, max(allowance.spare, allowance.share))
   if outcome is :undecided { allowance.spare = min(allowance.spare, @store.steps_left) }
@@ -62,8 +63,8 @@ pub type Examiner {
   second: Trial? = none,
   has_looked_for_lists: Bool = false,
 }
-  claim identical(@first.search.versions, @versions)
-  claim if @second is some(trial) { identical(trial.search.versions, @versions) }
+  claim identical(@first.search.survey.versions, @versions)
+  claim if @second is some(trial) { identical(trial.search.survey.versions, @versions) }
 
 pub fn Examiner.new(versions: Questionnaire, limit: Size) -> Examiner {
   claim identical(result.versions, versions)
@@ -98,8 +99,8 @@ pub data Likeness { first: Both<Audience>, second: Both<Audience>? }
 
 pub fn Examiner.likeness(self, topic: Topic) -> Likeness {
   Likeness {
-    first: @first.search.audiences(topic),
-    second: @second.map(trial => trial.search.audiences(topic)),
+    first: @first.search.survey.audiences(topic),
+    second: @second.map(trial => trial.search.survey.audiences(topic)),
   }
 }
 

@@ -163,25 +163,6 @@ pub fn Questionnaire.paired_before(self, version: Version, position: Size) -> [S
   @copies(version.other(), previous.topic)
 }
 
-// Returns an order in which to go through both forms, with a version for each of its questions.
-// Questions at the end of both come after all the others, even if one form is much longer.
-pub fn Questionnaire.side_by_side(self) -> List<Version> {
-  var ranked = List<((Size, Size), Version)>()
-  for version in Version.all {
-    var there: Size = 0, ranks = List<(Size, Size)>()
-    for position, question in @questions(version) {
-      there = @copies(version.other(), question.topic).first() else there
-      ranks.push((max(position, there), min(position, there)))
-    }
-
-    // A question can't wait for its turn if one after it is needed sooner.
-    for at in reverse 1..ranks.size { ranks[at - 1] = min(ranks[at - 1], ranks[at]) }
-    ranked.extend(ranks.map(rank => (rank, version)))
-  }
-
-  ranked.sorted_by(entry => entry.0).map(entry => entry.1)
-}
-
 // Returns every topic, with the answers that either version offers for it. They're in the paper
 // form's order, and a topic that's only online follows the one that it follows there.
 pub fn Questionnaire.offers(self) -> Map<Topic, Offer> {

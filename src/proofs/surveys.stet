@@ -1,5 +1,5 @@
-// What the groups that a Search keeps stand for. One that's unknown says nothing.
-part of search
+// What the groups that a Survey keeps stand for. One that's unknown says nothing.
+part of surveys
 
 // The people who meet a copy of the question before the position `end`.
 spec fn have_met(
@@ -58,7 +58,7 @@ spec fn are_right(store: Store, space: Space, form: Form, reaches: [Reach]) -> B
   every position, reach in reaches { reach.is_right(store, space, form, position) }
 }
 
-spec fn Survey.fits(self, store: Store, space: Space, form: Form) -> Bool {
+spec fn FormSurvey.fits(self, store: Store, space: Space, form: Form) -> Bool {
   @progress.fits(store, space, form)
     and @progress.audiences.size == @reaches.size
     and are_right(store, space, form, @reaches)
@@ -81,17 +81,5 @@ spec fn are_impossible(
   group = people else return true
   store.owns(group) and every person: Respondent {
     if space.has(person) and space.is_in(store, group, person) { not versions.is_possible(person) }
-  }
-}
-
-spec fn are_owned(store: Store, group: Group, questions: [Obstacle]) -> Bool {
-  store.owns(group) and every question in questions {
-    if question.audience is some(audience) { store.owns(audience) }
-  }
-}
-
-spec fn is_asked_any(store: Store, questions: [Obstacle], point: [Int]) -> Bool {
-  any question in questions {
-    question.audience is some(audience) and store.has(audience, point)
   }
 }
