@@ -4,13 +4,11 @@ import ./audiences { known }
 import ./diagrams { Group, Store, TooLarge }
 import ./doubts { Doubt }
 import ./examples { Difference, Example }
+import ./obstacles { some_unstuck }
 import ./outcomes { Outcome }
 import ./pairing { Both, Version }
 import ./spaces
 import ./surveys { Survey }
-
-// Those who are in both groups can go no further.
-type Obstacle { audience: Group?, not_offered: Group? }
 
 pub type Search { pub readonly survey: Survey, doubt: Doubt? }
 
@@ -89,12 +87,8 @@ fn Search.find(self, edit store: Store, difference: Difference, through: Through
   proof spaces.is_canonical(@survey.space, store, people, :nobody)
 
   (group, stops) = @getting_there(edit store, difference, through, people) else {
-    rejections = @survey.rejections.map(each => {
-      Obstacle { audience: each.rejected, not_offered: each.not_offered }
-    })
-
-    is_real = some_unstuck(edit store, people, rejections) != :nobody
-    return if is_real { :hidden } else { :affects_nobody }
+    is_nobody = obstacles.are_all_rejected(edit store, @survey, people)
+    return if is_nobody { :affects_nobody } else { :hidden }
   }
 
   briefest = @briefest(edit store, stops, group)
@@ -130,9 +124,12 @@ fn Search.getting_there(
       or through is :gap | :offered_gap and @survey.versions.is_gap(version, lead, topic, answers)
     if counterparts.is_empty() or through != :both_versions and is_missing_there {
       stops = difference.stops(lead, counterparts.last())
-      var obstacles = @before(stops, version)
-      if through == :offered_gap { obstacles += @offered_by_neither(edit store, stops, version) }
-      group = some_unstuck(edit store, meeting, obstacles)
+      var on_the_way = obstacles.before(@survey, version, stops.of(version))
+      if through == :offered_gap {
+        on_the_way += obstacles.offered_by_neither(edit store, @survey, version, stops)
+      }
+
+      group = some_unstuck(edit store, meeting, on_the_way)
       if group != :nobody { return (group, stops) }
       continue
     }
@@ -148,28 +145,6 @@ fn Search.getting_there(
   }
 
   none
-}
-
-// Returns the other version's obstacles, but for the answers that this one takes.
-fn Search.offered_by_neither(
-  self,
-  edit store: Store,
-  stops: Both<Size>,
-  version: Version,
-) -> List<Obstacle> {
-  claim store.preserves(old store)
-
-  var obstacles = @before(stops, version.other())
-  for position, edit obstacle in obstacles {
-    invariant store.preserves(old store)
-
-    if obstacle.not_offered == Group.nobody { continue }
-    topic = @survey.versions.questions(version.other())[position].topic
-    asked = @survey.asked_before(version, topic, stops.of(version))
-    obstacle.not_offered = store.without(known(obstacle.not_offered), known(asked))
-  }
-
-  obstacles
 }
 
 // Returns those of the group who meet one of the copies. The last also gets those who meet none.
@@ -203,18 +178,33 @@ fn Search.getting_to(
 
   match difference {
     :skipped(..) | :reordered(..) => {
-      some_unstuck(edit store, group, @before(stops, :paper) + @before(stops, :online))
+      some_unstuck(
+        edit store,
+        group,
+        obstacles.before(@survey, :paper, stops.of(:paper))
+          + obstacles.before(@survey, :online, stops.of(:online)),
+      )
     }
     :missing_question(only_in, _) => {
-      some_unstuck(edit store, group, @before(stops, only_in) + @before(stops, only_in.other()))
+      some_unstuck(
+        edit store,
+        group,
+        obstacles.before(@survey, only_in, stops.of(only_in))
+          + obstacles.before(@survey, only_in.other(), stops.of(only_in.other())),
+      )
     }
     :missing_answer(only_in, _, _) => {
-      there = @before(stops, only_in.other())
-      lacking = there.size - 1
+      lacking = stops.of(only_in.other()) - 1
+      there = obstacles.before(@survey, only_in.other(), lacking)
 
       // If that audience is too large, it's still worth getting as far as the question.
-      asked_in_both = store.both(group, there[lacking].audience else :everybody)
-      some_unstuck(edit store, asked_in_both, @before(stops, only_in) + there[..lacking])
+      asked_in_both =
+        store.both(group, @survey.reaches.of(only_in.other())[lacking].audience else :everybody)
+      some_unstuck(
+        edit store,
+        asked_in_both,
+        obstacles.before(@survey, only_in, stops.of(only_in)) + there,
+      )
     }
   }
 }
@@ -227,8 +217,8 @@ fn Search.briefest(self, edit store: Store, stops: Both<Size>, group: Group) -> 
 
   var question_counts = Map<Group, Int>()
   for version in Version.all {
-    for question in @before(stops, version) {
-      if question.audience is some(audience) { question_counts.increment(audience) }
+    for reach in @survey.reaches.of(version)[..stops.of(version)] {
+      if reach.audience is some(audience) { question_counts.increment(audience) }
     }
   }
 
@@ -240,71 +230,4 @@ fn Search.briefest(self, edit store: Store, stops: Both<Size>, group: Group) -> 
   }
 
   briefest
-}
-
-fn Search.before(self, stops: Both<Size>, version: Version) -> List<Obstacle> {
-  @survey.reaches.of(version)[..stops.of(version)].map(reach => {
-    Obstacle { audience: reach.audience, not_offered: reach.not_offered }
-  })
-}
-
-// Returns some of the group's people who aren't stuck at any of the questions, or nobody if all
-// are.
-//
-// Somebody is stuck if their answer isn't offered and they're asked for it. Tracking both for every
-// question can be exponential, so this first settles for people with an offered answer, or else for
-// those who aren't asked. It only tracks the questions for which that leaves nobody.
-fn some_unstuck(edit store: Store, group: Group, questions: [Obstacle]) -> Group {
-  claim store.preserves(old store)
-  claim if succeeds and result == :nobody and are_owned(old store, group, questions) {
-    every point: [Int] {
-      if (old store).has(group, point) { is_asked_any(old store, questions, point) }
-    }
-  }
-
-  var possible = group
-  var untracked = questions.filter(question => question.not_offered != Group.nobody)
-  while possible != :nobody {
-    invariant store.preserves(old store), every question in untracked { questions.has(question) }
-    invariant if are_owned(old store, group, questions) {
-      store.owns(possible) and every point: [Int] {
-        if (old store).has(group, point) {
-          store.has(possible, point) or is_asked_any(old store, questions, point)
-        }
-      }
-    }
-
-    var narrowed = possible, blocking: Size? = none
-    for index, question in reverse untracked {
-      offered = store.without(narrowed, known(question.not_offered))
-      narrowed = if offered != :nobody {
-        offered
-      } else {
-        store.without(narrowed, known(question.audience))
-      }
-
-      if narrowed == :nobody {
-        blocking = index
-        break
-      }
-    }
-
-    question = untracked.remove(blocking else return narrowed)
-    stuck = store.both(known(question.audience), known(question.not_offered))
-    possible = store.without(possible, stuck)
-  }
-
-  :nobody
-}
-
-spec fn are_owned(store: Store, group: Group, questions: [Obstacle]) -> Bool {
-  store.owns(group) and every question in questions {
-    if question.audience is some(audience) { store.owns(audience) }
-  }
-}
-
-spec fn is_asked_any(store: Store, questions: [Obstacle], point: [Int]) -> Bool {
-  any question in questions {
-    question.audience is some(audience) and store.has(audience, point)
-  }
 }
