@@ -113,45 +113,6 @@ pub fn Example.of(
   if is_true { example } else { none }
 }
 
-// What's missing can be shown by somebody who was only chosen for their route through the version
-// that has it. The other may stop them at an answer that neither offers them, and this changes
-// those.
-pub fn Example.like(
-  versions: Questionnaire,
-  difference: Difference,
-  respondent: Respondent,
-) -> Example? {
-  claim if result is some(example) {
-    example.is_true_of(versions, difference) and example.can_be_given(versions)
-  }
-
-  Example.of(versions, difference, respondent) else Example.of(
-    versions,
-    difference,
-    try with_offered_answers(versions, difference, respondent),
-  )
-}
-
-fn with_offered_answers(
-  versions: Questionnaire,
-  difference: Difference,
-  respondent: Respondent,
-) -> Respondent? {
-  version = difference.lead().0
-  routes = try interview(versions, difference, respondent)
-  offered = respondent.filter((topic, answer) => {
-    is_offered_on(versions, version, routes.of(version), topic, answer)
-  })
-
-  interviews.get_through(
-    versions.forms.of(version.other()),
-    respondent,
-    Set.of(offered.keys()),
-  ) catch interviews.AnswerNeeded { .. } {
-    return none
-  }
-}
-
 pub fn Difference.topics(self) -> List<Topic> {
   match self {
     :skipped(_, topic) | :missing_question(_, topic) | :missing_answer(_, topic, _) => [topic]
@@ -240,7 +201,8 @@ fn met_or_last(form: Form, respondent: Respondent, copies: [Size]) -> Size? {
   last
 }
 
-fn interview(
+// Returns the routes as far as the difference, or none if a rule tests an answer that is left out.
+pub fn interview(
   versions: Questionnaire,
   difference: Difference,
   respondent: Respondent,
@@ -299,7 +261,8 @@ fn Example.gives_only_offered_answers(self, versions: Questionnaire, routes: Bot
   })
 }
 
-fn is_offered_on(
+// Returns whether the route meets a copy of the question that offers the answer.
+pub fn is_offered_on(
   versions: Questionnaire,
   version: Version,
   route: Route,
