@@ -73,8 +73,8 @@ fn overlaps_in(form: Form, limit: Size) -> Map<Topic, Overlap> {
 
   space = Space.of_form(form)
   settle(edit overlaps, form, repeats, space, limit)
-  if overlaps.values().has(:too_large) and follow_ups.order(space, [form]) is some(order) {
-    settle(edit overlaps, form, repeats, space.rearranged(order), limit)
+  if overlaps.values().has(:too_large) and follow_ups.by_item(space, [form]) is some(by_item) {
+    settle(edit overlaps, form, repeats, by_item, limit)
   }
 
   overlaps

@@ -5,6 +5,7 @@ import ./diagrams { Store }
 import ./examples { Difference }
 import ./follow_ups
 import ./forms { Topic }
+import ./interviews { Respondent }
 import ./outcomes { Outcome }
 import ./pairing { Both, Questionnaire }
 import ./search { Search }
@@ -13,12 +14,12 @@ import ./surveys { Survey }
 
 // The steps that a series of examinations can take in one order of the variables. They share
 // `spare` for work that comes to nothing. Once that's spent, each gets only `share`.
-data Allowance { spare: Size, share: Size }
+data Quota { spare: Size, share: Size }
 
-pub type Budget { first: Allowance, second: Allowance }
+pub type Budget { as_asked: Quota, by_item: Quota }
 
 pub fn Budget.new(spare: Size, share: Size = 0) -> Budget {
-  Budget { first: Allowance { spare, share }, second: Allowance { spare, share } }
+  Budget { as_asked: Quota { spare, share }, by_item: Quota { spare, share } }
 }
 
 // For the examinations of that many questions, which get a share each of one more limit.
@@ -26,91 +27,92 @@ pub fn Budget.shared_by(count: Size, limit: Size) -> Budget {
   Budget(limit, min(limit, max(limit / count, diagrams.simple_task_steps)))
 }
 
+// The work in one order of the variables.
 type Trial { store: Store, search: Search }
   claim @search.survey.fits(@store)
 
-fn Trial.new(versions: Questionnaire, limit: Size, take order: List<Size>?) -> Trial {
+fn Trial.new(versions: Questionnaire, take space: Space, limit: Size) -> Trial {
+  proved require every person: Respondent { space.has(person) == versions.is_respondent(person) }
+
   claim identical(result.search.survey.versions, versions)
 
-  as_asked = Space(versions.offers())
-  space = if order is some(other) { as_asked.rearranged(other) } else { as_asked }
   var store = space.store(limit)
   search = Search(Survey(edit store, versions, space))
   Trial { store, search }
 }
 
-fn Trial.examine(edit self, difference: Difference, edit allowance: Allowance) -> Outcome {
+fn Trial.examine(edit self, difference: Difference, edit quota: Quota) -> Outcome {
   claim identical(@search, old @search), result.is_true_of(@search.survey.versions, difference)
 
-  outcome = @search.examine(edit @store, difference, max(allowance.spare, allowance.share))
-  if outcome is :undecided { allowance.spare = min(allowance.spare, @store.steps_left) }
+  outcome = @search.examine(edit @store, difference, max(quota.spare, quota.share))
+  if outcome is :undecided { quota.spare = min(quota.spare, @store.steps_left) }
   outcome
 }
 
 // All of this work is taken from `spare`, since even an answer doesn't end the series.
-fn Trial.affects_anybody(edit self, difference: Difference, edit allowance: Allowance) -> Bool? {
+fn Trial.affects_anybody(edit self, difference: Difference, edit quota: Quota) -> Bool? {
   claim identical(@search, old @search)
 
-  found = @search.affects_anybody(edit @store, difference, max(allowance.spare, allowance.share))
-  allowance.spare = min(allowance.spare, @store.steps_left)
+  found = @search.affects_anybody(edit @store, difference, max(quota.spare, quota.share))
+  quota.spare = min(quota.spare, @store.steps_left)
   found
 }
 
 pub type Examiner {
   pub readonly versions: read Questionnaire,
   pub readonly limit: Size,
-  first: Trial,
-  second: Trial? = none,
+  as_asked: Trial,
+  by_item: Trial? = none,
   has_looked_for_lists: Bool = false,
 }
-  claim identical(@first.search.survey.versions, @versions)
-  claim if @second is some(trial) { identical(trial.search.survey.versions, @versions) }
+  claim identical(@as_asked.search.survey.versions, @versions)
+  claim if @by_item is some(trial) { identical(trial.search.survey.versions, @versions) }
 
 pub fn Examiner.new(versions: Questionnaire, limit: Size) -> Examiner {
   claim identical(result.versions, versions)
 
-  Examiner { versions, limit, first: Trial(versions, limit, none) }
+  Examiner { versions, limit, as_asked: Trial(versions, Space(versions.offers()), limit) }
 }
 
 pub fn Examiner.examine(edit self, difference: Difference, edit budget: Budget) -> Outcome {
   claim identical(@versions, old @versions), result.is_true_of(@versions, difference)
 
-  outcome = @first.examine(difference, edit budget.first)
+  outcome = @as_asked.examine(difference, edit budget.as_asked)
   if outcome is not :undecided { return outcome }
 
-  @prepare_second()
-  edit trial = @second else return :undecided
-  trial.examine(difference, edit budget.second)
+  @prepare_by_item()
+  edit trial = @by_item else return :undecided
+  trial.examine(difference, edit budget.by_item)
 }
 
 // Returns whether the rules were found to bring somebody to the difference, even if they're stuck.
 pub fn Examiner.is_known_to_affect(edit self, difference: Difference, edit budget: Budget) -> Bool {
   claim identical(@versions, old @versions)
 
-  if @first.affects_anybody(difference, edit budget.first) is some(found) { return found }
+  if @as_asked.affects_anybody(difference, edit budget.as_asked) is some(found) { return found }
 
-  @prepare_second()
-  edit trial = @second else return false
-  trial.affects_anybody(difference, edit budget.second) == true
+  @prepare_by_item()
+  edit trial = @by_item else return false
+  trial.affects_anybody(difference, edit budget.by_item) == true
 }
 
 // Questions that are alike are asked of the same people, as far as that's known.
-pub data Likeness { first: Both<Audience>, second: Both<Audience>? }
+pub data Likeness { as_asked: Both<Audience>, by_item: Both<Audience>? }
 
 pub fn Examiner.likeness(self, topic: Topic) -> Likeness {
   Likeness {
-    first: @first.search.survey.audiences(topic),
-    second: @second.map(trial => trial.search.survey.audiences(topic)),
+    as_asked: @as_asked.search.survey.audiences(topic),
+    by_item: @by_item.map(trial => trial.search.survey.audiences(topic)),
   }
 }
 
 // Most comparisons never need it.
-fn Examiner.prepare_second(edit self) {
+fn Examiner.prepare_by_item(edit self) {
   claim identical(@versions, old @versions)
 
   if @has_looked_for_lists { return }
   @has_looked_for_lists = true
   forms = @versions.forms
-  order = follow_ups.order(Space(@versions.offers()), [forms.paper, forms.online]) else return
-  @second = Trial(@versions, @limit, order)
+  space = follow_ups.by_item(@as_asked.search.survey.space, [forms.paper, forms.online]) else return
+  @by_item = Trial(@versions, space, @limit)
 }

@@ -24,14 +24,13 @@ pub type Explanation =
 pub fn explain(form: Form, positions: [Size], limit: Size) -> Map<Size, Explanation> {
   if positions.is_empty() { return Map() }
 
-  var found = Explainer(form, limit).explain_each(positions)
-  undecided = positions.filter(position => found[position] == :undecided)
-  if undecided.is_empty() { return found }
-
   separate = separated(form)
-  order = follow_ups.order(Space.of_form(separate), [separate]) else return found
-  for position, explanation in Explainer(form, limit, order).explain_each(undecided) {
-    found[position] = explanation
+  space = Space.of_form(separate)
+  var found = Explainer(form, separate, space, limit).explain_each(positions)
+  undecided = positions.filter(position => found[position] == :undecided)
+  if not undecided.is_empty() and follow_ups.by_item(space, [separate]) is some(by_item) {
+    explainer = Explainer(form, separate, by_item, limit)
+    for position in undecided { found[position] = explainer.explain(position) }
   }
 
   found
@@ -40,24 +39,17 @@ pub fn explain(form: Form, positions: [Size], limit: Size) -> Map<Size, Explanat
 // A condition names one copy of a question, so each needs a variable of its own.
 fn separated(form: Form) -> Form { form.renumbered((position, _) => position) }
 
-pub type Explainer {
+type Explainer {
   store: Store,
-  space: Space,
+  space: read Space,
   as_asked: Space?,  // The space in the order asked, if that isn't the order that's used.
   audiences: List<Audience>,
   questions: Map<Topic, read Question>,
 }
   claim @space.is_for(@store)
 
-pub fn Explainer.new(form: Form, limit: Size, take order: List<Size>? = none) -> Explainer {
-  separate = separated(form)
-  plain = Space.of_form(separate)
-  (space, as_asked): (Space, Space?) = if order is some(other) {
-    (plain.rearranged(other), plain)
-  } else {
-    (plain, none)
-  }
-
+// `separate` is the form once it's separated, and the space is for that.
+fn Explainer.new(form: Form, separate: Form, space: Space, limit: Size) -> Explainer {
   var store = space.store(limit), questions = Map<Topic, read Question>()
   var by_topic = Map<Topic, Audience>(), progress = Progress()
   for position, question in form.questions {
@@ -72,7 +64,7 @@ pub fn Explainer.new(form: Form, limit: Size, take order: List<Size>? = none) ->
   Explainer {
     store,
     space,
-    as_asked,
+    as_asked: space.as_asked(),
     audiences: form.questions.map(question => by_topic[question.topic]),
     questions,
   }
@@ -89,7 +81,7 @@ fn Explainer.explain_each(self, positions: [Size]) -> Map<Size, Explanation> {
 }
 
 // Covers all the copies of the question at this position.
-pub fn Explainer.explain(self, position: Size) -> Explanation {
+fn Explainer.explain(self, position: Size) -> Explanation {
   audience = @audiences[position] else return :undecided
   match audience {
     :everybody => :everybody

@@ -19,7 +19,7 @@ const start = """
 
 fn explained(condition: Str) -> Explanation {
   form = reader.parse("{start}\nquestion last: Last\nshow if {condition}\ntext")
-  Explainer(form, 1000).explain(3)
+  explain(form, [3], 1000)[3]
 }
 
 test "a condition is explained in a standard form" {
@@ -39,17 +39,17 @@ test "too many alternatives are summed up by the questions that they test" {
   for line in 0..9 { description.add("[ ] {line}\n") }
   lines = List.filled_by(9, line => "\"{line}\"").join(", ")
   form = reader.parse("{description}question last: Last\nshow if travel has one of {lines}\ntext")
-  expect Explainer(form, 1000).explain(1) == :depends_on(["travel"])
+  expect explain(form, [1], 1000)[1] == :depends_on(["travel"])
 }
 
 test "the explanations can replace a form's rules" (sketches: List<Sketch>) {
   plan = samples.plan_of(sketches)
   form = reader.parse(plan.description)
-  explainer = Explainer(form, 100_000)
+  found = explain(form, List.filled_by(form.questions.size, at => Size(at)), 100_000)
   var rewritten = copy form.questions, positions = Map<Text, Size>()
   for position, question in form.questions {
     rewritten[position].skips = []
-    rewritten[position].shown_if = match explainer.explain(position) {
+    rewritten[position].shown_if = match found[position] {
       :everybody => :all_of([])
       :nobody => :any_of([])
       :alternatives(alternatives) => {
@@ -79,9 +79,13 @@ test "the conditions are the same in whatever order the work was done" (
   ranks: List<u8>,
 ) {
   form = reader.parse(samples.plan_of(sketches).description)
-  count = Space.of_form(form).variables.size
+  separate = separated(form)
+  space = Space.of_form(separate)
+  count = space.variables.size
   order = List.filled_by(count, at => Size(at)).sorted_by(at => ranks.get(at) else 0)
-  (as_asked, rearranged) = (Explainer(form, 100_000), Explainer(form, 100_000, order))
+  other_space = space.rearranged(order)
+  as_asked = Explainer(form, separate, space, 100_000)
+  rearranged = Explainer(form, separate, other_space, 100_000)
   for position, _ in form.questions {
     audience = as_asked.audiences[position] else panic("the form is small")
     found = rearranged.explain(position)
@@ -107,7 +111,8 @@ test "a simple audience beyond a long list is given by conditions, in the order 
       + "skip to end if {items.map(n => "s{n} is not \"Yes\"").join(" and ")}\n"
       + "question last: Last\ntext\nshow if s3 is \"Yes\""
   )
-  expect Explainer(form, 10_000).explain(22) == :undecided
+  separate = separated(form)
+  expect Explainer(form, separate, Space.of_form(separate), 10_000).explain(22) == :undecided
   expect explain(form, [22], 10_000)[22]
     == :alternatives([`had has "3" and not had has "None" and s3 is "Yes"`])
 }

@@ -1,10 +1,11 @@
-// Finds a second order for a space's variables, for work that's too large in the order asked.
+// Puts a space's variables in order *by item*, for work that's too large in the order asked.
 //
 // Say that each item of a list has a follow-up. If all the items come first, a diagram for "said
 // yes to any follow-up" has to remember every set of items. If each follow-up comes straight after
-// its item, it needs a few nodes for each. Any order gives right answers, so nothing here is
-// proved.
+// its item, it needs a few nodes for each. Any order gives right answers, so nothing is
+// proved about which one this finds.
 import ./forms { Condition, Form, Topic }
+import ./interviews { Respondent }
 import ./spaces { Space }
 
 // With fewer items, a second try would take as long as the first, and gain little.
@@ -13,9 +14,18 @@ const min_items = 3
 // The variable that a question follows up, and how many earlier questions may have done so too.
 type Lead { variable: Size, uses: Int }
 
+// Returns the space to try again in, or none if the forms have no list.
+pub fn by_item(space: Space, forms: [read Form]) -> Space? {
+  claim if result is some(other) {
+    every person: Respondent { other.has(person) == space.has(person) }
+  }
+
+  space.rearranged(try order_by_item(space, forms))
+}
+
 // Returns the positions of the variables, with each question's straight after the one that it
-// follows up, or none if there's no list. Later questions never change the order of earlier ones.
-pub fn order(space: Space, forms: [read Form]) -> List<Size>? {
+// follows up. Later questions never change the order of earlier ones.
+fn order_by_item(space: Space, forms: [read Form]) -> List<Size>? {
   var leads = Map<Topic, Lead>()
   for form in forms {
     for topic, lead in leads_in(form, space) {

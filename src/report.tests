@@ -3,7 +3,6 @@ import ./comparison
 import ./copies
 import ./declarations { Paired }
 import ./disguises { Disguised }
-import ./explanations { Explainer }
 import ./interviews { Respondent }
 import ./lists { Listing, Style }
 import ./model { Check, Item, Plan, Transcript, met_by }
@@ -385,10 +384,11 @@ test "a question with copies is named by all its labels, even if it has no pair"
 
 test "who is said to be asked a question is everybody who is asked a copy" (branching: Branching) {
   plans = samples.branched_plans(branching)
-  explainer = Explainer(samples.versions_of(plans).forms.paper, 100_000)
+  positions = List.filled_by(plans.paper.items.size, at => Size(at))
+  explained = explanations.explain(samples.versions_of(plans).forms.paper, positions, 100_000)
   start = "{plans.paper.description}question x: X\ntext\nshow if "
   for position, item in plans.paper.items {
-    said: Text = match explainer.explain(position) {
+    said: Text = match explained[position] {
       :everybody => "home0 was asked"
       :nobody => "not home0 was asked"
       :alternatives(conditions) => conditions.join(" or ")

@@ -86,6 +86,11 @@ pub fn Space.rearranged(self, take order: List<Size>) -> Space {
   Space { slots: @slots, variables: @variables, order, levels }
 }
 
+// Undoes `rearranged`. Returns none if the variables are already tested in the order asked.
+pub fn Space.as_asked(self) -> Space? {
+  if @order.is_sorted() { none } else { @rearranged(@order.sorted()) }
+}
+
 // Returns the variable that a node with this level tests.
 pub fn Space.variable_at(self, level: Size) -> read Variable { @variables[@order[level]] }
 
