@@ -6,8 +6,8 @@ import ./diagrams { Group, Store }
 import ./examples { Difference }
 import ./forms { Test, Topic }
 import ./interviews { Respondent }
-import ./pairing { Version }
 import ./surveys { Survey }
+import ./versions { Version }
 
 // Returns the people whom the rules would bring to the difference, if nobody got stuck.
 pub fn people(edit store: Store, survey: Survey, difference: Difference) -> Group {

@@ -6,7 +6,7 @@
 // lack more. Who shows just the gap depends on their route through that version too.
 import ./examples { Difference }
 import ./outcomes { Outcome }
-import ./pairing { Questionnaire }
+import ./questionnaires { Questionnaire }
 
 // Somebody who is chosen for one route may give an answer on the other that neither version offers
 // them. An approach that `keeps_to_offers` leaves such people out, and the rest change those

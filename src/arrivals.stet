@@ -5,8 +5,8 @@ import ./audiences { known }
 import ./diagrams { Group, Store }
 import ./examples { Difference }
 import ./obstacles { Obstacle, some_unstuck }
-import ./pairing { Both, Version }
 import ./surveys { Survey }
+import ./versions { Both, Version }
 
 // People whose routes show the difference by the time that they get to these positions.
 pub data Arrival { people: Group, stops: Both<Size> }

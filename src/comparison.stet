@@ -6,7 +6,8 @@ import ./interviews { Answer, Respondent }
 import ./meaning { accepts, satisfies }
 import ./moves
 import ./outcomes { Finding, Outcome, affects_nobody, are_harmless, are_true_of }
-import ./pairing { Questionnaire, Version }
+import ./questionnaires { Questionnaire }
+import ./versions { Version }
 
 // Returns no findings if the versions are the same. `limit` is in steps for each piece of work.
 pub fn compare(versions: Questionnaire, limit: Size) -> List<Finding> {

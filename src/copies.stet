@@ -6,7 +6,7 @@ import ./follow_ups
 import ./forms { Form, Topic, has_distinct_topics }
 import ./interviews { Respondent }
 import ./meaning { is_asked, is_ready_for }
-import ./pairing { Questionnaire }
+import ./questionnaires { Questionnaire }
 import ./spaces { Space }
 
 // Takes the forms as they were read.

@@ -1,12 +1,13 @@
 // Pairs two forms as a pairs file declares. Whatever it names gets a key that nothing else has, so
 // the comparison needs no rules of its own for them.
+import ./choice_links
 import ./copies
 import ./forms { Choices, Form, Topic }
 import ./lines { Mistake }
-import ./pairing { Both, Choice, Questionnaire, Version }
-import ./pairs { Link, Named, Pairs }
-import ./partners
+import ./pairs_file { Link, Named, Pairs }
+import ./questionnaires { Choice, Questionnaire }
 import ./retyping { Parts }
+import ./versions { Both, Version }
 import ./wording
 
 // `written` has the same questions and topics as `versions`, but each form's own choices.
@@ -59,7 +60,7 @@ fn pair_choices(written: Questionnaire, declared: Pairs) -> Questionnaire {
 
     topics = possible_copies(written, topic)
     offered = offered_on(written, topics)
-    links = partners.links_for(offered, own_links.get(topic) else [], declared.everywhere)
+    links = choice_links.links_for(offered, own_links.get(topic) else [], declared.everywhere)
     if not own_links.has(topic)
         and topics.size > 1
         and not hold_in_order(written, topics, links, declared.everywhere) {
@@ -69,7 +70,7 @@ fn pair_choices(written: Questionnaire, declared: Pairs) -> Questionnaire {
 
     if links.is_empty() { continue }
 
-    shared = partners.parts_of(offered, links)
+    shared = choice_links.parts_of(offered, links)
     for each in topics {
       parts.paper[each] = shared.paper
       parts.online[each] = shared.online
@@ -92,7 +93,7 @@ fn hold_in_order(
   repeats.all(topic => {
     if not Version.all.all(version => versions.has(version, topic)) { return true }
     offered = offered_on(versions, [topic])
-    partners.links_for(offered, [], everywhere) == links.filter(link => {
+    choice_links.links_for(offered, [], everywhere) == links.filter(link => {
       Version.all.any(version => link.of(version).any(key => offered.of(version).has(key)))
     })
   })
@@ -107,7 +108,7 @@ fn perhaps_paired(
   everywhere: [Link],
 ) -> Set<Choice> {
   in_order =
-    repeats.flat_map(topic => partners.links_for(offered_on(versions, [topic]), [], everywhere))
+    repeats.flat_map(topic => choice_links.links_for(offered_on(versions, [topic]), [], everywhere))
   var choices = Set<Choice>()
   for link in links + in_order {
     for version in Version.all {

@@ -4,7 +4,7 @@ import ./report
 
 fn report_on(paper: Str, online: Str, declared: Str, limit: Size = 100_000) -> Text {
   read = Both { paper: reader.parse(paper), online: reader.parse(online) }
-  Paired { versions, written } = pair(read, pairs.parse(declared, read), limit)
+  Paired { versions, written } = pair(read, pairs_file.parse(declared, read), limit)
   report.differences(versions, comparison.compare(versions, limit), limit, written).text
 }
 

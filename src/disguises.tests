@@ -2,8 +2,8 @@
 import ./forms { Topic }
 import ./interviews { Answer }
 import ./model { Check, Plan }
-import ./pairing { Both, Version }
 import ./samples { Subject }
+import ./versions { Both, Version }
 
 // The plans' descriptions are reworded, but their items still say what each respondent meets.
 pub data Disguised { plans: Both<Plan>, pairs: Text = "" }

@@ -3,7 +3,7 @@
 // So an example only counts if it would be just as true were they copies.
 import ./examples { Difference, Example }
 import ./forms { Topic }
-import ./pairing { Questionnaire }
+import ./questionnaires { Questionnaire }
 
 pub type Doubt { topics: Set<Topic>, choices_in_doubt: Set<Topic>, as_copies: Questionnaire }
 

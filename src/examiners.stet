@@ -7,10 +7,11 @@ import ./follow_ups
 import ./forms { Topic }
 import ./interviews { Respondent }
 import ./outcomes { Outcome }
-import ./pairing { Both, Questionnaire }
+import ./questionnaires { Questionnaire }
 import ./search { Search }
 import ./spaces { Space }
 import ./surveys { Survey }
+import ./versions { Both }
 
 // The steps that a series of examinations can take in one order of the variables. They share
 // `spare` for work that comes to nothing. Once that's spent, each gets only `share`.

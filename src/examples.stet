@@ -5,7 +5,8 @@
 import ./forms { Condition, Form, Test, Topic }
 import ./interviews { Answer, Respondent, Route }
 import ./meaning { satisfies }
-import ./pairing { Both, Choice, Questionnaire, Version }
+import ./questionnaires { Choice, Questionnaire }
+import ./versions { Both, Version }
 
 pub type Difference =
   | skipped(asked_in: Version, topic: Topic)  // The other version has it, but asks no copy.

@@ -8,10 +8,11 @@ import ./declarations { Paired }
 import ./forms { Form }
 import ./interviews { Respondent }
 import ./lines { Mistake }
-import ./pairing { Both, Questionnaire }
-import ./pairs
+import ./pairs_file
+import ./questionnaires { Questionnaire }
 import ./reader
 import ./report { Report }
+import ./versions { Both }
 
 // Compares the paper and online versions of a questionnaire.
 data Options {
@@ -49,7 +50,7 @@ fn read_form(file: cli.File) -> Form {
 
 fn pair_as_declared(file: cli.File, read: Both<Form>, limit: Size) -> Paired {
   description = read_text(file)
-  declarations.pair(read, pairs.parse(description, read), limit) catch mistake {
+  declarations.pair(read, pairs_file.parse(description, read), limit) catch mistake {
     fail trouble_in(file, mistake)
   }
 }

@@ -3,7 +3,7 @@
 import ./examples { Difference }
 import ./forms { Span, Test, Topic }
 import ./interviews { Answer, Respondent }
-import ./pairing { Both, Version }
+import ./versions { Both, Version }
 
 // A form's description, and what it's meant to say.
 pub data Plan { description: Text, items: List<Item> }

@@ -8,7 +8,8 @@ import ./examiners { Budget, Examiner }
 import ./examples { Difference }
 import ./forms { Topic }
 import ./outcomes { Finding, affects_nobody, are_harmless, are_true_of }
-import ./pairing { Questionnaire, Version }
+import ./questionnaires { Questionnaire }
+import ./versions { Version }
 
 // Why a question is a suspect. Suspects take their turns in this order.
 type Grounds =

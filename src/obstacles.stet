@@ -2,8 +2,8 @@
 import ./audiences { known }
 import ./diagrams { Group, Store }
 import ./interviews { Respondent }
-import ./pairing { Both, Version }
 import ./surveys { Survey }
+import ./versions { Both, Version }
 
 // Those who are in both groups are stuck. At a question, it's the people who are asked it that are
 // at risk.

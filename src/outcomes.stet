@@ -1,7 +1,7 @@
 // What can come of examining a possible difference, and what each outcome promises.
 import ./examples { Difference, Example }
 import ./interviews { Respondent }
-import ./pairing { Choice, Questionnaire }
+import ./questionnaires { Choice, Questionnaire }
 
 pub type Outcome =
   | shown(Example)

@@ -6,7 +6,8 @@ import ./forms { Form, Kind, Question, Test, Topic }
 import ./interviews { Answer, Route }
 import ./lines { quote }
 import ./outcomes { Finding, are_harmless }
-import ./pairing { Allowed, Both, Choice, Questionnaire, Version }
+import ./questionnaires { Allowed, Choice, Questionnaire }
+import ./versions { Both, Version }
 import ./wording { is_declared, joint_wordings }
 
 pub table Verdict | exit_code: u8 {

@@ -6,7 +6,7 @@ import ./disguises { Disguised }
 import ./interviews { Respondent }
 import ./lists { Listing, Style }
 import ./model { Check, Item, Plan, Transcript, met_by }
-import ./pairs
+import ./pairs_file
 import ./reader
 import ./samples { Branching, Edit, Sketch, Small, Subject, Turn }
 
@@ -405,7 +405,7 @@ fn report_on_disguised(disguised: Disguised) -> Report {
   Both { paper, online } = disguised.plans
   read = Both { paper: reader.parse(paper.description), online: reader.parse(online.description) }
   Paired { versions, written } =
-    declarations.pair(read, pairs.parse(disguised.pairs, read), 100_000)
+    declarations.pair(read, pairs_file.parse(disguised.pairs, read), 100_000)
   differences(versions, comparison.compare(versions, 100_000), 100_000, written)
 }
 
@@ -513,7 +513,7 @@ fn report_allowing(plans: Both<Plan>, allowances: [Allowance], limit: Size) -> R
   }
 
   declared = allowances.map(one => "allow {one.version.name} \"{one.choice.name}\"\n").join("")
-  Paired { versions, written } = declarations.pair(read, pairs.parse(declared, read), limit)
+  Paired { versions, written } = declarations.pair(read, pairs_file.parse(declared, read), limit)
   differences(versions, comparison.compare(versions, limit), limit, written)
 }
 

@@ -3,8 +3,9 @@ import ./copies
 import ./forms { Kind, Span, Topic }
 import ./interviews { Answer, Respondent }
 import ./model { Check, Item, Plan }
-import ./pairing { Both, Questionnaire }
+import ./questionnaires { Questionnaire }
 import ./reader
+import ./versions { Both }
 
 // A subject's name is its wording, which a form can repeat up to `max_uses` times.
 pub table Subject | kind: Kind    | max_uses: Int {

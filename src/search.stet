@@ -11,9 +11,10 @@ import ./examples { Difference, Example }
 import ./interviews { Respondent }
 import ./obstacles
 import ./outcomes { Outcome }
-import ./pairing { Questionnaire, Version }
+import ./questionnaires { Questionnaire }
 import ./spaces
 import ./surveys { Survey }
+import ./versions { Version }
 
 pub type Search { pub readonly survey: Survey, doubt: Doubt? }
 

@@ -6,8 +6,9 @@ import ./diagrams { Group, Store }
 import ./forms { Form, Question, Topic }
 import ./interviews { Respondent }
 import ./meaning { accepts, copy_met, is_asked }
-import ./pairing { Both, Questionnaire, Version }
+import ./questionnaires { Questionnaire }
 import ./spaces { Space }
+import ./versions { Both, Version }
 
 // What's known about one question of one version. A group is none if it was too large to work out.
 pub data Reach {

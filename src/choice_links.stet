@@ -1,8 +1,8 @@
 // Works out which of one question's choices are the same answer in the two versions.
 import ./forms { Choices }
-import ./pairing { Both, Version }
-import ./pairs { Link }
+import ./pairs_file { Link }
 import ./retyping { Parts }
+import ./versions { Both, Version }
 import ./wording
 
 // Returns the question's own links, and then each of those for everywhere that applies to it.

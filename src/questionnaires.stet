@@ -2,24 +2,7 @@
 import ./forms { Form, Offer, Question, Span, Test, Topic, are_copies }
 import ./interviews { Answer, Respondent }
 import ./meaning { accepts, copy_met, satisfies }
-
-pub table Version | title: Str {
-  paper           | "Paper"
-  online          | "Online"
-}
-
-pub fn Version.other(self) -> Version {
-  claim result != self
-
-  if self == :paper { :online } else { :paper }
-}
-
-// A value for each version.
-pub data Both<T> { paper: T, online: T }
-
-pub fn Both.of(self, version: Version) -> read T {
-  if version == :paper { @paper } else { @online }
-}
+import ./versions { Both, Version }
 
 // One version's choice, on whichever questions offer it.
 pub data Choice { version: Version, key: Text }

@@ -1,7 +1,8 @@
 // Reads a pairs file, which declares what's the same in two forms. README.md gives the format.
 import ./forms { Form }
 import ./lines { Cursor, Line, quote }
-import ./pairing { Allowed, Both, Choice, Version }
+import ./questionnaires { Allowed, Choice }
+import ./versions { Both, Version }
 import ./wording
 
 pub data Pairs {
