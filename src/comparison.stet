@@ -3,7 +3,9 @@ import ./examiners { Budget, Examiner }
 import ./examples { Difference }
 import ./forms { Test, Topic }
 import ./interviews { Answer, Respondent }
+import ./joint_offers
 import ./meaning { accepts, satisfies }
+import ./meaning_of_same { agree_on, is_possible, is_same_for }
 import ./moves
 import ./outcomes { Finding, Outcome, affects_nobody, are_harmless, are_true_of }
 import ./questionnaires { Questionnaire }
@@ -17,7 +19,7 @@ pub fn compare(versions: Questionnaire, limit: Size) -> List<Finding> {
   // Nothing is missed: unless there's a finding that isn't harmless, the versions are the same.
   claim if are_harmless(result) {
     every person: Respondent {
-      if versions.is_possible(person) { versions.is_same_for(person) }
+      if is_possible(versions, person) { is_same_for(versions, person) }
     }
   }
 
@@ -32,12 +34,12 @@ pub fn compare(versions: Questionnaire, limit: Size) -> List<Finding> {
   // An answer that the other version lacks altogether is found even where it skips the question.
   claim every topic: Topic { has_missing_answers(result, versions, topic) }
 
-  offers = versions.offers()
+  offers = joint_offers.by_topic(versions)
   var examiner = Examiner(versions, limit), findings = List<Finding>()
   for topic, _ in offers {
     invariant identical(examiner.versions, versions)
     invariant if are_harmless(findings) {
-      every done, _ in offers { _rest.has(done) or agree_on(versions, done) }
+      every done, _ in offers { _rest.has(done) or agree_for_all_on(versions, done) }
     }
 
     invariant every done, _ in offers {
@@ -54,7 +56,7 @@ pub fn compare(versions: Questionnaire, limit: Size) -> List<Finding> {
 // Examines everything about the topic but its place in the order.
 fn findings_about(edit examiner: Examiner, topic: Topic) -> List<Finding> {
   claim identical(examiner.versions, old examiner.versions), are_true_of(result, examiner.versions)
-  claim if are_harmless(result) { agree_on(examiner.versions, topic) }
+  claim if are_harmless(result) { agree_for_all_on(examiner.versions, topic) }
   claim has_missing_answers(result, examiner.versions, topic)
   claim every finding in result { is_own_choice(examiner.versions, finding.difference) }
   claim every finding in result {
@@ -112,7 +114,7 @@ fn is_plainly_missing(versions: Questionnaire, difference: Difference) -> Bool {
 
 fn possible_differences(versions: Questionnaire, topic: Topic) -> List<Difference> {
   claim every person: Respondent {
-    versions.agree_on(topic, person) or any difference in result {
+    agree_on(versions, topic, person) or any difference in result {
       difference.affects(versions, person) and difference.allowed_choice(versions) is none
     }
   }
@@ -292,9 +294,9 @@ spec fn is_own_choice(versions: Questionnaire, difference: Difference) -> Bool {
     }
 }
 
-spec fn agree_on(versions: Questionnaire, topic: Topic) -> Bool {
+spec fn agree_for_all_on(versions: Questionnaire, topic: Topic) -> Bool {
   every person: Respondent {
-    if versions.is_possible(person) { versions.agree_on(topic, person) }
+    if is_possible(versions, person) { agree_on(versions, topic, person) }
   }
 }
 
@@ -318,7 +320,7 @@ spec fn is_answer_in(difference: Difference, only_in: Version, topic: Topic) -> 
 // There is a finding for each such answer.
 spec fn has_missing_answers(findings: [Finding], versions: Questionnaire, topic: Topic) -> Bool {
   every person: Respondent, only_in: Version {
-    if versions.is_possible(person) and has_answer_only_in(versions, only_in, topic, person) {
+    if is_possible(versions, person) and has_answer_only_in(versions, only_in, topic, person) {
       any finding in findings {
         is_answer_in(finding.difference, only_in, topic)
           and finding.difference.affects(versions, person)

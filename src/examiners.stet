@@ -6,6 +6,8 @@ import ./examples { Difference }
 import ./follow_ups
 import ./forms { Topic }
 import ./interviews { Respondent }
+import ./joint_offers
+import ./meaning_of_same { is_respondent }
 import ./outcomes { Outcome }
 import ./questionnaires { Questionnaire }
 import ./search { Search }
@@ -33,7 +35,7 @@ type Trial { store: Store, search: Search }
   claim @search.survey.fits(@store)
 
 fn Trial.new(versions: Questionnaire, take space: Space, limit: Size) -> Trial {
-  proved require every person: Respondent { space.has(person) == versions.is_respondent(person) }
+  proved require every person: Respondent { space.has(person) == is_respondent(versions, person) }
 
   claim identical(result.search.survey.versions, versions)
 
@@ -72,7 +74,11 @@ pub type Examiner {
 pub fn Examiner.new(versions: Questionnaire, limit: Size) -> Examiner {
   claim identical(result.versions, versions)
 
-  Examiner { versions, limit, as_asked: Trial(versions, Space(versions.offers()), limit) }
+  Examiner {
+    versions,
+    limit,
+    as_asked: Trial(versions, Space(joint_offers.by_topic(versions)), limit),
+  }
 }
 
 pub fn Examiner.examine(edit self, difference: Difference, edit budget: Budget) -> Outcome {

@@ -8,6 +8,7 @@ import ./declarations { Paired }
 import ./forms { Form }
 import ./interviews { Respondent }
 import ./lines { Mistake }
+import ./meaning_of_same { is_possible, is_same_for }
 import ./pairs_file
 import ./questionnaires { Questionnaire }
 import ./reader
@@ -67,7 +68,7 @@ fn run(options: Options) -> u8 {
         result == 3
       } else {
         result == 0 and every person: Respondent {
-          if versions.is_possible(person) { versions.is_same_for(person) }
+          if is_possible(versions, person) { is_same_for(versions, person) }
         }
       }
     }

@@ -1,6 +1,7 @@
 // What a form's rules mean, as README.md gives them. Only claims use this.
 //
 // It follows the rules alone, and doesn't stop somebody whose answer isn't offered.
+// meaning_of_same.stet goes on to say when two forms are the same.
 import ./forms { Condition, Form, Offer, Test, Topic }
 import ./interviews { Answer, Respondent }
 

@@ -2,6 +2,7 @@
 import ./audiences { known }
 import ./diagrams { Group, Store }
 import ./interviews { Respondent }
+import ./meaning_of_same { is_possible }
 import ./surveys { Survey }
 import ./versions { Both, Version }
 
@@ -45,7 +46,7 @@ pub fn are_all_rejected(edit store: Store, survey: Survey, group: Group) -> Bool
   claim store.preserves(old store)
   claim if succeeds and result {
     every person: Respondent {
-      if survey.versions.is_possible(person) { not survey.space.is_in(old store, group, person) }
+      if is_possible(survey.versions, person) { not survey.space.is_in(old store, group, person) }
     }
   }
 

@@ -1,6 +1,7 @@
 // What can come of examining a possible difference, and what each outcome promises.
 import ./examples { Difference, Example }
 import ./interviews { Respondent }
+import ./meaning_of_same { is_possible, is_respondent }
 import ./questionnaires { Choice, Questionnaire }
 
 pub type Outcome =
@@ -13,7 +14,7 @@ pub type Outcome =
 // Whatever the limit, an outcome that isn't `undecided` is true.
 pub spec fn Outcome.is_true_of(self, versions: Questionnaire, difference: Difference) -> Bool {
   is_real = any person: Respondent {
-    versions.is_respondent(person) and difference.affects(versions, person)
+    is_respondent(versions, person) and difference.affects(versions, person)
   }
 
   match self {
@@ -21,7 +22,7 @@ pub spec fn Outcome.is_true_of(self, versions: Questionnaire, difference: Differ
       is_real and example.is_true_of(versions, difference) and example.can_be_given(versions)
     }
     :affects_nobody => not any person: Respondent {
-      versions.is_possible(person) and difference.affects(versions, person)
+      is_possible(versions, person) and difference.affects(versions, person)
     }
     :hidden => is_real
     :undecided => true

@@ -1,5 +1,6 @@
-// The two versions of a questionnaire, with their questions paired by topic.
-import ./forms { Form, Offer, Question, Span, Test, Topic, are_copies }
+// The two forms of a questionnaire once they've been paired, and lookups of their questions by
+// topic.
+import ./forms { Form, Offer, Question, Test, Topic, are_copies }
 import ./interviews { Answer, Respondent }
 import ./meaning { accepts, copy_met, satisfies }
 import ./versions { Both, Version }
@@ -85,7 +86,8 @@ pub fn Questionnaire.first_copy(self, version: Version, topic: Topic) -> read Qu
   @questions(version)[@position(version, topic)]
 }
 
-fn Questionnaire.offers_on(self, version: Version, topic: Topic) -> List<Offer> {
+// Returns the offer of each of the version's copies.
+pub fn Questionnaire.offers_on(self, version: Version, topic: Topic) -> List<Offer> {
   @copies(version, topic).map(position => @questions(version)[position].offer)
 }
 
@@ -144,98 +146,6 @@ pub fn Questionnaire.paired_before(self, version: Version, position: Size) -> [S
   earlier = @questions(version)[..position]
   previous = earlier.last_where(question => @has(version.other(), question.topic)) else return []
   @copies(version.other(), previous.topic)
-}
-
-// Returns every topic, with the answers that either version offers for it. They're in the paper
-// form's order, and a topic that's only online follows the one that it follows there.
-pub fn Questionnaire.offers(self) -> Map<Topic, Offer> {
-  claim every topic, offer in result { @is_joint_offer(topic, offer) }
-  claim every topic: Topic {
-    if @has(:paper, topic) or @has(:online, topic) { result.has(topic) }
-  }
-
-  var ranked = List<(Int, Topic)>()
-  for position, question in @questions(:paper) {
-    invariant ranked.size == position
-    invariant every i, entry in ranked { entry.1 == @forms.paper.questions[i].topic }
-
-    ranked.push((position, question.topic))
-  }
-
-  var previous = -1
-  for position, question in @questions(:online) {
-    invariant every topic: Topic {
-      if @has(:paper, topic) or @copies(:online, topic).first() is some(at) and at < position {
-        any entry in ranked { entry.1 == topic }
-      }
-    }
-
-    if @has(:paper, question.topic) {
-      previous = @position(:paper, question.topic)
-    } else {
-      ranked.push((previous, question.topic))
-    }
-  }
-
-  ranked.sort_by(entry => entry.0)
-  var offers = Map<Topic, Offer>()
-  for index, (_, topic) in ranked {
-    invariant every i in 0..index { offers.has(ranked[i].1) }
-
-    if not offers.has(topic) { offers[topic] = @joint_offer(topic) }
-  }
-
-  offers
-}
-
-fn Questionnaire.joint_offer(self, topic: Topic) -> Offer {
-  claim @is_joint_offer(topic, result)
-
-  offers = @offers_on(:paper, topic) + @offers_on(:online, topic)
-  var offer = offers[0]
-  for index in 1..offers.size {
-    invariant offer.kind() == topic.kind
-    invariant takes_in(offer, offers[..index])
-
-    widen(edit offer, offers[index])
-  }
-
-  offer
-}
-
-// The joint offer has the lowest and highest of the offers' numbers, or all their choices.
-spec fn takes_in(joint: Offer, offers: [Offer]) -> Bool {
-  (every key: Text {
-    joint.has_choice(key) == any offer in offers { offer.has_choice(key) }
-  })
-    and if joint is :number(whole) {
-      (every offer in offers {
-        offer is :number(span) and whole.low <= span.low and span.high <= whole.high
-      })
-        and (any offer in offers { offer is :number(span) and span.low == whole.low })
-        and any offer in offers { offer is :number(span) and span.high == whole.high }
-    }
-}
-
-fn widen(edit offer: Offer, other: Offer) {
-  proved require offer.kind() == other.kind()
-  claim offer.kind() == other.kind(), takes_in(offer, [old offer, other])
-
-  if offer is :number(a) and other is :number(b) {
-    offer = :number(Span { low: min(a.low, b.low), high: max(a.high, b.high) })
-    return
-  }
-
-  choices = other.choices()
-  for key, wording in choices {
-    invariant offer.kind() == other.kind()
-    invariant every each: Text {
-      offer.has_choice(each)
-        == ((old offer).has_choice(each) or choices.has(each) and not _rest.has(each))
-    }
-
-    offer.add_choice(key, wording)
-  }
 }
 
 // The position of the version's question on the topic that its rules say to ask the person.
@@ -322,95 +232,4 @@ pub spec fn Questionnaire.asks_in_order(
   person: Respondent,
 ) -> Bool {
   @met(version, first, person) is some(a) and @met(version, second, person) is some(b) and a < b
-}
-
-// The people that the versions are compared for. They have an answer ready for each question that
-// isn't free text, out of what the two versions offer between them.
-pub spec fn Questionnaire.is_respondent(self, person: Respondent) -> Bool {
-  every topic: Topic {
-    if @has(:paper, topic) or @has(:online, topic) {
-      topic.kind == :free_text
-        or person.get(topic) is some(answer) and @offer_between_them(topic, answer)
-    }
-  }
-}
-
-// Copies can offer different answers, so a respondent may have one that neither version offers in
-// the copy that they meet. No interview could record it, so they stand for nobody.
-pub spec fn Questionnaire.is_possible(self, person: Respondent) -> Bool {
-  @is_respondent(person) and every topic: Topic { not @rejects(topic, person) }
-}
-
-pub spec fn Questionnaire.rejects(self, topic: Topic, person: Respondent) -> Bool {
-  @has_copies(topic)
-    and (@asks(:paper, topic, person) or @asks(:online, topic, person))
-    and not @accepts(:paper, topic, person)
-    and not @accepts(:online, topic, person)
-}
-
-pub spec fn Questionnaire.offer_between_them(self, topic: Topic, answer: Answer) -> Bool {
-  is_between(@offers_on(:paper, topic) + @offers_on(:online, topic), answer)
-}
-
-// This takes in any numbers that lie between the offers, and marks that are drawn from several.
-spec fn is_between(offers: [Offer], answer: Answer) -> Bool {
-  match answer {
-    :number(number) => {
-      (any offer in offers { offer is :number(span) and span.low <= number })
-        and any offer in offers { offer is :number(span) and number <= span.high }
-    }
-    :one_choice(key) => any offer in offers { offer is :one_choice(choices) and choices.has(key) }
-    :many_choices(keys) => {
-      (any offer in offers { offer is :many_choices(_) }) and every key in keys {
-        any offer in offers { offer is :many_choices(choices) and choices.has(key) }
-      }
-    }
-  }
-}
-
-// `offer` has the answers that the versions offer for the topic between them.
-pub spec fn Questionnaire.is_joint_offer(self, topic: Topic, offer: Offer) -> Bool {
-  (@has(:paper, topic) or @has(:online, topic))
-    and offer.kind() == topic.kind
-    and every answer: Answer { accepts(offer, answer) == @offer_between_them(topic, answer) }
-}
-
-// The person is asked the same questions by both versions, in the same order, and each of their
-// answers is offered by both or by neither, but for the allowed choices.
-pub spec fn Questionnaire.is_same_for(self, person: Respondent) -> Bool {
-  (every topic: Topic { @agree_on(topic, person) })
-    and every first: Topic, second: Topic { @agree_on_order(first, second, person) }
-}
-
-pub spec fn Questionnaire.agree_on(self, topic: Topic, person: Respondent) -> Bool {
-  @asks(:paper, topic, person) == @asks(:online, topic, person) and every version: Version {
-    if @accepts(version, topic, person) and not @accepts(version.other(), topic, person) {
-      @gives_allowed_choice(version, topic, person)
-    }
-  }
-}
-
-// The person picks or marks a choice that this version may offer alone, and does offer them alone.
-spec fn Questionnaire.gives_allowed_choice(
-  self,
-  version: Version,
-  topic: Topic,
-  person: Respondent,
-) -> Bool {
-  any choice, _ in @allowed {
-    choice.version == version
-      and satisfies(person.get(topic), :includes(choice.key))
-      and @met(version, topic, person) is some(own)
-      and @offers_alone_to(version, own, topic, :includes(choice.key), person)
-  }
-}
-
-pub spec fn Questionnaire.agree_on_order(
-  self,
-  first: Topic,
-  second: Topic,
-  person: Respondent,
-) -> Bool {
-  not @asks_in_order(:paper, first, second, person)
-    or not @asks_in_order(:online, second, first, person)
 }

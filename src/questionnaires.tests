@@ -1,3 +1,5 @@
+import ./forms { Span }
+import ./joint_offers
 import ./reader
 
 fn paired(paper: Str, online: Str) -> Questionnaire {
@@ -11,16 +13,16 @@ test "questions are paired by wording, and not by label or place" {
 }
 
 test "questions that take different kinds of answer aren't a pair" {
-  expect paired("question a: Age\nnumber 0 to 9", "question a: Age\n( ) Young").offers().size == 2
+  both = paired("question a: Age\nnumber 0 to 9", "question a: Age\n( ) Young")
+  expect joint_offers.by_topic(both).size == 2
 }
 
 test "a respondent can have any answer that either version offers" {
-  offers = paired(
+  both = paired(
     "question a: A\nnumber 0 to 9\nquestion b: B\n( ) X\n( ) Y",
     "question a: A\nnumber 5 to 20\nquestion b: B\n( ) Z\n( ) y",
   )
-    .offers()
-    .values()
+  offers = joint_offers.by_topic(both).values()
   expect offers[0] == :number(Span { low: 0, high: 20 })
   expect offers[1].choices().values() == ["X", "Y", "Z"]
 }
@@ -30,5 +32,5 @@ test "a topic that's only online keeps its place" {
     "question a: A\ntext\nquestion b: B\ntext",
     "question x: X\ntext\nquestion a: A\ntext\nquestion y: Y\ntext\nquestion b: B\ntext",
   )
-  expect both.offers().keys().map(topic => topic.key) == ["x", "a", "y", "b"]
+  expect joint_offers.by_topic(both).keys().map(topic => topic.key) == ["x", "a", "y", "b"]
 }

@@ -6,6 +6,7 @@ import ./diagrams { Group, Store }
 import ./forms { Form, Question, Topic }
 import ./interviews { Respondent }
 import ./meaning { accepts, copy_met, is_asked }
+import ./meaning_of_same { is_possible, is_respondent }
 import ./questionnaires { Questionnaire }
 import ./spaces { Space }
 import ./versions { Both, Version }
@@ -30,11 +31,11 @@ pub type Survey {
   pub readonly reaches: Both<List<Reach>>,
   pub readonly rejections: List<Rejection>,
 }
-  claim every person: Respondent { @space.has(person) == @versions.is_respondent(person) }
+  claim every person: Respondent { @space.has(person) == is_respondent(@versions, person) }
 
 pub fn Survey.new(edit store: Store, versions: Questionnaire, take space: Space) -> Survey {
   proved require space.is_for(store)
-  proved require every person: Respondent { space.has(person) == versions.is_respondent(person) }
+  proved require every person: Respondent { space.has(person) == is_respondent(versions, person) }
   claim result.fits(store), identical(result.versions, versions)
 
   var paper = FormSurvey {}, online = FormSurvey {}

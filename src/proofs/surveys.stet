@@ -80,6 +80,6 @@ spec fn are_impossible(
 ) -> Bool {
   group = people else return true
   store.owns(group) and every person: Respondent {
-    if space.has(person) and space.is_in(store, group, person) { not versions.is_possible(person) }
+    if space.has(person) and space.is_in(store, group, person) { not is_possible(versions, person) }
   }
 }
