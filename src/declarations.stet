@@ -10,16 +10,8 @@ import ./retyping { Parts }
 import ./versions { Both, Version }
 import ./wording
 
-// `written` has the same questions and topics as `versions`, but each form's own choices.
-pub data Paired { versions: Questionnaire, written: Both<Form> }
-
 // Takes the forms as they were read. Fails if declared copies can both be asked of somebody.
-pub fn pair(forms: Both<Form>, declared: Pairs, limit: Size) -> Paired {
-  written = pair_questions(forms, declared, limit)
-  Paired { versions: pair_choices(written, declared), written: written.forms }
-}
-
-fn pair_questions(forms: Both<Form>, declared: Pairs, limit: Size) -> Questionnaire {
+pub fn pair_questions(forms: Both<Form>, declared: Pairs, limit: Size) -> Questionnaire {
   paper = set_aside(forms, :paper, declared)
   versions = copies.pair(paper, set_aside(forms, :online, declared), limit)
   for named in declared.questions {
@@ -51,7 +43,8 @@ fn topic_of(versions: Questionnaire, named: Named) -> Topic {
   versions.questions(version)[named.positions.of(version)[0]].topic
 }
 
-fn pair_choices(written: Questionnaire, declared: Pairs) -> Questionnaire {
+// Takes what `pair_questions` returned, in which each form has its choices as they were written.
+pub fn pair_choices(written: Questionnaire, declared: Pairs) -> Questionnaire {
   var parts = Both { paper: Map<Topic, Parts>(), online: Map<Topic, Parts>() }
   var choices_in_doubt = Map<Topic, Set<Choice>>()
   own_links = Map.of(declared.questions, named => (topic_of(written, named), named.choices))

@@ -1,11 +1,12 @@
 import ./comparison
+import ./pairing
 import ./reader
 import ./report
 
 fn report_on(paper: Str, online: Str, declared: Str, limit: Size = 100_000) -> Text {
   read = Both { paper: reader.parse(paper), online: reader.parse(online) }
-  Paired { versions, written } = pair(read, pairs_file.parse(declared, read), limit)
-  report.differences(versions, comparison.compare(versions, limit), limit, written).text
+  paired = pairing.as_declared(read, pairs_file.parse(declared, read), limit)
+  report.differences(paired, comparison.compare(paired.versions, limit), limit).text
 }
 
 // The first line of each difference that's shown, without its number.

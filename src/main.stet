@@ -3,14 +3,12 @@ import cli
 import io
 import system
 import ./comparison
-import ./copies
-import ./declarations { Paired }
 import ./forms { Form }
 import ./interviews { Respondent }
 import ./lines { Mistake }
 import ./meaning_of_same { is_possible, is_same_for }
+import ./pairing { Paired }
 import ./pairs_file
-import ./questionnaires { Questionnaire }
 import ./reader
 import ./report { Report }
 import ./versions { Both }
@@ -51,7 +49,7 @@ fn read_form(file: cli.File) -> Form {
 
 fn pair_as_declared(file: cli.File, read: Both<Form>, limit: Size) -> Paired {
   description = read_text(file)
-  declarations.pair(read, pairs_file.parse(description, read), limit) catch mistake {
+  pairing.as_declared(read, pairs_file.parse(description, read), limit) catch mistake {
     fail trouble_in(file, mistake)
   }
 }
@@ -76,7 +74,7 @@ fn run(options: Options) -> u8 {
 
   // It prints the report that the exit code came from, and nothing else.
   claim if succeeds and options.command is :compare(..) {
-    any report.differences(_, _, _, _) returned made {
+    any report.differences(_, _, _) returned made {
       io.printed() == made.text.bytes and result == made.verdict.exit_code
     }
   }
@@ -84,15 +82,14 @@ fn run(options: Options) -> u8 {
   output: Report = match options.command {
     :compare(paper, online) => {
       read = Both { paper: read_form(paper), online: read_form(online) }
-      (versions, own_wordings): (Questionnaire, Both<Form>?) = if options.pairs is some(file) {
-        Paired { versions, written } = pair_as_declared(file, read, options.limit)
-        (versions, written)
+      paired = if options.pairs is some(file) {
+        pair_as_declared(file, read, options.limit)
       } else {
-        (copies.pair(take read.paper, take read.online, options.limit), none)
+        pairing.by_wording(read, options.limit)
       }
 
-      findings = comparison.compare(versions, options.limit)
-      report.differences(versions, findings, options.limit, own_wordings)
+      findings = comparison.compare(paired.versions, options.limit)
+      report.differences(paired, findings, options.limit)
     }
     :routes(form) => report.routes(read_form(form), options.limit)
   }

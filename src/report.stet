@@ -6,6 +6,7 @@ import ./forms { Form, Kind, Question, Test, Topic }
 import ./interviews { Answer, Route }
 import ./lines { quote }
 import ./outcomes { Finding, are_harmless }
+import ./pairing { Paired }
 import ./questionnaires { Allowed, Choice, Questionnaire }
 import ./versions { Both, Version }
 import ./wording { is_declared, joint_wordings }
@@ -68,13 +69,7 @@ const same = "Same: everybody gets the same questions in the same order, with th
 const same_as_declared = "Same, given the declared pairs: everybody gets the same questions in the same order, with the same choices.\n"
 const same_as_allowed = "Same, given the declared pairs, apart from the allowed choices.\n"
 
-// If pairs were declared, `written` has the forms with their own choices.
-pub fn differences(
-  versions: Questionnaire,
-  findings: [Finding],
-  limit: Size,
-  written: Both<Form>? = none,
-) -> Report {
+pub fn differences(paired: Paired, findings: [Finding], limit: Size) -> Report {
   // "Same" never comes with something undecided, and "different" always comes with an example.
   claim (result.verdict == :fine) == are_harmless(findings)
   claim (result.verdict == :different) == findings.any(finding => finding.outcome is :shown(_))
@@ -83,11 +78,12 @@ pub fn differences(
   spec has_allowed = findings.any(finding => finding.outcome is :allowed(_))
   claim result.text.ends_with(same_as_allowed) == (are_harmless(findings) and has_allowed)
   claim result.text.ends_with(same)
-    == (are_harmless(findings) and not has_allowed and written is none)
+    == (are_harmless(findings) and not has_allowed and paired.basis is :wordings)
   claim result.text.ends_with(same_as_declared)
-    == (are_harmless(findings) and not has_allowed and written is not none)
+    == (are_harmless(findings) and not has_allowed and paired.basis is :pairs_file(_))
 
-  own = written else versions.forms
+  versions = paired.versions
+  own = paired.as_written()
   explained = Both {
     paper: explanations.explain(own.paper, to_explain(versions, findings, :paper), limit),
     online: explanations.explain(own.online, to_explain(versions, findings, :online), limit),
@@ -127,7 +123,7 @@ pub fn differences(
   report.conclude(
     shown,
     undecided.size + hidden.size,
-    has_pairs: written is not none,
+    has_pairs: paired.basis is :pairs_file(_),
     has_allowed: not covered.is_empty(),
   )
   report

@@ -1,7 +1,6 @@
 // Reads printed reports back as a person would, and tries what they say on the model.
 import ./comparison
 import ./copies
-import ./declarations { Paired }
 import ./disguises { Disguised }
 import ./interviews { Respondent }
 import ./lists { Listing, Style }
@@ -155,7 +154,7 @@ fn expect_true_as_printed(plans: Both<Plan>, entry: Printed) {
 }
 
 fn report_on(versions: Questionnaire, limit: Size = 100_000) -> Report {
-  differences(versions, comparison.compare(versions, limit), limit)
+  differences(Paired { versions, basis: :wordings }, comparison.compare(versions, limit), limit)
 }
 
 test "a respondent, as printed, takes the printed paths and meets the difference" (
@@ -404,9 +403,8 @@ test "who is said to be asked a question is everybody who is asked a copy" (bran
 fn report_on_disguised(disguised: Disguised) -> Report {
   Both { paper, online } = disguised.plans
   read = Both { paper: reader.parse(paper.description), online: reader.parse(online.description) }
-  Paired { versions, written } =
-    declarations.pair(read, pairs_file.parse(disguised.pairs, read), 100_000)
-  differences(versions, comparison.compare(versions, 100_000), 100_000, written)
+  both = pairing.as_declared(read, pairs_file.parse(disguised.pairs, read), 100_000)
+  differences(both, comparison.compare(both.versions, 100_000), 100_000)
 }
 
 fn expect_as_if_retyped(plans: Both<Plan>, subjects: [Subject]) {
@@ -513,8 +511,8 @@ fn report_allowing(plans: Both<Plan>, allowances: [Allowance], limit: Size) -> R
   }
 
   declared = allowances.map(one => "allow {one.version.name} \"{one.choice.name}\"\n").join("")
-  Paired { versions, written } = declarations.pair(read, pairs_file.parse(declared, read), limit)
-  differences(versions, comparison.compare(versions, limit), limit, written)
+  both = pairing.as_declared(read, pairs_file.parse(declared, read), limit)
+  differences(both, comparison.compare(both.versions, limit), limit)
 }
 
 // Edits the report that has nothing allowed, as a person would with a pencil.
