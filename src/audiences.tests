@@ -1,7 +1,7 @@
 import ./forms { Span }
 import ./interviews { Respondent }
 import ./reader
-import ./samples { Sketch }
+import ./testing/samples { Sketch }
 
 fn work_out(edit store: Store, space: Space, form: Form) -> List<Audience> {
   var progress = Progress()

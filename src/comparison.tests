@@ -2,10 +2,10 @@
 import ./copies
 import ./examples { Example }
 import ./interviews { Route }
-import ./model { Plan, met_by }
+import ./testing/model { Plan, met_by }
 import ./questionnaires { Choice }
 import ./reader
-import ./samples { Branching, Edit, Jump, Sketch, Small }
+import ./testing/samples { Branching, Edit, Jump, Sketch, Small }
 import ./versions { Both }
 
 fn met_by_anybody(plans: Both<Plan>) -> Set<Difference> {

@@ -2,7 +2,7 @@ import ./conditions { Scope }
 import ./interviews
 import ./lines { Cursor, Line }
 import ./reader
-import ./samples { Sketch }
+import ./testing/samples { Sketch }
 
 const start = """
   question age: Age

@@ -1,6 +1,6 @@
-import ./model { Transcript }
+import ./testing/model { Transcript }
 import ./reader
-import ./samples { Sketch }
+import ./testing/samples { Sketch }
 
 const census = """
   question age: Age

@@ -1,5 +1,5 @@
 import ./forms { Span }
-import ./samples { Sketch }
+import ./testing/samples { Sketch }
 
 fn mistake_in(description: Str) -> Text {
   _ = parse(description) catch e { return "{e.line}: {e.message}" }

@@ -1,13 +1,13 @@
 // Reads printed reports back as a person would, and tries what they say on the model.
 import ./comparison
 import ./copies
-import ./disguises { Disguised }
+import ./testing/disguises { Disguised }
 import ./interviews { Respondent }
-import ./lists { Listing, Style }
-import ./model { Check, Item, Plan, Transcript, met_by }
+import ./testing/lists { Listing, Style }
+import ./testing/model { Check, Item, Plan, Transcript, met_by }
 import ./pairs_file
 import ./reader
-import ./samples { Branching, Edit, Sketch, Small, Subject, Turn }
+import ./testing/samples { Branching, Edit, Sketch, Small, Subject, Turn }
 
 // One numbered difference. An answer is what's named, and what's said.
 type Printed { heading: Text, answers: List<(Text, Text)> = [], paths: List<Text> = [] }

@@ -1,11 +1,11 @@
 // Generated forms that are small enough to try every respondent on.
-import ./copies
-import ./forms { Kind, Span, Topic }
-import ./interviews { Answer, Respondent }
+import ../copies
+import ../forms { Kind, Span, Topic }
+import ../interviews { Answer, Respondent }
 import ./model { Check, Item, Plan }
-import ./questionnaires { Questionnaire }
-import ./reader
-import ./versions { Both }
+import ../questionnaires { Questionnaire }
+import ../reader
+import ../versions { Both }
 
 // A subject's name is its wording, which a form can repeat up to `max_uses` times.
 pub table Subject | kind: Kind    | max_uses: Int {

@@ -1,9 +1,9 @@
 // What README.md says of interviews and differences, for one person at a time. It uses none of the
 // program's logic, so that a mistake in the reader or in `interviews.walk` isn't made here too.
-import ./examples { Difference }
-import ./forms { Span, Test, Topic }
-import ./interviews { Answer, Respondent }
-import ./versions { Both, Version }
+import ../examples { Difference }
+import ../forms { Span, Test, Topic }
+import ../interviews { Answer, Respondent }
+import ../versions { Both, Version }
 
 // A form's description, and what it's meant to say.
 pub data Plan { description: Text, items: List<Item> }

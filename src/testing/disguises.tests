@@ -1,9 +1,9 @@
 // Rewords generated forms, and writes the pairs files that go with them.
-import ./forms { Topic }
-import ./interviews { Answer }
+import ../forms { Topic }
+import ../interviews { Answer }
 import ./model { Check, Plan }
 import ./samples { Subject }
-import ./versions { Both, Version }
+import ../versions { Both, Version }
 
 // The plans' descriptions are reworded, but their items still say what each respondent meets.
 pub data Disguised { plans: Both<Plan>, pairs: Text = "" }
