@@ -1,12 +1,10 @@
 // Compares the findings with what comes of interviewing every possible respondent.
-import ./copies
 import ./examples { Example }
 import ./interviews { Route }
-import ./testing/model { Plan, met_by }
-import ./questionnaires { Choice }
-import ./reader
-import ./testing/samples { Branching, Edit, Jump, Sketch, Small }
 import ./versions { Both }
+import ./testing/model { Plan, met_by }
+import ./testing/samples { Branching, Edit, Jump, Sketch, Small }
+import ./testing/stages { compared, paired, paired_in_order }
 
 fn met_by_anybody(plans: Both<Plan>) -> Set<Difference> {
   Set.of(
@@ -115,14 +113,6 @@ fn expect_nothing_wrong(plans: Both<Plan>, limit: Size) {
         and finding.outcome is :shown(_) | :undecided
     )
   }
-}
-
-fn paired(paper: Str, online: Str, limit: Size = 100_000) -> Questionnaire {
-  copies.pair(reader.parse(paper), reader.parse(online), limit)
-}
-
-fn compared(paper: Str, online: Str, limit: Size = 100_000) -> List<Finding> {
-  compare(paired(paper, online, limit), limit)
 }
 
 test "a difference beyond a question with no shared answer is hidden" {
@@ -386,7 +376,7 @@ test "what one version rules out by itself is never undecided" (
     (item.topic, asks_all or item.topic == plans.of(plain).items[0].topic)
   })
 
-  versions = Questionnaire(reader.parse(written[0]), reader.parse(written[1]))
+  versions = paired_in_order(written[0], written[1])
   for finding in compare(versions, limit) {
     if finding.outcome is :affects_nobody { continue }
     match finding.difference {

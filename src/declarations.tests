@@ -1,23 +1,8 @@
-import ./comparison
-import ./pairing
-import ./reader
-import ./report
+import ./report { Report }
+import ./testing/printed { headings }
+import ./testing/stages { report_on }
 
-fn report_on(paper: Str, online: Str, declared: Str, limit: Size = 100_000) -> Text {
-  read = Both { paper: reader.parse(paper), online: reader.parse(online) }
-  paired = pairing.as_declared(read, pairs_file.parse(declared, read), limit)
-  report.differences(paired, comparison.compare(paired.versions, limit), limit).text
-}
-
-// The first line of each difference that's shown, without its number.
-fn headings(text: Str) -> List<Text> {
-  text.lines().filter_map(line => {
-    (number, some(heading)) = line.cut_text(". ") else return none
-    if number.to_int() is none { none } else { copy heading }
-  })
-}
-
-fn is_same(text: Str) -> Bool { text.starts_with("Same, given the declared pairs: ") }
+fn is_same(report: Report) -> Bool { report.text.starts_with("Same, given the declared pairs: ") }
 
 const age = "question age: Age\nnumber 0 to 120\n"
 
@@ -28,10 +13,10 @@ test "a question that's declared to have no pair isn't paired with its namesake"
 
 test "the questions that aren't named are paired in order without those that are" {
   specify = ["x", "y", "z"].map(label => "question {label}: Specify\ntext\n")
-  text = report_on(specify.join(""), specify[1] + specify[2], "paper only x")
-  expect headings(text) == [`Only paper has "Specify" (paper x)`]
-  expect not text.contains("Check the pairing")
-  expect report_on(specify.join(""), specify[2], "paper only x")
+  report = report_on(specify.join(""), specify[1] + specify[2], "paper only x")
+  expect headings(report) == [`Only paper has "Specify" (paper x)`]
+  expect not report.text.contains("Check the pairing")
+  expect report_on(specify.join(""), specify[2], "paper only x").text
       .count(`Check the pairing: "Specify" is 2 questions on paper and 1 online`)
     == 1
 }
@@ -50,18 +35,18 @@ test "copies that are too large to check leave undecided only what depends on th
   paper = age + child_and_adult.replace(">= 15", ">= 15 and ({odd_ages} or age >= 15)")
   online = "{age}question h: Well?\ntext\n"
   expect is_same(report_on(paper, online, "question c or a = h"))
-  expect report_on(paper, online, "question c or a = h", limit: 20).contains("\nUndecided: ")
+  expect report_on(paper, online, "question c or a = h", limit: 20).text.contains("\nUndecided: ")
 
-  text = report_on(paper, "{online}question x: X\ntext", "question c or a = h", limit: 20)
-  expect headings(text) == [`Only online has "X" (online x)`]
+  report = report_on(paper, "{online}question x: X\ntext", "question c or a = h", limit: 20)
+  expect headings(report) == [`Only online has "X" (online x)`]
 }
 
 test "declared copies that are in doubt never get a warning about their pairing" {
   odd_ages = List.filled_by(30, n => "age = {2 * n + 1}").join(" or ")
   paper = age + child_and_adult.replace(">= 15", ">= 15 and ({odd_ages})")
   online = "{age}question h: Well?\nshow if age > 200\ntext"
-  text = report_on(paper, online, "question c or a = h", limit: 20)
-  expect headings(text).size == 1 and not text.contains("Check the pairing")
+  report = report_on(paper, online, "question c or a = h", limit: 20)
+  expect headings(report).size == 1 and not report.text.contains("Check the pairing")
 }
 
 fn one_of(choices: Str, label: Str = "q") -> Text {
@@ -78,14 +63,14 @@ test "a declared choice is set aside, so its namesake is left without a partner"
 
 test "a part that one copy lacks is missing for those who meet that copy" {
   online = "{age}{one_of("A B", "c")}show if age < 15\n{one_of("A B C", "a")}show if age >= 15"
-  text = report_on(
+  report = report_on(
     age + one_of("A Rest"),
     online,
     "question q = c or a\n" + `choice "rest" = "c" or "b"`,
   )
-  expect headings(text)
+  expect headings(report)
     == [`Only paper offers "Rest" (online "C") for "Q" (paper q, online c or a)`]
-  expect text.contains(`(paper age, online age): 14`)
+  expect report.text.contains(`(paper age, online age): 14`)
 }
 
 test "a broad choice is marked by any of its parts, and each that's marked is printed" {
@@ -95,7 +80,7 @@ test "a broad choice is marked by any of its parts, and each that's marked is pr
   expect is_same(report_on(paper + `t has one of "Bus", "Train"`, online, declared))
 
   just_one = `t has one of "Bus", "Train" and not (t has "Bus" and t has "Train" and t has "Car")`
-  expect report_on(paper + just_one, online, declared)
+  expect report_on(paper + just_one, online, declared).text
     .contains(`: "Bus" (online "Public"), "Train" (online "Public"), "Car"` + "\n")
 }
 
@@ -152,15 +137,15 @@ test "where an everywhere line depends on whether repeats are copies, so do thei
   (paper, online) =
     (perhaps_copies("A B", "A"), perhaps_copies("A", "A C", first_is_for_adults: true))
   expect is_same(report_on(paper, online, declared))
-  expect report_on(paper, online, declared, limit: 20).contains("\nUndecided: ")
+  expect report_on(paper, online, declared, limit: 20).text.contains("\nUndecided: ")
 }
 
 test "nor are they called the same because it applies to repeats in order" {
   declared = `everywhere "B" = "C"`
   (paper, online) = (perhaps_copies("A B", "A B"), perhaps_copies("A C", "A B"))
   expect headings(report_on(paper, online, declared)).size == 2
-  expect report_on(paper, online, declared, limit: 20).contains(`Only online offers "C"`)
-  expect report_on(paper, online, declared, limit: 20).contains("\nUndecided: ")
+  expect report_on(paper, online, declared, limit: 20).text.contains(`Only online offers "C"`)
+  expect report_on(paper, online, declared, limit: 20).text.contains("\nUndecided: ")
 }
 
 test "where it doesn't, they're decided" {
@@ -170,8 +155,8 @@ test "where it doesn't, they're decided" {
 }
 
 // Returns the lines under `Allowed:`.
-fn allowed(text: Str) -> List<Text> {
-  (_, some(rest)) = text.cut_text("Allowed:\n") else return []
+fn allowed(report: Report) -> List<Text> {
+  (_, some(rest)) = report.text.cut_text("Allowed:\n") else return []
   rest.cut_text("\n\n").0.lines().map(line => copy line.trim())
 }
 
@@ -182,8 +167,8 @@ test "a choice that an everywhere line may have paired isn't covered, and stays 
   (paper, online) = (perhaps_copies("A B", "A"), perhaps_copies("A", "A C"))
   expect headings(report_on(paper, online, declared)).size == 2
 
-  text = report_on(paper, online, declared, limit: 20)
-  expect allowed(text).is_empty() and text.contains("\nUndecided: ")
+  report = report_on(paper, online, declared, limit: 20)
+  expect allowed(report).is_empty() and report.text.contains("\nUndecided: ")
 }
 
 test "nor is one that it pairs only if the repeats aren't copies" {
@@ -207,14 +192,14 @@ test "a declared choice that one copy lacks isn't covered" {
   declared = "{allow_both}question q = c or a\n"
   expect allowed(report_on(paper, online, declared)) == [`Only paper offers "B" for 1 question`]
 
-  text = report_on(paper, online, declared + `choice "B" = "B"`)
-  expect allowed(text).is_empty() and headings(text).size == 1
+  report = report_on(paper, online, declared + `choice "B" = "B"`)
+  expect allowed(report).is_empty() and headings(report).size == 1
 }
 
 test "a choice whose namesake was set aside is covered only for its own version" {
   yes_no = one_of("Yes No")
   declared = "question q = q\nchoice 'Yes' = 'No'\nallow online 'No'\nallow paper 'No'"
-  text = report_on(yes_no, yes_no, declared.replace("'", "\""))
-  expect allowed(text) == [`Only paper offers "No" for 1 question`]
-  expect headings(text) == [`Only online offers "Yes" for "Q" (paper q, online q)`]
+  report = report_on(yes_no, yes_no, declared.replace("'", "\""))
+  expect allowed(report) == [`Only paper offers "No" for 1 question`]
+  expect headings(report) == [`Only online offers "Yes" for "Q" (paper q, online q)`]
 }

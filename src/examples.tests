@@ -1,10 +1,10 @@
 import ./forms { Span }
-import ./interviews { Answer, Ending }
-import ./reader
+import ./interviews { Ending }
+import ./testing/stages { paired }
 
 fn census() -> Questionnaire {
-  Questionnaire(
-    reader.parse("""
+  paired(
+    """
       question 1: Rooms
         number 1 to 9
       question 2: Age
@@ -13,8 +13,8 @@ fn census() -> Questionnaire {
       question 3: Work
         ( ) Yes
         ( ) No
-      """),
-    reader.parse("""
+      """,
+    """
       question rooms: Rooms
         number 1 to 5
       question age: Age
@@ -23,7 +23,7 @@ fn census() -> Questionnaire {
         show if age > 15
         ( ) Yes
         ( ) No
-      """),
+      """,
   )
 }
 

@@ -1,5 +1,5 @@
 import ./lines { Mistake }
-import ./reader
+import ./testing/stages { read_both }
 
 fn read(description: Str) -> Pairs {
   paper = """
@@ -19,7 +19,7 @@ fn read(description: Str) -> Pairs {
       ( ) Good
       ( ) "Bad"
     """
-  parse(description, Both { paper: reader.parse(paper), online: reader.parse(online) })
+  parse(description, read_both(paper, online))
 }
 
 fn refusal(description: Str) -> Text {

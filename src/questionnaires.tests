@@ -1,10 +1,6 @@
 import ./forms { Span }
 import ./joint_offers
-import ./reader
-
-fn paired(paper: Str, online: Str) -> Questionnaire {
-  Questionnaire(reader.parse(paper), reader.parse(online))
-}
+import ./testing/stages { paired }
 
 test "questions are paired by wording, and not by label or place" {
   both = paired("question 1: Name?\ntext\nquestion 2: Job?\ntext", "question 1: JOB\ntext")

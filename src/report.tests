@@ -1,35 +1,12 @@
 // Reads printed reports back as a person would, and tries what they say on the model.
-import ./comparison
-import ./copies
-import ./testing/disguises { Disguised }
 import ./interviews { Respondent }
+import ./reader
+import ./testing/disguises { Disguised }
 import ./testing/lists { Listing, Style }
 import ./testing/model { Check, Item, Plan, Transcript, met_by }
-import ./pairs_file
-import ./reader
+import ./testing/printed { Printed, read_back }
 import ./testing/samples { Branching, Edit, Sketch, Small, Subject, Turn }
-
-// One numbered difference. An answer is what's named, and what's said.
-type Printed { heading: Text, answers: List<(Text, Text)> = [], paths: List<Text> = [] }
-
-fn read_back(text: Str) -> List<Printed> {
-  var entries = List<Printed>()
-  for line in text.lines() {
-    if line.strip_prefix("{entries.size + 1}. ") is some(heading) {
-      entries.push(Printed { heading })
-    } else if edit entries.last() is some(entry) {
-      if line.starts_with("     \"") and line.cut_text(": ") is (named, some(said)) {
-        entry.answers.push((named.trim(), said))
-      }
-
-      for lead in ["   Paper path:  ", "   Online path: "] {
-        if line.strip_prefix(lead) is some(path) { entry.paths.push(path) }
-      }
-    }
-  }
-
-  entries
-}
+import ./testing/stages { paired_in_order, report_on, report_on_paired }
 
 fn named(plans: Both<Plan>, topic: Topic) -> Text {
   labels = Version.all.filter_map(version => {
@@ -153,25 +130,17 @@ fn expect_true_as_printed(plans: Both<Plan>, entry: Printed) {
   }
 }
 
-fn report_on(versions: Questionnaire, limit: Size = 100_000) -> Report {
-  differences(Paired { versions, basis: :wordings }, comparison.compare(versions, limit), limit)
-}
-
 test "a respondent, as printed, takes the printed paths and meets the difference" (
   sketches: List<Sketch>,
   edits: List<Edit>,
 ) {
   plans = samples.plans_of(sketches, edits)
-  for entry in read_back(report_on(samples.versions_of(plans)).text) {
-    expect_true_as_printed(plans, entry)
-  }
+  for entry in read_back(samples.report_of(plans).text) { expect_true_as_printed(plans, entry) }
 }
 
 test "so does a respondent who meets copies" (branching: Branching, mistakes: List<(Small, Edit)>) {
   plans = samples.branched_plans(branching, mistakes)
-  for entry in read_back(report_on(samples.versions_of(plans)).text) {
-    expect_true_as_printed(plans, entry)
-  }
+  for entry in read_back(samples.report_of(plans).text) { expect_true_as_printed(plans, entry) }
 }
 
 test "at any limit, so does one who shows what a version lacks where it skips the question" (
@@ -195,8 +164,10 @@ test "at any limit, so does one who shows what a version lacks where it skips th
   )
 
   limit = if low_limit is some(low) { 3 * low } else { 100_000 }
-  versions = samples.versions_of(plans)
-  for entry in read_back(report_on(versions, limit).text) { expect_true_as_printed(plans, entry) }
+  both = Paired { versions: samples.versions_of(plans), basis: :wordings }
+  for entry in read_back(report_on_paired(both, limit).text) {
+    expect_true_as_printed(plans, entry)
+  }
 }
 
 test "the last line and the exit code say just what's known" (
@@ -207,7 +178,7 @@ test "the last line and the exit code say just what's known" (
   plans = samples.plans_of(sketches, edits)
   people = samples.everybody([plans.paper, plans.online])
   is_different = people.any(person => not met_by(plans, person).is_empty())
-  Report { text, verdict } = report_on(samples.versions_of(plans), low_limit else 100_000)
+  Report { text, verdict } = samples.report_of(plans, limit: low_limit else 100_000)
   last_line = text.lines().last() else panic("there's a conclusion")
   shown = read_back(text).size
   is_unsettled = text.contains("These possible differences are undecided")
@@ -221,17 +192,14 @@ test "the last line and the exit code say just what's known" (
   }
 }
 
-fn printed(paper: Str, online: Str) -> List<Printed> {
-  read_back(report_on(Questionnaire(reader.parse(paper), reader.parse(online))).text)
-}
-
 fn plain_questions(from: Int, to: Int) -> Text {
   List.filled_by(to - from, n => "question q{from + n}: Q{from + n}\ntext\n").join("")
 }
 
 test "a folded run stops short of a question that's skipped" {
   start = "{plain_questions(0, 6)}skip to q7\n{plain_questions(6, 12)}"
-  [entry] = printed(start, start + plain_questions(12, 13)) else panic("one is missing")
+  text = report_on(start, start + plain_questions(12, 13)).text
+  [entry] = read_back(text) else panic("one is missing")
   expect entry.paths == [
     "q0 through q5 > q7 > q8 > q9 > q10 > q11 > end",
     "q0 through q5 > q7 > q8 > q9 > q10 > q11 > [q12]",
@@ -241,15 +209,16 @@ test "a folded run stops short of a question that's skipped" {
 test "every choice that a respondent marks is printed, as it's worded" {
   start = "question t: Travel\n[ ] Bus\n[ ] Car\n[ ] The \"Tube\"\n"
   extra = `question x: X` + "\ntext\n" + `show if t has "bus" and t has "the \"tube\""`
-  [entry] = printed(start, start + extra) else panic("one is missing")
+  text = report_on(start, start + extra).text
+  [entry] = read_back(text) else panic("one is missing")
   expect entry.answers == [(`"Travel" (paper t, online t)`, `"Bus", "The \"Tube\""`)]
 }
 
 test "the question at issue is never folded away" {
   (start, rest) = (plain_questions(0, 7), plain_questions(7, 14))
   choice = "question c: C\n( ) Yes\n"
-  [entry] =
-    printed("{start}{choice}( ) No\n{rest}", start + choice + rest) else panic("No is missing")
+  text = report_on("{start}{choice}( ) No\n{rest}", start + choice + rest).text
+  [entry] = read_back(text) else panic("No is missing")
   expect entry.paths == ["q0 through q6 > [c] > q7", "q0 through q6 > [c] (answer not offered)"]
 }
 
@@ -283,8 +252,8 @@ fn rewritten_from_routes(plan: Plan) -> Text? {
 test "the routes, as printed, admit the same people as the rules" (sketches: List<Sketch>) {
   plan = samples.plan_of(sketches)
   description = rewritten_from_routes(plan) else return
-  versions = Questionnaire(reader.parse(plan.description), reader.parse(description))
-  expect report_on(versions).verdict == :fine
+  versions = paired_in_order(plan.description, description)
+  expect report_on_paired(Paired { versions, basis: :wordings }).verdict == :fine
 }
 
 test "a question that's reached in too many ways is explained by what it depends on" {
@@ -302,17 +271,11 @@ test "a question that's reached in too many ways is explained by what it depends
 
 test "a missing question comes with who is asked it, and no namesake that's paired" {
   start = "question a: Age\nnumber 0 to 120\n"
-  versions =
-    Questionnaire(reader.parse(start), reader.parse("{start}question b: Age\nshow if a > 99\ntext"))
-  expect report_on(versions).text.starts_with("""
+  expect report_on(start, "{start}question b: Age\nshow if a > 99\ntext").text.starts_with("""
     1. Only online has "Age" (online b)
        Online asks it if a >= 100
        Example respondent:
     """)
-}
-
-fn paired(paper: Str, online: Str) -> Questionnaire {
-  copies.pair(reader.parse(paper), reader.parse(online), 100_000)
 }
 
 test "a wording that somebody is asked twice, and one version has more often, comes with a warning" {
@@ -329,13 +292,13 @@ test "a wording that somebody is asked twice, and one version has more often, co
     (twice, once, "2 questions on paper and 1 online"),
     (once, twice, "1 question on paper and 2 online"),
   ] {
-    text = report_on(paired(paper, online)).text
+    text = report_on(paper, online).text
     expect read_back(text).size == 2
     expect text.count("\n   Check the pairing: \"Health\" is {counts}\n") == 2
   }
 
-  evenly = paired(twice, twice.replace("15", "16"))
-  expect not report_on(evenly).text.contains("Check the pairing")
+  evenly = report_on(twice, twice.replace("15", "16"))
+  expect not evenly.text.contains("Check the pairing")
 }
 
 // Unicode's spaces, apart from those that end a line.
@@ -349,9 +312,8 @@ test "a wording is printed with its spaces, whichever they are and wherever it's
   start = "question a: A~a\n( ) B~b\n( ) C~c\n"
   paper = "{start}( ) D~d\nquestion e: E~e\nshow if a is \"B~b\"\ntext"
   [with_marks, with_spaces] = ["~", space].map(gap => {
-    form = reader.parse(paper.replace("~", gap))
-    routes(form, 100).text
-      + report_on(Questionnaire(form, reader.parse(start.replace("~", gap)))).text
+    spaced = paper.replace("~", gap)
+    routes(reader.parse(spaced), 100).text + report_on(spaced, start.replace("~", gap)).text
   }) else panic("there are two")
 
   expect with_spaces == with_marks.replace("~", if space == "\t" { " " } else { space })
@@ -360,7 +322,7 @@ test "a wording is printed with its spaces, whichever they are and wherever it's
 test "the same interviews are the same, however their questions are printed" (
   branching: Branching,
 ) {
-  expect report_on(samples.versions_of(samples.branched_plans(branching))).text == same
+  expect samples.report_of(samples.branched_plans(branching)).text == same
 }
 
 test "answers are listed where the copy that's met is asked" {
@@ -368,14 +330,14 @@ test "answers are listed where the copy that's met is asked" {
   start = "question age: Age\nnumber 0 to 120\nquestion child: {health}show if age < 15\n"
     + "question work: Work\n( ) Yes\n( ) No\n"
     + "question adult: {health}show if age >= 15 and work is \"Yes\"\n"
-  text = report_on(paired("{start}question x: X\nshow if adult is \"Poor\"\ntext", start)).text
+  text = report_on("{start}question x: X\nshow if adult is \"Poor\"\ntext", start).text
   expect read_back(text)[0].answers.map(answer => answer.1) == ["15", `"Yes"`, `"Poor"`]
 }
 
 test "a question with copies is named by all its labels, even if it has no pair" {
   start = "question n: N\nnumber 1 to 3\n"
   thrice = List.filled_by(3, n => "question {n}: Age\nshow if n = {n + 1}\ntext\n").join("")
-  text = report_on(paired(start + thrice, "{start}question age: Age\nnumber 0 to 9")).text
+  text = report_on(start + thrice, "{start}question age: Age\nnumber 0 to 9").text
   expect text.contains(`Only paper has "Age" (paper 0 or 1 or 2)` + "\n   Paper asks it always\n")
   expect text.contains("   Paper 0 or 1 or 2 has the same wording, but takes free text\n")
   expect text.ends_with("2 differences found.\n") and not text.contains("Check the pairing")
@@ -396,20 +358,14 @@ test "who is said to be asked a question is everybody who is asked a copy" (bran
     }
 
     asked = plans.paper.copies(item.topic).map(each => "{each.label} was asked").join(" or ")
-    expect report_on(paired(start + said, start + asked)).text == same
+    expect report_on(start + said, start + asked).text == same
   }
 }
 
-fn report_on_disguised(disguised: Disguised) -> Report {
-  Both { paper, online } = disguised.plans
-  read = Both { paper: reader.parse(paper.description), online: reader.parse(online.description) }
-  both = pairing.as_declared(read, pairs_file.parse(disguised.pairs, read), 100_000)
-  differences(both, comparison.compare(both.versions, 100_000), 100_000)
-}
-
 fn expect_as_if_retyped(plans: Both<Plan>, subjects: [Subject]) {
-  retyped = report_on(samples.versions_of(plans))
-  declared = report_on_disguised(disguises.one_to_one(plans, subjects))
+  retyped = samples.report_of(plans)
+  disguised = disguises.one_to_one(plans, subjects)
+  declared = samples.report_of(disguised.plans, disguised.pairs)
   expect declared.verdict == retyped.verdict
 
   // Online's conditions keep its own wordings, and a named question gets no warning.
@@ -458,11 +414,11 @@ fn expect_true_of_parts(disguised: Disguised, broad: Version) {
 
   if is_asked_twice and has_unpaired_copies { return }
   if is_asked_twice {
-    expect report_on_disguised(disguised) fails lines.Mistake { .. }
+    expect samples.report_of(plans, disguised.pairs) fails lines.Mistake { .. }
     return
   }
 
-  Report { text, verdict } = report_on_disguised(disguised)
+  Report { text, verdict } = samples.report_of(plans, disguised.pairs)
   entries = read_back(disguises.as_worded_in(broad.other(), text))
   for entry in entries { expect_true_as_printed(plans, entry) }
 
@@ -499,25 +455,14 @@ test "and likewise in questions with copies" (
 }
 
 // An `allow` line for one of the choices that generated forms have.
-data Allowance { version: Version, choice: Letter }
+data AllowLine { version: Version, choice: Letter }
 type Letter = a | b | c
 
-fn Allowance.lead(self) -> Text { "Only {@version.name} offers \"{@choice.name}\" for " }
-
-fn report_allowing(plans: Both<Plan>, allowances: [Allowance], limit: Size) -> Report {
-  read = Both {
-    paper: reader.parse(plans.paper.description),
-    online: reader.parse(plans.online.description),
-  }
-
-  declared = allowances.map(one => "allow {one.version.name} \"{one.choice.name}\"\n").join("")
-  both = pairing.as_declared(read, pairs_file.parse(declared, read), limit)
-  differences(both, comparison.compare(both.versions, limit), limit)
-}
+fn AllowLine.lead(self) -> Text { "Only {@version.name} offers \"{@choice.name}\" for " }
 
 // Edits the report that has nothing allowed, as a person would with a pencil.
-fn with_allowed_struck_out(plain: Report, allowances: [Allowance]) -> Report {
-  covered = allowances.filter(one => plain.text.contains(one.lead()))
+fn with_allowed_struck_out(plain: Report, allow_lines: [AllowLine]) -> Report {
+  covered = allow_lines.filter(one => plain.text.contains(one.lead()))
   if covered.is_empty() { return plain }
 
   var text = "", shown = 0, undecided = 0
@@ -552,15 +497,16 @@ fn with_allowed_struck_out(plain: Report, allowances: [Allowance]) -> Report {
   Report { text: "{text}\n{last_line}\n", verdict }
 }
 
-fn expect_only_struck_out(plans: Both<Plan>, drawn: [Allowance], limit: Size) {
-  allowances = Set.of(drawn).keys()
-  report = report_allowing(plans, allowances, limit)
-  expect report == with_allowed_struck_out(report_allowing(plans, [], limit), allowances)
+fn expect_only_struck_out(plans: Both<Plan>, drawn: [AllowLine], limit: Size) {
+  allow_lines = Set.of(drawn).keys()
+  declared = allow_lines.map(one => "allow {one.version.name} \"{one.choice.name}\"\n").join("")
+  report = samples.report_of(plans, declared, limit)
+  expect report == with_allowed_struck_out(samples.report_of(plans, "", limit), allow_lines)
   if report.verdict != :fine { return }
 
   for person in samples.everybody([plans.paper, plans.online]) {
     for difference in met_by(plans, person) {
-      expect allowances.any(one => heading_of(plans, difference).starts_with(one.lead()))
+      expect allow_lines.any(one => heading_of(plans, difference).starts_with(one.lead()))
     }
   }
 }
@@ -569,21 +515,21 @@ test "allow lines strike out and count their choices, and change nothing else" (
   sketches: List<Sketch>,
   offers: List<(Small, Small)>,
   others: List<Edit>,
-  allowances: List<Allowance>,
+  allow_lines: List<AllowLine>,
   low_limit: Small?,
 ) {
   edits = offers.first_items(3).map(((at, offer)) => Edit.offer(at, offer % 5)) + others
-  expect_only_struck_out(samples.plans_of(sketches, edits), allowances, low_limit else 100_000)
+  expect_only_struck_out(samples.plans_of(sketches, edits), allow_lines, low_limit else 100_000)
 }
 
 test "and likewise for the choices of copies" (
   branching: Branching,
   mistakes: List<(Small, Edit)>,
-  allowances: List<Allowance>,
+  allow_lines: List<AllowLine>,
   low_limit: Small?,
 ) {
   plans = samples.branched_plans(branching, mistakes)
-  expect_only_struck_out(plans, allowances, low_limit else 100_000)
+  expect_only_struck_out(plans, allow_lines, low_limit else 100_000)
 }
 
 // A way for the versions to differ that takes some hundreds of steps to find or to explain.
@@ -636,11 +582,6 @@ fn Piece.written(self, n: Str, version: Version) -> Text {
   }
 }
 
-fn numbered_entries(paper: Str, online: Str, limit: Size) -> List<Text> {
-  text = report_on(copies.pair(reader.parse(paper), reader.parse(online), limit), limit).text
-  text.split_text("\n\n").filter_map(entry => if entry[0].is_digit() { copy entry } else { none })
-}
-
 test "later questions change no difference that's found, however heavy their rules" (
   pieces: [Piece; 2],
   weights: [Small; 3],
@@ -659,17 +600,12 @@ test "later questions change no difference that's found, however heavy their rul
     })
     .join("")
 
-  expect numbered_entries(paper + later, online + later, limit)
-    == numbered_entries(paper, online, limit)
+  expect read_back(report_on(paper + later, online + later, limit: limit).text)
+    == read_back(report_on(paper, online, limit: limit).text)
 }
 
 // Far too low for the 2^17 sets of items that the shortest list has.
 const limit_for_lists = 10_000
-
-fn report_on_lists(paper: Str, online: Str) -> Report {
-  versions = copies.pair(reader.parse(paper), reader.parse(online), limit_for_lists)
-  report_on(versions, limit_for_lists)
-}
 
 test "a list with follow-ups is decided, however it's routed" (
   listing: Listing,
@@ -677,7 +613,7 @@ test "a list with follow-ups is decided, however it's routed" (
 ) {
   set_time_limit(120s)
   (paper, online) = (listing.written(styles.paper), listing.written(styles.online))
-  expect report_on_lists(paper, online).text == same
+  expect report_on(paper, online, limit: limit_for_lists).text == same
   expect routes(reader.parse(paper), limit_for_lists).verdict == :fine
 }
 
@@ -688,7 +624,8 @@ test "whichever item a rule leaves out, somebody who has it shows that" (
 ) {
   set_time_limit(120s)
   item = Int(drawn) % listing.length
-  text = report_on_lists(listing.written(styles.paper), listing.written(styles.online, item)).text
+  (paper, online) = (listing.written(styles.paper), listing.written(styles.online, item))
+  text = report_on(paper, online, limit: limit_for_lists).text
   expect text.ends_with("Different: 1 difference found.\n") and not text.contains("undecided")
   [entry] = read_back(text) else panic("there's one")
   expect entry.heading == `Paper asks, but online skips, "Last" (paper last, online last)`

@@ -1,11 +1,11 @@
 // Generated forms that are small enough to try every respondent on.
-import ../copies
 import ../forms { Kind, Span, Topic }
 import ../interviews { Answer, Respondent }
-import ./model { Check, Item, Plan }
 import ../questionnaires { Questionnaire }
-import ../reader
+import ../report { Report }
 import ../versions { Both }
+import ./model { Check, Item, Plan }
+import ./stages { paired, report_on }
 
 // A subject's name is its wording, which a form can repeat up to `max_uses` times.
 pub table Subject | kind: Kind    | max_uses: Int {
@@ -84,7 +84,11 @@ fn edited(sketches: [Sketch], edits: [Edit]) -> List<Sketch> {
 }
 
 pub fn versions_of(plans: Both<Plan>, limit: Size = 100_000) -> Questionnaire {
-  copies.pair(reader.parse(plans.paper.description), reader.parse(plans.online.description), limit)
+  paired(plans.paper.description, plans.online.description, limit)
+}
+
+pub fn report_of(plans: Both<Plan>, declared: Str? = none, limit: Size = 100_000) -> Report {
+  report_on(plans.paper.description, plans.online.description, declared, limit)
 }
 
 // A sketch with its place in a form.
