@@ -4,6 +4,7 @@ import ./interviews { Route }
 import ./versions { Both }
 import ./testing/model { Plan, met_by }
 import ./testing/samples { Branching, Edit, Jump, Sketch, Small }
+import ./testing/snippets { age_question, every_other, has_pair, marks, odd_ages }
 import ./testing/stages { compared, paired, paired_in_order }
 
 fn met_by_anybody(plans: Both<Plan>) -> Set<Difference> {
@@ -160,10 +161,9 @@ test "a question that has moved past several others is one finding" {
 }
 
 test "the order of questions that nobody is asked together doesn't matter" {
-  age = "question age: Age\nnumber 0 to 120\n"
   school = "question school: School\nshow if age < 15\ntext\n"
   work = "question work: Work\nshow if age >= 15\ntext\n"
-  expect compared(age + school + work, age + work + school).is_empty()
+  expect compared(age_question + school + work, age_question + work + school).is_empty()
 }
 
 test "an example takes the short way round" {
@@ -220,15 +220,11 @@ test "finds somebody who gets past each missing answer by not being asked for it
   expect example.answers.values().first_items(2) == [Answer.number(14), Answer.one_choice("tent")]
 }
 
-// A condition that's too large for a limit of 20.
-fn odd_ages() -> Text { List.filled_by(30, n => "age = {2 * n + 1}").join(" or ") }
-
 // Who is asked `hard` online is too large to work out, and nobody can answer it in both versions.
 test "a question that's too large in one version doesn't hide what that version lacks" {
-  age = "question age: Age\nnumber 0 to 120\n"
   last = "question last: Last\n( ) A\n"
-  paper = "{age}question hard: Hard\n( ) Yes\n{last}( ) B\nquestion extra: Extra\ntext"
-  online = "{age}question hard: Hard\nshow if {odd_ages()}\n( ) Y\n{last}"
+  paper = "{age_question}question hard: Hard\n( ) Yes\n{last}( ) B\nquestion extra: Extra\ntext"
+  online = "{age_question}question hard: Hard\nshow if {odd_ages}\n( ) Y\n{last}"
   findings = compared(paper, online, limit: 20)
   about_hard = findings.filter(finding => finding.difference.topics()[0].key == "hard")
   expect about_hard.any(finding => finding.outcome is :undecided)
@@ -237,10 +233,9 @@ test "a question that's too large in one version doesn't hide what that version 
 }
 
 test "passing a question that's too large doesn't hide that a question has moved" {
-  age = "question age: Age\nnumber 0 to 120\n"
   moved = "question moved: Moved\ntext\n"
-  others = "question hard: Hard\nshow if {odd_ages()}\ntext\nquestion easy: Easy\ntext\n"
-  findings = compared(age + moved + others, age + others + moved, limit: 20)
+  others = "question hard: Hard\nshow if {odd_ages}\ntext\nquestion easy: Easy\ntext\n"
+  findings = compared(age_question + moved + others, age_question + others + moved, limit: 20)
   expect shown(findings).keys().map(difference => difference.topics().map(topic => topic.key))
     == [["moved", "easy"]]
 }
@@ -274,16 +269,6 @@ test "an example avoids the longer of two branches" {
   [finding] = compared(start, "{start}question x: X\ntext") else panic("one is missing")
   :shown(example) = finding.outcome else panic("everybody is asked it")
   expect example.answers.values() == [Answer.one_choice(short)]
-}
-
-fn marks() -> Text {
-  "question t: T\n" + List.filled_by(12, n => "[ ] {n}\n").join("")
-}
-
-// Some mark from `first` on has its partner among the last four. The conditions for 0 and 4 are
-// each small enough for a limit of 150, but who meets both of them is too large.
-fn has_pair(first: Int) -> Text {
-  List.filled_by(4, n => "t has \"{first + n}\" and t has \"{8 + n}\"").join(" or ")
 }
 
 test "a missing choice is shown even if who is asked by both versions is too large" {
@@ -341,8 +326,8 @@ test "at any limit, what one version lacks is shown whatever that version's rule
 }
 
 test "a version that always asks a question isn't suspected of skipping it" {
-  start = "question age: Age\nnumber 0 to 120\nquestion hard: Hard\ntext\n"
-  [finding] = compared("{start}show if {odd_ages()}", start, limit: 20) else panic("it's one way")
+  start = "{age_question}question hard: Hard\ntext\n"
+  [finding] = compared("{start}show if {odd_ages}", start, limit: 20) else panic("it's one way")
   expect finding.difference is :skipped(:online, _) and finding.outcome is :undecided
 }
 
@@ -393,7 +378,7 @@ test "what one version rules out by itself is never undecided" (
 fn ballast(sizes: [Int]) -> Text {
   var description = ""
   for index, size in sizes {
-    ages = List.filled_by(size, n => "b{index} = {2 * n + 1}").join(" or ")
+    ages = every_other("b{index}", size, from: 1)
     description.add("question b{index}: B{index}\nnumber 0 to 999\n")
     description.add("question c{index}: C{index}\nshow if {ages}\ntext\n")
   }
@@ -402,7 +387,7 @@ fn ballast(sizes: [Int]) -> Text {
 }
 
 test "many large questions don't hide a simple difference at the start" {
-  start = "question age: Age\nnumber 0 to 120\nquestion work: Work\ntext\n"
+  start = "{age_question}question work: Work\ntext\n"
   rest = ballast(List.filled(30, 30) + List.filled(200, 1))
   findings =
     compared("{start}show if age > 15\n{rest}", "{start}show if age >= 15\n{rest}", limit: 200)
@@ -469,10 +454,8 @@ test "questions that steer nobody add nothing to what's kept of any finding" (
     == compared(paper.description, online.description)
 }
 
-const child_or_adult = "question age: Age\nnumber 0 to 120\n"
-
 fn in_branches(child: Str, adult: Str) -> Text {
-  "{child_or_adult}skip to adult if age >= 15\n"
+  "{age_question}skip to adult if age >= 15\n"
     + "question child: Hours\n{child}\nskip to end\nquestion adult: Hours\n{adult}\n"
 }
 
@@ -480,7 +463,7 @@ test "numbers are compared between the copies that somebody meets" {
   paper = in_branches("number 0 to 20", "number 0 to 99")
   expect compared(paper, paper).is_empty()
 
-  versions = paired(paper, "{child_or_adult}question hours: Hours\nnumber 0 to 60")
+  versions = paired(paper, "{age_question}question hours: Hours\nnumber 0 to 60")
   hours = versions.questions(:paper)[1].topic
   expect shown(compare(versions, 1000)).keys() == [
     :missing_answer(:paper, hours, :within(forms.Span { low: 61, high: 99 })),
@@ -564,7 +547,7 @@ test "a gap is only shown by somebody whose answers are offered to them" {
 }
 
 test "a missing question's place is after the copy that its example meets" {
-  start = "{child_or_adult}question child: Health\nshow if age < 15\ntext\n"
+  start = "{age_question}question child: Health\nshow if age < 15\ntext\n"
   rest = "question a: A\ntext\nquestion adult: Health\nshow if age >= 15\ntext"
   versions = paired("{start}question x: X\nshow if age < 15\ntext\n{rest}", start + rest)
   [finding] = compare(versions, 1000) else panic("one is missing")
@@ -574,7 +557,7 @@ test "a missing question's place is after the copy that its example meets" {
 
 test "an answer that neither version offers in the copy that's met is nobody's" {
   start = """
-    {child_or_adult}
+    {age_question}
     question child: Health
       show if age < 15
       ( ) Good
@@ -619,12 +602,12 @@ test "at any limit, a difference that's shown is real, and one that's real isn't
 // limit of 20.
 fn health_in_doubt(choices: Str = "( ) Good\n( ) Poor") -> Text {
   """
-    {child_or_adult}
+    {age_question}
     question child: Health
       show if age < 15
       {choices}
     question adult: Health
-      show if age >= 15 and ({odd_ages()} or age >= 15)
+      show if age >= 15 and ({odd_ages} or age >= 15)
       ( ) Good
       ( ) Poor
 
@@ -637,7 +620,7 @@ fn keys_of(findings: [Finding]) -> List<Text> {
 
 test "if it's too large to tell whether repeats are copies, what depends on that is undecided" {
   paper = "{health_in_doubt()}question a: After\nshow if child is \"Poor\"\ntext\n"
-  online = child_or_adult + """
+  online = age_question + """
     question adult: Health
       show if age >= 15
       ( ) Good
@@ -687,7 +670,7 @@ test "an answer that only the other version offers doesn't get anybody asked two
 
 // Has questions with these wordings for children, and then with those for adults.
 fn by_age(children: [Str], adults: [Str]) -> Text {
-  child_or_adult
+  age_question
     + children.map(key => "question c{key}: {key}\nshow if age < 15\ntext\n").join("")
     + adults.map(key => "question a{key}: {key}\nshow if age >= 15\ntext\n").join("")
 }
@@ -699,8 +682,8 @@ test "a question that has moved past copies is one finding" {
 
 test "so is a question with copies that has moved" {
   paper = by_age(["a", "h"], ["b", "c", "h"])
-  others = by_age(["a"], ["b", "c"]).trim_prefix(child_or_adult)
-  expect shown(compared(paper, "{child_or_adult}question h: h\ntext\n{others}")).size == 1
+  others = by_age(["a"], ["b", "c"]).trim_prefix(age_question)
+  expect shown(compared(paper, "{age_question}question h: h\ntext\n{others}")).size == 1
   expect shown(compared(paper, by_age(["a", "h"], ["h", "b", "c"]))).size == 1
 }
 
@@ -711,10 +694,10 @@ test "two questions with copies can be in one order for children, and another fo
 }
 
 test "a move that's hidden for one question, and too large for another, is called too large" {
-  gate = "{child_or_adult}question gate: Gate\n( ) Yes\n"
+  gate = "{age_question}question gate: Gate\n( ) Yes\n"
   moved = "question moved: Moved\ntext\n"
   others = "question stuck: Stuck\nshow if gate is not \"Yes\"\ntext\n"
-    + "question hard: Hard\nshow if {odd_ages()}\ntext\n"
+    + "question hard: Hard\nshow if {odd_ages}\ntext\n"
   findings = compared("{gate}( ) No\n{moved}{others}", gate + others + moved, limit: 20)
   expect findings.any(
     finding => finding.difference is :reordered(..) and finding.outcome is :undecided
@@ -829,13 +812,13 @@ test "a moved question is shown once if it's undecided whether the swap affects 
 }
 
 test "a move that's undecided is listed once too" {
-  children = by_age(["a", "b"], []).trim_prefix(child_or_adult)
-  adults = by_age([], each(["c", "d", "e"], ["a", "b", "e"])).trim_prefix(child_or_adult)
-  (own, rule) = each(("Y", ""), ("Yes", "show if {odd_ages()}\n"))
+  children = by_age(["a", "b"], []).trim_prefix(age_question)
+  adults = by_age([], each(["c", "d", "e"], ["a", "b", "e"])).trim_prefix(age_question)
+  (own, rule) = each(("Y", ""), ("Yes", "show if {odd_ages}\n"))
   x = "question x: X\ntext\n{rule}"
   findings = compared(
-    "{child_or_adult}question w: W\n( ) Yes\n{x}{children}{adults}",
-    "{child_or_adult}question w: W\n( ) {own}\n{adults}{children}{x}",
+    "{age_question}question w: W\n( ) Yes\n{x}{children}{adults}",
+    "{age_question}question w: W\n( ) {own}\n{adults}{children}{x}",
     limit: 20,
   )
   expect findings.count(finding => finding.difference is :reordered(..)) == 1

@@ -1,14 +1,16 @@
 import ./report { Report }
 import ./testing/printed { headings }
+import ./testing/snippets { age_question, odd_ages }
 import ./testing/stages { report_on }
 
 fn is_same(report: Report) -> Bool { report.text.starts_with("Same, given the declared pairs: ") }
 
-const age = "question age: Age\nnumber 0 to 120\n"
-
 test "a question that's declared to have no pair isn't paired with its namesake" {
-  expect headings(report_on(age, age, each("paper only age", "online only age")))
-    == [`Only online has "Age" (online age)`, `Only paper has "Age" (paper age)`]
+  expect headings(report_on(age_question, age_question, each("paper only age", "online only age")))
+    == [
+      `Only online has "How old are you?" (online age)`,
+      `Only paper has "How old are you?" (paper age)`,
+    ]
 }
 
 test "the questions that aren't named are paired in order without those that are" {
@@ -25,15 +27,14 @@ const child_and_adult =
   "question c: Health\nshow if age < 15\ntext\n" + "question a: Health\nshow if age >= 15\ntext\n"
 
 test "and they can be copies without them" {
-  paper = "{age}{child_and_adult}question again: Health\ntext"
-  online = "{age}question h: Health\ntext\nquestion more: More\ntext"
+  paper = "{age_question}{child_and_adult}question again: Health\ntext"
+  online = "{age_question}question h: Health\ntext\nquestion more: More\ntext"
   expect is_same(report_on(paper, online, "question again = more"))
 }
 
 test "copies that are too large to check leave undecided only what depends on them" {
-  odd_ages = List.filled_by(30, n => "age = {2 * n + 1}").join(" or ")
-  paper = age + child_and_adult.replace(">= 15", ">= 15 and ({odd_ages} or age >= 15)")
-  online = "{age}question h: Well?\ntext\n"
+  paper = age_question + child_and_adult.replace(">= 15", ">= 15 and ({odd_ages} or age >= 15)")
+  online = "{age_question}question h: Well?\ntext\n"
   expect is_same(report_on(paper, online, "question c or a = h"))
   expect report_on(paper, online, "question c or a = h", limit: 20).text.contains("\nUndecided: ")
 
@@ -42,9 +43,8 @@ test "copies that are too large to check leave undecided only what depends on th
 }
 
 test "declared copies that are in doubt never get a warning about their pairing" {
-  odd_ages = List.filled_by(30, n => "age = {2 * n + 1}").join(" or ")
-  paper = age + child_and_adult.replace(">= 15", ">= 15 and ({odd_ages})")
-  online = "{age}question h: Well?\nshow if age > 200\ntext"
+  paper = age_question + child_and_adult.replace(">= 15", ">= 15 and ({odd_ages})")
+  online = "{age_question}question h: Well?\nshow if age > 200\ntext"
   report = report_on(paper, online, "question c or a = h", limit: 20)
   expect headings(report).size == 1 and not report.text.contains("Check the pairing")
 }
@@ -62,9 +62,10 @@ test "a declared choice is set aside, so its namesake is left without a partner"
 }
 
 test "a part that one copy lacks is missing for those who meet that copy" {
-  online = "{age}{one_of("A B", "c")}show if age < 15\n{one_of("A B C", "a")}show if age >= 15"
+  online =
+    "{age_question}{one_of("A B", "c")}show if age < 15\n{one_of("A B C", "a")}show if age >= 15"
   report = report_on(
-    age + one_of("A Rest"),
+    age_question + one_of("A Rest"),
     online,
     "question q = c or a\n" + `choice "rest" = "c" or "b"`,
   )
@@ -111,8 +112,9 @@ test "it can give a partner to a choice whose namesake was set aside" {
 }
 
 test "it goes by the choices of all a question's copies" {
-  online = "{age}{one_of("A C", "c")}show if age < 15\n{one_of("A B", "a")}show if age >= 15"
-  expect headings(report_on(age + one_of("A B"), online, `everywhere "B" = "C"`)) == [
+  online =
+    "{age_question}{one_of("A C", "c")}show if age < 15\n{one_of("A B", "a")}show if age >= 15"
+  expect headings(report_on(age_question + one_of("A B"), online, `everywhere "B" = "C"`)) == [
     `Only paper offers "B" for "Q" (paper q, online c or a)`,
     `Only online offers "C" for "Q" (paper q, online c or a)`,
   ]
@@ -125,9 +127,8 @@ test "but repeats that are paired in order each have their own" {
 
 // Nobody is asked both, but that's too large to work out at a limit of 20.
 fn perhaps_copies(first: Str, second: Str, first_is_for_adults: Bool = false) -> Text {
-  odd_ages = List.filled_by(30, n => "age = {2 * n + 1}").join(" or ")
   (child, adult) = ("show if age < 15\n", "show if age >= 15\n")
-  "{age}{one_of(first, "x")}{if first_is_for_adults { adult } else { child }}"
+  "{age_question}{one_of(first, "x")}{if first_is_for_adults { adult } else { child }}"
     + "{one_of(second, "y")}{if first_is_for_adults { child } else { adult }}"
     + "{one_of("A", "z")}show if ({odd_ages}) and age > 200"
 }
@@ -187,8 +188,8 @@ test "the other choices of those repeats are covered, and each repeat counts" {
 }
 
 test "a declared choice that one copy lacks isn't covered" {
-  online = "{age}{one_of("A", "c")}show if age < 15\n{one_of("A B", "a")}show if age >= 15"
-  paper = age + one_of("A B")
+  online = "{age_question}{one_of("A", "c")}show if age < 15\n{one_of("A B", "a")}show if age >= 15"
+  paper = age_question + one_of("A B")
   declared = "{allow_both}question q = c or a\n"
   expect allowed(report_on(paper, online, declared)) == [`Only paper offers "B" for 1 question`]
 

@@ -1,5 +1,6 @@
 // These tests run the real main on a simulated machine.
 import server/scenarios { CommandResult, run_command, write_file }
+import ./testing/snippets { age_question }
 
 const paper: [u8] = embed "../examples/paper.txt"
 const online: [u8] = embed "../examples/online.txt"
@@ -225,8 +226,6 @@ test "both commands refuse a skip that seems to belong to a choice" with scenari
     }
   })
 }
-
-const age_question = "question age: How old are you?\n  number 0 to 120\n"
 
 fn refused_condition(place: Str) -> CommandResult {
   refused(
@@ -856,6 +855,7 @@ fn same_but_for(lines: [Str]) -> CommandResult {
   }
 }
 
+const age_as_1 = age_question.replace("age:", "1:")
 const voluntary = "Did you do any voluntary work?\n( ) Yes\n( ) No\n"
 
 test "an allowed choice is counted, and isn't a difference" with scenarios {
@@ -868,10 +868,9 @@ test "an allowed choice is counted, and isn't a difference" with scenarios {
 }
 
 test "other differences are reported before what's allowed" with scenarios {
-  age = "How old are you?\nnumber 0 to 120\n"
   expect_declared(
-    "question 1: {age}skip to end if 1 < 15\nquestion 2: {work}",
-    "question age: {age}question work: {work}{rather_not}show if age > 15",
+    "{age_as_1}skip to end if 1 < 15\nquestion 2: {work}",
+    "{age_question}question work: {work}{rather_not}show if age > 15",
     allow_online,
     one_difference("""
       Paper asks, but online skips, "Did you work last week?" (paper 2, online work)
@@ -904,13 +903,12 @@ test "a choice that's allowed online isn't allowed on paper" with scenarios {
 }
 
 test "what's allowed is in the file's order and wording, with copies counted once" with scenarios {
-  age = "How old are you?\nnumber 0 to 120\n"
   health = "How is your health?\n( ) Good\n( ) Poor\n"
   travel = "How do you travel?\n[ ] Bus\n[ ] Train\n"
   expect_declared(
-    "question 1: {age}question 2: {health}show if 1 < 15\n"
+    "{age_as_1}question 2: {health}show if 1 < 15\n"
       + "question 3: {health}( ) Not applicable\nshow if 1 >= 15\nquestion 4: {travel}",
-    "question age: {age}question child: {health}{rather_not}show if age < 15\n"
+    "{age_question}question child: {health}{rather_not}show if age < 15\n"
       + "question adult: {health}{rather_not}show if age >= 15\n"
       + "question travel: {travel}[ ] PREFER NOT TO SAY.",
     "allow paper \"not applicable\"\nallow online \"Other\"\n{allow_online}",

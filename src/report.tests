@@ -6,6 +6,7 @@ import ./testing/lists { Listing, Style }
 import ./testing/model { Check, Item, Plan, Transcript, met_by }
 import ./testing/printed { Printed, read_back }
 import ./testing/samples { Branching, Edit, Sketch, Small, Subject, Turn }
+import ./testing/snippets { age_question, every_other, has_pair, marks, text_question }
 import ./testing/stages { paired_in_order, report_on, report_on_paired }
 
 fn named(plans: Both<Plan>, topic: Topic) -> Text {
@@ -97,7 +98,7 @@ fn expect_true_as_printed(plans: Both<Plan>, entry: Printed) {
 
   on_the_paths = trails.paper.items + trails.online.items
   for topic, said in listed {
-    answer: Answer = if said is :many_choices(marks) { :many_choices(marks.sorted()) } else { said }
+    answer: Answer = if said is :many_choices(keys) { :many_choices(keys.sorted()) } else { said }
     expect on_the_paths.any(item => item.topic == topic and item.offered.has(answer))
   }
 
@@ -257,11 +258,11 @@ test "the routes, as printed, admit the same people as the rules" (sketches: Lis
 }
 
 test "a question that's reached in too many ways is explained by what it depends on" {
-  marks = List.filled_by(9, n => "\"{n}\"")
-  start =
-    "question age: Age\nnumber 0 to 9\nquestion t: T\n[ ] " + marks.join("\n[ ] ").replace("\"", "")
+  quoted = List.filled_by(9, n => "\"{n}\"")
+  start = "question age: Age\nnumber 0 to 9\nquestion t: T\n[ ] "
+    + quoted.join("\n[ ] ").replace("\"", "")
   last = "\nquestion home: Home\n( ) A\n( ) B\nquestion z: Z\ntext\nshow if "
-  eight = "t has one of {marks[..8].join(", ")}"
+  eight = "t has one of {quoted[..8].join(", ")}"
   expect routes(reader.parse(start + last + eight), 1000).text.count("        or ") == 7
 
   nine = "age < 5 and {eight} or age >= 5 and home is \"A\""
@@ -279,9 +280,8 @@ test "a missing question comes with who is asked it, and no namesake that's pair
 }
 
 test "a wording that somebody is asked twice, and one version has more often, comes with a warning" {
-  age = "question age: Age\nnumber 0 to 120\n"
-  once = "{age}question h: Health\ntext"
-  twice = age + """
+  once = "{age_question}question h: Health\ntext"
+  twice = age_question + """
     skip to adult if age >= 15
     question child: Health
       text
@@ -327,7 +327,7 @@ test "the same interviews are the same, however their questions are printed" (
 
 test "answers are listed where the copy that's met is asked" {
   health = "Health\n( ) Good\n( ) Poor\n"
-  start = "question age: Age\nnumber 0 to 120\nquestion child: {health}show if age < 15\n"
+  start = "{age_question}question child: {health}show if age < 15\n"
     + "question work: Work\n( ) Yes\n( ) No\n"
     + "question adult: {health}show if age >= 15 and work is \"Yes\"\n"
   text = report_on("{start}question x: X\nshow if adult is \"Poor\"\ntext", start).text
@@ -535,44 +535,29 @@ test "and likewise for the choices of copies" (
 // A way for the versions to differ that takes some hundreds of steps to find or to explain.
 type Piece = rule | choices | branches | move | own_questions(Version)
 
-// Passes that many answers to the question, from the one given on, and none that are neighbors.
-fn scattered(label: Str, count: Int, from: Int = 0) -> Text {
-  List.filled_by(count, n => "{label} = {from + 2 * n}").join(" or ")
-}
-
-fn text_question(label: Str, condition: Str = "") -> Text {
-  "question {label}: {label}\ntext\n"
-    + if condition.is_empty() { "" } else { "show if {condition}\n" }
-}
-
 // `n` is a label for the piece's own number question.
 fn Piece.written(self, n: Str, version: Version) -> Text {
   is_paper = version == :paper
   "question {n}: {n}\nnumber 0 to 999\n" + match self {
-    :rule => text_question("{n}q", scattered(n, if is_paper { 30 } else { 31 }))
+    :rule => text_question("{n}q", every_other(n, if is_paper { 30 } else { 31 }))
     :choices => {
       others =
         List.filled_by(if is_paper { 0 } else { 30 }, choice => "( ) {choice}\n( ) x{choice}\n")
       "question {n}q: {n}q\n( ) Yes\n{others.join("")}"
     }
     :branches => {
-      first = text_question("{n}a", scattered(n, 30))
+      first = text_question("{n}a", every_other(n, 30))
       if is_paper {
-        "{first}question {n}b: {n}a\ntext\nshow if {scattered(n, 30, 1)}\n"
+        "{first}question {n}b: {n}a\ntext\nshow if {every_other(n, 30, from: 1)}\n"
       } else {
         first
       }
     }
     :move => {
-      // Who meets both of these conditions is too large to work out.
-      [half, other_half] = [0, 4].map(from => {
-        List.filled_by(4, at => "{n}t has \"{from + at}\" and {n}t has \"{8 + at}\"").join(" or ")
-      }) else panic("there are two")
-
-      marks = "question {n}t: {n}t\n" + List.filled_by(12, mark => "[ ] {mark}\n").join("")
-      moved = text_question("{n}q", half)
-      others = text_question("{n}a", other_half) + text_question("{n}b", scattered(n, 10))
-      marks + if is_paper { moved + others } else { others + moved }
+      moved = text_question("{n}q", has_pair(0, "{n}t"))
+      others =
+        text_question("{n}a", has_pair(4, "{n}t")) + text_question("{n}b", every_other(n, 10))
+      marks("{n}t") + if is_paper { moved + others } else { others + moved }
     }
     :own_questions(only_in) => {
       count = if only_in == version { 90 } else { 0 }
@@ -595,8 +580,10 @@ test "later questions change no difference that's found, however heavy their rul
 
   later = List
     .filled_by(80, at => {
-      "question z{at}: z{at}\nnumber 0 to 999\n"
-        + text_question("y{at}", scattered("z{at}", if at < 50 { 25 + weights[at % 3] } else { 5 }))
+      "question z{at}: z{at}\nnumber 0 to 999\n" + text_question(
+        "y{at}",
+        every_other("z{at}", if at < 50 { 25 + weights[at % 3] } else { 5 }),
+      )
     })
     .join("")
 
