@@ -680,7 +680,7 @@ test "a question that has moved past copies is one finding" {
   expect shown(compared(paper, by_age(["a", "b", "c"], ["a", "b", "c", "x"]))).size == 1
 }
 
-test "so is a question with copies that has moved" {
+test "a question with copies that has moved is one finding" {
   paper = by_age(["a", "h"], ["b", "c", "h"])
   others = by_age(["a"], ["b", "c"]).trim_prefix(age_question)
   expect shown(compared(paper, "{age_question}question h: h\ntext\n{others}")).size == 1
@@ -704,7 +704,7 @@ test "a move that's hidden for one question, and too large for another, is calle
   )
 }
 
-test "so is one that's hidden for a copy which only somebody who is stuck could meet" {
+test "a real move isn't called hidden because only somebody who is stuck could meet one copy" {
   plans = samples.plans_of(
     [
       Sketch { subject: :home, offer: 1 },
@@ -811,7 +811,7 @@ test "a moved question is shown once if it's undecided whether the swap affects 
   expect findings.any(finding => finding.outcome is :undecided | :hidden)
 }
 
-test "a move that's undecided is listed once too" {
+test "a move that's undecided is listed once" {
   children = by_age(["a", "b"], []).trim_prefix(age_question)
   adults = by_age([], each(["c", "d", "e"], ["a", "b", "e"])).trim_prefix(age_question)
   (own, rule) = each(("Y", ""), ("Yes", "show if {odd_ages}\n"))

@@ -26,7 +26,7 @@ test "the questions that aren't named are paired in order without those that are
 const child_and_adult =
   "question c: Health\nshow if age < 15\ntext\n" + "question a: Health\nshow if age >= 15\ntext\n"
 
-test "and they can be copies without them" {
+test "the questions that aren't named can be copies without those that are" {
   paper = "{age_question}{child_and_adult}question again: Health\ntext"
   online = "{age_question}question h: Health\ntext\nquestion more: More\ntext"
   expect is_same(report_on(paper, online, "question again = more"))
@@ -98,7 +98,7 @@ test "an everywhere line applies only if all its choices are offered" {
   expect unpartnered("A B", "A C", "everywhere 'C' = 'B'") == ["paper offers B", "online offers C"]
 }
 
-test "and only if none of them has a partner yet" {
+test "an everywhere line applies only if none of its choices has a partner yet" {
   expect unpartnered("A B", "A", "everywhere 'B' = 'A'") == ["paper offers B"]
   expect unpartnered("B", "C D", "everywhere 'B' = 'D'\neverywhere 'B' = 'C'")
     == ["online offers C"]
@@ -106,12 +106,12 @@ test "and only if none of them has a partner yet" {
     == ["online offers D"]
 }
 
-test "it can give a partner to a choice whose namesake was set aside" {
+test "an everywhere line can give a partner to a choice whose namesake was set aside" {
   expect unpartnered("A B", "A C", "question q = q\nchoice 'A' = 'C'\neverywhere 'B' = 'A'")
     .is_empty()
 }
 
-test "it goes by the choices of all a question's copies" {
+test "an everywhere line goes by the choices of all a question's copies" {
   online =
     "{age_question}{one_of("A C", "c")}show if age < 15\n{one_of("A B", "a")}show if age >= 15"
   expect headings(report_on(age_question + one_of("A B"), online, `everywhere "B" = "C"`)) == [
@@ -120,7 +120,7 @@ test "it goes by the choices of all a question's copies" {
   ]
 }
 
-test "but repeats that are paired in order each have their own" {
+test "an everywhere line applies separately to repeats that are paired in order" {
   online = one_of("A C", "x") + one_of("A B", "y")
   expect is_same(report_on(one_of("A B", "x") + one_of("A B", "y"), online, `everywhere "B" = "C"`))
 }
@@ -141,7 +141,7 @@ test "where an everywhere line depends on whether repeats are copies, so do thei
   expect report_on(paper, online, declared, limit: 20).text.contains("\nUndecided: ")
 }
 
-test "nor are they called the same because it applies to repeats in order" {
+test "repeats in doubt aren't called the same because an everywhere line applies in order" {
   declared = `everywhere "B" = "C"`
   (paper, online) = (perhaps_copies("A B", "A B"), perhaps_copies("A C", "A B"))
   expect headings(report_on(paper, online, declared)).size == 2
@@ -149,7 +149,7 @@ test "nor are they called the same because it applies to repeats in order" {
   expect report_on(paper, online, declared, limit: 20).text.contains("\nUndecided: ")
 }
 
-test "where it doesn't, they're decided" {
+test "the choices of repeats in doubt are decided if an everywhere line applies either way" {
   (paper, online) = (perhaps_copies("A B", "A"), perhaps_copies("A C D", "A"))
   expect headings(report_on(paper, online, `everywhere "B" = "C"`, limit: 20))
     == [`Only online offers "D" for "Q" (paper x, online x)`]
@@ -172,14 +172,14 @@ test "a choice that an everywhere line may have paired isn't covered, and stays 
   expect allowed(report).is_empty() and report.text.contains("\nUndecided: ")
 }
 
-test "nor is one that it pairs only if the repeats aren't copies" {
+test "a choice that an everywhere line pairs only if repeats in doubt aren't copies isn't covered" {
   (paper, online) = (perhaps_copies("A B", "A B"), perhaps_copies("A C", "A B"))
   declared = allow_both + `everywhere "B" = "C"`
   expect allowed(report_on(paper, online, declared)).size == 2
   expect allowed(report_on(paper, online, declared, limit: 20)).is_empty()
 }
 
-test "the other choices of those repeats are covered, and each repeat counts" {
+test "a choice of repeats in doubt is covered if no line could pair it, and each repeat counts" {
   (paper, online) = (perhaps_copies("A B", "A"), perhaps_copies("A D", "A C D"))
   declared = `everywhere "B" = "C"` + "\n" + `everywhere "E" = "D"` + "\n" + `allow online "D"`
   expect allowed(report_on(paper, online, declared)) == [`Only online offers "D" for 1 question`]

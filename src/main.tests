@@ -243,7 +243,7 @@ test "a condition that seems to belong to a choice is refused" with scenarios {
   )
 }
 
-test "so is one among marks, whatever other lines are around it" with scenarios {
+test "a condition among marks is refused, whatever other lines are around it" with scenarios {
   with_tool(() => {
     write_file(
       "form",
@@ -643,7 +643,8 @@ test "a pairs file that can't be used is named" with scenarios {
   )
 }
 
-test "so is one that's missing, and routes takes none" with scenarios {
+test "a missing pairs file is named, an empty one is accepted, and routes takes none"
+    with scenarios {
   with_tool(() => {
     expect run_command("compare paper online --pairs x") == refused("x: no such file or folder")
     write_file("x", "")
@@ -968,7 +969,7 @@ test "allowing a choice doesn't hide that it leads somewhere else" with scenario
   )
 }
 
-test "the versions are the same if both rules would send it the same way" with scenarios {
+test "the versions are the same if both rules send an allowed choice the same way" with scenarios {
   expect_declared(
     "question 1: {work}skip to end if 1 is not \"Yes\"\nquestion 2: {voluntary}",
     "question work: {work}{rather_not}question vol: {voluntary}show if work is \"Yes\"",

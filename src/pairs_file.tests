@@ -143,7 +143,7 @@ test "an allow line that can't be read is refused" {
   expect refusal(`allow paper "A" or "B"`) == "1: expected nothing more at `or \"B\"`"
 }
 
-test "so is one with an empty wording" {
+test "an allow line with an empty wording is refused" {
   expect refusal("allow online \"{each("", " ", "?")}\"") == "1: the wording is missing"
 }
 

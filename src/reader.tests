@@ -256,7 +256,7 @@ test "a skip is found anywhere in a choice" {
   expect mistake_in(with_choice(text)).starts_with("2: a skip in a choice's wording")
 }
 
-test "other wordings can speak of skipping" {
+test "a wording can speak of skipping, unless it's a choice that names a place to skip to" {
   rest = each("", " the end", " endings", " 30", " 3.5", " 3é", " Q4", "wards 3")
   expect mistake_in(with_choice("I skip to{rest}")) == "none"
   expect mistake_in(with_choice(each("Autoskip to 3", "Skip 3", "Skips to 3"))) == "none"

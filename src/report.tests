@@ -139,12 +139,15 @@ test "a respondent, as printed, takes the printed paths and meets the difference
   for entry in read_back(samples.report_of(plans).text) { expect_true_as_printed(plans, entry) }
 }
 
-test "so does a respondent who meets copies" (branching: Branching, mistakes: List<(Small, Edit)>) {
+test "a respondent who meets copies takes the printed paths and meets the difference" (
+  branching: Branching,
+  mistakes: List<(Small, Edit)>,
+) {
   plans = samples.branched_plans(branching, mistakes)
   for entry in read_back(samples.report_of(plans).text) { expect_true_as_printed(plans, entry) }
 }
 
-test "at any limit, so does one who shows what a version lacks where it skips the question" (
+test "at any limit, an example of what a version lacks where it skips the question is true" (
   sketches: [Sketch; 3],
   offers: [Small; 3],
   variations: [List<Edit>; 3],
@@ -389,7 +392,7 @@ test "one-to-one lines give the report that retyping would" (
   expect_as_if_retyped(samples.plans_of(sketches, edits), subjects)
 }
 
-test "so do lines that declare copies" (
+test "lines that declare copies give the report that retyping would" (
   branching: Branching,
   mistakes: List<(Small, Edit)>,
   subjects: List<Subject>,
@@ -445,7 +448,7 @@ test "with broad choices, each difference is shown by somebody who meets it" (
   )
 }
 
-test "and likewise in questions with copies" (
+test "with broad choices in copies, each difference is shown by somebody who meets it" (
   branching: Branching,
   mistakes: List<(Small, Edit)>,
   broad: Version,
@@ -522,7 +525,7 @@ test "allow lines strike out and count their choices, and change nothing else" (
   expect_only_struck_out(samples.plans_of(sketches, edits), allow_lines, low_limit else 100_000)
 }
 
-test "and likewise for the choices of copies" (
+test "allow lines strike out and count the choices of copies, and change nothing else" (
   branching: Branching,
   mistakes: List<(Small, Edit)>,
   allow_lines: List<AllowLine>,

@@ -73,7 +73,7 @@ test "typesetting doesn't change a wording" {
   expect key("Cafe\u{301} ?") == key("Café")
 }
 
-test "a mark that carries meaning does" {
+test "a mark that carries meaning changes a wording" {
   expect key("<5") != key(">5")
   expect key("1.5 hours") != key("15 hours")
   expect key("1. 5 hours") != key("1.5 hours") and key("1 1/2") != key("11/2")
