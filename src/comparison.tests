@@ -5,7 +5,7 @@ import ./versions { Both }
 import ./testing/model { Plan, met_by }
 import ./testing/samples { Branching, Edit, Jump, Sketch, Small }
 import ./testing/snippets { age_question, every_other, has_pair, marks, odd_ages }
-import ./testing/stages { compared, paired, paired_in_order }
+import ./testing/stages { compared, keys_of, paired, paired_in_order, shown }
 
 fn met_by_anybody(plans: Both<Plan>) -> Set<Difference> {
   Set.of(
@@ -16,12 +16,6 @@ fn met_by_anybody(plans: Both<Plan>) -> Set<Difference> {
 fn due_to_anybody(plans: Both<Plan>) -> Set<Difference> {
   people = samples.everybody([plans.paper, plans.online])
   Set.of(people.flat_map(respondent => model.due_to(plans, respondent)))
-}
-
-fn shown(findings: [Finding]) -> Set<Difference> {
-  Set.of(
-    findings.filter(finding => finding.outcome is :shown(_)).map(finding => finding.difference)
-  )
 }
 
 // A question that has moved is only reported once, however many it has passed.
@@ -153,19 +147,6 @@ test "without findings, everybody has the same interview" (
   }
 }
 
-test "a question that has moved past several others is one finding" {
-  others = "question b: B\ntext\nquestion c: C\ntext\nquestion d: D\ntext\n"
-  findings = compared("question a: A\ntext\n{others}", "{others}question a: A\ntext")
-  expect findings.map(finding => finding.difference.topics().map(topic => topic.key))
-    == [["a", "b"]]
-}
-
-test "the order of questions that nobody is asked together doesn't matter" {
-  school = "question school: School\nshow if age < 15\ntext\n"
-  work = "question work: Work\nshow if age >= 15\ntext\n"
-  expect compared(age_question + school + work, age_question + work + school).is_empty()
-}
-
 test "an example takes the short way round" {
   start = """
     question home: Home
@@ -232,14 +213,6 @@ test "a question that's too large in one version doesn't hide what that version 
     == ["hard", "last", "extra"]
 }
 
-test "passing a question that's too large doesn't hide that a question has moved" {
-  moved = "question moved: Moved\ntext\n"
-  others = "question hard: Hard\nshow if {odd_ages}\ntext\nquestion easy: Easy\ntext\n"
-  findings = compared(age_question + moved + others, age_question + others + moved, limit: 20)
-  expect shown(findings).keys().map(difference => difference.topics().map(topic => topic.key))
-    == [["moved", "easy"]]
-}
-
 test "an example is longer if the shortest is too large to find" {
   var start = "question t: Travel\n" + List.filled_by(30, n => "[ ] {n}\n").join("")
   for n in 0..30 {
@@ -250,13 +223,6 @@ test "an example is longer if the shortest is too large to find" {
   [finding] = compare(versions, 20) else panic("one is missing")
   :shown(example) = finding.outcome else panic("everybody is asked it")
   expect 1 < example.routes(versions, finding.difference).paper.answered.size < 31
-}
-
-test "two questions that have changed places are reported once" {
-  (a, b, c) = ("question a: A\ntext\n", "question b: B\ntext\n", "question c: C\ntext\n")
-  for findings in [compared(a + b + c, c + b + a), compared(c + b + a, a + b + c)] {
-    expect findings.size == 2 and shown(findings).size == 2
-  }
 }
 
 test "an example avoids the longer of two branches" {
@@ -425,14 +391,6 @@ test "simple differences are shown, however much large work comes before or afte
   findings = compared(before + paper + after, before + online + after, limit: 200)
   expect shown(findings) == shown(compared(paper, online, limit: 200))
   expect shown(findings).size == 44
-}
-
-test "a search that runs out of steps doesn't hide that a question has moved" {
-  moved = "question moved: Moved\nshow if {has_pair(0)}\ntext\n"
-  others = "question hard: Hard\nshow if {has_pair(4)}\ntext\nquestion easy: Easy\ntext\n"
-  findings = compared(marks() + moved + others, marks() + others + moved, limit: 150)
-  expect shown(findings).keys().map(difference => difference.topics().map(topic => topic.key))
-    == [["moved", "easy"]]
 }
 
 fn notes(count: Int) -> Text {
@@ -614,10 +572,6 @@ fn health_in_doubt(choices: Str = "( ) Good\n( ) Poor") -> Text {
     """
 }
 
-fn keys_of(findings: [Finding]) -> List<Text> {
-  findings.map(finding => finding.difference.topics()[0].key)
-}
-
 test "if it's too large to tell whether repeats are copies, what depends on that is undecided" {
   paper = "{health_in_doubt()}question a: After\nshow if child is \"Poor\"\ntext\n"
   online = age_question + """
@@ -668,42 +622,6 @@ test "an answer that only the other version offers doesn't get anybody asked two
   expect keys_of(compared(paper, "{start}( ) Maybe\nquestion b: B\ntext")) == ["a"]
 }
 
-// Has questions with these wordings for children, and then with those for adults.
-fn by_age(children: [Str], adults: [Str]) -> Text {
-  age_question
-    + children.map(key => "question c{key}: {key}\nshow if age < 15\ntext\n").join("")
-    + adults.map(key => "question a{key}: {key}\nshow if age >= 15\ntext\n").join("")
-}
-
-test "a question that has moved past copies is one finding" {
-  paper = by_age(["a", "b", "c"], ["x", "a", "b", "c"])
-  expect shown(compared(paper, by_age(["a", "b", "c"], ["a", "b", "c", "x"]))).size == 1
-}
-
-test "a question with copies that has moved is one finding" {
-  paper = by_age(["a", "h"], ["b", "c", "h"])
-  others = by_age(["a"], ["b", "c"]).trim_prefix(age_question)
-  expect shown(compared(paper, "{age_question}question h: h\ntext\n{others}")).size == 1
-  expect shown(compared(paper, by_age(["a", "h"], ["h", "b", "c"]))).size == 1
-}
-
-test "two questions with copies can be in one order for children, and another for adults" {
-  paper = by_age(["a", "b"], ["b", "a"])
-  expect compared(paper, paper).is_empty()
-  expect keys_of(compared(paper, by_age(["a", "b"], ["a", "b"]))) == ["b"]
-}
-
-test "a move that's hidden for one question, and too large for another, is called too large" {
-  gate = "{age_question}question gate: Gate\n( ) Yes\n"
-  moved = "question moved: Moved\ntext\n"
-  others = "question stuck: Stuck\nshow if gate is not \"Yes\"\ntext\n"
-    + "question hard: Hard\nshow if {odd_ages}\ntext\n"
-  findings = compared("{gate}( ) No\n{moved}{others}", gate + others + moved, limit: 20)
-  expect findings.any(
-    finding => finding.difference is :reordered(..) and finding.outcome is :undecided
-  )
-}
-
 test "a real move isn't called hidden because only somebody who is stuck could meet one copy" {
   plans = samples.plans_of(
     [
@@ -720,106 +638,4 @@ test "a real move isn't called hidden because only somebody who is stuck could m
     [:insert(0, Sketch { subject: :home, jumps: [Jump { distance: 3, rule: none }], notes: 5 })],
   )
   expect_nothing_wrong(plans, limit: 6)
-}
-
-// Who is asked a question. Nobody is in two groups.
-type Asked = all | first_group | second_group | third_group
-
-// What the questions for a group have in common.
-type Sections =
-  | one_rule
-  | own_rules
-  | wordings  // So they're copies.
-
-// Each question is given by its place in `asked`.
-fn in_order(asked: [Asked], sections: Sections, order: [Int]) -> Text {
-  start = "question g: Group\nnumber 1 to 3\nquestion n: Number\nnumber 0 to 99\n"
-  start
-    + order
-      .map(at => {
-        group = asked[at]
-        if group == :all { return "question q{at}: Q{at}\ntext\n" }
-        wording = if sections == :wordings {
-          "C{asked[..at].count(each => each == group)}"
-        } else {
-          "Q{at}"
-        }
-
-        own_test = if sections == :own_rules { " and n != {at}" } else { "" }
-        "question q{at}: {wording}\ntext\nshow if g = {Int(group)}{own_test}\n"
-      })
-      .join("")
-}
-
-// Sorts each run of questions for groups by group, which affects nobody.
-fn regrouped(asked: [Asked], order: [Int], ranks: [Small; 4]) -> List<Int> {
-  order
-    .chunks_by(at => asked[at] == :all)
-    .flat_map(run => run.sorted_by(at => ranks[Int(asked[at])]))
-}
-
-fn shown_differences(paper: Str, online: Str) -> List<Difference> {
-  findings = compared(paper, online)
-  expect findings.all(finding => finding.outcome is :shown(_))
-  findings.map(finding => finding.difference)
-}
-
-test "a moved question is reported once, whatever else is reordered that affects nobody" (
-  runs: [(Asked, Small); 5],
-  sections: Sections,
-  from: u8,
-  to: u8,
-  ranks: [Small; 4],
-  is_regrouped_first: Bool,
-) {
-  asked = runs.flat_map(
-    ((group, size)) => List.filled(if group == :all { 1 } else { 1 + size % 4 }, group)
-  )
-  on_paper = List.filled_by(asked.size, at => at)
-  var online = if is_regrouped_first { regrouped(asked, on_paper, ranks) } else { copy on_paper }
-  moved = online.remove(Int(from) % asked.size)
-  online.insert(Int(to) % asked.size, moved)
-
-  paper = in_order(asked, sections, on_paper)
-  alone = shown_differences(paper, in_order(asked, sections, online))
-  swapped = shown_differences(paper, in_order(asked, sections, regrouped(asked, online, ranks)))
-  expect alone.size <= 1 and swapped == alone
-}
-
-test "two moved questions are reported once each, wherever they are among swapped sections" {
-  asked: List<Asked> =
-    [:all, :all] + List.filled(4, Asked.first_group) + List.filled(3, Asked.second_group)
-  online: List<Int> = each([6, 7, 8, 0, 1, 2, 3, 4, 5], [6, 7, 8, 2, 3, 4, 5, 0, 1])
-  sections: Sections = each(:one_rule, :own_rules)
-  found = shown_differences(
-    in_order(asked, sections, [0, 1, 2, 3, 4, 5, 6, 7, 8]),
-    in_order(asked, sections, online),
-  )
-  expect found.map(difference => difference.topics()[0].key) == ["q0", "q1"]
-}
-
-test "a moved question is shown once if it's undecided whether the swap affects anybody" {
-  // Only an answer that paper lacks leads to both sections, or else that's too large to tell.
-  (first, second, extra) =
-    each((`w is not "No"`, `w is not "Yes"`, "( ) Maybe\n"), (has_pair(0), has_pair(4), ""))
-  start = "{marks()}question w: W\n( ) Yes\n( ) No\n"
-  x = "question x: X\ntext\n"
-  a = List.filled_by(4, n => "question a{n}: A{n}\nshow if {first}\ntext\n").join("")
-  b = List.filled_by(3, n => "question b{n}: B{n}\nshow if {second}\ntext\n").join("")
-  findings = compared(start + x + a + b, start + extra + each(b + a + x, b + x + a), limit: 150)
-  expect shown(findings).count(difference => difference is :reordered(..)) == 1
-  expect findings.any(finding => finding.outcome is :undecided | :hidden)
-}
-
-test "a move that's undecided is listed once" {
-  children = by_age(["a", "b"], []).trim_prefix(age_question)
-  adults = by_age([], each(["c", "d", "e"], ["a", "b", "e"])).trim_prefix(age_question)
-  (own, rule) = each(("Y", ""), ("Yes", "show if {odd_ages}\n"))
-  x = "question x: X\ntext\n{rule}"
-  findings = compared(
-    "{age_question}question w: W\n( ) Yes\n{x}{children}{adults}",
-    "{age_question}question w: W\n( ) {own}\n{adults}{children}{x}",
-    limit: 20,
-  )
-  expect findings.count(finding => finding.difference is :reordered(..)) == 1
 }

@@ -1,5 +1,6 @@
 // Takes two descriptions through the stages of `compare`, as far as a test needs.
 import ../comparison
+import ../examples { Difference }
 import ../forms { Form }
 import ../outcomes { Finding }
 import ../pairing { Paired }
@@ -43,4 +44,16 @@ pub fn report_on(paper: Str, online: Str, declared: Str? = none, limit: Size = a
 
 pub fn report_on_paired(both: Paired, limit: Size = ample) -> Report {
   report.differences(both, comparison.compare(both.versions, limit), limit)
+}
+
+// The differences that have an example.
+pub fn shown(findings: [Finding]) -> Set<Difference> {
+  Set.of(
+    findings.filter(finding => finding.outcome is :shown(_)).map(finding => finding.difference)
+  )
+}
+
+// The wording of the first question in each finding.
+pub fn keys_of(findings: [Finding]) -> List<Text> {
+  findings.map(finding => finding.difference.topics()[0].key)
 }
