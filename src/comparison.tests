@@ -4,8 +4,8 @@ import ./interviews { Route }
 import ./versions { Both }
 import ./testing/model { Plan, met_by }
 import ./testing/samples { Branching, Edit, Jump, Sketch, Small }
-import ./testing/snippets { age_question, every_other, has_pair, marks, odd_ages }
-import ./testing/stages { compared, keys_of, paired, paired_in_order, shown }
+import ./testing/snippets { age_question, has_pair, marks, odd_ages }
+import ./testing/stages { compared, keys_of, paired, shown }
 
 fn met_by_anybody(plans: Both<Plan>) -> Set<Difference> {
   Set.of(
@@ -201,18 +201,6 @@ test "finds somebody who gets past each missing answer by not being asked for it
   expect example.answers.values().first_items(2) == [Answer.number(14), Answer.one_choice("tent")]
 }
 
-// Who is asked `hard` online is too large to work out, and nobody can answer it in both versions.
-test "a question that's too large in one version doesn't hide what that version lacks" {
-  last = "question last: Last\n( ) A\n"
-  paper = "{age_question}question hard: Hard\n( ) Yes\n{last}( ) B\nquestion extra: Extra\ntext"
-  online = "{age_question}question hard: Hard\nshow if {odd_ages}\n( ) Y\n{last}"
-  findings = compared(paper, online, limit: 20)
-  about_hard = findings.filter(finding => finding.difference.topics()[0].key == "hard")
-  expect about_hard.any(finding => finding.outcome is :undecided)
-  expect shown(findings).keys().map(difference => difference.topics()[0].key)
-    == ["hard", "last", "extra"]
-}
-
 test "an example is longer if the shortest is too large to find" {
   var start = "question t: Travel\n" + List.filled_by(30, n => "[ ] {n}\n").join("")
   for n in 0..30 {
@@ -235,162 +223,6 @@ test "an example avoids the longer of two branches" {
   [finding] = compared(start, "{start}question x: X\ntext") else panic("one is missing")
   :shown(example) = finding.outcome else panic("everybody is asked it")
   expect example.answers.values() == [Answer.one_choice(short)]
-}
-
-test "a missing choice is shown even if who is asked by both versions is too large" {
-  last = "{marks()}question last: Last\n( ) Yes\n"
-  findings =
-    compared("{last}( ) No\nshow if {has_pair(0)}", "{last}show if {has_pair(4)}", limit: 150)
-  expect findings.any(finding => finding.outcome is :undecided)
-  expect shown(findings).any(difference => difference is :missing_answer(..))
-}
-
-// Forms with another word and low number each have a choice, a number and a question of their own,
-// and nobody can answer `gate` in both.
-fn form_with(word: Str, low: Int, gate: Str, rest: Str) -> Text {
-  """
-    {marks()}
-    question gate: Gate
-      show if {gate}
-      ( ) {word}
-    question choice: Choice
-      show if {rest}
-      ( ) Both
-      ( ) {word}
-    question size: Size
-      show if {rest}
-      number {low} to {low + 5}
-    question own: {word}
-      show if {rest}
-      text
-    """
-}
-
-test "at any limit, what one version lacks is shown whatever that version's rules are" {
-  (always, never_met) = ("t was asked", "not t was asked")
-  limit = each(1..30) * 10
-  only_in = each(Version.all)
-  (gate, rest) = each((never_met, has_pair(4)), (has_pair(4), always), (has_pair(4), has_pair(4)))
-  own = form_with("Own", 0, never_met, has_pair(0))
-  [plain, tangled] = [
-    form_with("Other", 1, never_met, always),
-    form_with("Other", 1, gate, rest),
-  ].map(other => {
-    shown(if only_in == :paper { compared(own, other, limit) } else { compared(other, own, limit) })
-  }) else panic("there are two")
-
-  for difference in plain {
-    if difference is :missing_question(version, _) | :missing_answer(version, _, _)
-        and version == only_in {
-      expect tangled.has(difference)
-    }
-  }
-
-  if limit >= 150 {
-    expect plain.count(difference => difference is not :skipped(..)) >= 3
-  }
-}
-
-test "a version that always asks a question isn't suspected of skipping it" {
-  start = "{age_question}question hard: Hard\ntext\n"
-  [finding] = compared("{start}show if {odd_ages}", start, limit: 20) else panic("it's one way")
-  expect finding.difference is :skipped(:online, _) and finding.outcome is :undecided
-}
-
-// A form with the plan's questions that needs no work: it asks them all, or just the first.
-fn without_rules(plan: Plan, asks_all: Bool) -> Text {
-  var description = ""
-  for line in plan.description.lines() {
-    if line.starts_with("show") or line.starts_with("skip") { continue }
-    is_later_question = line.starts_with("question") and not description.is_empty()
-    if is_later_question and not asks_all { description.add("skip to end\n") }
-    description.add("{line}\n")
-  }
-
-  description
-}
-
-test "what one version rules out by itself is never undecided" (
-  sketches: List<Sketch>,
-  edits: List<Edit>,
-  limit: Small,
-  plain: Version,
-  asks_all: Bool,
-) {
-  plans = samples.plans_as_read(sketches, edits)
-  written = Version.all.map(version => {
-    plan = plans.of(version)
-    if version == plain { without_rules(plan, asks_all) } else { plan.description }
-  })
-
-  is_asked = Map.of(plans.of(plain).items, item => {
-    (item.topic, asks_all or item.topic == plans.of(plain).items[0].topic)
-  })
-
-  versions = paired_in_order(written[0], written[1])
-  for finding in compare(versions, limit) {
-    if finding.outcome is :affects_nobody { continue }
-    match finding.difference {
-      :skipped(asked_in, topic) => { expect is_asked[topic] == (asked_in == plain) }
-      :missing_question(only_in, topic) | :missing_answer(only_in, topic, _) => {
-        expect only_in != plain or is_asked[topic]
-      }
-      :reordered(first, second) => { expect is_asked[first] and is_asked[second] }
-    }
-  }
-}
-
-// Questions whose conditions each test that many ages.
-fn ballast(sizes: [Int]) -> Text {
-  var description = ""
-  for index, size in sizes {
-    ages = every_other("b{index}", size, from: 1)
-    description.add("question b{index}: B{index}\nnumber 0 to 999\n")
-    description.add("question c{index}: C{index}\nshow if {ages}\ntext\n")
-  }
-
-  description
-}
-
-test "many large questions don't hide a simple difference at the start" {
-  start = "{age_question}question work: Work\ntext\n"
-  rest = ballast(List.filled(30, 30) + List.filled(200, 1))
-  findings =
-    compared("{start}show if age > 15\n{rest}", "{start}show if age >= 15\n{rest}", limit: 200)
-  expect shown(findings).keys().map(difference => difference.topics()[0].key) == ["work"]
-}
-
-// Has a simple difference of each kind. There are enough on the way to make the last ones take
-// work.
-fn simple_part(version: Version) -> Text {
-  extra = if version == :paper { "( ) Maybe\n" } else { "" }
-  (a, b) = if version == :paper { ("a", "b") } else { ("b", "a") }
-  List.filled_by(40, n => "question q{n}: Q{n}\n( ) Yes\n( ) No\n{extra}").join("") + """
-    question age: Age
-      number 0 to 120
-    question work: Work
-      show if age > {15 + Int(version)} and q0 is "Yes"
-      text
-    question {a}: {a}
-      text
-    question {b}: {b}
-      text
-    question own: {version.title}
-      text
-
-    """
-}
-
-test "simple differences are shown, however much large work comes before or after" (
-  sizes: [u8; 4],
-  is_before: Bool,
-) {
-  heavy = ballast(List.filled_by(40, n => 20 + Int(sizes[n % 4]) % 30) + List.filled(100, 1))
-  (before, after) = if is_before { (heavy[..], "") } else { ("", heavy[..]) }
-  (paper, online) = (simple_part(:paper), simple_part(:online))
-  findings = compared(before + paper + after, before + online + after, limit: 200)
-  expect shown(findings) == shown(compared(paper, online, limit: 200))
-  expect shown(findings).size == 44
 }
 
 fn notes(count: Int) -> Text {

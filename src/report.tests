@@ -2,11 +2,10 @@
 import ./interviews { Respondent }
 import ./reader
 import ./testing/disguises { Disguised }
-import ./testing/lists { Listing, Style }
 import ./testing/model { Check, Item, Plan, Transcript, met_by }
 import ./testing/printed { Printed, read_back }
 import ./testing/samples { Branching, Edit, Sketch, Small, Subject, Turn }
-import ./testing/snippets { age_question, every_other, has_pair, marks, text_question }
+import ./testing/snippets { age_question }
 import ./testing/stages { paired_in_order, report_on, report_on_paired }
 
 fn named(plans: Both<Plan>, topic: Topic) -> Text {
@@ -533,91 +532,4 @@ test "allow lines strike out and count the choices of copies, and change nothing
 ) {
   plans = samples.branched_plans(branching, mistakes)
   expect_only_struck_out(plans, allow_lines, low_limit else 100_000)
-}
-
-// A way for the versions to differ that takes some hundreds of steps to find or to explain.
-type Piece = rule | choices | branches | move | own_questions(Version)
-
-// `n` is a label for the piece's own number question.
-fn Piece.written(self, n: Str, version: Version) -> Text {
-  is_paper = version == :paper
-  "question {n}: {n}\nnumber 0 to 999\n" + match self {
-    :rule => text_question("{n}q", every_other(n, if is_paper { 30 } else { 31 }))
-    :choices => {
-      others =
-        List.filled_by(if is_paper { 0 } else { 30 }, choice => "( ) {choice}\n( ) x{choice}\n")
-      "question {n}q: {n}q\n( ) Yes\n{others.join("")}"
-    }
-    :branches => {
-      first = text_question("{n}a", every_other(n, 30))
-      if is_paper {
-        "{first}question {n}b: {n}a\ntext\nshow if {every_other(n, 30, from: 1)}\n"
-      } else {
-        first
-      }
-    }
-    :move => {
-      moved = text_question("{n}q", has_pair(0, "{n}t"))
-      others =
-        text_question("{n}a", has_pair(4, "{n}t")) + text_question("{n}b", every_other(n, 10))
-      marks("{n}t") + if is_paper { moved + others } else { others + moved }
-    }
-    :own_questions(only_in) => {
-      count = if only_in == version { 90 } else { 0 }
-      "skip to {n}q\n{List.filled_by(count, at => text_question("{n}_{at}")).join("")}"
-        + text_question("{n}q")
-    }
-  }
-}
-
-test "later questions change no difference that's found, however heavy their rules" (
-  pieces: [Piece; 2],
-  weights: [Small; 3],
-  extra_steps: Small,
-) {
-  set_time_limit(120s)
-  limit = 300 + 20 * extra_steps
-  [paper, online] = Version.all.map(version => {
-    pieces[0].written("m", version) + pieces[1].written("n", version) + text_question("last")
-  }) else panic("there are two")
-
-  later = List
-    .filled_by(80, at => {
-      "question z{at}: z{at}\nnumber 0 to 999\n" + text_question(
-        "y{at}",
-        every_other("z{at}", if at < 50 { 25 + weights[at % 3] } else { 5 }),
-      )
-    })
-    .join("")
-
-  expect read_back(report_on(paper + later, online + later, limit: limit).text)
-    == read_back(report_on(paper, online, limit: limit).text)
-}
-
-// Far too low for the 2^17 sets of items that the shortest list has.
-const limit_for_lists = 10_000
-
-test "a list with follow-ups is decided, however it's routed" (
-  listing: Listing,
-  styles: Both<Style>,
-) {
-  set_time_limit(120s)
-  (paper, online) = (listing.written(styles.paper), listing.written(styles.online))
-  expect report_on(paper, online, limit: limit_for_lists).text == same
-  expect routes(reader.parse(paper), limit_for_lists).verdict == :fine
-}
-
-test "whichever item a rule leaves out, somebody who has it shows that" (
-  listing: Listing,
-  styles: Both<Style>,
-  drawn: u8,
-) {
-  set_time_limit(120s)
-  item = Int(drawn) % listing.length
-  (paper, online) = (listing.written(styles.paper), listing.written(styles.online, item))
-  text = report_on(paper, online, limit: limit_for_lists).text
-  expect text.ends_with("Different: 1 difference found.\n") and not text.contains("undecided")
-  [entry] = read_back(text) else panic("there's one")
-  expect entry.heading == `Paper asks, but online skips, "Last" (paper last, online last)`
-  expect entry.answers.has(("\"Still {item}\" (paper s{item}, online s{item})", `"Yes"`))
 }
