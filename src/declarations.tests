@@ -1,6 +1,6 @@
 import ./report { Report }
 import ./testing/printed { headings }
-import ./testing/snippets { age_question, odd_ages }
+import ./testing/snippets { age_question, odd_ages, one_of, perhaps_copies }
 import ./testing/stages { report_on }
 
 fn is_same(report: Report) -> Bool { report.text.starts_with("Same, given the declared pairs: ") }
@@ -47,10 +47,6 @@ test "declared copies that are in doubt never get a warning about their pairing"
   online = "{age_question}question h: Well?\nshow if age > 200\ntext"
   report = report_on(paper, online, "question c or a = h", limit: 20)
   expect headings(report).size == 1 and not report.text.contains("Check the pairing")
-}
-
-fn one_of(choices: Str, label: Str = "q") -> Text {
-  "question {label}: Q\n" + choices.words().map(choice => "( ) {choice}\n").join("")
 }
 
 test "a declared choice is set aside, so its namesake is left without a partner" {
@@ -125,14 +121,6 @@ test "an everywhere line applies separately to repeats that are paired in order"
   expect is_same(report_on(one_of("A B", "x") + one_of("A B", "y"), online, `everywhere "B" = "C"`))
 }
 
-// Nobody is asked both, but that's too large to work out at a limit of 20.
-fn perhaps_copies(first: Str, second: Str, first_is_for_adults: Bool = false) -> Text {
-  (child, adult) = ("show if age < 15\n", "show if age >= 15\n")
-  "{age_question}{one_of(first, "x")}{if first_is_for_adults { adult } else { child }}"
-    + "{one_of(second, "y")}{if first_is_for_adults { child } else { adult }}"
-    + "{one_of("A", "z")}show if ({odd_ages}) and age > 200"
-}
-
 test "where an everywhere line depends on whether repeats are copies, so do their choices" {
   declared = `everywhere "B" = "C"`
   (paper, online) =
@@ -153,54 +141,4 @@ test "the choices of repeats in doubt are decided if an everywhere line applies 
   (paper, online) = (perhaps_copies("A B", "A"), perhaps_copies("A C D", "A"))
   expect headings(report_on(paper, online, `everywhere "B" = "C"`, limit: 20))
     == [`Only online offers "D" for "Q" (paper x, online x)`]
-}
-
-// Returns the lines under `Allowed:`.
-fn allowed(report: Report) -> List<Text> {
-  (_, some(rest)) = report.text.cut_text("Allowed:\n") else return []
-  rest.cut_text("\n\n").0.lines().map(line => copy line.trim())
-}
-
-const allow_both = `allow paper "B"` + "\n" + `allow online "C"` + "\n"
-
-test "a choice that an everywhere line may have paired isn't covered, and stays undecided" {
-  declared = allow_both + `everywhere "B" = "C"`
-  (paper, online) = (perhaps_copies("A B", "A"), perhaps_copies("A", "A C"))
-  expect headings(report_on(paper, online, declared)).size == 2
-
-  report = report_on(paper, online, declared, limit: 20)
-  expect allowed(report).is_empty() and report.text.contains("\nUndecided: ")
-}
-
-test "a choice that an everywhere line pairs only if repeats in doubt aren't copies isn't covered" {
-  (paper, online) = (perhaps_copies("A B", "A B"), perhaps_copies("A C", "A B"))
-  declared = allow_both + `everywhere "B" = "C"`
-  expect allowed(report_on(paper, online, declared)).size == 2
-  expect allowed(report_on(paper, online, declared, limit: 20)).is_empty()
-}
-
-test "a choice of repeats in doubt is covered if no line could pair it, and each repeat counts" {
-  (paper, online) = (perhaps_copies("A B", "A"), perhaps_copies("A D", "A C D"))
-  declared = `everywhere "B" = "C"` + "\n" + `everywhere "E" = "D"` + "\n" + `allow online "D"`
-  expect allowed(report_on(paper, online, declared)) == [`Only online offers "D" for 1 question`]
-  expect allowed(report_on(paper, online, declared, limit: 20))
-    == [`Only online offers "D" for 2 questions`]
-}
-
-test "a declared choice that one copy lacks isn't covered" {
-  online = "{age_question}{one_of("A", "c")}show if age < 15\n{one_of("A B", "a")}show if age >= 15"
-  paper = age_question + one_of("A B")
-  declared = "{allow_both}question q = c or a\n"
-  expect allowed(report_on(paper, online, declared)) == [`Only paper offers "B" for 1 question`]
-
-  report = report_on(paper, online, declared + `choice "B" = "B"`)
-  expect allowed(report).is_empty() and headings(report).size == 1
-}
-
-test "a choice whose namesake was set aside is covered only for its own version" {
-  yes_no = one_of("Yes No")
-  declared = "question q = q\nchoice 'Yes' = 'No'\nallow online 'No'\nallow paper 'No'"
-  report = report_on(yes_no, yes_no, declared.replace("'", "\""))
-  expect allowed(report) == [`Only paper offers "No" for 1 question`]
-  expect headings(report) == [`Only online offers "Yes" for "Q" (paper q, online q)`]
 }

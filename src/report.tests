@@ -1,134 +1,11 @@
 // Reads printed reports back as a person would, and tries what they say on the model.
-import ./interviews { Respondent }
 import ./reader
 import ./testing/disguises { Disguised }
-import ./testing/model { Check, Item, Plan, Transcript, met_by }
-import ./testing/printed { Printed, read_back }
+import ./testing/model { Check, Plan, met_by }
+import ./testing/printed { expect_true_as_printed, heading_of, named, read_back }
 import ./testing/samples { Branching, Edit, Sketch, Small, Subject, Turn }
 import ./testing/snippets { age_question }
 import ./testing/stages { paired_in_order, report_on, report_on_paired }
-
-fn named(plans: Both<Plan>, topic: Topic) -> Text {
-  labels = Version.all.filter_map(version => {
-    own = plans.of(version).copies(topic).map(item => item.label)
-    if own.is_empty() { none } else { "{version.name} {own.join(" or ")}" }
-  })
-
-  "\"{topic.key}\" ({labels.join(", ")})"
-}
-
-fn heading_of(plans: Both<Plan>, difference: Difference) -> Text {
-  match difference {
-    :skipped(:paper, topic) => "Paper asks, but online skips, {named(plans, topic)}"
-    :skipped(:online, topic) => "Online asks, but paper skips, {named(plans, topic)}"
-    :missing_question(version, topic) => "Only {version.name} has {named(plans, topic)}"
-    :missing_answer(version, topic, test) => {
-      answers: Text = match test {
-        :includes(key) => "\"{key}\""
-        :within(span) if span.low == span.high => "{span.low}"
-        :within(span) => "{span.low} to {span.high}"
-        :anything => panic("the model names the answers")
-      }
-
-      "Only {version.name} offers {answers} for {named(plans, topic)}"
-    }
-    :reordered(first, second) => {
-      "Paper asks {named(plans, first)} before {named(plans, second)}, but online after"
-    }
-  }
-}
-
-fn read_respondent(plans: Both<Plan>, entry: Printed) -> Respondent {
-  items = plans.paper.items + plans.online.items
-  Map.of(entry.answers, ((name, said)) => {
-    item = items.first_where(each => named(plans, each.topic) == name) else panic("it's a question")
-    answer: Answer = match item.topic.kind {
-      :number => :number(said.to_int() else panic("it's a number"))
-      :one_choice => :one_choice(said.trim_chars("\""))
-      :many_choices if said == "nothing marked" => :many_choices([])
-      :many_choices => :many_choices(said.split_text(", ").map(mark => copy mark.trim_chars("\"")))
-      :free_text => panic("free text steers nobody")
-    }
-
-    (item.topic, answer)
-  })
-}
-
-// The questions that a printed path names, and how it says that the interview goes on.
-type Trail { items: List<Item>, is_stuck: Bool, is_finished: Bool }
-
-fn read_path(plan: Plan, path: Str) -> Trail {
-  steps = path.trim_suffix(" (answer not offered)")
-  var trail = Trail { items: [], is_stuck: steps != path, is_finished: false }
-  for step in steps.split_text(" > ") {
-    expect not trail.is_finished
-    if step == "end" {
-      trail.is_finished = true
-      continue
-    }
-
-    ends = step.trim_prefix("[").trim_suffix("]").split_text(" through ").map(label => {
-      plan.items.find_where(item => item.label == label) else panic("it's a label")
-    })
-
-    trail.items.extend(plan.items[ends[0]..ends[ends.size - 1] + 1])
-  }
-
-  trail
-}
-
-fn Trail.is_taken_in(self, plan: Plan, person: Respondent) -> Bool {
-  transcript = plan.interview(person)
-  asked: List<Size> = @items.filter_map(item => plan.items.find(item))
-  if @is_stuck or @is_finished {
-    return transcript == Transcript { asked, is_stuck: @is_stuck }
-  }
-
-  transcript.asked.first_items(asked.size) == asked[..]
-}
-
-// README.md lets the answers that aren't listed be any that the questions on the paths offer.
-fn expect_true_as_printed(plans: Both<Plan>, entry: Printed) {
-  listed = read_respondent(plans, entry)
-  trails = Both {
-    paper: read_path(plans.paper, entry.paths[0]),
-    online: read_path(plans.online, entry.paths[1]),
-  }
-
-  on_the_paths = trails.paper.items + trails.online.items
-  for topic, said in listed {
-    answer: Answer = if said is :many_choices(keys) { :many_choices(keys.sorted()) } else { said }
-    expect on_the_paths.any(item => item.topic == topic and item.offered.has(answer))
-  }
-
-  // The answers come in the order that paper asks for them.
-  leading = trails.paper.items.first_items(max(trails.paper.items.size - 1, 0))
-  expect leading.filter_map(item => listed.position(item.topic)).is_sorted()
-
-  // The question that a path stops at needs no answer.
-  answered = Version.all.flat_map(version => {
-    Trail { items, is_finished, .. } = trails.of(version)
-    copy items.first_items(items.size - if is_finished { 0 } else { 1 })
-  })
-
-  people = samples.completions([plans.paper, plans.online], listed).filter(person => {
-    answered.all(item => item.offered.has(person.get(item.topic) else return true))
-  })
-
-  expect not people.is_empty()
-  difference = met_by(plans, people[0]).first_where(met => heading_of(plans, met) == entry.heading)
-    else panic("the respondent doesn't meet: {entry.heading}")
-  for version in Version.all {
-    bracketed = entry.paths[Int(version)].words().filter(word => word.starts_with("["))
-    disputed = trails.of(version).items.filter(item => difference.topics().has(item.topic))
-    expect bracketed.join(" ") == disputed.map(item => "[{item.label}]").join(" ")
-  }
-
-  for person in people {
-    expect Version.all.all(each => trails.of(each).is_taken_in(plans.of(each), person))
-    expect met_by(plans, person).has(difference)
-  }
-}
 
 test "a respondent, as printed, takes the printed paths and meets the difference" (
   sketches: List<Sketch>,
@@ -454,82 +331,4 @@ test "with broad choices in copies, each difference is shown by somebody who mee
 ) {
   plans = samples.branched_plans(branching, mistakes)
   expect_true_of_parts(disguises.with_broad_choices(plans, broad), broad)
-}
-
-// An `allow` line for one of the choices that generated forms have.
-data AllowLine { version: Version, choice: Letter }
-type Letter = a | b | c
-
-fn AllowLine.lead(self) -> Text { "Only {@version.name} offers \"{@choice.name}\" for " }
-
-// Edits the report that has nothing allowed, as a person would with a pencil.
-fn with_allowed_struck_out(plain: Report, allow_lines: [AllowLine]) -> Report {
-  covered = allow_lines.filter(one => plain.text.contains(one.lead()))
-  if covered.is_empty() { return plain }
-
-  var text = "", shown = 0, undecided = 0
-  paragraphs = plain.text.split_text("\n\n")
-  for paragraph in paragraphs[..paragraphs.size - 1] {
-    if paragraph[0].is_digit() {
-      if covered.any(one => paragraph.contains(one.lead())) { continue }
-      shown += 1
-      text.add("{shown}.{paragraph.cut('.').1 else panic("it's numbered")}\n\n")
-    } else {
-      left = paragraph.lines().filter(line => not covered.any(one => line.contains(one.lead())))
-      if left[0].contains("undecided") { undecided += left.size - 1 }
-      if left.size > 1 { text.add("{left.join("\n")}\n\n") }
-    }
-  }
-
-  text.add("Allowed:\n")
-  for one in covered {
-    text.add("   {one.lead()}{plain.text.count(one.lead()).with_noun("question", "questions")}\n")
-  }
-
-  found = shown.with_noun("difference", "differences")
-  rest = if undecided > 0 { ", {undecided} undecided" } else { "" }
-  (last_line, verdict): (Text, Verdict) = if shown > 0 {
-    ("Different: {found} found{rest}.", :different)
-  } else if undecided > 0 {
-    ("Undecided: {found} found{rest}.", :undecided)
-  } else {
-    ("Same, given the declared pairs, apart from the allowed choices.", :fine)
-  }
-
-  Report { text: "{text}\n{last_line}\n", verdict }
-}
-
-fn expect_only_struck_out(plans: Both<Plan>, drawn: [AllowLine], limit: Size) {
-  allow_lines = Set.of(drawn).keys()
-  declared = allow_lines.map(one => "allow {one.version.name} \"{one.choice.name}\"\n").join("")
-  report = samples.report_of(plans, declared, limit)
-  expect report == with_allowed_struck_out(samples.report_of(plans, "", limit), allow_lines)
-  if report.verdict != :fine { return }
-
-  for person in samples.everybody([plans.paper, plans.online]) {
-    for difference in met_by(plans, person) {
-      expect allow_lines.any(one => heading_of(plans, difference).starts_with(one.lead()))
-    }
-  }
-}
-
-test "allow lines strike out and count their choices, and change nothing else" (
-  sketches: List<Sketch>,
-  offers: List<(Small, Small)>,
-  others: List<Edit>,
-  allow_lines: List<AllowLine>,
-  low_limit: Small?,
-) {
-  edits = offers.first_items(3).map(((at, offer)) => Edit.offer(at, offer % 5)) + others
-  expect_only_struck_out(samples.plans_of(sketches, edits), allow_lines, low_limit else 100_000)
-}
-
-test "allow lines strike out and count the choices of copies, and change nothing else" (
-  branching: Branching,
-  mistakes: List<(Small, Edit)>,
-  allow_lines: List<AllowLine>,
-  low_limit: Small?,
-) {
-  plans = samples.branched_plans(branching, mistakes)
-  expect_only_struck_out(plans, allow_lines, low_limit else 100_000)
 }

@@ -25,3 +25,16 @@ pub fn marks(label: Str = "t") -> Text {
 pub fn has_pair(first: Int, label: Str = "t") -> Text {
   List.filled_by(4, n => "{label} has \"{first + n}\" and {label} has \"{8 + n}\"").join(" or ")
 }
+
+// A question that takes one of these words.
+pub fn one_of(choices: Str, label: Str = "q") -> Text {
+  "question {label}: Q\n" + choices.words().map(choice => "( ) {choice}\n").join("")
+}
+
+// Nobody is asked both, but that's too large to work out at a limit of 20.
+pub fn perhaps_copies(first: Str, second: Str, first_is_for_adults: Bool = false) -> Text {
+  (child, adult) = ("show if age < 15\n", "show if age >= 15\n")
+  "{age_question}{one_of(first, "x")}{if first_is_for_adults { adult } else { child }}"
+    + "{one_of(second, "y")}{if first_is_for_adults { child } else { adult }}"
+    + "{one_of("A", "z")}show if ({odd_ages}) and age > 200"
+}
