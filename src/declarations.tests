@@ -1,9 +1,14 @@
 import ./report { Report }
-import ./testing/printed { headings }
+import ./testing/disguises { Disguised }
+import ./testing/model { Check, Plan }
+import ./testing/printed { expect_true_as_printed, heading_of, headings, named, read_back }
+import ./testing/samples { Branching, Edit, Sketch, Small, Subject }
 import ./testing/snippets { age_question, odd_ages, one_of, perhaps_copies }
 import ./testing/stages { report_on }
 
 fn is_same(report: Report) -> Bool { report.text.starts_with("Same, given the declared pairs: ") }
+
+// Questions
 
 test "a question that's declared to have no pair isn't paired with its namesake" {
   expect headings(report_on(age_question, age_question, each("paper only age", "online only age")))
@@ -49,6 +54,8 @@ test "declared copies that are in doubt never get a warning about their pairing"
   expect headings(report).size == 1 and not report.text.contains("Check the pairing")
 }
 
+// Choices
+
 test "a declared choice is set aside, so its namesake is left without a partner" {
   yes_no = one_of("Yes No")
   expect headings(report_on(yes_no, yes_no, "question q = q\n" + `choice "Yes" = "No"`)) == [
@@ -80,6 +87,8 @@ test "a broad choice is marked by any of its parts, and each that's marked is pr
   expect report_on(paper + just_one, online, declared).text
     .contains(`: "Bus" (online "Public"), "Train" (online "Public"), "Car"` + "\n")
 }
+
+// `everywhere` lines
 
 // Returns the choices that are reported as missing from either version of one question.
 fn unpartnered(on_paper: Str, online: Str, declared: Str) -> List<Text> {
@@ -141,4 +150,98 @@ test "the choices of repeats in doubt are decided if an everywhere line applies 
   (paper, online) = (perhaps_copies("A B", "A"), perhaps_copies("A C D", "A"))
   expect headings(report_on(paper, online, `everywhere "B" = "C"`, limit: 20))
     == [`Only online offers "D" for "Q" (paper x, online x)`]
+}
+
+// Generated forms, with their wordings disguised
+
+fn expect_as_if_retyped(plans: Both<Plan>, subjects: [Subject]) {
+  retyped = samples.report_of(plans)
+  disguised = disguises.one_to_one(plans, subjects)
+  declared = samples.report_of(disguised.plans, disguised.pairs)
+  expect declared.verdict == retyped.verdict
+
+  // Online's conditions keep its own wordings, and a named question gets no warning.
+  [expected, found] = [retyped.text, disguises.as_worded_in(:paper, declared.text)].map(text => {
+    text.replace("Same, given the declared pairs: ", "Same: ").lines().filter_map(line => {
+      is_left_out = ["   Online asks it", "      ", "   Check the pairing"].any(
+        start => line.starts_with(start)
+      )
+      if is_left_out { none } else { copy line }
+    })
+  }) else panic("there are two")
+
+  expect found == expected
+}
+
+test "one-to-one lines give the report that retyping would" (
+  sketches: List<Sketch>,
+  edits: List<Edit>,
+  subjects: List<Subject>,
+) {
+  expect_as_if_retyped(samples.plans_of(sketches, edits), subjects)
+}
+
+test "lines that declare copies give the report that retyping would" (
+  branching: Branching,
+  mistakes: List<(Small, Edit)>,
+  subjects: List<Subject>,
+) {
+  expect_as_if_retyped(samples.branched_plans(branching, mistakes), subjects)
+}
+
+// Each form is followed as it's written, by everybody who answers with parts.
+fn expect_true_of_parts(disguised: Disguised, broad: Version) {
+  plans = disguised.plans
+  people = samples.everybody([plans.paper, plans.online])
+  is_asked_twice = Version.all.any(version => people.any(person => {
+    topics = plans.of(version).topics(plans.of(version).interview(person))
+    Set.of(topics).size < topics.size
+  }))
+
+  // Copies with no pair aren't declared, and a broad choice may have made them mere repeats.
+  has_unpaired_copies = Version.all.any(version => plans.of(version).items.any(item => {
+    plans.of(version).copies(item.topic).size > 1
+      and plans.of(version.other()).copies(item.topic).is_empty()
+  }))
+
+  if is_asked_twice and has_unpaired_copies { return }
+  if is_asked_twice {
+    expect samples.report_of(plans, disguised.pairs) fails Mistake { .. }
+    return
+  }
+
+  Report { text, verdict } = samples.report_of(plans, disguised.pairs)
+  entries = read_back(disguises.as_worded_in(broad.other(), text))
+  for entry in entries { expect_true_as_printed(plans, entry) }
+
+  due = Set.of(people.flat_map(person => model.due_to(plans, person)))
+  expect (verdict == :fine) == due.is_empty()
+  for difference in due {
+    expect entries.any(entry => if difference is :reordered(..) {
+      entry.heading.ends_with("but online after")
+        and difference.topics().any(topic => entry.heading.contains(named(plans, topic)))
+    } else {
+      entry.heading == heading_of(plans, difference)
+    })
+  }
+}
+
+test "with broad choices, each difference is shown by somebody who meets it" (
+  sketches: List<Sketch>,
+  edits: List<Edit>,
+  broad: Version,
+) {
+  expect_true_of_parts(
+    disguises.with_broad_choices(samples.plans_of(sketches, edits), broad),
+    broad,
+  )
+}
+
+test "with broad choices in copies, each difference is shown by somebody who meets it" (
+  branching: Branching,
+  mistakes: List<(Small, Edit)>,
+  broad: Version,
+) {
+  plans = samples.branched_plans(branching, mistakes)
+  expect_true_of_parts(disguises.with_broad_choices(plans, broad), broad)
 }
