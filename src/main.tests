@@ -1,12 +1,13 @@
-// These tests run the real main on a simulated machine.
+// These tests run the real main on a simulated machine. So do those in end_to_end/, with the
+// helpers that are here.
 import server/scenarios { CommandResult, run_command, write_file }
-import ./testing/snippets { age_question }
+import ./testing/snippets { age_question, worked }
 
 const paper: [u8] = embed "../examples/paper.txt"
 const online: [u8] = embed "../examples/online.txt"
 const report_text: Str = embed "../examples/report.txt"
 
-fn with_tool(scene: fn()) {
+pub fn with_tool(scene: fn()) {
   scenarios.run(main, autostart: false, () => {
     write_file("paper", paper)
     write_file("online", online)
@@ -14,35 +15,38 @@ fn with_tool(scene: fn()) {
   })
 }
 
-test "routes says who is asked each question" with scenarios {
+pub fn expect_comparison(on_paper: Str, on_screen: Str, expected: CommandResult) {
   with_tool(() => {
-    expect run_command("routes paper") == CommandResult {
-      stdout: """
-        Q1: What is your name?
-          Asked always
-        Q2: How old are you?
-          Asked always
-        Q3: What is your marital status?
-          Asked if Q2 >= 15
-        Q4: Did you work last week?
-          Asked if Q2 >= 15
-        Q5: How did you get to work?
-          Asked if Q2 >= 15 and Q4 is "Yes"
-        Q6: Are you looking for work?
-          Asked if Q2 >= 15 and Q4 is "No"
-        Q7: How is your health?
-          Asked always
-
-        """,
-    }
+    write_file("a", on_paper)
+    write_file("b", on_screen)
+    expect run_command("compare a b") == expected
   })
 }
 
-test "routes that are too large are undecided" with scenarios {
+pub fn expect_declared(on_paper: Str, on_screen: Str, declared: Str, expected: CommandResult) {
   with_tool(() => {
-    result = run_command("routes paper --limit 1")
-    expect result.exit_code == 3 and result.stdout.contains("(undecided)")
+    write_file("a", on_paper)
+    write_file("b", on_screen)
+    write_file("pairs.txt", declared)
+    expect run_command("compare a b --pairs pairs.txt") == expected
   })
+}
+
+pub const all_the_same = CommandResult {
+  stdout: "Same: everybody gets the same questions in the same order, with the same choices.\n",
+}
+
+pub const same_as_declared = CommandResult {
+  stdout: "Same, given the declared pairs: "
+    + "everybody gets the same questions in the same order, with the same choices.\n",
+}
+
+pub fn one_difference(entry: Str) -> CommandResult {
+  CommandResult { exit_code: 1, stdout: "1. {entry}\n\nDifferent: 1 difference found.\n" }
+}
+
+pub fn refused(message: Str) -> CommandResult {
+  CommandResult { exit_code: 2, stderr: "question-paths: {message}\n" }
 }
 
 test "a file that can't be used is named, with exit code 2" with scenarios {
@@ -59,13 +63,6 @@ test "a file that can't be used is named, with exit code 2" with scenarios {
   })
 }
 
-test "a wording can't control the terminal" with scenarios {
-  with_tool(() => {
-    write_file("odd", "question a: A\u{1b}[2J\ntext")
-    expect run_command("routes odd").stdout == "a: A\u{fffd}[2J\n  Asked always\n"
-  })
-}
-
 test "compare reports each difference with a respondent" with scenarios {
   with_tool(() => {
     expect run_command("compare paper online")
@@ -75,11 +72,7 @@ test "compare reports each difference with a respondent" with scenarios {
 
 test "a form is the same as itself" with scenarios {
   file = each("paper", "online")
-  with_tool(() => {
-    expect run_command("compare {file} {file}") == CommandResult {
-      stdout: "Same: everybody gets the same questions in the same order, with the same choices.\n",
-    }
-  })
+  with_tool(() => { expect run_command("compare {file} {file}") == all_the_same })
 }
 
 test "a comparison that's too large is undecided" with scenarios {
@@ -172,128 +165,7 @@ test "the conclusion doesn't say that choices are in the same order" with scenar
   with_tool(() => {
     write_file("a", "question a: Health\n( ) Good\n( ) Poor")
     write_file("b", "question a: Health\n( ) Poor\n( ) Good")
-    expect run_command("compare a b") == CommandResult {
-      stdout: "Same: everybody gets the same questions in the same order, with the same choices.\n",
-    }
-  })
-}
-
-test "a tab in a wording prints as a space" with scenarios {
-  with_tool(() => {
-    write_file(
-      "pasted",
-      """
-        question 1: What do you do\twhen an advert plays?
-          ( ) I skip to the next song
-          skip to 3 if 1 is "I skip to the next song"
-          ( ) I\tlisten
-        question 2: Did you buy anything?
-          ( ) Yes
-          ( ) No
-          skip to end
-        question 3: Why do you skip?
-          text
-        """,
-    )
-    expect run_command("routes pasted") == CommandResult {
-      stdout: """
-        1: What do you do when an advert plays?
-          Asked always
-        2: Did you buy anything?
-          Asked if 1 is "I listen"
-        3: Why do you skip?
-          Asked if 1 is "I skip to the next song"
-
-        """,
-    }
-  })
-}
-
-const hours = "question 2: How many hours?\n  number 0 to 168\nquestion 3: Anything else?\n  text\n"
-
-test "both commands refuse a skip that seems to belong to a choice" with scenarios {
-  (choices, message) = each(
-    ("( ) No\n    skip to 3\n  ( ) Yes", "a skip between choices would apply to everybody"),
-    ("( ) Yes\n  ( ) No → Skip to 3", "a skip in a choice's wording would apply to nobody"),
-  )
-  command = each("routes copied", "compare copied paper", "compare paper copied")
-  with_tool(() => {
-    write_file("copied", "question 1: Did you work last week?\n  {choices}\n{hours}")
-    expect run_command(command) == CommandResult {
-      exit_code: 2,
-      stderr: "question-paths: copied:3: {message}: "
-        + "write `skip to 3 if 1 is \"No\"` on a line of its own\n",
-    }
-  })
-}
-
-fn refused_condition(place: Str) -> CommandResult {
-  refused(
-    "{place}: a `show if` between choices would apply to the whole question: "
-      + "a single choice can't have a condition"
-  )
-}
-
-test "a condition that seems to belong to a choice is refused" with scenarios {
-  start = "{age_question}question status: What do you mainly do?\n"
-  expect_comparison(
-    "{start}  show if age >= 50\n  ( ) Working\n  ( ) Retired\n  ( ) Other\n",
-    "{start}  ( ) Working\n  ( ) Retired\n    show if age >= 50\n  ( ) Other\n",
-    refused_condition("b:6"),
-  )
-}
-
-test "a condition among marks is refused, whatever other lines are around it" with scenarios {
-  with_tool(() => {
-    write_file(
-      "form",
-      age_question + """
-        question travel: How do you travel?
-          [ ] Bus
-          [ ] Own car
-
-          # Drivers only.
-          show if age >= 17
-          skip to end if travel has "Bus"
-          [ ] Train
-        question notes: Anything else?
-          text
-        """,
-    )
-    expect run_command("routes form") == refused_condition("form:8")
-  })
-}
-
-test "a condition can be above the first choice or below the last" with scenarios {
-  with_tool(() => {
-    write_file(
-      "form",
-      age_question + """
-        question work: Do you work?
-          show if age >= 15
-          ( ) Yes
-          ( ) No
-        question travel: How do you travel?
-          [ ] Bus
-          [ ] Train
-          show if age >= 17
-        question notes: Anything else?
-          text
-        """,
-    )
-    expect run_command("routes form") == CommandResult {
-      stdout: """
-        age: How old are you?
-          Asked always
-        work: Do you work?
-          Asked if age >= 15
-        travel: How do you travel?
-          Asked if age >= 17
-        notes: Anything else?
-          Asked always
-
-        """,
-    }
+    expect run_command("compare a b") == all_the_same
   })
 }
 
@@ -336,18 +208,6 @@ const health_once = """
 
   """
 
-const all_the_same = CommandResult {
-  stdout: "Same: everybody gets the same questions in the same order, with the same choices.\n",
-}
-
-fn expect_comparison(on_paper: Str, on_screen: Str, expected: CommandResult) {
-  with_tool(() => {
-    write_file("a", on_paper)
-    write_file("b", on_screen)
-    expect run_command("compare a b") == expected
-  })
-}
-
 test "a question that's printed in two branches is the one that online has once" with scenarios {
   doctor = "Have you seen a doctor?\n( ) Yes\n( ) No\nshow if"
   expect_comparison(
@@ -381,10 +241,6 @@ test "the branches that a question is printed in can be in either order" with sc
       ( ) Poor
     """
   expect_comparison(health_in_branches, adults_first, all_the_same)
-}
-
-fn one_difference(entry: Str) -> CommandResult {
-  CommandResult { exit_code: 1, stdout: "1. {entry}\n\nDifferent: 1 difference found.\n" }
 }
 
 test "a choice that one copy has is shown by somebody who meets that copy" with scenarios {
@@ -563,24 +419,6 @@ test "routes works out a list of illnesses" with scenarios {
         + "  Asked in too many cases to list, depending on had, {all}\n",
     }
   })
-}
-
-fn expect_declared(on_paper: Str, on_screen: Str, declared: Str, expected: CommandResult) {
-  with_tool(() => {
-    write_file("a", on_paper)
-    write_file("b", on_screen)
-    write_file("pairs.txt", declared)
-    expect run_command("compare a b --pairs pairs.txt") == expected
-  })
-}
-
-const same_as_declared = CommandResult {
-  stdout: "Same, given the declared pairs: "
-    + "everybody gets the same questions in the same order, with the same choices.\n",
-}
-
-fn refused(message: Str) -> CommandResult {
-  CommandResult { exit_code: 2, stderr: "question-paths: {message}\n" }
 }
 
 test "declared questions are paired, and their paths still compared" with scenarios {
@@ -768,10 +606,10 @@ fn expect_health(after_child: Str, declared: Str, expected: CommandResult) {
     "question 1: What was your age last birthday?\nnumber 0 to 115\nskip to 3 if 1 >= 15\n"
       + "question 2: How is this child's health?\n( ) Good\n( ) Poor\n{dont_know}{after_child}\n"
       + "question 3: How is your health?\n( ) Good\n( ) Poor\n{dont_know}"
-      + "question 4: {work}{dont_know}",
+      + "question 4: {worked}{dont_know}",
     "question age: How old are you?\nnumber 0 to 115\n"
       + "question health: How is this person's health?\n( ) Good\n( ) Bad\n{not_sure}"
-      + "question work: {work}{not_sure}show if age > 14",
+      + "question work: {worked}{not_sure}show if age > 14",
     declared,
     expected,
   )
@@ -826,7 +664,6 @@ test "a repeat that's declared to be on paper only leaves the others to pair up"
   )
 }
 
-const work = "Did you work last week?\n( ) Yes\n( ) No\n"
 const rather_not = "( ) Prefer not to say\n"
 const allow_online = "allow online \"Prefer not to say\"\n"
 
@@ -842,8 +679,8 @@ test "an allow line that repeats another, or names no version, is refused" with 
     ),
   )
   expect_declared(
-    "question 1: {work}",
-    "question work: {work}{rather_not}",
+    "question 1: {worked}",
+    "question work: {worked}{rather_not}",
     declared,
     refused(message),
   )
@@ -861,8 +698,8 @@ const voluntary = "Did you do any voluntary work?\n( ) Yes\n( ) No\n"
 
 test "an allowed choice is counted, and isn't a difference" with scenarios {
   expect_declared(
-    "question 1: {work}question 2: {voluntary}",
-    "question work: {work}{rather_not}question vol: {voluntary}{rather_not}",
+    "question 1: {worked}question 2: {voluntary}",
+    "question work: {worked}{rather_not}question vol: {voluntary}{rather_not}",
     allow_online,
     same_but_for([`Only online offers "Prefer not to say" for 2 questions`]),
   )
@@ -870,8 +707,8 @@ test "an allowed choice is counted, and isn't a difference" with scenarios {
 
 test "other differences are reported before what's allowed" with scenarios {
   expect_declared(
-    "{age_as_1}skip to end if 1 < 15\nquestion 2: {work}",
-    "{age_question}question work: {work}{rather_not}show if age > 15",
+    "{age_as_1}skip to end if 1 < 15\nquestion 2: {worked}",
+    "{age_question}question work: {worked}{rather_not}show if age > 15",
     allow_online,
     one_difference("""
       Paper asks, but online skips, "Did you work last week?" (paper 2, online work)
@@ -890,8 +727,8 @@ test "other differences are reported before what's allowed" with scenarios {
 
 test "a choice that's allowed online isn't allowed on paper" with scenarios {
   expect_declared(
-    "question 1: {work}{rather_not}question 2: {voluntary}",
-    "question work: {work}question vol: {voluntary}",
+    "question 1: {worked}{rather_not}question 2: {voluntary}",
+    "question work: {worked}question vol: {voluntary}",
     allow_online,
     one_difference("""
       Only paper offers "Prefer not to say" for "Did you work last week?" (paper 1, online work)
@@ -922,8 +759,8 @@ test "what's allowed is in the file's order and wording, with copies counted onc
 
 test "a choice isn't covered where a line has paired it" with scenarios {
   expect_declared(
-    "question 1: {work}( ) Refused\nquestion 2: Marital status\n( ) Single\n( ) Married",
-    "question work: {work}{rather_not}"
+    "question 1: {worked}( ) Refused\nquestion 2: Marital status\n( ) Single\n( ) Married",
+    "question work: {worked}{rather_not}"
       + "question marital: Are you married?\n( ) Never married\n( ) Married\n{rather_not}",
     """
       question 2 = marital
@@ -937,8 +774,8 @@ test "a choice isn't covered where a line has paired it" with scenarios {
 
 test "an allow line that covers nothing isn't mentioned" with scenarios {
   expect_declared(
-    "question 1: {work}{rather_not}",
-    "question work: {work}{rather_not}",
+    "question 1: {worked}{rather_not}",
+    "question work: {worked}{rather_not}",
     allow_online,
     same_as_declared,
   )
@@ -950,8 +787,8 @@ test "allowing a choice doesn't hide that it leads somewhere else" with scenario
     (`skip to end if 1 is "No"`, `skip to end if work is not "Yes"`),
   )
   expect_declared(
-    "question 1: {work}{on_paper}\nquestion 2: {voluntary}",
-    "question work: {work}{rather_not}{on_screen}\nquestion vol: {voluntary}",
+    "question 1: {worked}{on_paper}\nquestion 2: {voluntary}",
+    "question work: {worked}{rather_not}{on_screen}\nquestion vol: {voluntary}",
     allow_online,
     CommandResult {
       exit_code: 3,
@@ -971,247 +808,11 @@ test "allowing a choice doesn't hide that it leads somewhere else" with scenario
 
 test "the versions are the same if both rules send an allowed choice the same way" with scenarios {
   expect_declared(
-    "question 1: {work}skip to end if 1 is not \"Yes\"\nquestion 2: {voluntary}",
-    "question work: {work}{rather_not}question vol: {voluntary}show if work is \"Yes\"",
+    "question 1: {worked}skip to end if 1 is not \"Yes\"\nquestion 2: {voluntary}",
+    "question work: {worked}{rather_not}question vol: {voluntary}show if work is \"Yes\"",
     allow_online,
     same_but_for([`Only online offers "Prefer not to say" for 1 question`]),
   )
-}
-
-test "routes gives each way to a question, and says if there is none" with scenarios {
-  with_tool(() => {
-    write_file(
-      "form.txt",
-      """
-        question age: How old are you?
-          number 0 to 120
-        question travel: How do you travel?
-          show if age is 15 to 64
-          [ ] Bus
-          [ ] Car
-        question pass: Do you have a travel pass?
-          show if age >= 65 or travel has "Bus"
-          ( ) Yes
-          ( ) No
-        question school: Which school?
-          show if age < 15 and travel was asked
-          text
-        question moved: Did you move last year?
-          show if age != 0
-          ( ) Yes
-          ( ) No
-        """,
-    )
-    expect run_command("routes form.txt") == CommandResult {
-      stdout: """
-        age: How old are you?
-          Asked always
-        travel: How do you travel?
-          Asked if age is 15 to 64
-        pass: Do you have a travel pass?
-          Asked if age is 15 to 64 and travel has "Bus"
-                or age >= 65
-        school: Which school?
-          Asked never
-        moved: Did you move last year?
-          Asked if age >= 1
-
-        """,
-    }
-  })
-}
-
-test "a question with another kind of answer is missing from each version" with scenarios {
-  with_tool(() => {
-    write_file(
-      "paper.txt",
-      """
-        question 1: First name
-          text
-        question 2: Last name
-          text
-        question 3: Street
-          text
-        question 4: Town
-          text
-        question 5: Postcode
-          text
-        question 6: Telephone
-          text
-        question 7: How many rooms?
-          number 1 to 20
-        """,
-    )
-    write_file(
-      "online.txt",
-      """
-        question a1: First name
-          text
-        question a2: Last name
-          text
-        question a3: Street
-          text
-        question a4: Town
-          text
-        question a5: Postcode
-          text
-        question a6: Telephone
-          text
-        question rooms: How many rooms?
-          ( ) Up to 3
-          ( ) More
-        """,
-    )
-    expect run_command("compare paper.txt online.txt") == CommandResult {
-      exit_code: 1,
-      stdout: """
-        1. Only online has "How many rooms?" (online rooms)
-           Online asks it always
-           Paper 7 has the same wording, but takes a number
-           Example respondent: anybody
-           Paper path:  1 through 6 > 7
-           Online path: a1 through a6 > [rooms]
-
-        2. Only paper has "How many rooms?" (paper 7)
-           Paper asks it always
-           Online rooms has the same wording, but takes one choice
-           Example respondent: anybody
-           Paper path:  1 through 6 > [7]
-           Online path: a1 through a6 > rooms
-
-        Different: 2 differences found.
-
-        """,
-    }
-  })
-}
-
-test "a report gives one missing number by itself, and says when nothing is marked" with scenarios {
-  with_tool(() => {
-    write_file(
-      "paper.txt",
-      """
-        question 1: How many hours?
-          number 0 to 100
-        question 2: How do you travel?
-          [ ] Bus
-          [ ] Car
-          skip to end if not 2 has one of "Bus", "Car"
-        question 3: How long does it take?
-          text
-        """,
-    )
-    write_file(
-      "online.txt",
-      """
-        question hours: How many hours?
-          number 0 to 99
-        question travel: How do you travel?
-          [ ] Bus
-          [ ] Car
-        question time: How long does it take?
-          text
-        """,
-    )
-    expect run_command("compare paper.txt online.txt") == CommandResult {
-      exit_code: 1,
-      stdout: """
-        1. Only paper offers 100 for "How many hours?" (paper 1, online hours)
-           Example respondent:
-             "How many hours?" (paper 1, online hours): 100
-           Paper path:  [1] > 2
-           Online path: [hours] (answer not offered)
-
-        2. Online asks, but paper skips, "How long does it take?" (paper 3, online time)
-           Paper asks it if not 2 has "Bus" and 2 has "Car"
-                         or 2 has "Bus"
-           Online asks it always
-           Example respondent:
-             "How do you travel?" (paper 2, online travel): nothing marked
-           Paper path:  1 > 2 > end
-           Online path: hours > travel > [time]
-
-        Different: 2 differences found.
-
-        """,
-    }
-  })
-}
-
-test "versions are the same despite their typesetting, and a question that nobody is asked"
-    with scenarios {
-  with_tool(() => {
-    write_file(
-      "paper.txt",
-      """
-        question 1: What’s your age group?
-          ( ) 15–64
-          ( ) 65 or over
-        """,
-    )
-    write_file(
-      "online.txt",
-      """
-        question group: WHAT'S YOUR AGE GROUP
-          ( ) 65 or over.
-          ( ) 15 - 64
-          skip to end
-        question old: Any comments?
-          text
-        """,
-    )
-    expect run_command("compare paper.txt online.txt") == CommandResult {
-      stdout: """
-        Harmless, because that version asks the question of nobody:
-           Only online has "Any comments?" (online old)
-
-        Same: everybody gets the same questions in the same order, with the same choices.
-
-        """,
-    }
-  })
-}
-
-test "a skip and a condition that part only for an allowed choice are undecided" with scenarios {
-  with_tool(() => {
-    write_file(
-      "paper.txt",
-      """
-        question 1: Do you work?
-          ( ) Yes
-          ( ) No
-          skip to end if 1 is "No"
-        question 2: What is your job?
-          text
-        """,
-    )
-    write_file(
-      "online.txt",
-      """
-        question work: Do you work?
-          ( ) Yes
-          ( ) No
-          ( ) Prefer not to say
-        question job: What is your job?
-          show if work is "Yes"
-          text
-        """,
-    )
-    write_file("pairs.txt", allow_online)
-    expect run_command("compare paper.txt online.txt --pairs pairs.txt") == CommandResult {
-      exit_code: 3,
-      stdout: """
-        These possible differences are undecided, as a missing answer comes first:
-           Paper asks, but online skips, "What is your job?" (paper 2, online job)
-
-        Allowed:
-           Only online offers "Prefer not to say" for 1 question
-
-        Undecided: 0 differences found, 1 undecided.
-
-        """,
-    }
-  })
 }
 
 test "a difference is reported beside those that are too large" with scenarios {
@@ -1248,51 +849,214 @@ test "a difference is reported beside those that are too large" with scenarios {
   })
 }
 
+test "a question with another kind of answer is missing from each version" with scenarios {
+  expect_comparison(
+    """
+      question 1: First name
+        text
+      question 2: Last name
+        text
+      question 3: Street
+        text
+      question 4: Town
+        text
+      question 5: Postcode
+        text
+      question 6: Telephone
+        text
+      question 7: How many rooms?
+        number 1 to 20
+      """,
+    """
+      question a1: First name
+        text
+      question a2: Last name
+        text
+      question a3: Street
+        text
+      question a4: Town
+        text
+      question a5: Postcode
+        text
+      question a6: Telephone
+        text
+      question rooms: How many rooms?
+        ( ) Up to 3
+        ( ) More
+      """,
+    CommandResult {
+      exit_code: 1,
+      stdout: """
+        1. Only online has "How many rooms?" (online rooms)
+           Online asks it always
+           Paper 7 has the same wording, but takes a number
+           Example respondent: anybody
+           Paper path:  1 through 6 > 7
+           Online path: a1 through a6 > [rooms]
+
+        2. Only paper has "How many rooms?" (paper 7)
+           Paper asks it always
+           Online rooms has the same wording, but takes one choice
+           Example respondent: anybody
+           Paper path:  1 through 6 > [7]
+           Online path: a1 through a6 > rooms
+
+        Different: 2 differences found.
+
+        """,
+    },
+  )
+}
+
+test "a report gives one missing number by itself, and says when nothing is marked" with scenarios {
+  expect_comparison(
+    """
+      question 1: How many hours?
+        number 0 to 100
+      question 2: How do you travel?
+        [ ] Bus
+        [ ] Car
+        skip to end if not 2 has one of "Bus", "Car"
+      question 3: How long does it take?
+        text
+      """,
+    """
+      question hours: How many hours?
+        number 0 to 99
+      question travel: How do you travel?
+        [ ] Bus
+        [ ] Car
+      question time: How long does it take?
+        text
+      """,
+    CommandResult {
+      exit_code: 1,
+      stdout: """
+        1. Only paper offers 100 for "How many hours?" (paper 1, online hours)
+           Example respondent:
+             "How many hours?" (paper 1, online hours): 100
+           Paper path:  [1] > 2
+           Online path: [hours] (answer not offered)
+
+        2. Online asks, but paper skips, "How long does it take?" (paper 3, online time)
+           Paper asks it if not 2 has "Bus" and 2 has "Car"
+                         or 2 has "Bus"
+           Online asks it always
+           Example respondent:
+             "How do you travel?" (paper 2, online travel): nothing marked
+           Paper path:  1 > 2 > end
+           Online path: hours > travel > [time]
+
+        Different: 2 differences found.
+
+        """,
+    },
+  )
+}
+
+test "versions are the same despite their typesetting, and a question that nobody is asked"
+    with scenarios {
+  expect_comparison(
+    """
+      question 1: What’s your age group?
+        ( ) 15–64
+        ( ) 65 or over
+      """,
+    """
+      question group: WHAT'S YOUR AGE GROUP
+        ( ) 65 or over.
+        ( ) 15 - 64
+        skip to end
+      question old: Any comments?
+        text
+      """,
+    CommandResult {
+      stdout: """
+        Harmless, because that version asks the question of nobody:
+           Only online has "Any comments?" (online old)
+
+        Same: everybody gets the same questions in the same order, with the same choices.
+
+        """,
+    },
+  )
+}
+
+test "a skip and a condition that part only for an allowed choice are undecided" with scenarios {
+  expect_declared(
+    """
+      question 1: Do you work?
+        ( ) Yes
+        ( ) No
+        skip to end if 1 is "No"
+      question 2: What is your job?
+        text
+      """,
+    """
+      question work: Do you work?
+        ( ) Yes
+        ( ) No
+        ( ) Prefer not to say
+      question job: What is your job?
+        show if work is "Yes"
+        text
+      """,
+    allow_online,
+    CommandResult {
+      exit_code: 3,
+      stdout: """
+        These possible differences are undecided, as a missing answer comes first:
+           Paper asks, but online skips, "What is your job?" (paper 2, online job)
+
+        Allowed:
+           Only online offers "Prefer not to say" for 1 question
+
+        Undecided: 0 differences found, 1 undecided.
+
+        """,
+    },
+  )
+}
+
 test "two sections that change places around a question are one difference" with scenarios {
-  with_tool(() => {
-    write_file(
-      "paper.txt",
-      """
-        question age: How old are you?
-          number 0 to 120
-        question school: Which school?
-          show if age < 15
-          text
-        question class: Which class?
-          show if age < 15
-          text
-        question born: Where were you born?
-          text
-        question job: What is your job?
-          show if age >= 15
-          text
-        question pay: How are you paid?
-          show if age >= 15
-          text
-        """,
-    )
-    write_file(
-      "online.txt",
-      """
-        question age: How old are you?
-          number 0 to 120
-        question job: What is your job?
-          show if age >= 15
-          text
-        question pay: How are you paid?
-          show if age >= 15
-          text
-        question born: Where were you born?
-          text
-        question school: Which school?
-          show if age < 15
-          text
-        question class: Which class?
-          show if age < 15
-          text
-        """,
-    )
-    expect run_command("compare paper.txt online.txt") == CommandResult {
+  expect_comparison(
+    """
+      question age: How old are you?
+        number 0 to 120
+      question school: Which school?
+        show if age < 15
+        text
+      question class: Which class?
+        show if age < 15
+        text
+      question born: Where were you born?
+        text
+      question job: What is your job?
+        show if age >= 15
+        text
+      question pay: How are you paid?
+        show if age >= 15
+        text
+      """,
+    """
+      question age: How old are you?
+        number 0 to 120
+      question job: What is your job?
+        show if age >= 15
+        text
+      question pay: How are you paid?
+        show if age >= 15
+        text
+      question born: Where were you born?
+        text
+      question school: Which school?
+        show if age < 15
+        text
+      question class: Which class?
+        show if age < 15
+        text
+      """,
+    CommandResult {
       exit_code: 1,
       stdout: """
         1. Paper asks "Which school?" (paper school, online school) before "Where were you born?" (paper born, online born), but online after
@@ -1304,23 +1068,6 @@ test "two sections that change places around a question are one difference" with
         Different: 1 difference found.
 
         """,
-    }
-  })
-}
-
-test "a rule that tests a later question is refused" with scenarios {
-  with_tool(() => {
-    write_file(
-      "form.txt",
-      """
-        question job: What is your job?
-          show if age >= 15
-          text
-        question age: How old are you?
-          number 0 to 120
-        """,
-    )
-    expect run_command("routes form.txt")
-      == refused("form.txt:2: age hasn't been asked yet when this rule applies")
-  })
+    },
+  )
 }

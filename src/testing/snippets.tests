@@ -2,6 +2,9 @@
 
 pub const age_question = "question age: How old are you?\n  number 0 to 120\n"
 
+// All of a question but its label.
+pub const worked = "Did you work last week?\n( ) Yes\n( ) No\n"
+
 pub fn text_question(label: Str, condition: Str = "") -> Text {
   "question {label}: {label}\ntext\n"
     + if condition.is_empty() { "" } else { "show if {condition}\n" }
