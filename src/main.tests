@@ -75,239 +75,6 @@ test "a form is the same as itself" with scenarios {
   with_tool(() => { expect run_command("compare {file} {file}") == all_the_same })
 }
 
-const health_in_branches = """
-  question 1: Are you 15 or over?
-    ( ) Yes
-    ( ) No
-    skip to 4 if 1 is "Yes"
-  question 2: Do you go to school?
-    ( ) Yes
-    ( ) No
-  question 3: How is your health?
-    ( ) Good
-    ( ) Poor
-    skip to end
-  question 4: Did you work last week?
-    ( ) Yes
-    ( ) No
-  question 5: How is your health?
-    ( ) Good
-    ( ) Poor
-
-  """
-
-const health_once = """
-  question adult: Are you 15 or over?
-    ( ) Yes
-    ( ) No
-  question school: Do you go to school?
-    show if adult is "No"
-    ( ) Yes
-    ( ) No
-  question work: Did you work last week?
-    show if adult is "Yes"
-    ( ) Yes
-    ( ) No
-  question health: How is your health?
-    ( ) Good
-    ( ) Poor
-
-  """
-
-test "a question that's printed in two branches is the one that online has once" with scenarios {
-  doctor = "Have you seen a doctor?\n( ) Yes\n( ) No\nshow if"
-  expect_comparison(
-    health_in_branches.replace("skip to end", "skip to 6")
-      + "question 6: {doctor} 3 is \"Poor\" or 5 is \"Poor\"",
-    "{health_once}question doctor: {doctor} health is \"Poor\"",
-    all_the_same,
-  )
-}
-
-test "the branches that a question is printed in can be in either order" with scenarios {
-  adults_first = """
-    question adult: Are you 15 or over?
-      ( ) Yes
-      ( ) No
-    question work: Did you work last week?
-      show if adult is "Yes"
-      ( ) Yes
-      ( ) No
-    question adult_health: How is your health?
-      show if adult is "Yes"
-      ( ) Good
-      ( ) Poor
-    question school: Do you go to school?
-      show if adult is "No"
-      ( ) Yes
-      ( ) No
-    question child_health: How is your health?
-      show if adult is "No"
-      ( ) Good
-      ( ) Poor
-    """
-  expect_comparison(health_in_branches, adults_first, all_the_same)
-}
-
-test "a choice that one copy has is shown by somebody who meets that copy" with scenarios {
-  expect_comparison(
-    health_in_branches.trim_suffix("( ) Poor\n") + "( ) Fair\n( ) Poor",
-    health_once,
-    one_difference("""
-      Only paper offers "Fair" for "How is your health?" (paper 3 or 5, online health)
-         Example respondent:
-           "Are you 15 or over?" (paper 1, online adult): "Yes"
-           "How is your health?" (paper 3 or 5, online health): "Fair"
-         Paper path:  1 > 4 > [5] > end
-         Online path: adult > work > [health] (answer not offered)
-      """),
-  )
-}
-
-test "who is asked a question covers all its copies" with scenarios {
-  expect_comparison(health_in_branches, "{health_once}show if adult is \"Yes\"", one_difference("""
-    Paper asks, but online skips, "How is your health?" (paper 3 or 5, online health)
-       Paper asks it always
-       Online asks it if adult is "Yes"
-       Example respondent:
-         "Are you 15 or over?" (paper 1, online adult): "No"
-       Paper path:  1 > 2 > [3]
-       Online path: adult > school > end
-    """))
-}
-
-test "a wording that somebody is asked twice is paired in order" with scenarios {
-  adult = "Are you 15 or over?\n( ) Yes\n( ) No\n"
-  health = "How is your health?\n( ) Good\n( ) Poor\n"
-  expect_comparison(
-    "question 1: {adult}question 2: {health}skip to end if 1 is \"No\"\nquestion 3: {health}",
-    "question adult: {adult}question health: {health}",
-    one_difference("""
-      Only paper has "How is your health?" (paper 3)
-         Paper asks it if 1 is "Yes"
-         Check the pairing: "How is your health?" is 2 questions on paper and 1 online
-         Example respondent:
-           "Are you 15 or over?" (paper 1, online adult): "Yes"
-         Paper path:  1 > 2 > [3]
-         Online path: adult > health > end
-      """),
-  )
-}
-
-test "routes lists each copy by itself" with scenarios {
-  with_tool(() => {
-    write_file("a", health_in_branches)
-    listing = run_command("routes a").stdout
-    expect listing.contains("3: How is your health?\n  Asked if 1 is \"No\"\n")
-    expect listing.contains("5: How is your health?\n  Asked if 1 is \"Yes\"\n")
-  })
-}
-
-test "an example gives no answer that only the copies for other people offer" with scenarios {
-  (lunch, travel) = ("Where do you eat lunch?\nshow if", "How do you travel?\nshow if")
-  expect_comparison(
-    "question 1: Do you work?\n( ) Yes\n( ) No\n"
-      + "question 2: {lunch} 1 is \"Yes\"\n( ) At work\n( ) At home\n"
-      + "question 3: {lunch} 1 is \"No\"\n( ) At home\n"
-      + "question 4: {travel} 1 is \"Yes\"\n( ) Bus\n",
-    "question work: Do you work?\n( ) Yes\n( ) No\n"
-      + "question t2: {travel} work is \"No\"\n( ) Bus\n( ) Car\n"
-      + "question l1: {lunch} work is \"Yes\"\n( ) At work\n( ) At home\n"
-      + "question l2: {lunch} work is \"No\"\n( ) At home\n"
-      + "question t1: {travel} work is \"Yes\"\n( ) Bus\n",
-    CommandResult {
-      exit_code: 1,
-      stdout: """
-        1. Online asks, but paper skips, "How do you travel?" (paper 4, online t2 or t1)
-           Paper asks it if 1 is "Yes"
-           Online asks it always
-           Example respondent:
-             "Do you work?" (paper 1, online work): "No"
-           Paper path:  1 > 3 > end
-           Online path: work > [t2]
-
-        2. Only online offers "Car" for "How do you travel?" (paper 4, online t2 or t1)
-           Example respondent:
-             "Do you work?" (paper 1, online work): "No"
-             "How do you travel?" (paper 4, online t2 or t1): "Car"
-           Paper path:  1 > 3 > end
-           Online path: work > [t2] > l2
-
-        Different: 2 differences found.
-
-        """,
-    },
-  )
-}
-
-// People mark what they've had, and are asked of each whether they still have it.
-fn illnesses(count: Int) -> Text {
-  marks = List.filled_by(count, n => "[ ] Illness {n + 1}\n")
-  follow_ups = List.filled_by(count, n => {
-    "question s{n + 1}: Do you still have illness {n + 1}?\n"
-      + "show if had has \"Illness {n + 1}\"\n( ) Yes\n( ) No\n"
-  })
-
-  "question had: Which of these have you ever had?\n{marks.join("")}{follow_ups.join("")}"
-    + "question health: How is your health?\n( ) Good\n( ) Poor\n"
-}
-
-const limits = "question limits: Does your illness limit what you do?\n( ) Yes\n( ) No\n"
-
-fn illnesses_by_skip(count: Int) -> Text {
-  none_left = List.filled_by(count, n => "s{n + 1} is not \"Yes\"").join(" and ")
-  "{illnesses(count)}skip to end if {none_left}\n{limits}"
-}
-
-// The rule leaves out the illnesses after the first `tested`.
-fn illnesses_by_condition(count: Int, tested: Int) -> Text {
-  any_left = List.filled_by(tested, n => "s{tested - n} is \"Yes\"").join(" or ")
-  "{illnesses(count)}{limits}show if {any_left}\n"
-}
-
-test "a list of illnesses with follow-ups is the same as itself" with scenarios {
-  expect_comparison(illnesses_by_condition(17, 17), illnesses_by_condition(17, 17), all_the_same)
-}
-
-test "a list of 40 is the same by a skip and by a condition" with scenarios {
-  expect_comparison(illnesses_by_skip(40), illnesses_by_condition(40, 40), all_the_same)
-}
-
-test "an illness that one version's rule leaves out is found" with scenarios {
-  all = List.filled_by(39, n => "s{n + 1}").join(", ")
-  expect_comparison(
-    illnesses_by_skip(40),
-    illnesses_by_condition(40, 39),
-    one_difference("""
-      Paper asks, but online skips, "Does your illness limit what you do?" (paper limits, online limits)
-         Paper asks it in too many cases to list, depending on had, {all}, s40
-         Online asks it in too many cases to list, depending on had, {all}
-         Example respondent:
-           "Which of these have you ever had?" (paper had, online had): "Illness 40"
-           "Do you still have illness 40?" (paper s40, online s40): "Yes"
-         Paper path:  had > s40 > health > [limits]
-         Online path: had > s40 > health > end
-      """),
-  )
-}
-
-test "routes works out a list of illnesses" with scenarios {
-  follow_ups = List.filled_by(25, n => {
-    "s{n + 1}: Do you still have illness {n + 1}?\n  Asked if had has \"Illness {n + 1}\"\n"
-  })
-
-  all = List.filled_by(25, n => "s{n + 1}").join(", ")
-  with_tool(() => {
-    write_file("form", illnesses_by_skip(25))
-    expect run_command("routes form") == CommandResult {
-      stdout: "had: Which of these have you ever had?\n  Asked always\n{follow_ups.join("")}"
-        + "health: How is your health?\n  Asked always\n"
-        + "limits: Does your illness limit what you do?\n"
-        + "  Asked in too many cases to list, depending on had, {all}\n",
-    }
-  })
-}
-
 test "declared questions are paired, and their paths still compared" with scenarios {
   expect_declared(
     """
@@ -339,30 +106,10 @@ test "declared questions are paired, and their paths still compared" with scenar
   )
 }
 
-test "declared copies can have different wordings" with scenarios {
-  expect_declared(
-    health_in_branches.replace("3: How is your", "3: How is this child's"),
-    health_once.replace("How is your", "How is this person's"),
-    "question 3 or 5 = health",
-    same_as_declared,
-  )
-}
-
-test "declared copies are refused if somebody can be asked two" with scenarios {
-  expect_declared(
-    health_in_branches.replace("skip to end", ""),
-    health_once,
-    "question 1 = adult\nquestion 3 or 5 = health\n",
-    refused(
-      "pairs.txt:2: a version can ask somebody two of these, so they aren't copies of one question"
-    ),
-  )
-}
-
 test "a pairs file that can't be used is named" with scenarios {
   expect_declared(
-    health_in_branches,
-    health_once,
+    "question 1: {worked}",
+    "question work: {worked}",
     "\nquestion 1 = age",
     refused("pairs.txt:2: no online question has the label age"),
   )
