@@ -1,6 +1,6 @@
 import ./report { Report }
 import ./testing/disguises { Disguised }
-import ./testing/model { Check, Plan }
+import ./testing/model { Plan }
 import ./testing/printed { expect_true_as_printed, heading_of, headings, named, read_back }
 import ./testing/samples { Branching, Edit, Sketch, Small, Subject }
 import ./testing/snippets { age_question, odd_ages, one_of, perhaps_copies }

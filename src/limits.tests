@@ -1,6 +1,6 @@
 // Work that's too large for the limit doesn't hide what can be decided.
 import ./comparison
-import ./versions { Both, Version }
+import ./versions { Version }
 import ./testing/model { Plan }
 import ./testing/printed { read_back }
 import ./testing/samples { Edit, Sketch, Small }

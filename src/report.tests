@@ -1,5 +1,5 @@
 import ./reader
-import ./testing/model { Check, Plan, met_by }
+import ./testing/model { Plan, met_by }
 import ./testing/printed { expect_true_as_printed, read_back }
 import ./testing/samples { Branching, Edit, Sketch, Small, Subject, Turn }
 import ./testing/snippets { age_question }

@@ -1,6 +1,6 @@
 import ./comparison { compare }
 import ./forms { Test }
-import ./interviews { Answer, Route }
+import ./interviews { Answer }
 import ./versions { Both }
 import ./testing/samples { Edit, Sketch, Small }
 import ./testing/snippets { age_question }

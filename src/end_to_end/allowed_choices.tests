@@ -1,8 +1,6 @@
 // Choices that a pairs file allows one version to add.
-import server/scenarios { CommandResult, run_command, write_file }
-import ../examples { Example }
+import server/scenarios { CommandResult }
 import ../main { expect_declared, one_difference, refused, same_as_declared }
-import ../questionnaires { Allowed }
 import ../testing/snippets { age_question, worked }
 
 const rather_not = "( ) Prefer not to say\n"

@@ -1,11 +1,9 @@
 // Questions that are printed in several branches of a form.
 import server/scenarios { CommandResult, run_command, write_file }
-import ../examples { Example }
 import ../main {
   all_the_same, expect_comparison, expect_declared, one_difference, refused, same_as_declared,
   with_tool,
 }
-import ../testing/model { Check }
 
 const health_in_branches = """
   question 1: Are you 15 or over?

@@ -1,6 +1,5 @@
 // Questions and choices that a pairs file declares to be the same.
-import server/scenarios { CommandResult, run_command, write_file }
-import ../examples { Example }
+import server/scenarios { CommandResult }
 import ../main { expect_declared, one_difference, refused, same_as_declared }
 import ../testing/snippets { worked }
 

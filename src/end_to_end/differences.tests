@@ -1,6 +1,5 @@
 // What `compare` prints for each kind of difference.
 import server/scenarios { CommandResult, run_command, write_file }
-import ../examples { Example }
 import ../main { all_the_same, expect_comparison, one_difference, with_tool }
 import ../testing/snippets { age_question }
 

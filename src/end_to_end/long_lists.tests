@@ -1,6 +1,5 @@
 // A list of items, with a follow-up for each.
 import server/scenarios { CommandResult, run_command, write_file }
-import ../examples { Example }
 import ../main { all_the_same, expect_comparison, one_difference, with_tool }
 
 // People mark what they've had, and are asked of each whether they still have it.

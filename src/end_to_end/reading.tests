@@ -1,6 +1,5 @@
 // What the commands accept in a form, and what they refuse.
 import server/scenarios { CommandResult, run_command, write_file }
-import ../forms { Skip }
 import ../main { expect_comparison, refused, with_tool }
 import ../testing/snippets { age_question }
 
