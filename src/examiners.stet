@@ -36,7 +36,6 @@ type Trial { store: Store, search: Search }
 
 fn Trial.new(versions: Questionnaire, take space: Space, limit: Size) -> Trial {
   proved require every person: Respondent { space.has(person) == is_respondent(versions, person) }
-
   claim identical(result.search.survey.versions, versions)
 
   var store = space.store(limit)

@@ -6,6 +6,7 @@ import ./testing/snippets { worked }
 const paper: [u8] = embed "../examples/paper.txt"
 const online: [u8] = embed "../examples/online.txt"
 const report_text: Str = embed "../examples/report.txt"
+const readme: Str = embed "../README.md"
 
 pub fn with_tool(scene: fn()) {
   scenarios.run(main, autostart: false, () => {
@@ -67,6 +68,25 @@ test "compare reports each difference with a respondent" with scenarios {
   with_tool(() => {
     expect run_command("compare paper online")
       == CommandResult { exit_code: 1, stdout: report_text }
+  })
+}
+
+// Returns the text of each indented block in README.md.
+fn readme_blocks() -> List<Text> {
+  readme.split_text("\n\n").chunks_by(part => part.starts_with("    ")).filter_map(parts => {
+    block = parts.join("\n\n")
+    (try block.strip_prefix("    ")).replace("\n    ", "\n") + "\n"
+  })
+}
+
+test "the first comparison in README.md runs as it's shown" with scenarios {
+  [on_paper, on_screen, commands, compared, routes, ..] = readme_blocks() else panic("it has five")
+  with_tool(() => {
+    write_file("paper.txt", on_paper)
+    write_file("online.txt", on_screen)
+    expect run_command(commands.trim_prefix("stet build\ntmp/main ").trim())
+      == CommandResult { exit_code: 1, stdout: compared }
+    expect run_command("routes paper.txt") == CommandResult { stdout: routes }
   })
 }
 

@@ -1,7 +1,8 @@
 // Chooses a respondent who shows a given difference, among all possible respondents.
 //
 // It narrows them to those who are affected, then to those who get there, and then to those with
-// short interviews. One of those is made into an Example, which checks the whole search.
+// short interviews. One of those is made into an Example, which checks that they show the
+// difference.
 import ./affected
 import ./approaches { Approach }
 import ./arrivals { Arrival, Goal }
