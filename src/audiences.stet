@@ -62,8 +62,6 @@ pub fn Progress.advance(edit self, edit store: Store, space: Space, form: Form) 
   Rules { space, form, audiences: @audiences }.land(edit store, edit @flow)
   @audiences.push(Rules { space, form, audiences: @audiences }.next_audience(edit store, @flow))
   for index in 0..form.questions[position].skips.size {
-    invariant store.preserves(old store), are_right(store, space, form, @audiences)
-
     Rules { space, form, audiences: @audiences }.divert(edit store, edit @flow, position, index)
   }
 }

@@ -37,7 +37,6 @@ pub fn compare(versions: Questionnaire, limit: Size) -> List<Finding> {
   offers = joint_offers.by_topic(versions)
   var examiner = Examiner(versions, limit), findings = List<Finding>()
   for topic, _ in offers {
-    invariant identical(examiner.versions, versions)
     invariant if are_harmless(findings) {
       every done, _ in offers { _rest.has(done) or agree_for_all_on(versions, done) }
     }

@@ -31,8 +31,6 @@ pub fn Search.examine(self, edit store: Store, difference: Difference, steps: Si
 
   var approach: Approach = :both_routes
   loop {
-    invariant store.preserves(old store), store.size() == old store.size()
-
     outcome = @try_to_find(edit store, difference, approach, steps)
     approach = approach.next(@survey.versions, difference, outcome) else return outcome
   }

@@ -52,8 +52,6 @@ pub fn Survey.new(edit store: Store, versions: Questionnaire, take space: Space)
   reaches = Both { paper: take paper.reaches, online: take online.reaches }
   var survey = Survey { versions, space, reaches, rejections: [] }
   for topic in versions.topics_with_copies() {
-    invariant survey.fits(store), identical(survey.versions, versions)
-
     survey.rejections.push(survey.rejection(edit store, topic))
   }
 
@@ -145,11 +143,9 @@ fn Survey.rejection(self, edit store: Store, topic: Topic) -> Rejection {
   not_offered = store.attempt(task => @not_always_offered(edit task, topic))
   if not_offered == Group.nobody { return Rejection { rejected: :nobody, not_offered } }
 
-  // These steps only make the proof quicker.
+  // This step only makes the proof quicker.
   prove store.preserves(old store), @fits(store)
-  spec before = store
   rejected = store.attempt(task => @rejected(edit task, topic))
-  prove store.preserves(before)
   Rejection { rejected, not_offered }
 }
 
